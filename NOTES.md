@@ -1,0 +1,27 @@
+# Notes
+
+## Open questions about the spec
+SPEC.md names the kinds of rule and leaves their details open. These readings need a look from
+someone who knows the local law.
+
+1. **Is a notice that's served too late void, or only put off?** It's void here. Where the law puts
+   it off, enter the month in which it really took effect.
+2. **Is the cap for a rule year, or for any twelve months?** For a rule year. Several increases may
+   share it, and what isn't used that year is lost (no banking).
+3. **Does a vacancy increase compound with the year's cap?** No. The two percentages are added, and
+   apply once in a rule year, however many households move in.
+4. **Is a paper that nobody mentions missing, or did it never exist?** Notices and leases count as
+   missing until a statement says that the list is complete. Improvement charges and orders that
+   fix the rent are taken to be on public record, so they exist only if they have a row, even one
+   with a blank amount. A charge with no row can make an overcharge look definite.
+5. **What makes a document matter most?** The most money of that household's that finding it could
+   settle, in either side's favor.
+
+## Rules that must always hold
+1. An overcharge is called definite only when it exceeds even the high estimate.
+2. Whatever the missing papers turn out to say, the allowed rent is between the two estimates.
+3. A temporary charge never compounds: it's never part of the rent that an increase applies to.
+4. A temporary charge never outlasts its end date, or the months that the rules give it.
+5. The rent never rises in a year by more than the rules allow, and never on short notice.
+6. Every amount matches the plain version to the cent.
+7. A household with money in doubt is told which missing document could settle the most of it.
