@@ -9,6 +9,13 @@ pub type Cents = u32 where it <= no_limit
 // Hundredths of a percent. A yearly cap and a vacancy increase are each at most 100%.
 pub type Rate = u32 where it <= 20_000
 
+// These two are the forms that people enter.
+pub type Amount = Hundredths where 0 <= it <= 9_999_999.99
+pub type Percent = Hundredths where 0 <= it <= 100
+pub type Hundredths = Decimal(2)
+
+pub fn parse_percent(text: Str) -> Percent? { Percent.of(try Hundredths.read(text)) }
+
 // Rounds down, since a rent that was rounded up would be over its cap.
 pub inline fn raised(rent: Cents, rate: Rate) -> Cents {
   claim result == min(rent * (10_000 + rate) / 10_000, no_limit)

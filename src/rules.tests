@@ -1,0 +1,40 @@
+const header = "starts,cap_percent,notice_days,vacancy_percent,charge_limit,charge_months\n"
+
+fn mistake_in(rows: Str) -> Text {
+  _ = parse(header + rows) catch e { return "{e.line}: {e.message}" }
+  "none"
+}
+
+test "each row is a rule year" {
+  rules = parse(header + "2019-10, 2.75, 30, 10, 55, 72\n2020-10,0,60,market,0,0\n")
+  expect rules.years[0].caps == Caps { by_notice: 2_75, by_lease: 12_75, charges: 55_00 }
+  expect rules.years.map(year => year.has_market_leases) == [false, true]
+  expect rules.month(YearMonth { year: 2019, month: 9 }) is none
+  expect rules.month(YearMonth { year: 2021, month: 9 }) == 23
+  expect rules.month(YearMonth { year: 2021, month: 10 }) is none
+}
+
+test "a notice served exactly its period ahead is on time" {
+  rules = parse(header + "2020-01,3,30,10,55,72\n")
+  expect rules.is_on_time(Date { year: 2020, month: 1, day: 31 }, 2)  // 2020 is a leap year.
+  expect not rules.is_on_time(Date { year: 2020, month: 2, day: 1 }, 2)
+  expect not rules.is_on_time(Date { year: 2020, month: 6, day: 1 }, 2)
+}
+
+test "mistakes are reported with their lines" {
+  expect mistake_in("") == "1: no rule years"
+  expect mistake_in("2019-01,3,30,10,55,72\n2021-01,3,30,10,55,72\n")
+    == "3: a rule year has to start 12 months after the one above it"
+  expect mistake_in("2019-01,3,30,101,55,72\n")
+    == "2: vacancy_percent: expected 0 to 100, or market"
+}
+
+test "numbers are checked as they're read" {
+  expect mistake_in("2019-01,-3,30,10,55,72\n") == "2: cap_percent: must be 0 to 100"
+  expect mistake_in("2019-01,3.125,30,10,55,72\n").contains("at most 2 decimal places")
+  expect mistake_in("2019-01,3,-30,10,55,72\n").starts_with("2: notice_days: must be at least 0")
+  expect mistake_in("2019-01,3,,10,55,72\n").starts_with("2: notice_days: is empty")
+  expect mistake_in("2019-13,3,30,10,55,72\n").starts_with("2: starts: must be a year and month")
+  expect mistake_in("2019-01,3,30,10,10000000,72\n") == "2: charge_limit: must be 0 to 9999999.99"
+  expect mistake_in("2019-01,3,30\n") == "2: a row has a different number of cells than the header"
+}
