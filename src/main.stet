@@ -1,14 +1,15 @@
-// rentcheck RULES
+// rentcheck RULES PAYMENTS
 import cli
 import io
 import system
+import ./payments
 import ./rules
 import ./sheet
 
 // Checks years of rent increases against the local rules.
-data Options { rules: cli.File }
+data Options { rules: cli.File, payments: cli.File }
 
-Options is cli.Cli { rules as "RULES" }
+Options is cli.Cli { rules as "RULES", payments as "PAYMENTS" }
 
 // Holds the message for the user.
 type Failure = unreadable(Text) | mistaken(Text)
@@ -20,7 +21,8 @@ fn read<T: Owned>(file: cli.File, parse: fn(Str) -> T fails sheet.Mistake) -> T 
 
 fn run(options: Options) {
   local_rules = read(options.rules, rules.parse)
-  Console.print("rule years: {local_rules.years.size}")
+  apartments = read(options.payments, text => payments.parse(text, local_rules))
+  Console.print("apartments: {apartments.size}")
 }
 
 // Prints the message on standard error, with any control characters escaped, and returns the code.

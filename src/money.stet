@@ -14,6 +14,8 @@ pub type Amount = Hundredths where 0 <= it <= 9_999_999.99
 pub type Percent = Hundredths where 0 <= it <= 100
 pub type Hundredths = Decimal(2)
 
+pub fn cents(amount: Amount) -> Cents { u32(amount.units) }
+
 pub fn parse_percent(text: Str) -> Percent? { Percent.of(try Hundredths.read(text)) }
 
 // Rounds down, since a rent that was rounded up would be over its cap.

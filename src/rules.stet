@@ -8,6 +8,11 @@ import ./sheet { Mistake }
 // Counts from the first month of the first rule year.
 pub type Month = Size
 
+// The months from `start` up to, but not including, `end`.
+pub data Span { start: Month, end: Month }
+
+pub fn Span.has(self, month: Month) -> Bool { @start <= month < @end }
+
 pub data Year {
   caps: Caps,
   has_market_leases: Bool,  // A new lease may set any rent, which becomes the base rent.
@@ -55,7 +60,7 @@ fn Row.year(self, line: Int) -> Year {
   caps = Caps {
     by_notice: u32(@cap_percent.units),
     by_lease: u32(@cap_percent.units + vacancy.units),
-    charges: u32(@charge_limit.units),
+    charges: money.cents(@charge_limit),
   }
 
   Year { caps, has_market_leases, notice_days: @notice_days, charge_months: @charge_months }
@@ -78,4 +83,9 @@ pub fn Rules.name(self, month: Month) -> YearMonth {
 // The notice period runs to the first day of the month in which the new rent starts.
 pub fn Rules.is_on_time(self, served: Date, starts: Month) -> Bool {
   time.days_between(served, @name(starts).first_day()) >= @year_of(starts).notice_days
+}
+
+// Finds a month that was entered on this line of a file.
+pub fn Rules.locate(self, name: YearMonth, line: Int) -> Month {
+  @month(name) else fail Mistake { line, message: "the rules don't cover {name}" }
 }

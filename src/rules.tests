@@ -1,12 +1,12 @@
-const header = "starts,cap_percent,notice_days,vacancy_percent,charge_limit,charge_months\n"
+import ./samples { rules_header }
 
 fn mistake_in(rows: Str) -> Text {
-  _ = parse(header + rows) catch e { return "{e.line}: {e.message}" }
+  _ = parse(rules_header + rows) catch e { return "{e.line}: {e.message}" }
   "none"
 }
 
 test "each row is a rule year" {
-  rules = parse(header + "2019-10, 2.75, 30, 10, 55, 72\n2020-10,0,60,market,0,0\n")
+  rules = parse(rules_header + "2019-10, 2.75, 30, 10, 55, 72\n2020-10,0,60,market,0,0\n")
   expect rules.years[0].caps == Caps { by_notice: 2_75, by_lease: 12_75, charges: 55_00 }
   expect rules.years.map(year => year.has_market_leases) == [false, true]
   expect rules.month(YearMonth { year: 2019, month: 9 }) is none
@@ -15,7 +15,7 @@ test "each row is a rule year" {
 }
 
 test "a notice served exactly its period ahead is on time" {
-  rules = parse(header + "2020-01,3,30,10,55,72\n")
+  rules = parse(rules_header + "2020-01,3,30,10,55,72\n")
   expect rules.is_on_time(Date { year: 2020, month: 1, day: 31 }, 2)  // 2020 is a leap year.
   expect not rules.is_on_time(Date { year: 2020, month: 2, day: 1 }, 2)
   expect not rules.is_on_time(Date { year: 2020, month: 6, day: 1 }, 2)

@@ -1,0 +1,71 @@
+// What each household paid, which also says who lived in each apartment, and when.
+import csv
+import time { YearMonth }
+import ./money { Amount, Cents }
+import ./rules { Rules, Span }
+import ./sheet { Mistake }
+
+// `paid` is for each of the months, and is none if nobody knows it.
+pub data Payment { months: Span, paid: Cents? }
+
+// The stay runs from the first payment to the last. Payments are in order and don't overlap.
+pub data Household { name: Text, stay: Span, payments: List<Payment> }
+
+// The households are in order, and their stays don't overlap.
+pub data Apartment { name: Text, households: List<Household> }
+
+data Row { apartment: Name, household: Name, from: YearMonth, until: YearMonth, paid: Amount? }
+Row is csv.Csv
+
+// Names are printed in ledgers, so they can't hold anything that a terminal would act on.
+type Name = Text where is_name(it), "can't be blank or have control characters"
+
+fn is_name(text: Str) -> Bool {
+  not text.is_empty() and not text.chars.any(c => c.is_unsafe_to_print())
+}
+
+data Entry { household: Text, payment: Payment, line: Int }
+
+// Rows may come in any order. Apartments are returned in the order of their first rows.
+pub fn parse(text: Str, local_rules: Rules) -> List<Apartment> {
+  var entries = Map<Text, List<Entry>>()
+  sheet.each_row<Row>(text, (row, line) => {
+    if row.until < row.from { fail Mistake { line, message: "until is before from" } }
+    months = Span {
+      start: local_rules.locate(row.from, line),
+      end: local_rules.locate(row.until, line) + 1,
+    }
+
+    payment = Payment { months, paid: row.paid.map(money.cents) }
+    entries.get_or_insert(row.apartment, []).push(Entry { household: row.household, payment, line })
+  })
+
+  entries.map((name, own) => Apartment { name, households: households_of(own) })
+}
+
+fn households_of(entries: [Entry]) -> List<Household> {
+  var households = List<Household>(), previous_line = 0
+  for entry in entries.sorted_by(each => each.payment.months.start) {
+    Entry { household: name, payment, line } = entry
+    if households.last() is some(last) and payment.months.start < last.stay.end {
+      fail Mistake { line, message: "these months overlap those on line {previous_line}" }
+    }
+
+    if edit households.last() is some(last) and last.name == name {
+      last.stay.end = payment.months.end
+      last.payments.push(payment)
+    } else if households.any(earlier => earlier.name == name) {
+      fail Mistake {
+        line,
+        message: "{name} can't come back after the household on line {previous_line}: "
+          + "give a second stay its own name",
+      }
+    } else {
+      households.push(Household { name, stay: payment.months, payments: [payment] })
+    }
+
+    previous_line = line
+  }
+
+  households
+}
