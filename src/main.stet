@@ -1,15 +1,16 @@
-// rentcheck RULES PAYMENTS
+// rentcheck RULES PAYMENTS PAPERS
 import cli
 import io
 import system
+import ./papers
 import ./payments
 import ./rules
 import ./sheet
 
 // Checks years of rent increases against the local rules.
-data Options { rules: cli.File, payments: cli.File }
+data Options { rules: cli.File, payments: cli.File, papers: cli.File }
 
-Options is cli.Cli { rules as "RULES", payments as "PAYMENTS" }
+Options is cli.Cli { rules as "RULES", payments as "PAYMENTS", papers as "PAPERS" }
 
 // Holds the message for the user.
 type Failure = unreadable(Text) | mistaken(Text)
@@ -22,7 +23,8 @@ fn read<T: Owned>(file: cli.File, parse: fn(Str) -> T fails sheet.Mistake) -> T 
 fn run(options: Options) {
   local_rules = read(options.rules, rules.parse)
   apartments = read(options.payments, text => payments.parse(text, local_rules))
-  Console.print("apartments: {apartments.size}")
+  files = read(options.papers, text => papers.parse(text, local_rules, apartments))
+  Console.print("papers: {files.sum(file => file.size)}")
 }
 
 // Prints the message on standard error, with any control characters escaped, and returns the code.

@@ -5,6 +5,7 @@ pub const rules_header =
   "starts,cap_percent,notice_days,vacancy_percent,charge_limit,charge_months\n"
 
 pub const payments_header = "apartment,household,from,until,paid\n"
+pub const papers_header = "apartment,paper,from,until,amount,served\n"
 
 // Month 0 is 2020-01. In the last year, a new lease may set any rent.
 pub const four_years = rules_header

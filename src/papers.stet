@@ -1,0 +1,103 @@
+// The papers that the union holds or knows of. A detail that's none is one that has been lost.
+import csv
+import time { Date, YearMonth }
+import ./money { Amount, Cents }
+import ./payments { Apartment }
+import ./rules { Month, Rules }
+import ./sheet { Mistake }
+
+pub type Content =
+  | base(rent: Cents?)  // A registration or an order that fixes the rent.
+  | notice(rent: Cents?, served: Date?)
+  | lease(rent: Cents?)
+  | charge(amount: Cents?, end: Month?)  // `end` is the month after the last.
+  | statement(end: Month)                // No other notice or lease took effect before `end`.
+
+// `month` is when the paper takes effect.
+pub data Paper { month: Month, content: Content, line: Int }
+
+type Kind = base | notice | lease | charge | statement
+
+data Row {
+  apartment: Text,
+  paper: Kind,
+  from: YearMonth,
+  until: YearMonth?,
+  amount: Amount?,
+  served: Date?,
+}
+
+Row is csv.Csv
+
+// Returns each apartment's papers, in order of month.
+pub fn parse(text: Str, local_rules: Rules, apartments: [Apartment]) -> List<List<Paper>> {
+  var positions = Map<Str, Size>()
+  for position, apartment in apartments { positions[apartment.name] = position }
+
+  var files = List.filled(apartments.size, List<Paper>())
+  sheet.each_row<Row>(text, (row, line) => {
+    // Skipping a paper whose apartment is misspelled could make a lawful rent look like an
+    // overcharge.
+    position = positions.get(row.apartment)
+      else fail Mistake { line, message: "the payments have no apartment {row.apartment}" }
+    files[position].push(row.read(local_rules, line))
+  })
+
+  for edit file in files {
+    file.sort_by(paper => paper.month)
+    refuse_conflicts(file)
+  }
+
+  files
+}
+
+fn Row.read(self, local_rules: Rules, line: Int) -> Paper {
+  if @misplaced_column() is some(column) {
+    fail Mistake { line, message: "{column} has to be blank for a {@paper.name}" }
+  }
+
+  if @until is some(until) and until < @from {
+    fail Mistake { line, message: "until is before from" }
+  }
+
+  // A charge or a statement may run on past the last rule year.
+  month = local_rules.locate(@from, line)
+  end: Month? = @until.map(until => month + @from.months_until(until) + 1)
+  amount = @amount.map(money.cents)
+  content: Content = match @paper {
+    :base => :base(amount)
+    :notice => :notice(amount, @served)
+    :lease => :lease(amount)
+    :charge => :charge(amount, end)
+    :statement => :statement(end else fail Mistake { line, message: "a statement needs an until" })
+  }
+
+  Paper { month, content, line }
+}
+
+fn Row.misplaced_column(self) -> Text? {
+  if @until is not none and @paper is not (:charge | :statement) { return "until" }
+  if @amount is not none and @paper is :statement { return "amount" }
+  if @served is not none and @paper is not :notice { return "served" }
+  none
+}
+
+// An apartment has at most one base rent and one lease in a month. The papers are in order.
+fn refuse_conflicts(file: [Paper]) {
+  for same_month in file.chunks_by(paper => paper.month) {
+    refuse_second(same_month, "base", content => content is :base(_))
+    refuse_second(same_month, "lease", content => content is :lease(_))
+  }
+}
+
+fn refuse_second(papers: [Paper], kind: Str, is_of_kind: fn(Content) -> Bool) {
+  var first_line: Int? = none
+  for paper in papers {
+    if not is_of_kind(paper.content) { continue }
+    if first_line is some(line) {
+      fail Mistake { line: paper.line, message: "line {line} already has this month's {kind}" }
+    }
+
+    first_line = paper.line
+  }
+}
