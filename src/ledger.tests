@@ -1,0 +1,75 @@
+import ./money { no_limit }
+import ./samples { papers_header, payments_header, sample_rules }
+
+const base = "A,base,2020-01,,1000,\n"
+const complete = base + "A,statement,2020-01,2023-12,,\n"
+
+fn ledgers_of(payment_rows: Str, paper_rows: Str) -> List<Ledger> {
+  apartments = payments.parse(payments_header + payment_rows, sample_rules())
+  files = papers.parse(papers_header + paper_rows, sample_rules(), apartments)
+  ledgers(sample_rules(), apartments, files)
+}
+
+// Returns the first month of each line, with its low and its high estimate.
+fn estimates(payment_rows: Str, paper_rows: Str) -> List<(Int, Int, Int)> {
+  lines = ledgers_of(payment_rows, paper_rows).flat_map(ledger => ledger.lines)
+  lines.map(line => (Int(line.months.start), Int(line.low), Int(line.high)))
+}
+
+test "an overcharge is definite only above the high estimate" {
+  totals = ["1000", "1030", "1030.01"].map(paid => {
+    ledger = ledgers_of("A,Lee,2020-01,2020-01,1000\nA,Lee,2020-02,2020-03,{paid}", base)[0]
+    (ledger.definite, ledger.possible)
+  })
+
+  expect totals == [(0, 0), (0, 60_00), (2, 60_00)]
+}
+
+test "with no base rent, nothing is definite" {
+  expect estimates("A,Lee,2020-01,2021-12,9999999.99", "") == [(0, 0, no_limit)]
+  expect ledgers_of("A,Lee,2020-01,2021-12,9999999.99", "")[0].definite == 0
+}
+
+test "missing notices raise only the high estimate, a year at a time" {
+  expect estimates("A,Lee,2020-01,2022-12,", base) == [
+    (0, 1000_00, 1000_00),
+    (1, 1000_00, 1030_00),
+    (12, 1000_00, 1050_60),
+    (24, 1000_00, 1103_13),
+  ]
+}
+
+test "a charge isn't part of the rent that's raised, and stops on its end date" {
+  file = complete + "A,charge,2020-07,2021-06,50,\nA,notice,2021-01,,2000,2020-10-01"
+  expect estimates("A,Lee,2020-01,2021-12,", file) == [
+    (0, 1000_00, 1000_00),
+    (6, 1050_00, 1050_00),
+    (12, 1070_00, 1070_00),
+    (18, 1020_00, 1020_00),
+  ]
+}
+
+test "a vacancy allows its increase, or any rent in a market year" {
+  stays = "A,Lee,2020-01,2020-12,\nA,Okafor,2021-01,2022-12,\nA,Rivera,2023-01,2023-12,"
+  expect estimates(stays, complete + "A,lease,2021-01,,1500,\nA,lease,2023-01,,3000,")
+    == [(0, 1000_00, 1000_00), (12, 1120_00, 1120_00), (36, 3000_00, 3000_00)]
+  expect estimates(stays, complete)
+    == [(0, 1000_00, 1000_00), (12, 1000_00, 1120_00), (36, 0, no_limit)]
+}
+
+test "months that were underpaid or have no record don't change the totals" {
+  ledger = ledgers_of("A,Lee,2020-01,2020-02,1100\nA,Lee,2020-05,2020-06,0", complete)[0]
+  expect ledger.lines.map(line => line.paid) == [some(1100_00), none, some(0)]
+  expect (ledger.definite, ledger.possible) == (200_00, 0)
+}
+
+test "apartments don't affect each other, in one block or in the next" {
+  var payment_rows = "", paper_rows = ""
+  for n in 0..40 {
+    payment_rows.add("{n},Lee,2020-01,2020-01,1000\n")
+    if n % 3 != 0 { paper_rows.add("{n},base,2020-01,,{1000 - n},\n") }
+  }
+
+  expect ledgers_of(payment_rows, paper_rows).map(ledger => ledger.definite)
+    == List.filled_by(40, n => if n % 3 != 0 { n * 100 } else { 0 })
+}
