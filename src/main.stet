@@ -1,9 +1,14 @@
 // rentcheck RULES PAYMENTS PAPERS
+//
+// Reads the three CSV files, and prints a ledger for each household. Nothing is printed unless all
+// three are free of mistakes.
 import cli
 import io
 import system
+import ./ledger
 import ./papers
 import ./payments
+import ./report
 import ./rules
 import ./sheet
 
@@ -13,7 +18,7 @@ data Options { rules: cli.File, payments: cli.File, papers: cli.File }
 Options is cli.Cli { rules as "RULES", payments as "PAYMENTS", papers as "PAPERS" }
 
 // Holds the message for the user.
-type Failure = unreadable(Text) | mistaken(Text)
+type Failure = unreadable(Text) | mistaken(Text) | write_failed(Text)
 
 fn read<T: Owned>(file: cli.File, parse: fn(Str) -> T fails sheet.Mistake) -> T {
   text = io.read_text(file.path()) catch e { fail Failure.unreadable(e.unquoted()) }
@@ -24,7 +29,13 @@ fn run(options: Options) {
   local_rules = read(options.rules, rules.parse)
   apartments = read(options.payments, text => payments.parse(text, local_rules))
   files = read(options.papers, text => papers.parse(text, local_rules, apartments))
-  Console.print("papers: {files.sum(file => file.size)}")
+
+  printer = report.Printer(local_rules)
+  var out = ""
+  for each in ledger.ledgers(local_rules, apartments, files) { printer.add_ledger(edit out, each) }
+  io.with_stdout(add => add(out)) catch e {
+    fail Failure.write_failed("the output is incomplete: {e.text()}")
+  }
 }
 
 // Prints the message on standard error, with any control characters escaped, and returns the code.
@@ -38,6 +49,7 @@ fn main() -> u8 {
     return match failure {
       :mistaken(message) => report_error(1, message)
       :unreadable(message) => report_error(2, message)
+      :write_failed(message) => report_error(3, message)
     }
   }
 

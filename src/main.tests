@@ -1,0 +1,70 @@
+// These tests run the real main on a simulated machine.
+import server/scenarios { CommandResult, run_command, start_command, write_file }
+
+const example_rules: Str = embed "../example/rules.csv"
+const example_payments: Str = embed "../example/payments.csv"
+const example_papers: Str = embed "../example/papers.csv"
+const example_ledgers: Str = embed "../example/ledgers.txt"
+
+// Runs a test's commands on a machine that has the example's files.
+fn with_tool(scene: fn()) {
+  scenarios.run(
+    main,
+    autostart: false,
+    files: [("rules", example_rules), ("payments", example_payments), ("papers", example_papers)],
+    scene,
+  )
+}
+
+test "the example's ledgers" with scenarios {
+  with_tool(() => {
+    expect run_command("rules payments papers") == CommandResult { stdout: example_ledgers }
+  })
+}
+
+test "a mistake is reported with its file and line, and no ledger is printed" with scenarios {
+  with_tool(() => {
+    write_file("papers", example_papers + "9Z,base,2020-01,,1000,,\n")
+    expect run_command("rules payments papers") == CommandResult {
+      exit_code: 1,
+      stderr: "rentcheck: papers:9: the payments have no apartment 9Z\n",
+    }
+  })
+}
+
+test "a file that can't be read, or a wrong command line, exits with 2" with scenarios {
+  with_tool(() => {
+    expect run_command("rules payments x")
+      == CommandResult { exit_code: 2, stderr: "rentcheck: x: no such file or folder\n" }
+    expect run_command("rules").exit_code == 2
+    expect run_command("--help").stdout.contains("usage")
+  })
+}
+
+test "a reader that goes away ends the tool with 141" with scenarios {
+  with_tool(() => {
+    process = start_command("rules payments papers")
+    process.close_output()
+    expect process.wait_for_exit(1m) == 141
+  })
+}
+
+// Changes one byte of one file, or cuts the file off there.
+test "damaged input gets ledgers or a message" (position: u16, new_byte: u8?, which: u8)
+    with scenarios {
+  with_tool(() => {
+    name = ["rules", "payments", "papers"][Int(which) % 3]
+    var bytes = scenarios.read_file_bytes(name) else panic("the machine starts with it")
+    at = Int(position) % bytes.size
+    if new_byte is some(byte) { bytes[at] = byte } else { bytes.truncate(at) }
+    write_file(name, bytes)
+
+    result = run_command("rules payments papers")
+    if bytes.utf8() is none {
+      expect result.exit_code == 2
+    } else if result.exit_code != 0 {
+      expect result.exit_code == 1 and result.stdout == ""
+      expect result.stderr.starts_with("rentcheck: ")
+    }
+  })
+}

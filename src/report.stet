@@ -1,0 +1,44 @@
+// Writes ledgers for people to read.
+import ./ledger { Ledger, Line }
+import ./money { Cents, no_limit }
+import ./rules { Rules }
+
+const headings =
+  "From     Until    Months        Paid         Low        High    Definite    Possible\n"
+
+const column_width = 12
+
+pub type Printer { month_names: List<Text> }
+
+pub fn Printer.new(local_rules: Rules) -> Printer {
+  names = List.filled_by(local_rules.month_count(), month => "{local_rules.name(month)}")
+  Printer { month_names: names }
+}
+
+pub fn Printer.add_ledger(self, edit out: Text, ledger: Ledger) {
+  out.add("Apartment {ledger.apartment}, household {ledger.household} (amounts for each month)\n")
+  out.add(headings)
+  for line in ledger.lines { @add_line(edit out, line) }
+  out.add("Definite overcharge in all: {amount(ledger.definite)}\n")
+  out.add("Possible overcharge besides, depending on missing papers: {amount(ledger.possible)}\n")
+  out.add("\n")
+}
+
+fn Printer.add_line(self, edit out: Text, line: Line) {
+  out.add("{@month_names[line.months.start]}  {@month_names[line.months.end - 1]}")
+  out.add("{line.months.end - line.months.start}".pad_start(8))
+  if line.paid is some(paid) { add_amount(edit out, paid) } else { add_cell(edit out, "unknown") }
+  add_amount(edit out, line.low)
+  add_amount(edit out, line.high)
+  add_amount(edit out, line.definite())
+  add_amount(edit out, line.possible())
+  out.push('\n')
+}
+
+fn add_amount(edit out: Text, cents: Cents) {
+  add_cell(edit out, if cents == no_limit { "no limit" } else { amount(cents) })
+}
+
+fn add_cell(edit out: Text, cell: Str) { out.add(cell.pad_start(column_width)) }
+
+fn amount(cents: Int) -> Text { "{money.Hundredths.units(cents)}" }
