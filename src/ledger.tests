@@ -1,3 +1,7 @@
+import random
+import /test/invent
+import /test/plain
+import /test/texts
 import ./money { no_limit }
 import ./samples { papers_header, payments_header, sample_rules }
 
@@ -72,4 +76,31 @@ test "apartments don't affect each other, in one block or in the next" {
 
   expect ledgers_of(payment_rows, paper_rows).map(ledger => ledger.definite)
     == List.filled_by(40, n => if n % 3 != 0 { n * 100 } else { 0 })
+}
+
+// This doesn't use the plain version's idea of what's missing, so it would catch a gap that both
+// versions overlook.
+test "whatever papers are lost, the true rent is between the estimates" (seed: u64) {
+  var rng = random.new(seed)
+  years = invent.years(edit rng, rng.between(1, 6))
+  local_rules = rules.parse(texts.rules(years))
+  for _ in 0..8 {
+    apartment = invent.apartment(edit rng, years)
+    var files = texts.Files {}
+    files.add(0, apartment.held)
+    apartments = payments.parse(files.payments, local_rules)
+    held = papers.parse(files.papers, local_rules, apartments)
+
+    true_rents = plain.allowed(years, apartment.true_papers)
+    for at, ledger in ledgers(local_rules, apartments, held) {
+      for line in ledger.lines {
+        for rent in true_rents[line.months.start..line.months.end] {
+          expect line.low <= rent <= line.high
+        }
+      }
+
+      true_overcharge = plain.overpaid(apartment.held.stays[at], true_rents)
+      expect ledger.definite <= true_overcharge <= ledger.definite + ledger.possible
+    }
+  }
 }

@@ -1,5 +1,8 @@
 // These tests run the real main on a simulated machine.
+import random
 import server/scenarios { CommandResult, run_command, start_command, write_file }
+import /test/invent
+import /test/texts
 
 const example_rules: Str = embed "../example/rules.csv"
 const example_payments: Str = embed "../example/payments.csv"
@@ -66,5 +69,25 @@ test "damaged input gets ledgers or a message" (position: u16, new_byte: u8?, wh
       expect result.exit_code == 1 and result.stdout == ""
       expect result.stderr.starts_with("rentcheck: ")
     }
+  })
+}
+
+test "every amount matches the plain version to the cent" (seed: u64) with scenarios {
+  var rng = random.new(seed)
+  years = invent.years(edit rng, rng.between(1, 6))
+  var files = texts.Files {}, expected = List<Text>()
+  for number in 0..rng.below(20) {
+    history = invent.apartment(edit rng, years).held
+    files.add(number, history)
+    expected.append(texts.expected_lines(years, number, history))
+  }
+
+  with_tool(() => {
+    write_file("rules", texts.rules(years))
+    write_file("payments", files.payments)
+    write_file("papers", files.papers)
+    result = run_command("rules payments papers")
+    expect result.exit_code == 0 and result.stderr == ""
+    expect result.stdout.lines().map(texts.single_spaced) == expected
   })
 }

@@ -1,0 +1,85 @@
+// Writes histories as the program's input, and the plain version's ledgers as its output.
+import time { YearMonth }
+import ./plain { History, Ledger, Year, unlimited }
+
+// Rule years start in October, so that they can't be confused with calendar years.
+fn month_name(month: Int) -> YearMonth {
+  YearMonth { year: 1999, month: 10 }.plus_months(month) else panic("histories are short")
+}
+
+fn decimal(hundredths: Int) -> Text { "{hundredths / 100}.{(hundredths % 100).zero_pad(2)}" }
+
+pub fn rules(years: [Year]) -> Text {
+  var text = "starts,cap_percent,notice_days,vacancy_percent,charge_limit,charge_months\n"
+  for at, year in years {
+    vacancy = year.vacancy.map(decimal) else "market"
+    text.add("{month_name(12 * at)},{decimal(year.cap)},{year.notice_days},{vacancy},")
+    text.add("{decimal(year.charge_limit)},{year.charge_months}\n")
+  }
+
+  text
+}
+
+pub data Files {
+  payments: Text = "apartment,household,from,until,paid\n",
+  papers: Text = "apartment,paper,from,until,amount,served\n",
+}
+
+pub fn Files.add(edit self, number: Int, history: History) {
+  for household, stay in history.stays {
+    var from = stay.from
+    for run in stay.paid.chunks_by(paid => paid) {
+      months = "{month_name(from)},{month_name(from + run.size - 1)}"
+      @payments.add("A{number},H{household},{months},{run[0].map(decimal) else ""}\n")
+      from += run.size
+    }
+  }
+
+  for paper in history.papers {
+    until = paper.until.map(month => "{month_name(month)}") else ""
+    served = paper.days_ahead.map(days => date_before(paper.from, days)) else ""
+    @papers.add("A{number},{paper.kind.name},{month_name(paper.from)},{until},")
+    @papers.add("{paper.amount.map(decimal) else ""},{served}\n")
+  }
+}
+
+fn date_before(month: Int, days: Int) -> Text {
+  "{month_name(month).first_day().plus_days(-days) else panic("notices are recent")}"
+}
+
+// Returns the lines that the program should print for an apartment, with single spaces.
+pub fn expected_lines(years: [Year], number: Int, history: History) -> List<Text> {
+  var lines = List<Text>()
+  for household, ledger in plain.ledgers(years, history) {
+    lines.push("Apartment A{number}, household H{household} (amounts for each month)")
+    lines.append(ledger_lines(ledger, history.stays[household].from))
+    lines.push("")
+  }
+
+  lines
+}
+
+fn ledger_lines(ledger: Ledger, first_month: Int) -> List<Text> {
+  var lines: List<Text> = ["From Until Months Paid Low High Definite Possible"], from = first_month
+  for run in ledger.months.chunks_by(month => month) {
+    month = run[0]
+    definite = max((month.paid else 0) - month.high, 0)
+    possible = max((month.paid else 0) - month.low, 0) - definite
+    lines.push(
+      "{month_name(from)} {month_name(from + run.size - 1)} {run.size} "
+        + "{month.paid.map(decimal) else "unknown"} {estimate(month.low)} {estimate(month.high)} "
+        + "{decimal(definite)} {decimal(possible)}"
+    )
+    from += run.size
+  }
+
+  lines.push("Definite overcharge in all: {decimal(ledger.definite)}")
+  lines.push("Possible overcharge besides, depending on missing papers: {decimal(ledger.possible)}")
+  lines
+}
+
+fn estimate(cents: Int) -> Text {
+  if cents == unlimited { "no limit" } else { decimal(cents) }
+}
+
+pub fn single_spaced(line: Str) -> Text { line.words().list().join(" ") }
