@@ -16,8 +16,9 @@ pub data Reading { amount: Cents, end: Month }
 
 pub data Term { kind: Kind, channel: Channel, start: Month, least: Reading, most: Reading }
 
-// Whether something about the term's document is missing.
-pub fn Term.is_gap(self) -> Bool { @least != @most }
+// Whether a missing detail could change what the term asks for. A charge from a year that allows
+// none has no months, and so asks for nothing.
+pub fn Term.is_gap(self) -> Bool { @least != @most and @start < @most.end }
 
 // The months that the term could affect directly.
 pub fn Term.months(self) -> Span { Span { start: @start, end: @most.end } }

@@ -1,4 +1,4 @@
-import ./samples { papers_header, payments_header, sample_rules }
+import ./samples { papers_header, payments_header, rules_header, sample_rules }
 
 fn terms_of(payment_rows: Str, paper_rows: Str) -> List<Term> {
   apartments = payments.parse(payments_header + payment_rows, sample_rules())
@@ -45,6 +45,11 @@ test "a late notice is void, and one with no date may be" {
   expect added_by("A,notice,2021-01,,1020,2020-12-02")[0].least.amount == 1020_00
   undated = added_by("A,notice,2021-01,,1020,")[0]
   expect (undated.least.amount, undated.most.amount) == (0, 1020_00)
+}
+
+test "a charge from a year that allows none isn't a gap" {
+  local_rules = rules.parse(rules_header + "2020-01,3,30,10,55,0")
+  expect not charge_term(0, none, none, local_rules).is_gap()
 }
 
 test "a charge ends on its date, or when the rules end it" {

@@ -1,6 +1,7 @@
 // Works out each household's ledger.
 import ./block { Block }
 import ./evidence
+import ./leads { Doubt, Lead, Search }
 import ./money { Cents, excess }
 import ./papers { Paper }
 import ./payments { Apartment, Household }
@@ -25,13 +26,14 @@ pub fn Line.possible(self) -> Cents {
   excess(min(@paid else return 0, @high), @low)
 }
 
-// The lines cover the whole stay. The totals are in cents.
+// The lines cover the whole stay. The totals are in cents. There's a lead if `possible` isn't 0.
 pub data Ledger {
   apartment: Text,
   household: Text,
   lines: List<Line>,
   definite: Int,
   possible: Int,
+  lead: Lead? = none,
 }
 
 // `files` has each apartment's papers.
@@ -41,21 +43,48 @@ pub fn ledgers(local_rules: Rules, apartments: [Apartment], files: [List<Paper>]
   var found = List<Ledger>(), group = Block(local_rules)
   for start in 0..apartments.size by lanes {
     members = apartments[start..].first_items(lanes)
+    var searches = List<Search>()
     group.clear()
     for lane, apartment in members {
       terms = evidence.terms(local_rules, apartment.households, files[start + lane])
       group.load(lane, apartment.households, terms)
+      searches.push(Search { terms, doubts: [] })
     }
 
     group.advance()
-    for lane, apartment in members {
-      for household in apartment.households {
-        found.push(ledger_of(group, lane, apartment, household))
-      }
+    found.append(block_ledgers(edit group, members, searches))
+  }
+
+  found
+}
+
+fn block_ledgers(
+  edit group: Block,
+  members: [Apartment],
+  take searches: List<Search>,
+) -> List<Ledger> {
+  var found = List<Ledger>()
+  for lane, apartment in members {
+    for household in apartment.households {
+      ledger = ledger_of(group, lane, apartment, household)
+      searches[lane].doubts.push(doubt_in(ledger.lines))
+      found.push(ledger)
+    }
+  }
+
+  leads.find(edit group, edit searches)
+  for at, doubt in searches.flat_map(search => search.doubts) {
+    if doubt is some(settled) {
+      found[at].lead = settled.best else panic("a doubt has a gap")
     }
   }
 
   found
+}
+
+fn doubt_in(lines: [Line]) -> Doubt? {
+  last = try lines.last_where(line => line.possible() > 0)
+  Doubt { months: Span { start: lines[0].months.start, end: last.months.end } }
 }
 
 fn ledger_of(group: Block, lane: Lane, apartment: Apartment, household: Household) -> Ledger {

@@ -67,6 +67,36 @@ test "months that were underpaid or have no record don't change the totals" {
   expect (ledger.definite, ledger.possible) == (200_00, 0)
 }
 
+// Returns the kind, the first month and the stake of each household's lead.
+fn leads_of(payment_rows: Str, paper_rows: Str) -> List<Text> {
+  ledgers_of(payment_rows, paper_rows).map(ledger => {
+    ledger.lead.map(lead => "{lead.kind.name} {lead.months.start} {lead.stake}") else "none"
+  })
+}
+
+test "the lead is the document that could settle the most" {
+  stay = "A,Lee,2020-01,2020-12,1000\nA,Lee,2021-01,2021-12,1200"
+  expect leads_of(stay, complete) == ["none"]
+  expect leads_of(stay, "") == ["base 0 2640000"]
+  expect leads_of(stay, base) == ["other_notices 1 36720"]
+  expect leads_of(stay, base + "A,charge,2021-01,2021-12,,") == ["charge 12 66000"]
+}
+
+test "a household's lead may be a paper from before it moved in" {
+  stays = "A,Lee,2020-01,2020-12,1000\nA,Okafor,2021-01,2021-01,1100"
+  expect leads_of(stays, complete + "A,notice,2020-06,,1030,\nA,lease,2021-01,,1200,")
+    == ["none", "none"]
+  expect leads_of(
+    stays.replace("1100", "1200"),
+    complete + "A,notice,2020-06,,1030,\nA,lease,2021-01,,1200,",
+  ) == ["none", "notice 5 3360"]
+}
+
+test "of two documents that matter equally, the more recent is the lead" {
+  file = complete + "A,charge,2020-02,2020-02,,\nA,charge,2020-03,2020-03,,"
+  expect leads_of("A,Lee,2020-01,2020-12,1010", file) == ["charge 2 1000"]
+}
+
 test "apartments don't affect each other, in one block or in the next" {
   var payment_rows = "", paper_rows = ""
   for n in 0..40 {

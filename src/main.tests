@@ -73,6 +73,14 @@ test "damaged input gets ledgers or a message" (position: u16, new_byte: u8?, wh
 }
 
 test "every amount matches the plain version to the cent" (seed: u64) with scenarios {
+  compare_with_plain(seed)
+}
+
+test "a lost detail that makes no difference isn't the lead, even in a tie" with scenarios {
+  compare_with_plain(2330989972446893184)
+}
+
+fn compare_with_plain(seed: u64) {
   var rng = random.new(seed)
   years = invent.years(edit rng, rng.between(1, 6))
   var files = texts.Files {}, expected = List<Text>()
@@ -88,6 +96,8 @@ test "every amount matches the plain version to the cent" (seed: u64) with scena
     write_file("papers", files.papers)
     result = run_command("rules payments papers")
     expect result.exit_code == 0 and result.stderr == ""
-    expect result.stdout.lines().map(texts.single_spaced) == expected
+    lines = result.stdout.lines().map(texts.single_spaced)
+    expect lines.size == expected.size
+    for at, line in lines { expect line == expected[at] }
   })
 }

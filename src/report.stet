@@ -1,4 +1,5 @@
 // Writes ledgers for people to read.
+import ./leads { Lead }
 import ./ledger { Ledger, Line }
 import ./money { Cents, no_limit }
 import ./rules { Rules }
@@ -21,7 +22,27 @@ pub fn Printer.add_ledger(self, edit out: Text, ledger: Ledger) {
   for line in ledger.lines { @add_line(edit out, line) }
   out.add("Definite overcharge in all: {amount(ledger.definite)}\n")
   out.add("Possible overcharge besides, depending on missing papers: {amount(ledger.possible)}\n")
+  if ledger.lead is some(lead) {
+    out.add("Missing document that matters most: {@document(lead)}\n")
+    out.add("By itself it could settle: {amount(lead.stake)}\n")
+  } else {
+    out.add("No missing document would change these totals.\n")
+  }
+
   out.add("\n")
+}
+
+fn Printer.document(self, lead: Lead) -> Text {
+  from = @month_names[lead.months.start]
+  until = @month_names[lead.months.end - 1]
+  match lead.kind {
+    :base => "the registration or order that fixes the rent for {from}"
+    :notice => "a full, dated copy of the rent notice for {from}"
+    :lease => "the lease that began in {from}"
+    :charge => "the approval of the improvement charge that began in {from}"
+    :other_notices => "any rent notices for {from} to {until}"
+    :other_leases => "any leases that began from {from} to {until}"
+  }
 }
 
 fn Printer.add_line(self, edit out: Text, line: Line) {

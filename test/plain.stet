@@ -56,7 +56,8 @@ pub fn allowed(years: [Year], papers: [Paper]) -> List<Int> {
 fn known(detail: Int?) -> Int { detail else panic("the papers have nothing missing") }
 
 // A document, as the papers that it would amount to at the least and at the most.
-data Document { least: List<Paper>, most: List<Paper> }
+// It's unseen if nobody knows whether there was one.
+pub data Document { least: List<Paper>, most: List<Paper>, is_unseen: Bool = false }
 
 const long_ago = 100_000
 
@@ -119,7 +120,7 @@ fn documents(years: [Year], history: History) -> List<Document> {
         found[found.size - 1].least.extend(one.least)
         found[found.size - 1].most.extend(one.most)
       } else {
-        found.push(one)
+        found.push(Document { ..one, is_unseen: true })
       }
     }
   }
@@ -135,13 +136,15 @@ fn may_be_unseen(history: History, kind: Kind, month: Int) -> Bool {
 }
 
 pub data Month { paid: Int?, low: Int, high: Int }
-pub data Ledger { months: List<Month>, definite: Int, possible: Int }
+pub data Lead { document: Document, stake: Int }
+pub data Ledger { months: List<Month>, definite: Int, possible: Int, lead: Lead? }
 
 // Returns a ledger for each stay.
 pub fn ledgers(years: [Year], history: History) -> List<Ledger> {
   all = documents(years, history)
   low = allowed(years, all.flat_map(document => document.least))
   high = allowed(years, all.flat_map(document => document.most))
+  trials = trials_of(years, history, all)
   history.stays.map(stay => Ledger {
     months: List.filled_by(stay.paid.size, at => Month {
       paid: stay.paid[at],
@@ -150,6 +153,71 @@ pub fn ledgers(years: [Year], history: History) -> List<Ledger> {
     }),
     definite: overpaid(stay, high),
     possible: overpaid(stay, low) - overpaid(stay, high),
+    lead: best_lead(stay, low, high, trials),
+  })
+}
+
+// The estimates if one document is found to say the most, or found to say the least.
+data Trial { document: Document, low: List<Int>, high: List<Int> }
+
+// A document isn't worth looking for if it's void, or if its lost details make no difference.
+fn is_worth_finding(years: [Year], history: History, document: Document) -> Bool {
+  if document.is_unseen { return true }
+  (least, most) = (document.least[0], document.most[0])
+  year = years[most.from / 12]
+  match most.kind {
+    :notice => {
+      asked = [least, most].map(paper => {
+        if known(paper.days_ahead) >= year.notice_days { known(paper.amount) } else { 0 }
+      })
+
+      asked[0] != asked[1] and not history.has(:base, most.from)
+    }
+    :lease => least.amount != most.amount and not history.has(:base, most.from)
+    :charge => {
+      months_left = min(year.charge_months, 12 * years.size - most.from)
+      (months_left > 0 and least.amount != most.amount)
+        or (months_left > 1 and least.until != most.until)
+    }
+    :base | :statement => least.amount != most.amount
+  }
+}
+
+fn trials_of(years: [Year], history: History, all: [Document]) -> List<Trial> {
+  var trials = List<Trial>()
+  for found, document in all {
+    if not is_worth_finding(years, history, document) { continue }
+    var low = List<Paper>(), high = List<Paper>()
+    for at, each in all {
+      low.extend(if at == found { each.most } else { each.least })
+      high.extend(if at == found { each.least } else { each.most })
+    }
+
+    trials.push(Trial { document, low: allowed(years, low), high: allowed(years, high) })
+  }
+
+  trials
+}
+
+fn best_lead(stay: Stay, low: [Int], high: [Int], trials: [Trial]) -> Lead? {
+  var last_doubt: Int? = none
+  for month in stay.from..=stay.until() {
+    paid = stay.paid[month - stay.from] else continue
+    if paid > low[month] and high[month] > low[month] { last_doubt = month }
+  }
+
+  last = try last_doubt
+  candidates = trials.filter(trial => trial.document.most[0].from <= last).map(trial => Lead {
+    document: trial.document,
+    stake: max(
+      overpaid(stay, trial.high) - overpaid(stay, high),
+      overpaid(stay, low) - overpaid(stay, trial.low),
+    ),
+  })
+
+  candidates.max_by(lead => {
+    first = lead.document.most[0]
+    (lead.stake, first.from, not lead.document.is_unseen, -Int(first.kind))
   })
 }
 

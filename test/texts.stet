@@ -1,6 +1,6 @@
 // Writes histories as the program's input, and the plain version's ledgers as its output.
 import time { YearMonth }
-import ./plain { History, Ledger, Year, unlimited }
+import ./plain { Document, History, Ledger, Year, unlimited }
 
 // Rule years start in October, so that they can't be confused with calendar years.
 fn month_name(month: Int) -> YearMonth {
@@ -75,7 +75,28 @@ fn ledger_lines(ledger: Ledger, first_month: Int) -> List<Text> {
 
   lines.push("Definite overcharge in all: {decimal(ledger.definite)}")
   lines.push("Possible overcharge besides, depending on missing papers: {decimal(ledger.possible)}")
+  if ledger.lead is some(lead) {
+    lines.push("Missing document that matters most: {name_of(lead.document)}")
+    lines.push("By itself it could settle: {decimal(lead.stake)}")
+  } else {
+    lines.push("No missing document would change these totals.")
+  }
+
   lines
+}
+
+fn name_of(document: Document) -> Text {
+  from = month_name(document.most[0].from)
+  until = month_name(document.most[document.most.size - 1].from)
+  match document.most[0].kind {
+    :notice if document.is_unseen => "any rent notices for {from} to {until}"
+    :lease if document.is_unseen => "any leases that began from {from} to {until}"
+    :base => "the registration or order that fixes the rent for {from}"
+    :notice => "a full, dated copy of the rent notice for {from}"
+    :lease => "the lease that began in {from}"
+    :charge => "the approval of the improvement charge that began in {from}"
+    :statement => panic("a statement is never missing")
+  }
 }
 
 fn estimate(cents: Int) -> Text {
