@@ -25,6 +25,39 @@ test "the example's ledgers" with scenarios {
   })
 }
 
+test "the summary has a row for each household" with scenarios {
+  with_tool(() => {
+    expect run_command("--summary rules payments papers").stdout.lines() == [
+      "apartment,household,from,until,definite,possible,missing_document,could_settle",
+      "4B,Rivera,2020-01,2023-12,1621.92,1738.08,any rent notices for 2022-01 to 2022-12,1248.48",
+      "1A,Lee,2020-01,2021-03,216.00,0.00,,",
+      "1A,Okafor,2021-05,2022-12,918.00,1632.00,the lease that began in 2021-05,1632.00",
+      "2C,Haddad,2022-06,2023-12,0.00,26600.00,"
+        + "the registration or order that fixes the rent for 2022-06,26600.00",
+    ]
+  })
+}
+
+test "a name can't run as a formula in the summary" with scenarios {
+  with_tool(() => {
+    write_file("payments", example_payments.replace("Lee", `"=Lee, Ann"`))
+    expect run_command("--summary rules payments papers").stdout.contains(`1A,"'=Lee, Ann",`)
+  })
+}
+
+test "one apartment or one household can be printed alone" with scenarios {
+  ledgers = example_ledgers.split_text("\n\n").map(text => "{text}\n\n")
+  with_tool(() => {
+    expect run_command("rules payments papers --apartment 1A").stdout == ledgers[1] + ledgers[2]
+    expect run_command("rules payments papers --apartment 1A --household Okafor").stdout
+      == ledgers[2]
+    expect run_command("rules payments papers --apartment 4B --household Okafor") == CommandResult {
+      exit_code: 2,
+      stderr: "rentcheck: the payments have no such apartment or household\n",
+    }
+  })
+}
+
 test "a mistake is reported with its file and line, and no ledger is printed" with scenarios {
   with_tool(() => {
     write_file("papers", example_papers + "9Z,base,2020-01,,1000,,\n")

@@ -1,4 +1,5 @@
-// Writes ledgers for people to read.
+// Writes ledgers for households to read, and a summary for the union's spreadsheet.
+import csv
 import ./leads { Lead }
 import ./ledger { Ledger, Line }
 import ./money { Cents, no_limit }
@@ -16,7 +17,34 @@ pub fn Printer.new(local_rules: Rules) -> Printer {
   Printer { month_names: names }
 }
 
-pub fn Printer.add_ledger(self, edit out: Text, ledger: Ledger) {
+pub const summary_header =
+  "apartment,household,from,until,definite,possible,missing_document,could_settle\n"
+
+pub fn Printer.ledgers(self, all: [Ledger]) -> Text {
+  var out = ""
+  for ledger in all { @add_ledger(edit out, ledger) }
+  out
+}
+
+// Returns a row for each household, with no header.
+pub fn Printer.summary(self, all: [Ledger]) -> Text {
+  var out = csv.Writer.for_people(',', line_ending: :lf)
+  for ledger in all {
+    out.write_cell(ledger.apartment)
+    out.write_cell(ledger.household)
+    out.write_cell(@month_names[ledger.lines[0].months.start])
+    out.write_cell(@month_names[ledger.lines[ledger.lines.size - 1].months.end - 1])
+    out.write_cell(amount(ledger.definite))
+    out.write_cell(amount(ledger.possible))
+    out.write_cell(ledger.lead.map(lead => @document(lead)) else "")
+    out.write_cell(ledger.lead.map(lead => amount(lead.stake)) else "")
+    out.end_row()
+  }
+
+  out.take_text()
+}
+
+fn Printer.add_ledger(self, edit out: Text, ledger: Ledger) {
   out.add("Apartment {ledger.apartment}, household {ledger.household} (amounts for each month)\n")
   out.add(headings)
   for line in ledger.lines { @add_line(edit out, line) }
