@@ -4,13 +4,18 @@
 // three are free of mistakes.
 import cli
 import io
+import parallel
 import system
 import ./ledger
-import ./papers
-import ./payments
+import ./papers { Paper }
+import ./payments { Apartment }
 import ./report
-import ./rules
+import ./rules { Rules }
 import ./sheet
+
+// These count apartments. A job is what one core takes at a time.
+const job_size = 128
+const batch_size = 32 * job_size
 
 // Checks years of rent increases against the local rules, and prints each household's ledger.
 data Options {
@@ -36,6 +41,16 @@ fn Options.wants(self, apartment: Str, household: Str) -> Bool {
     and (@household is none or @household == household)
 }
 
+// Returns the range of apartments that has all that's wanted, or none if a name matches nothing.
+fn Options.range_in(self, apartments: [Apartment]) -> (Size, Size)? {
+  if @apartment is none and @household is none { return (0, apartments.size) }
+  first = try apartments.find_where(each => {
+    each.households.any(household => @wants(each.name, household.name))
+  })
+
+  (first, if @apartment is none { apartments.size } else { first + 1 })
+}
+
 // The texts are messages for the user.
 type Failure = unreadable(Text) | mistaken(Text) | no_match | write_failed(Text)
 
@@ -49,25 +64,31 @@ fn run(options: Options) {
   apartments = read(options.payments, text => payments.parse(text, local_rules))
   files = read(options.papers, text => papers.parse(text, local_rules, apartments))
 
-  is_filtered = options.apartment is not none or options.household is not none
-  has_match = apartments.any(apartment => {
-    apartment.households.any(household => options.wants(apartment.name, household.name))
-  })
-
-  if is_filtered and not has_match { fail Failure.no_match }
-
-  printer = report.Printer(local_rules)
-  var ledgers = ledger.ledgers(local_rules, apartments, files)
-  ledgers.retain(each => options.wants(each.apartment, each.household))
-  out = if options.summary {
-    report.summary_header + printer.summary(ledgers)
-  } else {
-    printer.ledgers(ledgers)
-  }
-
-  io.with_stdout(add => add(out)) catch e {
+  (start, end) = options.range_in(apartments) else fail Failure.no_match
+  print(options, local_rules, apartments[start..end], files[start..end]) catch e {
     fail Failure.write_failed("the output is incomplete: {e.text()}")
   }
+}
+
+// Works on all cores, and writes each batch before it starts the next, since the ledgers are
+// larger than the input.
+fn print(options: Options, local_rules: Rules, apartments: [Apartment], files: [List<Paper>]) {
+  printer = report.Printer(local_rules)
+  io.with_stdout(add => {
+    if options.summary { add(report.summary_header) }
+    for batch in 0..apartments.size by batch_size {
+      size = min(batch_size, apartments.size - batch)
+      texts = parallel.filled_by(size.ceil_div(job_size), job => {
+        start = batch + job * job_size
+        end = min(start + job_size, apartments.size)
+        var ledgers = ledger.ledgers(local_rules, apartments[start..end], files[start..end])
+        ledgers.retain(each => options.wants(each.apartment, each.household))
+        if options.summary { printer.summary(ledgers) } else { printer.ledgers(ledgers) }
+      })
+
+      for text in texts { add(text) }
+    }
+  })
 }
 
 // Prints the message on standard error, with any control characters escaped, and returns the code.

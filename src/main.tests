@@ -51,6 +51,7 @@ test "one apartment or one household can be printed alone" with scenarios {
     expect run_command("rules payments papers --apartment 1A").stdout == ledgers[1] + ledgers[2]
     expect run_command("rules payments papers --apartment 1A --household Okafor").stdout
       == ledgers[2]
+    expect run_command("rules payments papers --household Lee").stdout == ledgers[1]
     expect run_command("rules payments papers --apartment 4B --household Okafor") == CommandResult {
       exit_code: 2,
       stderr: "rentcheck: the payments have no such apartment or household\n",

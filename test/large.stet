@@ -1,0 +1,58 @@
+// Runs the built program on 100,000 apartments over 25 years, and compares ledgers from all through
+// its output with the plain version's. Other tests run vector code a lane at a time, so this is the
+// one that tries the real instructions, and all the cores.
+import error
+import exec
+import io
+import random
+import ./invent
+import ./texts
+
+const apartment_count = 100_000
+const compare_every = 97  // This is odd, so the compared apartments fall in every lane.
+
+fn main() {
+  var rng = random.new(1), files = texts.Files {}, expected = List<Text>(), households = 0
+  years = invent.years(edit rng, 25)
+  for number in 0..apartment_count {
+    history = invent.apartment(edit rng, years).held
+    files.add(number, history)
+    households += history.stays.size
+    if number % compare_every == 0 {
+      expected.append(texts.expected_lines(years, number, history))
+    }
+  }
+
+  io.save("rules.csv", texts.rules(years), durable: false)
+  io.save("payments.csv", files.payments, durable: false)
+  io.save("papers.csv", files.papers, durable: false)
+
+  program = Env.get("PROGRAM") else fail error.other("PROGRAM isn't set")
+  output = exec.output(
+    "{program} rules.csv payments.csv papers.csv",
+    timeout: 5m,
+    max_output_bytes: 1 << 30,
+  )
+
+  var ledgers = 0, compared = 0, is_compared = false
+  for line in output.split('\n') {
+    if line.strip_prefix("Apartment A") is some(rest) {
+      number = rest.cut(',').0.to_int() else fail error.other("no apartment in: {line}")
+      is_compared = number % compare_every == 0
+      ledgers += 1
+    }
+
+    if not is_compared or compared == expected.size { continue }
+    if texts.single_spaced(line) != expected[compared] {
+      fail error.other("expected: {expected[compared]}, but got: {line}")
+    }
+
+    compared += 1
+  }
+
+  if ledgers != households or compared != expected.size {
+    fail error.other(
+      "got {ledgers} of {households} ledgers, and {compared} of {expected.size} lines"
+    )
+  }
+}
