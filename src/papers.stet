@@ -34,19 +34,24 @@ pub fn parse(text: Str, local_rules: Rules, apartments: [Apartment]) -> List<Lis
   var positions = Map<Str, Size>()
   for position, apartment in apartments { positions[apartment.name] = position }
 
-  var files = List.filled(apartments.size, List<Paper>())
-  sheet.each_row<Row>(text, (row, line) => {
-    // Skipping a paper whose apartment is misspelled could make a lawful rent look like an
-    // overcharge.
-    position = positions.get(row.apartment)
-      else fail Mistake { line, message: "the payments have no apartment {row.apartment}" }
-    files[position].push(row.read(local_rules, line))
+  groups = sheet.grouped<Row, Paper>(text, (take row, line) => {
+    paper = row.read(local_rules, line)
+    (row.apartment, paper)
   })
 
-  for edit file in files {
+  var files = List.filled(apartments.size, List<Paper>())
+  for name, file in take groups {
+    // Skipping a paper whose apartment is misspelled could make a lawful rent look like an
+    // overcharge.
+    position = positions.get(name)
+      else fail Mistake { line: file[0].line, message: "the payments have no apartment {name}" }
+    files[position] = file
+  }
+
+  files.parallel_each((_, edit file) => {
     file.sort_by(paper => paper.month)
     refuse_conflicts(file)
-  }
+  })
 
   files
 }

@@ -1,5 +1,6 @@
 // What each household paid, which also says who lived in each apartment, and when.
 import csv
+import parallel
 import time { YearMonth }
 import ./money { Amount, Cents }
 import ./rules { Rules, Span }
@@ -28,8 +29,7 @@ data Entry { household: Text, payment: Payment, line: Int }
 
 // Rows may come in any order. Apartments are returned in the order of their first rows.
 pub fn parse(text: Str, local_rules: Rules) -> List<Apartment> {
-  var entries = Map<Text, List<Entry>>()
-  sheet.each_row<Row>(text, (row, line) => {
+  entries = sheet.grouped<Row, Entry>(text, (take row, line) => {
     if row.until < row.from { fail Mistake { line, message: "until is before from" } }
     months = Span {
       start: local_rules.locate(row.from, line),
@@ -37,10 +37,11 @@ pub fn parse(text: Str, local_rules: Rules) -> List<Apartment> {
     }
 
     payment = Payment { months, paid: row.paid.map(money.cents) }
-    entries.get_or_insert(row.apartment, []).push(Entry { household: row.household, payment, line })
+    (row.apartment, Entry { household: row.household, payment, line })
   })
 
-  entries.map((name, own) => Apartment { name, households: households_of(own) })
+  named = entries.map((name, own) => (name[..], own[..]))
+  parallel.map(named, ((name, own)) => Apartment { name, households: households_of(own) })
 }
 
 fn households_of(entries: [Entry]) -> List<Household> {
