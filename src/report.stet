@@ -8,7 +8,9 @@ import ./rules { Rules }
 const headings =
   "From     Until    Months        Paid         Low        High    Definite    Possible\n"
 
+// This leaves room before the largest amount, 9999999.99.
 const column_width = 12
+const spaces = " ".repeat(column_width)
 
 pub type Printer { month_names: List<Text> }
 
@@ -75,8 +77,8 @@ fn Printer.document(self, lead: Lead) -> Text {
 
 fn Printer.add_line(self, edit out: Text, line: Line) {
   out.add("{@month_names[line.months.start]}  {@month_names[line.months.end - 1]}")
-  out.add("{line.months.end - line.months.start}".pad_start(8))
-  if line.paid is some(paid) { add_amount(edit out, paid) } else { add_cell(edit out, "unknown") }
+  add_number(edit out, line.months.end - line.months.start, 8)
+  if line.paid is some(paid) { add_amount(edit out, paid) } else { add_word(edit out, "unknown") }
   add_amount(edit out, line.low)
   add_amount(edit out, line.high)
   add_amount(edit out, line.definite())
@@ -84,10 +86,25 @@ fn Printer.add_line(self, edit out: Text, line: Line) {
   out.push('\n')
 }
 
+// Most of the output comes through here, so it writes straight to `out` and allocates nothing.
 fn add_amount(edit out: Text, cents: Cents) {
-  add_cell(edit out, if cents == no_limit { "no limit" } else { amount(cents) })
+  if cents == no_limit { return add_word(edit out, "no limit") }
+  add_number(edit out, cents / 100, column_width - 3)
+  out.push('.')
+  out.push('0' + u8(cents / 10 % 10))
+  out.push('0' + u8(cents % 10))
 }
 
-fn add_cell(edit out: Text, cell: Str) { out.add(cell.pad_start(column_width)) }
+fn add_number(edit out: Text, number: Size, width: Size) {
+  var digits = 1, rest = number / 10
+  while rest > 0 { (digits, rest) = (digits + 1, rest / 10) }
+  out.add(spaces[..width - digits])
+  out.add_int(number)
+}
+
+fn add_word(edit out: Text, word: Str) {
+  out.add(spaces[..column_width - word.size])
+  out.add(word)
+}
 
 fn amount(cents: Int) -> Text { "{money.Hundredths.units(cents)}" }
