@@ -49,7 +49,7 @@ pub inline fn Estimate.allowed(self, charges: Cents, caps: Caps) -> Cents {
   plus(@rent, min(charges, caps.charges))
 }
 
-spec fn is_at_most(a: Estimate, b: Estimate) -> Bool {
+pub spec fn is_at_most(a: Estimate, b: Estimate) -> Bool {
   a.rent <= b.rent and a.notice_ceiling <= b.notice_ceiling and a.lease_ceiling <= b.lease_ceiling
 }
 

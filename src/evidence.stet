@@ -105,7 +105,7 @@ table channel_of(kind: Kind, has_market_leases: Bool) -> Channel {
 fn charge_term(start: Month, amount: Cents?, end: Month?, local_rules: Rules) -> Term {
   claim result.channel == :charge and result.start == start
   claim result.least.end <= result.most.end <= start + local_rules.years[start / 12].charge_months
-  claim if end is some(approved) and approved > start { result.most.end <= approved }
+  claim if end is some(approved) { result.most.end <= approved }
 
   latest = min(start + local_rules.year_of(start).charge_months, local_rules.month_count())
   Term {
