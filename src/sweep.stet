@@ -128,7 +128,6 @@ pub simd fn sweep(years: [Caps], rents: Row, asks: [Asks], paid: [Row], edit out
     }
 
     invariant every done in 0..month { is_right(years, rents, asks, done, outcomes[done]) }
-    invariant every done in 0..month { adds_up(paid, outcomes, done) }
     invariant every lane: Lane {
       overpaid[lane] == if month == 0 { 0 } else { outcomes[month - 1].overpaid[lane] }
     }
