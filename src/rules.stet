@@ -41,6 +41,10 @@ pub fn parse(text: Str) -> Rules {
       fail Mistake { line, message: "a rule year has to start 12 months after the one above it" }
     }
 
+    if row.starts.plus_months(11) is none {
+      fail Mistake { line, message: "a rule year has to end by 9999-12" }
+    }
+
     first_month = first
     years.push(row.year(line))
   })
@@ -77,7 +81,7 @@ pub fn Rules.month(self, name: YearMonth) -> Month? {
 }
 
 pub fn Rules.name(self, month: Month) -> YearMonth {
-  @first_month.plus_months(month) else panic("every month that's kept was read from a file")
+  @first_month.plus_months(month) else panic("every rule year ends by 9999-12")
 }
 
 // The notice period runs to the first day of the month in which the new rent starts.

@@ -23,6 +23,8 @@ test "a notice served exactly its period ahead is on time" {
 
 test "mistakes are reported with their lines" {
   expect mistake_in("") == "1: no rule years"
+  expect mistake_in("9999-01,3,30,10,55,72\n") == "none"
+  expect mistake_in("9999-02,3,30,10,55,72\n") == "2: a rule year has to end by 9999-12"
   expect mistake_in("2019-01,3,30,10,55,72\n2021-01,3,30,10,55,72\n")
     == "3: a rule year has to start 12 months after the one above it"
   expect mistake_in("2019-01,3,30,101,55,72\n")
