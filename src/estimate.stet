@@ -32,7 +32,8 @@ pub inline fn Estimate.after(self, notice: Cents, lease: Cents) -> Estimate {
   claim result.notice_ceiling == @notice_ceiling and result.lease_ceiling == @lease_ceiling
   claim @rent <= result.rent <= max(@rent, max(notice, lease))
   claim result.rent <= max(@rent, max(@notice_ceiling, @lease_ceiling))
-  claim if lease == 0 { result.rent <= max(@rent, @notice_ceiling) }
+  claim result.rent <= max(@rent, @notice_ceiling) or result.rent <= min(lease, @lease_ceiling)
+  claim result.rent <= max(@rent, @lease_ceiling) or result.rent <= min(notice, @notice_ceiling)
   claim if notice <= @notice_ceiling { result.rent >= notice }
   claim if lease <= @lease_ceiling { result.rent >= lease }
 
