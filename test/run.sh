@@ -1,6 +1,7 @@
 #!/bin/sh
 # Tests the output and exit codes of the built program, $PROGRAM. It runs in an empty folder.
-set -eu
+set -e
+set -u
 
 # Runs a command, saves what it prints in the files out and err, and checks its exit code.
 expect_exit() {
@@ -17,6 +18,13 @@ expect_exit() {
 expect_text() {
   grep -qF -- "$2" "$1" || { echo "expected '$2' in $1, but got: $(cat "$1")"; exit 1; }
 }
+
+example=$(dirname "$0")/../example
+expect_exit 0 "$PROGRAM" "$example/rules.csv" "$example/payments.csv" "$example/papers.csv"
+diff "$example/ledgers.txt" out
+
+expect_exit 1 "$PROGRAM" "$example/rules.csv" "$example/papers.csv" "$example/payments.csv"
+expect_text err 'papers.csv:2: '
 
 expect_exit 2 "$PROGRAM" missing missing missing
 expect_text err 'no such file or folder'
