@@ -25,3 +25,21 @@ someone who knows the local law.
 5. The rent never rises in a year by more than the rules allow, and never on short notice.
 6. Every amount matches the plain version to the cent.
 7. A household with money in doubt is told which missing document could settle the most of it.
+
+## Other rules that a user would notice
+- A base rent is the last word on its month, over a notice or a lease in the same month.
+- Of two notices for one month, the higher counts. Two base rents or two leases in a month are refused.
+- A notice later in the year of a vacancy gets only the yearly cap, over the rent as the year began.
+- Charges in the same month add up, and carry on when a new household moves in. They need no notice.
+- A charge whose end is lost lasted at least its first month.
+- A month that was underpaid, or whose payment is unknown, takes nothing off another's overcharge.
+- A statement doesn't rule out the lease of a household that's known to have moved in.
+- An estimate of 10,000,000.00 or more is shown as `no limit`.
+- Of documents that could settle the same amount, the one that starts latest is named. That amount is
+  0.00 when it would take several documents to settle anything.
+- A household with no money in doubt isn't given a document.
+- A month outside the rule years is refused, except for the `until` of a charge or a statement.
+- A paper for an apartment with no payments is refused, since its name may be misspelled. Names have
+  to match exactly, apart from spaces around them.
+- A month belongs to one household, and a household that comes back after another needs a new name.
+- Apartments are printed in the order of their first payments in the file, and households by date.
