@@ -9,8 +9,16 @@ const year_count = 20
 const month_count = 12 * year_count
 
 const streets: List<Text> = [
-  "Garfield Ave", "Elm St", "Prospect Pl", "Martin Luther King Blvd", "Ocean Pkwy", "Union St",
-  "Lincoln Rd", "Kent Ave", "Maple Ct", "St Marks Pl",
+  "Garfield Ave",
+  "Elm St",
+  "Prospect Pl",
+  "Martin Luther King Blvd",
+  "Ocean Pkwy",
+  "Union St",
+  "Lincoln Rd",
+  "Kent Ave",
+  "Maple Ct",
+  "St Marks Pl",
 ]
 
 const surnames: List<Text> = [
@@ -19,7 +27,16 @@ const surnames: List<Text> = [
 ]
 
 const notes: List<Text> = [
-  "", "", "", "", "", "", "photo", "from the tenant", `"scanned, page 2"`, `"signed ""A. Diaz"""`,
+  "",
+  "",
+  "",
+  "",
+  "",
+  "",
+  "photo",
+  "from the tenant",
+  `"scanned, page 2"`,
+  `"signed ""A. Diaz"""`,
 ]
 
 data City { caps: List<Int>, payments: Text, papers: Text }
@@ -59,13 +76,23 @@ fn City.add_stay(
   var rent = opening_rent
   for month in start..end by 12 {
     from = month_name(month)
-    percent = if month == start { rng.below(12_00) } else { @caps[month / 12] + rng.below(200) - 80 }
+    percent = if month == start {
+      rng.below(12_00)
+    } else {
+      @caps[month / 12] + rng.below(200) - 80
+    }
+
     if month > 0 { rent += rent * percent / 100_00 }
     if rng.chance(0.667) {
       amount = if rng.chance(0.03) { "" } else { decimal(rent) }
       date = from.first_day().plus_days(-rng.between(50, 120)) else panic("the date is recent")
       served = if rng.chance(0.05) { "" } else { "{date}" }
-      cells = if month == start { "lease,{from},,{amount}," } else { "notice,{from},,{amount},{served}" }
+      cells = if month == start {
+        "lease,{from},,{amount},"
+      } else {
+        "notice,{from},,{amount},{served}"
+      }
+
       @add_paper(edit rng, apartment, cells)
     }
 

@@ -1,157 +1,224 @@
 // Lays out up to 16 apartments side by side, and works out both of their estimates.
-import ./estimate { Caps }
-import ./evidence { Channel, Reading, Term }
-import ./money { Cents, plus }
+import masks
+import ./charges { Charge, Level, as_cents }
+import ./estimate { Estimate }
+import ./evidence { Evidence, Reading, Start }
+import ./leads { Estimated, Lead, Search, Stay }
+import ./money { Cents, excess, no_limit, plus }
+import ./papers { Paper }
 import ./payments { Household }
 import ./rules { Month, Rules, Span }
-import ./sweep { Asks, Lane, Outcome, Row, lanes }
+import ./sweep { Lane, Row, lanes }
 
-// The low estimate takes the least that each term could ask for, and the high one the most.
-pub type Side = low | high
-
-fn Side.reading(self, term: Term) -> Reading {
-  match self {
-    :low => term.least
-    :high => term.most
-  }
+// One month of each ledger. `paid` is `no_limit` if it isn't known.
+pub data Amounts {
+  paid: Row = [0; lanes],
+  low: Row = [0; lanes],
+  high: Row = [0; lanes],
+  high_rent: Row = [0; lanes],  // This leaves out the charges.
 }
 
-fn Side.opposite(self) -> Side {
-  if self is :low { :high } else { :low }
+// A household's totals, in cents. There's a lead if `possible` isn't 0.
+pub data Totals { stay: Span, definite: Int, possible: Int, lead: Lead? }
+
+// `line_starts` has a bit for each month whose amounts differ from the month before's. `reading`
+// and `estimated` hold only one year at a time, so that they stay in the nearest cache.
+pub type Block {
+  pub readonly evidence: Evidence,
+  charges: [List<Charge>; lanes],
+  levels: [List<Level>; lanes],
+  searches: [Search; lanes],
+  reading: Box<Reading>,
+  estimated: Box<Estimated>,
+  pub readonly amounts: List<Amounts>,
+  line_starts: List<[u64; lanes]>,
 }
-
-// `trial` has the outcomes of the latest trial, in its months only.
-data Track { asks: List<Asks>, outcomes: List<Outcome>, trial: List<Outcome> }
-
-// Each list but `years` has an item for each month. A payment that isn't known is 0 in `paid`, so
-// it's never an overcharge.
-pub type Block { years: List<Caps>, paid: List<Row>, tracks: [Track; 2], trial_start: Month = 0 }
 
 pub fn Block.new(local_rules: Rules) -> Block {
   months = local_rules.month_count()
-  outcomes = List.filled(months, Outcome {})
-  track = Track { asks: List.filled(months, Asks {}), outcomes, trial: outcomes }
   Block {
-    years: local_rules.years.map(year => year.caps),
-    paid: List.filled(months, [0; lanes]),
-    tracks: [track, track],
+    evidence: Evidence(local_rules),
+    charges: [List<Charge>(); lanes],
+    levels: [List<Level>(); lanes],
+    searches: [Search(); lanes],
+    reading: Box.of(Reading {}),
+    estimated: Box.of(Estimated {}),
+    amounts: List.filled(months, Amounts {}),
+    line_starts: List.filled(months / 64 + 1, [0; lanes]),
   }
 }
 
+// Makes way for other apartments, once these have been advanced.
 pub fn Block.clear(edit self) {
-  @paid.fill([0; lanes])
-  for edit track in @tracks { track.asks.fill(Asks {}) }
+  @evidence.clear()
+  @line_starts.fill([0; lanes])
+  for edit own in @charges { own.clear() }
+  for edit search in @searches { search.clear() }
 }
 
 // Puts an apartment in a lane that's empty.
-pub fn Block.load(edit self, lane: Lane, households: [Household], terms: [Term]) {
+pub fn Block.load(
+  edit self,
+  lane: Lane,
+  households: [Household],
+  file: [Paper],
+  local_rules: Rules,
+) {
+  for paper in file {
+    month = paper.month
+    match paper.content {
+      :base(rent) => @evidence.add_paper(lane, :base, month, rent else no_limit)
+      :lease(rent) => @evidence.add_paper(lane, :lease, month, rent else no_limit)
+      :notice(_, some(served)) if not local_rules.is_on_time(served, month) => {}
+      :notice(some(rent), some(_)) => @evidence.add_paper(lane, :notice, month, rent)
+      :notice(rent, _) => @evidence.add_paper(lane, :doubtful_notice, month, rent else no_limit)
+      :statement(end) => @evidence.add_paper(lane, :statement, month, u32(end))
+      :charge(amount, end) => @charges[lane].push(Charge(month, amount, end, local_rules))
+    }
+  }
+
+  charges.add_up(@charges[lane], edit @levels[lane])
+  for level in @levels[lane] {
+    @evidence.set_charges(lane, level.month, (as_cents(level.least), as_cents(level.most)))
+  }
+
   for household in households {
     for payment in household.payments {
-      paid = payment.paid else continue
-      for edit row in @paid[payment.months.start..payment.months.end] { row[lane] = paid }
+      @evidence.set_paid(lane, payment.months.start, payment.paid else no_limit)
+      @evidence.set_paid(lane, payment.months.end, no_limit)
     }
-  }
 
-  for side in Side.all {
-    for term in terms {
-      reading = side.reading(term)
-      add(edit @tracks[Int(side)].asks[term.start..reading.end], lane, term, reading.amount)
+    @evidence.add_stay(lane, household.stay, local_rules)
+    @searches[lane].add_stay(household.stay)
+  }
+}
+
+pub fn Block.advance(edit self, local_rules: Rules) {
+  edit real = @estimated
+  (real.low[11], real.high[11]) = (sweep.Outcome {}, sweep.Outcome {})
+  real.doubt_ends[11] = [0; lanes]
+  for at, year in local_rules.years {
+    start = 12 * at
+    @evidence.read(start, year, edit @reading)
+    (real.low_start, real.high_start) = (real.low[11], real.high[11])
+    sweep.sweep([year.caps], real.low_start, @reading.least, @reading.known_paid, edit real.low)
+    sweep.sweep([year.caps], real.high_start, @reading.most, @reading.known_paid, edit real.high)
+    record(start, @reading, edit real, edit @amounts, edit @line_starts)
+    for lane, edit search in @searches { search.advance(lane, start, year.caps, @reading, real) }
+  }
+}
+
+// Keeps what the ledgers need of one year.
+simd fn record(
+  start: Start,
+  reading: Reading,
+  edit real: Estimated,
+  edit amounts: [Amounts],
+  edit line_starts: [[u64; lanes]],
+) {
+  var before = amounts[max(start - 1, 0)], doubt_end = real.doubt_ends[11]
+  var starts = [u32(0); lanes], crossed: u16 = 0
+  edit months = amounts[start..start + 12]
+  for at in 0..12 {
+    now = Amounts {
+      paid: reading.paid[at],
+      low: real.low[at].allowed,
+      high: real.high[at].allowed,
+      high_rent: real.high[at].rent,
     }
-  }
-}
 
-// Charges in the same month add up. Of two notices or leases, the higher one counts.
-fn add(edit months: [Asks], lane: Lane, term: Term, amount: Cents) {
-  match term.channel {
-    :base => for edit asks in months { asks.base[lane] = amount + 1 }
-    :notice => for edit asks in months { asks.notice[lane] = max(asks.notice[lane], amount) }
-    :lease => for edit asks in months { asks.lease[lane] = max(asks.lease[lane], amount) }
-    :charge => for edit asks in months { asks.charge[lane] = plus(asks.charge[lane], amount) }
-  }
-}
-
-pub fn Block.advance(edit self) {
-  for edit track in @tracks {
-    sweep.sweep(@years, [0; lanes], track.asks, @paid, edit track.outcomes)
-  }
-}
-
-pub fn Block.allowed(self, side: Side, lane: Lane, month: Month) -> Cents {
-  @tracks[Int(side)].outcomes[month].allowed[lane]
-}
-
-// Adds up what was paid above one estimate. A month that was underpaid takes nothing off.
-pub fn Block.overpaid(self, side: Side, lane: Lane, months: Span) -> Int {
-  overpaid_in(@tracks[Int(side)].outcomes, lane, months)
-}
-
-fn overpaid_in(outcomes: [Outcome], lane: Lane, months: Span) -> Int {
-  require months.start < months.end
-
-  before: u64 = if months.start == 0 { 0 } else { outcomes[months.start - 1].overpaid[lane] }
-  Int(outcomes[months.end - 1].overpaid[lane] - before)
-}
-
-// Supposes that the document for one gap is found, and moves each estimate as far toward the other
-// as it could. The two estimates never read each other, so one trial tries both extremes.
-pub fn Block.suppose_found(edit self, lane: Lane, terms: [Term], gap: Size) {
-  @reload(lane, terms, gap, is_found: true)
-}
-
-pub fn Block.suppose_missing(edit self, lane: Lane, terms: [Term], gap: Size) {
-  @reload(lane, terms, gap, is_found: false)
-}
-
-// Lays out the gap's months and channel again, since other terms may share them.
-fn Block.reload(edit self, lane: Lane, terms: [Term], gap: Size, is_found: Bool) {
-  Span { start, end } = terms[gap].months()
-  channel = terms[gap].channel
-  for edit track in @tracks { erase(edit track.asks[start..end], lane, channel) }
-  for at, term in terms {
-    if term.start >= end { break }
-    if term.most.end <= start or term.channel != channel { continue }
-    for side in Side.all {
-      reading = (if is_found and at == gap { side.opposite() } else { side }).reading(term)
-      (first, last) = (max(term.start, start), min(reading.end, end))
-      if first < last {
-        add(edit @tracks[Int(side)].asks[first..last], lane, term, reading.amount)
+    next = u32(start + at + 1)
+    for lane in 0..lanes {
+      (low, high) = (now.low[lane], now.high[lane])
+      difference =
+        (now.paid[lane] ^ before.paid[lane]) | (low ^ before.low[lane]) | (high ^ before.high[lane])
+      starts[lane] |= if difference != 0 { u32(1) << at } else { 0 }
+      doubt_end[lane] = if min(reading.known_paid[at][lane], high) > low {
+        next
+      } else {
+        doubt_end[lane]
       }
     }
+
+    crossed |= masks.bitmask_x16(lane => now.low[lane] > now.high[lane])
+    real.doubt_ends[at] = doubt_end
+    months[at] = now
+    before = now
+  }
+
+  if crossed != 0 { panic("no low estimate is above its high one") }
+  (word, bit) = (start / 64, start % 64)
+  edit first = line_starts[word]
+  for lane in 0..lanes { first[lane] |= u64(starts[lane]) <<% bit }
+  if bit > 52 {
+    edit second = line_starts[word + 1]
+    for lane in 0..lanes { second[lane] = u64(starts[lane]) >> (64 - bit) }
   }
 }
 
-fn erase(edit months: [Asks], lane: Lane, channel: Channel) {
-  match channel {
-    :base => for edit asks in months { asks.base[lane] = 0 }
-    :notice => for edit asks in months { asks.notice[lane] = 0 }
-    :lease => for edit asks in months { asks.lease[lane] = 0 }
-    :charge => for edit asks in months { asks.charge[lane] = 0 }
+// Returns the next month after this one whose amounts differ, or `end` if that comes first.
+pub inline fn Block.line_end(self, lane: Lane, month: Month, end: Month) -> Month {
+  var next = month + 1
+  while next < end {
+    later = @line_starts[next / 64][lane] >> (next % 64)
+    if later != 0 { return min(next + masks.first_set_bit(later), end) }
+    next += 64 - next % 64
   }
+
+  end
 }
 
-// Works out both estimates again, from the rule year of the earliest month that has changed.
-pub fn Block.run_trial(edit self, earliest_change: Month) {
-  year = earliest_change / 12
-  start = 12 * year
-  @trial_start = start
-  for edit track in @tracks {
-    rents: Row = if start == 0 { [0; lanes] } else { track.outcomes[start - 1].rent }
-    sweep.sweep(
-      @years[year..],
-      rents,
-      track.asks[start..],
-      @paid[start..],
-      edit track.trial[start..],
-    )
+// Replaces `totals` with those of the apartment's households, in order.
+pub fn Block.totals(self, lane: Lane, local_rules: Rules, edit totals: List<Totals>) {
+  totals.clear()
+  search = @searches[lane]
+  var above_low = 0, above_high = 0
+  for stay in search.stays {
+    definite = Int(stay.above_high) - above_high
+    possible = Int(stay.above_low) - above_low - definite
+    totals.push(Totals {
+      stay: stay.months,
+      definite,
+      possible,
+      lead: if possible > 0 { search.lead(stay) } else { none },
+    })
+
+    (above_low, above_high) = (Int(stay.above_low), Int(stay.above_high))
   }
+
+  for charge in @charges[lane] {
+    if not charge.is_gap() { continue }
+    for at, stay in search.stays {
+      if totals[at].possible == 0 or charge.start >= stay.doubt_end { continue }
+      stake = @stake_of(charge, lane, stay, local_rules)
+      months = Span { start: charge.start, end: charge.most.end }
+      totals[at].lead = leads.better(totals[at].lead, Lead { kind: :charge, months, stake })
+    }
+  }
+
+  if totals.any(each => each.possible > 0 and each.lead is none) { panic("a doubt has a gap") }
 }
 
-// Returns how far the latest trial moved what was overpaid in these months, on one estimate.
-pub fn Block.trial_change(self, side: Side, lane: Lane, months: Span) -> Int {
-  require months.end > @trial_start
+// A charge never changes a rent, so its trial only has to look at its own months.
+fn Block.stake_of(self, charge: Charge, lane: Lane, stay: Stay, local_rules: Rules) -> Int {
+  (start, end) = (max(charge.start, stay.months.start), min(charge.most.end, stay.doubt_end))
+  if start >= end { return 0 }
+  levels = @levels[lane]
+  var next_level = levels.partition_point(level => level.month <= start)
+  var cleared = 0
+  var made_definite = 0
+  for month in start..end {
+    while next_level < levels.size and levels[next_level].month <= month { next_level += 1 }
+    level = levels[next_level - 1]
+    limit = local_rules.year_of(month).caps.charges
+    swing = Int(charge.most.amount) - charge.least.amount_in(month)
+    now = @amounts[month]
+    paid = if now.paid[lane] == no_limit { 0 } else { now.paid[lane] }
+    rise = min(as_cents(level.least + swing), limit) - min(as_cents(level.least), limit)
+    high = plus(now.high_rent[lane], min(as_cents(level.most - swing), limit))
+    cleared += min(excess(paid, now.low[lane]), rise)
+    made_definite += excess(paid, high) - excess(paid, now.high[lane])
+  }
 
-  tried = Span { start: max(months.start, @trial_start), end: months.end }
-  in_trial = Span { start: tried.start - @trial_start, end: tried.end - @trial_start }
-  overpaid_in(@tracks[Int(side)].trial[@trial_start..], lane, in_trial)
-    - @overpaid(side, lane, tried)
+  max(cleared, made_definite)
 }

@@ -1,157 +1,335 @@
-// Turns an apartment's papers, and the gaps between them, into terms. A term gives the least and
-// the most that one paper could ask for.
+// Lays out the papers of 16 apartments by month, and works out the least and the most that they
+// and their gaps could ask for. An amount that's lost is entered as `no_limit`.
 import ./money { Cents, no_limit }
-import ./papers { Content, Paper }
-import ./payments { Household }
-import ./rules { Month, Rules, Span }
+import ./rules { Month, Rules, Span, Year }
+import ./sweep { Asks, Lane, Row, lanes }
 
 // The last two are papers that nobody has mentioned, but that no statement rules out.
 pub type Kind = base | notice | lease | charge | other_notices | other_leases
 
-// Which part of the calculation a term goes into.
-pub type Channel = base | notice | lease | charge
+// Names a missing document whose months are all in one rule year. From the top, its bits hold its
+// first month, its kind, and its last month's place in the year.
+pub type Label = u32
 
-// Asks for `amount` in each month from the term's start up to `end`.
-pub data Reading { amount: Cents, end: Month }
+// The first month of a rule year, which ends by 9999-12, and a month's place in its year.
+pub type Start = Month where it < 12 * 10_000
+pub type Place = Int where 0 <= it < 12
 
-pub data Term { kind: Kind, channel: Channel, start: Month, least: Reading, most: Reading }
+pub inline fn label_of(kind: Kind, start: Start, at: Place) -> Label {
+  u32(start + at) << 7 | u32(Int(kind)) << 4 | u32(at)
+}
 
-// Whether a missing detail could change what the term asks for. A charge from a year that allows
-// none has no months, and so asks for nothing.
-pub fn Term.is_gap(self) -> Bool { @least != @most and @start < @most.end }
+inline fn extended(label: Label, last: Place) -> Label { label & ~15 | u32(last) }
 
-// The months that the term could affect directly.
-pub fn Term.months(self) -> Span { Span { start: @start, end: @most.end } }
+// Whether the document begins before this month.
+pub inline fn begins_before(label: Label, month: u32) -> Bool { label >> 7 < month }
 
+pub fn kind_of(label: Label) -> Kind { Kind.all[Int(label >> 4 & 7)] }
+
+pub fn months_of(label: Label) -> Span {
+  start = Int(label >> 7)
+  Span { start, end: start - start % 12 + Int(label & 15) + 1 }
+}
+
+// A doubtful notice is one that may be void, or whose amount is lost. A statement's amount is the
+// month after its last.
+pub type Heading = base | lease | notice | statement | doubtful_notice
+
+// An amount plus one, so that 0 can mean that nothing was entered.
+type Entry = u32 where it <= no_limit + 1
+type Entries = [Entry; lanes]
+
+const lost: Entry = no_limit + 1
+
+inline fn most(entry: Entry) -> Cents { max(entry, 1) - 1 }
+
+inline fn least(entry: Entry) -> Cents {
+  if entry == lost { 0 } else { most(entry) }
+}
+
+// What begins in one month. `papers` has the highest amount under each heading.
+data Page {
+  papers: [Entries; 5] = [[0; lanes]; 5],
+  runner_up: Entries = [0; lanes],  // This is the second highest of the doubtful notices.
+  stay_end: Entries = [0; lanes],
+  paid: Entries = [0; lanes],
+  least_charges: Entries = [0; lanes],
+  most_charges: Entries = [0; lanes],
+}
+
+// Assigning a whole page would be a call, which would put every row back in memory.
+inline fn Page.clear(edit self) {
+  for heading in 0..5 { @papers[heading] = [0; lanes] }
+  (@runner_up, @stay_end, @paid) = ([0; lanes], [0; lanes], [0; lanes])
+  (@least_charges, @most_charges) = ([0; lanes], [0; lanes])
+}
+
+inline fn Page.under(self, heading: Heading) -> Entries { @papers[Int(heading)] }
+
+// An apartment's gaps are numbered from 1 in order of month, and 0 is no gap. Within a month, a
+// gap that would win a tie has the higher number. Charges aren't among them.
+pub type Number = u32
+
+// The facts that carry on from one month to the next.
 data Facts {
-  has_base: Bool = false,
-  has_lease: Bool = false,
-  is_stated: Bool = false,
-  is_occupied: Bool = false,
+  stated_until: Entries = [0; lanes],
+  occupied_until: Entries = [0; lanes],
+  paid: Row = [no_limit; lanes],
+  least_charges: Row = [0; lanes],
+  most_charges: Row = [0; lanes],
+  gap_count: [Number; lanes] = [0; lanes],
 }
 
-// Returns the terms in order of their first months. No two in the base channel share a month.
-pub fn terms(local_rules: Rules, households: [Household], file: [Paper]) -> List<Term> {
-  facts = facts_by_month(local_rules, households, file)
-  var found = file.filter_map(paper => term_of(paper, local_rules, facts[paper.month]))
-  add_gaps(edit found, local_rules, households, facts)
-  found.sort_by(term => (term.start, Int(term.kind)))
+// The gaps that bear on one month. `fixing` is a base rent, a lease or a run of other leases, since
+// a month has at most one of those. A label stays until the next such gap replaces it.
+pub data Gaps {
+  fixing: [Number; lanes] = [0; lanes],
+  fixing_label: [Label; lanes] = [0; lanes],
+  unseen: [Number; lanes] = [0; lanes],  // This is a run of other notices.
+  unseen_label: [Label; lanes] = [0; lanes],
+  notice: [Number; lanes] = [0; lanes],  // Of several doubtful ones, the highest matters most.
+  most_seen: Row = [0; lanes],           // This is the most that a notice with a row asks for.
+  most_without_notice: Row = [0; lanes],
+}
+
+// One rule year. `paid` is `no_limit` where it isn't known, and `known_paid` is 0 there.
+pub data Reading {
+  least: [Asks; 12] = [Asks {}; 12],
+  most: [Asks; 12] = [Asks {}; 12],
+  paid: [Row; 12] = [[0; lanes]; 12],
+  known_paid: [Row; 12] = [[0; lanes]; 12],
+  gaps: [Gaps; 12] = [Gaps {}; 12],
+  gap_count: [Number; lanes] = [0; lanes],  // This includes earlier years.
+
+  // Has a bit for each month that could come out differently from the one before, whatever the
+  // missing papers say.
+  changes: [u32; lanes] = [0; lanes],
+}
+
+// Unseen papers are looked for after `opening`, and before `closing`.
+pub type Evidence {
+  pages: List<Page>,
+  facts: Facts = Facts {},
+  opening: [u32; lanes] = [0; lanes],
+  closing: [u32; lanes] = [0; lanes],
+}
+
+// There's a page after the last month, for what ends with that month.
+pub fn Evidence.new(local_rules: Rules) -> Evidence {
+  Evidence { pages: List.filled(local_rules.month_count() + 1, Page {}) }
+}
+
+// Makes way for other apartments, once every year has been read.
+pub fn Evidence.clear(edit self) {
+  @pages[@pages.size - 1] = Page {}
+  (@facts, @opening, @closing) = (Facts {}, [0; lanes], [0; lanes])
+}
+
+pub inline fn Evidence.add_paper(
+  edit self,
+  lane: Lane,
+  heading: Heading,
+  month: Month,
+  amount: Cents,
+) {
+  edit page = @pages[month]
+  held = page.papers[Int(heading)][lane]
+  if heading is :doubtful_notice {
+    page.runner_up[lane] = max(page.runner_up[lane], min(held, amount + 1))
+  }
+
+  page.papers[Int(heading)][lane] = max(held, amount + 1)
+}
+
+// Sets what was paid in each month from this one on.
+pub inline fn Evidence.set_paid(edit self, lane: Lane, month: Month, paid: Cents) {
+  @pages[month].paid[lane] = paid + 1
+}
+
+// Sets what the charges add up to in each month from this one on.
+pub inline fn Evidence.set_charges(edit self, lane: Lane, month: Month, totals: (Cents, Cents)) {
+  edit page = @pages[month]
+  (page.least_charges[lane], page.most_charges[lane]) = (totals.0 + 1, totals.1 + 1)
+}
+
+// Adds a stay, with a gap for its lease if that has no row. Stays go in order, after the papers.
+pub inline fn Evidence.add_stay(edit self, lane: Lane, stay: Span, local_rules: Rules) {
+  if @closing[lane] == 0 { @open(lane, stay.start, local_rules) }
+  @closing[lane] = u32(stay.end)
+
+  edit page = @pages[stay.start]
+  page.stay_end[lane] = u32(stay.end) + 1
+  edit lease = page.papers[Int(Heading.lease)][lane]
+  lease = if lease == 0 { lost } else { lease }
+}
+
+// Finds the last time that the rent was fixed before the first household moved in. If it never
+// was, the paper that fixed it at the move-in is missing.
+fn Evidence.open(edit self, lane: Lane, move_in: Month, local_rules: Rules) {
+  for month in reverse 0..move_in + 1 {
+    page = @pages[month]
+    if page.under(:base)[lane] != 0
+        or (page.under(:lease)[lane] != 0 and local_rules.year_of(month).has_market_leases) {
+      @opening[lane] = u32(month)
+      return
+    }
+  }
+
+  @opening[lane] = u32(move_in)
+  if not local_rules.year_of(move_in).has_market_leases {
+    @add_paper(lane, :base, move_in, no_limit)
+  }
+}
+
+// Reads the rule year that begins with `start`, and leaves its pages blank. Years go in order.
+pub simd fn Evidence.read(edit self, start: Start, year: Year, edit reading: Reading) {
+  var facts = @facts, gaps = Gaps {}, before = Found {}, changes = [u32(1); lanes]
+  edit pages = @pages[start..start + 12]
+  for at in 0..12 {
+    page = pages[at]
+    facts.update(page)
+    found = facts.find(page, u32(start + at), @opening, @closing)
+    (low, high) = facts.asks(page, found, year.has_market_leases, edit gaps)
+    earlier = facts.gap_count
+    gaps.number(edit facts.gap_count, before, found)
+    gaps.label(before, found, start, at)
+
+    // After a base rent, a run of other notices has a new ceiling to reach.
+    (this_month, next_month) = (u32(1) << at, u32(2) << at & 0xfff)
+    notices = page.under(:notice)
+    var known_paid: Row = [0; lanes]
+    for lane in 0..lanes {
+      entered = found.listed[lane] | notices[lane] | page.paid[lane] | page.most_charges[lane]
+      new_gaps = facts.gap_count[lane] ^ earlier[lane]
+      changes[lane] |= if entered | new_gaps != 0 { this_month } else { 0 }
+      changes[lane] |= if high.base[lane] != 0 { next_month } else { 0 }
+      known_paid[lane] = if facts.paid[lane] == no_limit { 0 } else { facts.paid[lane] }
+    }
+
+    reading.least[at] = low
+    reading.most[at] = high
+    reading.paid[at] = facts.paid
+    reading.known_paid[at] = known_paid
+    reading.gaps[at] = gaps
+    before = found
+    pages[at].clear()
+  }
+
+  @facts = facts
+  reading.gap_count = facts.gap_count
+  reading.changes = changes
+}
+
+inline fn Facts.update(edit self, page: Page) {
+  statements = page.under(:statement)
+  for lane in 0..lanes {
+    @stated_until[lane] = max(@stated_until[lane], statements[lane])
+    @occupied_until[lane] = max(@occupied_until[lane], page.stay_end[lane])
+    @paid[lane] = latest(@paid[lane], page.paid[lane])
+    @least_charges[lane] = latest(@least_charges[lane], page.least_charges[lane])
+    @most_charges[lane] = latest(@most_charges[lane], page.most_charges[lane])
+  }
+}
+
+inline fn latest(held: Cents, entry: Entry) -> Cents {
+  if entry == 0 { held } else { most(entry) }
+}
+
+// The papers that count in one month, whether they have rows or may just not have been seen.
+data Found {
+  base: Entries = [0; lanes],
+  listed: Entries = [0; lanes],  // This is the base rent, or else the lease.
+  doubtful: Row = [0; lanes],
+  other_notices: Entries = [0; lanes],
+  other_leases: Entries = [0; lanes],
+}
+
+// A base rent is the last word on its month, over a notice or a lease beside it.
+inline fn Facts.find(
+  self,
+  page: Page,
+  month: u32,
+  opening: [u32; lanes],
+  closing: [u32; lanes],
+) -> Found {
+  (leases, doubtful) = (page.under(:lease), page.under(:doubtful_notice))
+  next = month + 1
+  var found = Found { base: page.under(:base) }
+  for lane in 0..lanes {
+    has_base = found.base[lane] != 0
+    listed = if has_base { found.base[lane] } else { leases[lane] }
+    is_open = (opening[lane] < month) & (month < closing[lane]) & (@stated_until[lane] <= next)
+    is_empty = (@occupied_until[lane] <= next) & (listed == 0)
+    found.listed[lane] = listed
+    found.doubtful[lane] = if has_base { 0 } else { most(doubtful[lane]) }
+    found.other_notices[lane] = if is_open { lost } else { 0 }
+    found.other_leases[lane] = if is_open & is_empty { lost } else { 0 }
+  }
+
   found
 }
 
-fn facts_by_month(local_rules: Rules, households: [Household], file: [Paper]) -> List<Facts> {
-  var facts = List.filled(local_rules.month_count(), Facts {})
-  for household in households {
-    for month in household.stay.start..household.stay.end { facts[month].is_occupied = true }
+// Returns the least and the most that the month asks for. In a market year, a lease acts as a base.
+inline fn Facts.asks(
+  self,
+  page: Page,
+  found: Found,
+  has_market_leases: Bool,
+  edit gaps: Gaps,
+) -> (Asks, Asks) {
+  market: u32 = if has_market_leases { 1 } else { 0 }
+  notices = page.under(:notice)
+  var low = Asks { charge: @least_charges }, high = Asks { charge: @most_charges }
+  for lane in 0..lanes {
+    fixing = max(found.listed[lane], found.other_leases[lane])
+    is_base = found.base[lane] | market != 0
+    base: Entry = if is_base { fixing } else { 0 }
+    lease: Entry = if is_base { 0 } else { fixing }
+    (low.base[lane], high.base[lane]) = (if base == lost { 1 } else { base }, base)
+    (low.lease[lane], high.lease[lane]) = (least(lease), most(lease))
+
+    (certain, unseen) = (most(notices[lane]), most(found.other_notices[lane]))
+    gaps.most_seen[lane] = max(certain, found.doubtful[lane])
+    gaps.most_without_notice[lane] = max(max(certain, most(page.runner_up[lane])), unseen)
+    (low.notice[lane], high.notice[lane]) = (certain, max(gaps.most_seen[lane], unseen))
   }
 
-  for paper in file {
-    match paper.content {
-      :base(_) => facts[paper.month].has_base = true
-      :lease(_) => facts[paper.month].has_lease = true
-      :statement(end) => for month in paper.month..min(end, facts.size) {
-        facts[month].is_stated = true
-      }
-      :notice(_, _) | :charge(_, _) => {}
-    }
-  }
-
-  facts
+  (low, high)
 }
 
-// Returns none for a paper that can't change the allowed rent. A base rent is the last word on its
-// month, so that includes a notice or a lease beside one.
-fn term_of(paper: Paper, local_rules: Rules, facts: Facts) -> Term? {
-  month = paper.month
-  match paper.content {
-    :base(rent) => ask(:base, one_month(month), rent, local_rules)
-    :charge(amount, end) => charge_term(month, amount, end, local_rules)
-    :statement(_) => none
-    :notice(_, _) | :lease(_) if facts.has_base => none
-    :lease(rent) => ask(:lease, one_month(month), rent, local_rules)
-    :notice(rent, some(served)) => {
-      if not local_rules.is_on_time(served, month) { return none }
-      ask(:notice, one_month(month), rent, local_rules)
-    }
-    :notice(rent, none) => {
-      void = Reading { amount: 0, end: month + 1 }
-      Term { ..ask(:notice, one_month(month), rent, local_rules), least: void }
-    }
-  }
-}
+// Moves on to the month of `found`, and numbers the gaps that begin in it.
+inline fn Gaps.number(edit self, edit counts: [Number; lanes], before: Found, found: Found) {
+  for lane in 0..lanes {
+    starts_leases = found.other_leases[lane] > before.other_leases[lane]
+    starts_notices = found.other_notices[lane] > before.other_notices[lane]
+    (is_lost, is_doubtful) = (found.listed[lane] == lost, found.doubtful[lane] != 0)
+    new = u32(starts_leases) + u32(starts_notices) + u32(is_lost) + u32(is_doubtful)
+    doubtful = counts[lane] + new
+    listed = doubtful - u32(is_doubtful)
+    notices = listed - u32(is_lost)
+    leases = notices - u32(starts_notices)
+    counts[lane] = doubtful
 
-fn one_month(month: Month) -> Span { Span { start: month, end: month + 1 } }
-
-// The months are all in one rule year. An amount that isn't known could be anything.
-fn ask(kind: Kind, months: Span, amount: Cents?, local_rules: Rules) -> Term {
-  Term {
-    kind,
-    channel: channel_of(kind, local_rules.year_of(months.start).has_market_leases),
-    start: months.start,
-    least: Reading { amount: amount else 0, end: months.end },
-    most: Reading { amount: amount else no_limit, end: months.end },
+    continued = if found.other_leases[lane] != 0 { @fixing[lane] } else { 0 }
+    @fixing[lane] = if is_lost { listed } else if starts_leases { leases } else { continued }
+    unseen = if found.other_notices[lane] != 0 { @unseen[lane] } else { 0 }
+    @unseen[lane] = if starts_notices { notices } else { unseen }
+    @notice[lane] = if is_doubtful { doubtful } else { 0 }
   }
 }
 
-table channel_of(kind: Kind, has_market_leases: Bool) -> Channel {
-  :base                     | _     => :base
-  :notice or :other_notices | _     => :notice
-  :lease or :other_leases   | false => :lease
-  :lease or :other_leases   | true  => :base
-  :charge                   | _     => :charge
-}
-
-// A charge whose end is lost may have lasted one month, or as long as the rules let it.
-fn charge_term(start: Month, amount: Cents?, end: Month?, local_rules: Rules) -> Term {
-  claim result.channel == :charge and result.start == start
-  claim result.least.end <= result.most.end <= start + local_rules.years[start / 12].charge_months
-  claim if end is some(approved) { result.most.end <= approved }
-
-  latest = min(start + local_rules.year_of(start).charge_months, local_rules.month_count())
-  Term {
-    kind: :charge,
-    channel: :charge,
-    start,
-    least: Reading { amount: amount else 0, end: min(end else (start + 1), latest) },
-    most: Reading { amount: amount else no_limit, end: min(end else latest, latest) },
-  }
-}
-
-// Adds a term for each document that has no row, from the last time that the rent was fixed before
-// the first household moved in, to the end of the last stay.
-fn add_gaps(edit found: List<Term>, local_rules: Rules, households: [Household], facts: [Facts]) {
-  first_move_in = households[0].stay.start
-  fixed = found.last_where(term => term.channel is :base and term.start <= first_move_in)?.start
-  for at, household in households {
-    month = household.stay.start
-    if facts[month].has_base { continue }
-    if at == 0 and fixed is none and not local_rules.year_of(month).has_market_leases {
-      found.push(ask(:base, one_month(month), none, local_rules))
-    } else if not facts[month].has_lease {
-      found.push(ask(:lease, one_month(month), none, local_rules))
-    }
+inline fn Gaps.label(edit self, before: Found, found: Found, start: Start, at: Place) {
+  (base, lease) = (label_of(:base, start, at), label_of(:lease, start, at))
+  (notices, leases) = (label_of(:other_notices, start, at), label_of(:other_leases, start, at))
+  for lane in 0..lanes {
+    run = if before.other_leases[lane] == 0 { leases } else { extended(@fixing_label[lane], at) }
+    listed = if found.base[lane] != 0 { base } else { lease }
+    held = if found.other_leases[lane] != 0 { run } else { @fixing_label[lane] }
+    @fixing_label[lane] = if found.listed[lane] == lost { listed } else { held }
   }
 
-  end = households[households.size - 1].stay.end
-  months = Span { start: (fixed else first_move_in) + 1, end }
-  for run in runs(months, month => not facts[month].is_stated) {
-    found.push(ask(:other_notices, run, none, local_rules))
+  for lane in 0..lanes {
+    run = if before.other_notices[lane] == 0 { notices } else { extended(@unseen_label[lane], at) }
+    @unseen_label[lane] = if found.other_notices[lane] != 0 { run } else { @unseen_label[lane] }
   }
-
-  for run in runs(months, month => facts[month] == Facts {}) {
-    found.push(ask(:other_leases, run, none, local_rules))
-  }
-}
-
-// Returns the unbroken runs of months that pass the test, cut where a rule year starts.
-fn runs(months: Span, passes: fn(Month) -> Bool) -> List<Span> {
-  var found = List<Span>(), month = months.start
-  while month < months.end {
-    start = month
-    limit = min((month / 12 + 1) * 12, months.end)
-    while month < limit and passes(month) { month += 1 }
-    if month > start { found.push(Span { start, end: month }) } else { month += 1 }
-  }
-
-  found
 }

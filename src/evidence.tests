@@ -1,20 +1,39 @@
-import ./samples { papers_header, payments_header, rules_header, sample_rules }
+import ./block { Block }
+import ./papers
+import ./payments
+import ./samples { papers_header, payments_header, sample_rules }
 
-fn terms_of(payment_rows: Str, paper_rows: Str) -> List<Term> {
-  apartments = payments.parse(payments_header + payment_rows, sample_rules())
-  files = papers.parse(papers_header + paper_rows, sample_rules(), apartments)
-  terms(sample_rules(), apartments[0].households, files[0])
+// Reads each year of one apartment, in the first lane.
+fn readings_of(payment_rows: Str, paper_rows: Str) -> List<Reading> {
+  local_rules = sample_rules()
+  apartments = payments.parse(payments_header + payment_rows, local_rules)
+  files = papers.parse(papers_header + paper_rows, local_rules, apartments)
+  var group = Block(local_rules), readings = List.filled(local_rules.years.size, Reading {})
+  group.load(0, apartments[0].households, files[0], local_rules)
+  var loaded = group.evidence
+  for at, year in local_rules.years { loaded.read(12 * at, year, edit readings[at]) }
+  readings
 }
 
+// Lists the gaps by number.
 fn gaps_of(payment_rows: Str, paper_rows: Str) -> List<Text> {
-  gaps = terms_of(payment_rows, paper_rows).filter(term => term.is_gap())
-  gaps.map(term => "{term.kind.name} {term.start}..{term.most.end}")
+  readings = readings_of(payment_rows, paper_rows)
+  var labels = List.filled(Int(readings[3].gap_count[0]) + 1, u32(0))
+  for month in 0..48 {
+    gaps = readings[month / 12].gaps[month % 12]
+    labels[Int(gaps.fixing[0])] = gaps.fixing_label[0]
+    labels[Int(gaps.unseen[0])] = gaps.unseen_label[0]
+    labels[Int(gaps.notice[0])] = label_of(:notice, month - month % 12, month % 12)
+  }
+
+  labels[1..].map(label => "{kind_of(label).name} {months_of(label).start}..{months_of(label).end}")
 }
 
-// Returns the terms that one more row adds to a history with nothing missing.
-fn added_by(paper_row: Str) -> List<Term> {
+// Returns the least and the most that notices ask for in 2021-01, when nothing else is missing.
+fn asked_by(paper_rows: Str) -> (Cents, Cents) {
   complete = "A,base,2020-01,,1000,\nA,statement,2020-01,2023-12,,\n"
-  copy terms_of("A,Lee,2020-01,2023-12,", complete + paper_row)[1..]
+  year = readings_of("A,Lee,2020-01,2023-12,", complete + paper_rows)[1]
+  (year.least[0].notice[0], year.most[0].notice[0])
 }
 
 test "with no papers, the base rent and each year's notices are missing" {
@@ -41,22 +60,7 @@ test "others may have moved in while nobody is known to have lived there" {
 }
 
 test "a late notice is void, and one with no date may be" {
-  expect added_by("A,notice,2021-01,,1020,2020-12-03").is_empty()
-  expect added_by("A,notice,2021-01,,1020,2020-12-02")[0].least.amount == 1020_00
-  undated = added_by("A,notice,2021-01,,1020,")[0]
-  expect (undated.least.amount, undated.most.amount) == (0, 1020_00)
-}
-
-test "a charge from a year that allows none isn't a gap" {
-  local_rules = rules.parse(rules_header + "2020-01,3,30,10,55,0")
-  expect not charge_term(0, none, none, local_rules).is_gap()
-}
-
-test "a charge ends on its date, or when the rules end it" {
-  ends = ["2020-08", "2030-01", ""].map(until => {
-    term = added_by("A,charge,2020-07,{until},40,")[0]
-    (term.least.end, term.most.end)
-  })
-
-  expect ends == [(8, 8), (30, 30), (7, 30)]
+  expect asked_by("A,notice,2021-01,,1020,2020-12-03") == (0, 0)
+  expect asked_by("A,notice,2021-01,,1020,2020-12-02") == (1020_00, 1020_00)
+  expect asked_by("A,notice,2021-01,,1020,") == (0, 1020_00)
 }

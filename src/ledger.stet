@@ -1,10 +1,9 @@
 // Works out each household's ledger.
-import ./block { Block }
-import ./evidence
-import ./leads { Doubt, Lead, Search }
-import ./money { Cents, excess }
+import ./block { Block, Totals }
+import ./leads { Lead }
+import ./money { Cents, excess, no_limit }
 import ./papers { Paper }
-import ./payments { Apartment, Household }
+import ./payments { Apartment }
 import ./rules { Rules, Span }
 import ./sweep { Lane, lanes }
 
@@ -40,77 +39,48 @@ pub data Ledger {
 pub fn ledgers(local_rules: Rules, apartments: [Apartment], files: [List<Paper>]) -> List<Ledger> {
   require apartments.size == files.size
 
-  var found = List<Ledger>(), group = Block(local_rules)
+  var found = List<Ledger>(), group = Block(local_rules), totals = List<Totals>()
   for start in 0..apartments.size by lanes {
     members = apartments[start..].first_items(lanes)
-    var searches = List<Search>()
-    group.clear()
     for lane, apartment in members {
-      terms = evidence.terms(local_rules, apartment.households, files[start + lane])
-      group.load(lane, apartment.households, terms)
-      searches.push(Search { terms, doubts: [] })
+      group.load(lane, apartment.households, files[start + lane], local_rules)
     }
 
-    group.advance()
-    found.append(block_ledgers(edit group, members, searches))
+    group.advance(local_rules)
+    for lane, apartment in members {
+      group.totals(lane, local_rules, edit totals)
+      for at, own in totals {
+        found.push(Ledger {
+          apartment: apartment.name,
+          household: apartment.households[at].name,
+          lines: lines_of(group, lane, own.stay),
+          definite: own.definite,
+          possible: own.possible,
+          lead: own.lead,
+        })
+      }
+    }
+
+    group.clear()
   }
 
   found
 }
 
-fn block_ledgers(
-  edit group: Block,
-  members: [Apartment],
-  take searches: List<Search>,
-) -> List<Ledger> {
-  var found = List<Ledger>()
-  for lane, apartment in members {
-    for household in apartment.households {
-      ledger = ledger_of(group, lane, apartment, household)
-      searches[lane].doubts.push(doubt_in(ledger.lines))
-      found.push(ledger)
-    }
-  }
+fn lines_of(group: Block, lane: Lane, stay: Span) -> List<Line> {
+  var lines = List<Line>(), start = stay.start
+  while start < stay.end {
+    end = group.line_end(lane, start, stay.end)
+    amounts = group.amounts[start]
+    paid: Cents? = if amounts.paid[lane] == no_limit { none } else { amounts.paid[lane] }
+    lines.push(Line {
+      months: Span { start, end },
+      paid,
+      low: amounts.low[lane],
+      high: amounts.high[lane],
+    })
 
-  leads.find(edit group, edit searches)
-  for at, doubt in searches.flat_map(search => search.doubts) {
-    if doubt is some(settled) {
-      found[at].lead = settled.best else panic("a doubt has a gap")
-    }
-  }
-
-  found
-}
-
-fn doubt_in(lines: [Line]) -> Doubt? {
-  last = try lines.last_where(line => line.possible() > 0)
-  Doubt { months: Span { start: lines[0].months.start, end: last.months.end } }
-}
-
-fn ledger_of(group: Block, lane: Lane, apartment: Apartment, household: Household) -> Ledger {
-  definite = group.overpaid(:high, lane, household.stay)
-  Ledger {
-    apartment: apartment.name,
-    household: household.name,
-    lines: lines_of(group, lane, household),
-    definite,
-    possible: group.overpaid(:low, lane, household.stay) - definite,
-  }
-}
-
-fn lines_of(group: Block, lane: Lane, household: Household) -> List<Line> {
-  var lines = List<Line>(), next_payment = 0
-  for month in household.stay.start..household.stay.end {
-    if month == household.payments[next_payment].months.end { next_payment += 1 }
-    payment = household.payments[next_payment]
-    paid = if payment.months.has(month) { payment.paid } else { none }
-    low = group.allowed(:low, lane, month)
-    high = group.allowed(:high, lane, month)
-    if edit lines.last() is some(last) and (last.paid, last.low, last.high) == (paid, low, high) {
-      last.months.end = month + 1
-    } else {
-      lines.push(Line { months: Span { start: month, end: month + 1 }, paid, low, high })
-    }
+    start = end
   }
 
   lines

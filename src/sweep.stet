@@ -1,5 +1,6 @@
 // The vector loop. It advances one estimate for 16 apartments at a time, each in its own lane, and
 // compares it with what was paid.
+import masks
 import ./estimate { Caps, Estimate, is_at_most }
 import ./money { Cents, excess, no_limit }
 
@@ -23,13 +24,13 @@ pub data Asks {
 pub data Outcome {
   rent: Row = [0; lanes],
   allowed: Row = [0; lanes],            // This is the rent with its charges.
-  overpaid: [u64; lanes] = [0; lanes],  // This is a running total since the sweep began.
+  overpaid: [u64; lanes] = [0; lanes],  // This is a running total since the first rule year.
 }
 
 // An Estimate for each lane, stored a field at a time so that each field is a vector.
-data Estimates { rent: Row, notice_ceiling: Row, lease_ceiling: Row }
+pub data Estimates { rent: Row, notice_ceiling: Row, lease_ceiling: Row }
 
-inline fn Estimates.get(self, lane: Lane) -> Estimate {
+pub inline fn Estimates.get(self, lane: Lane) -> Estimate {
   Estimate {
     rent: @rent[lane],
     notice_ceiling: @notice_ceiling[lane],
@@ -43,7 +44,7 @@ inline fn Estimates.set(edit self, lane: Lane, value: Estimate) {
   @lease_ceiling[lane] = value.lease_ceiling
 }
 
-inline fn Estimates.start_year(edit self, caps: Caps) {
+pub inline fn Estimates.start_year(edit self, caps: Caps) {
   claim every lane: Lane {
     @get(lane) == Estimate.starting_at((old self).rent[lane], caps)
   }
@@ -51,7 +52,7 @@ inline fn Estimates.start_year(edit self, caps: Caps) {
   for lane in 0..lanes { @set(lane, Estimate.starting_at(@rent[lane], caps)) }
 }
 
-inline fn Estimates.grant(edit self, asks: Asks) {
+pub inline fn Estimates.grant(edit self, asks: Asks) {
   claim every lane: Lane {
     @get(lane) == (old self).get(lane).after(asks.notice[lane], asks.lease[lane])
   }
@@ -61,15 +62,13 @@ inline fn Estimates.grant(edit self, asks: Asks) {
   }
 }
 
-inline fn Estimates.fix_bases(edit self, asks: Asks, caps: Caps) {
+pub inline fn Estimates.fix_bases(edit self, asks: Asks, caps: Caps) {
   claim every lane: Lane {
     @get(lane) == with_base((old self).get(lane), asks.base[lane], caps)
   }
 
   // Few months have a base rent in any lane, and new ceilings cost more than the rest of a month.
-  var any_base: u32 = 0
-  for lane in 0..lanes { any_base |= asks.base[lane] }
-  if any_base == 0 { return }
+  if masks.bitmask_x16(lane => asks.base[lane] != 0) == 0 { return }
 
   for lane in 0..lanes {
     base = asks.base[lane]
@@ -106,30 +105,41 @@ spec fn is_right(years: [Caps], rents: Row, asks: [Asks], month: Size, outcome: 
 }
 
 // Whether the month adds just what was paid above the allowed rent to the running total.
-spec fn adds_up(paid: [Row], outcomes: [Outcome], month: Size) -> Bool {
+spec fn adds_up(start: Outcome, paid: [Row], outcomes: [Outcome], month: Size) -> Bool {
   month < min(paid.size, outcomes.size) and every lane: Lane {
-    before = if month == 0 { 0 } else { Int(outcomes[month - 1].overpaid[lane]) }
+    before = Int(if month == 0 { start.overpaid[lane] } else { outcomes[month - 1].overpaid[lane] })
     outcomes[month].overpaid[lane]
       == before + max(paid[month][lane] - outcomes[month].allowed[lane], 0)
   }
 }
 
-// Runs through whole rule years, starting from `rents`, and writes an outcome for each month.
-pub simd fn sweep(years: [Caps], rents: Row, asks: [Asks], paid: [Row], edit outcomes: [Outcome]) {
+// Runs through whole rule years, carrying on from `start`, and writes an outcome for each month.
+pub simd fn sweep(
+  years: [Caps],
+  start: Outcome,
+  asks: [Asks],
+  paid: [Row],
+  edit outcomes: [Outcome],
+) {
   require asks.size == 12 * years.size, paid.size == asks.size, outcomes.size == asks.size
-  claim every month in 0..asks.size { is_right(years, rents, asks, month, outcomes[month]) }
-  claim every month in 0..asks.size { adds_up(paid, outcomes, month) }
+  tested claim every month in 0..asks.size {
+    is_right(years, start.rent, asks, month, outcomes[month])
+  }
 
+  tested claim every month in 0..asks.size { adds_up(start, paid, outcomes, month) }
+
+  rents = start.rent
   var estimates = Estimates { rent: rents, notice_ceiling: rents, lease_ceiling: rents }
-  var overpaid = [u64(0); lanes]
+  var overpaid = start.overpaid
   for month in 0..asks.size {
     invariant every lane: Lane {
-      estimates.get(lane) == alone(years, rents, asks, lane, month)
+      estimates.get(lane) == alone(years, start.rent, asks, lane, month)
     }
 
-    invariant every done in 0..month { is_right(years, rents, asks, done, outcomes[done]) }
+    invariant every done in 0..month { is_right(years, start.rent, asks, done, outcomes[done]) }
     invariant every lane: Lane {
-      overpaid[lane] == if month == 0 { 0 } else { outcomes[month - 1].overpaid[lane] }
+      overpaid[lane]
+        == if month == 0 { start.overpaid[lane] } else { outcomes[month - 1].overpaid[lane] }
     }
 
     caps = years[month / 12]
@@ -142,7 +152,9 @@ pub simd fn sweep(years: [Caps], rents: Row, asks: [Asks], paid: [Row], edit out
       allowed[lane] = estimates.get(lane).allowed(asks[month].charge[lane], caps)
     }
 
-    for lane in 0..lanes { overpaid[lane] += excess(paid[month][lane], allowed[lane]) }
+    var over: Row = [0; lanes]
+    for lane in 0..lanes { over[lane] = excess(paid[month][lane], allowed[lane]) }
+    for lane in 0..lanes { overpaid[lane] += over[lane] }
     outcomes[month] = Outcome { rent: estimates.rent, allowed, overpaid }
   }
 }
