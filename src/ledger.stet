@@ -1,6 +1,5 @@
 // Works out each household's ledger.
 import ./block { Block, Totals }
-import ./leads { Lead }
 import ./money { Cents, excess, no_limit }
 import ./papers { Paper }
 import ./payments { Apartment }
@@ -25,21 +24,37 @@ pub fn Line.possible(self) -> Cents {
   excess(min(@paid else return 0, @high), @low)
 }
 
-// The lines cover the whole stay. The totals are in cents. There's a lead if `possible` isn't 0.
-pub data Ledger {
-  apartment: Text,
-  household: Text,
-  lines: List<Line>,
-  definite: Int,
-  possible: Int,
-  lead: Lead? = none,
+// One household's ledger, whose lines are still in the block. The names are UTF-8.
+pub data Ledger { apartment: [u8], household: [u8], totals: Totals, group: read Block, lane: Lane }
+
+// The lines cover the whole stay.
+pub inline fn Ledger.each_line(self, visit: fn(Line)) {
+  var start = @totals.stay.start
+  while start < @totals.stay.end {
+    end = @group.line_end(@lane, start, @totals.stay.end)
+    amounts = @group.amounts[start]
+    paid: Cents? = if amounts.paid[@lane] == no_limit { none } else { amounts.paid[@lane] }
+    visit(Line {
+      months: Span { start, end },
+      paid,
+      low: amounts.low[@lane],
+      high: amounts.high[@lane],
+    })
+
+    start = end
+  }
 }
 
 // `files` has each apartment's papers.
-pub fn ledgers(local_rules: Rules, apartments: [Apartment], files: [List<Paper>]) -> List<Ledger> {
+pub fn each_ledger(
+  local_rules: Rules,
+  apartments: [Apartment],
+  files: [List<Paper>],
+  visit: fn(Ledger),
+) {
   require apartments.size == files.size
 
-  var found = List<Ledger>(), group = Block(local_rules), totals = List<Totals>()
+  var group = Block(local_rules), totals = List<Totals>()
   for start in 0..apartments.size by lanes {
     members = apartments[start..].first_items(lanes)
     for lane, apartment in members {
@@ -50,38 +65,11 @@ pub fn ledgers(local_rules: Rules, apartments: [Apartment], files: [List<Paper>]
     for lane, apartment in members {
       group.totals(lane, local_rules, edit totals)
       for at, own in totals {
-        found.push(Ledger {
-          apartment: apartment.name,
-          household: apartment.households[at].name,
-          lines: lines_of(group, lane, own.stay),
-          definite: own.definite,
-          possible: own.possible,
-          lead: own.lead,
-        })
+        household = apartment.households[at].name
+        visit(Ledger { apartment: apartment.name, household, totals: own, group, lane })
       }
     }
 
     group.clear()
   }
-
-  found
-}
-
-fn lines_of(group: Block, lane: Lane, stay: Span) -> List<Line> {
-  var lines = List<Line>(), start = stay.start
-  while start < stay.end {
-    end = group.line_end(lane, start, stay.end)
-    amounts = group.amounts[start]
-    paid: Cents? = if amounts.paid[lane] == no_limit { none } else { amounts.paid[lane] }
-    lines.push(Line {
-      months: Span { start, end },
-      paid,
-      low: amounts.low[lane],
-      high: amounts.high[lane],
-    })
-
-    start = end
-  }
-
-  lines
 }

@@ -2,13 +2,27 @@ import random
 import /test/invent
 import /test/plain
 import /test/texts
-import ./money { no_limit }
+import ./leads { Lead }
 import ./samples { papers_header, payments_header, sample_rules }
 
 const base = "A,base,2020-01,,1000,\n"
 const complete = base + "A,statement,2020-01,2023-12,,\n"
 
-fn ledgers_of(payment_rows: Str, paper_rows: Str) -> List<Ledger> {
+data Kept { lines: List<Line>, definite: Int, possible: Int, lead: Lead? }
+
+fn ledgers(local_rules: Rules, apartments: [Apartment], files: [List<Paper>]) -> List<Kept> {
+  var kept = List<Kept>()
+  each_ledger(local_rules, apartments, files, ledger => {
+    var lines = List<Line>()
+    ledger.each_line(line => lines.push(line))
+    Totals { definite, possible, lead, .. } = ledger.totals
+    kept.push(Kept { lines, definite, possible, lead })
+  })
+
+  kept
+}
+
+fn ledgers_of(payment_rows: Str, paper_rows: Str) -> List<Kept> {
   apartments = payments.parse(payments_header + payment_rows, sample_rules())
   files = papers.parse(papers_header + paper_rows, sample_rules(), apartments)
   ledgers(sample_rules(), apartments, files)

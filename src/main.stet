@@ -3,19 +3,19 @@
 // Reads the three CSV files, and prints a ledger for each household. Nothing is printed unless all
 // three are free of mistakes.
 import cli
+import cores
 import io
-import parallel
 import system
 import ./ledger
+import ./output { Output }
 import ./papers { Paper }
 import ./payments { Apartment }
 import ./report
 import ./rules { Rules }
 import ./sheet
 
-// These count apartments. A job is what one core takes at a time.
+// How many apartments one core takes at a time.
 const job_size = 128
-const batch_size = 32 * job_size
 
 // Checks years of rent increases against the local rules, and prints each household's ledger.
 data Options {
@@ -36,9 +36,9 @@ Options is cli.Cli {
   household as "--household NAME"
 }
 
-fn Options.wants(self, apartment: Str, household: Str) -> Bool {
-  (@apartment is none or @apartment == apartment)
-    and (@household is none or @household == household)
+fn Options.wants(self, apartment: [u8], household: [u8]) -> Bool {
+  (@apartment is not some(name) or name.bytes == apartment)
+    and (@household is not some(other) or other.bytes == household)
 }
 
 // Returns the range of apartments that has all that's wanted, or none if a name matches nothing.
@@ -52,7 +52,7 @@ fn Options.range_in(self, apartments: [Apartment]) -> (Size, Size)? {
 }
 
 // The texts are messages for the user.
-type Failure = unreadable(Text) | mistaken(Text) | no_match | write_failed(Text)
+type Failure = unreadable(Text) | mistaken(Text) | no_match | write_failed(Text) | closed
 
 fn read<T: Owned>(file: cli.File, parse: fn(Str) -> T fails sheet.Mistake) -> T {
   text = io.read_text(file.path()) catch e { fail Failure.unreadable(e.unquoted()) }
@@ -66,29 +66,37 @@ fn run(options: Options) {
 
   (start, end) = options.range_in(apartments) else fail Failure.no_match
   print(options, local_rules, apartments[start..end], files[start..end]) catch e {
+    if e.reason is :closed { fail Failure.closed }
     fail Failure.write_failed("the output is incomplete: {e.text()}")
   }
 }
 
-// Works on all cores, and writes each batch before it starts the next, since the ledgers are
-// larger than the input.
+// Works on all cores, and writes each job's output while later jobs are worked out, since the
+// ledgers are larger than the input.
 fn print(options: Options, local_rules: Rules, apartments: [Apartment], files: [List<Paper>]) {
   printer = report.Printer(local_rules)
-  io.with_stdout(add => {
-    if options.summary { add(report.summary_header) }
-    for batch in 0..apartments.size by batch_size {
-      size = min(batch_size, apartments.size - batch)
-      texts = parallel.filled_by(size.ceil_div(job_size), job => {
-        start = batch + job * job_size
-        end = min(start + job_size, apartments.size)
-        var ledgers = ledger.ledgers(local_rules, apartments[start..end], files[start..end])
-        ledgers.retain(each => options.wants(each.apartment, each.household))
-        if options.summary { printer.summary(ledgers) } else { printer.ledgers(ledgers) }
+  if options.summary { io.write_stdout(report.summary_header) }
+  starts = List.filled_by(apartments.size.ceil_div(job_size), job => job * job_size)
+  cores.fold(
+    starts,
+    :in_order,
+    (),
+    start => {
+      end = min(start + job_size, apartments.size)
+      var out = Output((end - start) * if options.summary { 640 } else { 5000 })
+      ledger.each_ledger(local_rules, apartments[start..end], files[start..end], each => {
+        if not options.wants(each.apartment, each.household) { return }
+        if options.summary {
+          printer.add_summary(edit out, each)
+        } else {
+          printer.add_ledger(edit out, each)
+        }
       })
 
-      for text in texts { add(text) }
-    }
-  })
+      out.into_bytes()
+    },
+    (edit _, take bytes) => io.write_stdout(bytes),
+  )
 }
 
 // Prints the message on standard error, with any control characters escaped, and returns the code.
@@ -104,6 +112,7 @@ fn main() -> u8 {
       :unreadable(message) => report_error(2, message)
       :no_match => report_error(2, "the payments have no such apartment or household")
       :write_failed(message) => report_error(3, message)
+      :closed => 141  // The reader has gone away, so end as quietly as SIGPIPE would.
     }
   }
 
