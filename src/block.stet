@@ -6,7 +6,7 @@ import ./evidence { Evidence, Reading, Start }
 import ./leads { Estimated, Lead, Search, Stay }
 import ./money { Cents, excess, no_limit, plus }
 import ./papers { Paper }
-import ./payments { Household }
+import ./packed_payments { Payments }
 import ./rules { Month, Rules, Span }
 import ./sweep { Lane, Row, lanes }
 
@@ -60,7 +60,8 @@ pub fn Block.clear(edit self) {
 pub fn Block.load(
   edit self,
   lane: Lane,
-  households: [Household],
+  paid: Payments,
+  apartment: Size,
   file: [Paper],
   local_rules: Rules,
 ) {
@@ -82,15 +83,12 @@ pub fn Block.load(
     @evidence.set_charges(lane, level.month, (as_cents(level.least), as_cents(level.most)))
   }
 
-  for household in households {
-    for payment in household.payments {
-      @evidence.set_paid(lane, payment.months.start, payment.paid else no_limit)
-      @evidence.set_paid(lane, payment.months.end, no_limit)
-    }
-
-    @evidence.add_stay(lane, household.stay, local_rules)
-    @searches[lane].add_stay(household.stay)
-  }
+  paid.each_change(apartment, (month, amount, ended) => {
+    @evidence.set_paid(lane, month, amount)
+    stay = ended else return
+    @evidence.add_stay(lane, stay, local_rules)
+    @searches[lane].add_stay(stay)
+  })
 }
 
 pub fn Block.advance(edit self, local_rules: Rules) {

@@ -2,7 +2,7 @@
 import ./block { Block, Totals }
 import ./money { Cents, excess, no_limit }
 import ./papers { Paper }
-import ./payments { Apartment }
+import ./packed_payments { Payments }
 import ./rules { Rules, Span }
 import ./sweep { Lane, lanes }
 
@@ -45,28 +45,29 @@ pub inline fn Ledger.each_line(self, visit: fn(Line)) {
   }
 }
 
-// `files` has each apartment's papers.
+// Visits the ledgers of the apartments from `start` up to `end`. `files` has each one's papers.
 pub fn each_ledger(
   local_rules: Rules,
-  apartments: [Apartment],
+  paid: Payments,
   files: [List<Paper>],
+  start: Size,
+  end: Size,
   visit: fn(Ledger),
 ) {
-  require apartments.size == files.size
-
   var group = Block(local_rules), totals = List<Totals>()
-  for start in 0..apartments.size by lanes {
-    members = apartments[start..].first_items(lanes)
-    for lane, apartment in members {
-      group.load(lane, apartment.households, files[start + lane], local_rules)
+  for first in start..end by lanes {
+    count = min(end - first, lanes)
+    for lane in 0..count {
+      group.load(lane, paid, first + lane, files[first + lane], local_rules)
     }
 
     group.advance(local_rules)
-    for lane, apartment in members {
+    for lane in 0..count {
       group.totals(lane, local_rules, edit totals)
-      for at, own in totals {
-        household = apartment.households[at].name
-        visit(Ledger { apartment: apartment.name, household, totals: own, group, lane })
+      var names = paid.names(first + lane)
+      apartment = names.next_name()
+      for own in totals {
+        visit(Ledger { apartment, household: names.next_name(), totals: own, group, lane })
       }
     }
 

@@ -10,9 +10,10 @@ const complete = base + "A,statement,2020-01,2023-12,,\n"
 
 data Kept { lines: List<Line>, definite: Int, possible: Int, lead: Lead? }
 
-fn ledgers(local_rules: Rules, apartments: [Apartment], files: [List<Paper>]) -> List<Kept> {
+fn ledgers(local_rules: Rules, payments: Str, held: Str) -> List<Kept> {
+  (paid, files) = samples.read_both(local_rules, payments, held)
   var kept = List<Kept>()
-  each_ledger(local_rules, apartments, files, ledger => {
+  each_ledger(local_rules, paid, files, 0, paid.apartment_count(), ledger => {
     var lines = List<Line>()
     ledger.each_line(line => lines.push(line))
     Totals { definite, possible, lead, .. } = ledger.totals
@@ -23,9 +24,7 @@ fn ledgers(local_rules: Rules, apartments: [Apartment], files: [List<Paper>]) ->
 }
 
 fn ledgers_of(payment_rows: Str, paper_rows: Str) -> List<Kept> {
-  apartments = payments.parse(payments_header + payment_rows, sample_rules())
-  files = papers.parse(papers_header + paper_rows, sample_rules(), apartments)
-  ledgers(sample_rules(), apartments, files)
+  ledgers(sample_rules(), payments_header + payment_rows, papers_header + paper_rows)
 }
 
 // Returns the first month of each line, with its low and its high estimate.
@@ -132,11 +131,9 @@ test "whatever papers are lost, the true rent is between the estimates" (seed: u
     apartment = invent.apartment(edit rng, years)
     var files = texts.Files {}
     files.add(0, apartment.held)
-    apartments = payments.parse(files.payments, local_rules)
-    held = papers.parse(files.papers, local_rules, apartments)
 
     true_rents = plain.allowed(years, apartment.true_papers)
-    for at, ledger in ledgers(local_rules, apartments, held) {
+    for at, ledger in ledgers(local_rules, files.payments, files.papers) {
       for line in ledger.lines {
         for rent in true_rents[line.months.start..line.months.end] {
           expect line.low <= rent <= line.high

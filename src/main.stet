@@ -9,7 +9,9 @@ import system
 import ./ledger
 import ./output { Output }
 import ./papers { Paper }
-import ./payments { Apartment }
+import ./packed_payments { Payments }
+import ./payments
+import ./pieces { Refused, Source }
 import ./report
 import ./rules { Rules }
 import ./sheet
@@ -42,13 +44,28 @@ fn Options.wants(self, apartment: [u8], household: [u8]) -> Bool {
 }
 
 // Returns the range of apartments that has all that's wanted, or none if a name matches nothing.
-fn Options.range_in(self, apartments: [Apartment]) -> (Size, Size)? {
-  if @apartment is none and @household is none { return (0, apartments.size) }
-  first = try apartments.find_where(each => {
-    each.households.any(household => @wants(each.name, household.name))
-  })
+fn Options.range_in(self, paid: Payments) -> (Size, Size)? {
+  if @apartment is some(name) {
+    number = Int(try paid.find(name))
+    return if @wants_any(paid, number) { (number, number + 1) } else { none }
+  }
 
-  (first, if @apartment is none { apartments.size } else { first + 1 })
+  if @household is none { return (0, paid.apartment_count()) }
+  for number in 0..paid.apartment_count() {
+    if @wants_any(paid, number) { return (number, paid.apartment_count()) }
+  }
+
+  none
+}
+
+fn Options.wants_any(self, paid: Payments, number: Size) -> Bool {
+  var names = paid.names(number)
+  apartment = names.next_name()
+  for _ in 0..paid.household_count(number) {
+    if @wants(apartment, names.next_name()) { return true }
+  }
+
+  false
 }
 
 // The texts are messages for the user.
@@ -59,13 +76,31 @@ fn read<T: Owned>(file: cli.File, parse: fn(Str) -> T fails sheet.Mistake) -> T 
   parse(text) catch e { fail Failure.mistaken("{file.text()}:{e.line}: {e.message}") }
 }
 
+// If the quick reader refuses a file, the plain one finds the mistake.
+fn read_large<T: Owned>(
+  file: cli.File,
+  quickly: fn(Source) -> T fails Refused,
+  plainly: fn(Str) fails sheet.Mistake,
+) -> T {
+  read(file, text => {
+    quickly(Source { text }) catch _ {
+      plainly(text)
+      panic("the quick reader refuses only what the plain one does")
+    }
+  })
+}
+
 fn run(options: Options) {
   local_rules = read(options.rules, rules.parse)
-  apartments = read(options.payments, text => payments.parse(text, local_rules))
-  files = read(options.papers, text => papers.parse(text, local_rules, apartments))
+  paid = read_large(
+    options.payments,
+    source => packed_payments.read(source, local_rules),
+    text => { _ = payments.parse(text, local_rules) },
+  )
 
-  (start, end) = options.range_in(apartments) else fail Failure.no_match
-  print(options, local_rules, apartments[start..end], files[start..end]) catch e {
+  files = read(options.papers, text => papers.parse(text, local_rules, paid.apartment_names()))
+  (start, end) = options.range_in(paid) else fail Failure.no_match
+  print(options, local_rules, paid, files, start, end) catch e {
     if e.reason is :closed { fail Failure.closed }
     fail Failure.write_failed("the output is incomplete: {e.text()}")
   }
@@ -73,18 +108,25 @@ fn run(options: Options) {
 
 // Works on all cores, and writes each job's output while later jobs are worked out, since the
 // ledgers are larger than the input.
-fn print(options: Options, local_rules: Rules, apartments: [Apartment], files: [List<Paper>]) {
+fn print(
+  options: Options,
+  local_rules: Rules,
+  paid: Payments,
+  files: [List<Paper>],
+  first: Size,
+  last: Size,
+) {
   printer = report.Printer(local_rules)
   if options.summary { io.write_stdout(report.summary_header) }
-  starts = List.filled_by(apartments.size.ceil_div(job_size), job => job * job_size)
+  starts = List.filled_by((last - first).ceil_div(job_size), job => first + job * job_size)
   cores.fold(
     starts,
     :in_order,
     (),
     start => {
-      end = min(start + job_size, apartments.size)
+      end = min(start + job_size, last)
       var out = Output((end - start) * if options.summary { 640 } else { 5000 })
-      ledger.each_ledger(local_rules, apartments[start..end], files[start..end], each => {
+      ledger.each_ledger(local_rules, paid, files, start, end, each => {
         if not options.wants(each.apartment, each.household) { return }
         if options.summary {
           printer.add_summary(edit out, each)

@@ -2,7 +2,6 @@
 import csv
 import time { Date, YearMonth }
 import ./money { Amount, Cents }
-import ./payments { Apartment }
 import ./rules { Month, Rules }
 import ./sheet { Mistake }
 
@@ -30,9 +29,9 @@ data Row {
 Row is csv.Csv
 
 // Returns each apartment's papers, in order of month.
-pub fn parse(text: Str, local_rules: Rules, apartments: [Apartment]) -> List<List<Paper>> {
+pub fn parse(text: Str, local_rules: Rules, apartments: [Text]) -> List<List<Paper>> {
   var positions = Map<Str, Size>()
-  for position, apartment in apartments { positions[apartment.name] = position }
+  for position, apartment in apartments { positions[apartment] = position }
 
   groups = sheet.grouped<Row, Paper>(text, (take row, line) => {
     paper = row.read(local_rules, line)

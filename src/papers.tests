@@ -1,8 +1,7 @@
 import ./samples { papers_header, sample_rules }
 
 fn read(rows: Str) -> List<List<Paper>> {
-  apartments = ["1A", "4B"].map(name => Apartment { name, households: [] })
-  parse(papers_header + rows, sample_rules(), apartments)
+  parse(papers_header + rows, sample_rules(), ["1A", "4B"])
 }
 
 fn mistake_in(rows: Str) -> Text {

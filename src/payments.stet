@@ -1,4 +1,7 @@
 // What each household paid, which also says who lived in each apartment, and when.
+//
+// This is the plain reader, which names the line of a mistake. packed_payments.stet is the quick
+// one.
 import csv
 import parallel
 import time { YearMonth }
@@ -15,14 +18,24 @@ pub data Household { name: Text, stay: Span, payments: List<Payment> }
 // The households are in order, and their stays don't overlap.
 pub data Apartment { name: Text, households: List<Household> }
 
-data Row { apartment: Name, household: Name, from: YearMonth, until: YearMonth, paid: Amount? }
-Row is csv.Csv
+pub data Row { apartment: Name, household: Name, from: YearMonth, until: YearMonth, paid: Amount? }
+pub Row is csv.Csv
 
 // Names are printed in ledgers, so they can't hold anything that a terminal would act on.
-type Name = Text where is_name(it), "can't be blank or have control characters"
+pub type Name = Text where is_name(it), "can't be blank or have control characters"
 
-fn is_name(text: Str) -> Bool {
+pub fn is_name(text: Str) -> Bool {
   not text.is_empty() and not text.chars.any(c => c.is_unsafe_to_print())
+}
+
+pub fn Row.read(self, local_rules: Rules, line: Int) -> Payment {
+  if @until < @from { fail Mistake { line, message: "until is before from" } }
+  months = Span {
+    start: local_rules.locate(@from, line),
+    end: local_rules.locate(@until, line) + 1,
+  }
+
+  Payment { months, paid: @paid.map(money.cents) }
 }
 
 data Entry { household: Text, payment: Payment, line: Int }
@@ -30,13 +43,7 @@ data Entry { household: Text, payment: Payment, line: Int }
 // Rows may come in any order. Apartments are returned in the order of their first rows.
 pub fn parse(text: Str, local_rules: Rules) -> List<Apartment> {
   entries = sheet.grouped<Row, Entry>(text, (take row, line) => {
-    if row.until < row.from { fail Mistake { line, message: "until is before from" } }
-    months = Span {
-      start: local_rules.locate(row.from, line),
-      end: local_rules.locate(row.until, line) + 1,
-    }
-
-    payment = Payment { months, paid: row.paid.map(money.cents) }
+    payment = row.read(local_rules, line)
     (row.apartment, Entry { household: row.household, payment, line })
   })
 

@@ -1,4 +1,7 @@
 // Headers and rules that several files of tests share.
+import ./packed_payments { Payments }
+import ./papers { Paper }
+import ./pieces { Source }
 import ./rules { Rules }
 
 pub const rules_header =
@@ -16,4 +19,9 @@ pub const four_years = rules_header
 
 pub fn sample_rules() -> Rules {
   rules.parse(four_years) catch _ { panic("the sample is valid") }
+}
+
+pub fn read_both(local_rules: Rules, payments: Str, held: Str) -> (Payments, List<List<Paper>>) {
+  paid = packed_payments.read(Source { text: payments }, local_rules)
+  (paid, papers.parse(held, local_rules, paid.apartment_names()))
 }

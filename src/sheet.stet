@@ -5,6 +5,8 @@ import csv/split
 
 pub data Mistake { line: Int, message: Text }
 
+pub const record_options = csv.RecordOptions { trim_cells: true }
+
 // Columns are found by name, so a union can keep others beside them, such as notes.
 // `handle` gets each row and its line, as if `text` began on `first_line`.
 pub fn each_row<T: csv.Csv + Owned>(
@@ -16,7 +18,7 @@ pub fn each_row<T: csv.Csv + Owned>(
   {
     var reader = csv.named_reader(text, ',')
     while reader.next() {
-      handle(reader.decode<T>(csv.RecordOptions { trim_cells: true }), reader.line + offset)
+      handle(reader.decode<T>(record_options), reader.line + offset)
     }
   } catch e {
     fail match e {
@@ -61,9 +63,9 @@ pub fn grouped<T: csv.Csv + Owned, U: Owned>(
 }
 
 // Returns where the first row ends. Blank lines may come before it, and its cells may be quoted.
-fn header_size(text: Str) -> Size {
+pub fn header_size(text: [u8]) -> Size {
   var is_quoted = false, has_started = false
-  for at, byte in text.bytes {
+  for at, byte in text {
     if byte == '"' { is_quoted = not is_quoted }
     if byte == '\n' and has_started and not is_quoted { return at + 1 }
     has_started = has_started or byte is '!'..='~'

@@ -1,0 +1,78 @@
+// Holds rows in as little memory as is quick to read, since none can be printed until all have been
+// checked. Most rows take one 32-bit word.
+import ./money { Cents, no_limit }
+import ./rules { Month, Rules }
+
+// The tape's owner says what each tag means. `month` may be the one after the last rule year.
+pub data Record { tag: Tag, month: Month, amount: Cents }
+pub type Tag = Int where 0 <= it < 8
+
+// A word has the tag in its lowest bits, then the month, and the amount's code in all that the
+// month leaves. Code 0 is `no_limit`, and the highest says that the next word is the amount.
+// `names` has a line for each name.
+pub type Tape {
+  code_shift: Shift,
+  pub readonly words: List<u32> = [],
+  pub readonly names: List<u8> = [],
+}
+
+// The rule years end by 9999-12, so a month has at most 17 bits.
+type Shift = Int where 3 <= it <= 20
+
+// The words from `start` to `end` of one tape, and where their names begin. A tape holds one piece
+// of a file or one apartment, so these are small.
+pub data Run { tape: u32 = 0, start: u32, end: u32, names: u32 = 0 }
+
+pub fn Tape.new(local_rules: Rules) -> Tape {
+  Tape { code_shift: 3 + local_rules.month_count().bit_width() }
+}
+
+pub inline fn Tape.add(edit self, tag: Tag, month: Month, amount: Cents) {
+  require month < 1 << 17
+
+  highest = u32.max_value() >> @code_shift
+  code = if amount == no_limit { 0 } else { amount + 1 }
+  @words.push(u32(u64(min(code, highest)) << @code_shift) | u32(month) << 3 | u32(tag))
+  if code >= highest { @words.push(amount) }
+}
+
+pub inline fn Tape.add_name(edit self, name: [u8]) {
+  @names.extend(name)
+  @names.push('\n')
+}
+
+// Gives back the room that was left for more.
+pub fn Tape.finish(edit self) {
+  @words.shrink_to_fit()
+  @names.shrink_to_fit()
+}
+
+pub inline fn Tape.each<E>(self, run: Run, visit: fn(Record) fails E) {
+  words = @words[Int(run.start)..Int(run.end)]
+  (shift, highest) = (@code_shift, u32.max_value() >> @code_shift)
+  month_mask = (u32(1) << shift) - 1
+  var at: Size = 0
+  while at < words.size {
+    word = words[at]
+    code = word >> shift
+    var amount: Cents = if code == 0 { no_limit } else { code - 1 }
+    if code == highest {
+      at += 1
+      amount = words[at]
+    }
+
+    visit(Record { tag: Int(word & 7), month: Int((word & month_mask) >> 3), amount })
+    at += 1
+  }
+}
+
+// A run's names, which are taken in the order that they were added.
+pub type Names { rest: [u8] }
+
+pub inline fn Tape.names_of(self, run: Run) -> Names { Names { rest: @names[Int(run.names)..] } }
+
+pub inline fn Names.next_name(edit self) -> [u8] {
+  name = @rest[..@rest.find_or_end('\n')]
+  @rest = @rest[name.size + 1..]
+  name
+}
