@@ -1,12 +1,10 @@
 // Lays out up to 16 apartments side by side, and works out both of their estimates.
 import masks
 import ./charges { Charge, Level, as_cents }
-import ./estimate { Estimate }
+import ./city { City }
 import ./evidence { Evidence, Reading, Start }
 import ./leads { Estimated, Lead, Search, Stay }
 import ./money { Cents, excess, no_limit, plus }
-import ./papers { Paper }
-import ./packed_payments { Payments }
 import ./rules { Month, Rules, Span }
 import ./sweep { Lane, Row, lanes }
 
@@ -57,36 +55,25 @@ pub fn Block.clear(edit self) {
 }
 
 // Puts an apartment in a lane that's empty.
-pub fn Block.load(
-  edit self,
-  lane: Lane,
-  paid: Payments,
-  apartment: Size,
-  file: [Paper],
-  local_rules: Rules,
-) {
-  for paper in file {
-    month = paper.month
-    match paper.content {
-      :base(rent) => @evidence.add_paper(lane, :base, month, rent else no_limit)
-      :lease(rent) => @evidence.add_paper(lane, :lease, month, rent else no_limit)
-      :notice(_, some(served)) if not local_rules.is_on_time(served, month) => {}
-      :notice(some(rent), some(_)) => @evidence.add_paper(lane, :notice, month, rent)
-      :notice(rent, _) => @evidence.add_paper(lane, :doubtful_notice, month, rent else no_limit)
-      :statement(end) => @evidence.add_paper(lane, :statement, month, u32(end))
-      :charge(amount, end) => @charges[lane].push(Charge(month, amount, end, local_rules))
-    }
-  }
+pub fn Block.load(edit self, lane: Lane, city: City, apartment: Size) {
+  edit own = @charges[lane]
+  edit entered = @evidence
+  city.papers.each(
+    apartment,
+    city.rules,
+    (heading, month, amount) => entered.add_paper(lane, heading, month, amount),
+    charge => own.push(charge),
+  )
 
   charges.add_up(@charges[lane], edit @levels[lane])
   for level in @levels[lane] {
     @evidence.set_charges(lane, level.month, (as_cents(level.least), as_cents(level.most)))
   }
 
-  paid.each_change(apartment, (month, amount, ended) => {
+  city.payments.each_change(apartment, (month, amount, ended) => {
     @evidence.set_paid(lane, month, amount)
     stay = ended else return
-    @evidence.add_stay(lane, stay, local_rules)
+    @evidence.add_stay(lane, stay, city.rules)
     @searches[lane].add_stay(stay)
   })
 }

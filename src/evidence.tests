@@ -1,12 +1,12 @@
 import ./block { Block }
-import ./samples { papers_header, payments_header, read_both, sample_rules }
+import ./samples { city_of, papers_header, payments_header, sample_rules }
 
 // Reads each year of one apartment, in the first lane.
 fn readings_of(payment_rows: Str, paper_rows: Str) -> List<Reading> {
   local_rules = sample_rules()
-  (paid, files) = read_both(local_rules, payments_header + payment_rows, papers_header + paper_rows)
+  city = city_of(local_rules, payments_header + payment_rows, papers_header + paper_rows)
   var group = Block(local_rules), readings = List.filled(local_rules.years.size, Reading {})
-  group.load(0, paid, 0, files[0], local_rules)
+  group.load(0, city, 0)
   var loaded = group.evidence
   for at, year in local_rules.years { loaded.read(12 * at, year, edit readings[at]) }
   readings

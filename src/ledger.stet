@@ -1,9 +1,8 @@
 // Works out each household's ledger.
 import ./block { Block, Totals }
+import ./city { City }
 import ./money { Cents, excess, no_limit }
-import ./papers { Paper }
-import ./packed_payments { Payments }
-import ./rules { Rules, Span }
+import ./rules { Span }
 import ./sweep { Lane, lanes }
 
 // A run of months with the same amounts, each of which is for one month.
@@ -45,26 +44,16 @@ pub inline fn Ledger.each_line(self, visit: fn(Line)) {
   }
 }
 
-// Visits the ledgers of the apartments from `start` up to `end`. `files` has each one's papers.
-pub fn each_ledger(
-  local_rules: Rules,
-  paid: Payments,
-  files: [List<Paper>],
-  start: Size,
-  end: Size,
-  visit: fn(Ledger),
-) {
-  var group = Block(local_rules), totals = List<Totals>()
+// Visits the ledgers of the apartments from `start` up to `end`.
+pub fn each_ledger(city: City, start: Size, end: Size, visit: fn(Ledger)) {
+  var group = Block(city.rules), totals = List<Totals>()
   for first in start..end by lanes {
     count = min(end - first, lanes)
+    for lane in 0..count { group.load(lane, city, first + lane) }
+    group.advance(city.rules)
     for lane in 0..count {
-      group.load(lane, paid, first + lane, files[first + lane], local_rules)
-    }
-
-    group.advance(local_rules)
-    for lane in 0..count {
-      group.totals(lane, local_rules, edit totals)
-      var names = paid.names(first + lane)
+      group.totals(lane, city.rules, edit totals)
+      var names = city.payments.names(first + lane)
       apartment = names.next_name()
       for own in totals {
         visit(Ledger { apartment, household: names.next_name(), totals: own, group, lane })

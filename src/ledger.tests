@@ -3,6 +3,7 @@ import /test/invent
 import /test/plain
 import /test/texts
 import ./leads { Lead }
+import ./rules { Rules }
 import ./samples { papers_header, payments_header, sample_rules }
 
 const base = "A,base,2020-01,,1000,\n"
@@ -11,9 +12,9 @@ const complete = base + "A,statement,2020-01,2023-12,,\n"
 data Kept { lines: List<Line>, definite: Int, possible: Int, lead: Lead? }
 
 fn ledgers(local_rules: Rules, payments: Str, held: Str) -> List<Kept> {
-  (paid, files) = samples.read_both(local_rules, payments, held)
+  city = samples.city_of(local_rules, payments, held)
   var kept = List<Kept>()
-  each_ledger(local_rules, paid, files, 0, paid.apartment_count(), ledger => {
+  each_ledger(city, 0, city.payments.apartment_count(), ledger => {
     var lines = List<Line>()
     ledger.each_line(line => lines.push(line))
     Totals { definite, possible, lead, .. } = ledger.totals

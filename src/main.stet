@@ -6,14 +6,16 @@ import cli
 import cores
 import io
 import system
+import ./city { City }
 import ./ledger
 import ./output { Output }
-import ./papers { Paper }
+import ./papers
+import ./packed_papers
 import ./packed_payments { Payments }
 import ./payments
 import ./pieces { Refused, Source }
 import ./report
-import ./rules { Rules }
+import ./rules
 import ./sheet
 
 // How many apartments one core takes at a time.
@@ -98,9 +100,14 @@ fn run(options: Options) {
     text => { _ = payments.parse(text, local_rules) },
   )
 
-  files = read(options.papers, text => papers.parse(text, local_rules, paid.apartment_names()))
+  held = read_large(
+    options.papers,
+    source => packed_papers.read(source, local_rules, paid),
+    text => { _ = papers.parse(text, local_rules, paid.apartment_names()) },
+  )
+
   (start, end) = options.range_in(paid) else fail Failure.no_match
-  print(options, local_rules, paid, files, start, end) catch e {
+  print(options, City { rules: local_rules, payments: paid, papers: held }, start, end) catch e {
     if e.reason is :closed { fail Failure.closed }
     fail Failure.write_failed("the output is incomplete: {e.text()}")
   }
@@ -108,15 +115,8 @@ fn run(options: Options) {
 
 // Works on all cores, and writes each job's output while later jobs are worked out, since the
 // ledgers are larger than the input.
-fn print(
-  options: Options,
-  local_rules: Rules,
-  paid: Payments,
-  files: [List<Paper>],
-  first: Size,
-  last: Size,
-) {
-  printer = report.Printer(local_rules)
+fn print(options: Options, city: City, first: Size, last: Size) {
+  printer = report.Printer(city.rules)
   if options.summary { io.write_stdout(report.summary_header) }
   starts = List.filled_by((last - first).ceil_div(job_size), job => first + job * job_size)
   cores.fold(
@@ -126,7 +126,7 @@ fn print(
     start => {
       end = min(start + job_size, last)
       var out = Output((end - start) * if options.summary { 640 } else { 5000 })
-      ledger.each_ledger(local_rules, paid, files, start, end, each => {
+      ledger.each_ledger(city, start, end, each => {
         if not options.wants(each.apartment, each.household) { return }
         if options.summary {
           printer.add_summary(edit out, each)

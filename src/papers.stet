@@ -1,4 +1,7 @@
 // The papers that the union holds or knows of. A detail that's none is one that has been lost.
+//
+// This is the plain reader, which names the line of a mistake. The quick one is in
+// packed_papers.stet.
 import csv
 import time { Date, YearMonth }
 import ./money { Amount, Cents }
@@ -15,9 +18,9 @@ pub type Content =
 // `month` is when the paper takes effect.
 pub data Paper { month: Month, content: Content, line: Int }
 
-type Kind = base | notice | lease | charge | statement
+pub type Kind = base | notice | lease | charge | statement
 
-data Row {
+pub data Row {
   apartment: Text,
   paper: Kind,
   from: YearMonth,
@@ -26,7 +29,7 @@ data Row {
   served: Date?,
 }
 
-Row is csv.Csv
+pub Row is csv.Csv
 
 // Returns each apartment's papers, in order of month.
 pub fn parse(text: Str, local_rules: Rules, apartments: [Text]) -> List<List<Paper>> {
@@ -55,7 +58,7 @@ pub fn parse(text: Str, local_rules: Rules, apartments: [Text]) -> List<List<Pap
   files
 }
 
-fn Row.read(self, local_rules: Rules, line: Int) -> Paper {
+pub fn Row.read(self, local_rules: Rules, line: Int) -> Paper {
   if @misplaced_column() is some(column) {
     fail Mistake { line, message: "{column} has to be blank for a {@paper.name}" }
   }

@@ -1,7 +1,7 @@
 // What each household paid, which also says who lived in each apartment, and when.
 //
-// This is the plain reader, which names the line of a mistake. packed_payments.stet is the quick
-// one.
+// This is the plain reader, which names the line of a mistake. The quick one is in
+// packed_payments.stet.
 import csv
 import parallel
 import time { YearMonth }

@@ -1,6 +1,7 @@
 // Headers and rules that several files of tests share.
-import ./packed_payments { Payments }
-import ./papers { Paper }
+import ./city { City }
+import ./packed_papers
+import ./packed_payments
 import ./pieces { Source }
 import ./rules { Rules }
 
@@ -21,7 +22,8 @@ pub fn sample_rules() -> Rules {
   rules.parse(four_years) catch _ { panic("the sample is valid") }
 }
 
-pub fn read_both(local_rules: Rules, payments: Str, held: Str) -> (Payments, List<List<Paper>>) {
+pub fn city_of(local_rules: Rules, payments: Str, papers: Str) -> City {
   paid = packed_payments.read(Source { text: payments }, local_rules)
-  (paid, papers.parse(held, local_rules, paid.apartment_names()))
+  held = packed_papers.read(Source { text: papers }, local_rules, paid)
+  City { rules: local_rules, payments: paid, papers: held }
 }

@@ -1,0 +1,75 @@
+import random
+import ./samples { papers_header, payments_header, sample_rules }
+
+const names: List<Text> = ["1 Elm St", "2 Elm St", "1 Martin Luther King Jr Boulevard #3B"]
+
+// Describes each apartment's papers, or returns none for a file with a mistake.
+fn read_quickly(text: Str, piece_bytes: Size) -> List<List<Text>>? {
+  stays = names.map(name => "{name},Lee,2020-01,2020-01,\n").join("")
+  paid = packed_payments.read(Source { text: payments_header + stays }, sample_rules())
+  held = read(Source { text, piece_bytes }, sample_rules(), paid) catch _ { return none }
+  List.filled_by(names.size, apartment => {
+    var found = List<Text>(), found_charges = List<Text>()
+    held.each(
+      apartment,
+      sample_rules(),
+      (heading, month, amount) => found.push("{heading} {month} {amount}"),
+      own => found_charges.push("{own}"),
+    )
+
+    (found + found_charges).sorted()
+  })
+}
+
+fn read_plainly(text: Str) -> List<List<Text>>? {
+  files = papers.parse(text, sample_rules(), names) catch _ { return none }
+  files.map(file => file.map(described).sorted())
+}
+
+fn described(paper: Paper) -> Text {
+  month = paper.month
+  match paper.content {
+    :base(rent) => "{Heading.base} {month} {rent else no_limit}"
+    :lease(rent) => "{Heading.lease} {month} {rent else no_limit}"
+    :statement(end) => "{Heading.statement} {month} {end}"
+    :charge(amount, end) => "{Charge(month, amount, end, sample_rules())}"
+    :notice(rent, served) => {
+      is_void = served is some(date) and not sample_rules().is_on_time(date, month)
+      is_certain = is_void or (rent is not none and served is not none)
+      heading: Heading = if is_certain { :notice } else { :doubtful_notice }
+      "{heading} {month} {if is_void { 0 } else { rent else no_limit }}"
+    }
+  }
+}
+
+fn any_row(edit rng: random.Rng, name: Str) -> Text {
+  from = sample_rules().name(rng.below(48))
+  amount = if rng.chance(0.2) { "" } else { "{rng.below(Int(10).pow(rng.between(1, 7)))}.05" }
+  until = from.plus_months(rng.below(60)) else panic("it's within this century")
+  served = from.first_day().plus_days(-rng.between(25, 65)) else panic("it's within this century")
+  match rng.below(5) {
+    0 => "{name},base,{from},,{amount},\n"
+    1 => "{name},lease,{from},,{amount},\n"
+    2 => "{name},notice,{from},,{amount},{if rng.chance(0.2) { "" } else { "{served}" }}\n"
+    3 => "{name},charge,{from},{if rng.chance(0.2) { "" } else { "{until}" }},{amount},\n"
+    else => "{name},statement,{from},{until},,\n"
+  }
+}
+
+// Some of these files have two base rents or two leases in a month, or an unknown apartment.
+fn any_rows(edit rng: random.Rng) -> List<Text> {
+  var rows = List<Text>()
+  for name in names {
+    for _ in 0..rng.below(20) { rows.push(any_row(edit rng, name)) }
+  }
+
+  if rng.chance(0.05) { rows.push(any_row(edit rng, "3 Elm St")) }
+  if rng.chance(0.5) { rng.shuffle(edit rows) }
+  rows
+}
+
+test "the quick reader agrees with the plain one, in pieces of any size" (seed: u64) {
+  var rng = random.new(seed)
+  text = papers_header + any_rows(edit rng).join("")
+  expect read_quickly(text, rng.between(1, 600)) == read_plainly(text)
+}
