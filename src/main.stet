@@ -78,14 +78,27 @@ fn read<T: Owned>(file: cli.File, parse: fn(Str) -> T fails sheet.Mistake) -> T 
   parse(text) catch e { fail Failure.mistaken("{file.text()}:{e.line}: {e.message}") }
 }
 
-// If the quick reader refuses a file, the plain one finds the mistake.
+// Returns none if the file has to be read whole, as it does if it's a pipe or has a mistake.
+fn read_from_disk<T: Owned>(path: Path, quickly: fn(Source) -> T fails Refused) -> T? {
+  {
+    stat = try io.stat(path)
+    if stat.kind is not :file or stat.size == 0 { return none }
+    file = io.open(path)
+    file.fail_if_changed(() => quickly(Source { contents: :file(file) }))
+  } catch _ {
+    return none  // Reading it whole will either succeed or say why not.
+  }
+}
+
+// If the quick reader refuses even the whole text, the plain one finds the mistake.
 fn read_large<T: Owned>(
   file: cli.File,
   quickly: fn(Source) -> T fails Refused,
   plainly: fn(Str) fails sheet.Mistake,
 ) -> T {
+  if read_from_disk(file.path(), quickly) is some(found) { return found }
   read(file, text => {
-    quickly(Source { text }) catch _ {
+    quickly(Source { contents: :text(text) }) catch _ {
       plainly(text)
       panic("the quick reader refuses only what the plain one does")
     }

@@ -61,7 +61,7 @@ data Part { tape: Tape, runs: List<Run>, apartments: List<Number> }
 
 fn read_piece(piece: Piece, local_rules: Rules, paid: Payments) -> Part {
   var packer = Packer(local_rules)
-  piece.each_row<Row>(row => packer.add_row(row, local_rules, paid))
+  piece.each_row<Row>(0, piece.size, row => packer.add_row(row, local_rules, paid))
   packer.into_part()
 }
 

@@ -6,8 +6,11 @@ const names: List<Text> = ["1 Elm St", "2 Elm St", "1 Martin Luther King Jr Boul
 // Describes each apartment's papers, or returns none for a file with a mistake.
 fn read_quickly(text: Str, piece_bytes: Size) -> List<List<Text>>? {
   stays = names.map(name => "{name},Lee,2020-01,2020-01,\n").join("")
-  paid = packed_payments.read(Source { text: payments_header + stays }, sample_rules())
-  held = read(Source { text, piece_bytes }, sample_rules(), paid) catch _ { return none }
+  paid = packed_payments.read(Source { contents: :text(payments_header + stays) }, sample_rules())
+  held = read(Source { contents: :text(text), piece_bytes }, sample_rules(), paid) catch _ {
+    return none
+  }
+
   List.filled_by(names.size, apartment => {
     var found = List<Text>(), found_charges = List<Text>()
     held.each(

@@ -92,7 +92,7 @@ fn Payments.add(edit self, take part: Part) {
 
 fn read_piece(piece: Piece, local_rules: Rules) -> Part {
   var packer = Packer(local_rules)
-  piece.each_row<Row>(row => packer.add_row(row, local_rules))
+  piece.each_row<Row>(0, piece.size, row => packer.add_row(row, local_rules))
   packer.into_part()
 }
 

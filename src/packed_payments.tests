@@ -6,7 +6,7 @@ import ./samples { payments_header, sample_rules }
 data Paid { apartment: Text, household: Text, stay: Span, amounts: List<Cents> }
 
 fn read_quickly(text: Str, piece_bytes: Size) -> List<Paid>? {
-  all = read(Source { text, piece_bytes }, sample_rules()) catch _ { return none }
+  all = read(Source { contents: :text(text), piece_bytes }, sample_rules()) catch _ { return none }
   var found = List<Paid>()
   for number in 0..all.apartment_count() {
     var names = all.names(number), amounts = List.filled(49, Cents(no_limit))

@@ -23,7 +23,7 @@ pub fn sample_rules() -> Rules {
 }
 
 pub fn city_of(local_rules: Rules, payments: Str, papers: Str) -> City {
-  paid = packed_payments.read(Source { text: payments }, local_rules)
-  held = packed_papers.read(Source { text: papers }, local_rules, paid)
+  paid = packed_payments.read(Source { contents: :text(payments) }, local_rules)
+  held = packed_papers.read(Source { contents: :text(papers) }, local_rules, paid)
   City { rules: local_rules, payments: paid, papers: held }
 }
