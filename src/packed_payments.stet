@@ -1,10 +1,12 @@
 // Reads the payments onto tapes. A run names its apartment and then its households, and has their
 // stays in order, each as a move-in and then what was paid up to each later month.
+import ./cells { Column, unusual }
 import ./directory { Directory }
 import ./money { Cents, no_limit }
-import ./payments { Payment, Row }
+import ./payments { Row }
 import ./pieces { Piece, Refused, Source }
 import ./rules { Month, Rules, Span }
+import ./scan { Batch, batch_size }
 import ./shelves { Number, Shelves }
 import ./tape { Names, Run, Tape }
 
@@ -91,9 +93,82 @@ fn Payments.add(edit self, take part: Part) {
 }
 
 fn read_piece(piece: Piece, local_rules: Rules) -> Part {
+  if scanned(piece, local_rules) is some(part) { return part }
   var packer = Packer(local_rules)
-  piece.each_row<Row>(0, piece.size, row => packer.add_row(row, local_rules))
+  packer.add_rows(piece, 0, piece.size, local_rules)
   packer.into_part()
+}
+
+// Returns none if the library has to read all of the piece.
+fn scanned(piece: Piece, local_rules: Rules) -> Part? {
+  (columns, count) =
+    try cells.find_columns(piece, ["apartment", "household", "from", "until", "paid"])
+  var packer = Packer(local_rules)
+  scan.each_batch(
+    piece,
+    count,
+    batch => packer.add_batch(piece, batch, columns, local_rules),
+  ) catch _ {
+    return none
+  }
+
+  packer.into_part()
+}
+
+simd fn Packer.add_batch(
+  edit self,
+  piece: Piece,
+  batch: Batch,
+  columns: [Size; 5],
+  local_rules: Rules,
+) {
+  [apartment, household, from, until, paid] = columns
+  var new_apartment: Column = [0; batch_size], new_household: Column = [0; batch_size]
+  var starts: Column = [0; batch_size], lasts: Column = [0; batch_size]
+  var amounts: Column = [0; batch_size]
+  cells.changes(batch, apartment, edit new_apartment)
+  cells.changes(batch, household, edit new_household)
+  cells.months(batch, from, edit starts)
+  cells.months(batch, until, edit lasts)
+  cells.amounts(batch, paid, edit amounts)
+
+  // From here on, a row that isn't plainly sound has an unusual amount.
+  first = cells.month_number(local_rules.first_month)
+  limit = first + u32(local_rules.month_count())
+  for row in 0..batch_size {
+    is_sound = (first <= starts[row]) & (starts[row] <= lasts[row]) & (lasts[row] < limit)
+    amounts[row] = if is_sound { amounts[row] } else { unusual }
+  }
+
+  var next: Size = 0
+  while next < batch.row_count {
+    row = next
+    next += 1
+    amount = amounts[row]
+    if amount != unusual {
+      months = Span { start: Int(starts[row]) - first, end: Int(lasts[row]) - first + 1 }
+      is_same_run = (new_apartment[row] == 0) & (months.start >= @end)
+      if is_same_run & (new_household[row] == 0) {
+        @continue_stay(months, amount)
+        continue
+      }
+
+      if cells.name(batch, row, household) is some(name) {
+        if not is_same_run {
+          if cells.name(batch, row, apartment) is some(address) {
+            @add(address, name, months, amount)
+            continue
+          }
+        } else {
+          @add_to_run(name, months, amount)
+          continue
+        }
+      }
+    }
+
+    while next < batch.row_count and amounts[next] == unusual { next += 1 }
+    @add_rows(piece, batch.row_start(row), batch.row_start(next), local_rules)
+  }
 }
 
 // Where a name is among a tape's.
@@ -107,17 +182,26 @@ fn Packer.new(local_rules: Rules) -> Packer {
   Packer { part: Part { tape: Tape(local_rules), runs: [], hashes: [] } }
 }
 
-fn Packer.add_row(edit self, row: Row, local_rules: Rules) {
-  payment = row.read(local_rules, 0)
-  @add(row.apartment, row.household, payment.months, payment.paid else no_limit)
+// Has the library read the rows from `start` up to `end`.
+fn Packer.add_rows(edit self, piece: Piece, start: Size, end: Size, local_rules: Rules) {
+  piece.each_row<Row>(start, end, row => {
+    payment = row.read(local_rules, 0)
+    @add(row.apartment, row.household, payment.months, payment.paid else no_limit)
+  })
 }
 
-inline fn Packer.add(edit self, apartment: [u8], household: [u8], months: Span, paid: Cents) {
-  is_new_run = @names.is_empty() or months.start < @end or not @has_name(0, apartment)
-  if is_new_run { @begin_run(apartment) }
-  if is_new_run or not @has_name(@names.size - 1, household) {
+fn Packer.add(edit self, apartment: [u8], household: [u8], months: Span, paid: Cents) {
+  if @names.is_empty() or months.start < @end or not @has_name(0, apartment) {
+    @begin_run(apartment)
+  }
+
+  @add_to_run(household, months, paid)
+}
+
+inline fn Packer.add_to_run(edit self, household: [u8], months: Span, paid: Cents) {
+  if @names.size == 1 or not @has_name(@names.size - 1, household) {
     // This is a mistake, however the other rows fall, since another household came in between.
-    for at in 1..@names.size {
+    for at in 1..@names.size - 1 {
       if @has_name(at, household) { fail Refused {} }
     }
 

@@ -1,0 +1,150 @@
+// Reads a batch a column at a time, in vector loops. Only the usual spelling of each value is read
+// here. Any other cell is `unusual`, and its row is left to the library to read or refuse.
+import csv
+import masks
+import time { Date, YearMonth }
+import ./money { no_limit }
+import ./payments
+import ./pieces { Piece }
+import ./scan { Batch, batch_size }
+
+// A value for each row. Those after the batch's last row mean nothing.
+pub type Column = [Value; batch_size]
+pub type Value = u32 where it <= unusual
+
+pub const blank = no_limit
+pub const unusual = no_limit + 1
+
+// Returns where each of these columns is, and then how many there are in all. Returns none unless
+// the header plainly has each of them once.
+pub fn find_columns<n>(piece: Piece, wanted: [Str; n]) -> ([Size; n], Size)? {
+  var reader = csv.named_reader(piece.header, ',') catch _ { return none }
+  if (reader.next() catch _ { true }) { return none }
+  names = reader.names.map(name => name.trim_chars(spaces))
+  if Set.of(names).size != Set.of(reader.names).size { return none }
+  var found = [Size(0); n]
+  for at, name in wanted { found[at] = try names.find(name) }
+  (found, names.size)
+}
+
+const spaces = ascii_set(" \t")
+
+// Months count from the year 0, and a date is its month's number and then five bits for its day.
+pub fn month_number(month: YearMonth) -> Value { u32(12 * month.year + month.month - 1) }
+
+pub fn date_number(date: Date) -> Value { month_number(date.year_month()) * 32 + u32(date.day) }
+
+// The first eight bytes of each cell in a column, as numbers. They run on into later cells.
+type Words = [u64; batch_size]
+
+pub inline fn gather(batch: Batch, column: Size, offset: Size, edit words: Words) {
+  for row in 0..batch.row_count {
+    words[row] = batch.bytes.load_le64(batch.starts[row * batch.column_count + column] + offset)
+  }
+}
+
+pub inline fn low_half(word: u64) -> u32 { u32(word & 0xffff_ffff) }
+
+pub inline fn high_half(word: u64) -> u32 { u32(word >> 32) }
+
+pub inline fn ends_cell(byte: u32) -> Bool { (byte == ',') | (byte == '\n') | (byte == '\r') }
+
+// XOR with this turns each digit into its value.
+const zeros: u32 = 0x3030_3030
+
+inline fn are_digits(values: u32) -> Bool {
+  (((values & 0x7f7f_7f7f) + 0x7676_7676) | values) & 0x8080_8080 == 0
+}
+
+// These take the values of digits, with the first in the lowest byte.
+inline fn two_digits(values: u32) -> u32 { (values & 15) * 10 + (values >> 8 & 15) }
+
+inline fn four_digits(values: u32) -> u32 { two_digits(values) * 100 + two_digits(values >> 16) }
+
+// Reads `2021-07` from the first seven bytes.
+inline fn year_month(word: u64) -> Value {
+  (year, rest) = (low_half(word) ^ zeros, high_half(word))
+  month_digits = (rest ^ zeros) >> 8 & 0xffff
+  month = two_digits(month_digits)
+  is_usual =
+    are_digits(year) & (rest & 255 == '-') & are_digits(month_digits) & (month != 0) & (month <= 12)
+  number = four_digits(year) * 12 + max(month, 1) - 1
+  if is_usual { number } else { unusual }
+}
+
+pub simd fn months(batch: Batch, column: Size, edit values: Column) {
+  var words = [u64(0); batch_size]
+  gather(batch, column, 0, edit words)
+  for row in 0..batch_size {
+    month = year_month(words[row])
+    whole = if ends_cell(high_half(words[row]) >> 24) { month } else { unusual }
+    values[row] = if ends_cell(low_half(words[row]) & 255) { blank } else { whole }
+  }
+}
+
+// Reads cents from up to eight bytes, such as `1020`, `1020.5` or `1020.50`.
+pub simd fn amounts(batch: Batch, column: Size, edit values: Column) {
+  var words = [u64(0); batch_size], sizes = [u32(0); batch_size]
+  for row in 0..batch.row_count {
+    (start, end) = batch.bounds(row, column)
+    size = min(end - start, 9)
+
+    // This drops the bytes after the cell, and pads it with zeros in front.
+    words[row] = (batch.bytes.load_le64(start) ^ 0x3030_3030_3030_3030) <<% ((64 - 8 * size) & 63)
+    sizes[row] = u32(size)
+  }
+
+  point: u32 = '.' ^ '0'
+  for row in 0..batch_size {
+    (front, back, size) = (low_half(words[row]), high_half(words[row]), sizes[row])
+    has_two_places = (back >> 8 & 255 == point) & (size >= 4)
+    has_one_place = (back >> 16 & 255 == point) & (size >= 3)
+    digits = if has_two_places {
+      back & 0xffff_00ff
+    } else if has_one_place {
+      back & 0xff00_ffff
+    } else {
+      back
+    }
+
+    (leading, third, last) = (four_digits(front), two_digits(digits), two_digits(digits >> 16))
+    two_places = leading * 1000 + third * 10 + last
+    one_place = leading * 10_000 + third * 100 + last * 10
+    no_places = if leading < 1000 {
+      leading * 1_000_000 + third * 10_000 + last * 100
+    } else {
+      no_limit
+    }
+
+    cents = if has_two_places { two_places } else if has_one_place { one_place } else { no_places }
+    is_usual = are_digits(front) & are_digits(digits) & (size <= 8) & (cents < no_limit)
+    values[row] = if size == 0 { blank } else if is_usual { cents } else { unusual }
+  }
+}
+
+// Marks with 1 each cell that may differ from the one above it, and the others with 0.
+pub simd fn changes(batch: Batch, column: Size, edit marks: Column) {
+  var above: Size = 0, above_size = -1
+  for row in 0..batch.row_count {
+    (start, end) = batch.bounds(row, column)
+    (cell, other) = (batch.bytes[start..start + 64], batch.bytes[above..above + 64])
+    same_bytes = masks.first_set_bit(masks.bitmask_x64(k => cell[k] != other[k]))
+    marks[row] = u32((end - start != above_size) | (same_bytes < end - start))
+    (above, above_size) = (start, end - start)
+  }
+}
+
+// Returns a name that can be printed, or none if the cell is unusual.
+pub inline fn name(batch: Batch, row: Size, column: Size) -> [u8]? {
+  (start, end) = batch.bounds(row, column)
+  front = batch.bytes[start..start + 32]
+  plain = masks.bitmask_x32(k => (front[k] >= ' ') & (front[k] <= '~') & (front[k] != '"'))
+  cell = batch.bytes[start..end]
+  found = if (~plain).trailing_zeros() >= cell.size { cell } else { try rarer_name(cell) }
+  if found.is_empty() or found[0] == ' ' or found[found.size - 1] == ' ' { none } else { found }
+}
+
+fn rarer_name(cell: [u8]) -> [u8]? {
+  inside = if cell[0] == '"' { cell[1..cell.size - 1] } else { cell }
+  if not inside.has('"') and payments.is_name(try inside.utf8()) { inside } else { none }
+}
