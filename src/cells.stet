@@ -4,6 +4,7 @@ import csv
 import masks
 import time { Date, YearMonth }
 import ./money { no_limit }
+import ./papers
 import ./payments
 import ./pieces { Piece }
 import ./scan { Batch, batch_size }
@@ -37,17 +38,17 @@ pub fn date_number(date: Date) -> Value { month_number(date.year_month()) * 32 +
 // The first eight bytes of each cell in a column, as numbers. They run on into later cells.
 type Words = [u64; batch_size]
 
-pub inline fn gather(batch: Batch, column: Size, offset: Size, edit words: Words) {
+inline fn gather(batch: Batch, column: Size, offset: Size, edit words: Words) {
   for row in 0..batch.row_count {
     words[row] = batch.bytes.load_le64(batch.starts[row * batch.column_count + column] + offset)
   }
 }
 
-pub inline fn low_half(word: u64) -> u32 { u32(word & 0xffff_ffff) }
+inline fn low_half(word: u64) -> u32 { u32(word & 0xffff_ffff) }
 
-pub inline fn high_half(word: u64) -> u32 { u32(word >> 32) }
+inline fn high_half(word: u64) -> u32 { u32(word >> 32) }
 
-pub inline fn ends_cell(byte: u32) -> Bool { (byte == ',') | (byte == '\n') | (byte == '\r') }
+inline fn ends_cell(byte: u32) -> Bool { (byte == ',') | (byte == '\n') | (byte == '\r') }
 
 // XOR with this turns each digit into its value.
 const zeros: u32 = 0x3030_3030
@@ -81,6 +82,59 @@ pub simd fn months(batch: Batch, column: Size, edit values: Column) {
     values[row] = if ends_cell(low_half(words[row]) & 255) { blank } else { whole }
   }
 }
+
+// A leap day is left to the library.
+pub simd fn dates(batch: Batch, column: Size, edit values: Column) {
+  var words = [u64(0); batch_size], rests = [u64(0); batch_size]
+  gather(batch, column, 0, edit words)
+  gather(batch, column, 8, edit rests)
+  for row in 0..batch_size {
+    (number, rest) = (year_month(words[row]), low_half(rests[row]))
+    month = two_digits(high_half(words[row]) >> 8)
+    last_day = if month == 2 { 28 } else { 30 + ((month + (month >> 3)) & 1) }
+    day_digits = (rest ^ zeros) & 0xffff
+    day = two_digits(day_digits)
+    is_spelled =
+      (high_half(words[row]) >> 24 == '-') & are_digits(day_digits) & ends_cell(rest >> 16 & 255)
+    is_usual = is_spelled & (day != 0) & (day <= last_day)
+    date = if number < 12 * 10_000 { number * 32 + day } else { unusual }
+    values[row] = if ends_cell(low_half(words[row]) & 255) {
+      blank
+    } else if is_usual {
+      date
+    } else {
+      unusual
+    }
+  }
+}
+
+// Reads each kind of paper as its position among the kinds.
+pub simd fn kinds(batch: Batch, column: Size, edit values: Column) {
+  var words = [u64(0); batch_size], rests = [u64(0); batch_size]
+  gather(batch, column, 0, edit words)
+  gather(batch, column, 8, edit rests)
+  for row in 0..batch_size {
+    (front, back, rest) = (low_half(words[row]), high_half(words[row]), low_half(rests[row]))
+    ends_at_six = ends_cell(back >> 16 & 255)
+    is_base = (front == spelled("base")) & ends_cell(back & 255)
+    is_lease = (front == spelled("leas")) & (back & 255 == 'e') & ends_cell(back >> 8 & 255)
+    is_notice = (front == spelled("noti")) & (back & 0xffff == spelled("ce")) & ends_at_six
+    is_charge = (front == spelled("char")) & (back & 0xffff == spelled("ge")) & ends_at_six
+    is_statement = (front == spelled("stat"))
+      & (back == spelled("emen"))
+      & (rest & 255 == 't')
+      & ends_cell(rest >> 8 & 255)
+    var kind: Value = if is_base { kind_number(:base) } else { unusual }
+    kind = if is_lease { kind_number(:lease) } else { kind }
+    kind = if is_notice { kind_number(:notice) } else { kind }
+    kind = if is_charge { kind_number(:charge) } else { kind }
+    values[row] = if is_statement { kind_number(:statement) } else { kind }
+  }
+}
+
+pub inline fn kind_number(kind: papers.Kind) -> Value { u32(Int(kind)) }
+
+inline fn spelled(letters: Str) -> u32 { low_half(letters.bytes.load_le64_padded()) }
 
 // Reads cents from up to eight bytes, such as `1020`, `1020.5` or `1020.50`.
 pub simd fn amounts(batch: Batch, column: Size, edit values: Column) {

@@ -4,9 +4,13 @@ import ./sheet
 
 data MonthCell { value: YearMonth? }
 data AmountCell { value: money.Amount? }
+data DateCell { value: Date? }
+data KindCell { value: papers.Kind }
 data NameCell { value: payments.Name }
 MonthCell is csv.Csv
 AmountCell is csv.Csv
+DateCell is csv.Csv
+KindCell is csv.Csv
 NameCell is csv.Csv
 
 // Visits a row that has this cell first and last, unless that isn't a row of three cells.
@@ -53,6 +57,25 @@ fn amount_in(cell: Str) -> Value {
   found
 }
 
+fn date_in(cell: Str) -> Value {
+  found = value_of(cell, dates)
+  if found != unusual {
+    expect read_by_library<DateCell>(cell).map(row => row.value.map(date_number) else blank)
+      == found
+  }
+
+  found
+}
+
+fn kind_in(cell: Str) -> Value {
+  found = value_of(cell, kinds)
+  if found != unusual {
+    expect read_by_library<KindCell>(cell).map(row => kind_number(row.value)) == found
+  }
+
+  found
+}
+
 fn name_in(cell: Str) -> Text? {
   var found: Text? = none
   with_batch(cell, batch => { found = name(batch, 0, 2).map(bytes => bytes.utf8_lossy()) })
@@ -64,7 +87,16 @@ test "the usual spellings are read here" {
   expect ["", "0000-01", "9999-12"].map(month_in) == [blank, 0, 119_999]
   expect ["", "0", "7.5", "0.05", "007.50", "99999.99", "999999.9", "9999999"].map(amount_in)
     == [blank, 0, 7_50, 5, 7_50, 99999_99, 999999_90, 9999999_00]
+  expect papers.Kind.all.all(kind => kind_in(kind.name) == kind_number(kind))
   expect ["Lee", `"Lee, Ann"`, "Muñoz", "x".repeat(70)].all(cell => name_in(cell) is not none)
+}
+
+test "a month's last day is read here, and the day after it isn't" {
+  for month in 1..=12 {
+    last = YearMonth { year: 2021, month }.last_day()
+    expect date_in("{last}") == date_number(last)
+    expect date_in("{last.year_month()}-{last.day + 1}") == unusual
+  }
 }
 
 // Changes, adds or drops up to two characters.
@@ -82,7 +114,10 @@ fn damaged(edit rng: random.Rng, cell: Str) -> Text {
 
 test "a cell that's read here is read the same by the library" (seed: u64) {
   var rng = random.new(seed)
-  _ = month_in(damaged(edit rng, "{rng.below(10_000).zero_pad(4)}-{rng.below(14).zero_pad(2)}"))
+  month = "{rng.below(10_000).zero_pad(4)}-{rng.below(14).zero_pad(2)}"
+  _ = month_in(damaged(edit rng, month))
+  _ = date_in(damaged(edit rng, "{month}-{rng.below(33).zero_pad(2)}"))
+  _ = kind_in(damaged(edit rng, papers.Kind.all[rng.below(5)].name))
   whole = rng.below(Int(10).pow(rng.below(9)))
   _ = amount_in(damaged(edit rng, "{whole}{".75".first_bytes(rng.below(4))}"))
   text = "Ann Lee ".repeat(5).first_bytes(rng.below(40))

@@ -78,6 +78,13 @@ test "a file that can't be read, or a wrong command line, exits with 2" with sce
   })
 }
 
+test "a file has to be UTF-8, even in a column that's ignored" with scenarios {
+  with_tool(() => {
+    write_file("papers", concat([example_papers, "4B,lease,2020-02,,9,,", [u8(128)], "\n"]))
+    expect run_command("rules payments papers").exit_code == 2
+  })
+}
+
 test "a reader that goes away ends the tool with 141" with scenarios {
   with_tool(() => {
     process = start_command("rules payments papers")

@@ -1,4 +1,5 @@
 // Reads the papers onto tapes, in the order of the file. An amount that's lost is `no_limit`.
+import ./cells { Column, Value, blank, kind_number, unusual }
 import ./charges { Charge }
 import ./evidence { Heading }
 import ./money { Cents, no_limit }
@@ -6,6 +7,7 @@ import ./packed_payments { Payments }
 import ./papers { Paper, Row }
 import ./pieces { Piece, Refused, Source }
 import ./rules { Month, Rules }
+import ./scan { Batch, batch_size }
 import ./shelves { Number, Shelves }
 import ./tape { Run, Tag, Tape }
 
@@ -40,9 +42,15 @@ pub inline fn Papers.each(
 }
 
 pub fn read(source: Source, local_rules: Rules, paid: Payments) -> Papers {
+  deadlines = List.filled_by(
+    local_rules.month_count(),
+    month => u32(local_rules.deadline(month).map(cells.date_number) else 0),
+  )
+
+  context = Context { rules: local_rules, paid, deadlines }
   var all = source.fold(
     Shelves(paid.apartment_count()),
-    piece => read_piece(piece, local_rules, paid),
+    piece => read_piece(piece, context),
     (edit total, take part) => {
       Part { tape, runs, apartments } = take part
       tape_number = total.add_tape(tape)
@@ -59,10 +67,111 @@ pub fn read(source: Source, local_rules: Rules, paid: Payments) -> Papers {
 // What one piece holds. `apartments` has each run's.
 data Part { tape: Tape, runs: List<Run>, apartments: List<Number> }
 
-fn read_piece(piece: Piece, local_rules: Rules, paid: Payments) -> Part {
-  var packer = Packer(local_rules)
-  piece.each_row<Row>(0, piece.size, row => packer.add_row(row, local_rules, paid))
+// `deadlines` has the number of the last date on which a notice for each month is on time, or 0.
+data Context { rules: read Rules, paid: read Payments, deadlines: List<u32> }
+
+fn read_piece(piece: Piece, context: Context) -> Part {
+  if scanned(piece, context) is some(part) { return part }
+  var packer = Packer(context.rules)
+  packer.add_rows(piece, 0, piece.size, context)
   packer.into_part()
+}
+
+// Returns none if the library has to read all of the piece.
+fn scanned(piece: Piece, context: Context) -> Part? {
+  (columns, count) =
+    try cells.find_columns(piece, ["apartment", "paper", "from", "until", "amount", "served"])
+  var packer = Packer(context.rules)
+  scan.each_batch(piece, count, batch => packer.add_batch(piece, batch, columns, context)) catch _ {
+    return none
+  }
+
+  packer.into_part()
+}
+
+// A batch's rows as records. A row that isn't plainly sound has an unusual tag.
+data Records {
+  tags: Column = [0; batch_size],
+  months: Column = [0; batch_size],
+  amounts: Column = [0; batch_size],
+  ends: Column = [0; batch_size],
+  served: Column = [0; batch_size],
+}
+
+simd fn Records.read(edit self, batch: Batch, columns: [Size; 6], local_rules: Rules) {
+  [_, paper, from, until, amount, served] = columns
+  cells.kinds(batch, paper, edit @tags)
+  cells.months(batch, from, edit @months)
+  cells.months(batch, until, edit @ends)
+  cells.amounts(batch, amount, edit @amounts)
+  cells.dates(batch, served, edit @served)
+
+  first = cells.month_number(local_rules.first_month)
+  limit = first + u32(local_rules.month_count())
+  for row in 0..batch_size {
+    (kind, start, last) = (@tags[row], @months[row], @ends[row])
+    (cents, date) = (@amounts[row], @served[row])
+    is_notice = kind == kind_number(:notice)
+    is_charge = kind == kind_number(:charge)
+    is_statement = kind == kind_number(:statement)
+    has_usual_cells = max(max(kind, last), max(cents, date)) != unusual
+    has_sound_months = (first <= start) & (start < limit) & (start <= last)
+    has_own_details = ((last == blank) | is_charge | is_statement)
+      & ((date == blank) | is_notice)
+      & ((not is_statement) | ((cents == blank) & (last != blank)))
+
+    var tag: Value = if kind == kind_number(:base) { tag_of(:base) } else { tag_of(:lease) }
+    tag = if is_notice { tag_of(:notice) } else { tag }
+    tag = if is_notice & (max(cents, date) == blank) { tag_of(:doubtful_notice) } else { tag }
+    tag = if is_statement { tag_of(:statement) } else { tag }
+    tag = if is_charge { u32(charge) } else { tag }
+    end: Value = if last < blank { max(last, first) - first + 1 } else { blank }
+    @tags[row] = if has_usual_cells & has_sound_months & has_own_details { tag } else { unusual }
+    @months[row] = max(start, first) - first
+    @amounts[row] = if is_statement { end } else { cents }
+    @ends[row] = end
+    @served[row] = if date == blank { 0 } else { date }
+  }
+}
+
+inline fn tag_of(heading: Heading) -> Value { u32(Int(heading)) }
+
+simd fn Packer.add_batch(
+  edit self,
+  piece: Piece,
+  batch: Batch,
+  columns: [Size; 6],
+  context: Context,
+) {
+  var records = Records {}, new_apartment: Column = [0; batch_size], next: Size = 0
+  records.read(batch, columns, context.rules)
+  cells.changes(batch, columns[0], edit new_apartment)
+  while next < batch.row_count {
+    row = next
+    next += 1
+    if new_apartment[row] != 0 {
+      if cells.name(batch, row, columns[0]) is some(name) {
+        @turn_to(name, context.paid)
+      } else {
+        records.tags[row] = unusual
+      }
+    }
+
+    (tag, month) = (Int(records.tags[row]), Int(records.months[row]))
+    if tag == unusual {
+      while next < batch.row_count and records.tags[next] == unusual { next += 1 }
+      @add_rows(piece, batch.row_start(row), batch.row_start(next), context)
+      continue
+    }
+
+    if tag == charge { @add(charge_end, month, records.ends[row]) }
+    is_late = records.served[row] > context.deadlines[month]
+    @add(
+      if is_late { Int(Heading.notice) } else { tag },
+      month,
+      if is_late { 0 } else { records.amounts[row] },
+    )
+  }
 }
 
 // For each month and tag, `last_runs` has how many runs there were when it last had a record.
@@ -73,6 +182,11 @@ fn Packer.new(local_rules: Rules) -> Packer {
     part: Part { tape: Tape(local_rules), runs: [], apartments: [] },
     last_runs: List.filled(8 * local_rules.month_count(), 0),
   }
+}
+
+// Has the library read the rows from `start` up to `end`.
+fn Packer.add_rows(edit self, piece: Piece, start: Size, end: Size, context: Context) {
+  piece.each_row<Row>(start, end, row => @add_row(row, context.rules, context.paid))
 }
 
 fn Packer.add_row(edit self, row: Row, local_rules: Rules, paid: Payments) {

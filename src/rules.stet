@@ -89,6 +89,11 @@ pub fn Rules.is_on_time(self, served: Date, starts: Month) -> Bool {
   time.days_between(served, @name(starts).first_day()) >= @year_of(starts).notice_days
 }
 
+// Returns the last day on which a notice for this month is on time, if the calendar has one.
+pub fn Rules.deadline(self, starts: Month) -> Date? {
+  @name(starts).first_day().plus_days(-@year_of(starts).notice_days)
+}
+
 // Finds a month that was entered on this line of a file.
 pub fn Rules.locate(self, name: YearMonth, line: Int) -> Month {
   @month(name) else fail Mistake { line, message: "the rules don't cover {name}" }

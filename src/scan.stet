@@ -45,6 +45,8 @@ pub inline fn each_batch<E>(
 ) {
   require column_count > 1
 
+  if piece.bytes[..piece.size].utf8() is none { fail Irregular {} }
+
   // A very wide file has shorter batches, so that their starts stay in the nearest cache.
   wanted = (2048 / column_count).clamp(1, batch_size) * column_count
   var starts = List.filled(wanted + 2 * padding, Size(0)), state = State {}, rows_seen = 0
