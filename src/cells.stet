@@ -7,7 +7,7 @@ import ./money { no_limit }
 import ./papers
 import ./payments
 import ./pieces { Piece }
-import ./scan { Batch, batch_size }
+import ./scan { Batch, ColumnCount, ColumnNumber, RowCount, batch_size }
 
 // A value for each row. Those after the batch's last row mean nothing.
 pub type Column = [Value; batch_size]
@@ -18,14 +18,15 @@ pub const unusual = no_limit + 1
 
 // Returns where each of these columns is, and then how many there are in all. Returns none unless
 // the header plainly has each of them once.
-pub fn find_columns<n>(piece: Piece, wanted: [Str; n]) -> ([Size; n], Size)? {
+pub fn find_columns<n>(piece: Piece, wanted: [Str; n]) -> ([ColumnNumber; n], ColumnCount)? {
   var reader = csv.named_reader(piece.header, ',') catch _ { return none }
   if (reader.next() catch _ { true }) { return none }
   names = reader.names.map(name => name.trim_chars(spaces))
   if Set.of(names).size != Set.of(reader.names).size { return none }
-  var found = [Size(0); n]
+  count = try ColumnCount.of(names.size)
+  var found = [ColumnNumber(0); n]
   for at, name in wanted { found[at] = try names.find(name) }
-  (found, names.size)
+  (found, count)
 }
 
 const spaces = ascii_set(" \t")
@@ -38,11 +39,25 @@ pub fn date_number(date: Date) -> Value { month_number(date.year_month()) * 32 +
 // The first eight bytes of each cell in a column, as numbers. They run on into later cells.
 type Words = [u64; batch_size]
 
-inline fn gather(batch: Batch, column: Size, offset: Size, edit words: Words) {
+inline fn gather(batch: Batch, column: ColumnNumber, edit words: Words) {
+  for row in 0..batch.row_count { words[row] = batch.bytes.load_le64(batch.start(row, column)) }
+}
+
+// Also gathers the four bytes after those.
+inline fn gather_long(
+  batch: Batch,
+  column: ColumnNumber,
+  edit words: Words,
+  edit rests: [u32; batch_size],
+) {
   for row in 0..batch.row_count {
-    words[row] = batch.bytes.load_le64(batch.starts[row * batch.column_count + column] + offset)
+    start = batch.start(row, column)
+    (words[row], rests[row]) = (batch.bytes.load_le64(start), batch.bytes.load_le32(start + 8))
   }
 }
+
+// A loop over this many rows has none left over from its vectors.
+pub inline fn whole_vectors(batch: Batch) -> RowCount { (batch.row_count + 15) / 16 * 16 }
 
 inline fn low_half(word: u64) -> u32 { u32(word & 0xffff_ffff) }
 
@@ -73,10 +88,10 @@ inline fn year_month(word: u64) -> Value {
   if is_usual { number } else { unusual }
 }
 
-pub simd fn months(batch: Batch, column: Size, edit values: Column) {
+pub simd fn months(batch: Batch, column: ColumnNumber, edit values: Column) {
   var words = [u64(0); batch_size]
-  gather(batch, column, 0, edit words)
-  for row in 0..batch_size {
+  gather(batch, column, edit words)
+  for row in 0..whole_vectors(batch) {
     month = year_month(words[row])
     whole = if ends_cell(high_half(words[row]) >> 24) { month } else { unusual }
     values[row] = if ends_cell(low_half(words[row]) & 255) { blank } else { whole }
@@ -84,12 +99,11 @@ pub simd fn months(batch: Batch, column: Size, edit values: Column) {
 }
 
 // A leap day is left to the library.
-pub simd fn dates(batch: Batch, column: Size, edit values: Column) {
-  var words = [u64(0); batch_size], rests = [u64(0); batch_size]
-  gather(batch, column, 0, edit words)
-  gather(batch, column, 8, edit rests)
-  for row in 0..batch_size {
-    (number, rest) = (year_month(words[row]), low_half(rests[row]))
+pub simd fn dates(batch: Batch, column: ColumnNumber, edit values: Column) {
+  var words = [u64(0); batch_size], rests = [u32(0); batch_size]
+  gather_long(batch, column, edit words, edit rests)
+  for row in 0..whole_vectors(batch) {
+    (number, rest) = (year_month(words[row]), rests[row])
     month = two_digits(high_half(words[row]) >> 8)
     last_day = if month == 2 { 28 } else { 30 + ((month + (month >> 3)) & 1) }
     day_digits = (rest ^ zeros) & 0xffff
@@ -109,12 +123,11 @@ pub simd fn dates(batch: Batch, column: Size, edit values: Column) {
 }
 
 // Reads each kind of paper as its position among the kinds.
-pub simd fn kinds(batch: Batch, column: Size, edit values: Column) {
-  var words = [u64(0); batch_size], rests = [u64(0); batch_size]
-  gather(batch, column, 0, edit words)
-  gather(batch, column, 8, edit rests)
-  for row in 0..batch_size {
-    (front, back, rest) = (low_half(words[row]), high_half(words[row]), low_half(rests[row]))
+pub simd fn kinds(batch: Batch, column: ColumnNumber, edit values: Column) {
+  var words = [u64(0); batch_size], rests = [u32(0); batch_size]
+  gather_long(batch, column, edit words, edit rests)
+  for row in 0..whole_vectors(batch) {
+    (front, back, rest) = (low_half(words[row]), high_half(words[row]), rests[row])
     ends_at_six = ends_cell(back >> 16 & 255)
     is_base = (front == spelled("base")) & ends_cell(back & 255)
     is_lease = (front == spelled("leas")) & (back & 255 == 'e') & ends_cell(back >> 8 & 255)
@@ -137,19 +150,21 @@ pub inline fn kind_number(kind: papers.Kind) -> Value { u32(Int(kind)) }
 inline fn spelled(letters: Str) -> u32 { low_half(letters.bytes.load_le64_padded()) }
 
 // Reads cents from up to eight bytes, such as `1020`, `1020.5` or `1020.50`.
-pub simd fn amounts(batch: Batch, column: Size, edit values: Column) {
+pub simd fn amounts(batch: Batch, column: ColumnNumber, edit values: Column) {
   var words = [u64(0); batch_size], sizes = [u32(0); batch_size]
   for row in 0..batch.row_count {
-    (start, end) = batch.bounds(row, column)
-    size = min(end - start, 9)
+    start = batch.start(row, column)
+    words[row] = batch.bytes.load_le64(start)
+    sizes[row] = u32(batch.end(row, column) - start)
+  }
 
-    // This drops the bytes after the cell, and pads it with zeros in front.
-    words[row] = (batch.bytes.load_le64(start) ^ 0x3030_3030_3030_3030) <<% ((64 - 8 * size) & 63)
-    sizes[row] = u32(size)
+  // This drops the bytes after the cell, and pads it with zeros in front.
+  for row in 0..whole_vectors(batch) {
+    words[row] = (words[row] ^ 0x3030_3030_3030_3030) <<% Int(64 - 8 * sizes[row].clamp(1, 8))
   }
 
   point: u32 = '.' ^ '0'
-  for row in 0..batch_size {
+  for row in 0..whole_vectors(batch) {
     (front, back, size) = (low_half(words[row]), high_half(words[row]), sizes[row])
     has_two_places = (back >> 8 & 255 == point) & (size >= 4)
     has_one_place = (back >> 16 & 255 == point) & (size >= 3)
@@ -177,20 +192,23 @@ pub simd fn amounts(batch: Batch, column: Size, edit values: Column) {
 }
 
 // Marks with 1 each cell that may differ from the one above it, and the others with 0.
-pub simd fn changes(batch: Batch, column: Size, edit marks: Column) {
-  var above: Size = 0, above_size = -1
+pub simd fn changes(batch: Batch, column: ColumnNumber, edit marks: Column) {
+  var above = [u8(0); 64]
   for row in 0..batch.row_count {
-    (start, end) = batch.bounds(row, column)
-    (cell, other) = (batch.bytes[start..start + 64], batch.bytes[above..above + 64])
-    same_bytes = masks.first_set_bit(masks.bitmask_x64(k => cell[k] != other[k]))
-    marks[row] = u32((end - start != above_size) | (same_bytes < end - start))
-    (above, above_size) = (start, end - start)
+    start = batch.start(row, column)
+    var cell = [u8(0); 64]
+    for k in 0..64 { cell[k] = batch.bytes[start + k] }
+
+    // The comma or the LF is compared too, so the two cells end together.
+    same_bytes = masks.first_set_bit(masks.bitmask_x64(k => cell[k] != above[k]))
+    marks[row] = u32(start + same_bytes < batch.start(row, column + 1))
+    above = cell
   }
 }
 
 // Returns a name that can be printed, or none if the cell is unusual.
-pub inline fn name(batch: Batch, row: Size, column: Size) -> [u8]? {
-  (start, end) = batch.bounds(row, column)
+pub inline fn name(batch: Batch, row: RowCount, column: ColumnNumber) -> [u8]? {
+  (start, end) = (batch.start(row, column), batch.end(row, column))
   front = batch.bytes[start..start + 32]
   plain = masks.bitmask_x32(k => (front[k] >= ' ') & (front[k] <= '~') & (front[k] != '"'))
   cell = batch.bytes[start..end]

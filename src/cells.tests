@@ -26,7 +26,7 @@ fn read_by_library<T: csv.Csv + Owned + Copy>(cell: Str) -> T? {
 }
 
 // Returns the value that's read from the cell, which has to be the same in either column.
-fn value_of(cell: Str, read: fn(Batch, Size, edit Column)) -> Value {
+fn value_of(cell: Str, read: fn(Batch, ColumnNumber, edit Column)) -> Value {
   var first: Column = [unusual; batch_size], last: Column = [unusual; batch_size]
   with_batch(cell, batch => {
     read(batch, 0, edit first)

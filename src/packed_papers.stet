@@ -7,7 +7,7 @@ import ./packed_payments { Payments }
 import ./papers { Paper, Row }
 import ./pieces { Piece, Refused, Source }
 import ./rules { Month, Rules }
-import ./scan { Batch, batch_size }
+import ./scan { Batch, ColumnNumber, batch_size }
 import ./shelves { Number, Shelves }
 import ./tape { Run, Tag, Tape }
 
@@ -98,7 +98,7 @@ data Records {
   served: Column = [0; batch_size],
 }
 
-simd fn Records.read(edit self, batch: Batch, columns: [Size; 6], local_rules: Rules) {
+simd fn Records.read(edit self, batch: Batch, columns: [ColumnNumber; 6], local_rules: Rules) {
   [_, paper, from, until, amount, served] = columns
   cells.kinds(batch, paper, edit @tags)
   cells.months(batch, from, edit @months)
@@ -108,7 +108,7 @@ simd fn Records.read(edit self, batch: Batch, columns: [Size; 6], local_rules: R
 
   first = cells.month_number(local_rules.first_month)
   limit = first + u32(local_rules.month_count())
-  for row in 0..batch_size {
+  for row in 0..cells.whole_vectors(batch) {
     (kind, start, last) = (@tags[row], @months[row], @ends[row])
     (cents, date) = (@amounts[row], @served[row])
     is_notice = kind == kind_number(:notice)
@@ -140,7 +140,7 @@ simd fn Packer.add_batch(
   edit self,
   piece: Piece,
   batch: Batch,
-  columns: [Size; 6],
+  columns: [ColumnNumber; 6],
   context: Context,
 ) {
   var records = Records {}, new_apartment: Column = [0; batch_size], next: Size = 0

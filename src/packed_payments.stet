@@ -6,7 +6,7 @@ import ./money { Cents, no_limit }
 import ./payments { Row }
 import ./pieces { Piece, Refused, Source }
 import ./rules { Month, Rules, Span }
-import ./scan { Batch, batch_size }
+import ./scan { Batch, ColumnNumber, batch_size }
 import ./shelves { Number, Shelves }
 import ./tape { Names, Run, Tape }
 
@@ -119,7 +119,7 @@ simd fn Packer.add_batch(
   edit self,
   piece: Piece,
   batch: Batch,
-  columns: [Size; 5],
+  columns: [ColumnNumber; 5],
   local_rules: Rules,
 ) {
   [apartment, household, from, until, paid] = columns
@@ -135,7 +135,7 @@ simd fn Packer.add_batch(
   // From here on, a row that isn't plainly sound has an unusual amount.
   first = cells.month_number(local_rules.first_month)
   limit = first + u32(local_rules.month_count())
-  for row in 0..batch_size {
+  for row in 0..cells.whole_vectors(batch) {
     is_sound = (first <= starts[row]) & (starts[row] <= lasts[row]) & (lasts[row] < limit)
     amounts[row] = if is_sound { amounts[row] } else { unusual }
   }

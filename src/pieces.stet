@@ -3,6 +3,7 @@ import cores
 import csv
 import io
 import csv/split
+import ./scan
 import ./sheet { Mistake }
 
 // The quick readers don't keep lines, so they only say that something is wrong. The plain readers,
@@ -10,8 +11,8 @@ import ./sheet { Mistake }
 // refused if it can't be cut without seeing all of it.
 pub data Refused {}
 
-// A reader may load this many bytes past the end of the rows, and ignore them.
-pub const padding = 64
+// A reader may load this many bytes from any row's start: a whole window, and a vector after it.
+pub const padding = scan.window_size + 128
 
 // The first `size` bytes are whole rows, whose columns `header` names.
 pub data Piece { header: Str, bytes: [u8], size: Size } where size + padding <= bytes.size
@@ -91,9 +92,11 @@ fn read_exactly(file: io.File, start: Int, end: Int) -> List<u8> {
 // Returns some bytes, and where a piece's rows start and end in them.
 fn Source.load(self, plan: Plan, at: Size) -> (List<u8>, Size, Size) {
   (from, to, size) = (plan.cuts[at], plan.cuts[at + 1], plan.cuts[plan.cuts.size - 1])
+
+  // A usual row is well under 512 bytes, so these seldom have to grow to have their padding.
   var bytes = match @contents {
     :text(text) => copy text.bytes[from..min(to + padding, size)]
-    :file(file) => read_exactly(file, from, min(to + @margin + padding, size))
+    :file(file) => read_exactly(file, from, min(to + max(@margin, padding) + 512, size))
   }
 
   var start: Size = 0, end: Size = to - from

@@ -2,132 +2,178 @@
 import masks
 import ./pieces { Piece, padding }
 
-// The rows have a blank line, or else a mistake. Either way, the library has to read them.
+// The rows have a blank line, a row longer than a window, or a mistake. The library reads those.
 pub data Irregular {}
+
+// A batch comes from one window of bytes. Its offsets have a range, so loads need no guards.
+pub const window_size = 1 << 13
+const block_count = window_size / 64
+
+pub type Offset = u16 where it <= window_size + 1
 
 pub const batch_size = 256
 
 pub type RowCount = Int where 0 <= it <= batch_size
-pub type ColumnCount = Size where it > 0
+pub type ColumnCount = Int where 2 <= it <= window_size
+pub type ColumnNumber = Int where 0 <= it < window_size
 
 // `starts` has where each cell begins, a row after another, and then where the next row would.
-pub data Batch { bytes: [u8], starts: [Size], row_count: RowCount, column_count: ColumnCount }
+// `base` is where `bytes` begin in the piece.
+pub data Batch {
+  bytes: [u8],
+  base: Size,
+  starts: [Offset],
+  row_count: RowCount,
+  column_count: ColumnCount,
+  has_crs: Bool,
+} where bytes.size == padding
 
-pub inline fn Batch.row_start(self, row: Size) -> Size { @starts[row * @column_count] }
+// Returns where in the piece a row begins.
+pub inline fn Batch.row_start(self, row: RowCount) -> Size { @base + @start(row, 0) }
 
-// Returns where a cell starts and ends, with any quotes but without the CR of a line ending.
-pub inline fn Batch.bounds(self, row: Size, column: Size) -> (Size, Size) {
-  at = row * @column_count + column
-  (start, end) = (@starts[at], @starts[at + 1] - 1)
-  if column + 1 < @column_count { return (start, end) }
-  (start, end - Int(@bytes[end - 1] == '\r'))
+pub inline fn Batch.start(self, row: RowCount, column: Size) -> Int {
+  Int(@starts[row * @column_count + column])
 }
 
-// What one block of 64 bytes leaves for the next. `quoted` is all ones inside quotes, and the next
-// three have their lowest bit set if they hold for the next byte.
-data State {
-  at: Size = 0,
-  quoted: u64 = 0,
-  may_open: u64 = 1,
-  must_end_cell: u64 = 0,
-  must_be_lf: u64 = 0,
-  mistakes: u64 = 0,
-  has_quotes_or_crs: Bool = false,
-  line_count: Size = 0,
-  cell_count: Size = 0,  // This counts the cells that have ended, and aren't in a batch yet.
+// Returns where a cell ends, after any quotes but before the CR of a line ending.
+pub inline fn Batch.end(self, row: RowCount, column: ColumnNumber) -> Int {
+  end = @start(row, column + 1) - 1
+  if @has_crs and column + 1 == @column_count { end - Int(@bytes[end - 1] == '\r') } else { end }
 }
 
-// Visits all the rows, but may fail after it has visited some, whose cells may then be wrong.
+// Visits all the rows, but may fail after it has visited some.
 pub inline fn each_batch<E>(
   piece: Piece,
   column_count: ColumnCount,
   visit: fn(Batch) fails E | Irregular,
 ) {
-  require column_count > 1
-
   if piece.bytes[..piece.size].utf8() is none { fail Irregular {} }
-
-  // A very wide file has shorter batches, so that their starts stay in the nearest cache.
-  wanted = (2048 / column_count).clamp(1, batch_size) * column_count
-  var starts = List.filled(wanted + 2 * padding, Size(0)), state = State {}, rows_seen = 0
-  while state.at < piece.size or state.cell_count > 0 {
-    state.find_cells(piece.bytes, piece.size, wanted, edit starts)
-    row_count = min(state.cell_count, wanted) / column_count
-    if row_count == 0 or state.mistakes != 0 { fail Irregular {} }
-    for row in 1..=row_count {
-      if piece.bytes[starts[row * column_count] - 1] != '\n' { fail Irregular {} }
-    }
-
-    visit(Batch { bytes: piece.bytes, starts, row_count, column_count })
-    state.cell_count -= row_count * column_count
-    starts.copy_items(row_count * column_count, 0, state.cell_count + 1)
-    rows_seen += row_count
+  var scanner = Box.of(Scanner {}), base: Size = 0
+  while base < piece.size {
+    bytes = piece.bytes[base..base + padding]
+    scanner.classify(bytes, min(piece.size - base, window_size))
+    row_count = scanner.find_rows(bytes, column_count)
+    starts = scanner.starts[..]
+    visit(Batch { bytes, base, starts, row_count, column_count, has_crs: scanner.has_crs })
+    base += starts[row_count * column_count]
   }
-
-  // Every row ended a line, so no line ended inside a row.
-  is_whole = piece.size == 0 or starts[0] == piece.size
-  if rows_seen != state.line_count or not is_whole { fail Irregular {} }
 }
 
-// Goes on until `wanted` cells have ended, or the bytes have.
-simd fn State.find_cells(edit self, bytes: [u8], size: Size, wanted: Size, edit starts: [Size]) {
-  require size + padding <= bytes.size, wanted + 2 * padding <= starts.size
+// A mask for each block of a window, with a bit for each byte. The first stands for the bytes
+// before the window, so that every block has one before it.
+type Masks = [u64; block_count + 1]
 
-  var state = self
-  while state.at < size and state.cell_count < wanted {
-    at = state.at
-    var block = [u8(0); 64]
-    for k in 0..64 { block[k] = bytes[at + k] }
-    in_piece = u64.max_value() >> (64 - min(size - at, 64))
-    lfs = masks.bitmask_x64(k => block[k] == '\n') & in_piece
-    var ends = masks.bitmask_x64(k => block[k] == ',') & in_piece | lfs
-    quotes = masks.bitmask_x64(k => block[k] == '"') & in_piece
-    crs = masks.bitmask_x64(k => block[k] == '\r') & in_piece
-
-    // Staying on one path for the rest of the piece keeps this branch predictable.
-    if state.has_quotes_or_crs | (quotes | crs != 0) {
-      state.has_quotes_or_crs = true
-      ends &= ~state.check_quotes(quotes, ends, lfs, crs)
-    }
-
-    state.may_open = (ends | quotes) >> 63
-    state.line_count += (lfs & ends).count_ones()
-    put_starts(edit starts[state.cell_count + 1..], at + 1, ends)
-    state.cell_count += ends.count_ones()
-    state.at += 64
-  }
-
-  self = state
+data Scanner {
+  ends: Masks = [0; block_count + 1],  // These are the commas and the LFs.
+  lfs: Masks = [0; block_count + 1],
+  quotes: Masks = [0; block_count + 1],
+  crs: Masks = [0; block_count + 1],
+  inside: Masks = [0; block_count + 1],  // A quote that opens is inside, and one that closes isn't.
+  has_crs: Bool = false,
+  starts: [Offset; window_size + 65] = [0; window_size + 65],
 }
 
-// Returns the bytes that are inside quotes, and notes any quote or CR that's out of place. A quote
-// that's doubled counts as one that closes and one that opens.
-inline fn State.check_quotes(edit self, quotes: u64, ends: u64, lfs: u64, crs: u64) -> u64 {
-  var inside = quotes
-  for step in 0..6 { inside ^= inside <<% (1 << step) }
-  inside ^= @quoted
-  (closing, line_ending) = (quotes & ~inside, crs & ~inside)
-  @mistakes |= quotes & inside & ~((ends | quotes) <<% 1 | @may_open)
-  @mistakes |= (closing <<% 1 | @must_end_cell) & ~(ends | quotes | crs)
-  @mistakes |= (line_ending <<% 1 | @must_be_lf) & ~lfs
-  @quoted = if inside >> 63 == 1 { u64.max_value() } else { 0 }
-  (@must_end_cell, @must_be_lf) = (closing >> 63, line_ending >> 63)
-  inside
+// Marks the commas and LFs that aren't inside quotes, in a window that begins with a row.
+simd fn Scanner.classify(edit self, bytes: [u8], size: Size) {
+  require bytes.size == padding, 0 < size <= window_size
+
+  for block in 0..block_count {
+    var row = [u8(0); 64]
+    for k in 0..64 { row[k] = bytes[64 * block + k] }
+    lfs = masks.bitmask_x64(k => row[k] == '\n')
+    @lfs[block + 1] = lfs
+    @ends[block + 1] = masks.bitmask_x64(k => row[k] == ',') | lfs
+    @quotes[block + 1] = masks.bitmask_x64(k => row[k] == '"')
+    @crs[block + 1] = masks.bitmask_x64(k => row[k] == '\r')
+  }
+
+  for block in size / 64..block_count {
+    keep = if block == size / 64 { (u64(1) << (size % 64)) - 1 } else { 0 }
+    @ends[block + 1] &= keep
+    @lfs[block + 1] &= keep
+    @quotes[block + 1] &= keep
+    @crs[block + 1] &= keep
+  }
+
+  var quotes: u64 = 0, crs: u64 = 0
+  for block in 1..block_count + 1 { (quotes, crs) = (quotes | @quotes[block], crs | @crs[block]) }
+  @has_crs = crs != 0
+  if quotes | crs != 0 { @apply_quotes() }
+}
+
+// Fails if a quote or a CR is out of place. A doubled quote counts as closing and then opening.
+inline fn Scanner.apply_quotes(edit self) {
+  for block in 1..block_count + 1 {
+    var inside = @quotes[block]
+    for step in 0..6 { inside ^= inside <<% (1 << step) }
+    @inside[block] = inside
+  }
+
+  var flip: u64 = 0
+  for block in 1..block_count + 1 {
+    @inside[block] ^= flip
+    flip = u64.wrap(Int.wrap(@inside[block]) >> 63)
+  }
+
+  @ends[0] = 1 << 63
+  var mistakes: u64 = 0
+  for block in 1..block_count + 1 {
+    (quotes, inside, outside_before) = (@quotes[block], @inside[block], ~@inside[block - 1])
+    edges = @ends[block] | quotes
+    after_edge = moved_up(edges, @ends[block - 1] | @quotes[block - 1])
+    after_closing = moved_up(quotes & ~inside, @quotes[block - 1] & outside_before)
+    after_cr = moved_up(@crs[block] & ~inside, @crs[block - 1] & outside_before)
+    mistakes |= quotes & inside & ~after_edge
+    mistakes |= after_closing & ~(edges | @crs[block])
+    mistakes |= after_cr & ~@lfs[block]
+  }
+
+  if mistakes != 0 { fail Irregular {} }
+  for block in 1..block_count + 1 {
+    @ends[block] &= ~@inside[block]
+    @lfs[block] &= ~@inside[block]
+  }
+}
+
+// Returns the bytes that come just after those in `mask`, or after the last of `before`.
+inline fn moved_up(mask: u64, before: u64) -> u64 { mask <<% 1 | before >> 63 }
+
+// Fills in `starts`, and returns how many whole rows they cover.
+simd fn Scanner.find_rows(edit self, bytes: [u8], column_count: ColumnCount) -> RowCount {
+  require bytes.size == padding
+  claim if succeeds { result > 0 }
+
+  var cell_count: Size = 0, row_count: Size = 0
+  for block in 0..block_count {
+    if row_count > batch_size - 64 { break }
+    ends = @ends[block + 1]
+    put_starts(edit @starts[cell_count + 1..cell_count + 65], 64 * block + 1, ends)
+    cell_count += ends.count_ones()
+    row_count += @lfs[block + 1].count_ones()
+  }
+
+  // If every row ends at an LF, there's none left over to be inside a row.
+  if row_count == 0 or row_count * column_count > cell_count { fail Irregular {} }
+  for row in 1..row_count + 1 {
+    if bytes[Int(@starts[row * column_count]) - 1] != '\n' { fail Irregular {} }
+  }
+
+  row_count
 }
 
 // Writes more starts than there usually are, which is quicker than a loop that stops at the last.
-inline fn put_starts(edit starts: [Size], first: Size, ends: u64) {
-  require starts.size >= 64, first < 1 << 55
+inline fn put_starts(edit starts: [Offset], first: Size, ends: u64) {
+  require starts.size == 64, first <= window_size - 63
 
   var rest = ends
   for at in 0..10 {
-    starts[at] = first + masks.first_set_bit(rest)
+    starts[at] = u16(first + masks.first_set_bit(rest))
     rest = masks.clear_first_set_bit(rest)
   }
 
   if rest == 0 { return }
   for at in 10..ends.count_ones() {
-    starts[at] = first + masks.first_set_bit(rest)
+    starts[at] = u16(first + masks.first_set_bit(rest))
     rest = masks.clear_first_set_bit(rest)
   }
 }

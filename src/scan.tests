@@ -8,8 +8,7 @@ fn scanned(text: Str, column_count: Size) -> List<List<Text>>? {
   each_batch(Piece { header: "", bytes, size: text.size }, column_count, batch => {
     for row in 0..batch.row_count {
       rows.push(List.filled_by(column_count, column => {
-        (start, end) = batch.bounds(row, column)
-        bytes[start..end]
+        bytes[batch.base..][batch.start(row, column)..batch.end(row, column)]
       }))
     }
   }) catch _ {
