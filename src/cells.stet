@@ -206,6 +206,22 @@ pub simd fn changes(batch: Batch, column: ColumnNumber, edit marks: Column) {
   }
 }
 
+// Lists the rows whose marks aren't 0, and then the batch's row count. Returns how many are marked.
+pub inline fn list_marked(
+  batch: Batch,
+  marks: Column,
+  edit rows: [RowCount; batch_size + 1],
+) -> Size {
+  var count: Size = 0
+  for row in 0..batch.row_count {
+    rows[count] = row
+    count += Int(marks[row] != 0)
+  }
+
+  rows[count] = batch.row_count
+  count
+}
+
 // Returns a name that can be printed, or none if the cell is unusual.
 pub inline fn name(batch: Batch, row: RowCount, column: ColumnNumber) -> [u8]? {
   (start, end) = (batch.start(row, column), batch.end(row, column))

@@ -7,9 +7,9 @@ import ./packed_payments { Payments }
 import ./papers { Paper, Row }
 import ./pieces { Piece, Refused, Source }
 import ./rules { Month, Rules }
-import ./scan { Batch, ColumnNumber, batch_size }
+import ./scan { Batch, ColumnNumber, RowCount, batch_size }
 import ./shelves { Number, Shelves }
-import ./tape { Run, Tag, Tape }
+import ./tape { Format, Run, Tag, Tape }
 
 // A tag is a Heading, or one of these. A charge's end comes just before it, as an amount.
 const charge = Heading.all.size
@@ -81,25 +81,34 @@ fn read_piece(piece: Piece, context: Context) -> Part {
 fn scanned(piece: Piece, context: Context) -> Part? {
   (columns, count) =
     try cells.find_columns(piece, ["apartment", "paper", "from", "until", "amount", "served"])
-  var packer = Packer(context.rules)
-  scan.each_batch(piece, count, batch => packer.add_batch(piece, batch, columns, context)) catch _ {
+  var packer = Packer(context.rules), rows = Rows {}
+  scan.each_batch(piece, count, batch => {
+    rows.read(batch, columns, context.rules)
+    rows.pack(batch, context.deadlines, packer.part.tape.format)
+    packer.add_batch(piece, batch, rows, columns[0], context)
+  }) catch _ {
     return none
   }
 
   packer.into_part()
 }
 
-// A batch's rows as records. A row that isn't plainly sound has an unusual tag.
-data Records {
+// A batch's rows. One that isn't plainly sound has an unusual tag. A break is any row that does
+// more than add its word to the run of the row above.
+data Rows {
+  new_apartment: Column = [0; batch_size],
   tags: Column = [0; batch_size],
   months: Column = [0; batch_size],
   amounts: Column = [0; batch_size],
   ends: Column = [0; batch_size],
   served: Column = [0; batch_size],
+  breaks: Column = [0; batch_size],
+  words: [u32; batch_size + 16] = [0; batch_size + 16],
 }
 
-simd fn Records.read(edit self, batch: Batch, columns: [ColumnNumber; 6], local_rules: Rules) {
-  [_, paper, from, until, amount, served] = columns
+simd fn Rows.read(edit self, batch: Batch, columns: [ColumnNumber; 6], local_rules: Rules) {
+  [apartment, paper, from, until, amount, served] = columns
+  cells.changes(batch, apartment, edit @new_apartment)
   cells.kinds(batch, paper, edit @tags)
   cells.months(batch, from, edit @months)
   cells.months(batch, until, edit @ends)
@@ -127,7 +136,7 @@ simd fn Records.read(edit self, batch: Batch, columns: [ColumnNumber; 6], local_
     tag = if is_charge { u32(charge) } else { tag }
     end: Value = if last < blank { max(last, first) - first + 1 } else { blank }
     @tags[row] = if has_usual_cells & has_sound_months & has_own_details { tag } else { unusual }
-    @months[row] = max(start, first) - first
+    @months[row] = if has_sound_months { max(start, first) - first } else { 0 }
     @amounts[row] = if is_statement { end } else { cents }
     @ends[row] = end
     @served[row] = if date == blank { 0 } else { date }
@@ -136,42 +145,64 @@ simd fn Records.read(edit self, batch: Batch, columns: [ColumnNumber; 6], local_
 
 inline fn tag_of(heading: Heading) -> Value { u32(Int(heading)) }
 
+// Voids the notices that were late, and then works out each row's word.
+simd fn Rows.pack(edit self, batch: Batch, deadlines: [u32], format: Format) {
+  var limits = [u32(0); batch_size]
+  for row in 0..batch.row_count { limits[row] = deadlines[Int(@months[row])] }
+  for row in 0..cells.whole_vectors(batch) {
+    is_late = (@served[row] > limits[row]) & (@tags[row] != unusual)
+    tag = if is_late { tag_of(:notice) } else { @tags[row] }
+    entered: Cents = if @amounts[row] < blank { @amounts[row] } else { no_limit }
+    amount: Cents = if is_late { 0 } else { entered }
+    is_break = (tag == tag_of(:base))
+      | (tag == tag_of(:lease))
+      | (tag >= u32(charge))
+      | format.is_wide(amount)
+    (@tags[row], @amounts[row]) = (tag, amount)
+    @words[row] = format.word(tag, @months[row], amount)
+    @breaks[row] = if is_break { 1 } else { @new_apartment[row] }
+  }
+}
+
 simd fn Packer.add_batch(
   edit self,
   piece: Piece,
   batch: Batch,
-  columns: [ColumnNumber; 6],
+  rows: Rows,
+  apartment_column: ColumnNumber,
   context: Context,
 ) {
-  var records = Records {}, new_apartment: Column = [0; batch_size], next: Size = 0
-  records.read(batch, columns, context.rules)
-  cells.changes(batch, columns[0], edit new_apartment)
-  while next < batch.row_count {
-    row = next
-    next += 1
-    if new_apartment[row] != 0 {
-      if cells.name(batch, row, columns[0]) is some(name) {
-        @turn_to(name, context.paid)
-      } else {
-        records.tags[row] = unusual
-      }
+  var breaks = [RowCount(0); batch_size + 1], at: Size = 0
+  count = cells.list_marked(batch, rows.breaks, edit breaks)
+  while at < count {
+    row = breaks[at]
+    at += 1
+    if rows.tags[row] != unusual and @add_break(batch, rows, row, apartment_column, context.paid) {
+      @part.tape.add_words(rows.words[row + 1..], breaks[at] - row - 1)
+    } else {
+      while at < count and rows.tags[breaks[at]] == unusual { at += 1 }
+      @add_rows(piece, batch.row_start(row), batch.row_start(breaks[at]), context)
     }
-
-    (tag, month) = (Int(records.tags[row]), Int(records.months[row]))
-    if tag == unusual {
-      while next < batch.row_count and records.tags[next] == unusual { next += 1 }
-      @add_rows(piece, batch.row_start(row), batch.row_start(next), context)
-      continue
-    }
-
-    if tag == charge { @add(charge_end, month, records.ends[row]) }
-    is_late = records.served[row] > context.deadlines[month]
-    @add(
-      if is_late { Int(Heading.notice) } else { tag },
-      month,
-      if is_late { 0 } else { records.amounts[row] },
-    )
   }
+}
+
+// Returns false, and adds nothing, if the apartment's name is unusual.
+inline fn Packer.add_break(
+  edit self,
+  batch: Batch,
+  rows: Rows,
+  row: RowCount,
+  apartment_column: ColumnNumber,
+  paid: Payments,
+) -> Bool {
+  if rows.new_apartment[row] != 0 {
+    @turn_to(cells.name(batch, row, apartment_column) else return false, paid)
+  }
+
+  (tag, month) = (Int(rows.tags[row]), Int(rows.months[row]))
+  if tag == charge { @add(charge_end, month, rows.ends[row]) }
+  @add(tag, month, rows.amounts[row])
+  true
 }
 
 // For each month and tag, `last_runs` has how many runs there were when it last had a record.
@@ -212,15 +243,15 @@ fn Packer.add_row(edit self, row: Row, local_rules: Rules, paid: Payments) {
 // Begins a run for this apartment, unless it has the latest. Both files often have the apartments
 // in the same order, so the next number is tried first.
 fn Packer.turn_to(edit self, name: [u8], paid: Payments) {
-  latest = @part.apartments.last()
-  next = latest.map(number => Int(number) + 1) else 0
-  number = if next < paid.apartment_count() and paid.name(next) == name {
-    u32(next)
-  } else {
-    paid.find(name) else fail Refused {}
+  if @part.apartments.last() is some(latest) {
+    if Int(latest) + 1 < paid.apartment_count() and paid.name(Int(latest) + 1) == name {
+      return @begin_run(latest + 1)
+    }
+
+    if paid.name(Int(latest)) == name { return }
   }
 
-  if number != latest { @begin_run(number) }
+  @begin_run(paid.find(name) else fail Refused {})
 }
 
 fn Packer.begin_run(edit self, apartment: Number) {

@@ -1,14 +1,14 @@
 // Reads the payments onto tapes. A run names its apartment and then its households, and has their
 // stays in order, each as a move-in and then what was paid up to each later month.
-import ./cells { Column, unusual }
+import ./cells { Column, Value, blank, unusual }
 import ./directory { Directory }
 import ./money { Cents, no_limit }
 import ./payments { Row }
 import ./pieces { Piece, Refused, Source }
 import ./rules { Month, Rules, Span }
-import ./scan { Batch, ColumnNumber, batch_size }
+import ./scan { Batch, ColumnNumber, RowCount, batch_size }
 import ./shelves { Number, Shelves }
-import ./tape { Names, Run, Tape }
+import ./tape { Format, Names, Run, Tape }
 
 const move_in = 0
 const paid_until = 1
@@ -103,80 +103,111 @@ fn read_piece(piece: Piece, local_rules: Rules) -> Part {
 fn scanned(piece: Piece, local_rules: Rules) -> Part? {
   (columns, count) =
     try cells.find_columns(piece, ["apartment", "household", "from", "until", "paid"])
-  var packer = Packer(local_rules)
-  scan.each_batch(
-    piece,
-    count,
-    batch => packer.add_batch(piece, batch, columns, local_rules),
-  ) catch _ {
+  var packer = Packer(local_rules), rows = Rows {}
+  scan.each_batch(piece, count, batch => {
+    rows.read(batch, columns, local_rules, packer.part.tape.format)
+    packer.add_batch(piece, batch, rows, columns, local_rules)
+  }) catch _ {
     return none
   }
 
   packer.into_part()
 }
 
+// A batch's rows. One that isn't plainly sound has an unusual amount. A break is any row that does
+// more than add its word to the stay in the row above.
+data Rows {
+  new_apartment: Column = [0; batch_size],
+  new_household: Column = [0; batch_size],
+  starts: Column = [0; batch_size],
+  ends: Column = [0; batch_size],
+  amounts: Column = [0; batch_size],
+  breaks: Column = [0; batch_size],
+  words: [u32; batch_size + 16] = [0; batch_size + 16],
+}
+
+simd fn Rows.read(
+  edit self,
+  batch: Batch,
+  columns: [ColumnNumber; 5],
+  local_rules: Rules,
+  format: Format,
+) {
+  [apartment, household, from, until, paid] = columns
+  cells.changes(batch, apartment, edit @new_apartment)
+  cells.changes(batch, household, edit @new_household)
+  cells.months(batch, from, edit @starts)
+  cells.months(batch, until, edit @ends)
+  cells.amounts(batch, paid, edit @amounts)
+
+  first = cells.month_number(local_rules.first_month)
+  limit = first + u32(local_rules.month_count())
+  for row in 0..cells.whole_vectors(batch) {
+    (start, last, amount) = (@starts[row], @ends[row], @amounts[row])
+    is_sound = (first <= start) & (start <= last) & (last < min(limit, blank)) & (amount != unusual)
+    end: Value = if last < blank { max(last, first) - first + 1 } else { 0 }
+    cents: Cents = if amount < blank { amount } else { no_limit }
+    @starts[row] = max(start, first) - first
+    @ends[row] = if is_sound { end } else { unusual }
+    @amounts[row] = if is_sound { amount } else { unusual }
+    @words[row] = format.word(paid_until, end, cents)
+    is_break = (not is_sound) | format.is_wide(cents)
+    @breaks[row] = if is_break { 1 } else { max(@new_apartment[row], @new_household[row]) }
+  }
+
+  for row in 1..batch.row_count {
+    @breaks[row] = if @starts[row] != @ends[row - 1] { 1 } else { @breaks[row] }
+  }
+}
+
 simd fn Packer.add_batch(
   edit self,
   piece: Piece,
   batch: Batch,
+  rows: Rows,
   columns: [ColumnNumber; 5],
   local_rules: Rules,
 ) {
-  [apartment, household, from, until, paid] = columns
-  var new_apartment: Column = [0; batch_size], new_household: Column = [0; batch_size]
-  var starts: Column = [0; batch_size], lasts: Column = [0; batch_size]
-  var amounts: Column = [0; batch_size]
-  cells.changes(batch, apartment, edit new_apartment)
-  cells.changes(batch, household, edit new_household)
-  cells.months(batch, from, edit starts)
-  cells.months(batch, until, edit lasts)
-  cells.amounts(batch, paid, edit amounts)
-
-  // From here on, a row that isn't plainly sound has an unusual amount.
-  first = cells.month_number(local_rules.first_month)
-  limit = first + u32(local_rules.month_count())
-  for row in 0..cells.whole_vectors(batch) {
-    is_sound = (first <= starts[row]) & (starts[row] <= lasts[row]) & (lasts[row] < limit)
-    amounts[row] = if is_sound { amounts[row] } else { unusual }
-  }
-
-  var next: Size = 0
-  while next < batch.row_count {
-    row = next
-    next += 1
-    amount = amounts[row]
-    if amount != unusual {
-      months = Span { start: Int(starts[row]) - first, end: Int(lasts[row]) - first + 1 }
-      is_same_run = (new_apartment[row] == 0) & (months.start >= @end)
-      if is_same_run & (new_household[row] == 0) {
-        @continue_stay(months, amount)
-        continue
-      }
-
-      if cells.name(batch, row, household) is some(name) {
-        if not is_same_run {
-          if cells.name(batch, row, apartment) is some(address) {
-            @add(address, name, months, amount)
-            continue
-          }
-        } else {
-          @add_to_run(name, months, amount)
-          continue
-        }
-      }
+  var breaks = [RowCount(0); batch_size + 1], at: Size = 0
+  count = cells.list_marked(batch, rows.breaks, edit breaks)
+  while at < count {
+    row = breaks[at]
+    at += 1
+    if rows.amounts[row] != unusual and @add_break(batch, rows, row, columns) {
+      @part.tape.add_words(rows.words[row + 1..], breaks[at] - row - 1)
+      @end = Int(rows.ends[breaks[at] - 1])
+    } else {
+      while at < count and rows.amounts[breaks[at]] == unusual { at += 1 }
+      @add_rows(piece, batch.row_start(row), batch.row_start(breaks[at]), local_rules)
     }
-
-    while next < batch.row_count and amounts[next] == unusual { next += 1 }
-    @add_rows(piece, batch.row_start(row), batch.row_start(next), local_rules)
   }
+}
+
+// Returns false, and adds nothing, if one of the row's names is unusual.
+inline fn Packer.add_break(
+  edit self,
+  batch: Batch,
+  rows: Rows,
+  row: RowCount,
+  columns: [ColumnNumber; 5],
+) -> Bool {
+  months = Span { start: Int(rows.starts[row]), end: Int(rows.ends[row]) }
+  household = cells.name(batch, row, columns[1]) else return false
+  if (rows.new_apartment[row] != 0) | (months.start < @end) {
+    @turn_to(cells.name(batch, row, columns[0]) else return false, months.start)
+  }
+
+  @add_to_run(household, months, rows.amounts[row])
+  true
 }
 
 // Where a name is among a tape's.
 data Place { start: Size, end: Size }
 
 // Begins a new run whenever a row doesn't follow on from the one before, so each run is in order.
-// `names` has the places of the latest run's, and `end` is where its latest stay ends so far.
-type Packer { part: Part, names: List<Place> = [], end: Month = 0 }
+// `names` has the places of the latest run's, `marks` has its households' bits, and `end` is where
+// its latest stay ends so far.
+type Packer { part: Part, names: List<Place> = [], marks: u64 = 0, end: Month = 0 }
 
 fn Packer.new(local_rules: Rules) -> Packer {
   Packer { part: Part { tape: Tape(local_rules), runs: [], hashes: [] } }
@@ -191,32 +222,45 @@ fn Packer.add_rows(edit self, piece: Piece, start: Size, end: Size, local_rules:
 }
 
 fn Packer.add(edit self, apartment: [u8], household: [u8], months: Span, paid: Cents) {
-  if @names.is_empty() or months.start < @end or not @has_name(0, apartment) {
-    @begin_run(apartment)
-  }
-
+  @turn_to(apartment, months.start)
   @add_to_run(household, months, paid)
 }
 
-inline fn Packer.add_to_run(edit self, household: [u8], months: Span, paid: Cents) {
-  if @names.size == 1 or not @has_name(@names.size - 1, household) {
-    // This is a mistake, however the other rows fall, since another household came in between.
-    for at in 1..@names.size - 1 {
-      if @has_name(at, household) { fail Refused {} }
-    }
-
-    @add_name(household)
-    @part.tape.add(move_in, months.start, 0)
-    @end = months.start
-  }
-
-  @continue_stay(months, paid)
+inline fn Packer.turn_to(edit self, apartment: [u8], start: Month) {
+  if @names.is_empty() or start < @end or not @has_name(0, apartment) { @begin_run(apartment) }
 }
 
-inline fn Packer.continue_stay(edit self, months: Span, paid: Cents) {
-  if months.start > @end { @part.tape.add(no_row_until, months.start, no_limit) }
+inline fn Packer.add_to_run(edit self, household: [u8], months: Span, paid: Cents) {
+  mark = mark_of(household)
+  if @marks & mark == 0 or not @is_latest(household) {
+    @marks |= mark
+    @add_name(household)
+    @part.tape.add(move_in, months.start, 0)
+  } else if months.start > @end {
+    @part.tape.add(no_row_until, months.start, no_limit)
+  }
+
   @part.tape.add(paid_until, months.end, paid)
   @end = months.end
+}
+
+// Returns one bit, which usually differs between an apartment's households.
+inline fn mark_of(name: [u8]) -> u64 {
+  u64(1)
+    << (
+      (name.size + 5 * Int(name[0]) + 11 * Int(name[name.size / 2]) + Int(name[name.size - 1])) % 64
+    )
+}
+
+// A household that's in the run but isn't the latest has come back, however the other rows fall.
+fn Packer.is_latest(self, household: [u8]) -> Bool {
+  for at in reverse 1..@names.size {
+    if not @has_name(at, household) { continue }
+    if at < @names.size - 1 { fail Refused {} }
+    return true
+  }
+
+  false
 }
 
 inline fn Packer.has_name(self, at: Size, name: [u8]) -> Bool {
@@ -235,6 +279,7 @@ fn Packer.begin_run(edit self, apartment: [u8]) {
   @part.runs.push(Run { start, end: start, names: u32(@part.tape.names.size) })
   @part.hashes.push(directory.hash_of(apartment))
   @names.clear()
+  @marks = 0
   @add_name(apartment)
 }
 

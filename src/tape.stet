@@ -9,9 +9,11 @@ pub type Tag = Int where 0 <= it < 8
 
 // A word has the tag in its lowest bits, then the month, and the amount's code in all that the
 // month leaves. Code 0 is `no_limit`, and the highest says that the next word is the amount.
+pub type Format { code_shift: Shift }
+
 // `names` has a line for each name.
 pub type Tape {
-  code_shift: Shift,
+  pub readonly format: Format,
   pub readonly words: List<u32> = [],
   pub readonly names: List<u8> = [],
 }
@@ -24,16 +26,33 @@ type Shift = Int where 3 <= it <= 20
 pub data Run { tape: u32 = 0, start: u32, end: u32, names: u32 = 0 }
 
 pub fn Tape.new(local_rules: Rules) -> Tape {
-  Tape { code_shift: 3 + local_rules.month_count().bit_width() }
+  Tape { format: Format { code_shift: 3 + local_rules.month_count().bit_width() } }
+}
+
+inline fn Format.highest_code(self) -> u32 { u32.max_value() >> @code_shift }
+
+inline fn code_of(amount: Cents) -> u32 {
+  if amount == no_limit { 0 } else { amount + 1 }
+}
+
+// Whether the amount has to follow in a word of its own.
+pub inline fn Format.is_wide(self, amount: Cents) -> Bool { code_of(amount) >= @highest_code() }
+
+pub inline fn Format.word(self, tag: u32, month: u32, amount: Cents) -> u32 {
+  min(code_of(amount), @highest_code()) <<% @code_shift | month <<% 3 | tag
 }
 
 pub inline fn Tape.add(edit self, tag: Tag, month: Month, amount: Cents) {
-  require month < 1 << 17
+  @words.push(@format.word(u32(tag), u32(month), amount))
+  if @format.is_wide(amount) { @words.push(amount) }
+}
 
-  highest = u32.max_value() >> @code_shift
-  code = if amount == no_limit { 0 } else { amount + 1 }
-  @words.push(u32(u64(min(code, highest)) << @code_shift) | u32(month) << 3 | u32(tag))
-  if code >= highest { @words.push(amount) }
+// Adds the first `count` of these words, which aren't wide. Copying whole vectors and dropping the
+// rest is quicker than copying just those, so there have to be 16 more to spare.
+pub inline fn Tape.add_words(edit self, words: [u32], count: Size) {
+  size = @words.size + count
+  for at in 0..=count by 16 { @words.extend(words[at..at + 16]) }
+  @words.truncate(size)
 }
 
 pub inline fn Tape.add_name(edit self, name: [u8]) {
@@ -49,7 +68,7 @@ pub fn Tape.finish(edit self) {
 
 pub inline fn Tape.each<E>(self, run: Run, visit: fn(Record) fails E) {
   words = @words[Int(run.start)..Int(run.end)]
-  (shift, highest) = (@code_shift, u32.max_value() >> @code_shift)
+  (shift, highest) = (@format.code_shift, @format.highest_code())
   month_mask = (u32(1) << shift) - 1
   var at: Size = 0
   while at < words.size {
