@@ -2,6 +2,7 @@
 import masks
 import ./charges { Charge, Level, as_cents }
 import ./city { City }
+import ./estimate { Caps }
 import ./evidence { Evidence, Reading, Start }
 import ./leads { Estimated, Lead, Search, Stay }
 import ./money { Cents, excess, no_limit, plus }
@@ -25,7 +26,7 @@ pub type Block {
   pub readonly evidence: Evidence,
   charges: [List<Charge>; lanes],
   levels: [List<Level>; lanes],
-  searches: [Search; lanes],
+  searches: List<Search>,
   reading: Box<Reading>,
   estimated: Box<Estimated>,
   pub readonly amounts: List<Amounts>,
@@ -38,7 +39,7 @@ pub fn Block.new(local_rules: Rules) -> Block {
     evidence: Evidence(local_rules),
     charges: [List<Charge>(); lanes],
     levels: [List<Level>(); lanes],
-    searches: [Search(); lanes],
+    searches: List.filled(lanes, Search()),
     reading: Box.of(Reading {}),
     estimated: Box.of(Estimated {}),
     amounts: List.filled(months, Amounts {}),
@@ -88,14 +89,15 @@ pub fn Block.advance(edit self, local_rules: Rules) {
     (real.low_start, real.high_start) = (real.low[11], real.high[11])
     sweep.sweep([year.caps], real.low_start, @reading.least, @reading.known_paid, edit real.low)
     sweep.sweep([year.caps], real.high_start, @reading.most, @reading.known_paid, edit real.high)
-    record(start, @reading, edit real, edit @amounts, edit @line_starts)
-    for lane, edit search in @searches { search.advance(lane, start, year.caps, @reading, real) }
+    record(start, year.caps, @reading, edit real, edit @amounts, edit @line_starts)
+    leads.advance(edit @searches, start, year.caps, @reading, real)
   }
 }
 
 // Keeps what the ledgers need of one year.
 simd fn record(
   start: Start,
+  caps: Caps,
   reading: Reading,
   edit real: Estimated,
   edit amounts: [Amounts],
@@ -125,6 +127,14 @@ simd fn record(
       }
     }
 
+    var low_rest: Row = [0; lanes], high_rest: Row = [0; lanes]
+    for lane in 0..lanes {
+      paid = reading.known_paid[at][lane]
+      low_rest[lane] = excess(paid, min(reading.least[at].charge[lane], caps.charges))
+      high_rest[lane] = excess(paid, min(reading.most[at].charge[lane], caps.charges))
+    }
+
+    (real.low_rest[at], real.high_rest[at]) = (low_rest, high_rest)
     crossed |= masks.bitmask_x16(lane => now.low[lane] > now.high[lane])
     real.doubt_ends[at] = doubt_end
     months[at] = now

@@ -4,12 +4,14 @@
 //
 // Here the lanes hold one apartment's trials, so that they can skip the months when nothing
 // changes.
+import arrays
+import hint
 import masks
-import ./estimate { Caps }
+import ./estimate { Caps, Estimate }
 import ./evidence { Kind, Label, Number, Place, Reading, Start, label_of }
 import ./money { Cents, excess, no_limit }
 import ./rules { Span }
-import ./sweep { Asks, Estimates, Lane, Outcome, Row, lanes }
+import ./sweep { Lane, Outcome, Row, lanes }
 
 // `stake` is the most money that the document could make definite, or else clear, by itself.
 pub data Lead { kind: Kind, months: Span, stake: Int }
@@ -26,12 +28,14 @@ pub fn better(held: Lead?, other: Lead) -> Lead {
 fn Lead.rank(self) -> (Int, Int, Int) { (@stake, @months.start, -Int(@kind)) }
 
 // Both estimates of each apartment through one rule year. `doubt_ends` has the month after the
-// latest with money in doubt.
+// latest with money in doubt. The rests are what was paid beyond each estimate's charges.
 pub data Estimated {
   low_start: Outcome = Outcome {},
   high_start: Outcome = Outcome {},
   low: [Outcome; 12] = [Outcome {}; 12],
   high: [Outcome; 12] = [Outcome {}; 12],
+  low_rest: [Row; 12] = [[0; lanes]; 12],
+  high_rest: [Row; 12] = [[0; lanes]; 12],
   doubt_ends: [[u32; lanes]; 12] = [[0; lanes]; 12],
 }
 
@@ -42,23 +46,123 @@ pub data Stay {
   above_high: u64 = 0,
   doubt_end: u32 = 0,
   best_gap: Number = 0,
-  best_stake: u64 = 0,
+  best_stake: F64 = 0.0,
 }
 
-// One estimate in each of 16 trials. Each stay begins with `overpaid` at the real estimate's total.
-data Track { rent: Row, overpaid: [u64; lanes] }
+// These are whole cents. No total reaches 2^47, so floats hold them exactly, and adding a product
+// takes one instruction.
+type Totals = [F64; lanes]
 
-fn Track.new(start: Outcome, lane: Lane) -> Track {
-  Track { rent: [start.rent[lane]; lanes], overpaid: [start.overpaid[lane]; lanes] }
+inline fn total_of(cents: u64) -> F64 { F64(Int(cents)) }
+
+// One estimate in each of 16 trials. Leases are rare, so their ceilings are worked out when they're
+// needed, from `opening_rent`. Each stay begins with `overpaid` at the real estimate's total.
+data Track {
+  rent: Row = [0; lanes],
+  opening_rent: Row = [0; lanes],
+  notice_ceiling: Row = [0; lanes],
+  overpaid: Totals = [0.0; lanes],
 }
 
-// No month begins more than three gaps.
-type Count = u32 where it <= 3 * 12 * 10_000
+inline fn Track.new(start: Outcome, lane: Lane, caps: Caps) -> Track {
+  (rent, total) = (start.rent[lane], total_of(start.overpaid[lane]))
+  var track = Track {}
+  for k in 0..lanes { (track.rent[k], track.overpaid[k]) = (rent, total) }
+  track.start_year(caps)
+  track
+}
 
-// Until its gap begins, a trial follows the real estimates and has no label.
-data Trials { low: Track, high: Track, labels: [Label; lanes] = [no_label; lanes] }
+inline fn Track.start_year(edit self, caps: Caps) {
+  @opening_rent = @rent
+  for k in 0..lanes {
+    @notice_ceiling[k] = Estimate.starting_at(@rent[k], caps).notice_ceiling
+  }
+}
+
+inline fn Track.grant_notices(edit self, asked: Row) {
+  for k in 0..lanes {
+    estimate = Estimate { rent: @rent[k], notice_ceiling: @notice_ceiling[k], lease_ceiling: 0 }
+    @rent[k] = estimate.after(asked[k], 0).rent
+  }
+}
+
+inline fn Track.grant_leases(edit self, asked: Row, caps: Caps) {
+  for k in 0..lanes {
+    estimate = Estimate { ..Estimate.starting_at(@opening_rent[k], caps), rent: @rent[k] }
+    @rent[k] = estimate.after(0, asked[k]).rent
+  }
+}
+
+inline fn Track.add_overpaid(edit self, paid: Cents, months: F64) {
+  var over: Row = [0; lanes]
+  for k in 0..lanes { over[k] = excess(paid, @rent[k]) }
+  for k in 0..lanes {
+    @overpaid[k] = F64(i32(over[k])).mul_add(months, @overpaid[k])
+  }
+}
+
+// The trials of the gaps with these numbers. Until its gap begins, a trial follows the real
+// estimates and has no label.
+data Trials { numbers: [Number; lanes], labels: [Label; lanes], low: Track, high: Track }
 
 const no_label = u32.max_value()
+
+// Returns `found` for the trial of this gap, and `usual` for the others.
+inline fn Trials.choose(self, gap: Number, found: Cents, usual: Cents) -> Row {
+  var amounts: Row = [0; lanes]
+  for k in 0..lanes {
+    amounts[k] = if @numbers[k] == gap { found } else { usual }
+  }
+
+  amounts
+}
+
+inline fn Trials.name(edit self, gap: Number, label: Label) {
+  for k in 0..lanes {
+    @labels[k] = if @numbers[k] == gap { label } else { @labels[k] }
+  }
+}
+
+// Grants what's asked for in the months from `at` to `last`, of which only the first has a change.
+inline fn Trials.grant(
+  edit self,
+  reading: Reading,
+  lane: Lane,
+  start: Start,
+  at: Place,
+  last: Place,
+  caps: Caps,
+) {
+  (least, most, gaps) = (reading.least[at], reading.most[at], reading.gaps[at])
+  (unseen, most_seen) = (gaps.unseen[lane], gaps.most_seen[lane])
+  @name(unseen, reading.gaps[last].unseen_label[lane])
+  low_notices = @choose(unseen, no_limit, least.notice[lane])
+  var high_notices = @choose(unseen, most_seen, most.notice[lane])
+  @low.grant_notices(low_notices)
+  (notice, fixing) = (gaps.notice[lane], gaps.fixing[lane])
+  if notice | most.lease[lane] | most.base[lane] == 0 { return @high.grant_notices(high_notices) }
+
+  @name(notice, label_of(:notice, start, at))
+  without = gaps.most_without_notice[lane]
+  for k in 0..lanes {
+    high_notices[k] = if @numbers[k] == notice { without } else { high_notices[k] }
+  }
+
+  @low.grant_notices(@choose(notice, most_seen, 0))
+  @high.grant_notices(high_notices)
+
+  @name(fixing, reading.gaps[last].fixing_label[lane])
+  if most.base[lane] == 0 {
+    @low.grant_leases(@choose(fixing, most.lease[lane], least.lease[lane]), caps)
+    @high.grant_leases(@choose(fixing, least.lease[lane], most.lease[lane]), caps)
+  } else {
+    (lowest, highest) = (least.base[lane] - 1, most.base[lane] - 1)
+    @low.rent = @choose(fixing, highest, lowest)
+    @high.rent = @choose(fixing, lowest, highest)
+    @low.start_year(caps)
+    @high.start_year(caps)
+  }
+}
 
 // One apartment's search. The first `settled` of its stays have ended.
 pub type Search {
@@ -78,170 +182,127 @@ pub fn Search.clear(edit self) {
 pub inline fn Search.add_stay(edit self, months: Span) { @stays.push(Stay { months }) }
 
 // Returns the best of the gaps that begin before the stay's doubt ends, leaving charges aside.
-pub fn Search.lead(self, stay: Stay) -> Lead? {
+pub inline fn Search.lead(self, stay: Stay) -> Lead? {
   if stay.best_gap == 0 { return none }
   at = Int(stay.best_gap) - 1
   label = @groups[at / lanes].labels[at % lanes]
-  Lead {
-    kind: evidence.kind_of(label),
-    months: evidence.months_of(label),
-    stake: Int(stay.best_stake),
-  }
+  stake = stay.best_stake.to_int() else panic("a stake is a total")
+  Lead { kind: evidence.kind_of(label), months: evidence.months_of(label), stake }
 }
 
-// Takes the apartment's trials through the rule year that begins with `start`.
-pub simd fn Search.advance(
-  edit self,
-  lane: Lane,
+// Takes each apartment's trials through the rule year that begins with `start`.
+pub simd fn advance(
+  edit searches: [Search],
   start: Start,
   caps: Caps,
   reading: Reading,
   real: Estimated,
 ) {
-  first_stay = @settled
-  if first_stay == @stays.size { return }
-  while @groups.size * lanes < max(reading.gap_count[lane], 1) {
-    @groups.push(Trials { low: Track(real.low_start, lane), high: Track(real.high_start, lane) })
+  require searches.size <= lanes
+
+  // Ceilings take long to work out, and in a loop of their own, several are under way at once.
+  for edit search in searches {
+    for edit trials in search.groups {
+      trials.low.start_year(caps)
+      trials.high.start_year(caps)
+    }
   }
 
-  for group, edit trials in @groups {
-    earlier_gaps = Count(u32(group * lanes))
-    var numbers = [u32(0); lanes]
-    for k in 0..lanes { numbers[k] = earlier_gaps + u32(k) + 1 }
-
-    var low = estimates_from(trials.low.rent, caps), high = estimates_from(trials.high.rent, caps)
-    var above_low = trials.low.overpaid, above_high = trials.high.overpaid, labels = trials.labels
-    var changes = u64(reading.changes[lane]), next_stay = first_stay
-    var stay_end = @stays[next_stay].months.end
-    while changes != 0 {
-      at = masks.first_set_bit(changes)
-      changes = masks.clear_first_set_bit(changes)
-      end = min(masks.first_set_bit(changes), 12)
-      take_label(edit labels, numbers, reading, lane, start, at, end - 1)
-      grant(edit low, edit high, numbers, reading, lane, at, caps)
-      (paid, months) = (reading.known_paid[at][lane], u32(end - at))
-      add_overpaid(edit above_low, low, reading.least[at].charge[lane], caps, paid, months)
-      add_overpaid(edit above_high, high, reading.most[at].charge[lane], caps, paid, months)
-      if start + end != stay_end { continue }
-
-      edit stay = @stays[next_stay]
-      stay.above_low = real.low[end - 1].overpaid[lane]
-      stay.above_high = real.high[end - 1].overpaid[lane]
-      stay.doubt_end = real.doubt_ends[end - 1][lane]
-      stay.weigh(earlier_gaps, labels, above_low, above_high)
-      (above_low, above_high) = ([stay.above_low; lanes], [stay.above_high; lanes])
-      next_stay += 1
-      if next_stay == @stays.size { break }
-      stay_end = @stays[next_stay].months.end
+  for lane, edit search in searches {
+    first_stay = search.settled
+    if first_stay == search.stays.size { continue }
+    while search.groups.size * lanes < max(reading.gap_count[lane], 1) {
+      search.add_group(lane, caps, real)
     }
 
-    trials.low = Track { rent: low.rent, overpaid: above_low }
-    trials.high = Track { rent: high.rent, overpaid: above_high }
-    trials.labels = labels
-    @settled = next_stay
+    for edit trials in search.groups {
+      search.settled =
+        trials.advance(edit search.stays, first_stay, lane, start, caps, reading, real)
+    }
   }
 }
 
-// Labels the trials whose gaps bear on the months from `at` to `last`.
-inline fn take_label(
-  edit labels: [Label; lanes],
-  numbers: [Number; lanes],
-  reading: Reading,
+simd fn Search.add_group(edit self, lane: Lane, caps: Caps, real: Estimated) {
+  hint.no_inline()
+  earlier_gaps = u32(@groups.size * lanes)
+  var numbers = [u32(0); lanes]
+  for k in 0..lanes { numbers[k] = earlier_gaps + u32(k) + 1 }
+  @groups.push(Trials {
+    numbers,
+    labels: [no_label; lanes],
+    low: Track(real.low_start, lane, caps),
+    high: Track(real.high_start, lane, caps),
+  })
+}
+
+// Returns how many stays have ended by the end of the year.
+inline fn Trials.advance(
+  edit self,
+  edit stays: [Stay],
+  first_stay: Size,
   lane: Lane,
   start: Start,
-  at: Place,
-  last: Place,
-) {
-  (gaps, last_gaps) = (reading.gaps[at], reading.gaps[last])
-  (unseen, notice, fixing) = (gaps.unseen[lane], gaps.notice[lane], gaps.fixing[lane])
-  (unseen_label, fixing_label) = (last_gaps.unseen_label[lane], last_gaps.fixing_label[lane])
-  notice_label = label_of(:notice, start, at)
-  for k in 0..lanes {
-    labels[k] = if numbers[k] == unseen { unseen_label } else { labels[k] }
-    labels[k] = if numbers[k] == notice { notice_label } else { labels[k] }
-    labels[k] = if numbers[k] == fixing { fixing_label } else { labels[k] }
-  }
-}
-
-// Grants what one month asks for, with each trial's own gap at its other extreme.
-inline fn grant(
-  edit low: Estimates,
-  edit high: Estimates,
-  numbers: [Number; lanes],
+  caps: Caps,
   reading: Reading,
-  lane: Lane,
-  at: Place,
-  caps: Caps,
-) {
-  (least, most, gaps) = (reading.least[at], reading.most[at], reading.gaps[at])
-  (unseen, notice, fixing) = (gaps.unseen[lane], gaps.notice[lane], gaps.fixing[lane])
-  (least_notice, most_notice) = (least.notice[lane], most.notice[lane])
-  (most_seen, most_without_notice) = (gaps.most_seen[lane], gaps.most_without_notice[lane])
-  (least_lease, most_lease) = (least.lease[lane], most.lease[lane])
-  var low_asks = Asks {}, high_asks = Asks {}
-  for k in 0..lanes {
-    low_seen = if numbers[k] == notice { most_seen } else { least_notice }
-    high_seen = if numbers[k] == notice { most_without_notice } else { most_notice }
-    low_asks.notice[k] = if numbers[k] == unseen { no_limit } else { low_seen }
-    high_asks.notice[k] = if numbers[k] == unseen { most_seen } else { high_seen }
-    low_asks.lease[k] = if numbers[k] == fixing { most_lease } else { least_lease }
-    high_asks.lease[k] = if numbers[k] == fixing { least_lease } else { most_lease }
+  real: Estimated,
+) -> Size {
+  var changes = u64(reading.changes[lane]), next_stay = first_stay
+  var stay_end = stays[next_stay].months.end
+  while changes != 0 {
+    at = masks.first_set_bit(changes)
+    changes = masks.clear_first_set_bit(changes)
+    end = min(masks.first_set_bit(changes), 12)
+    @grant(reading, lane, start, at, end - 1, caps)
+    months = month_counts[end - at]
+    @low.add_overpaid(real.low_rest[at][lane], months)
+    @high.add_overpaid(real.high_rest[at][lane], months)
+    if start + end != stay_end { continue }
+
+    edit stay = stays[next_stay]
+    stay.above_low = real.low[end - 1].overpaid[lane]
+    stay.above_high = real.high[end - 1].overpaid[lane]
+    stay.doubt_end = real.doubt_ends[end - 1][lane]
+    @settle(edit stay)
+    next_stay += 1
+    if next_stay == stays.size { break }
+    stay_end = stays[next_stay].months.end
   }
 
-  low.grant(low_asks)
-  high.grant(high_asks)
-
-  (least_base, most_base) = (least.base[lane], most.base[lane])
-  if most_base == 0 { return }
-  for k in 0..lanes {
-    low_asks.base[k] = if numbers[k] == fixing { most_base } else { least_base }
-    high_asks.base[k] = if numbers[k] == fixing { least_base } else { most_base }
-  }
-
-  low.fix_bases(low_asks, caps)
-  high.fix_bases(high_asks, caps)
+  next_stay
 }
 
-inline fn estimates_from(rents: Row, caps: Caps) -> Estimates {
-  var estimates = Estimates { rent: rents, notice_ceiling: rents, lease_ceiling: rents }
-  estimates.start_year(caps)
-  estimates
-}
+// Loading one of these is quicker than converting it.
+const month_counts = arrays.map([0, 1, 2, 3, 4, 5, 6, 7, 8, 9, 10, 11, 12], count => F64(count))
 
-inline fn add_overpaid(
-  edit totals: [u64; lanes],
-  estimates: Estimates,
-  charges: Cents,
-  caps: Caps,
-  paid: Cents,
-  months: u32,
-) {
-  var over: Row = [0; lanes]
+// Weighs the trials for a stay that has ended. Groups come in order, so a tie goes to the highest
+// number.
+inline fn Trials.settle(edit self, edit stay: Stay) {
+  (real_low, real_high, doubt_end) =
+    (total_of(stay.above_low), total_of(stay.above_high), stay.doubt_end)
+  var stakes: Totals = [0.0; lanes]
   for k in 0..lanes {
-    over[k] = excess(paid, estimates.get(k).allowed(charges, caps))
+    stakes[k] = larger(real_low - @low.overpaid[k], @high.overpaid[k] - real_high)
   }
 
-  for k in 0..lanes { totals[k] += u64(over[k]) * u64(months) }
-}
-
-// Groups come in order, so a tie goes to the highest number.
-inline fn Stay.weigh(
-  edit self,
-  earlier_gaps: Count,
-  labels: [Label; lanes],
-  above_low: [u64; lanes],
-  above_high: [u64; lanes],
-) {
-  (real_low, real_high, doubt_end) = (@above_low, @above_high, @doubt_end)
-  var stakes = [u64(0); lanes], best: u64 = 0
-  for k in 0..lanes {
-    stakes[k] = max(real_low - above_low[k], above_high[k] - real_high)
-  }
-
-  for k in 0..lanes { best = max(best, stakes[k]) }
-  in_time = masks.bitmask_x16(k => evidence.begins_before(labels[k], doubt_end))
+  best = largest(stakes)
+  in_time = masks.bitmask_x16(k => evidence.begins_before(@labels[k], doubt_end))
   winners = in_time & masks.bitmask_x16(k => stakes[k] == best)
-  is_better = (winners != 0) & (best >= @best_stake)
-  @best_gap = if is_better { earlier_gaps + u32(Int(winners).bit_width()) } else { @best_gap }
-  @best_stake = max(@best_stake, best)
+  is_better = (winners != 0) & (best >= stay.best_stake)
+  winner = @numbers[0] - 1 + u32(Int(winners).bit_width())
+  stay.best_gap = if is_better { winner } else { stay.best_gap }
+  stay.best_stake = larger(stay.best_stake, best)
+  for k in 0..lanes {
+    (@low.overpaid[k], @high.overpaid[k]) = (real_low, real_high)
+  }
+}
+
+inline fn larger(a: F64, b: F64) -> F64 {
+  if a > b { a } else { b }
+}
+
+inline fn largest(values: Totals) -> F64 {
+  var eight = [0.0; 8], four = [0.0; 4]
+  for k in 0..8 { eight[k] = larger(values[k], values[k + 8]) }
+  for k in 0..4 { four[k] = larger(eight[k], eight[k + 4]) }
+  larger(larger(four[0], four[1]), larger(four[2], four[3]))
 }

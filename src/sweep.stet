@@ -28,9 +28,9 @@ pub data Outcome {
 }
 
 // An Estimate for each lane, stored a field at a time so that each field is a vector.
-pub data Estimates { rent: Row, notice_ceiling: Row, lease_ceiling: Row }
+data Estimates { rent: Row, notice_ceiling: Row, lease_ceiling: Row }
 
-pub inline fn Estimates.get(self, lane: Lane) -> Estimate {
+inline fn Estimates.get(self, lane: Lane) -> Estimate {
   Estimate {
     rent: @rent[lane],
     notice_ceiling: @notice_ceiling[lane],
@@ -44,7 +44,7 @@ inline fn Estimates.set(edit self, lane: Lane, value: Estimate) {
   @lease_ceiling[lane] = value.lease_ceiling
 }
 
-pub inline fn Estimates.start_year(edit self, caps: Caps) {
+inline fn Estimates.start_year(edit self, caps: Caps) {
   claim every lane: Lane {
     @get(lane) == Estimate.starting_at((old self).rent[lane], caps)
   }
@@ -52,7 +52,7 @@ pub inline fn Estimates.start_year(edit self, caps: Caps) {
   for lane in 0..lanes { @set(lane, Estimate.starting_at(@rent[lane], caps)) }
 }
 
-pub inline fn Estimates.grant(edit self, asks: Asks) {
+inline fn Estimates.grant(edit self, asks: Asks) {
   claim every lane: Lane {
     @get(lane) == (old self).get(lane).after(asks.notice[lane], asks.lease[lane])
   }
@@ -62,7 +62,7 @@ pub inline fn Estimates.grant(edit self, asks: Asks) {
   }
 }
 
-pub inline fn Estimates.fix_bases(edit self, asks: Asks, caps: Caps) {
+inline fn Estimates.fix_bases(edit self, asks: Asks, caps: Caps) {
   claim every lane: Lane {
     @get(lane) == with_base((old self).get(lane), asks.base[lane], caps)
   }
