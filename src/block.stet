@@ -56,7 +56,9 @@ pub fn Block.clear(edit self) {
 }
 
 // Puts an apartment in a lane that's empty.
-pub fn Block.load(edit self, lane: Lane, city: City, apartment: Size) {
+pub simd fn Block.load(edit self, lane: Lane, city: City, apartment: Size) {
+  city.payments.prefetch(apartment + 4)
+  city.papers.prefetch(apartment + 4)
   edit own = @charges[lane]
   edit entered = @evidence
   city.papers.each(
@@ -164,7 +166,7 @@ pub inline fn Block.line_end(self, lane: Lane, month: Month, end: Month) -> Mont
 }
 
 // Replaces `totals` with those of the apartment's households, in order.
-pub fn Block.totals(self, lane: Lane, local_rules: Rules, edit totals: List<Totals>) {
+pub simd fn Block.totals(self, lane: Lane, local_rules: Rules, edit totals: List<Totals>) {
   totals.clear()
   search = @searches[lane]
   var above_low = 0, above_high = 0

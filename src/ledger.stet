@@ -4,6 +4,7 @@ import ./city { City }
 import ./money { Cents, excess, no_limit }
 import ./rules { Span }
 import ./sweep { Lane, lanes }
+import ./tape { Name }
 
 // A run of months with the same amounts, each of which is for one month.
 pub data Line { months: Span, paid: Cents?, low: Cents, high: Cents } where low <= high
@@ -23,8 +24,8 @@ pub fn Line.possible(self) -> Cents {
   excess(min(@paid else return 0, @high), @low)
 }
 
-// One household's ledger, whose lines are still in the block. The names are UTF-8.
-pub data Ledger { apartment: [u8], household: [u8], totals: Totals, group: read Block, lane: Lane }
+// One household's ledger, whose lines are still in the block.
+pub data Ledger { apartment: Name, household: Name, totals: Totals, group: read Block, lane: Lane }
 
 // The lines cover the whole stay.
 pub inline fn Ledger.each_line(self, visit: fn(Line)) {
@@ -45,7 +46,7 @@ pub inline fn Ledger.each_line(self, visit: fn(Line)) {
 }
 
 // Visits the ledgers of the apartments from `start` up to `end`.
-pub fn each_ledger(city: City, start: Size, end: Size, visit: fn(Ledger)) {
+pub simd fn each_ledger(city: City, start: Size, end: Size, visit: fn(Ledger)) {
   var group = Block(city.rules), totals = List<Totals>()
   for first in start..end by lanes {
     count = min(end - first, lanes)

@@ -62,9 +62,9 @@ fn Options.range_in(self, paid: Payments) -> (Size, Size)? {
 
 fn Options.wants_any(self, paid: Payments, number: Size) -> Bool {
   var names = paid.names(number)
-  apartment = names.next_name()
+  apartment = names.next_name().bytes()
   for _ in 0..paid.household_count(number) {
-    if @wants(apartment, names.next_name()) { return true }
+    if @wants(apartment, names.next_name().bytes()) { return true }
   }
 
   false
@@ -140,7 +140,7 @@ fn print(options: Options, city: City, first: Size, last: Size) {
       end = min(start + job_size, last)
       var out = Output((end - start) * if options.summary { 640 } else { 5000 })
       ledger.each_ledger(city, start, end, each => {
-        if not options.wants(each.apartment, each.household) { return }
+        if not options.wants(each.apartment.bytes(), each.household.bytes()) { return }
         if options.summary {
           printer.add_summary(edit out, each)
         } else {

@@ -34,16 +34,42 @@ pub inline fn Output.add(edit self, text: [u8]) {
   })
 }
 
-// Adds an amount with no padding. A total can be far above the limit on one month's amount.
-pub inline fn Output.add_amount(edit self, cents: Int) {
-  if not (0 <= cents < 1_000_000_000) { return @add("{money.Hundredths.units(cents)}") }
-  @add_with(12, (edit room) => {
+// Adds the first `size` bytes of `padded`. Copying a whole vector is quicker than copying just
+// those.
+pub inline fn Output.add_padded(edit self, width: Size, padded: [u8], size: Size) {
+  if size > width { return @add(padded[..size]) }
+  @add_with(width, (edit room) => {
+    room.copy_from(padded[..width])
+    size
+  })
+}
+
+// Adds the first `size` of the bytes that this number would store.
+pub inline fn Output.add_word(edit self, bytes: u64, size: Size) {
+  require size <= 8
+
+  @add_with(8, (edit room) => {
+    room.store_le64(0, bytes)
+    size
+  })
+}
+
+// Adds an amount with no padding, and one more byte. A total can be far above any month's amount.
+pub inline fn Output.add_amount(edit self, cents: Int, after: u8) {
+  if not (0 <= cents < 1_000_000_000) { return @add_large_amount(cents, after) }
+  @add_with(16, (edit room) => {
     digits = padded(cents / 1000) >> 8
     blanks = ((digits ^ 0x20_2020_2020_2020) | 1 << 56).trailing_zeros() / 8
     room.store_le64(0, digits >> (8 * blanks))
-    room.store_le32(7 - blanks, last_digits[cents % 1000])
-    11 - blanks
+    room.store_le64(7 - blanks, u64(last_digits[cents % 1000]) | u64(after) << 32)
+    12 - blanks
   })
+}
+
+fn Output.add_large_amount(edit self, cents: Int, after: u8) {
+  hint.no_inline()
+  @add("{money.Hundredths.units(cents)}")
+  @add([after])
 }
 
 // This leaves room before the largest amount, 9999999.99.
@@ -54,6 +80,16 @@ pub inline fn put_amount(edit room: [u8], at: Size, cents: Cents) {
   require at + column_width <= room.size
 
   room.store_le64(at, padded(cents / 1000))
+  room.store_le32(at + 8, last_digits[Int(cents % 1000)])
+}
+
+pub const short_limit = 10_000_00
+
+// Does the same as `put_amount`, with no branch.
+pub inline fn put_short_amount(edit room: [u8], at: Size, cents: Cents) {
+  require at + column_width <= room.size, cents < short_limit
+
+  room.store_le64(at, space_padded[Int(cents / 1000)])
   room.store_le32(at + 8, last_digits[Int(cents % 1000)])
 }
 

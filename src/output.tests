@@ -3,13 +3,18 @@ fn plain_amount(cents: Int) -> Text { "{cents / 100}.{(cents % 100).zero_pad(2)}
 fn check(cents: Size) {
   var out = Output(0)
   out.add("=")
-  out.add_amount(cents)
-  expect out.into_bytes() == "={plain_amount(cents)}".bytes
+  out.add_amount(cents, ',')
+  expect out.into_bytes() == "={plain_amount(cents)},".bytes
 
   if cents >= money.no_limit { return }
   var column = [u8(0); column_width]
   put_amount(edit column, 0, u32(cents))
   expect column[..] == plain_amount(cents).pad_start(column_width).bytes
+
+  if cents >= short_limit { return }
+  var short = [u8(0); column_width]
+  put_short_amount(edit short, 0, u32(cents))
+  expect short == column
 }
 
 test "amounts of every length are written as they plainly would be" {

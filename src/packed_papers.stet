@@ -17,6 +17,8 @@ const charge_end = charge + 1
 
 pub type Papers { shelves: Shelves }
 
+pub inline fn Papers.prefetch(self, apartment: Size) { @shelves.prefetch(apartment) }
+
 // Reports each of the apartment's papers, to one function or the other.
 pub inline fn Papers.each(
   self,

@@ -26,7 +26,7 @@ pub inline fn Payments.names(self, apartment: Size) -> Names {
 
 pub inline fn Payments.name(self, apartment: Size) -> [u8] {
   var names = @names(apartment)
-  names.next_name()
+  names.next_name().bytes()
 }
 
 pub fn Payments.apartment_names(self) -> List<Text> {
@@ -42,6 +42,8 @@ pub fn Payments.household_count(self, apartment: Size) -> Size {
 pub fn Payments.find(self, name: [u8]) -> Number? {
   @directory.find(directory.hash_of(name), number => @name(Int(number)) == name)
 }
+
+pub inline fn Payments.prefetch(self, apartment: Size) { @shelves.prefetch(apartment) }
 
 // Reports each month in which what's paid changes, and each stay once it has ended. An amount that
 // isn't known is `no_limit`.
@@ -85,7 +87,7 @@ fn Payments.add(edit self, take part: Part) {
     run = Run { ..own, tape: tape_number }
     known = @directory.find(hashes[at], number => {
       var names = @shelves.tape_of(run).names_of(run)
-      @name(Int(number)) == names.next_name()
+      @name(Int(number)) == names.next_name().bytes()
     })
 
     @shelves.add_run(known else @directory.add(hashes[at]), run)
@@ -297,9 +299,9 @@ fn joined(shelves: Shelves, runs: [Run], local_rules: Rules) -> Tape {
   var entries = List<Entry>(), apartment: [u8] = []
   for run in runs {
     var names = shelves.tape_of(run).names_of(run), household: [u8] = [], start: Month = 0
-    apartment = names.next_name()
+    apartment = names.next_name().bytes()
     shelves.tape_of(run).each(run, record => {
-      if record.tag == move_in { household = names.next_name() }
+      if record.tag == move_in { household = names.next_name().bytes() }
       if record.tag == paid_until {
         months = Span { start, end: record.month }
         entries.push(Entry { household, months, paid: record.amount })

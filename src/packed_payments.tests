@@ -10,12 +10,12 @@ fn read_quickly(text: Str, piece_bytes: Size) -> List<Paid>? {
   var found = List<Paid>()
   for number in 0..all.apartment_count() {
     var names = all.names(number), amounts = List.filled(49, Cents(no_limit))
-    apartment = names.next_name().utf8_lossy()
+    apartment = names.next_name().bytes().utf8_lossy()
     expect all.find(apartment) == u32(number)
     all.each_change(number, (month, paid, ended) => {
       amounts[month..].fill(paid)
       stay = ended else return
-      household = names.next_name().utf8_lossy()
+      household = names.next_name().bytes().utf8_lossy()
       found.push(Paid { apartment, household, stay, amounts: copy amounts[stay.start..stay.end] })
     })
   }

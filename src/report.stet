@@ -1,11 +1,14 @@
 // Writes ledgers for households to read, and a summary for the union's spreadsheet.
 import csv
+import hint
+import masks
 import ./evidence { Kind }
 import ./leads { Lead }
 import ./ledger { Ledger, Line }
 import ./money { Cents, no_limit }
-import ./output { Output, column_width, put_amount, word }
-import ./rules { Month, Rules }
+import ./output { Output, column_width, put_amount, put_short_amount, word }
+import ./rules { Rules }
+import ./tape { Name, name_padding }
 
 const headings =
   "From     Until    Months        Paid         Low        High    Definite    Possible\n"
@@ -25,26 +28,31 @@ pub fn Printer.new(local_rules: Rules) -> Printer {
 }
 
 pub simd fn Printer.add_ledger(self, edit out: Output, ledger: Ledger) {
+  hint.no_inline()
   out.add("Apartment ")
-  out.add(ledger.apartment)
+  add_name(edit out, ledger.apartment)
   out.add(", household ")
-  out.add(ledger.household)
+  add_name(edit out, ledger.household)
   out.add(" (amounts for each month)\n")
   out.add(headings)
   ledger.each_line(line => @add_line(edit out, line))
   out.add("Definite overcharge in all: ")
-  out.add_amount(ledger.totals.definite)
-  out.add("\nPossible overcharge besides, depending on missing papers: ")
-  out.add_amount(ledger.totals.possible)
+  out.add_amount(ledger.totals.definite, '\n')
+  out.add("Possible overcharge besides, depending on missing papers: ")
+  out.add_amount(ledger.totals.possible, '\n')
   if ledger.totals.lead is some(lead) {
-    out.add("\nMissing document that matters most: ")
+    out.add("Missing document that matters most: ")
     @add_document(edit out, lead)
     out.add("\nBy itself it could settle: ")
-    out.add_amount(lead.stake)
-    out.add("\n\n")
+    out.add_amount(lead.stake, '\n')
+    out.add("\n")
   } else {
-    out.add("\nNo missing document would change these totals.\n\n")
+    out.add("No missing document would change these totals.\n\n")
   }
+}
+
+inline fn add_name(edit out: Output, name: Name) {
+  out.add_padded(name_padding, name.padded, name.size)
 }
 
 inline fn Printer.add_line(self, edit out: Output, line: Line) {
@@ -53,11 +61,21 @@ inline fn Printer.add_line(self, edit out: Output, line: Line) {
     room.store_le64(0, from | u64(' ') << 56)
     room.store_le64(8, until << 8 | u64(' '))
     room.store_le64(16, output.padded(line.months.end - line.months.start))
-    put_cell(edit room, 0, line.paid else no_limit, "     unknown")
-    put_cell(edit room, 1, line.low, "    no limit")
-    put_cell(edit room, 2, line.high, "    no limit")
-    put_amount(edit room, column_start(3), line.definite())
-    put_amount(edit room, column_start(4), line.possible())
+    paid = line.paid else no_limit
+    if max(paid, line.high) < output.short_limit {
+      put_short_amount(edit room, column_start(0), paid)
+      put_short_amount(edit room, column_start(1), line.low)
+      put_short_amount(edit room, column_start(2), line.high)
+      put_short_amount(edit room, column_start(3), line.definite())
+      put_short_amount(edit room, column_start(4), line.possible())
+    } else {
+      put_cell(edit room, 0, paid, "     unknown")
+      put_cell(edit room, 1, line.low, "    no limit")
+      put_cell(edit room, 2, line.high, "    no limit")
+      put_amount(edit room, column_start(3), line.definite())
+      put_amount(edit room, column_start(4), line.possible())
+    }
+
     room[column_start(5)] = '\n'
     headings.size
   })
@@ -74,30 +92,29 @@ inline fn put_cell(edit room: [u8], column: Size, cents: Cents, if_no_limit: Str
   }
 }
 
-inline fn Printer.add_month(self, edit out: Output, month: Month) {
-  name = @month_names[month]
-  out.add_with(8, (edit room) => {
-    room.store_le64(0, name)
-    7
-  })
+// The words that come before a document's first month.
+table wording(kind: Kind) -> Str {
+  :base          => "the registration or order that fixes the rent for "
+  :notice        => "a full, dated copy of the rent notice for "
+  :lease         => "the lease that began in "
+  :charge        => "the approval of the improvement charge that began in "
+  :other_notices => "any rent notices for "
+  :other_leases  => "any leases that began from "
 }
+
+// Which kind comes next can't be predicted, so these are padded, and written with no branch.
+const wordings = Kind.all.map(kind => (wording(kind).pad_end(64), wording(kind).size))
 
 inline fn Printer.add_document(self, edit out: Output, lead: Lead) {
-  match lead.kind {
-    :base => out.add("the registration or order that fixes the rent for ")
-    :notice => out.add("a full, dated copy of the rent notice for ")
-    :lease => out.add("the lease that began in ")
-    :charge => out.add("the approval of the improvement charge that began in ")
-    :other_notices => out.add("any rent notices for ")
-    :other_leases => out.add("any leases that began from ")
-  }
-
-  @add_month(edit out, lead.months.start)
-  if lead.kind is :other_notices | :other_leases {
-    out.add(" to ")
-    @add_month(edit out, lead.months.end - 1)
-  }
+  (words, size) = wordings[Int(lead.kind)]
+  out.add_padded(64, words, size)
+  out.add_word(@month_names[lead.months.start], 7)
+  is_run = Int(lead.kind is :other_notices | :other_leases)
+  out.add_word(to, 4 * is_run)
+  out.add_word(@month_names[lead.months.end - 1], 7 * is_run)
 }
+
+const to = word(" to ")
 
 // Adds the household's row of the summary. Most rows need no quotes, and are written directly.
 pub simd fn Printer.add_summary(self, edit out: Output, ledger: Ledger) {
@@ -105,75 +122,67 @@ pub simd fn Printer.add_summary(self, edit out: Output, ledger: Ledger) {
     return @add_guarded_summary(edit out, ledger)
   }
 
-  out.add(ledger.apartment)
+  add_name(edit out, ledger.apartment)
   out.add(",")
-  out.add(ledger.household)
+  add_name(edit out, ledger.household)
   out.add(",")
   @add_totals(edit out, ledger)
-  if ledger.totals.lead is some(lead) {
-    has_comma = lead.kind is :notice
-    if has_comma { out.add(`"`) }
-    @add_document(edit out, lead)
-    if has_comma { out.add(`",`) } else { out.add(",") }
-    out.add_amount(lead.stake)
-    out.add("\n")
-  } else {
-    out.add(",\n")
-  }
+  lead = ledger.totals.lead else return out.add(",\n")
+  quotes = Int(lead.kind is :notice)  // Its wording has a comma.
+  out.add_word(u64('"'), quotes)
+  @add_document(edit out, lead)
+  out.add_word(u64('"'), quotes)
+  out.add(",")
+  out.add_amount(lead.stake, '\n')
 }
 
 // Adds the four cells that follow the names, each with a comma after it.
 inline fn Printer.add_totals(self, edit out: Output, ledger: Ledger) {
-  @add_month(edit out, ledger.totals.stay.start)
-  out.add(",")
-  @add_month(edit out, ledger.totals.stay.end - 1)
-  out.add(",")
-  out.add_amount(ledger.totals.definite)
-  out.add(",")
-  out.add_amount(ledger.totals.possible)
-  out.add(",")
+  out.add_word(@month_names[ledger.totals.stay.start] | u64(',') << 56, 8)
+  out.add_word(@month_names[ledger.totals.stay.end - 1] | u64(',') << 56, 8)
+  out.add_amount(ledger.totals.definite, ',')
+  out.add_amount(ledger.totals.possible, ',')
 }
 
 // Has the library write the row, so that no name can run as a formula.
 fn Printer.add_guarded_summary(self, edit out: Output, ledger: Ledger) {
-  var rest = Output(128)
-  @add_totals(edit rest, ledger)
-  if ledger.totals.lead is some(lead) {
-    @add_document(edit rest, lead)
-    rest.add(",")
-    rest.add_amount(lead.stake)
-  } else {
-    rest.add(",")
-  }
+  var totals = Output(64), document = Output(96)
+  @add_totals(edit totals, ledger)
+  if ledger.totals.lead is some(lead) { @add_document(edit document, lead) }
 
-  cells = rest.into_bytes().into_text() else panic("months and amounts are ASCII")
-  (front, stake) = cells.cut_last(',')
   var row = csv.Writer.for_people(',', line_ending: :lf)
-  row.write_cell(ledger.apartment.utf8() else panic("names are checked as they're read"))
-  row.write_cell(ledger.household.utf8() else panic("names are checked as they're read"))
-  for cell in front.split_n(',', 5) { row.write_cell(cell) }
-  row.write_cell(stake else "")
+  row.write_cell(text_of(ledger.apartment.bytes()))
+  row.write_cell(text_of(ledger.household.bytes()))
+  for cell in totals.into_bytes().split_n(',', 5)[..4] { row.write_cell(text_of(cell)) }
+  row.write_cell(text_of(document.into_bytes()))
+  row.write_cell(ledger.totals.lead.map(lead => "{money.Hundredths.units(lead.stake)}") else "")
   row.end_row()
   out.add(row.take_text())
 }
 
-const letters_and_digits = ascii_set_where(c => c.is_letter() or c.is_digit())
-const ordinary = ascii_set_where(c => c.is_letter() or c.is_digit() or " #'./".has(c))
+fn text_of(bytes: [u8]) -> Str { bytes.utf8() else panic("names are checked as they're read") }
 
 // Whether the library is sure to write this name as it is. It may do so for others too.
-inline fn is_plain(name: [u8]) -> Bool {
-  if name[0] < 128 and not letters_and_digits.has(name[0]) or name[name.size - 1] == ' ' {
-    return false
-  }
-
-  var at = name.skip(0, ordinary)
-  while at < name.size {
+inline fn is_plain(name: Name) -> Bool {
+  (front, bytes) = (name.padded[..name_padding], name.bytes())
+  starts_well = is_letter_or_digit(bytes[0]) | (bytes[0] >= 128)
+  if (not starts_well) | (bytes[bytes.size - 1] == ' ') { return false }
+  first_rare = (~masks.bitmask_x32(k => is_ordinary(front[k]))).trailing_zeros()
+  for at in first_rare..bytes.size {
     // The bytes that are left out begin Unicode's spaces and its wide signs.
-    is_safe = name[at] is 0x80..=0xbf | 0xc3..=0xe0 | 0xe4..=0xed
-      or (name[at] == '-' and letters_and_digits.has(name[at - 1]))
+    is_safe = is_ordinary(bytes[at])
+      or bytes[at] is 0x80..=0xbf | 0xc3..=0xe0 | 0xe4..=0xed
+      or (bytes[at] == '-' and is_letter_or_digit(bytes[at - 1]))
     if not is_safe { return false }
-    at = name.skip(at + 1, ordinary)
   }
 
   true
+}
+
+inline fn is_letter_or_digit(c: u8) -> Bool {
+  ((c | 32 >= 'a') & (c | 32 <= 'z')) | ((c >= '0') & (c <= '9'))
+}
+
+inline fn is_ordinary(c: u8) -> Bool {
+  is_letter_or_digit(c) | (c == ' ') | (c == '#') | (c == '\'') | (c == '.') | (c == '/')
 }

@@ -21,6 +21,10 @@ pub fn Shelves.new(apartment_count: Size) -> Shelves {
 
 pub inline fn Shelves.tape_of(self, run: Run) -> read Tape { @tapes[Int(run.tape)] }
 
+pub inline fn Shelves.prefetch(self, apartment: Size) {
+  if @runs.get(apartment) is some(run) { @tape_of(run).prefetch(run) }
+}
+
 // Returns the tape's number.
 pub fn Shelves.add_tape(edit self, take tape: Tape) -> u32 {
   @tapes.push(tape)

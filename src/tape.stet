@@ -1,5 +1,6 @@
 // Holds rows in as little memory as is quick to read, since none can be printed until all have been
 // checked. Most rows take one 32-bit word.
+import masks
 import ./money { Cents, no_limit }
 import ./rules { Month, Rules }
 
@@ -60,8 +61,9 @@ pub inline fn Tape.add_name(edit self, name: [u8]) {
   @names.push('\n')
 }
 
-// Gives back the room that was left for more.
+// Pads the names, and gives back the room that was left for more.
 pub fn Tape.finish(edit self) {
+  @names.grow_by(name_padding, 0)
   @words.shrink_to_fit()
   @names.shrink_to_fit()
 }
@@ -85,13 +87,28 @@ pub inline fn Tape.each<E>(self, run: Run, visit: fn(Record) fails E) {
   }
 }
 
+// A name's bytes are followed by others, so that a short one can be loaded as a whole vector.
+pub data Name { padded: [u8], size: Size } where size + name_padding <= padded.size
+
+pub const name_padding = 32
+
+pub inline fn Name.bytes(self) -> [u8] { @padded[..@size] }
+
 // A run's names, which are taken in the order that they were added.
 pub type Names { rest: [u8] }
 
+// The tape has to be finished.
 pub inline fn Tape.names_of(self, run: Run) -> Names { Names { rest: @names[Int(run.names)..] } }
 
-pub inline fn Names.next_name(edit self) -> [u8] {
-  name = @rest[..@rest.find_or_end('\n')]
-  @rest = @rest[name.size + 1..]
-  name
+pub inline fn Names.next_name(edit self) -> Name {
+  rest = @rest
+  front = rest[..name_padding]
+  ends = masks.bitmask_x32(k => front[k] == '\n')
+  size = if ends != 0 { ends.trailing_zeros() } else { rest.find_or_end('\n') }
+  @rest = rest[size + 1..]
+  Name { padded: rest, size }
+}
+
+pub inline fn Tape.prefetch(self, run: Run) {
+  for word in 0..3 { @words.prefetch(Int(run.start) + 16 * word) }
 }
