@@ -68,17 +68,19 @@ pub simd fn Block.load(edit self, lane: Lane, city: City, apartment: Size) {
     charge => own.push(charge),
   )
 
-  charges.add_up(@charges[lane], edit @levels[lane])
+  charges.add_up(own, edit @levels[lane])
   for level in @levels[lane] {
-    @evidence.set_charges(lane, level.month, (as_cents(level.least), as_cents(level.most)))
+    entered.set_charges(lane, level.month, (as_cents(level.least), as_cents(level.most)))
   }
 
-  city.payments.each_change(apartment, (month, amount, ended) => {
-    @evidence.set_paid(lane, month, amount)
-    stay = ended else return
-    @evidence.add_stay(lane, stay, city.rules)
-    @searches[lane].add_stay(stay)
-  })
+  edit search = @searches[lane]
+  city.payments.each(
+    apartment,
+    (month, paid) => entered.set_paid(lane, month, paid),
+    stay => search.add_stay(stay),
+  )
+
+  for stay in search.stays { entered.add_stay(lane, stay.months, city.rules) }
 }
 
 pub fn Block.advance(edit self, local_rules: Rules) {

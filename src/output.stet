@@ -5,7 +5,11 @@ import ./money { Cents }
 // The first `size` of the bytes have been written.
 pub type Output { bytes: List<u8>, size: Size = 0 } where size <= bytes.size
 
-pub fn Output.new(expected_size: Size) -> Output { Output { bytes: List.filled(expected_size, 0) } }
+pub fn Output.new(expected_size: Size) -> Output {
+  var bytes = List<u8>()
+  bytes.reserve(expected_size)
+  Output { bytes }
+}
 
 pub fn Output.into_bytes(take self) -> List<u8> {
   size = @size
@@ -20,11 +24,12 @@ pub inline fn Output.add_with(edit self, room: Size, write: fn(edit [u8]) -> Siz
   @size += write(edit @bytes[@size..@size + room])
 }
 
+// Growing a little at a time leaves the new bytes in the nearest cache.
 fn Output.grow(edit self, room: Size) {
   claim @bytes.size - @size >= room
 
   hint.no_inline()
-  @bytes.grow_by(room + @bytes.size / 4, 0)
+  @bytes.grow_by(room + 4096, 0)
 }
 
 pub inline fn Output.add(edit self, text: [u8]) {

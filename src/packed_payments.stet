@@ -1,5 +1,5 @@
 // Reads the payments onto tapes. A run names its apartment and then its households, and has their
-// stays in order, each as a move-in and then what was paid up to each later month.
+// payments in order. Each record covers the months from where the last one ended, up to its own.
 import ./cells { Column, Value, blank, unusual }
 import ./directory { Directory }
 import ./money { Cents, no_limit }
@@ -10,7 +10,7 @@ import ./scan { Batch, ColumnNumber, RowCount, batch_size }
 import ./shelves { Number, Shelves }
 import ./tape { Format, Names, Run, Tape }
 
-const move_in = 0
+const first_paid_until = 0  // A new household moves in.
 const paid_until = 1
 const no_row_until = 2  // A row that comes later in the file may still fill these months.
 
@@ -35,7 +35,7 @@ pub fn Payments.apartment_names(self) -> List<Text> {
 
 pub fn Payments.household_count(self, apartment: Size) -> Size {
   var count: Size = 0
-  @each_change(apartment, (_, _, ended) => { count += Int(ended is not none) })
+  @each(apartment, (_, _) => {}, _ => { count += 1 })
   count
 }
 
@@ -45,23 +45,24 @@ pub fn Payments.find(self, name: [u8]) -> Number? {
 
 pub inline fn Payments.prefetch(self, apartment: Size) { @shelves.prefetch(apartment) }
 
-// Reports each month in which what's paid changes, and each stay once it has ended. An amount that
-// isn't known is `no_limit`.
-pub inline fn Payments.each_change(self, apartment: Size, visit: fn(Month, Cents, Span?)) {
+// Reports each month in which what's paid changes, and each stay. An amount that isn't known is
+// `no_limit`.
+pub inline fn Payments.each(self, apartment: Size, visit: fn(Month, Cents), visit_stay: fn(Span)) {
   run = @shelves.runs[apartment]
-  var start: Month = 0, end: Month = 0
+  var month: Month = 0, stay = Span { start: 0, end: 0 }
   @shelves.tape_of(run).each(run, record => {
-    if record.tag != move_in {
-      visit(end, record.amount, none)
-    } else {
-      if end > 0 { visit(end, no_limit, Span { start, end }) }
-      start = record.month
+    visit(month, record.amount)
+    if record.tag == first_paid_until {
+      if stay.end > 0 { visit_stay(stay) }
+      stay.start = month
     }
 
-    end = record.month
+    month = record.month
+    stay.end = if record.tag == no_row_until { stay.end } else { month }
   })
 
-  visit(end, no_limit, Span { start, end })
+  visit(month, no_limit)
+  visit_stay(stay)
 }
 
 // Apartments are numbered in the order of their first rows.
@@ -234,15 +235,11 @@ inline fn Packer.turn_to(edit self, apartment: [u8], start: Month) {
 
 inline fn Packer.add_to_run(edit self, household: [u8], months: Span, paid: Cents) {
   mark = mark_of(household)
-  if @marks & mark == 0 or not @is_latest(household) {
-    @marks |= mark
-    @add_name(household)
-    @part.tape.add(move_in, months.start, 0)
-  } else if months.start > @end {
-    @part.tape.add(no_row_until, months.start, no_limit)
-  }
-
-  @part.tape.add(paid_until, months.end, paid)
+  is_new = @marks & mark == 0 or not @is_latest(household)
+  if is_new { @add_name(household) }
+  @marks |= mark
+  if months.start > @end { @part.tape.add(no_row_until, months.start, no_limit) }
+  @part.tape.add(if is_new { first_paid_until } else { paid_until }, months.end, paid)
   @end = months.end
 }
 
@@ -281,7 +278,7 @@ fn Packer.begin_run(edit self, apartment: [u8]) {
   @part.runs.push(Run { start, end: start, names: u32(@part.tape.names.size) })
   @part.hashes.push(directory.hash_of(apartment))
   @names.clear()
-  @marks = 0
+  (@marks, @end) = (0, 0)
   @add_name(apartment)
 }
 
@@ -301,8 +298,8 @@ fn joined(shelves: Shelves, runs: [Run], local_rules: Rules) -> Tape {
     var names = shelves.tape_of(run).names_of(run), household: [u8] = [], start: Month = 0
     apartment = names.next_name().bytes()
     shelves.tape_of(run).each(run, record => {
-      if record.tag == move_in { household = names.next_name().bytes() }
-      if record.tag == paid_until {
+      if record.tag == first_paid_until { household = names.next_name().bytes() }
+      if record.tag != no_row_until {
         months = Span { start, end: record.month }
         entries.push(Entry { household, months, paid: record.amount })
       }

@@ -12,12 +12,12 @@ fn read_quickly(text: Str, piece_bytes: Size) -> List<Paid>? {
     var names = all.names(number), amounts = List.filled(49, Cents(no_limit))
     apartment = names.next_name().bytes().utf8_lossy()
     expect all.find(apartment) == u32(number)
-    all.each_change(number, (month, paid, ended) => {
-      amounts[month..].fill(paid)
-      stay = ended else return
+    var stays = List<Span>()
+    all.each(number, (month, paid) => amounts[month..].fill(paid), stay => stays.push(stay))
+    for stay in stays {
       household = names.next_name().bytes().utf8_lossy()
       found.push(Paid { apartment, household, stay, amounts: copy amounts[stay.start..stay.end] })
-    })
+    }
   }
 
   found
