@@ -122,11 +122,11 @@ pub simd fn sweep(
   edit outcomes: [Outcome],
 ) {
   require asks.size == 12 * years.size, paid.size == asks.size, outcomes.size == asks.size
-  tested claim every month in 0..asks.size {
+  claim every month in 0..asks.size {
     is_right(years, start.rent, asks, month, outcomes[month])
   }
 
-  tested claim every month in 0..asks.size { adds_up(start, paid, outcomes, month) }
+  claim every month in 0..asks.size { adds_up(start, paid, outcomes, month) }
 
   rents = start.rent
   var estimates = Estimates { rent: rents, notice_ceiling: rents, lease_ceiling: rents }
