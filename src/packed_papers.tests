@@ -76,3 +76,21 @@ test "the quick reader agrees with the plain one, in pieces of any size" (seed: 
   text = papers_header + any_rows(edit rng).join("")
   expect read_quickly(text, rng.between(1, 600)) == read_plainly(text)
 }
+
+test "the two readers agree on any spelling, and on what's a mistake" (seed: u64) {
+  var rng = random.new(seed)
+  rows = any_rows(edit rng)
+  text = samples.respelled(edit rng, papers_header, rows)
+  expect read_quickly(text, rng.between(1, 600)) == read_plainly(text)
+}
+
+test "the two readers agree on which details each kind of paper may have" {
+  for kind in ["base", "notice", "lease", "charge", "statement"] {
+    for until in ["", "2020-12", "2021-01", "2030-01"] {
+      for details in [",", "50,", ",2020-02-29", "50,2020-12-02", "50,2020-12-03"] {
+        text = papers_header + "1 Elm St,{kind},2021-01,{until},{details}\n"
+        expect read_quickly(text, 100) == read_plainly(text)
+      }
+    }
+  }
+}

@@ -61,3 +61,10 @@ test "the quick reader agrees with the plain one, in pieces of any size" (seed: 
   text = payments_header + any_rows(edit rng).join("")
   expect read_quickly(text, rng.between(1, 600)) == read_plainly(text)
 }
+
+test "the two readers agree on any spelling, and on what's a mistake" (seed: u64) {
+  var rng = random.new(seed)
+  rows = any_rows(edit rng)
+  text = samples.respelled(edit rng, payments_header, rows)
+  expect read_quickly(text, rng.between(1, 600)) == read_plainly(text)
+}

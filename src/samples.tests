@@ -1,4 +1,5 @@
 // Headers and rules that several files of tests share.
+import random
 import ./city { City }
 import ./packed_papers
 import ./packed_payments
@@ -27,3 +28,41 @@ pub fn city_of(local_rules: Rules, payments: Str, papers: Str) -> City {
   held = packed_papers.read(Source { contents: :text(papers) }, local_rules, paid)
   City { rules: local_rules, payments: paid, papers: held }
 }
+
+// Writes the same rows as some spreadsheet might: with the columns in any order, perhaps with notes
+// beside them, and with quotes, spaces, CRs or blank lines. Now and then, one cell is swapped for
+// another that may not belong there. The cells given can't have commas or quotes.
+pub fn respelled(edit rng: random.Rng, header: Str, lines: [Text]) -> Text {
+  var rows = ([header] + lines).map(line => line.trim_end().split(',').map(cell => Text(cell)))
+  if rows.size > 1 and rng.chance(0.3) {
+    edit row = rows[rng.between(1, rows.size - 1)]
+    row[rng.below(row.size)] = odd_cells[rng.below(odd_cells.size)]
+  }
+
+  if rng.chance(0.5) {
+    for at, edit row in rows {
+      row.push(if at == 0 { "note" } else { notes[rng.below(notes.size)] })
+    }
+  }
+
+  var order = List.filled_by(rows[0].size, at => at), text = ""
+  rng.shuffle(edit order)
+  (ending, oddness) = (["\n", "\r\n"][rng.below(2)], [0.0, 0.01, 0.3][rng.below(3)])
+  for row in rows {
+    cells = order.map(at => {
+      if row[at].starts_with("\"") or not rng.chance(oddness) { return row[at] }
+      if rng.chance(0.5) { "\"{row[at]}\"" } else { " {row[at]} " }
+    })
+
+    text += cells.join(",") + ending.repeat(if rng.chance(oddness / 4.0) { 2 } else { 1 })
+  }
+
+  text
+}
+
+const notes: List<Text> = ["", "photo", "déjà vu", "\"a, \"\"b\"\"\"", "\"two\nlines\""]
+
+const odd_cells: List<Text> = [
+  "", "x", "Muñoz", "\"Lee, Jr\"", "a\"b", "a,b", "a\tb", "notice", "statement", "7", "0001020.5",
+  "10000000", "2019-12", "2021-13", "2022-06", "2024-01", "2020-02-29", "2021-02-29",
+]

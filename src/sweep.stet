@@ -122,9 +122,7 @@ pub simd fn sweep(
   edit outcomes: [Outcome],
 ) {
   require asks.size == 12 * years.size, paid.size == asks.size, outcomes.size == asks.size
-  claim every month in 0..asks.size {
-    is_right(years, start.rent, asks, month, outcomes[month])
-  }
+  claim every month in 0..asks.size { is_right(years, start.rent, asks, month, outcomes[month]) }
 
   claim every month in 0..asks.size { adds_up(start, paid, outcomes, month) }
 

@@ -23,6 +23,20 @@ example=$(dirname "$0")/../example
 expect_exit 0 "$PROGRAM" "$example/rules.csv" "$example/payments.csv" "$example/papers.csv"
 diff "$example/ledgers.txt" out
 
+# A pipe can't be read in pieces, so it takes another way through the program.
+cat "$example/papers.csv" |
+  expect_exit 0 "$PROGRAM" "$example/rules.csv" "$example/payments.csv" /dev/stdin
+diff "$example/ledgers.txt" out
+
+# A file with a note that's longer than a piece can't be cut on the disk, so it's read whole.
+awk -F, '{
+  printf "%s,%s,%s,%s,%s,\"", $1, $2, $3, $4, $5
+  if (NR == 2) for (i = 0; i < 20000; i++) print "9Z,Lee,2020-01,2020-01,5,"
+  print "note\""
+}' "$example/payments.csv" > noted.csv
+expect_exit 0 "$PROGRAM" "$example/rules.csv" noted.csv "$example/papers.csv"
+diff "$example/ledgers.txt" out
+
 expect_exit 1 "$PROGRAM" "$example/rules.csv" "$example/papers.csv" "$example/payments.csv"
 expect_text err 'papers.csv:2: '
 
