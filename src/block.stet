@@ -57,6 +57,8 @@ pub fn Block.clear(edit self) {
 
 // Puts an apartment in a lane that's empty.
 pub simd fn Block.load(edit self, lane: Lane, city: City, apartment: Size) {
+  require apartment < city.payments.apartment_count()
+
   city.payments.prefetch(apartment + 4)
   city.papers.prefetch(apartment + 4)
   edit own = @charges[lane]

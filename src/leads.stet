@@ -2,10 +2,7 @@
 // supposes that one document is found, and moves each estimate as far toward the other as it could.
 // The two estimates never read each other, so one trial tries both extremes.
 //
-// Here the lanes hold one apartment's trials, so that they can skip the months when nothing
-// changes.
-import arrays
-import hint
+// Here the lanes hold one apartment's trials, so that they can skip months with no change.
 import masks
 import ./estimate { Caps, Estimate }
 import ./evidence { Kind, Label, Number, Place, Reading, Start, label_of }
@@ -223,7 +220,6 @@ pub simd fn advance(
 }
 
 simd fn Search.add_group(edit self, lane: Lane, caps: Caps, real: Estimated) {
-  hint.no_inline()
   earlier_gaps = u32(@groups.size * lanes)
   var numbers = [u32(0); lanes]
   for k in 0..lanes { numbers[k] = earlier_gaps + u32(k) + 1 }
@@ -272,10 +268,10 @@ inline fn Trials.advance(
 }
 
 // Loading one of these is quicker than converting it.
-const month_counts = arrays.map([0, 1, 2, 3, 4, 5, 6, 7, 8, 9, 10, 11, 12], count => F64(count))
+const month_counts = List.filled_by(13, count => F64(count))
 
-// Weighs the trials for a stay that has ended. Groups come in order, so a tie goes to the highest
-// number.
+// Weighs the trials for a stay that has ended. Groups come in order, so the highest number
+// wins a tie.
 inline fn Trials.settle(edit self, edit stay: Stay) {
   (real_low, real_high, doubt_end) =
     (total_of(stay.above_low), total_of(stay.above_high), stay.doubt_end)

@@ -1,5 +1,4 @@
 // A buffer for output, and amounts of money written several digits at a time.
-import hint
 import ./money { Cents }
 
 // The first `size` of the bytes have been written.
@@ -28,7 +27,6 @@ pub inline fn Output.add_with(edit self, room: Size, write: fn(edit [u8]) -> Siz
 fn Output.grow(edit self, room: Size) {
   claim @bytes.size - @size >= room
 
-  hint.no_inline()
   @bytes.grow_by(room + 4096, 0)
 }
 
@@ -39,8 +37,7 @@ pub inline fn Output.add(edit self, text: [u8]) {
   })
 }
 
-// Adds the first `size` bytes of `padded`. Copying a whole vector is quicker than copying just
-// those.
+// Adds the first `size` bytes of `padded`. It's quicker to copy a whole vector than just those.
 pub inline fn Output.add_padded(edit self, width: Size, padded: [u8], size: Size) {
   if size > width { return @add(padded[..size]) }
   @add_with(width, (edit room) => {
@@ -72,7 +69,6 @@ pub inline fn Output.add_amount(edit self, cents: Int, after: u8) {
 }
 
 fn Output.add_large_amount(edit self, cents: Int, after: u8) {
-  hint.no_inline()
   @add("{money.Hundredths.units(cents)}")
   @add([after])
 }

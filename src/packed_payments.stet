@@ -245,10 +245,8 @@ inline fn Packer.add_to_run(edit self, household: [u8], months: Span, paid: Cent
 
 // Returns one bit, which usually differs between an apartment's households.
 inline fn mark_of(name: [u8]) -> u64 {
-  u64(1)
-    << (
-      (name.size + 5 * Int(name[0]) + 11 * Int(name[name.size / 2]) + Int(name[name.size - 1])) % 64
-    )
+  (first, middle, last) = (Int(name[0]), Int(name[name.size / 2]), Int(name[name.size - 1]))
+  u64(1) << ((name.size + 5 * first + 11 * middle + last) % 64)
 }
 
 // A household that's in the run but isn't the latest has come back, however the other rows fall.

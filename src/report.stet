@@ -1,6 +1,5 @@
 // Writes ledgers for households to read, and a summary for the union's spreadsheet.
 import csv
-import hint
 import masks
 import ./evidence { Kind }
 import ./leads { Lead }
@@ -28,7 +27,6 @@ pub fn Printer.new(local_rules: Rules) -> Printer {
 }
 
 pub simd fn Printer.add_ledger(self, edit out: Output, ledger: Ledger) {
-  hint.no_inline()
   out.add("Apartment ")
   add_name(edit out, ledger.apartment)
   out.add(", household ")
@@ -164,6 +162,8 @@ fn text_of(bytes: [u8]) -> Str { bytes.utf8() else panic("names are checked as t
 
 // Whether the library is sure to write this name as it is. It may do so for others too.
 inline fn is_plain(name: Name) -> Bool {
+  require name.size > 0
+
   (front, bytes) = (name.padded[..name_padding], name.bytes())
   starts_well = is_letter_or_digit(bytes[0]) | (bytes[0] >= 128)
   if (not starts_well) | (bytes[bytes.size - 1] == ' ') { return false }

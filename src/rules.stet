@@ -11,8 +11,6 @@ pub type Month = Size
 // The months from `start` up to, but not including, `end`.
 pub data Span { start: Month, end: Month }
 
-pub fn Span.has(self, month: Month) -> Bool { @start <= month < @end }
-
 pub data Year {
   caps: Caps,
   has_market_leases: Bool,  // A new lease may set any rent, which becomes the base rent.
