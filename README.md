@@ -80,20 +80,37 @@ that could make the most of a household's money definite, or clear the most, mat
 Proved, for every input:
 - A ledger line shows a definite overcharge exactly when more was paid than its high estimate, and
   for just the difference. With the possible one, that adds up to what was paid above the low estimate.
-- The vector loop gives each apartment the rent that the one-apartment rules give it, and its running
-  totals are exactly what was paid above that.
+- From the rent and the total that a rule year starts with, the vector loop gives each apartment the
+  rent that the one-apartment rules give it, and adds exactly what was paid above that to its total.
 - In that loop, a month's charges are added to that month only, up to the limit, and have no effect on
   the rent that increases apply to.
 - In those rules, a notice or a lease never takes the rent above its year's cap, or above what it asks.
-- Over any number of years, lowering what the papers ask for never leads to a higher rent.
+- In those rules, over any number of years, lowering what the papers ask for never leads to a higher
+  rent.
 - The months that a charge is given end by its end date, and within the months that the rules allow.
 
-Only tested: reading the files, notice periods, working out what's missing, putting papers into the
-loop's lanes and taking ledgers out, choosing the document, and printing. For those, generated
-histories are compared to the cent with a plain version (test/plain.stet), and histories whose papers
-are then lost have to keep their true rent between the estimates. That no line's low estimate is above
-its high one is checked on every run.
+Only tested: reading and packing the files, notice periods, working out what's missing, adding up each
+month's charges, putting papers into the loop's lanes, starting each year where the last one ended,
+taking ledgers and each household's totals out, choosing the document and what it could settle, and
+printing. For those, generated histories are compared to the cent with a plain version
+(test/plain.stet), and histories whose papers are then lost have to keep their true rent between the
+estimates. The quick readers are compared with the plain ones on generated files, with odd spellings
+and mistakes. That no line's low estimate is above its high one is checked on every run.
 
 test/large.stet runs the built program on 100,000 apartments over 25 years (9 million rows), and
-compares every 97th apartment with the plain version. On four cores, the program takes about 3 seconds
-and 800 MB for that.
+compares every 97th apartment with the plain version.
+
+## Speed
+bench/city.stet writes a whole city's files: 200,000 apartments over 20 years, in 536 MB of CSV.
+
+    stet build bench/city.stet -o tmp/city
+    cd tmp && ./city && time ./rentcheck rules.csv payments.csv papers.csv > /dev/null
+
+On four cores with AVX-512, the ledgers take about 0.18 seconds and 80 MB, or 0.25 seconds if they go
+to a file or a pipe. The summary takes about 0.16 seconds and 75 MB. Without AVX-512, both take half as
+long again.
+
+Some input takes up to about four times as long:
+- Rows with blank lines between them, or with spaces or quotes around their months and amounts.
+- Files that don't keep each apartment's rows together, which also take four times the memory.
+- A pipe, or a file with a mistake in it. These are held in memory whole.
