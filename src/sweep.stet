@@ -1,16 +1,14 @@
 // The vector loop. It advances one estimate for 16 apartments at a time, each in its own lane, and
 // compares it with what was paid.
 import masks
-import ./estimate { Caps, Estimate, is_at_most }
-import ./money { Cents, excess, no_limit }
+import ./estimate { Caps, Estimate }
+import ./history { Ask, Base, after_month, with_base }
+import ./money { Cents, excess }
 
 pub const lanes = 16
 
 pub type Lane = Int where 0 <= it < lanes
 pub type Row = [Cents; lanes]
-
-// A base rent plus one, so that 0 can mean that the month has none.
-pub type Base = u32 where it <= no_limit + 1
 
 // What the papers ask for in one month. Zeros ask for nothing.
 pub data Asks {
@@ -18,6 +16,10 @@ pub data Asks {
   notice: Row = [0; lanes],
   lease: Row = [0; lanes],
   charge: Row = [0; lanes],
+}
+
+pub spec fn Asks.get(self, lane: Lane) -> Ask {
+  Ask { base: @base[lane], notice: @notice[lane], lease: @lease[lane], charge: @charge[lane] }
 }
 
 // Where things stand at the end of one month.
@@ -77,23 +79,15 @@ inline fn Estimates.fix_bases(edit self, asks: Asks, caps: Caps) {
   }
 }
 
-spec fn with_base(estimate: Estimate, base: Base, caps: Caps) -> Estimate {
-  if base == 0 { estimate } else { Estimate.starting_at(base - 1, caps) }
-}
-
-// What one lane's estimate would be by itself after this many months. It doesn't read the charges,
-// so no charge can compound.
+// What one lane's estimate would be by itself after this many months.
 spec fn alone(years: [Caps], rents: Row, asks: [Asks], lane: Lane, months: Int) -> Estimate {
   month = months - 1
   if not (0 <= month < min(asks.size, 12 * years.size)) {
     return Estimate { rent: rents[lane], notice_ceiling: rents[lane], lease_ceiling: rents[lane] }
   }
 
-  caps = years[month / 12]
   before = alone(years, rents, asks, lane, month)
-  start = if month % 12 == 0 { Estimate.starting_at(before.rent, caps) } else { before }
-  raised = start.after(asks[month].notice[lane], asks[month].lease[lane])
-  with_base(raised, asks[month].base[lane], caps)
+  after_month(before, asks[month].get(lane), years[month / 12], month % 12 == 0)
 }
 
 spec fn is_right(years: [Caps], rents: Row, asks: [Asks], month: Size, outcome: Outcome) -> Bool {
@@ -154,32 +148,5 @@ pub simd fn sweep(
     for lane in 0..lanes { over[lane] = excess(paid[month][lane], allowed[lane]) }
     for lane in 0..lanes { overpaid[lane] += over[lane] }
     outcomes[month] = Outcome { rent: estimates.rent, allowed, overpaid }
-  }
-}
-
-// A base rent of 0, or one with no limit, is also comparable with a month that has none.
-spec fn asks_no_more(less: Asks, more: Asks, lane: Lane) -> Bool {
-  (low, high) = (less.base[lane], more.base[lane])
-  less.notice[lane] <= more.notice[lane]
-    and less.lease[lane] <= more.lease[lane]
-    and (low == high or 0 < low <= high or low == 1 or high == no_limit + 1)
-}
-
-// Over any number of years, papers that never ask for more never lead to a higher rent. So the true
-// rent is between the estimates, if what the true papers ask for is between their terms.
-pub proof fn history_keeps_order(
-  years: [Caps],
-  rents: Row,
-  less: [Asks],
-  more: [Asks],
-  lane: Lane,
-  months: Size,
-) {
-  require less.size == more.size, months <= less.size, less.size == 12 * years.size
-  require every month in 0..less.size { asks_no_more(less[month], more[month], lane) }
-  claim is_at_most(alone(years, rents, less, lane, months), alone(years, rents, more, lane, months))
-
-  if months > 0 {
-    history_keeps_order(years, rents, less, more, lane, months - 1)
   }
 }

@@ -1,4 +1,5 @@
 import random
+import ./money { no_limit }
 
 // Favors the ends of the range, where a lane could overflow.
 fn any_cents(edit rng: random.Rng) -> Cents {
