@@ -17,7 +17,7 @@ fn read_quickly(text: Str, piece_bytes: Size) -> List<List<Text>>? {
       apartment,
       sample_rules(),
       (heading, month, amount) => found.push("{heading} {month} {amount}"),
-      own => found_charges.push("{own}"),
+      own => found_charges.push(described_charge(own)),
     )
 
     (found + found_charges).sorted()
@@ -29,13 +29,15 @@ fn read_plainly(text: Str) -> List<List<Text>>? {
   files.map(file => file.map(described).sorted())
 }
 
+fn described_charge(own: Charge) -> Text { "{own.start} {own.least} {own.most}" }
+
 fn described(paper: Paper) -> Text {
   month = paper.month
   match paper.content {
     :base(rent) => "{Heading.base} {month} {rent else no_limit}"
     :lease(rent) => "{Heading.lease} {month} {rent else no_limit}"
     :statement(end) => "{Heading.statement} {month} {end}"
-    :charge(amount, end) => "{Charge(month, amount, end, sample_rules())}"
+    :charge(amount, end) => described_charge(Charge(month, amount, end, sample_rules()))
     :notice(rent, served) => {
       is_void = served is some(date) and not sample_rules().is_on_time(date, month)
       is_certain = is_void or (rent is not none and served is not none)
