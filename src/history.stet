@@ -53,8 +53,8 @@ pub spec fn asks_no_more(less: Ask, more: Ask) -> Bool {
 
 // Once two histories are in order, they stay so for any number of years, as long as the lower one
 // never asks for more. They needn't start from the same rent.
-pub proof fn history_keeps_order(years: [Year], less: [Ask], more: [Ask], start: Size, end: Size) {
-  require less.size == 12 * years.size, more.size == less.size, start <= end <= less.size
+pub proof fn history_keeps_order(years: [Year], less: [Ask], more: [Ask], start: Int, end: Int) {
+  require less.size == 12 * years.size, more.size == less.size, 0 <= start <= end <= less.size
   require is_at_most(estimate_after(years, less, start), estimate_after(years, more, start))
   require every month in start..end { asks_no_more(less[month], more[month]) }
   claim is_at_most(estimate_after(years, less, end), estimate_after(years, more, end))
