@@ -1,12 +1,14 @@
 // Lays out up to 16 apartments side by side, and works out both of their estimates.
 import masks
-import ./charges { Charge, Level, as_cents }
+import ./charges { Charge, Level, are_totals, as_cents }
 import ./city { City }
 import ./estimate { Caps }
 import ./evidence { Evidence, Reading, Start }
+import ./folder { Folder, paid_in }
+import ./history { estimate_after }
 import ./leads { Estimated, Lead, Search, Stay }
 import ./money { Cents, excess, no_limit, plus }
-import ./rules { Month, Rules, Span }
+import ./rules { Month, Rules, Span, Year }
 import ./sweep { Lane, Row, lanes }
 
 // One month of each ledger. `paid` is `no_limit` if it isn't known.
@@ -15,6 +17,14 @@ pub data Amounts {
   low: Row = [0; lanes],
   high: Row = [0; lanes],
   high_rent: Row = [0; lanes],  // This leaves out the charges.
+}
+
+// Whether one lane has a folder's amounts for this month, as a whole history gives them.
+pub spec fn Amounts.shows(self, lane: Lane, folder: Folder, month: Int) -> Bool {
+  @paid[lane] == paid_in(folder.payments, month)
+    and @low[lane] == folder.low(month)
+    and @high[lane] == folder.high(month)
+    and @high_rent[lane] == estimate_after(folder.years, folder.most(), month + 1).rent
 }
 
 // A household's totals, in cents. There's a lead if `possible` isn't 0.
@@ -33,7 +43,28 @@ pub type Block {
   line_starts: List<[u64; lanes]>,
 }
 
+pub spec fn Block.folder(self, lane: Lane) -> Folder { @evidence.folders[lane] }
+
+// Whether the block is for these rule years, and only the first so many lanes may be in use.
+pub spec fn Block.is_loading(self, years: [Year], count: Int) -> Bool {
+  @evidence.next_month == 0
+    and @is_for(years)
+    and every lane: Lane { lane < count or @folder(lane) == Folder { years } }
+}
+
+pub spec fn Block.is_advanced(self, years: [Year]) -> Bool {
+  @evidence.next_month == 12 * years.size and @is_for(years) and every month in 0..@amounts.size {
+    every lane: Lane { @amounts[month].shows(lane, @folder(lane), month) }
+  }
+}
+
+spec fn Block.is_for(self, years: [Year]) -> Bool {
+  @amounts.size == 12 * years.size and every lane: Lane { @folder(lane).years == years }
+}
+
 pub fn Block.new(local_rules: Rules) -> Block {
+  claim result.is_loading(local_rules.years, 0)
+
   months = local_rules.month_count()
   Block {
     evidence: Evidence(local_rules),
@@ -49,6 +80,9 @@ pub fn Block.new(local_rules: Rules) -> Block {
 
 // Makes way for other apartments, once these have been advanced.
 pub fn Block.clear(edit self) {
+  proved require @is_advanced(@folder(0).years)
+  claim @is_loading((old self).folder(0).years, 0)
+
   @evidence.clear()
   @line_starts.fill([0; lanes])
   for edit own in @charges { own.clear() }
@@ -58,46 +92,141 @@ pub fn Block.clear(edit self) {
 // Puts an apartment in a lane that's empty.
 pub simd fn Block.load(edit self, lane: Lane, city: City, apartment: Size) {
   require apartment < city.payments.apartment_count()
+  proved require @is_loading(city.rules.years, lane)
+  claim @is_loading(city.rules.years, lane + 1)
+  claim every other: Lane { other == lane or @folder(other) == (old self).folder(other) }
+  claim @folder(lane).charges == @charges[lane] and are_totals(@levels[lane], @charges[lane])
 
   city.payments.prefetch(apartment + 4)
   city.papers.prefetch(apartment + 4)
   edit own = @charges[lane]
   edit entered = @evidence
+  spec before = entered
   city.papers.each(
     apartment,
     city.rules,
-    (heading, month, amount) => entered.add_paper(lane, heading, month, amount),
+    (heading, month, amount) => {
+      invariant entered.is_with(before, lane, Folder {
+        years: city.rules.years,
+        papers: entered.folders[lane].papers,
+      })
+
+      entered.add_paper(lane, heading, month, amount)
+    },
     charge => own.push(charge),
   )
 
-  charges.add_up(own, edit @levels[lane])
-  for level in @levels[lane] {
-    entered.set_charges(lane, level.month, (as_cents(level.least), as_cents(level.most)))
-  }
-
+  entered.set_charges(lane, own, edit @levels[lane])
+  spec papers = entered.folders[lane]
   edit search = @searches[lane]
   city.payments.each(
     apartment,
-    (month, paid) => entered.set_paid(lane, month, paid),
+    (month, paid) => {
+      invariant entered.is_with(before, lane, Folder {
+        ..papers,
+        payments: entered.folders[lane].payments,
+      })
+
+      entered.set_paid(lane, month, paid)
+    },
     stay => search.add_stay(stay),
   )
 
-  for stay in search.stays { entered.add_stay(lane, stay.months, city.rules) }
+  spec paid_for = entered.folders[lane]
+  for stay in search.stays {
+    invariant entered.is_with(before, lane, Folder {
+      ..paid_for,
+      stays: entered.folders[lane].stays,
+    })
+
+    entered.add_stay(lane, stay.months, city.rules)
+  }
 }
 
+// Each year of each estimate starts where its last year ended, so every month gets the amounts that
+// its folder's whole history leads to.
 pub fn Block.advance(edit self, local_rules: Rules) {
+  spec years = local_rules.years
+  proved require @is_loading(years, lanes)
+  claim @is_advanced(years) and @evidence.folders == (old self).evidence.folders
+
+  spec folders = @evidence.folders
   edit real = @estimated
   (real.low[11], real.high[11]) = (sweep.Outcome {}, sweep.Outcome {})
   real.doubt_ends[11] = [0; lanes]
   for at, year in local_rules.years {
+    invariant @evidence.folders == folders and @evidence.next_month == 12 * at
+    invariant @amounts.size == 12 * years.size
+    invariant every lane: Lane {
+      real.low[11].rent[lane] == estimate_after(years, folders[lane].least(), 12 * at).rent
+        and real.high[11].rent[lane] == estimate_after(years, folders[lane].most(), 12 * at).rent
+    }
+
+    invariant every month in 0..12 * at {
+      every lane: Lane { @amounts[month].shows(lane, folders[lane], month) }
+    }
+
     start = 12 * at
     @evidence.read(start, year, edit @reading)
-    (real.low_start, real.high_start) = (real.low[11], real.high[11])
-    sweep.sweep([year.caps], real.low_start, @reading.least, @reading.known_paid, edit real.low)
-    sweep.sweep([year.caps], real.high_start, @reading.most, @reading.known_paid, edit real.high)
+    sweep_both(start, year.caps, @reading, edit real, proof_only(folders))
     record(start, year.caps, @reading, edit real, edit @amounts, edit @line_starts)
+    prove every month in start..start + 12 {
+      every lane: Lane { @amounts[month].shows(lane, folders[lane], month) }
+    }
+
     leads.advance(edit @searches, start, year.caps, @reading, real)
   }
+}
+
+// Takes both estimates through the rule year that begins with `start`.
+inline fn sweep_both(
+  start: Start,
+  caps: Caps,
+  reading: Reading,
+  edit real: Estimated,
+  folders: ProofOnly<List<Folder>>,
+) {
+  proved require folders.size == lanes, start % 12 == 0
+  proved require every lane: Lane {
+    folder = folders[lane]
+    start < folder.month_count()
+      and folder.years[start / 12].caps == caps
+      and real.low[11].rent[lane] == estimate_after(folder.years, folder.least(), start).rent
+      and real.high[11].rent[lane] == estimate_after(folder.years, folder.most(), start).rent
+      and every at in 0..12 { reading.shows(at, lane, folder, start + at) }
+  }
+
+  claim every lane: Lane {
+    folder = folders[lane]
+    every at in 0..12 {
+      real.low[at].follows(lane, folder.years, folder.least(), start + at)
+        and real.high[at].follows(lane, folder.years, folder.most(), start + at)
+    }
+  } by {
+    folder = folders[lane]
+    sweep.year_continues(
+      folder.years,
+      folder.least(),
+      start / 12,
+      real.low_start.rent,
+      reading.least,
+      real.low,
+      lane,
+    )
+    sweep.year_continues(
+      folder.years,
+      folder.most(),
+      start / 12,
+      real.high_start.rent,
+      reading.most,
+      real.high,
+      lane,
+    )
+  }
+
+  (real.low_start, real.high_start) = (real.low[11], real.high[11])
+  sweep.sweep([caps], real.low_start, reading.least, reading.known_paid, edit real.low)
+  sweep.sweep([caps], real.high_start, reading.most, reading.known_paid, edit real.high)
 }
 
 // Keeps what the ledgers need of one year.
@@ -109,6 +238,18 @@ simd fn record(
   edit amounts: [Amounts],
   edit line_starts: [[u64; lanes]],
 ) {
+  claim real.low == old real.low and real.high == old real.high
+  claim every month in 0..start { amounts[month] == (old amounts)[month] }
+  claim every month in start..start + 12 {
+    (low, high) = (real.low[month - start], real.high[month - start])
+    amounts[month] == Amounts {
+      paid: reading.paid[month - start],
+      low: low.allowed,
+      high: high.allowed,
+      high_rent: high.rent,
+    }
+  }
+
   var before = amounts[max(start - 1, 0)], doubt_end = real.doubt_ends[11]
   var starts = [u32(0); lanes], crossed: u16 = 0
   edit months = amounts[start..start + 12]

@@ -104,7 +104,7 @@ spec fn is_in_order(levels: [Level]) -> Bool {
 // Replaces `levels` with one for each time that a charge begins or could end, in order. Of several
 // in one month, the last is the one that holds.
 pub fn add_up(charges: [Charge], edit levels: List<Level>) {
-  claim are_totals(levels, charges)
+  claim are_totals(levels, charges), levels.is_empty() == charges.is_empty()
 
   levels.clear()
   for done, charge in charges {

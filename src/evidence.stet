@@ -1,5 +1,11 @@
 // Lays out the papers of 16 apartments by month, and works out the least and the most that they
 // and their gaps could ask for. An amount that's lost is entered as `no_limit`.
+part proofs/evidence
+
+import ./charges { Charge, Level, are_totals, as_cents, have_begun, least_total, most_total }
+import ./folder {
+  Folder, Item, Paid, entered_for, highest, is_occupied, is_stated, last_fixing, paid_in,
+}
 import ./money { Cents, no_limit }
 import ./rules { Month, Rules, Span, Year }
 import ./sweep { Asks, Lane, Row, lanes }
@@ -106,25 +112,59 @@ pub data Reading {
   changes: [u32; lanes] = [0; lanes],
 }
 
-// Unseen papers are looked for after `opening`, and before `closing`.
+// Unseen papers are looked for after `opening`, and before `closing`. `folders` has all that was
+// entered in each lane, and the months before `next_month` have been read.
 pub type Evidence {
   pages: List<Page>,
   facts: Facts = Facts {},
   opening: [u32; lanes] = [0; lanes],
   closing: [u32; lanes] = [0; lanes],
+  pub readonly folders: ProofOnly<List<Folder>>,
+  pub readonly next_month: ProofOnly<Int> = proof_only(0),
 }
+  claim @folders.size == lanes and 0 <= @next_month < @pages.size
+  claim every month in 0..@next_month { @pages[month] == Page {} }
+  claim every lane: Lane { lays_out(@pages, lane, @folders[lane], @next_month) }
+  claim every lane: Lane { facts_hold(@facts, lane, @folders[lane], @next_month) }
+  claim every lane: Lane {
+    folder = @folders[lane]
+    @opening[lane] == folder.opening()
+      and @closing[lane] == folder.closing()
+      and folder.has_stays_in_order()
+  }
+
+pub spec fn Evidence.is_blank(self, years: [Year]) -> Bool {
+  @next_month == 0 and every lane: Lane { @folders[lane] == Folder { years } }
+}
+
+// Whether nothing has changed since `before`, except that this lane has this folder.
+pub spec fn Evidence.is_with(self, before: Evidence, lane: Lane, folder: Folder) -> Bool {
+  @next_month == before.next_month and @folders == before.folders.with_item_at(lane, folder)
+}
+
+spec fn blank_folders(years: [Year]) -> [Folder] { range_list(0, lanes).map(_ => Folder { years }) }
 
 // There's a page after the last month, for what ends with that month.
 pub fn Evidence.new(local_rules: Rules) -> Evidence {
-  Evidence { pages: List.filled(local_rules.month_count() + 1, Page {}) }
+  claim result.is_blank(local_rules.years)
+
+  Evidence {
+    pages: List.filled(local_rules.month_count() + 1, Page {}),
+    folders: proof_only(blank_folders(local_rules.years)),
+  }
 }
 
 // Makes way for other apartments, once every year has been read.
 pub fn Evidence.clear(edit self) {
+  proved require @next_month == @folders[0].month_count()
+  claim @is_blank((old @folders)[0].years)
+
   @pages[@pages.size - 1] = Page {}
   (@facts, @opening, @closing) = (Facts {}, [0; lanes], [0; lanes])
+  (@folders, @next_month) = (proof_only(blank_folders(@folders[0].years)), proof_only(0))
 }
 
+// Papers go before stays.
 pub inline fn Evidence.add_paper(
   edit self,
   lane: Lane,
@@ -132,6 +172,11 @@ pub inline fn Evidence.add_paper(
   month: Month,
   amount: Cents,
 ) {
+  spec had = (old @folders)[lane]
+  spec folder = Folder { ..had, papers: had.papers + [Item { heading, month, amount }] }
+  proved require @next_month == 0, @folders[lane].stays.is_empty()
+  claim @is_with(old self, lane, folder)
+
   edit page = @pages[month]
   held = page.papers[Int(heading)][lane]
   if heading is :doubtful_notice {
@@ -139,57 +184,163 @@ pub inline fn Evidence.add_paper(
   }
 
   page.papers[Int(heading)][lane] = max(held, amount + 1)
+  @folders = proof_only(@folders.with_item_at(lane, folder))
 }
 
 // Sets what was paid in each month from this one on.
 pub inline fn Evidence.set_paid(edit self, lane: Lane, month: Month, paid: Cents) {
+  spec had = (old @folders)[lane]
+  spec folder = Folder { ..had, payments: had.payments + [Paid { month, amount: paid }] }
+  proved require @next_month == 0
+  claim @is_with(old self, lane, folder)
+
   @pages[month].paid[lane] = paid + 1
+  @folders = proof_only(@folders.with_item_at(lane, folder))
 }
 
-// Sets what the charges add up to in each month from this one on.
-pub inline fn Evidence.set_charges(edit self, lane: Lane, month: Month, totals: (Cents, Cents)) {
-  edit page = @pages[month]
-  (page.least_charges[lane], page.most_charges[lane]) = (totals.0 + 1, totals.1 + 1)
+// Enters all of an apartment's charges, and replaces `levels` with their totals.
+pub inline fn Evidence.set_charges(edit self, lane: Lane, own: [Charge], edit levels: List<Level>) {
+  spec folder = Folder { ..(old @folders)[lane], charges: own }
+  proved require @next_month == 0, @folders[lane].charges.is_empty()
+  claim @is_with(old self, lane, folder)
+  claim are_totals(levels, own)
+
+  charges.add_up(own, edit levels)
+  put_levels(edit @pages, lane, levels, proof_only(own))
+  @folders = proof_only(@folders.with_item_at(lane, folder))
+  proof nothing_before_the_first_month(own)
+}
+
+inline fn put_levels(
+  edit pages: [Page],
+  lane: Lane,
+  levels: [Level],
+  own: ProofOnly<List<Charge>>,
+) {
+  proved require are_totals(levels, own), levels.is_empty() or not own.is_empty()
+  proved require every month in 0..pages.size - 1 { has_charges(pages[month], lane, [], month) }
+  claim every month in 0..pages.size - 1 { has_charges(pages[month], lane, own, month) }
+  claim every month in 0..pages.size { differs_in_charges(pages[month], (old pages)[month], lane) }
+
+  for done, level in levels {
+    invariant every month in 0..pages.size {
+      differs_in_charges(pages[month], (old pages)[month], lane)
+    }
+
+    invariant every month in 0..pages.size - 1 {
+      if done == 0 or levels[done - 1].month < month {
+        has_charges(pages[month], lane, [], month)
+      } else if levels[done - 1].month == month {
+        pages[month].least_charges[lane] == min(levels[done - 1].least, no_limit) + 1
+          and pages[month].most_charges[lane] == min(levels[done - 1].most, no_limit) + 1
+      } else {
+        has_charges(pages[month], lane, own, month)
+      }
+    }
+
+    prove every month in 0..level.month {
+      done > 0 and month < levels[done - 1].month or have_begun(levels, done, month)
+    }
+
+    edit page = pages[level.month]
+    page.least_charges[lane] = as_cents(level.least) + 1
+    page.most_charges[lane] = as_cents(level.most) + 1
+  }
 }
 
 // Adds a stay, with a gap for its lease if that has no row. Stays go in order, after the papers.
 pub inline fn Evidence.add_stay(edit self, lane: Lane, stay: Span, local_rules: Rules) {
-  if @closing[lane] == 0 { @open(lane, stay.start, local_rules) }
-  @closing[lane] = u32(stay.end)
+  require Int(@closing[lane]) <= stay.start < stay.end < @pages.size
+  spec had = (old @folders)[lane]
+  spec folder = Folder { ..had, stays: had.stays + [stay] }
+  proved require @next_month == 0, @folders[lane].years == local_rules.years
+  claim @is_with(old self, lane, folder)
 
+  if @closing[lane] == 0 {
+    fixed = find_fixing(@pages, lane, stay.start, local_rules, proof_only(had))
+    @opening[lane] = u32(fixed else stay.start)
+
+    // If the rent was never fixed, the paper that fixed it at the move-in is missing.
+    if fixed is none and not local_rules.year_of(stay.start).has_market_leases {
+      @pages[stay.start].papers[Int(Heading.base)][lane] = lost
+    }
+  }
+
+  @closing[lane] = u32(stay.end)
   edit page = @pages[stay.start]
   page.stay_end[lane] = u32(stay.end) + 1
   edit lease = page.papers[Int(Heading.lease)][lane]
   lease = if lease == 0 { lost } else { lease }
+  @folders = proof_only(@folders.with_item_at(lane, folder))
 }
 
-// Finds the last time that the rent was fixed before the first household moved in. If it never
-// was, the paper that fixed it at the move-in is missing.
-fn Evidence.open(edit self, lane: Lane, move_in: Month, local_rules: Rules) {
+// Finds the last time that the rent was fixed before the first household moved in.
+fn find_fixing(
+  pages: [Page],
+  lane: Lane,
+  move_in: Month,
+  local_rules: Rules,
+  folder: ProofOnly<Folder>,
+) -> Month? {
+  proved require lays_out(pages, lane, folder, 0), move_in < folder.month_count()
+  proved require folder.stays.is_empty(), folder.years == local_rules.years
+  claim (result else -1) == last_fixing(folder.years, folder.papers, move_in + 1)
+
   for month in reverse 0..move_in + 1 {
-    page = @pages[month]
+    invariant last_fixing(folder.years, folder.papers, month)
+      == last_fixing(folder.years, folder.papers, move_in + 1)
+
+    page = pages[month]
     if page.under(:base)[lane] != 0
         or (page.under(:lease)[lane] != 0 and local_rules.year_of(month).has_market_leases) {
-      @opening[lane] = u32(month)
-      return
+      return month
     }
   }
 
-  @opening[lane] = u32(move_in)
-  if not local_rules.year_of(move_in).has_market_leases {
-    @add_paper(lane, :base, move_in, no_limit)
-  }
+  none
+}
+
+// Whether one month of a reading has just what a lane's folder has for it.
+pub spec fn Reading.shows(self, at: Place, lane: Lane, folder: Folder, month: Int) -> Bool {
+  @least[at].get(lane) == folder.least_in(month)
+    and @most[at].get(lane) == folder.most_in(month)
+    and @paid[at][lane] == paid_in(folder.payments, month)
+    and @known_paid[at][lane] == if @paid[at][lane] == no_limit { 0 } else { @paid[at][lane] }
 }
 
 // Reads the rule year that begins with `start`, and leaves its pages blank. Years go in order.
 pub simd fn Evidence.read(edit self, start: Start, year: Year, edit reading: Reading) {
+  proved require @next_month == start, start % 12 == 0
+  proved require every lane: Lane { @folders[lane].years.get(start / 12) == year }
+  claim @folders == old @folders and @next_month == start + 12
+  claim every at: Place {
+    every lane: Lane { reading.shows(at, lane, @folders[lane], start + at) }
+  }
+
   var facts = @facts, gaps = Gaps {}, before = Found {}, changes = [u32(1); lanes]
   edit pages = @pages[start..start + 12]
+  spec unread = pages
   for at in 0..12 {
+    invariant every done in 0..at { pages[done] == Page {} }
+    invariant every later in at..12 { pages[later] == unread[later] }
+    invariant every lane: Lane { facts_hold(facts, lane, @folders[lane], start + at) }
+    invariant every done in 0..at {
+      every lane: Lane { reading.shows(done, lane, @folders[lane], start + done) }
+    }
+
     page = pages[at]
+    prove every lane: Lane { page_holds(page, lane, @folders[lane], start + at) }
     facts.update(page)
+    prove every lane: Lane { facts_hold(facts, lane, @folders[lane], start + at + 1) }
     found = facts.find(page, u32(start + at), @opening, @closing)
     (low, high) = facts.asks(page, found, year.has_market_leases, edit gaps)
+    prove every lane: Lane {
+      low.get(lane) == @folders[lane].least_in(start + at)
+        and high.get(lane) == @folders[lane].most_in(start + at)
+    } by {
+      untils_cover(@folders[lane], start + at)
+    }
+
     earlier = facts.gap_count
     gaps.number(edit facts.gap_count, before, found)
     gaps.label(before, found, start, at)
@@ -215,7 +366,7 @@ pub simd fn Evidence.read(edit self, start: Start, year: Year, edit reading: Rea
     pages[at].clear()
   }
 
-  @facts = facts
+  (@facts, @next_month) = (facts, proof_only(start + 12))
   reading.gap_count = facts.gap_count
   reading.changes = changes
 }

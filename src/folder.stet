@@ -91,6 +91,12 @@ pub spec fn Folder.closing(self) -> Int {
   if @stays.is_empty() { 0 } else { @stays[@stays.size - 1].end }
 }
 
+pub spec fn Folder.has_stays_in_order(self) -> Bool {
+  every stay in @stays {
+    @move_in() <= stay.start < stay.end <= @closing() <= @month_count()
+  }
+}
+
 // Whether no row fixes the rent by the time that the first household moves in.
 pub spec fn Folder.lacks_base(self) -> Bool {
   not @stays.is_empty() and last_fixing(@years, @papers, @move_in() + 1) < 0

@@ -49,8 +49,15 @@ pub inline fn Ledger.each_line(self, visit: fn(Line)) {
 pub simd fn each_ledger(city: City, start: Size, end: Size, visit: fn(Ledger)) {
   var group = Block(city.rules), totals = List<Totals>()
   for first in start..end by lanes {
+    invariant group.is_loading(city.rules.years, 0)
+
     count = min(end - first, lanes)
-    for lane in 0..count { group.load(lane, city, first + lane) }
+    for lane in 0..count {
+      invariant group.is_loading(city.rules.years, lane)
+
+      group.load(lane, city, first + lane)
+    }
+
     group.advance(city.rules)
     for lane in 0..count {
       group.totals(lane, city.rules, edit totals)

@@ -2,8 +2,9 @@
 // compares it with what was paid.
 import masks
 import ./estimate { Caps, Estimate }
-import ./history { Ask, Base, after_month, with_base }
+import ./history { Ask, Base, after_month, allowed_in, estimate_after, with_base }
 import ./money { Cents, excess }
+import ./rules { Year }
 
 pub const lanes = 16
 
@@ -148,5 +149,33 @@ pub simd fn sweep(
     for lane in 0..lanes { over[lane] = excess(paid[month][lane], allowed[lane]) }
     for lane in 0..lanes { overpaid[lane] += over[lane] }
     outcomes[month] = Outcome { rent: estimates.rent, allowed, overpaid }
+  }
+}
+
+// Whether one lane has what a whole history leads to in this month.
+pub spec fn Outcome.follows(self, lane: Lane, years: [Year], whole: [Ask], month: Int) -> Bool {
+  @rent[lane] == estimate_after(years, whole, month + 1).rent
+    and @allowed[lane] == allowed_in(years, whole, month)
+}
+
+// Sweeping one rule year, from the rent that the year before ended with, continues the history.
+pub proof fn year_continues(
+  years: [Year],
+  whole: [Ask],
+  year: Size,
+  rents: Row,
+  asks: [Asks],
+  outcomes: [Outcome],
+  lane: Lane,
+) {
+  require year < years.size, whole.size == 12 * years.size, asks.size == 12, outcomes.size == 12
+  require rents[lane] == estimate_after(years, whole, 12 * year).rent
+  require every at in 0..12 { asks[at].get(lane) == whole[12 * year + at] }
+  require every at in 0..12 { is_right([years[year].caps], rents, asks, at, outcomes[at]) }
+  claim every at in 0..12 { outcomes[at].follows(lane, years, whole, 12 * year + at) }
+
+  prove every at in 0..12 {
+    alone([years[year].caps], rents, asks, lane, at + 1)
+      == estimate_after(years, whole, 12 * year + at + 1)
   }
 }
