@@ -4,9 +4,9 @@ import ./charges { Charge, Level, are_totals, as_cents }
 import ./city { City }
 import ./estimate { Caps }
 import ./evidence { Evidence, Reading, Start }
-import ./folder { Folder, paid_in }
+import ./folder { Folder, overpaid_splits, paid_in }
 import ./history { estimate_after }
-import ./leads { Estimated, Lead, Search, Stay }
+import ./leads { Estimated, Lead, Search, Stay, are_stays }
 import ./money { Cents, excess, no_limit, plus }
 import ./rules { Month, Rules, Span, Year }
 import ./sweep { Lane, Row, lanes }
@@ -27,11 +27,26 @@ pub spec fn Amounts.shows(self, lane: Lane, folder: Folder, month: Int) -> Bool 
     and @high_rent[lane] == estimate_after(folder.years, folder.most(), month + 1).rent
 }
 
+// What has been paid above each estimate since the first rule year.
+data Overpaid { low: [u64; lanes] = [0; lanes], high: [u64; lanes] = [0; lanes] }
+
+spec fn Overpaid.shows(self, lane: Lane, folder: Folder, months: Int) -> Bool {
+  @low[lane] == folder.overpaid(folder.least(), 0, months)
+    and @high[lane] == folder.overpaid(folder.most(), 0, months)
+}
+
 // A household's totals, in cents. There's a lead if `possible` isn't 0.
 pub data Totals { stay: Span, definite: Int, possible: Int, lead: Lead? }
 
-// `line_starts` has a bit for each month whose amounts differ from the month before's. `reading`
-// and `estimated` hold only one year at a time, so that they stay in the nearest cache.
+pub spec fn Totals.are_of(self, folder: Folder) -> Bool {
+  folder.stays.has(@stay)
+    and @definite == folder.definite(@stay)
+    and @possible == folder.possible(@stay)
+}
+
+// `overpaid` has the totals as each month ends. `line_starts` has a bit for each month whose
+// amounts differ from the month before's. `reading` and `estimated` hold only one year at a time,
+// so that they stay in the nearest cache.
 pub type Block {
   pub readonly evidence: Evidence,
   charges: [List<Charge>; lanes],
@@ -40,6 +55,7 @@ pub type Block {
   reading: Box<Reading>,
   estimated: Box<Estimated>,
   pub readonly amounts: List<Amounts>,
+  overpaid: List<Overpaid>,
   line_starts: List<[u64; lanes]>,
 }
 
@@ -54,12 +70,20 @@ pub spec fn Block.is_loading(self, years: [Year], count: Int) -> Bool {
 
 pub spec fn Block.is_advanced(self, years: [Year]) -> Bool {
   @evidence.next_month == 12 * years.size and @is_for(years) and every month in 0..@amounts.size {
-    every lane: Lane { @amounts[month].shows(lane, @folder(lane), month) }
+    every lane: Lane {
+      @amounts[month].shows(lane, @folder(lane), month)
+        and @overpaid[month].shows(lane, @folder(lane), month + 1)
+    }
   }
 }
 
 spec fn Block.is_for(self, years: [Year]) -> Bool {
-  @amounts.size == 12 * years.size and every lane: Lane { @folder(lane).years == years }
+  @amounts.size == 12 * years.size
+    and @overpaid.size == @amounts.size
+    and @searches.size == lanes
+    and every lane: Lane {
+      @folder(lane).years == years and are_stays(@searches[lane].stays, @folder(lane).stays)
+    }
 }
 
 pub fn Block.new(local_rules: Rules) -> Block {
@@ -74,6 +98,7 @@ pub fn Block.new(local_rules: Rules) -> Block {
     reading: Box.of(Reading {}),
     estimated: Box.of(Estimated {}),
     amounts: List.filled(months, Amounts {}),
+    overpaid: List.filled(months, Overpaid {}),
     line_starts: List.filled(months / 64 + 1, [0; lanes]),
   }
 }
@@ -133,7 +158,8 @@ pub simd fn Block.load(edit self, lane: Lane, city: City, apartment: Size) {
   )
 
   spec paid_for = entered.folders[lane]
-  for stay in search.stays {
+  for done, stay in search.stays {
+    invariant are_stays(search.stays[..done], entered.folders[lane].stays)
     invariant entered.is_with(before, lane, Folder {
       ..paid_for,
       stays: entered.folders[lane].stays,
@@ -156,22 +182,29 @@ pub fn Block.advance(edit self, local_rules: Rules) {
   real.doubt_ends[11] = [0; lanes]
   for at, year in local_rules.years {
     invariant @evidence.folders == folders and @evidence.next_month == 12 * at
-    invariant @amounts.size == 12 * years.size
+    invariant @is_for(years)
     invariant every lane: Lane {
-      real.low[11].rent[lane] == estimate_after(years, folders[lane].least(), 12 * at).rent
-        and real.high[11].rent[lane] == estimate_after(years, folders[lane].most(), 12 * at).rent
+      real.low[11].carries_on(lane, folders[lane], folders[lane].least(), 12 * at)
+        and real.high[11].carries_on(lane, folders[lane], folders[lane].most(), 12 * at)
     }
 
     invariant every month in 0..12 * at {
-      every lane: Lane { @amounts[month].shows(lane, folders[lane], month) }
+      every lane: Lane {
+        @amounts[month].shows(lane, folders[lane], month)
+          and @overpaid[month].shows(lane, folders[lane], month + 1)
+      }
     }
 
     start = 12 * at
     @evidence.read(start, year, edit @reading)
     sweep_both(start, year.caps, @reading, edit real, proof_only(folders))
     record(start, year.caps, @reading, edit real, edit @amounts, edit @line_starts)
+    keep_totals(real, edit @overpaid[start..start + 12])
     prove every month in start..start + 12 {
-      every lane: Lane { @amounts[month].shows(lane, folders[lane], month) }
+      every lane: Lane {
+        @amounts[month].shows(lane, folders[lane], month)
+          and @overpaid[month].shows(lane, folders[lane], month + 1)
+      }
     }
 
     leads.advance(edit @searches, start, year.caps, @reading, real)
@@ -191,34 +224,36 @@ inline fn sweep_both(
     folder = folders[lane]
     start < folder.month_count()
       and folder.years[start / 12].caps == caps
-      and real.low[11].rent[lane] == estimate_after(folder.years, folder.least(), start).rent
-      and real.high[11].rent[lane] == estimate_after(folder.years, folder.most(), start).rent
+      and real.low[11].carries_on(lane, folder, folder.least(), start)
+      and real.high[11].carries_on(lane, folder, folder.most(), start)
       and every at in 0..12 { reading.shows(at, lane, folder, start + at) }
   }
 
   claim every lane: Lane {
     folder = folders[lane]
     every at in 0..12 {
-      real.low[at].follows(lane, folder.years, folder.least(), start + at)
-        and real.high[at].follows(lane, folder.years, folder.most(), start + at)
+      real.low[at].follows(lane, folder, folder.least(), start + at)
+        and real.high[at].follows(lane, folder, folder.most(), start + at)
     }
   } by {
     folder = folders[lane]
     sweep.year_continues(
-      folder.years,
+      folder,
       folder.least(),
       start / 12,
-      real.low_start.rent,
+      real.low_start,
       reading.least,
+      reading.known_paid,
       real.low,
       lane,
     )
     sweep.year_continues(
-      folder.years,
+      folder,
       folder.most(),
       start / 12,
-      real.high_start.rent,
+      real.high_start,
       reading.most,
+      reading.known_paid,
       real.high,
       lane,
     )
@@ -298,6 +333,17 @@ simd fn record(
   }
 }
 
+simd fn keep_totals(real: Estimated, edit months: [Overpaid]) {
+  require months.size == 12
+  claim every at in 0..12 {
+    months[at] == Overpaid { low: real.low[at].overpaid, high: real.high[at].overpaid }
+  }
+
+  for at in 0..12 {
+    months[at] = Overpaid { low: real.low[at].overpaid, high: real.high[at].overpaid }
+  }
+}
+
 // Returns the next month after this one whose amounts differ, or `end` if that comes first.
 pub inline fn Block.line_end(self, lane: Lane, month: Month, end: Month) -> Month {
   var next = month + 1
@@ -312,20 +358,27 @@ pub inline fn Block.line_end(self, lane: Lane, month: Month, end: Month) -> Mont
 
 // Replaces `totals` with those of the apartment's households, in order.
 pub simd fn Block.totals(self, lane: Lane, local_rules: Rules, edit totals: List<Totals>) {
+  proved require @is_advanced(local_rules.years)
+  claim totals.size == @folder(lane).stays.size
+  claim every at, own in totals {
+    own.stay == @folder(lane).stays[at] and own.are_of(@folder(lane))
+  }
+
   totals.clear()
   search = @searches[lane]
-  var above_low = 0, above_high = 0
-  for stay in search.stays {
-    definite = Int(stay.above_high) - above_high
-    possible = Int(stay.above_low) - above_low - definite
+  for done, stay in search.stays {
+    invariant totals.size == done
+    invariant every at, own in totals {
+      own.stay == @folder(lane).stays[at] and own.are_of(@folder(lane))
+    }
+
+    (definite, possible) = @overpaid_in(lane, stay.months)
     totals.push(Totals {
       stay: stay.months,
       definite,
       possible,
       lead: if possible > 0 { search.lead(stay) } else { none },
     })
-
-    (above_low, above_high) = (Int(stay.above_low), Int(stay.above_high))
   }
 
   for charge in @charges[lane] {
@@ -339,6 +392,25 @@ pub simd fn Block.totals(self, lane: Lane, local_rules: Rules, edit totals: List
   }
 
   if totals.any(each => each.possible > 0 and each.lead is none) { panic("a doubt has a gap") }
+}
+
+// Returns the definite and the possible overcharge in these months.
+inline fn Block.overpaid_in(self, lane: Lane, months: Span) -> (Int, Int) {
+  spec folder = @folder(lane)
+  proved require @is_advanced(folder.years), months.start < months.end <= folder.month_count()
+  claim result.0 == folder.definite(months) and result.1 == folder.possible(months)
+
+  proof overpaid_splits(folder, folder.least(), 0, months.start, months.end)
+  proof overpaid_splits(folder, folder.most(), 0, months.start, months.end)
+  last = @overpaid[months.end - 1]
+  var above_low = Int(last.low[lane]), above_high = Int(last.high[lane])
+  if months.start > 0 {
+    before = @overpaid[months.start - 1]
+    above_low -= Int(before.low[lane])
+    above_high -= Int(before.high[lane])
+  }
+
+  (above_high, above_low - above_high)
 }
 
 // A charge never changes a rent, so its trial only has to look at its own months.

@@ -305,7 +305,7 @@ pub spec fn Reading.shows(self, at: Place, lane: Lane, folder: Folder, month: In
   @least[at].get(lane) == folder.least_in(month)
     and @most[at].get(lane) == folder.most_in(month)
     and @paid[at][lane] == paid_in(folder.payments, month)
-    and @known_paid[at][lane] == if @paid[at][lane] == no_limit { 0 } else { @paid[at][lane] }
+    and @known_paid[at][lane] == folder.paid(month)
 }
 
 // Reads the rule year that begins with `start`, and leaves its pages blank. Years go in order.
@@ -347,14 +347,19 @@ pub simd fn Evidence.read(edit self, start: Start, year: Year, edit reading: Rea
 
     // After a base rent, a run of other notices has a new ceiling to reach.
     (this_month, next_month) = (u32(1) << at, u32(2) << at & 0xfff)
-    notices = page.under(:notice)
+    (notices, next) = (page.under(:notice), u32(start + at + 1))
     var known_paid: Row = [0; lanes]
     for lane in 0..lanes {
       entered = found.listed[lane] | notices[lane] | page.paid[lane] | page.most_charges[lane]
       new_gaps = facts.gap_count[lane] ^ earlier[lane]
       changes[lane] |= if entered | new_gaps != 0 { this_month } else { 0 }
       changes[lane] |= if high.base[lane] != 0 { next_month } else { 0 }
-      known_paid[lane] = if facts.paid[lane] == no_limit { 0 } else { facts.paid[lane] }
+      is_known = (facts.paid[lane] != no_limit) & (facts.occupied_until[lane] > next)
+      known_paid[lane] = if is_known { facts.paid[lane] } else { 0 }
+    }
+
+    prove every lane: Lane { known_paid[lane] == @folders[lane].paid(start + at) } by {
+      untils_cover(@folders[lane], start + at)
     }
 
     reading.least[at] = low

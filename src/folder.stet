@@ -206,6 +206,36 @@ pub spec fn paid_in(payments: [Paid], month: Int) -> Cents {
   }
 }
 
+// What a household is known to have paid in a month, or else 0.
+pub spec fn Folder.paid(self, month: Int) -> Cents {
+  amount = paid_in(@payments, month)
+  if is_occupied(@stays, month) and amount != no_limit { amount } else { 0 }
+}
+
+// What was paid above the rent that `asks` allow, in the months from `start` up to `end`. A month
+// that was underpaid takes nothing off another.
+pub spec fn Folder.overpaid(self, asks: [Ask], start: Int, end: Int) -> Int {
+  claim 0 <= result <= max(end - start, 0) * no_limit
+  decreases end - start
+
+  if end <= start { return 0 }
+  @overpaid(asks, start, end - 1) + max(@paid(end - 1) - allowed_in(@years, asks, end - 1), 0)
+}
+
+pub proof fn overpaid_splits(folder: Folder, asks: [Ask], start: Int, middle: Int, end: Int) {
+  require start <= middle <= end
+  claim folder.overpaid(asks, start, end)
+    == folder.overpaid(asks, start, middle) + folder.overpaid(asks, middle, end)
+}
+
+pub spec fn Folder.definite(self, months: Span) -> Int {
+  @overpaid(@most(), months.start, months.end)
+}
+
+pub spec fn Folder.possible(self, months: Span) -> Int {
+  @overpaid(@least(), months.start, months.end) - @definite(months)
+}
+
 // What really happened in one month. `notice` is the most that any notice served in time asked for.
 pub data Truth { base: Cents?, notice: Cents, lease: Cents?, charges: Cents }
 
@@ -274,6 +304,34 @@ pub proof fn truth_is_between(folder: Folder, truth: [Truth], month: Size) {
   month_is_between(folder, opening, truth[opening])
   allows_no_more(folder.years, least, real, opening, month)
   allows_no_more(folder.years, real, most, opening, month)
+}
+
+// No household is told that it's definitely owed money which a missing paper could excuse, and none
+// is owed more than its two totals together.
+pub proof fn definite_is_owed(folder: Folder, truth: [Truth], stay: Span) {
+  require truth.size == folder.month_count(), folder.has_stays_in_order(), folder.stays.has(stay)
+  require every at in 0..truth.size { folder.could_be(at, truth[at]) }
+
+  spec owed = folder.overpaid(true_asks(folder.years, truth), stay.start, stay.end)
+  claim folder.definite(stay) <= owed <= folder.definite(stay) + folder.possible(stay)
+
+  real = true_asks(folder.years, truth)
+  prove every month in stay.start..stay.end {
+    folder.low(month) <= allowed_in(folder.years, real, month) <= folder.high(month)
+  } by {
+    truth_is_between(folder, truth, month)
+  }
+
+  overpaid_keeps_order(folder, folder.least(), real, stay.start, stay.end)
+  overpaid_keeps_order(folder, real, folder.most(), stay.start, stay.end)
+}
+
+proof fn overpaid_keeps_order(folder: Folder, less: [Ask], more: [Ask], start: Int, end: Int) {
+  require every month in start..end {
+    allowed_in(folder.years, less, month) <= allowed_in(folder.years, more, month)
+  }
+
+  claim folder.overpaid(more, start, end) <= folder.overpaid(less, start, end)
 }
 
 // The least and the most are in the order that `history_keeps_order` requires, with the truth

@@ -36,15 +36,8 @@ pub data Estimated {
   doubt_ends: [[u32; lanes]; 12] = [[0; lanes]; 12],
 }
 
-// A household's stay, and how things stood at its end. The two totals include earlier households.
-pub data Stay {
-  months: Span,
-  above_low: u64 = 0,
-  above_high: u64 = 0,
-  doubt_end: u32 = 0,
-  best_gap: Number = 0,
-  best_stake: F64 = 0.0,
-}
+// A household's stay, and how things stood at its end.
+pub data Stay { months: Span, doubt_end: u32 = 0, best_gap: Number = 0, best_stake: F64 = 0.0 }
 
 // These are whole cents. No total reaches 2^47, so floats hold them exactly, and adding a product
 // takes one instruction.
@@ -168,6 +161,10 @@ pub type Search {
   groups: List<Trials> = [],
 }
 
+pub spec fn are_stays(stays: [Stay], spans: [Span]) -> Bool {
+  stays.size == spans.size and every at in 0..spans.size { stays[at].months == spans[at] }
+}
+
 pub fn Search.new() -> Search { Search {} }
 
 pub fn Search.clear(edit self) {
@@ -187,6 +184,10 @@ pub inline fn Search.lead(self, stay: Stay) -> Lead? {
   Lead { kind: evidence.kind_of(label), months: evidence.months_of(label), stake }
 }
 
+spec fn keeps_months(stays: [Stay], before: [Stay]) -> Bool {
+  stays.size == before.size and every at in 0..before.size { stays[at].months == before[at].months }
+}
+
 // Takes each apartment's trials through the rule year that begins with `start`.
 pub simd fn advance(
   edit searches: [Search],
@@ -196,6 +197,9 @@ pub simd fn advance(
   real: Estimated,
 ) {
   require searches.size <= lanes
+  claim every lane in 0..searches.size {
+    keeps_months(searches[lane].stays, (old searches)[lane].stays)
+  }
 
   // Ceilings take long to work out, and in a loop of their own, several are under way at once.
   for edit search in searches {
@@ -242,6 +246,8 @@ inline fn Trials.advance(
   reading: Reading,
   real: Estimated,
 ) -> Size {
+  claim keeps_months(stays, old stays)
+
   var changes = u64(reading.changes[lane]), next_stay = first_stay
   var stay_end = stays[next_stay].months.end
   while changes != 0 {
@@ -255,10 +261,8 @@ inline fn Trials.advance(
     if start + end != stay_end { continue }
 
     edit stay = stays[next_stay]
-    stay.above_low = real.low[end - 1].overpaid[lane]
-    stay.above_high = real.high[end - 1].overpaid[lane]
     stay.doubt_end = real.doubt_ends[end - 1][lane]
-    @settle(edit stay)
+    @settle(edit stay, real.low[end - 1].overpaid[lane], real.high[end - 1].overpaid[lane])
     next_stay += 1
     if next_stay == stays.size { break }
     stay_end = stays[next_stay].months.end
@@ -272,9 +276,8 @@ const month_counts = List.filled_by(13, count => F64(count))
 
 // Weighs the trials for a stay that has ended. Groups come in order, so the highest number
 // wins a tie.
-inline fn Trials.settle(edit self, edit stay: Stay) {
-  (real_low, real_high, doubt_end) =
-    (total_of(stay.above_low), total_of(stay.above_high), stay.doubt_end)
+inline fn Trials.settle(edit self, edit stay: Stay, above_low: u64, above_high: u64) {
+  (real_low, real_high, doubt_end) = (total_of(above_low), total_of(above_high), stay.doubt_end)
   var stakes: Totals = [0.0; lanes]
   for k in 0..lanes {
     stakes[k] = larger(real_low - @low.overpaid[k], @high.overpaid[k] - real_high)

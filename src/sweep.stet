@@ -2,9 +2,9 @@
 // compares it with what was paid.
 import masks
 import ./estimate { Caps, Estimate }
+import ./folder { Folder }
 import ./history { Ask, Base, after_month, allowed_in, estimate_after, with_base }
 import ./money { Cents, excess }
-import ./rules { Year }
 
 pub const lanes = 16
 
@@ -152,30 +152,56 @@ pub simd fn sweep(
   }
 }
 
-// Whether one lane has what a whole history leads to in this month.
-pub spec fn Outcome.follows(self, lane: Lane, years: [Year], whole: [Ask], month: Int) -> Bool {
-  @rent[lane] == estimate_after(years, whole, month + 1).rent
-    and @allowed[lane] == allowed_in(years, whole, month)
+// Whether one lane has the rent and the total that the first so many months of a history lead to.
+pub spec fn Outcome.carries_on(
+  self,
+  lane: Lane,
+  folder: Folder,
+  whole: [Ask],
+  months: Int,
+) -> Bool {
+  @rent[lane] == estimate_after(folder.years, whole, months).rent
+    and @overpaid[lane] == folder.overpaid(whole, 0, months)
 }
 
-// Sweeping one rule year, from the rent that the year before ended with, continues the history.
+pub spec fn Outcome.follows(self, lane: Lane, folder: Folder, whole: [Ask], month: Int) -> Bool {
+  @carries_on(lane, folder, whole, month + 1)
+    and @allowed[lane] == allowed_in(folder.years, whole, month)
+}
+
+// Sweeping one rule year, from where the year before ended, continues the history.
 pub proof fn year_continues(
-  years: [Year],
+  folder: Folder,
   whole: [Ask],
   year: Size,
-  rents: Row,
+  start: Outcome,
   asks: [Asks],
+  paid: [Row],
   outcomes: [Outcome],
   lane: Lane,
 ) {
-  require year < years.size, whole.size == 12 * years.size, asks.size == 12, outcomes.size == 12
-  require rents[lane] == estimate_after(years, whole, 12 * year).rent
-  require every at in 0..12 { asks[at].get(lane) == whole[12 * year + at] }
-  require every at in 0..12 { is_right([years[year].caps], rents, asks, at, outcomes[at]) }
-  claim every at in 0..12 { outcomes[at].follows(lane, years, whole, 12 * year + at) }
+  require year < folder.years.size, whole.size == folder.month_count()
+  require asks.size == 12, paid.size == 12, outcomes.size == 12
+  require start.carries_on(lane, folder, whole, 12 * year)
+  require every at in 0..12 {
+    asks[at].get(lane) == whole[12 * year + at]
+      and paid[at][lane] == folder.paid(12 * year + at)
+      and is_right([folder.years[year].caps], start.rent, asks, at, outcomes[at])
+      and adds_up(start, paid, outcomes, at)
+  }
+
+  claim every at in 0..12 { outcomes[at].follows(lane, folder, whole, 12 * year + at) }
 
   prove every at in 0..12 {
-    alone([years[year].caps], rents, asks, lane, at + 1)
-      == estimate_after(years, whole, 12 * year + at + 1)
+    alone([folder.years[year].caps], start.rent, asks, lane, at + 1)
+      == estimate_after(folder.years, whole, 12 * year + at + 1)
+  }
+
+  prove every at in 0..12 {
+    outcomes[at].allowed[lane] == allowed_in(folder.years, whole, 12 * year + at)
+  }
+
+  prove every at in 0..12 {
+    outcomes[at].overpaid[lane] == folder.overpaid(whole, 0, 12 * year + at + 1)
   }
 }
