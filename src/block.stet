@@ -3,10 +3,11 @@ import masks
 import ./charges { Charge, Level, are_totals, as_cents }
 import ./city { City }
 import ./estimate { Caps }
-import ./evidence { Evidence, Reading, Start }
+import ./evidence { Evidence, Place, Reading, Start }
 import ./folder { Folder, overpaid_splits, paid_in }
 import ./history { estimate_after }
 import ./leads { Estimated, Lead, Search, Stay, are_stays }
+import ./line_marks { mark_year, next_start, starts_line, with_bit }
 import ./money { Cents, excess, no_limit, plus }
 import ./rules { Month, Rules, Span, Year }
 import ./sweep { Lane, Row, lanes }
@@ -25,6 +26,21 @@ pub spec fn Amounts.shows(self, lane: Lane, folder: Folder, month: Int) -> Bool 
     and @low[lane] == folder.low(month)
     and @high[lane] == folder.high(month)
     and @high_rent[lane] == estimate_after(folder.years, folder.most(), month + 1).rent
+}
+
+spec fn Amounts.differ(self, other: Amounts, lane: Lane) -> Bool {
+  @paid[lane] != other.paid[lane]
+    or @low[lane] != other.low[lane]
+    or @high[lane] != other.high[lane]
+}
+
+// Whether each change of amounts in the first so many months starts a line.
+spec fn marks_changes(line_starts: [[u64; lanes]], amounts: [Amounts], months: Int) -> Bool {
+  months <= amounts.size and every month in 1..months {
+    every lane: Lane {
+      if amounts[month].differ(amounts[month - 1], lane) { starts_line(line_starts, lane, month) }
+    }
+  }
 }
 
 // What has been paid above each estimate since the first rule year.
@@ -69,12 +85,15 @@ pub spec fn Block.is_loading(self, years: [Year], count: Int) -> Bool {
 }
 
 pub spec fn Block.is_advanced(self, years: [Year]) -> Bool {
-  @evidence.next_month == 12 * years.size and @is_for(years) and every month in 0..@amounts.size {
-    every lane: Lane {
-      @amounts[month].shows(lane, @folder(lane), month)
-        and @overpaid[month].shows(lane, @folder(lane), month + 1)
+  @evidence.next_month == 12 * years.size
+    and @is_for(years)
+    and marks_changes(@line_starts, @amounts, @amounts.size)
+    and every month in 0..@amounts.size {
+      every lane: Lane {
+        @amounts[month].shows(lane, @folder(lane), month)
+          and @overpaid[month].shows(lane, @folder(lane), month + 1)
+      }
     }
-  }
 }
 
 spec fn Block.is_for(self, years: [Year]) -> Bool {
@@ -182,7 +201,7 @@ pub fn Block.advance(edit self, local_rules: Rules) {
   real.doubt_ends[11] = [0; lanes]
   for at, year in local_rules.years {
     invariant @evidence.folders == folders and @evidence.next_month == 12 * at
-    invariant @is_for(years)
+    invariant @is_for(years) and marks_changes(@line_starts, @amounts, 12 * at)
     invariant every lane: Lane {
       real.low[11].carries_on(lane, folders[lane], folders[lane].least(), 12 * at)
         and real.high[11].carries_on(lane, folders[lane], folders[lane].most(), 12 * at)
@@ -273,6 +292,8 @@ simd fn record(
   edit amounts: [Amounts],
   edit line_starts: [[u64; lanes]],
 ) {
+  proved require marks_changes(line_starts, amounts, start)
+  claim marks_changes(line_starts, amounts, start + 12)
   claim real.low == old real.low and real.high == old real.high
   claim every month in 0..start { amounts[month] == (old amounts)[month] }
   claim every month in start..start + 12 {
@@ -288,7 +309,17 @@ simd fn record(
   var before = amounts[max(start - 1, 0)], doubt_end = real.doubt_ends[11]
   var starts = [u32(0); lanes], crossed: u16 = 0
   edit months = amounts[start..start + 12]
+  spec earlier = before
   for at in 0..12 {
+    invariant before == if at == 0 { earlier } else { months[at - 1] }
+    invariant every done in 0..at {
+      every lane: Lane {
+        if months[done].differ(if done == 0 { earlier } else { months[done - 1] }, lane) {
+          has_bit32(starts[lane], done)
+        }
+      }
+    }
+
     now = Amounts {
       paid: reading.paid[at],
       low: real.low[at].allowed,
@@ -296,12 +327,10 @@ simd fn record(
       high_rent: real.high[at].rent,
     }
 
+    mark_differences(edit starts, at, now, before)
     next = u32(start + at + 1)
     for lane in 0..lanes {
       (low, high) = (now.low[lane], now.high[lane])
-      difference =
-        (now.paid[lane] ^ before.paid[lane]) | (low ^ before.low[lane]) | (high ^ before.high[lane])
-      starts[lane] |= if difference != 0 { u32(1) << at } else { 0 }
       doubt_end[lane] = if min(reading.known_paid[at][lane], high) > low {
         next
       } else {
@@ -324,12 +353,22 @@ simd fn record(
   }
 
   if crossed != 0 { panic("no low estimate is above its high one") }
-  (word, bit) = (start / 64, start % 64)
-  edit first = line_starts[word]
-  for lane in 0..lanes { first[lane] |= u64(starts[lane]) <<% bit }
-  if bit > 52 {
-    edit second = line_starts[word + 1]
-    for lane in 0..lanes { second[lane] = u64(starts[lane]) >> (64 - bit) }
+  mark_year(edit line_starts, start, starts)
+}
+
+inline fn mark_differences(edit starts: [u32; lanes], at: Place, now: Amounts, before: Amounts) {
+  claim every lane: Lane {
+    every k in 0..12 {
+      has_bit32(starts[lane], k)
+        == (has_bit32((old starts)[lane], k) or (k == at and now.differ(before, lane)))
+    }
+  }
+
+  for lane in 0..lanes {
+    difference = (now.paid[lane] ^ before.paid[lane])
+      | (now.low[lane] ^ before.low[lane])
+      | (now.high[lane] ^ before.high[lane])
+    starts[lane] = with_bit(starts[lane], at, difference != 0)
   }
 }
 
@@ -346,14 +385,13 @@ simd fn keep_totals(real: Estimated, edit months: [Overpaid]) {
 
 // Returns the next month after this one whose amounts differ, or `end` if that comes first.
 pub inline fn Block.line_end(self, lane: Lane, month: Month, end: Month) -> Month {
-  var next = month + 1
-  while next < end {
-    later = @line_starts[next / 64][lane] >> (next % 64)
-    if later != 0 { return min(next + masks.first_set_bit(later), end) }
-    next += 64 - next % 64
-  }
+  proved require @is_advanced(@folder(lane).years), month < end <= @amounts.size
+  claim month < result <= end
+  claim every later in month..result { not @amounts[later].differ(@amounts[month], lane) }
 
-  end
+  next = next_start(@line_starts, lane, month, end)
+  prove every later in month..next { not @amounts[later].differ(@amounts[month], lane) }
+  next
 }
 
 // Replaces `totals` with those of the apartment's households, in order.

@@ -1,8 +1,9 @@
 // Works out each household's ledger.
 import ./block { Block, Totals }
 import ./city { City }
+import ./folder { Folder, overpaid_splits, paid_in }
 import ./money { Cents, excess, no_limit }
-import ./rules { Span }
+import ./rules { Month, Span }
 import ./sweep { Lane, lanes }
 import ./tape { Name }
 
@@ -24,25 +25,91 @@ pub fn Line.possible(self) -> Cents {
   excess(min(@paid else return 0, @high), @low)
 }
 
-// One household's ledger, whose lines are still in the block.
-pub data Ledger { apartment: Name, household: Name, totals: Totals, group: read Block, lane: Lane }
+// Whether the line has a folder's amounts for every one of its months.
+pub spec fn Line.is_of(self, folder: Folder) -> Bool {
+  @paid != no_limit and every month in @months.start..@months.end {
+    (@paid else no_limit) == paid_in(folder.payments, month)
+      and @low == folder.low(month)
+      and @high == folder.high(month)
+  }
+}
 
-// The lines cover the whole stay.
+// One household's ledger, whose lines are still in the block.
+pub type Ledger {
+  pub readonly apartment: Name,
+  pub readonly household: Name,
+  pub readonly totals: Totals,
+  group: read Block,
+  lane: Lane,
+}
+  // The totals are what was paid above each estimate during one of the apartment's stays.
+  claim @group.is_advanced(@group.folder(@lane).years) and @totals.are_of(@group.folder(@lane))
+
+pub inline fn Ledger.new(
+  apartment: Name,
+  household: Name,
+  totals: Totals,
+  group: Block,
+  lane: Lane,
+) -> Ledger {
+  proved require group.is_advanced(group.folder(lane).years), totals.are_of(group.folder(lane))
+
+  Ledger { apartment, household, totals, group, lane }
+}
+
+// Returns the line that begins with this month of the stay.
+inline fn Ledger.line_at(self, start: Month) -> Line {
+  proved require @totals.stay.start <= start < @totals.stay.end
+  claim result.months.start == start and start < result.months.end <= @totals.stay.end
+  claim result.is_of(@group.folder(@lane))
+
+  end = @group.line_end(@lane, start, @totals.stay.end)
+  amounts = @group.amounts[start]
+  paid: Cents? = if amounts.paid[@lane] == no_limit { none } else { amounts.paid[@lane] }
+  Line { months: Span { start, end }, paid, low: amounts.low[@lane], high: amounts.high[@lane] }
+}
+
+spec fn Line.length(self) -> Int { @months.end - @months.start }
+
+// The lines cover the whole stay, and add up to its totals.
 pub inline fn Ledger.each_line(self, visit: fn(Line)) {
   var start = @totals.stay.start
+  spec folder = @group.folder(@lane)
+  spec var definite = 0
+  spec var possible = 0
   while start < @totals.stay.end {
-    end = @group.line_end(@lane, start, @totals.stay.end)
-    amounts = @group.amounts[start]
-    paid: Cents? = if amounts.paid[@lane] == no_limit { none } else { amounts.paid[@lane] }
-    visit(Line {
-      months: Span { start, end },
-      paid,
-      low: amounts.low[@lane],
-      high: amounts.high[@lane],
-    })
+    invariant @totals.stay.start <= start <= @totals.stay.end
+    invariant definite == folder.definite(Span { start: @totals.stay.start, end: start })
+    invariant possible == folder.possible(Span { start: @totals.stay.start, end: start })
 
-    start = end
+    line = @line_at(start)
+    visit(line)
+    proof line_adds_up(folder, line, line.months.end)
+    proof overpaid_splits(folder, folder.least(), @totals.stay.start, start, line.months.end)
+    proof overpaid_splits(folder, folder.most(), @totals.stay.start, start, line.months.end)
+    spec definite += line.definite() * line.length()
+    spec possible += line.possible() * line.length()
+    start = line.months.end
   }
+
+  lines_add_up(proof_only(definite == @totals.definite and possible == @totals.possible))
+}
+
+inline fn lines_add_up(is_true: ProofOnly<Bool>) {
+  proved require is_true
+}
+
+proof fn line_adds_up(folder: Folder, line: Line, end: Month) {
+  require line.is_of(folder), line.months.start <= end <= line.months.end
+  require any stay in folder.stays {
+    stay.start <= line.months.start and line.months.end <= stay.end
+  }
+
+  spec months = Span { start: line.months.start, end }
+  claim folder.definite(months) == line.definite() * (end - months.start)
+  claim folder.possible(months) == line.possible() * (end - months.start)
+
+  if end > months.start { line_adds_up(folder, line, end - 1) }
 }
 
 // Visits the ledgers of the apartments from `start` up to `end`.
@@ -64,7 +131,7 @@ pub simd fn each_ledger(city: City, start: Size, end: Size, visit: fn(Ledger)) {
       var names = city.payments.names(first + lane)
       apartment = names.next_name()
       for own in totals {
-        visit(Ledger { apartment, household: names.next_name(), totals: own, group, lane })
+        visit(Ledger(apartment, names.next_name(), own, group, lane))
       }
     }
 

@@ -11,7 +11,7 @@ fn check_row(printer: Printer, group: Block, text: Str, lead: Lead?) {
   padded = text + padding
   name = Name { padded, size: text.size }
   totals = Totals { stay: Span { start: 1, end: 14 }, definite: 5, possible: 1234_56, lead }
-  ledger = Ledger { apartment: name, household: name, totals, group, lane: 0 }
+  ledger = Ledger(name, name, totals, group, 0)
   var direct = Output(0), guarded = Output(0)
   printer.add_summary(edit direct, ledger)
   printer.add_guarded_summary(edit guarded, ledger)
