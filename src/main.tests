@@ -124,11 +124,12 @@ test "a lost detail that makes no difference isn't the lead, even in a tie" with
 fn compare_with_plain(seed: u64) {
   var rng = random.new(seed)
   years = invent.years(edit rng, rng.between(1, 6))
-  var files = texts.Files {}, expected = List<Text>()
+  var files = texts.Files {}, expected = List<Text>(), rows = List<Text>()
   for number in 0..rng.below(20) {
     history = invent.apartment(edit rng, years).held
     files.add(number, history)
     expected.append(texts.expected_lines(years, number, history))
+    rows.append(texts.expected_rows(years, number, history))
   }
 
   with_tool(() => {
@@ -140,5 +141,7 @@ fn compare_with_plain(seed: u64) {
     lines = result.stdout.lines().map(texts.single_spaced)
     expect lines.size == expected.size
     for at, line in lines { expect line == expected[at] }
+    expect run_command("--summary rules payments papers").stdout
+      == report.summary_header + rows.map(row => "{row}\n").join("")
   })
 }

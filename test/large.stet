@@ -1,6 +1,6 @@
-// Runs the built program on 100,000 apartments over 25 years, and compares ledgers from all through
-// its output with the plain version's. Other tests run vector code a lane at a time, so this is the
-// one that tries the real instructions, and all the cores.
+// Runs the built program on 100,000 apartments over 25 years, and compares ledgers and summary rows
+// from all through its output with the plain version's. Other tests run vector code a lane at a
+// time, so this is the one that tries the real instructions, and all the cores.
 import error
 import exec
 import io
@@ -13,6 +13,7 @@ const compare_every = 97  // This is odd, so the compared apartments fall in eve
 
 fn main() {
   var rng = random.new(1), files = texts.Files {}, expected = List<Text>(), households = 0
+  var rows = List<Text>()
   years = invent.years(edit rng, 25)
   for number in 0..apartment_count {
     history = invent.apartment(edit rng, years).held
@@ -20,6 +21,7 @@ fn main() {
     households += history.stays.size
     if number % compare_every == 0 {
       expected.append(texts.expected_lines(years, number, history))
+      rows.append(texts.expected_rows(years, number, history))
     }
   }
 
@@ -28,12 +30,37 @@ fn main() {
   io.save("papers.csv", files.papers, durable: false)
 
   program = Env.get("PROGRAM") else fail error.other("PROGRAM isn't set")
-  output = exec.output(
+  ledgers = exec.output(
     "{program} rules.csv payments.csv papers.csv",
     timeout: 5m,
     max_output_bytes: 1 << 30,
   )
+  check_ledgers(ledgers, households, expected)
 
+  summary = exec.output(
+    "{program} --summary rules.csv payments.csv papers.csv",
+    timeout: 5m,
+    max_output_bytes: 1 << 30,
+  )
+  check_summary(summary, households, rows)
+}
+
+fn check_summary(output: Str, households: Int, expected: [Text]) {
+  rows = output.lines()[1..]
+  compared =
+    rows.filter(row => row[1..].cut(',').0.to_int() is some(number) and number % compare_every == 0)
+  for at, row in compared.first_items(expected.size) {
+    if row != expected[at] { fail error.other("expected: {expected[at]}, but got: {row}") }
+  }
+
+  if rows.size != households or compared.size != expected.size {
+    fail error.other(
+      "got {rows.size} of {households} rows, and compared {compared.size} of {expected.size}"
+    )
+  }
+}
+
+fn check_ledgers(output: Str, households: Int, expected: [Text]) {
   var ledgers = 0, compared = 0, is_compared = false
   for line in output.split('\n') {
     if line.strip_prefix("Apartment A") is some(rest) {

@@ -59,6 +59,25 @@ pub fn expected_lines(years: [Year], number: Int, history: History) -> List<Text
   lines
 }
 
+// Returns the rows that the summary should have for an apartment.
+pub fn expected_rows(years: [Year], number: Int, history: History) -> List<Text> {
+  var rows = List<Text>()
+  for household, ledger in plain.ledgers(years, history) {
+    stay = history.stays[household]
+    lead = ledger.lead.map(found => "{quoted(name_of(found.document))},{decimal(found.stake)}")
+    rows.push(
+      "A{number},H{household},{month_name(stay.from)},{month_name(stay.until())},"
+        + "{decimal(ledger.definite)},{decimal(ledger.possible)},{lead else ","}"
+    )
+  }
+
+  rows
+}
+
+fn quoted(cell: Str) -> Text {
+  if cell.has(',') { "\"{cell}\"" } else { cell }
+}
+
 fn ledger_lines(ledger: Ledger, first_month: Int) -> List<Text> {
   var lines: List<Text> = ["From Until Months Paid Low High Definite Possible"], from = first_month
   for run in ledger.months.chunks_by(month => month) {
