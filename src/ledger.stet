@@ -1,6 +1,7 @@
 // Works out each household's ledger.
 import ./block { Block, Totals }
 import ./city { City }
+import ./facts { holds }
 import ./folder { Folder, overpaid_splits, paid_in }
 import ./money { Cents, excess, no_limit }
 import ./rules { Month, Span }
@@ -92,11 +93,7 @@ pub inline fn Ledger.each_line(self, visit: fn(Line)) {
     start = line.months.end
   }
 
-  lines_add_up(proof_only(definite == @totals.definite and possible == @totals.possible))
-}
-
-inline fn lines_add_up(is_true: ProofOnly<Bool>) {
-  proved require is_true
+  holds(proof_only(definite == @totals.definite and possible == @totals.possible))
 }
 
 proof fn line_adds_up(folder: Folder, line: Line, end: Month) {

@@ -29,7 +29,7 @@ pub inline fn Papers.each(
 ) {
   run = @shelves.runs[apartment]
   var end: Cents = no_limit
-  @shelves.tape_of(run).each(run, record => {
+  for record in @shelves.tape_of(run).records(run) {
     if record.tag < charge {
       visit(Heading.all[record.tag], record.month, record.amount)
     } else if record.tag == charge_end {
@@ -40,7 +40,7 @@ pub inline fn Papers.each(
         Charge(record.month, amount, if end == no_limit { none } else { Int(end) }, local_rules)
       )
     }
-  })
+  }
 }
 
 pub fn read(source: Source, local_rules: Rules, paid: Payments) -> Papers {
@@ -283,7 +283,9 @@ fn joined(shelves: Shelves, runs: [Run], local_rules: Rules) -> Tape {
   var packer = Packer(local_rules)
   packer.begin_run(0)
   for run in runs {
-    shelves.tape_of(run).each(run, record => packer.add(record.tag, record.month, record.amount))
+    for record in shelves.tape_of(run).records(run) {
+      packer.add(record.tag, record.month, record.amount)
+    }
   }
 
   packer.into_part().tape

@@ -50,7 +50,7 @@ pub inline fn Payments.prefetch(self, apartment: Size) { @shelves.prefetch(apart
 pub inline fn Payments.each(self, apartment: Size, visit: fn(Month, Cents), visit_stay: fn(Span)) {
   run = @shelves.runs[apartment]
   var month: Month = 0, stay = Span { start: 0, end: 0 }
-  @shelves.tape_of(run).each(run, record => {
+  for record in @shelves.tape_of(run).records(run) {
     visit(month, record.amount)
     if record.tag == first_paid_until {
       if stay.end > 0 { visit_stay(stay) }
@@ -59,7 +59,7 @@ pub inline fn Payments.each(self, apartment: Size, visit: fn(Month, Cents), visi
 
     month = record.month
     stay.end = if record.tag == no_row_until { stay.end } else { month }
-  })
+  }
 
   visit(month, no_limit)
   visit_stay(stay)
@@ -295,7 +295,7 @@ fn joined(shelves: Shelves, runs: [Run], local_rules: Rules) -> Tape {
   for run in runs {
     var names = shelves.tape_of(run).names_of(run), household: [u8] = [], start: Month = 0
     apartment = names.next_name().bytes()
-    shelves.tape_of(run).each(run, record => {
+    for record in shelves.tape_of(run).records(run) {
       if record.tag == first_paid_until { household = names.next_name().bytes() }
       if record.tag != no_row_until {
         months = Span { start, end: record.month }
@@ -303,7 +303,7 @@ fn joined(shelves: Shelves, runs: [Run], local_rules: Rules) -> Tape {
       }
 
       start = record.month
-    })
+    }
   }
 
   entries.sort_by(entry => entry.months.start)

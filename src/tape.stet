@@ -1,6 +1,7 @@
 // Holds rows in as little memory as is quick to read, since none can be printed until all have been
 // checked. Most rows take one 32-bit word.
 import masks
+
 import ./money { Cents, no_limit }
 import ./rules { Month, Rules }
 
@@ -27,8 +28,12 @@ type Shift = Int where 3 <= it <= 20
 pub data Run { tape: u32 = 0, start: u32, end: u32, names: u32 = 0 }
 
 pub fn Tape.new(local_rules: Rules) -> Tape {
+  claim result.words.is_empty() and result.format.fits(local_rules.month_count())
+
   Tape { format: Format { code_shift: 3 + local_rules.month_count().bit_width() } }
 }
+
+pub inline fn Format.fits(self, month: Month) -> Bool { month < 1 << (@code_shift - 3) }
 
 inline fn Format.highest_code(self) -> u32 { u32.max_value() >> @code_shift }
 
@@ -43,7 +48,17 @@ pub inline fn Format.word(self, tag: u32, month: u32, amount: Cents) -> u32 {
   min(code_of(amount), @highest_code()) <<% @code_shift | month <<% 3 | tag
 }
 
+// The one or two words that stand for a record.
+pub spec fn Format.words_of(self, record: Record) -> [u32] {
+  first = @word(u32(record.tag), u32.wrap(record.month), record.amount)
+  if @is_wide(record.amount) { [first, record.amount] } else { [first] }
+}
+
 pub inline fn Tape.add(edit self, tag: Tag, month: Month, amount: Cents) {
+  require @format.fits(month)
+  claim @format == old @format
+    and @words == old @words + @format.words_of(Record { tag, month, amount })
+
   @words.push(@format.word(u32(tag), u32(month), amount))
   if @format.is_wide(amount) { @words.push(amount) }
 }
@@ -51,8 +66,16 @@ pub inline fn Tape.add(edit self, tag: Tag, month: Month, amount: Cents) {
 // Adds the first `count` of these words, which aren't wide. Copying whole vectors and dropping the
 // rest is quicker than copying just those, so there have to be 16 more to spare.
 pub inline fn Tape.add_words(edit self, words: [u32], count: Size) {
+  claim @format == old @format and @words == old @words + words[..count]
+
   size = @words.size + count
-  for at in 0..=count by 16 { @words.extend(words[at..at + 16]) }
+  spec before = @words
+  for vector in 0..count / 16 + 1 {
+    invariant 16 * vector <= words.size and @words == before + words[..16 * vector]
+
+    @words.extend(words[16 * vector..16 * vector + 16])
+  }
+
   @words.truncate(size)
 }
 
@@ -63,27 +86,81 @@ pub inline fn Tape.add_name(edit self, name: [u8]) {
 
 // Pads the names, and gives back the room that was left for more.
 pub fn Tape.finish(edit self) {
+  claim @format == old @format and @words == old @words
+
   @names.grow_by(name_padding, 0)
   @words.shrink_to_fit()
   @names.shrink_to_fit()
 }
 
-pub inline fn Tape.each<E>(self, run: Run, visit: fn(Record) fails E) {
-  words = @words[Int(run.start)..Int(run.end)]
-  (shift, highest) = (@format.code_shift, @format.highest_code())
-  month_mask = (u32(1) << shift) - 1
-  var at: Size = 0
-  while at < words.size {
-    word = words[at]
-    code = word >> shift
-    var amount: Cents = if code == 0 { no_limit } else { code - 1 }
-    if code == highest {
-      at += 1
-      amount = words[at]
+// The records of a run that are still to be read.
+pub type Records { format: Format, words: [u32] }
+
+// Whether what's left was made by adding just these records, in this order.
+pub spec fn Records.are(self, added: [Record]) -> Bool {
+  @words == added.flat_map(record => @format.words_of(record))
+    and every record in added { @format.fits(record.month) }
+}
+
+pub inline fn Tape.records(self, run: Run) -> Records {
+  Records { format: @format, words: @words[Int(run.start)..Int(run.end)] }
+}
+
+pub Records is Iterator {
+  inline fn next(edit self) -> Record? {
+    claim result is none or @words.size < old @words.size
+
+    // Records come out as they went in.
+    claim every added: List<Record> {
+      if (old self).are(added) {
+        result == added.first() and (added.is_empty() or @are(added[1..]))
+      }
+    } by {
+      first_record(old self, added)
     }
 
-    visit(Record { tag: Int(word & 7), month: Int((word & month_mask) >> 3), amount })
-    at += 1
+    word = try @words.first()
+    (tag, month, code) = (Int(word & 7), @format.month_in(word), word >> @format.code_shift)
+    var amount: Cents = if code == 0 { no_limit } else { code - 1 }
+    @words = @words[1..]
+    if code == @format.highest_code() {
+      amount = @words[0]
+      @words = @words[1..]
+    }
+
+    Record { tag, month, amount }
+  }
+}
+
+inline fn Format.month_in(self, word: u32) -> Month {
+  Int((word & ((u32(1) << @code_shift) - 1)) >> 3)
+}
+
+proof fn unpacks(format: Format, record: Record) {
+  require format.fits(record.month)
+
+  spec word = format.word(u32(record.tag), u32(record.month), record.amount)
+  claim word & 7 == record.tag and format.month_in(word) == record.month
+  claim word >> format.code_shift == min(code_of(record.amount), format.highest_code())
+}
+
+proof fn first_record(records: Records, added: [Record]) {
+  spec format = records.format
+  claim if records.are(added) { records.words.is_empty() == added.is_empty() }
+  claim if records.are(added) and added.first() is some(first) {
+    word = records.words[0]
+    format.words_of(first).is_prefix_of(records.words)
+      and Records { format, words: records.words[format.words_of(first).size..] }.are(added[1..])
+      and word & 7 == first.tag
+      and format.month_in(word) == first.month
+      and word >> format.code_shift == min(code_of(first.amount), format.highest_code())
+  }
+
+  if records.are(added) and added.first() is some(first) {
+    unpacks(format, first)
+    prove added == [first] + added[1..]
+    prove records.words
+      == format.words_of(first) + added[1..].flat_map(record => format.words_of(record))
   }
 }
 

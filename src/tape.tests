@@ -22,7 +22,7 @@ test "records come back as they went in, on either side of every width" {
       added.push(record)
     }
 
-    tape.each(Run { start: 0, end: u32(tape.words.size) }, record => found.push(record))
+    for record in tape.records(Run { start: 0, end: u32(tape.words.size) }) { found.push(record) }
     expect found == added
   }
 }
