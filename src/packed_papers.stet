@@ -1,15 +1,17 @@
 // Reads the papers onto tapes, in the order of the file. An amount that's lost is `no_limit`.
+import time { Date }
 import ./cells { Column, Value, blank, kind_number, unusual }
 import ./charges { Charge }
 import ./evidence { Heading }
 import ./money { Cents, no_limit }
+import ./notices { Deadlines, Verdict, judge, judge_keeps_the_rule, number_of, verdict_on }
 import ./packed_payments { Payments }
 import ./papers { Paper, Row }
 import ./pieces { Piece, Refused, Source }
 import ./rules { Month, Rules }
 import ./scan { Batch, ColumnNumber, RowCount, batch_size }
 import ./shelves { Number, Shelves }
-import ./tape { Format, Run, Tag, Tape }
+import ./tape { Format, Record, Run, Tag, Tape }
 
 // A tag is a Heading, or one of these. A charge's end comes just before it, as an amount.
 const charge = Heading.all.size
@@ -44,12 +46,7 @@ pub inline fn Papers.each(
 }
 
 pub fn read(source: Source, local_rules: Rules, paid: Payments) -> Papers {
-  deadlines = List.filled_by(
-    local_rules.month_count(),
-    month => u32(local_rules.deadline(month).map(cells.date_number) else 0),
-  )
-
-  context = Context { rules: local_rules, paid, deadlines }
+  context = Context { rules: local_rules, paid, deadlines: Deadlines(local_rules) }
   var all = source.fold(
     Shelves(paid.apartment_count()),
     piece => read_piece(piece, context),
@@ -69,8 +66,7 @@ pub fn read(source: Source, local_rules: Rules, paid: Payments) -> Papers {
 // What one piece holds. `apartments` has each run's.
 data Part { tape: Tape, runs: List<Run>, apartments: List<Number> }
 
-// `deadlines` has the number of the last date on which a notice for each month is on time, or 0.
-data Context { rules: read Rules, paid: read Payments, deadlines: List<u32> }
+data Context { rules: read Rules, paid: read Payments, deadlines: Deadlines }
 
 fn read_piece(piece: Piece, context: Context) -> Part {
   if scanned(piece, context) is some(part) { return part }
@@ -133,7 +129,7 @@ simd fn Rows.read(edit self, batch: Batch, columns: [ColumnNumber; 6], local_rul
 
     var tag: Value = if kind == kind_number(:base) { tag_of(:base) } else { tag_of(:lease) }
     tag = if is_notice { tag_of(:notice) } else { tag }
-    tag = if is_notice & (max(cents, date) == blank) { tag_of(:doubtful_notice) } else { tag }
+
     tag = if is_statement { tag_of(:statement) } else { tag }
     tag = if is_charge { u32(charge) } else { tag }
     end: Value = if last < blank { max(last, first) - first + 1 } else { blank }
@@ -147,15 +143,52 @@ simd fn Rows.read(edit self, batch: Batch, columns: [ColumnNumber; 6], local_rul
 
 inline fn tag_of(heading: Heading) -> Value { u32(Int(heading)) }
 
-// Voids the notices that were late, and then works out each row's word.
-simd fn Rows.pack(edit self, batch: Batch, deadlines: [u32], format: Format) {
+inline fn notice_tag(verdict: Verdict) -> Value {
+  if verdict.is_doubtful { tag_of(:doubtful_notice) } else { tag_of(:notice) }
+}
+
+// Judges the notices, and then works out each row's word.
+simd fn Rows.pack(edit self, batch: Batch, deadlines: Deadlines, format: Format) {
+  claim every row in 0..batch.row_count {
+    every served: Date? {
+      if (old @tags)[row] == tag_of(:notice) and number_of(served) == @served[row] {
+        verdict =
+          verdict_on(min((old @amounts)[row], no_limit), served, Int(@months[row]), deadlines.rules)
+        @tags[row] == notice_tag(verdict) and @amounts[row] == verdict.amount
+      }
+    }
+  } by {
+    judge_keeps_the_rule(
+      min((old @amounts)[row], no_limit),
+      served,
+      deadlines.numbers[Int(@months[row])],
+      Int(@months[row]),
+      deadlines.rules,
+    )
+  }
+
+  claim every row in 0..batch.row_count {
+    (old @tags)[row] == tag_of(:notice)
+      or (@tags[row] == (old @tags)[row] and @amounts[row] == min((old @amounts)[row], no_limit))
+  }
+
+  claim every row in 0..batch.row_count {
+    @breaks[row] != 0
+      or [@words[row]] == format.words_of(Record {
+        tag: Int(@tags[row]),
+        month: Int(@months[row]),
+        amount: @amounts[row],
+      })
+  }
+
   var limits = [u32(0); batch_size]
-  for row in 0..batch.row_count { limits[row] = deadlines[Int(@months[row])] }
+  for row in 0..batch.row_count { limits[row] = deadlines.numbers[Int(@months[row])] }
   for row in 0..cells.whole_vectors(batch) {
-    is_late = (@served[row] > limits[row]) & (@tags[row] != unusual)
-    tag = if is_late { tag_of(:notice) } else { @tags[row] }
     entered: Cents = if @amounts[row] < blank { @amounts[row] } else { no_limit }
-    amount: Cents = if is_late { 0 } else { entered }
+    verdict = judge(entered, @served[row], limits[row])
+    is_notice = @tags[row] == tag_of(:notice)
+    tag = if is_notice { notice_tag(verdict) } else { @tags[row] }
+    amount: Cents = if is_notice { verdict.amount } else { entered }
     is_break = (tag == tag_of(:base))
       | (tag == tag_of(:lease))
       | (tag >= u32(charge))
@@ -219,27 +252,35 @@ fn Packer.new(local_rules: Rules) -> Packer {
 
 // Has the library read the rows from `start` up to `end`.
 fn Packer.add_rows(edit self, piece: Piece, start: Size, end: Size, context: Context) {
-  piece.each_row<Row>(start, end, row => @add_row(row, context.rules, context.paid))
+  piece.each_row<Row>(start, end, row => @add_row(row, context))
 }
 
-fn Packer.add_row(edit self, row: Row, local_rules: Rules, paid: Payments) {
-  Paper { month, content, .. } = row.read(local_rules, 0)
-  @turn_to(row.apartment, paid)
+fn Packer.add_row(edit self, row: Row, context: Context) {
+  Paper { month, content, .. } = row.read(context.rules, 0)
+  @turn_to(row.apartment, context.paid)
   match content {
     :base(rent) => @add(Int(Heading.base), month, rent else no_limit)
     :lease(rent) => @add(Int(Heading.lease), month, rent else no_limit)
-
-    // A late notice is void, which is the same as asking for nothing.
-    :notice(_, some(served)) if not local_rules.is_on_time(served, month) =>
-      @add(Int(Heading.notice), month, 0)
-    :notice(some(rent), some(_)) => @add(Int(Heading.notice), month, rent)
-    :notice(rent, _) => @add(Int(Heading.doubtful_notice), month, rent else no_limit)
+    :notice(rent, served) => @add_notice(month, rent else no_limit, served, context.deadlines)
     :statement(end) => @add(Int(Heading.statement), month, u32(end))
     :charge(amount, end) => {
       @add(charge_end, month, u32(end else no_limit))
       @add(charge, month, amount else no_limit)
     }
   }
+}
+
+fn Packer.add_notice(edit self, month: Month, asked: Cents, served: Date?, deadlines: Deadlines) {
+  claim if succeeds {
+    verdict = verdict_on(asked, served, month, deadlines.rules)
+    record = Record { tag: Int(notice_tag(verdict)), month, amount: verdict.amount }
+    @part.tape.words == (old @part).tape.words + @part.tape.format.words_of(record)
+  }
+
+  deadline = deadlines.numbers[month]
+  proof judge_keeps_the_rule(asked, served, deadline, month, deadlines.rules)
+  judged = judge(asked, number_of(served), deadline)
+  @add(Int(notice_tag(judged)), month, judged.amount)
 }
 
 // Begins a run for this apartment, unless it has the latest. Both files often have the apartments

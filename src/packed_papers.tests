@@ -1,4 +1,5 @@
 import random
+import time
 import ./samples { papers_header, payments_header, sample_rules }
 
 const names: List<Text> = ["1 Elm St", "2 Elm St", "1 Martin Luther King Jr Boulevard #3B"]
@@ -39,7 +40,8 @@ fn described(paper: Paper) -> Text {
     :statement(end) => "{Heading.statement} {month} {end}"
     :charge(amount, end) => described_charge(Charge(month, amount, end, sample_rules()))
     :notice(rent, served) => {
-      is_void = served is some(date) and not sample_rules().is_on_time(date, month)
+      (starts, year) = (sample_rules().name(month).first_day(), sample_rules().year_of(month))
+      is_void = served is some(date) and time.days_between(date, starts) < year.notice_days
       is_certain = is_void or (rent is not none and served is not none)
       heading: Heading = if is_certain { :notice } else { :doubtful_notice }
       "{heading} {month} {if is_void { 0 } else { rent else no_limit }}"

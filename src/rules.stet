@@ -1,6 +1,6 @@
 // The local rules, which have a row for each rule year.
 import csv
-import time { Date, YearMonth }
+import time { YearMonth }
 import ./estimate { Caps }
 import ./money { Amount, Percent }
 import ./sheet { Mistake }
@@ -80,16 +80,6 @@ pub fn Rules.month(self, name: YearMonth) -> Month? {
 
 pub fn Rules.name(self, month: Month) -> YearMonth {
   @first_month.plus_months(month) else panic("every rule year ends by 9999-12")
-}
-
-// The notice period runs to the first day of the month in which the new rent starts.
-pub fn Rules.is_on_time(self, served: Date, starts: Month) -> Bool {
-  time.days_between(served, @name(starts).first_day()) >= @year_of(starts).notice_days
-}
-
-// Returns the last day on which a notice for this month is on time, if the calendar has one.
-pub fn Rules.deadline(self, starts: Month) -> Date? {
-  @name(starts).first_day().plus_days(-@year_of(starts).notice_days)
 }
 
 // Finds a month that was entered on this line of a file.

@@ -14,18 +14,6 @@ test "each row is a rule year" {
   expect rules.month(YearMonth { year: 2021, month: 10 }) is none
 }
 
-test "a notice served exactly its period ahead is on time" {
-  rules = parse(rules_header + "2020-01,3,30,10,55,72\n")
-  expect rules.is_on_time(Date { year: 2020, month: 1, day: 31 }, 2)  // 2020 is a leap year.
-  expect not rules.is_on_time(Date { year: 2020, month: 2, day: 1 }, 2)
-  expect not rules.is_on_time(Date { year: 2020, month: 6, day: 1 }, 2)
-  expect rules.deadline(2) == Date { year: 2020, month: 1, day: 31 }
-}
-
-test "no notice is on time if its period goes back before the calendar" {
-  expect parse(rules_header + "2020-01,3,{1 << 55},10,55,72\n").deadline(0) is none
-}
-
 test "mistakes are reported with their lines" {
   expect mistake_in("") == "1: no rule years"
   expect mistake_in("9999-01,3,30,10,55,72\n") == "none"
