@@ -1,5 +1,7 @@
 // Reads a batch a column at a time, in vector loops. Only the usual spelling of each value is read
 // here. Any other cell is `unusual`, and its row is left to the library to read or refuse.
+part proofs/cells
+
 import csv
 import masks
 import time { Date, YearMonth }
@@ -8,6 +10,7 @@ import ./papers
 import ./payments
 import ./pieces { Piece }
 import ./scan { Batch, ColumnCount, ColumnNumber, RowCount, batch_size }
+import ./spelling { ends_at, has_byte, number_in, spells_cents, spells_date, spells_month }
 
 // A value for each row. Those after the batch's last row mean nothing.
 pub type Column = [Value; batch_size]
@@ -39,7 +42,23 @@ pub fn date_number(date: Date) -> Value { month_number(date.year_month()) * 32 +
 // The first eight bytes of each cell in a column, as numbers. They run on into later cells.
 type Words = [u64; batch_size]
 
+spec fn has_bytes(word: u64, bytes: [u8], at: Int) -> Bool {
+  has_four(low_half(word), bytes, at) and has_four(high_half(word), bytes, at + 4)
+}
+
+spec fn has_four(half: u32, bytes: [u8], at: Int) -> Bool {
+  0 <= at <= bytes.size - 4
+    and half & 255 == bytes[at]
+    and half >> 8 & 255 == bytes[at + 1]
+    and half >> 16 & 255 == bytes[at + 2]
+    and half >> 24 == bytes[at + 3]
+}
+
 inline fn gather(batch: Batch, column: ColumnNumber, edit words: Words) {
+  claim every row in 0..batch.row_count {
+    has_bytes(words[row], batch.bytes, batch.start(row, column))
+  }
+
   for row in 0..batch.row_count { words[row] = batch.bytes.load_le64(batch.start(row, column)) }
 }
 
@@ -50,9 +69,32 @@ inline fn gather_long(
   edit words: Words,
   edit rests: [u32; batch_size],
 ) {
+  claim every row in 0..batch.row_count {
+    start = batch.start(row, column)
+    has_bytes(words[row], batch.bytes, start) and has_four(rests[row], batch.bytes, start + 8)
+  }
+
   for row in 0..batch.row_count {
     start = batch.start(row, column)
     (words[row], rests[row]) = (batch.bytes.load_le64(start), batch.bytes.load_le32(start + 8))
+  }
+}
+
+inline fn gather_sized(
+  batch: Batch,
+  column: ColumnNumber,
+  edit words: Words,
+  edit sizes: [u32; batch_size],
+) {
+  claim every row in 0..batch.row_count {
+    start = batch.start(row, column)
+    has_bytes(words[row], batch.bytes, start) and start + sizes[row] == batch.end(row, column)
+  }
+
+  for row in 0..batch.row_count {
+    start = batch.start(row, column)
+    words[row] = batch.bytes.load_le64(start)
+    sizes[row] = u32(batch.end(row, column) - start)
   }
 }
 
@@ -88,38 +130,74 @@ inline fn year_month(word: u64) -> Value {
   if is_usual { number } else { unusual }
 }
 
+pub spec fn is_month(value: Value, bytes: [u8], at: Int) -> Bool {
+  if value == blank {
+    ends_at(bytes, at)
+  } else {
+    value == unusual or (spells_month(bytes, at, value) and ends_at(bytes, at + 7))
+  }
+}
+
 pub simd fn months(batch: Batch, column: ColumnNumber, edit values: Column) {
+  claim every row in 0..batch.row_count {
+    is_month(values[row], batch.bytes, batch.start(row, column))
+  }
+
   var words = [u64(0); batch_size]
   gather(batch, column, edit words)
-  for row in 0..whole_vectors(batch) {
-    month = year_month(words[row])
-    whole = if ends_cell(high_half(words[row]) >> 24) { month } else { unusual }
-    values[row] = if ends_cell(low_half(words[row]) & 255) { blank } else { whole }
+  for row in 0..whole_vectors(batch) { values[row] = month_of(words[row]) }
+  prove every row in 0..batch.row_count {
+    is_month(month_of(words[row]), batch.bytes, batch.start(row, column))
+  } by {
+    reads_month(words[row], batch.bytes, batch.start(row, column))
+  }
+}
+
+inline fn month_of(word: u64) -> Value {
+  month = year_month(word)
+  whole = if ends_cell(high_half(word) >> 24) { month } else { unusual }
+  if ends_cell(low_half(word) & 255) { blank } else { whole }
+}
+
+pub spec fn is_date(value: Value, bytes: [u8], at: Int) -> Bool {
+  if value == blank {
+    ends_at(bytes, at)
+  } else {
+    value == unusual or (spells_date(bytes, at, value) and ends_at(bytes, at + 10))
   }
 }
 
 // A leap day is left to the library.
 pub simd fn dates(batch: Batch, column: ColumnNumber, edit values: Column) {
+  claim every row in 0..batch.row_count {
+    is_date(values[row], batch.bytes, batch.start(row, column))
+  }
+
   var words = [u64(0); batch_size], rests = [u32(0); batch_size]
   gather_long(batch, column, edit words, edit rests)
   for row in 0..whole_vectors(batch) {
-    (number, rest) = (year_month(words[row]), rests[row])
-    month = two_digits(high_half(words[row]) >> 8)
-    last_day = if month == 2 { 28 } else { 30 + ((month + (month >> 3)) & 1) }
-    day_digits = (rest ^ zeros) & 0xffff
-    day = two_digits(day_digits)
-    is_spelled =
-      (high_half(words[row]) >> 24 == '-') & are_digits(day_digits) & ends_cell(rest >> 16 & 255)
-    is_usual = is_spelled & (day != 0) & (day <= last_day)
-    date = if number < 12 * 10_000 { number * 32 + day } else { unusual }
-    values[row] = if ends_cell(low_half(words[row]) & 255) {
-      blank
-    } else if is_usual {
-      date
-    } else {
-      unusual
-    }
+    invariant every done in 0..row { values[done] == date_of(words[done], rests[done]) }
+
+    values[row] = date_of(words[row], rests[row])
   }
+
+  prove every row in 0..batch.row_count {
+    is_date(values[row], batch.bytes, batch.start(row, column))
+  } by {
+    reads_date(words[row], rests[row], batch.bytes, batch.start(row, column))
+  }
+}
+
+inline fn date_of(word: u64, rest: u32) -> Value {
+  number = year_month(word)
+  month = two_digits(high_half(word) >> 8)
+  last_day = if month == 2 { 28 } else { 30 + ((month + (month >> 3)) & 1) }
+  day_digits = (rest ^ zeros) & 0xffff
+  day = two_digits(day_digits)
+  is_spelled = (high_half(word) >> 24 == '-') & are_digits(day_digits) & ends_cell(rest >> 16 & 255)
+  is_usual = is_spelled & (day != 0) & (day <= last_day)
+  date = if number < 12 * 10_000 { number * 32 + day } else { unusual }
+  if ends_cell(low_half(word) & 255) { blank } else if is_usual { date } else { unusual }
 }
 
 // Reads each kind of paper as its position among the kinds.
@@ -149,46 +227,66 @@ pub inline fn kind_number(kind: papers.Kind) -> Value { u32(Int(kind)) }
 
 inline fn spelled(letters: Str) -> u32 { low_half(letters.bytes.load_le64_padded()) }
 
+pub spec fn is_amount(value: Value, bytes: [u8], start: Int, end: Int) -> Bool {
+  if value == blank {
+    start == end
+  } else {
+    value == unusual or spells_cents(bytes, start, end, value)
+  }
+}
+
 // Reads cents from up to eight bytes, such as `1020`, `1020.5` or `1020.50`.
 pub simd fn amounts(batch: Batch, column: ColumnNumber, edit values: Column) {
+  claim every row in 0..batch.row_count {
+    is_amount(values[row], batch.bytes, batch.start(row, column), batch.end(row, column))
+  }
+
   var words = [u64(0); batch_size], sizes = [u32(0); batch_size]
-  for row in 0..batch.row_count {
-    start = batch.start(row, column)
-    words[row] = batch.bytes.load_le64(start)
-    sizes[row] = u32(batch.end(row, column) - start)
+  gather_sized(batch, column, edit words, edit sizes)
+  spec loaded = words
+  for row in 0..whole_vectors(batch) { words[row] = aligned(words[row], sizes[row]) }
+  for row in 0..whole_vectors(batch) { values[row] = amount_of(words[row], sizes[row]) }
+  prove every row in 0..batch.row_count {
+    values[row] == amount_of(aligned(loaded[row], sizes[row]), sizes[row])
   }
 
-  // This drops the bytes after the cell, and pads it with zeros in front.
-  for row in 0..whole_vectors(batch) {
-    words[row] = (words[row] ^ 0x3030_3030_3030_3030) <<% Int(64 - 8 * sizes[row].clamp(1, 8))
+  prove every row in 0..batch.row_count {
+    is_amount(values[row], batch.bytes, batch.start(row, column), batch.end(row, column))
+  } by {
+    reads_amount(loaded[row], sizes[row], batch.bytes, batch.start(row, column))
   }
+}
 
+// Drops the bytes after the cell, and pads it with zeros in front.
+inline fn aligned(word: u64, size: u32) -> u64 {
+  (word ^ 0x3030_3030_3030_3030) <<% Int(64 - 8 * size.clamp(1, 8))
+}
+
+inline fn amount_of(word: u64, size: u32) -> Value {
   point: u32 = '.' ^ '0'
-  for row in 0..whole_vectors(batch) {
-    (front, back, size) = (low_half(words[row]), high_half(words[row]), sizes[row])
-    has_two_places = (back >> 8 & 255 == point) & (size >= 4)
-    has_one_place = (back >> 16 & 255 == point) & (size >= 3)
-    digits = if has_two_places {
-      back & 0xffff_00ff
-    } else if has_one_place {
-      back & 0xff00_ffff
-    } else {
-      back
-    }
-
-    (leading, third, last) = (four_digits(front), two_digits(digits), two_digits(digits >> 16))
-    two_places = leading * 1000 + third * 10 + last
-    one_place = leading * 10_000 + third * 100 + last * 10
-    no_places = if leading < 1000 {
-      leading * 1_000_000 + third * 10_000 + last * 100
-    } else {
-      no_limit
-    }
-
-    cents = if has_two_places { two_places } else if has_one_place { one_place } else { no_places }
-    is_usual = are_digits(front) & are_digits(digits) & (size <= 8) & (cents < no_limit)
-    values[row] = if size == 0 { blank } else if is_usual { cents } else { unusual }
+  (front, back) = (low_half(word), high_half(word))
+  has_two_places = (back >> 8 & 255 == point) & (size >= 4)
+  has_one_place = (back >> 16 & 255 == point) & (size >= 3)
+  digits = if has_two_places {
+    back & 0xffff_00ff
+  } else if has_one_place {
+    back & 0xff00_ffff
+  } else {
+    back
   }
+
+  (leading, third, last) = (four_digits(front), two_digits(digits), two_digits(digits >> 16))
+  two_places = leading * 1000 + third * 10 + last
+  one_place = leading * 10_000 + third * 100 + last * 10
+  no_places = if leading < 1000 {
+    leading * 1_000_000 + third * 10_000 + last * 100
+  } else {
+    no_limit
+  }
+
+  cents = if has_two_places { two_places } else if has_one_place { one_place } else { no_places }
+  is_usual = are_digits(front) & are_digits(digits) & (size <= 8) & (cents < no_limit)
+  if size == 0 { blank } else if is_usual { cents } else { unusual }
 }
 
 // Marks with 1 each cell that may differ from the one above it, and the others with 0.
