@@ -10,7 +10,9 @@ import ./papers
 import ./payments
 import ./pieces { Piece }
 import ./scan { Batch, ColumnCount, ColumnNumber, RowCount, batch_size }
-import ./spelling { ends_at, has_byte, number_in, spells_cents, spells_date, spells_month }
+import ./spelling {
+  ends_at, has_byte, number_in, spells_cents, spells_date, spells_month, spells_word,
+}
 
 // A value for each row. Those after the batch's last row mean nothing.
 pub type Column = [Value; batch_size]
@@ -134,7 +136,8 @@ pub spec fn is_month(value: Value, bytes: [u8], at: Int) -> Bool {
   if value == blank {
     ends_at(bytes, at)
   } else {
-    value == unusual or (spells_month(bytes, at, value) and ends_at(bytes, at + 7))
+    value == unusual
+      or (value < 12 * 10_000 and spells_month(bytes, at, value) and ends_at(bytes, at + 7))
   }
 }
 
@@ -200,27 +203,52 @@ inline fn date_of(word: u64, rest: u32) -> Value {
   if ends_cell(low_half(word) & 255) { blank } else if is_usual { date } else { unusual }
 }
 
+pub spec fn is_kind(value: Value, bytes: [u8], at: Int) -> Bool {
+  value == unusual
+    or (value == kind_number(:base) and spells_word(bytes, at, "base"))
+    or (value == kind_number(:notice) and spells_word(bytes, at, "notice"))
+    or (value == kind_number(:lease) and spells_word(bytes, at, "lease"))
+    or (value == kind_number(:charge) and spells_word(bytes, at, "charge"))
+    or (value == kind_number(:statement) and spells_word(bytes, at, "statement"))
+}
+
 // Reads each kind of paper as its position among the kinds.
 pub simd fn kinds(batch: Batch, column: ColumnNumber, edit values: Column) {
+  claim every row in 0..batch.row_count {
+    is_kind(values[row], batch.bytes, batch.start(row, column))
+  }
+
   var words = [u64(0); batch_size], rests = [u32(0); batch_size]
   gather_long(batch, column, edit words, edit rests)
   for row in 0..whole_vectors(batch) {
-    (front, back, rest) = (low_half(words[row]), high_half(words[row]), rests[row])
-    ends_at_six = ends_cell(back >> 16 & 255)
-    is_base = (front == spelled("base")) & ends_cell(back & 255)
-    is_lease = (front == spelled("leas")) & (back & 255 == 'e') & ends_cell(back >> 8 & 255)
-    is_notice = (front == spelled("noti")) & (back & 0xffff == spelled("ce")) & ends_at_six
-    is_charge = (front == spelled("char")) & (back & 0xffff == spelled("ge")) & ends_at_six
-    is_statement = (front == spelled("stat"))
-      & (back == spelled("emen"))
-      & (rest & 255 == 't')
-      & ends_cell(rest >> 8 & 255)
-    var kind: Value = if is_base { kind_number(:base) } else { unusual }
-    kind = if is_lease { kind_number(:lease) } else { kind }
-    kind = if is_notice { kind_number(:notice) } else { kind }
-    kind = if is_charge { kind_number(:charge) } else { kind }
-    values[row] = if is_statement { kind_number(:statement) } else { kind }
+    invariant every done in 0..row { values[done] == kind_of(words[done], rests[done]) }
+
+    values[row] = kind_of(words[row], rests[row])
   }
+
+  prove every row in 0..batch.row_count {
+    is_kind(values[row], batch.bytes, batch.start(row, column))
+  } by {
+    reads_kind(words[row], rests[row], batch.bytes, batch.start(row, column))
+  }
+}
+
+inline fn kind_of(word: u64, rest: u32) -> Value {
+  (front, back) = (low_half(word), high_half(word))
+  ends_at_six = ends_cell(back >> 16 & 255)
+  is_base = (front == spelled("base")) & ends_cell(back & 255)
+  is_lease = (front == spelled("leas")) & (back & 255 == 'e') & ends_cell(back >> 8 & 255)
+  is_notice = (front == spelled("noti")) & (back & 0xffff == spelled("ce")) & ends_at_six
+  is_charge = (front == spelled("char")) & (back & 0xffff == spelled("ge")) & ends_at_six
+  is_statement = (front == spelled("stat"))
+    & (back == spelled("emen"))
+    & (rest & 255 == 't')
+    & ends_cell(rest >> 8 & 255)
+  var kind: Value = if is_base { kind_number(:base) } else { unusual }
+  kind = if is_lease { kind_number(:lease) } else { kind }
+  kind = if is_notice { kind_number(:notice) } else { kind }
+  kind = if is_charge { kind_number(:charge) } else { kind }
+  if is_statement { kind_number(:statement) } else { kind }
 }
 
 pub inline fn kind_number(kind: papers.Kind) -> Value { u32(Int(kind)) }

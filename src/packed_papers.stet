@@ -1,6 +1,6 @@
 // Reads the papers onto tapes, in the order of the file. An amount that's lost is `no_limit`.
 import time { Date }
-import ./cells { Column, Value, blank, kind_number, unusual }
+import ./cells { Column, Value, blank, is_amount, is_date, is_kind, is_month, kind_number, unusual }
 import ./charges { Charge }
 import ./evidence { Heading }
 import ./money { Cents, no_limit }
@@ -11,6 +11,7 @@ import ./pieces { Piece, Refused, Source }
 import ./rules { Month, Rules }
 import ./scan { Batch, ColumnNumber, RowCount, batch_size }
 import ./shelves { Number, Shelves }
+import ./spelling { spells_month }
 import ./tape { Format, Record, Run, Tag, Tape }
 
 // A tag is a Heading, or one of these. A charge's end comes just before it, as an amount.
@@ -104,7 +105,58 @@ data Rows {
   words: [u32; batch_size + 16] = [0; batch_size + 16],
 }
 
+// Whether a row has the kind, the months, the amount and the date that its cells spell.
+spec fn Rows.are_spelled(
+  self,
+  row: RowCount,
+  batch: Batch,
+  columns: [ColumnNumber; 6],
+  zero: Value,
+) -> Bool {
+  [_, paper, from, until, amount, served] = columns
+  (bytes, tag, end) = (batch.bytes, @tags[row], @ends[row])
+  is_statement = tag == tag_of(:statement)
+  kind: papers.Kind = if tag == tag_of(:base) {
+    :base
+  } else if tag == tag_of(:lease) {
+    :lease
+  } else if tag == tag_of(:notice) {
+    :notice
+  } else if is_statement {
+    :statement
+  } else {
+    :charge
+  }
+
+  (tag <= tag_of(:statement) or tag == charge)
+    and is_kind(kind_number(kind), bytes, batch.start(row, paper))
+    and spells_month(bytes, batch.start(row, from), zero + @months[row])
+    and (if end == blank {
+      is_month(blank, bytes, batch.start(row, until))
+    } else {
+      @months[row] < end and spells_month(bytes, batch.start(row, until), zero + end - 1)
+    })
+    and (if is_statement {
+      @amounts[row] == end
+    } else {
+      @amounts[row] != unusual
+        and is_amount(@amounts[row], bytes, batch.start(row, amount), batch.end(row, amount))
+    })
+    and @served[row] < blank
+    and is_date(
+      if @served[row] == 0 { blank } else { @served[row] },
+      bytes,
+      batch.start(row, served),
+    )
+}
+
 simd fn Rows.read(edit self, batch: Batch, columns: [ColumnNumber; 6], local_rules: Rules) {
+  claim every row in 0..batch.row_count {
+    @tags[row] == unusual
+      or (@months[row] < local_rules.month_count()
+        and @are_spelled(row, batch, columns, cells.month_number(local_rules.first_month)))
+  }
+
   [apartment, paper, from, until, amount, served] = columns
   cells.changes(batch, apartment, edit @new_apartment)
   cells.kinds(batch, paper, edit @tags)
@@ -122,7 +174,7 @@ simd fn Rows.read(edit self, batch: Batch, columns: [ColumnNumber; 6], local_rul
     is_charge = kind == kind_number(:charge)
     is_statement = kind == kind_number(:statement)
     has_usual_cells = max(max(kind, last), max(cents, date)) != unusual
-    has_sound_months = (first <= start) & (start < limit) & (start <= last)
+    has_sound_months = (first <= start) & (start < min(limit, blank)) & (start <= last)
     has_own_details = ((last == blank) | is_charge | is_statement)
       & ((date == blank) | is_notice)
       & ((not is_statement) | ((cents == blank) & (last != blank)))

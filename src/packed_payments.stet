@@ -1,6 +1,6 @@
 // Reads the payments onto tapes. A run names its apartment and then its households, and has their
 // payments in order. Each record covers the months from where the last one ended, up to its own.
-import ./cells { Column, Value, blank, unusual }
+import ./cells { Column, Value, blank, is_amount, unusual }
 import ./directory { Directory }
 import ./money { Cents, no_limit }
 import ./payments { Row }
@@ -8,7 +8,8 @@ import ./pieces { Piece, Refused, Source }
 import ./rules { Month, Rules, Span }
 import ./scan { Batch, ColumnNumber, RowCount, batch_size }
 import ./shelves { Number, Shelves }
-import ./tape { Format, Names, Run, Tape }
+import ./spelling { spells_month }
+import ./tape { Format, Names, Record, Run, Tape }
 
 const first_paid_until = 0  // A new household moves in.
 const paid_until = 1
@@ -136,6 +137,33 @@ simd fn Rows.read(
   local_rules: Rules,
   format: Format,
 ) {
+  // A sound row has the months and the amount that its cells spell.
+  claim every row in 0..batch.row_count {
+    zero = cells.month_number(local_rules.first_month)
+    @amounts[row] == unusual
+      or (@starts[row] < @ends[row] <= local_rules.month_count()
+        and spells_month(batch.bytes, batch.start(row, columns[2]), zero + @starts[row])
+        and spells_month(batch.bytes, batch.start(row, columns[3]), zero + @ends[row] - 1)
+        and is_amount(
+          @amounts[row],
+          batch.bytes,
+          batch.start(row, columns[4]),
+          batch.end(row, columns[4]),
+        ))
+  }
+
+  // A row that isn't a break follows on from the one above, and its word is its whole record.
+  claim every row in 0..batch.row_count {
+    @breaks[row] != 0
+      or (@amounts[row] != unusual
+        and (row == 0 or @starts[row] == @ends[row - 1])
+        and [@words[row]] == format.words_of(Record {
+          tag: paid_until,
+          month: Int(@ends[row]),
+          amount: @amounts[row],
+        }))
+  }
+
   [apartment, household, from, until, paid] = columns
   cells.changes(batch, apartment, edit @new_apartment)
   cells.changes(batch, household, edit @new_household)

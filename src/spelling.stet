@@ -19,6 +19,10 @@ pub spec fn ends_at(bytes: [u8], at: Int) -> Bool {
   has_byte(bytes, at, ',') or has_byte(bytes, at, '\n') or has_byte(bytes, at, '\r')
 }
 
+pub spec fn spells_word(bytes: [u8], at: Int, word: Str) -> Bool {
+  ends_at(bytes, at + word.size) and every k in 0..word.size { has_byte(bytes, at + k, word[k]) }
+}
+
 // Whether the bytes begin like `2021-07`, and that's this many months from the start of the year 0.
 pub spec fn spells_month(bytes: [u8], at: Int, number: Int) -> Bool {
   (year, month) = (number_in(bytes, at, at + 4), number_in(bytes, at + 5, at + 7))

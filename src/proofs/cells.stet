@@ -67,6 +67,11 @@ proof fn reads_date(word: u64, rest: u32, bytes: [u8], at: Int) {
   if are_digits((rest ^ zeros) & 0xffff) { reads_two((rest ^ zeros) & 0xffff, bytes, at + 8) }
 }
 
+proof fn reads_kind(word: u64, rest: u32, bytes: [u8], at: Int) {
+  require has_bytes(word, bytes, at), has_four(rest, bytes, at + 8)
+  claim is_kind(kind_of(word, rest), bytes, at)
+}
+
 // The digit at this place among the last eight of a cell, which has zeros in front of it.
 spec fn digit_at(bytes: [u8], start: Int, size: Int, place: Int) -> Int {
   at = start + size - 8 + place
