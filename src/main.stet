@@ -90,19 +90,14 @@ fn read_from_disk<T: Owned>(path: Path, quickly: fn(Source) -> T fails Refused) 
   }
 }
 
-// If the quick reader refuses even the whole text, the plain one finds the mistake.
+// If the quick reader refuses even the whole text, the plain one has the last word.
 fn read_large<T: Owned>(
   file: cli.File,
   quickly: fn(Source) -> T fails Refused,
-  plainly: fn(Str) fails sheet.Mistake,
+  plainly: fn(Str) -> T fails sheet.Mistake,
 ) -> T {
   if read_from_disk(file.path(), quickly) is some(found) { return found }
-  read(file, text => {
-    quickly(Source { contents: :text(text) }) catch _ {
-      plainly(text)
-      panic("the quick reader refuses only what the plain one does")
-    }
-  })
+  read(file, text => quickly(Source { contents: :text(text) }) catch _ { plainly(text) })
 }
 
 fn run(options: Options) {
@@ -110,13 +105,16 @@ fn run(options: Options) {
   paid = read_large(
     options.payments,
     source => packed_payments.read(source, local_rules),
-    text => { _ = payments.parse(text, local_rules) },
+    text => packed_payments.pack(payments.parse(text, local_rules), local_rules),
   )
 
   held = read_large(
     options.papers,
     source => packed_papers.read(source, local_rules, paid),
-    text => { _ = papers.parse(text, local_rules, paid.apartment_names()) },
+    text => packed_papers.pack(
+      papers.parse(text, local_rules, paid.apartment_names()),
+      local_rules,
+    ),
   )
 
   (start, end) = options.range_in(paid) else fail Failure.no_match

@@ -85,6 +85,34 @@ test "a file has to be UTF-8, even in a column that's ignored" with scenarios {
   })
 }
 
+// Reads its file as if the quick reader had a bug, and prints the apartments' names.
+fn main_with_no_quick_reader() -> u8 {
+  options = cli.read<Options>("rentcheck") catch e { return cli.report(e) }
+  local_rules = read(options.rules, rules.parse) catch _ { return 1 }
+  paid = read_large(
+    options.payments,
+    _ => fail Refused {},
+    text => packed_payments.pack(payments.parse(text, local_rules), local_rules),
+  ) catch _ {
+    return 1
+  }
+
+  Console.print(paid.apartment_names().join(" "))
+  0
+}
+
+test "a sound file that the quick reader refuses is read by the plain one" with scenarios {
+  files = [("rules", example_rules), ("payments", example_payments)]
+  scenarios.run(
+    main_with_no_quick_reader,
+    autostart: false,
+    files: files.map(x => (x.0, x.1.bytes)),
+    () => {
+      expect run_command("rules payments papers") == CommandResult { stdout: "4B 1A 2C\n" }
+    },
+  )
+}
+
 test "a reader that goes away ends the tool with 141" with scenarios {
   with_tool(() => {
     process = start_command("rules payments papers")

@@ -1,4 +1,5 @@
 // Reads the papers onto tapes, in the order of the file. An amount that's lost is `no_limit`.
+
 import time { Date }
 import ./cells { Column, Value, blank, is_amount, is_date, is_kind, is_month, kind_number, unusual }
 import ./charges { Charge }
@@ -61,6 +62,24 @@ pub fn read(source: Source, local_rules: Rules, paid: Payments) -> Papers {
   )
 
   all.gather((shelves, runs) => joined(shelves, runs, local_rules))
+  Papers { shelves: all }
+}
+
+// Packs what the plain reader found for each apartment, which it has already checked.
+pub fn pack(files: [List<Paper>], local_rules: Rules) -> Papers {
+  deadlines = Deadlines(local_rules)
+  var all = Shelves(files.size), tape = Tape(local_rules)
+  for apartment, file in files {
+    if file.is_empty() { continue }
+    start = u32(tape.words.size)
+    for paper in file {
+      each_record(paper, deadlines, record => tape.add(record.tag, record.month, record.amount))
+    }
+
+    all.add_run(u32(apartment), Run { start, end: u32(tape.words.size) })
+  }
+
+  _ = all.add_tape(tape)
   Papers { shelves: all }
 }
 
@@ -308,31 +327,39 @@ fn Packer.add_rows(edit self, piece: Piece, start: Size, end: Size, context: Con
 }
 
 fn Packer.add_row(edit self, row: Row, context: Context) {
-  Paper { month, content, .. } = row.read(context.rules, 0)
+  paper = row.read(context.rules, 0)
   @turn_to(row.apartment, context.paid)
-  match content {
-    :base(rent) => @add(Int(Heading.base), month, rent else no_limit)
-    :lease(rent) => @add(Int(Heading.lease), month, rent else no_limit)
-    :notice(rent, served) => @add_notice(month, rent else no_limit, served, context.deadlines)
-    :statement(end) => @add(Int(Heading.statement), month, u32(end))
-    :charge(amount, end) => {
-      @add(charge_end, month, u32(end else no_limit))
-      @add(charge, month, amount else no_limit)
-    }
-  }
+  each_record(paper, context.deadlines, record => @add(record.tag, record.month, record.amount))
 }
 
-fn Packer.add_notice(edit self, month: Month, asked: Cents, served: Date?, deadlines: Deadlines) {
-  claim if succeeds {
-    verdict = verdict_on(asked, served, month, deadlines.rules)
-    record = Record { tag: Int(notice_tag(verdict)), month, amount: verdict.amount }
-    @part.tape.words == (old @part).tape.words + @part.tape.format.words_of(record)
+inline fn each_record<E>(paper: Paper, deadlines: Deadlines, visit: fn(Record) fails E) {
+  if paper.content is :charge(_, end) {
+    visit(Record { tag: charge_end, month: paper.month, amount: u32(end else no_limit) })
   }
 
-  deadline = deadlines.numbers[month]
-  proof judge_keeps_the_rule(asked, served, deadline, month, deadlines.rules)
-  judged = judge(asked, number_of(served), deadline)
-  @add(Int(notice_tag(judged)), month, judged.amount)
+  visit(record_of(paper, deadlines))
+}
+
+fn record_of(paper: Paper, deadlines: Deadlines) -> Record {
+  claim result.month == paper.month
+  claim if paper.content is :notice(rent, served) {
+    verdict = verdict_on(rent else no_limit, served, paper.month, deadlines.rules)
+    result.tag == notice_tag(verdict) and result.amount == verdict.amount
+  }
+
+  month = paper.month
+  match paper.content {
+    :base(rent) => Record { tag: Int(Heading.base), month, amount: rent else no_limit }
+    :lease(rent) => Record { tag: Int(Heading.lease), month, amount: rent else no_limit }
+    :statement(end) => Record { tag: Int(Heading.statement), month, amount: u32(end) }
+    :charge(amount, _) => Record { tag: charge, month, amount: amount else no_limit }
+    :notice(rent, served) => {
+      (asked, deadline) = (rent else no_limit, deadlines.numbers[month])
+      proof judge_keeps_the_rule(asked, served, deadline, month, deadlines.rules)
+      verdict = judge(asked, number_of(served), deadline)
+      Record { tag: Int(notice_tag(verdict)), month, amount: verdict.amount }
+    }
+  }
 }
 
 // Begins a run for this apartment, unless it has the latest. Both files often have the apartments

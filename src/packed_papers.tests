@@ -12,6 +12,10 @@ fn read_quickly(text: Str, piece_bytes: Size) -> List<List<Text>>? {
     return none
   }
 
+  unpacked(held)
+}
+
+fn unpacked(held: Papers) -> List<List<Text>> {
   List.filled_by(names.size, apartment => {
     var found = List<Text>(), found_charges = List<Text>()
     held.each(
@@ -97,4 +101,17 @@ test "the two readers agree on which details each kind of paper may have" {
       }
     }
   }
+}
+
+test "what the plain reader found is the same once it's packed" (seed: u64) {
+  var rng = random.new(seed)
+  text = papers_header + any_rows(edit rng).join("")
+  files = papers.parse(text, sample_rules(), names) catch _ { return }
+  expect unpacked(pack(files, sample_rules())) == read_plainly(text)
+}
+
+test "the two readers agree on a file with damaged bytes" (seed: u64) {
+  var rng = random.new(seed)
+  text = samples.damaged(edit rng, papers_header + any_rows(edit rng).first_items(8).join(""))
+  expect read_quickly(text, rng.between(1, 200)) == read_plainly(text)
 }

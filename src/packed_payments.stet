@@ -3,7 +3,7 @@
 import ./cells { Column, Value, blank, is_amount, unusual }
 import ./directory { Directory }
 import ./money { Cents, no_limit }
-import ./payments { Row }
+import ./payments { Apartment, Row }
 import ./pieces { Piece, Refused, Source }
 import ./rules { Month, Rules, Span }
 import ./scan { Batch, ColumnNumber, RowCount, batch_size }
@@ -75,6 +75,24 @@ pub fn read(source: Source, local_rules: Rules) -> Payments {
   )
 
   all.shelves.gather((shelves, runs) => joined(shelves, runs, local_rules))
+  all
+}
+
+// Packs what the plain reader found, which it has already checked.
+pub fn pack(apartments: [Apartment], local_rules: Rules) -> Payments {
+  var packer = Packer(local_rules)
+  for apartment in apartments {
+    packer.begin_run(apartment.name)
+    for household in apartment.households {
+      packer.add_name(household.name)
+      for at, payment in household.payments {
+        packer.add_payment(at == 0, payment.months, payment.paid else no_limit)
+      }
+    }
+  }
+
+  var all = Payments { shelves: Shelves(0), directory: Directory() }
+  all.add(packer.into_part())
   all
 }
 
@@ -266,6 +284,10 @@ inline fn Packer.add_to_run(edit self, household: [u8], months: Span, paid: Cent
   is_new = @marks & mark == 0 or not @is_latest(household)
   if is_new { @add_name(household) }
   @marks |= mark
+  @add_payment(is_new, months, paid)
+}
+
+inline fn Packer.add_payment(edit self, is_new: Bool, months: Span, paid: Cents) {
   if months.start > @end { @part.tape.add(no_row_until, months.start, no_limit) }
   @part.tape.add(if is_new { first_paid_until } else { paid_until }, months.end, paid)
   @end = months.end

@@ -7,6 +7,10 @@ data Paid { apartment: Text, household: Text, stay: Span, amounts: List<Cents> }
 
 fn read_quickly(text: Str, piece_bytes: Size) -> List<Paid>? {
   all = read(Source { contents: :text(text), piece_bytes }, sample_rules()) catch _ { return none }
+  unpacked(all)
+}
+
+fn unpacked(all: Payments) -> List<Paid> {
   var found = List<Paid>()
   for number in 0..all.apartment_count() {
     var names = all.names(number), amounts = List.filled(49, Cents(no_limit))
@@ -67,4 +71,17 @@ test "the two readers agree on any spelling, and on what's a mistake" (seed: u64
   rows = any_rows(edit rng)
   text = samples.respelled(edit rng, payments_header, rows)
   expect read_quickly(text, rng.between(1, 600)) == read_plainly(text)
+}
+
+test "what the plain reader found is the same once it's packed" (seed: u64) {
+  var rng = random.new(seed)
+  text = payments_header + any_rows(edit rng).join("")
+  apartments = payments.parse(text, sample_rules()) catch _ { return }
+  expect unpacked(pack(apartments, sample_rules())) == read_plainly(text)
+}
+
+test "the two readers agree on a file with damaged bytes" (seed: u64) {
+  var rng = random.new(seed)
+  text = samples.damaged(edit rng, payments_header + any_rows(edit rng).first_items(8).join(""))
+  expect read_quickly(text, rng.between(1, 200)) == read_plainly(text)
 }

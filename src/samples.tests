@@ -66,3 +66,44 @@ const odd_cells: List<Text> = [
   "", "x", "Muñoz", "\"Lee, Jr\"", "a\"b", "a,b", "a\tb", "notice", "statement", "7", "0001020.5",
   "10000000", "2019-12", "2021-13", "2022-06", "2024-01", "2020-02-29", "2021-02-29",
 ]
+
+// Adds or drops a few bytes of an ASCII file, most often at the edge of a cell.
+pub fn damaged(edit rng: random.Rng, file: Str) -> Text {
+  var bytes = copy file.bytes
+  edges = List.filled_by(file.size + 1, at => at).filter(at => {
+    at == 0 or at == file.size or file[at] is ',' | '\n' or file[at - 1] is ',' | '\n'
+  })
+
+  places = List.filled_by(rng.between(1, 3), _ => {
+    if rng.chance(0.8) { edges[rng.below(edges.size)] } else { rng.below(file.size) }
+  })
+
+  for at in reverse places.sorted() {
+    end = if rng.chance(0.2) { min(at + rng.between(1, 8), bytes.size) } else { at }
+    added = if end > at { "" } else { scraps[rng.below(scraps.size)] }
+    bytes = concat([bytes[..at], added, bytes[end..]])
+  }
+
+  bytes.utf8_lossy()
+}
+
+const scraps: List<Text> = [
+  "\"",
+  "\"\"",
+  ",",
+  "\n",
+  "\r",
+  "\r\n",
+  "\n\n",
+  "\n \n",
+  " ",
+  "\t",
+  "\u{feff}",
+  "\u{a0}",
+  "\u{0}",
+  "+",
+  "-",
+  ".",
+  "0",
+  "\n,,,,\n",
+]
