@@ -212,9 +212,8 @@ pub simd fn advance(
   for lane, edit search in searches {
     first_stay = search.settled
     if first_stay == search.stays.size { continue }
-    while search.groups.size * lanes < max(reading.gap_count[lane], 1) {
-      search.add_group(lane, caps, real)
-    }
+    group_count = Int(max(reading.gap_count[lane], 1)).ceil_div(lanes)
+    for _ in search.groups.size..group_count { search.add_group(lane, caps, real) }
 
     for edit trials in search.groups {
       search.settled =

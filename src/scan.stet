@@ -50,6 +50,8 @@ pub inline fn each_batch<E>(
   if piece.bytes[..piece.size].utf8() is none { fail Irregular {} }
   var scanner = Box.of(Scanner {}), base: Size = 0
   while base < piece.size {
+    decreases piece.size - base
+
     bytes = piece.bytes[base..base + padding]
     scanner.classify(bytes, min(piece.size - base, window_size))
     row_count = scanner.find_rows(bytes, column_count)
@@ -141,7 +143,7 @@ inline fn moved_up(mask: u64, before: u64) -> u64 { mask <<% 1 | before >> 63 }
 // Fills in `starts`, and returns how many whole rows they cover.
 simd fn Scanner.find_rows(edit self, bytes: [u8], column_count: ColumnCount) -> RowCount {
   require bytes.size == padding
-  claim if succeeds { result > 0 }
+  claim if succeeds { result > 0 and @starts[result * column_count] > 0 }
 
   var cell_count: Size = 0, row_count: Size = 0
   for block in 0..block_count {
@@ -155,6 +157,8 @@ simd fn Scanner.find_rows(edit self, bytes: [u8], column_count: ColumnCount) -> 
   // If every row ends at an LF, there's none left over to be inside a row.
   if row_count == 0 or row_count * column_count > cell_count { fail Irregular {} }
   for row in 1..row_count + 1 {
+    invariant row == 1 or @starts[(row - 1) * column_count] > 0
+
     if bytes[Int(@starts[row * column_count]) - 1] != '\n' { fail Irregular {} }
   }
 
