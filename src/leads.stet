@@ -37,13 +37,9 @@ pub data Estimated {
 }
 
 // A household's stay, and how things stood at its end.
-pub data Stay { months: Span, doubt_end: u32 = 0, best_gap: Number = 0, best_stake: F64 = 0.0 }
+pub data Stay { months: Span, doubt_end: u32 = 0, best_gap: Number = 0, best_stake: Int = 0 }
 
-// These are whole cents. No total reaches 2^47, so floats hold them exactly, and adding a product
-// takes one instruction.
-type Totals = [F64; lanes]
-
-inline fn total_of(cents: u64) -> F64 { F64(Int(cents)) }
+type Totals = [Int; lanes]
 
 // One estimate in each of 16 trials. Leases are rare, so their ceilings are worked out when they're
 // needed, from `opening_rent`. Each stay begins with `overpaid` at the real estimate's total.
@@ -51,11 +47,11 @@ data Track {
   rent: Row = [0; lanes],
   opening_rent: Row = [0; lanes],
   notice_ceiling: Row = [0; lanes],
-  overpaid: Totals = [0.0; lanes],
+  overpaid: Totals = [0; lanes],
 }
 
 inline fn Track.new(start: Outcome, lane: Lane, caps: Caps) -> Track {
-  (rent, total) = (start.rent[lane], total_of(start.overpaid[lane]))
+  (rent, total) = (start.rent[lane], Int(start.overpaid[lane]))
   var track = Track {}
   for k in 0..lanes { (track.rent[k], track.overpaid[k]) = (rent, total) }
   track.start_year(caps)
@@ -83,12 +79,10 @@ inline fn Track.grant_leases(edit self, asked: Row, caps: Caps) {
   }
 }
 
-inline fn Track.add_overpaid(edit self, paid: Cents, months: F64) {
+inline fn Track.add_overpaid(edit self, paid: Cents, months: u32) {
   var over: Row = [0; lanes]
   for k in 0..lanes { over[k] = excess(paid, @rent[k]) }
-  for k in 0..lanes {
-    @overpaid[k] = F64(i32(over[k])).mul_add(months, @overpaid[k])
-  }
+  for k in 0..lanes { @overpaid[k] = @overpaid[k] + Int(over[k]) * Int(months) }
 }
 
 // The trials of the gaps with these numbers. Until its gap begins, a trial follows the real
@@ -180,8 +174,7 @@ pub inline fn Search.lead(self, stay: Stay) -> Lead? {
   if stay.best_gap == 0 { return none }
   at = Int(stay.best_gap) - 1
   label = @groups[at / lanes].labels[at % lanes]
-  stake = stay.best_stake.to_int() else panic("a stake is a total")
-  Lead { kind: evidence.kind_of(label), months: evidence.months_of(label), stake }
+  Lead { kind: evidence.kind_of(label), months: evidence.months_of(label), stake: stay.best_stake }
 }
 
 spec fn keeps_months(stays: [Stay], before: [Stay]) -> Bool {
@@ -254,7 +247,7 @@ inline fn Trials.advance(
     changes = masks.clear_first_set_bit(changes)
     end = min(masks.first_set_bit(changes), 12)
     @grant(reading, lane, start, at, end - 1, caps)
-    months = month_counts[end - at]
+    months = u32(end - at)
     @low.add_overpaid(real.low_rest[at][lane], months)
     @high.add_overpaid(real.high_rest[at][lane], months)
     if start + end != stay_end { continue }
@@ -270,16 +263,13 @@ inline fn Trials.advance(
   next_stay
 }
 
-// Loading one of these is quicker than converting it.
-const month_counts = List.filled_by(13, count => F64(count))
-
 // Weighs the trials for a stay that has ended. Groups come in order, so the highest number
 // wins a tie.
 inline fn Trials.settle(edit self, edit stay: Stay, above_low: u64, above_high: u64) {
-  (real_low, real_high, doubt_end) = (total_of(above_low), total_of(above_high), stay.doubt_end)
-  var stakes: Totals = [0.0; lanes]
+  (real_low, real_high, doubt_end) = (Int(above_low), Int(above_high), stay.doubt_end)
+  var stakes: Totals = [0; lanes]
   for k in 0..lanes {
-    stakes[k] = larger(real_low - @low.overpaid[k], @high.overpaid[k] - real_high)
+    stakes[k] = max(real_low - @low.overpaid[k], @high.overpaid[k] - real_high)
   }
 
   best = largest(stakes)
@@ -288,19 +278,15 @@ inline fn Trials.settle(edit self, edit stay: Stay, above_low: u64, above_high: 
   is_better = (winners != 0) & (best >= stay.best_stake)
   winner = @numbers[0] - 1 + u32(Int(winners).bit_width())
   stay.best_gap = if is_better { winner } else { stay.best_gap }
-  stay.best_stake = larger(stay.best_stake, best)
+  stay.best_stake = max(stay.best_stake, best)
   for k in 0..lanes {
     (@low.overpaid[k], @high.overpaid[k]) = (real_low, real_high)
   }
 }
 
-inline fn larger(a: F64, b: F64) -> F64 {
-  if a > b { a } else { b }
-}
-
-inline fn largest(values: Totals) -> F64 {
-  var eight = [0.0; 8], four = [0.0; 4]
-  for k in 0..8 { eight[k] = larger(values[k], values[k + 8]) }
-  for k in 0..4 { four[k] = larger(eight[k], eight[k + 4]) }
-  larger(larger(four[0], four[1]), larger(four[2], four[3]))
+inline fn largest(values: Totals) -> Int {
+  var eight = [0; 8], four = [0; 4]
+  for k in 0..8 { eight[k] = max(values[k], values[k + 8]) }
+  for k in 0..4 { four[k] = max(eight[k], eight[k + 4]) }
+  max(max(four[0], four[1]), max(four[2], four[3]))
 }
