@@ -326,7 +326,7 @@ pub proof fn definite_is_owed(folder: Folder, truth: [Truth], stay: Span) {
   overpaid_keeps_order(folder, real, folder.most(), stay.start, stay.end)
 }
 
-proof fn overpaid_keeps_order(folder: Folder, less: [Ask], more: [Ask], start: Int, end: Int) {
+pub proof fn overpaid_keeps_order(folder: Folder, less: [Ask], more: [Ask], start: Int, end: Int) {
   require every month in start..end {
     allowed_in(folder.years, less, month) <= allowed_in(folder.years, more, month)
   }
