@@ -6,6 +6,8 @@ import ./charges { Charge, Level, are_totals, as_cents, have_begun, least_total,
 import ./folder {
   Folder, Item, Paid, entered_for, highest, is_occupied, is_stated, last_fixing, paid_in,
 }
+import ./gaps { doubt_in, gap_count, is_gap, is_quiet, lacks, runner_up }
+import ./line_marks { with_bit }
 import ./money { Cents, no_limit }
 import ./rules { Month, Rules, Span, Year }
 import ./sweep { Asks, Lane, Row, lanes }
@@ -35,6 +37,14 @@ pub fn kind_of(label: Label) -> Kind { Kind.all[Int(label >> 4 & 7)] }
 pub fn months_of(label: Label) -> Span {
   start = Int(label >> 7)
   Span { start, end: start - start % 12 + Int(label & 15) + 1 }
+}
+
+// Whether the label has this gap's kind and its first month.
+pub spec fn names(label: Label, folder: Folder, gap: Int) -> Bool {
+  head = Int(label >> 4)
+  any kind: Kind {
+    Int(kind) == head % 8 and is_gap(folder, gap, kind, head / 8)
+  }
 }
 
 // A doubtful notice is one that may be void, or whose amount is lost. A statement's amount is the
@@ -126,6 +136,9 @@ pub type Evidence {
   claim every month in 0..@next_month { @pages[month] == Page {} }
   claim every lane: Lane { lays_out(@pages, lane, @folders[lane], @next_month) }
   claim every lane: Lane { facts_hold(@facts, lane, @folders[lane], @next_month) }
+  claim every lane: Lane {
+    @facts.gap_count[lane] == gap_count(@folders[lane], @next_month)
+  }
   claim every lane: Lane {
     folder = @folders[lane]
     @opening[lane] == folder.opening()
@@ -308,6 +321,27 @@ pub spec fn Reading.shows(self, at: Place, lane: Lane, folder: Folder, month: In
     and @known_paid[at][lane] == folder.paid(month)
 }
 
+// Whether one month of a reading has a lane's gaps, and is marked as a change unless it's quiet.
+pub spec fn Reading.shows_gaps(self, at: Place, lane: Lane, folder: Folder, month: Int) -> Bool {
+  gaps_hold(@gaps[at], lane, folder, month)
+    and (has_bit32(@changes[lane], at) or @is_quiet(at, lane, folder, month))
+}
+
+spec fn gaps_hold(gaps: Gaps, lane: Lane, folder: Folder, month: Int) -> Bool {
+  numbers_hold(gaps, lane, folder, month)
+    and labels_hold(gaps, lane, folder, month)
+    and amounts_hold(gaps, lane, folder, month)
+}
+
+spec fn Reading.is_quiet(self, at: Place, lane: Lane, folder: Folder, month: Int) -> Bool {
+  at > 0 and is_quiet(folder, month) and keeps_names(@gaps[at], @gaps[at - 1], lane)
+}
+
+spec fn keeps_names(gaps: Gaps, before: Gaps, lane: Lane) -> Bool {
+  gaps.fixing_label[lane] >> 4 == before.fixing_label[lane] >> 4
+    and gaps.unseen_label[lane] >> 4 == before.unseen_label[lane] >> 4
+}
+
 // Reads the rule year that begins with `start`, and leaves its pages blank. Years go in order.
 pub simd fn Evidence.read(edit self, start: Start, year: Year, edit reading: Reading) {
   proved require @next_month == start, start % 12 == 0
@@ -317,7 +351,17 @@ pub simd fn Evidence.read(edit self, start: Start, year: Year, edit reading: Rea
     every lane: Lane { reading.shows(at, lane, @folders[lane], start + at) }
   }
 
+  claim every at: Place {
+    every lane: Lane { reading.shows_gaps(at, lane, @folders[lane], start + at) }
+  }
+
+  claim every lane: Lane {
+    reading.gap_count[lane] == gap_count(@folders[lane], start + 12)
+      and every k in 12..32 { not has_bit32(reading.changes[lane], k) }
+  }
+
   var facts = @facts, gaps = Gaps {}, before = Found {}, changes = [u32(1); lanes]
+  var last_base = Asks {}.base
   edit pages = @pages[start..start + 12]
   spec unread = pages
   for at in 0..12 {
@@ -328,11 +372,45 @@ pub simd fn Evidence.read(edit self, start: Start, year: Year, edit reading: Rea
       every lane: Lane { reading.shows(done, lane, @folders[lane], start + done) }
     }
 
+    invariant every lane: Lane {
+      facts.gap_count[lane] == gap_count(@folders[lane], start + at)
+    }
+
+    invariant every lane: Lane {
+      has_bit32(changes[lane], 0) and every k in 12..32 { not has_bit32(changes[lane], k) }
+    }
+
+    invariant if at == 0 {
+      before == Found {}
+    } else {
+      gaps == reading.gaps[at - 1] and every lane: Lane {
+        found_holds(before, lane, @folders[lane], start + at - 1)
+          and last_base[lane] == @folders[lane].most_in(start + at - 1).base
+      }
+    }
+
+    invariant every done in 0..at {
+      every lane: Lane {
+        gaps_hold(reading.gaps[done], lane, @folders[lane], start + done)
+      }
+    }
+
+    invariant every done in 0..at {
+      every lane: Lane {
+        has_bit32(changes[lane], done) or reading.is_quiet(done, lane, @folders[lane], start + done)
+      }
+    }
+
     page = pages[at]
     prove every lane: Lane { page_holds(page, lane, @folders[lane], start + at) }
     facts.update(page)
     prove every lane: Lane { facts_hold(facts, lane, @folders[lane], start + at + 1) }
     found = facts.find(page, u32(start + at), @opening, @closing)
+    prove every lane: Lane { found_holds(found, lane, @folders[lane], start + at) } by {
+      untils_cover(@folders[lane], start + at)
+    }
+
+    spec last_gaps = gaps
     (low, high) = facts.asks(page, found, year.has_market_leases, edit gaps)
     prove every lane: Lane {
       low.get(lane) == @folders[lane].least_in(start + at)
@@ -341,21 +419,52 @@ pub simd fn Evidence.read(edit self, start: Start, year: Year, edit reading: Rea
       untils_cover(@folders[lane], start + at)
     }
 
+    prove every lane: Lane { amounts_hold(gaps, lane, @folders[lane], start + at) } by {
+      unfold doubt_in(@folders[lane], start + at)
+    }
+
     earlier = facts.gap_count
-    gaps.number(edit facts.gap_count, before, found)
-    gaps.label(before, found, start, at)
+    gaps.number(edit facts.gap_count, before, found, @folders, proof_only(start + at))
+    gaps.label(before, found, start, at, @folders)
 
     // After a base rent, a run of other notices has a new ceiling to reach.
-    (this_month, next_month) = (u32(1) << at, u32(2) << at & 0xfff)
     (notices, next) = (page.under(:notice), u32(start + at + 1))
     var known_paid: Row = [0; lanes]
+    spec marked = changes
     for lane in 0..lanes {
       entered = found.listed[lane] | notices[lane] | page.paid[lane] | page.most_charges[lane]
       new_gaps = facts.gap_count[lane] ^ earlier[lane]
-      changes[lane] |= if entered | new_gaps != 0 { this_month } else { 0 }
-      changes[lane] |= if high.base[lane] != 0 { next_month } else { 0 }
+      is_change = (entered | new_gaps | last_base[lane] != 0) | (facts.occupied_until[lane] == next)
+      changes[lane] = with_bit(changes[lane], at, is_change)
       is_known = (facts.paid[lane] != no_limit) & (facts.occupied_until[lane] > next)
       known_paid[lane] = if is_known { facts.paid[lane] } else { 0 }
+    }
+
+    prove every lane: Lane {
+      every k in 0..32 {
+        k == at or has_bit32(changes[lane], k) == has_bit32(marked[lane], k)
+      }
+    }
+
+    prove every lane: Lane {
+      if not has_bit32(changes[lane], at) {
+        at > 0
+          and found.listed[lane] == 0
+          and notices[lane] == 0
+          and page.paid[lane] == 0
+          and page.most_charges[lane] == 0
+          and facts.gap_count[lane] == earlier[lane]
+          and last_base[lane] == 0
+          and facts.occupied_until[lane] != next
+      }
+    }
+
+    prove every lane: Lane {
+      if not has_bit32(changes[lane], at) {
+        is_quiet(@folders[lane], start + at) and keeps_names(gaps, last_gaps, lane)
+      }
+    } by {
+      month_is_quiet(page, lane, @folders[lane], start + at)
     }
 
     prove every lane: Lane { known_paid[lane] == @folders[lane].paid(start + at) } by {
@@ -367,7 +476,7 @@ pub simd fn Evidence.read(edit self, start: Start, year: Year, edit reading: Rea
     reading.paid[at] = facts.paid
     reading.known_paid[at] = known_paid
     reading.gaps[at] = gaps
-    before = found
+    (before, last_base) = (found, high.base)
     pages[at].clear()
   }
 
@@ -454,7 +563,30 @@ inline fn Facts.asks(
 }
 
 // Moves on to the month of `found`, and numbers the gaps that begin in it.
-inline fn Gaps.number(edit self, edit counts: [Number; lanes], before: Found, found: Found) {
+inline fn Gaps.number(
+  edit self,
+  edit counts: [Number; lanes],
+  before: Found,
+  found: Found,
+  folders: ProofOnly<List<Folder>>,
+  month: ProofOnly<Int>,
+) {
+  proved require folders.size == lanes,
+    every lane: Lane {
+      both_hold(before, found, lane, folders[lane], month)
+        and counts[lane] == gap_count(folders[lane], month)
+        and (month % 12 == 0 or numbers_hold(self, lane, folders[lane], month - 1))
+    }
+
+  claim self == Gaps { ..old self, fixing: @fixing, unseen: @unseen, notice: @notice }
+  claim every lane: Lane {
+    counts[lane] == gap_count(folders[lane], month + 1)
+      and numbers_hold(self, lane, folders[lane], month)
+  } by {
+    unfold doubt_in(folders[lane], month)
+    unfold doubt_in(folders[lane], month - 1)
+  }
+
   for lane in 0..lanes {
     starts_leases = found.other_leases[lane] > before.other_leases[lane]
     starts_notices = found.other_notices[lane] > before.other_notices[lane]
@@ -474,7 +606,38 @@ inline fn Gaps.number(edit self, edit counts: [Number; lanes], before: Found, fo
   }
 }
 
-inline fn Gaps.label(edit self, before: Found, found: Found, start: Start, at: Place) {
+inline fn Gaps.label(
+  edit self,
+  before: Found,
+  found: Found,
+  start: Start,
+  at: Place,
+  folders: ProofOnly<List<Folder>>,
+) {
+  spec month = start + at
+  proved require folders.size == lanes,
+    every lane: Lane {
+      both_hold(before, found, lane, folders[lane], month)
+        and (month % 12 == 0 or labels_hold(self, lane, folders[lane], month - 1))
+    }
+
+  claim self == Gaps { ..old self, fixing_label: @fixing_label, unseen_label: @unseen_label }
+  claim every lane: Lane { labels_hold(self, lane, folders[lane], month) } by {
+    labels_read_back(start, at, (old self).fixing_label[lane])
+    labels_read_back(start, at, (old self).unseen_label[lane])
+    unfold doubt_in(folders[lane], month)
+    unfold doubt_in(folders[lane], month - 1)
+  }
+
+  claim every lane: Lane {
+    if gap_count(folders[lane], month + 1) == gap_count(folders[lane], month) {
+      keeps_names(self, old self, lane)
+    }
+  } by {
+    labels_read_back(start, at, (old self).fixing_label[lane])
+    labels_read_back(start, at, (old self).unseen_label[lane])
+  }
+
   (base, lease) = (label_of(:base, start, at), label_of(:lease, start, at))
   (notices, leases) = (label_of(:other_notices, start, at), label_of(:other_leases, start, at))
   for lane in 0..lanes {

@@ -92,8 +92,9 @@ pub spec fn Folder.closing(self) -> Int {
 }
 
 pub spec fn Folder.has_stays_in_order(self) -> Bool {
-  every stay in @stays {
+  every at, stay in @stays {
     @move_in() <= stay.start < stay.end <= @closing() <= @month_count()
+      and every earlier in 0..at { @stays[earlier].end <= stay.start }
   }
 }
 

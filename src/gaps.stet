@@ -202,6 +202,18 @@ pub spec fn stake(folder: Folder, gap: Int, stay: Span) -> Int {
   stake_between(folder, low_trial(folder, gap), high_trial(folder, gap), stay)
 }
 
+// Whether nothing begins or changes in this month, and the month before didn't fix the rent.
+pub spec fn is_quiet(folder: Folder, month: Int) -> Bool {
+  gap_count(folder, month + 1) == gap_count(folder, month)
+    and (folder.base(month) else folder.lease(month)) is none
+    and highest(folder.papers, :notice, month) is none
+    and folder.most_in(month - 1).base == 0
+    and folder.paid(month) == folder.paid(month - 1)
+    and folder.least_in(month).charge == folder.least_in(month - 1).charge
+    and folder.most_in(month).charge == folder.most_in(month - 1).charge
+    and every stay in folder.stays { stay.end != month }
+}
+
 // Whether no money is in doubt in the months from `start` up to `end`.
 pub spec fn has_no_doubt(folder: Folder, start: Int, end: Int) -> Bool {
   every month in start..end {

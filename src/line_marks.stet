@@ -10,7 +10,7 @@ pub spec fn starts_line(line_starts: [[u64; lanes]], lane: Lane, month: Int) -> 
 
 // A year's bits are gathered in a word of their own first.
 pub inline fn with_bit(bits: u32, at: Place, is_set: Bool) -> u32 {
-  claim every k in 0..12 {
+  claim every k in 0..32 {
     has_bit32(result, k) == (has_bit32(bits, k) or (k == at and is_set))
   }
 

@@ -19,6 +19,7 @@ spec fn page_holds(page: Page, lane: Lane, folder: Folder, month: Int) -> Bool {
     and page.under(:statement)[lane] == entry_of(highest(folder.papers, :statement, month))
     and page.under(:doubtful_notice)[lane]
       == entry_of(highest(folder.papers, :doubtful_notice, month))
+    and most(page.runner_up[lane]) == runner_up(folder.papers, month)
     and page.stay_end[lane] == stay_end_entry(folder.stays, month)
     and page.paid[lane] == entry_of(entered_for(folder.payments, month))
     and has_charges(page, lane, folder.charges, month)
@@ -28,7 +29,8 @@ spec fn page_holds(page: Page, lane: Lane, folder: Folder, month: Int) -> Bool {
 spec fn has_charges(page: Page, lane: Lane, own: [Charge], month: Int) -> Bool {
   carries(page.least_charges[lane], least_total(own, month - 1), least_total(own, month))
     and carries(page.most_charges[lane], most_total(own, month - 1), most_total(own, month))
-    and (own.size > 0 or (page.least_charges[lane] == 0 and page.most_charges[lane] == 0))
+    and (page.least_charges[lane] == 0) == (page.most_charges[lane] == 0)
+    and (own.size > 0 or page.most_charges[lane] == 0)
 }
 
 spec fn carries(entry: Entry, before: Int, total: Int) -> Bool {
@@ -91,4 +93,63 @@ spec fn differs_in_charges(page: Page, other: Page, lane: Lane) -> Bool {
         or (page.least_charges[k] == other.least_charges[k]
           and page.most_charges[k] == other.most_charges[k])
     }
+}
+
+spec fn found_holds(found: Found, lane: Lane, folder: Folder, month: Int) -> Bool {
+  found.base[lane] == entry_of(folder.base(month))
+    and found.listed[lane] == entry_of(folder.base(month) else folder.lease(month))
+    and (found.doubtful[lane] != 0) == lacks(folder, :notice, month)
+    and found.other_notices[lane] == (if lacks(folder, :other_notices, month) { lost } else { 0 })
+    and found.other_leases[lane] == (if lacks(folder, :other_leases, month) { lost } else { 0 })
+}
+
+// Whether these are what was found in this month and the one before, unless it starts a year.
+spec fn both_hold(before: Found, found: Found, lane: Lane, folder: Folder, month: Int) -> Bool {
+  month >= 0
+    and found_holds(found, lane, folder, month)
+    and if month % 12 == 0 {
+      before.other_leases[lane] == 0 and before.other_notices[lane] == 0
+    } else {
+      found_holds(before, lane, folder, month - 1)
+    }
+}
+
+spec fn numbers_hold(gaps: Gaps, lane: Lane, folder: Folder, month: Int) -> Bool {
+  doubt = doubt_in(folder, month)
+  gaps.fixing[lane] == doubt.fixing
+    and gaps.unseen[lane] == doubt.unseen
+    and gaps.notice[lane] == doubt.notice
+}
+
+spec fn labels_hold(gaps: Gaps, lane: Lane, folder: Folder, month: Int) -> Bool {
+  doubt = doubt_in(folder, month)
+  (doubt.fixing == 0 or names(gaps.fixing_label[lane], folder, doubt.fixing))
+    and (doubt.unseen == 0 or names(gaps.unseen_label[lane], folder, doubt.unseen))
+}
+
+spec fn amounts_hold(gaps: Gaps, lane: Lane, folder: Folder, month: Int) -> Bool {
+  doubt = doubt_in(folder, month)
+  gaps.most_seen[lane] == doubt.most_seen
+    and gaps.most_without_notice[lane] == doubt.most_without_notice
+}
+
+proof fn labels_read_back(start: Start, at: Place, held: Label) {
+  claim every kind: Kind {
+    label_of(kind, start, at) >> 4 == 8 * (start + at) + Int(kind)
+  }
+
+  claim extended(held, at) >> 4 == held >> 4
+}
+
+proof fn month_is_quiet(page: Page, lane: Lane, folder: Folder, month: Int) {
+  require month > 0, folder.has_stays_in_order(), page_holds(page, lane, folder, month)
+  require page.paid[lane] == 0, page.most_charges[lane] == 0, page.under(:notice)[lane] == 0
+  require (folder.base(month) else folder.lease(month)) is none, folder.most_in(month - 1).base == 0
+  require gap_count(folder, month + 1) == gap_count(folder, month)
+  require occupied_until(folder.stays, month + 1) != month + 1
+  claim is_quiet(folder, month)
+
+  prove every stay in folder.stays { stay.start != month }
+  prove every stay in folder.stays { stay.end != month }
+  prove is_occupied(folder.stays, month) == is_occupied(folder.stays, month - 1)
 }
