@@ -6,7 +6,9 @@ import ./estimate { Caps }
 import ./evidence { Evidence, Place, Reading, Start }
 import ./folder { Folder, overpaid_splits, paid_in }
 import ./history { estimate_after }
-import ./leads { Estimated, Lead, Search, Stay, are_stays }
+import ./leads {
+  Estimated, Lead, Search, Stay, are_stays, beats_gaps, ends_doubt, is_year, rest_of,
+}
 import ./line_marks { mark_year, next_start, starts_line, with_bit }
 import ./money { Cents, excess, no_limit, plus }
 import ./rules { Month, Rules, Span, Year }
@@ -79,15 +81,16 @@ pub spec fn Block.folder(self, lane: Lane) -> Folder { @evidence.folders[lane] }
 
 // Whether the block is for these rule years, and only the first so many lanes may be in use.
 pub spec fn Block.is_loading(self, years: [Year], count: Int) -> Bool {
-  @evidence.next_month == 0
-    and @is_for(years)
-    and every lane: Lane { lane < count or @folder(lane) == Folder { years } }
+  @evidence.next_month == 0 and @is_for(years) and every lane: Lane {
+    @searches[lane].is_new() and (lane < count or @folder(lane) == Folder { years })
+  }
 }
 
 pub spec fn Block.is_advanced(self, years: [Year]) -> Bool {
   @evidence.next_month == 12 * years.size
     and @is_for(years)
     and marks_changes(@line_starts, @amounts, @amounts.size)
+    and (every lane: Lane { @searches[lane].is_at(@folder(lane), @amounts.size) })
     and every month in 0..@amounts.size {
       every lane: Lane {
         @amounts[month].shows(lane, @folder(lane), month)
@@ -173,7 +176,11 @@ pub simd fn Block.load(edit self, lane: Lane, city: City, apartment: Size) {
 
       entered.set_paid(lane, month, paid)
     },
-    stay => search.add_stay(stay),
+    stay => {
+      invariant search.is_new()
+
+      search.add_stay(stay)
+    },
   )
 
   spec paid_for = entered.folders[lane]
@@ -214,10 +221,15 @@ pub fn Block.advance(edit self, local_rules: Rules) {
       }
     }
 
+    invariant every lane: Lane {
+      @searches[lane].is_at(folders[lane], 12 * at)
+        and ends_doubt(folders[lane], real.doubt_ends[11][lane], 12 * at)
+    }
+
     start = 12 * at
     @evidence.read(start, year, edit @reading)
     sweep_both(start, year.caps, @reading, edit real, proof_only(folders))
-    record(start, year.caps, @reading, edit real, edit @amounts, edit @line_starts)
+    record(start, @reading, real, edit @amounts, edit @line_starts)
     keep_totals(real, edit @overpaid[start..start + 12])
     prove every month in start..start + 12 {
       every lane: Lane {
@@ -226,7 +238,12 @@ pub fn Block.advance(edit self, local_rules: Rules) {
       }
     }
 
-    leads.advance(edit @searches, start, year.caps, @reading, real)
+    find_doubts(start, year.caps, @reading, edit real, proof_only(folders))
+    prove every lane: Lane {
+      is_year(@reading, real, lane, folders[lane], start, year.caps)
+    }
+
+    leads.advance(edit @searches, start, year.caps, @reading, real, proof_only(folders))
   }
 }
 
@@ -248,6 +265,8 @@ inline fn sweep_both(
       and every at in 0..12 { reading.shows(at, lane, folder, start + at) }
   }
 
+  claim real.low_start == (old real).low[11] and real.high_start == (old real).high[11]
+  claim real.doubt_ends == old real.doubt_ends
   claim every lane: Lane {
     folder = folders[lane]
     every at in 0..12 {
@@ -286,15 +305,14 @@ inline fn sweep_both(
 // Keeps what the ledgers need of one year.
 simd fn record(
   start: Start,
-  caps: Caps,
   reading: Reading,
-  edit real: Estimated,
+  real: Estimated,
   edit amounts: [Amounts],
   edit line_starts: [[u64; lanes]],
 ) {
   proved require marks_changes(line_starts, amounts, start)
   claim marks_changes(line_starts, amounts, start + 12)
-  claim real.low == old real.low and real.high == old real.high
+
   claim every month in 0..start { amounts[month] == (old amounts)[month] }
   claim every month in start..start + 12 {
     (low, high) = (real.low[month - start], real.high[month - start])
@@ -306,7 +324,7 @@ simd fn record(
     }
   }
 
-  var before = amounts[max(start - 1, 0)], doubt_end = real.doubt_ends[11]
+  var before = amounts[max(start - 1, 0)]
   var starts = [u32(0); lanes], crossed: u16 = 0
   edit months = amounts[start..start + 12]
   spec earlier = before
@@ -328,26 +346,8 @@ simd fn record(
     }
 
     mark_differences(edit starts, at, now, before)
-    next = u32(start + at + 1)
-    for lane in 0..lanes {
-      (low, high) = (now.low[lane], now.high[lane])
-      doubt_end[lane] = if min(reading.known_paid[at][lane], high) > low {
-        next
-      } else {
-        doubt_end[lane]
-      }
-    }
-
-    var low_rest: Row = [0; lanes], high_rest: Row = [0; lanes]
-    for lane in 0..lanes {
-      paid = reading.known_paid[at][lane]
-      low_rest[lane] = excess(paid, min(reading.least[at].charge[lane], caps.charges))
-      high_rest[lane] = excess(paid, min(reading.most[at].charge[lane], caps.charges))
-    }
-
-    (real.low_rest[at], real.high_rest[at]) = (low_rest, high_rest)
     crossed |= masks.bitmask_x16(lane => now.low[lane] > now.high[lane])
-    real.doubt_ends[at] = doubt_end
+
     months[at] = now
     before = now
   }
@@ -369,6 +369,57 @@ inline fn mark_differences(edit starts: [u32; lanes], at: Place, now: Amounts, b
       | (now.low[lane] ^ before.low[lane])
       | (now.high[lane] ^ before.high[lane])
     starts[lane] = with_bit(starts[lane], at, difference != 0)
+  }
+}
+
+// Fills in the rest of what the trials need of one year.
+simd fn find_doubts(
+  start: Start,
+  caps: Caps,
+  reading: Reading,
+  edit real: Estimated,
+  folders: ProofOnly<List<Folder>>,
+) {
+  proved require folders.size == lanes,
+    every lane: Lane {
+      folder = folders[lane]
+      ends_doubt(folder, real.doubt_ends[11][lane], start) and every at: Place {
+        reading.shows(at, lane, folder, start + at)
+          and real.low[at].follows(lane, folder, folder.least(), start + at)
+          and real.high[at].follows(lane, folder, folder.most(), start + at)
+      }
+    }
+
+  claim real == Estimated {
+    ..old real,
+    low_rest: real.low_rest,
+    high_rest: real.high_rest,
+    doubt_ends: real.doubt_ends,
+  }
+
+  claim every at: Place {
+    every lane: Lane { real.shows(at, lane, folders[lane], start + at, caps) }
+  }
+
+  var doubt_end = real.doubt_ends[11]
+  for at in 0..12 {
+    invariant every lane: Lane { ends_doubt(folders[lane], doubt_end[lane], start + at) }
+    invariant every done in 0..at {
+      every lane: Lane { real.shows(done, lane, folders[lane], start + done, caps) }
+    }
+
+    next = u32(start + at + 1)
+    var low_rest: Row = [0; lanes], high_rest: Row = [0; lanes]
+    for lane in 0..lanes {
+      paid = reading.known_paid[at][lane]
+      is_in_doubt = min(paid, real.high[at].allowed[lane]) > real.low[at].allowed[lane]
+      doubt_end[lane] = if is_in_doubt { next } else { doubt_end[lane] }
+      low_rest[lane] = excess(paid, min(reading.least[at].charge[lane], caps.charges))
+      high_rest[lane] = excess(paid, min(reading.most[at].charge[lane], caps.charges))
+    }
+
+    prove every lane: Lane { ends_doubt(folders[lane], doubt_end[lane], start + at + 1) }
+    (real.low_rest[at], real.high_rest[at], real.doubt_ends[at]) = (low_rest, high_rest, doubt_end)
   }
 }
 
@@ -415,7 +466,7 @@ pub simd fn Block.totals(self, lane: Lane, local_rules: Rules, edit totals: List
       stay: stay.months,
       definite,
       possible,
-      lead: if possible > 0 { search.lead(stay) } else { none },
+      lead: if possible > 0 { search.lead(done, proof_only(@folder(lane))) } else { none },
     })
   }
 
