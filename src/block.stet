@@ -1,10 +1,13 @@
 // Lays out up to 16 apartments side by side, and works out both of their estimates.
 import masks
-import ./charges { Charge, Level, are_totals, as_cents }
+import ./charges { Charge, Level, are_totals, as_cents, have_begun }
 import ./city { City }
 import ./estimate { Caps }
 import ./evidence { Evidence, Place, Reading, Start }
 import ./folder { Folder, overpaid_splits, paid_in }
+import ./gaps {
+  charge_keeps_rents, charge_settles_within, charge_stake, has_no_doubt, high_with, low_with,
+}
 import ./history { estimate_after }
 import ./leads {
   Estimated, Lead, Search, Stay, are_stays, beats_gaps, ends_doubt, is_year, rest_of,
@@ -60,6 +63,11 @@ pub spec fn Totals.are_of(self, folder: Folder) -> Bool {
   folder.stays.has(@stay)
     and @definite == folder.definite(@stay)
     and @possible == folder.possible(@stay)
+    and if @lead is some(lead) {
+      @possible > 0 and lead.matters_most(folder, @stay)
+    } else {
+      @possible <= 0
+    }
 }
 
 // `overpaid` has the totals as each month ends. `line_starts` has a bit for each month whose
@@ -104,8 +112,14 @@ spec fn Block.is_for(self, years: [Year]) -> Bool {
     and @overpaid.size == @amounts.size
     and @searches.size == lanes
     and every lane: Lane {
-      @folder(lane).years == years and are_stays(@searches[lane].stays, @folder(lane).stays)
+      @folder(lane).years == years
+        and are_stays(@searches[lane].stays, @folder(lane).stays)
+        and (@folder(lane).stays.is_empty() or @has_charges(lane))
     }
+}
+
+spec fn Block.has_charges(self, lane: Lane) -> Bool {
+  @folder(lane).charges == @charges[lane] and are_totals(@levels[lane], @charges[lane])
 }
 
 pub fn Block.new(local_rules: Rules) -> Block {
@@ -142,7 +156,6 @@ pub simd fn Block.load(edit self, lane: Lane, city: City, apartment: Size) {
   proved require @is_loading(city.rules.years, lane)
   claim @is_loading(city.rules.years, lane + 1)
   claim every other: Lane { other == lane or @folder(other) == (old self).folder(other) }
-  claim @folder(lane).charges == @charges[lane] and are_totals(@levels[lane], @charges[lane])
 
   city.payments.prefetch(apartment + 4)
   city.papers.prefetch(apartment + 4)
@@ -466,21 +479,41 @@ pub simd fn Block.totals(self, lane: Lane, local_rules: Rules, edit totals: List
       stay: stay.months,
       definite,
       possible,
-      lead: if possible > 0 { search.lead(done, proof_only(@folder(lane))) } else { none },
+      lead: if possible > 0 { @lead(lane, done, local_rules) } else { none },
     })
   }
+}
 
-  for charge in @charges[lane] {
-    if not charge.is_gap() { continue }
-    for at, stay in search.stays {
-      if totals[at].possible == 0 or charge.start >= stay.doubt_end { continue }
-      stake = @stake_of(charge, lane, stay, local_rules)
-      months = Span { start: charge.start, end: charge.most.end }
-      totals[at].lead = leads.better(totals[at].lead, Lead { kind: :charge, months, stake })
+// Returns the document that matters most to a household with money in doubt.
+inline fn Block.lead(self, lane: Lane, at: Size, local_rules: Rules) -> Lead {
+  spec folder = @folder(lane)
+  proved require @is_advanced(local_rules.years), at < folder.stays.size
+  claim result.matters_most(folder, folder.stays[at])
+
+  stay = @searches[lane].stays[at]
+  var best = @searches[lane].lead(at, proof_only(folder))
+  for done, charge in @charges[lane] {
+    invariant if best is some(lead) {
+      lead.stake >= 0
+        and (lead.is_gap_of(folder, stay.months) or lead.is_charge_of(folder, stay.months))
     }
+
+    invariant beats_gaps(best?.stake else 0, folder, stay.months)
+    invariant every earlier in 0..done {
+      charge_stake(folder, folder.charges[earlier], stay.months) <= (best?.stake else 0)
+    }
+
+    if not charge.is_gap() or charge.start >= stay.doubt_end {
+      proof charge_settles_within(folder, charge, stay.months, stay.months.start, stay.months.start)
+      continue
+    }
+
+    stake = @stake_of(charge, lane, stay, local_rules)
+    months = Span { start: charge.start, end: charge.most.end }
+    best = leads.better(best, Lead { kind: :charge, months, stake })
   }
 
-  if totals.any(each => each.possible > 0 and each.lead is none) { panic("a doubt has a gap") }
+  best else panic("a doubt has a gap")
 }
 
 // Returns the definite and the possible overcharge in these months.
@@ -504,14 +537,44 @@ inline fn Block.overpaid_in(self, lane: Lane, months: Span) -> (Int, Int) {
 
 // A charge never changes a rent, so its trial only has to look at its own months.
 fn Block.stake_of(self, charge: Charge, lane: Lane, stay: Stay, local_rules: Rules) -> Int {
+  spec folder = @folder(lane)
+  proved require @is_advanced(local_rules.years),
+    folder.charges.has(charge),
+    folder.stays.has(stay.months)
+  proved require ends_doubt(folder, stay.doubt_end, stay.months.end)
+  claim result >= 0 and result == charge_stake(folder, charge, stay.months)
+
   (start, end) = (max(charge.start, stay.months.start), min(charge.most.end, stay.doubt_end))
-  if start >= end { return 0 }
+  if start >= end {
+    proof charge_settles_within(folder, charge, stay.months, stay.months.start, stay.months.start)
+    return 0
+  }
+
+  proof charge_settles_within(folder, charge, stay.months, start, end)
   levels = @levels[lane]
   var next_level = levels.partition_point(level => level.month <= start)
   var cleared = 0
   var made_definite = 0
   for month in start..end {
-    while next_level < levels.size and levels[next_level].month <= month { next_level += 1 }
+    invariant next_level <= levels.size
+      and (next_level == 0 or levels[next_level - 1].month <= month)
+    invariant cleared >= 0
+      and cleared
+        == folder.overpaid(folder.least(), start, month)
+          - folder.overpaid(low_with(folder, charge), start, month)
+    invariant made_definite
+      == folder.overpaid(high_with(folder, charge), start, month)
+        - folder.overpaid(folder.most(), start, month)
+
+    while next_level < levels.size and levels[next_level].month <= month {
+      invariant next_level <= levels.size
+        and (next_level == 0 or levels[next_level - 1].month <= month)
+
+      next_level += 1
+    }
+
+    prove have_begun(levels, next_level, month)
+    proof charge_keeps_rents(folder, charge, month)
     level = levels[next_level - 1]
     limit = local_rules.year_of(month).caps.charges
     swing = Int(charge.most.amount) - charge.least.amount_in(month)
@@ -519,6 +582,10 @@ fn Block.stake_of(self, charge: Charge, lane: Lane, stay: Stay, local_rules: Rul
     paid = if now.paid[lane] == no_limit { 0 } else { now.paid[lane] }
     rise = min(as_cents(level.least + swing), limit) - min(as_cents(level.least), limit)
     high = plus(now.high_rent[lane], min(as_cents(level.most - swing), limit))
+    prove now.shows(lane, folder, month) and paid == folder.paid(month)
+    prove high == history.allowed_in(folder.years, high_with(folder, charge), month)
+    prove min(now.low[lane] + rise, no_limit)
+      == history.allowed_in(folder.years, low_with(folder, charge), month)
     cleared += min(excess(paid, now.low[lane]), rise)
     made_definite += excess(paid, high) - excess(paid, now.high[lane])
   }

@@ -3,11 +3,12 @@
 //
 // Gaps are numbered from 1 in order of month. Charges aren't among them, since they have no effect
 // on the rent.
+import ./charges { Charge, least_total, most_total }
 import ./evidence { Kind }
 import ./folder { Folder, Item, highest, is_occupied, overpaid_keeps_order, overpaid_splits }
-import ./history { Ask, allowed_in, asks_no_more, estimate_after }
+import ./history { Ask, allowed_in, asks_no_more, charges_never_compound, estimate_after }
 import ./money { Cents, no_limit }
-import ./rules { Span }
+import ./rules { Month, Span }
 
 // Whether a document of this kind is missing in this month.
 pub spec fn lacks(folder: Folder, kind: Kind, month: Int) -> Bool {
@@ -202,6 +203,54 @@ pub spec fn stake(folder: Folder, gap: Int, stay: Span) -> Int {
   stake_between(folder, low_trial(folder, gap), high_trial(folder, gap), stay)
 }
 
+// How much more this charge could ask for in a month than it's sure to.
+pub spec fn swing(charge: Charge, month: Int) -> Int {
+  charge.most_in(month) - charge.least_in(month)
+}
+
+// The low estimate if this charge is found to say the most, and the high one if it says the least.
+pub spec fn low_with(folder: Folder, charge: Charge) -> [Ask] {
+  opaque
+
+  claim result.size == folder.month_count()
+  claim every month in 0..result.size {
+    result[month]
+      == charging(folder.least_in(month), least_total(folder.charges, month) + swing(charge, month))
+  }
+
+  range_list(0, folder.month_count()).map(
+    month => charging(
+      folder.least_in(month),
+      least_total(folder.charges, month) + swing(charge, month),
+    )
+  )
+}
+
+pub spec fn high_with(folder: Folder, charge: Charge) -> [Ask] {
+  opaque
+
+  claim result.size == folder.month_count()
+  claim every month in 0..result.size {
+    result[month]
+      == charging(folder.most_in(month), most_total(folder.charges, month) - swing(charge, month))
+  }
+
+  range_list(0, folder.month_count()).map(
+    month => charging(
+      folder.most_in(month),
+      most_total(folder.charges, month) - swing(charge, month),
+    )
+  )
+}
+
+spec fn charging(ask: Ask, total: Int) -> Ask {
+  Ask { ..ask, charge: u32(total.clamp(0, no_limit)) }
+}
+
+pub spec fn charge_stake(folder: Folder, charge: Charge, stay: Span) -> Int {
+  stake_between(folder, low_with(folder, charge), high_with(folder, charge), stay)
+}
+
 // Whether nothing begins or changes in this month, and the month before didn't fix the rent.
 pub spec fn is_quiet(folder: Folder, month: Int) -> Bool {
   gap_count(folder, month + 1) == gap_count(folder, month)
@@ -310,4 +359,88 @@ pub proof fn late_gap_settles_nothing(folder: Folder, gap: Int, stay: Span, doub
   trials_are_between(folder, gap)
   same_overpaid(folder, low_trial(folder, gap), folder.least(), stay.start, stay.end)
   same_overpaid(folder, high_trial(folder, gap), folder.most(), stay.start, stay.end)
+}
+
+proof fn swing_is_in_totals(own: [Charge], charge: Charge, month: Int) {
+  require own.has(charge)
+  claim 0 <= swing(charge, month) <= most_total(own, month) - least_total(own, month)
+
+  rest = own.without(own.find(charge) else 0)
+  prove least_total(own, month) == least_total(rest, month) + charge.least_in(month)
+  prove most_total(own, month) == most_total(rest, month) + charge.most_in(month)
+}
+
+// A charge's trials have the real rents, and so stay between the estimates.
+pub proof fn charge_keeps_rents(folder: Folder, charge: Charge, month: Size) {
+  require folder.charges.has(charge), month < folder.month_count()
+
+  spec years = folder.years
+  spec low = low_with(folder, charge)
+  spec high = high_with(folder, charge)
+  claim estimate_after(years, low, month + 1) == estimate_after(years, folder.least(), month + 1)
+  claim estimate_after(years, high, month + 1) == estimate_after(years, folder.most(), month + 1)
+  claim folder.low(month) <= allowed_in(years, low, month) <= folder.high(month)
+  claim folder.low(month) <= allowed_in(years, high, month) <= folder.high(month)
+
+  swing_is_in_totals(folder.charges, charge, month)
+  charges_never_compound(years, folder.least(), low, month + 1)
+  charges_never_compound(years, folder.most(), high, month + 1)
+  prove every at in 0..month + 1 { asks_no_more(folder.least()[at], folder.most()[at]) }
+  history.history_keeps_order(years, folder.least(), folder.most(), 0, month + 1)
+}
+
+// Finding a charge only settles money in the months from `start` up to `end`, if each of the stay's
+// other months has none in doubt, or is one that the charge is sure of.
+pub proof fn charge_settles_within(
+  folder: Folder,
+  charge: Charge,
+  stay: Span,
+  start: Month,
+  end: Month,
+) {
+  require folder.charges.has(charge), stay.start <= start <= end <= stay.end <= folder.month_count()
+  require every month in stay.start..stay.end {
+    start <= month < end or swing(charge, month) == 0 or has_no_doubt(folder, month, month + 1)
+  }
+
+  claim charge_stake(folder, charge, stay) == charge_stake(folder, charge, Span { start, end })
+
+  (low, high) = (low_with(folder, charge), high_with(folder, charge))
+  prove every month in stay.start..stay.end {
+    paid = folder.paid(month)
+    start <= month < end
+      or (min(paid, allowed_in(folder.years, low, month)) == min(paid, folder.low(month))
+        and min(paid, allowed_in(folder.years, high, month)) == min(paid, folder.high(month)))
+  } by {
+    charge_keeps_rents(folder, charge, month)
+  }
+
+  differs_within(folder, low, folder.least(), stay, start, end)
+  differs_within(folder, high, folder.most(), stay, start, end)
+}
+
+proof fn differs_within(
+  folder: Folder,
+  asks: [Ask],
+  others: [Ask],
+  stay: Span,
+  start: Int,
+  end: Int,
+) {
+  require stay.start <= start <= end <= stay.end
+  require every month in stay.start..stay.end {
+    start <= month < end
+      or min(folder.paid(month), allowed_in(folder.years, asks, month))
+        == min(folder.paid(month), allowed_in(folder.years, others, month))
+  }
+
+  claim folder.overpaid(asks, stay.start, stay.end) - folder.overpaid(others, stay.start, stay.end)
+    == folder.overpaid(asks, start, end) - folder.overpaid(others, start, end)
+
+  same_overpaid(folder, asks, others, stay.start, start)
+  same_overpaid(folder, asks, others, end, stay.end)
+  overpaid_splits(folder, asks, stay.start, start, stay.end)
+  overpaid_splits(folder, asks, start, end, stay.end)
+  overpaid_splits(folder, others, stay.start, start, stay.end)
+  overpaid_splits(folder, others, start, end, stay.end)
 }

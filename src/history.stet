@@ -121,7 +121,7 @@ proof fn stays_under_ceilings(years: [Year], asks: [Ask], year: Size, months: Si
 }
 
 // Two histories that differ only in their charges have the same rent in every month.
-pub proof fn charges_never_compound(years: [Year], asks: [Ask], others: [Ask], months: Size) {
+pub proof fn charges_never_compound(years: [Year], asks: [Ask], others: [Ask], months: Int) {
   require others.size == asks.size
   require every month in 0..asks.size {
     others[month] == Ask { ..asks[month], charge: others[month].charge }

@@ -10,8 +10,8 @@ import ./estimate { Caps, Estimate }
 import ./evidence { Kind, Label, Number, Place, Reading, Start, label_of, names }
 import ./folder { Folder, overpaid_splits }
 import ./gaps {
-  counts_grow, doubt_in, gap_count, gap_in, has_no_doubt, high_trial, is_gap, is_quiet,
-  late_gap_settles_nothing, low_trial, same_overpaid, stake, trial_waits,
+  charge_stake, counts_grow, doubt_in, gap_count, gap_in, has_no_doubt, high_trial, is_gap,
+  is_quiet, late_gap_settles_nothing, low_trial, same_overpaid, stake, trial_waits,
 }
 import ./history { Ask, after_month, allowed_in, estimate_after }
 import ./money { Cents, excess, no_limit }
@@ -30,6 +30,22 @@ pub spec fn Lead.is_gap_of(self, folder: Folder, stay: Span) -> Bool {
 // Whether no missing document other than a charge could settle more than this amount.
 pub spec fn beats_gaps(amount: Int, folder: Folder, stay: Span) -> Bool {
   every gap: Int { gap < 1 or stake(folder, gap, stay) <= amount }
+}
+
+pub spec fn Lead.is_charge_of(self, folder: Folder, stay: Span) -> Bool {
+  @kind is :charge and any charge in folder.charges {
+    charge.is_gap()
+      and @months.start == charge.start
+      and @stake == charge_stake(folder, charge, stay)
+  }
+}
+
+// Whether the lead names a missing document with just what it could settle, and none could settle
+// more.
+pub spec fn Lead.matters_most(self, folder: Folder, stay: Span) -> Bool {
+  (@is_gap_of(folder, stay) or @is_charge_of(folder, stay))
+    and beats_gaps(@stake, folder, stay)
+    and every charge in folder.charges { charge_stake(folder, charge, stay) <= @stake }
 }
 
 // A tie goes to the more recent document, which is likelier to turn up, and then to the first kind.
@@ -254,7 +270,7 @@ pub inline fn Search.add_stay(edit self, months: Span) { @stays.push(Stay { mont
 // Returns the best of the gaps that begin before the stay's doubt ends, leaving charges aside.
 pub inline fn Search.lead(self, at: Size, folder: ProofOnly<Folder>) -> Lead? {
   proved require @is_at(folder, folder.month_count()), folder.has_stays_in_order(), at < @stays.size
-  claim if result is some(lead) { lead.is_gap_of(folder, folder.stays[at]) }
+  claim if result is some(lead) { lead.is_gap_of(folder, folder.stays[at]) and lead.stake >= 0 }
   claim beats_gaps(if result is some(lead) { lead.stake } else { 0 }, folder, folder.stays[at])
 
   stay = @stays[at]
