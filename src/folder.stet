@@ -4,7 +4,9 @@
 import ./charges { Charge, least_total, most_total }
 import ./estimate { is_at_most }
 import ./evidence { Heading }
-import ./history { Ask, allowed_in, asks_no_more, estimate_after, fixes_no_more }
+import ./history {
+  Ask, allowed_in, asks_no_more, charges_never_compound, estimate_after, fixes_no_more,
+}
 import ./money { Cents, no_limit }
 import ./rules { Month, Span, Year }
 
@@ -412,4 +414,38 @@ pub proof fn estimates_never_cross(folder: Folder, month: Size) {
     estimate_after(folder.years, least, month + 1),
     estimate_after(folder.years, most, month + 1),
   )
+}
+
+// Outside its own months, a charge leaves both estimates just as they'd be if it had never existed.
+// So it neither outlasts its end, nor lives on in a rent that was raised meanwhile.
+pub proof fn charge_leaves_no_trace(folder: Folder, at: Size, month: Size) {
+  require at < folder.charges.size, month < folder.month_count()
+  require month < folder.charges[at].start or month >= folder.charges[at].most.end
+
+  spec without = Folder { ..folder, charges: folder.charges.without(at) }
+  claim folder.low(month) == without.low(month) and folder.high(month) == without.high(month)
+
+  charges_never_compound(folder.years, folder.least(), without.least(), month + 1)
+  charges_never_compound(folder.years, folder.most(), without.most(), month + 1)
+}
+
+// A late notice is entered as asking for 0, and that leaves both estimates as they'd be without it.
+pub proof fn late_notice_leaves_no_trace(folder: Folder, late: Month, month: Int) {
+  spec entered = Folder {
+    ..folder,
+    papers: folder.papers + [Item { heading: :notice, month: late, amount: 0 }],
+  }
+
+  claim entered.low(month) == folder.low(month) and entered.high(month) == folder.high(month)
+
+  prove every months in 0..folder.move_in() + 2 {
+    last_fixing(folder.years, entered.papers, months)
+      == last_fixing(folder.years, folder.papers, months)
+  }
+
+  prove every at in 0..folder.month_count() {
+    entered.least_in(at) == folder.least_in(at) and entered.most_in(at) == folder.most_in(at)
+  }
+
+  prove entered.least() == folder.least() and entered.most() == folder.most()
 }
