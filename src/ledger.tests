@@ -111,6 +111,24 @@ test "of two documents that matter equally, the more recent is the lead" {
   expect leads_of("A,Lee,2020-01,2020-12,1010", file) == ["charge 2 1000"]
 }
 
+test "of a notice and a charge in one month that matter equally, the notice is the lead" {
+  file = complete + "A,charge,2020-12,2020-12,,\nA,notice,2020-12,,1030,"
+  expect leads_of("A,Lee,2020-01,2020-11,1000\nA,Lee,2020-12,2020-12,1010", file)
+    == ["notice 11 1000"]
+}
+
+test "of a charge and unseen notices that matter equally, the charge is the lead" {
+  file = base + "A,statement,2020-01,2020-11,,\nA,charge,2020-12,2020-12,,"
+  expect leads_of("A,Lee,2020-01,2020-11,1000\nA,Lee,2020-12,2020-12,1010", file)
+    == ["charge 11 1000"]
+}
+
+test "a run of unseen leases is named with all of its months" {
+  stays = "A,Lee,2020-01,2020-02,1000\nA,Okafor,2020-08,2020-08,1100"
+  lead = ledgers_of(stays, base + "A,lease,2020-08,,1000,")[1].lead
+  expect lead == Lead { kind: :other_leases, months: Span { start: 2, end: 7 }, stake: 100_00 }
+}
+
 test "apartments don't affect each other, in one block or in the next" {
   var payment_rows = "", paper_rows = ""
   for n in 0..40 {

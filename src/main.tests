@@ -3,6 +3,7 @@ import random
 import server/scenarios { CommandResult, run_command, start_command, write_file }
 import /test/invent
 import /test/texts
+import ./samples
 
 const example_rules: Str = embed "../example/rules.csv"
 const example_payments: Str = embed "../example/payments.csv"
@@ -56,6 +57,23 @@ test "one apartment or one household can be printed alone" with scenarios {
       exit_code: 2,
       stderr: "rentcheck: the payments have no such apartment or household\n",
     }
+  })
+}
+
+test "every apartment is printed once and in order, however the jobs fall" with scenarios {
+  count = 2 * job_size + 1
+  rows = List.filled_by(count, n => "{n},H{n % 2},2020-01,2020-01,{1000 + n}\n")
+  expected = List.filled_by(count, n => "{n},H{n % 2},2020-01,2020-01,{n}.00,0.00,,\n")
+  with_tool(() => {
+    write_file("payments", samples.payments_header + rows.join(""))
+    write_file(
+      "papers",
+      samples.papers_header + List.filled_by(count, n => "{n},base,2020-01,,1000,\n").join(""),
+    )
+    expect run_command("--summary rules payments papers").stdout
+      == report.summary_header + expected.join("")
+    expect run_command("--summary rules payments papers --household H1").stdout
+      == report.summary_header + expected.filter(row => row.contains("H1")).join("")
   })
 }
 
