@@ -5,15 +5,11 @@ import ./city { City }
 import ./estimate { Caps }
 import ./evidence { Evidence, Place, Reading, Start }
 import ./folder { Folder, overpaid_splits, paid_in }
-import ./gaps {
-  charge_keeps_rents, charge_settles_within, charge_stake, has_no_doubt, high_with, low_with,
-}
+import ./gaps { charge_keeps_rents, charge_settles_within, charge_stake, high_with, low_with }
 import ./history { estimate_after }
-import ./leads {
-  Estimated, Lead, Search, Stay, are_stays, beats_gaps, ends_doubt, is_year, rest_of,
-}
+import ./leads { Estimated, Lead, Search, Stay, are_stays, beats_gaps, ends_doubt }
 import ./line_marks { mark_year, next_start, starts_line, with_bit }
-import ./money { Cents, excess, no_limit, plus }
+import ./money { excess, no_limit, plus }
 import ./rules { Month, Rules, Span, Year }
 import ./sweep { Lane, Row, lanes }
 
@@ -220,7 +216,6 @@ pub fn Block.advance(edit self, local_rules: Rules) {
   (real.low[11], real.high[11]) = (sweep.Outcome {}, sweep.Outcome {})
   real.doubt_ends[11] = [0; lanes]
   for at, year in local_rules.years {
-    invariant @evidence.folders == folders and @evidence.next_month == 12 * at
     invariant @is_for(years) and marks_changes(@line_starts, @amounts, 12 * at)
     invariant every lane: Lane {
       real.low[11].carries_on(lane, folders[lane], folders[lane].least(), 12 * at)
@@ -244,18 +239,7 @@ pub fn Block.advance(edit self, local_rules: Rules) {
     sweep_both(start, year.caps, @reading, edit real, proof_only(folders))
     record(start, @reading, real, edit @amounts, edit @line_starts)
     keep_totals(real, edit @overpaid[start..start + 12])
-    prove every month in start..start + 12 {
-      every lane: Lane {
-        @amounts[month].shows(lane, folders[lane], month)
-          and @overpaid[month].shows(lane, folders[lane], month + 1)
-      }
-    }
-
     find_doubts(start, year.caps, @reading, edit real, proof_only(folders))
-    prove every lane: Lane {
-      is_year(@reading, real, lane, folders[lane], start, year.caps)
-    }
-
     leads.advance(edit @searches, start, year.caps, @reading, real, proof_only(folders))
   }
 }
@@ -431,7 +415,6 @@ simd fn find_doubts(
       high_rest[lane] = excess(paid, min(reading.most[at].charge[lane], caps.charges))
     }
 
-    prove every lane: Lane { ends_doubt(folders[lane], doubt_end[lane], start + at + 1) }
     (real.low_rest[at], real.high_rest[at], real.doubt_ends[at]) = (low_rest, high_rest, doubt_end)
   }
 }
@@ -470,9 +453,6 @@ pub simd fn Block.totals(self, lane: Lane, local_rules: Rules, edit totals: List
   search = @searches[lane]
   for done, stay in search.stays {
     invariant totals.size == done
-    invariant every at, own in totals {
-      own.stay == @folder(lane).stays[at] and own.are_of(@folder(lane))
-    }
 
     (definite, possible) = @overpaid_in(lane, stay.months)
     totals.push(Totals {
@@ -566,12 +546,7 @@ fn Block.stake_of(self, charge: Charge, lane: Lane, stay: Stay, local_rules: Rul
       == folder.overpaid(high_with(folder, charge), start, month)
         - folder.overpaid(folder.most(), start, month)
 
-    while next_level < levels.size and levels[next_level].month <= month {
-      invariant next_level <= levels.size
-        and (next_level == 0 or levels[next_level - 1].month <= month)
-
-      next_level += 1
-    }
+    while next_level < levels.size and levels[next_level].month <= month { next_level += 1 }
 
     prove have_begun(levels, next_level, month)
     proof charge_keeps_rents(folder, charge, month)

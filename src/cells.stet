@@ -10,9 +10,7 @@ import ./papers
 import ./payments
 import ./pieces { Piece }
 import ./scan { Batch, ColumnCount, ColumnNumber, RowCount, batch_size }
-import ./spelling {
-  ends_at, has_byte, number_in, spells_cents, spells_date, spells_month, spells_word,
-}
+import ./spelling { ends_at, number_in, spells_cents, spells_date, spells_month, spells_word }
 
 // A value for each row. Those after the batch's last row mean nothing.
 pub type Column = [Value; batch_size]

@@ -633,9 +633,6 @@ inline fn Gaps.label(
     if gap_count(folders[lane], month + 1) == gap_count(folders[lane], month) {
       keeps_names(self, old self, lane)
     }
-  } by {
-    labels_read_back(start, at, (old self).fixing_label[lane])
-    labels_read_back(start, at, (old self).unseen_label[lane])
   }
 
   (base, lease) = (label_of(:base, start, at), label_of(:lease, start, at))

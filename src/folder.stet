@@ -2,7 +2,7 @@
 // and the most that each month asks for, and what could really have happened. Claims elsewhere
 // refer to this model, and none of it is built into the program.
 import ./charges { Charge, least_total, most_total }
-import ./estimate { is_at_most }
+import ./estimate
 import ./evidence { Heading }
 import ./history {
   Ask, allowed_in, asks_no_more, charges_never_compound, estimate_after, fixes_no_more,
@@ -305,6 +305,8 @@ pub proof fn truth_is_between(folder: Folder, truth: [Truth], month: Size) {
   }
 
   month_is_between(folder, opening, truth[opening])
+
+  // The same argument holds on either side of the truth.
   allows_no_more(folder.years, least, real, opening, month)
   allows_no_more(folder.years, real, most, opening, month)
 }
@@ -325,6 +327,7 @@ pub proof fn definite_is_owed(folder: Folder, truth: [Truth], stay: Span) {
     truth_is_between(folder, truth, month)
   }
 
+  // A higher allowed rent means less overpaid, on either side of the truth.
   overpaid_keeps_order(folder, folder.least(), real, stay.start, stay.end)
   overpaid_keeps_order(folder, real, folder.most(), stay.start, stay.end)
 }
@@ -408,12 +411,7 @@ pub proof fn estimates_never_cross(folder: Folder, month: Size) {
   claim folder.low(month) <= folder.high(month)
 
   (least, most) = (folder.least(), folder.most())
-  prove every at in 0..month + 1 { asks_no_more(least[at], most[at]) }
   history.history_keeps_order(folder.years, least, most, 0, month + 1)
-  prove is_at_most(
-    estimate_after(folder.years, least, month + 1),
-    estimate_after(folder.years, most, month + 1),
-  )
 }
 
 // Outside its own months, a charge leaves both estimates just as they'd be if it had never existed.
@@ -446,6 +444,4 @@ pub proof fn late_notice_leaves_no_trace(folder: Folder, late: Month, month: Int
   prove every at in 0..folder.month_count() {
     entered.least_in(at) == folder.least_in(at) and entered.most_in(at) == folder.most_in(at)
   }
-
-  prove entered.least() == folder.least() and entered.most() == folder.most()
 }

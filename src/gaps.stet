@@ -312,10 +312,8 @@ pub proof fn stake_is_in_doubt(folder: Folder, gap: Int, stay: Span) {
   claim 0 <= stake(folder, gap, stay) <= folder.possible(stay)
 
   trials_are_between(folder, gap)
-  overpaid_keeps_order(folder, folder.least(), low_trial(folder, gap), stay.start, stay.end)
   overpaid_keeps_order(folder, low_trial(folder, gap), folder.most(), stay.start, stay.end)
   overpaid_keeps_order(folder, folder.least(), high_trial(folder, gap), stay.start, stay.end)
-  overpaid_keeps_order(folder, high_trial(folder, gap), folder.most(), stay.start, stay.end)
 }
 
 pub proof fn counts_grow(folder: Folder, earlier: Int, later: Int) {
@@ -364,10 +362,6 @@ pub proof fn late_gap_settles_nothing(folder: Folder, gap: Int, stay: Span, doub
 proof fn swing_is_in_totals(own: [Charge], charge: Charge, month: Int) {
   require own.has(charge)
   claim 0 <= swing(charge, month) <= most_total(own, month) - least_total(own, month)
-
-  rest = own.without(own.find(charge) else 0)
-  prove least_total(own, month) == least_total(rest, month) + charge.least_in(month)
-  prove most_total(own, month) == most_total(rest, month) + charge.most_in(month)
 }
 
 // A charge's trials have the real rents, and so stay between the estimates.
@@ -385,7 +379,6 @@ pub proof fn charge_keeps_rents(folder: Folder, charge: Charge, month: Size) {
   swing_is_in_totals(folder.charges, charge, month)
   charges_never_compound(years, folder.least(), low, month + 1)
   charges_never_compound(years, folder.most(), high, month + 1)
-  prove every at in 0..month + 1 { asks_no_more(folder.least()[at], folder.most()[at]) }
   history.history_keeps_order(years, folder.least(), folder.most(), 0, month + 1)
 }
 
@@ -437,7 +430,6 @@ proof fn differs_within(
   claim folder.overpaid(asks, stay.start, stay.end) - folder.overpaid(others, stay.start, stay.end)
     == folder.overpaid(asks, start, end) - folder.overpaid(others, start, end)
 
-  same_overpaid(folder, asks, others, stay.start, start)
   same_overpaid(folder, asks, others, end, stay.end)
   overpaid_splits(folder, asks, stay.start, start, stay.end)
   overpaid_splits(folder, asks, start, end, stay.end)

@@ -11,9 +11,9 @@ import ./evidence { Kind, Label, Number, Place, Reading, Start, label_of, names 
 import ./folder { Folder, overpaid_splits }
 import ./gaps {
   charge_stake, counts_grow, doubt_in, gap_count, gap_in, has_no_doubt, high_trial, is_gap,
-  is_quiet, late_gap_settles_nothing, low_trial, same_overpaid, stake, trial_waits,
+  is_quiet, late_gap_settles_nothing, low_trial, stake, trial_waits,
 }
-import ./history { Ask, after_month, allowed_in, estimate_after }
+import ./history { Ask, after_month, estimate_after }
 import ./money { Cents, excess, no_limit }
 import ./rules { Span }
 import ./sweep { Lane, Outcome, Row, lanes }
@@ -216,10 +216,6 @@ inline fn Trials.grant(
     and most_seen == doubt.most_seen
   if notice | most.lease[lane] | most.base[lane] == 0 {
     prove notice == 0 and most.lease[lane] == 0 and most.base[lane] == 0
-    prove every k: Lane {
-      doubt.low(@numbers[k]) == Ask { ..doubt.least, notice: low_notices[k] }
-        and doubt.high(@numbers[k]) == Ask { ..doubt.most, notice: high_notices[k] }
-    }
 
     return @high.grant_notices(high_notices)
   }
@@ -277,7 +273,6 @@ pub inline fn Search.lead(self, at: Size, folder: ProofOnly<Folder>) -> Lead? {
   prove beats_gaps(stay.best_stake, folder, stay.months) by { settled_beats_gaps(stay, folder) }
   if stay.best_gap == 0 { return none }
   trial = Int(stay.best_gap) - 1
-  proof counts_grow(folder, stay.months.end, folder.closing())
   label = @groups[trial / lanes].labels[trial % lanes]
   prove names(label, folder, stay.best_gap)
     and label >> 7 == Int(label >> 4) / 8
@@ -306,15 +301,11 @@ pub simd fn advance(
   // Ceilings take long to work out, and in a loop of their own, several are under way at once.
   for lane, edit search in searches {
     invariant every done in 0..lane { searches[done].is_ready(folders[done], start, caps) }
-    invariant every later in lane..lanes { searches[later].is_at(folders[later], start) }
 
     search.start_year(caps, proof_only(folders[lane]), start)
   }
 
   for lane, edit search in searches {
-    invariant every done in 0..lane { searches[done].is_at(folders[done], start + 12) }
-    invariant every later in lane..lanes { searches[later].is_ready(folders[later], start, caps) }
-
     search.advance(lane, start, caps, reading, real, proof_only(folders[lane]))
   }
 }
@@ -356,22 +347,12 @@ inline fn Search.advance(
   }
 
   spec until = min(start + 12, folder.closing())
-  spec since = last_end(folder.stays, first_stay)
   spec size = @groups.size
   for group, edit trials in @groups {
     invariant @groups.size == size
       and (group == 0 or have_ended(folder.stays, @settled, start + 12))
     invariant are_weighed(@stays, folder, first_stay, start + 12, lanes * group)
-    invariant every done in 0..group {
-      @groups[done].follow(folder, done, last_end(folder.stays, @settled), until)
-    }
 
-    invariant every later in group..size {
-      @groups[later].follow(folder, later, since, start)
-        and @groups[later].has_ceilings(folder, start, 0, caps)
-    }
-
-    spec earlier = @settled
     @settled = trials.advance(
       edit @stays,
       first_stay,
@@ -383,9 +364,6 @@ inline fn Search.advance(
       folder,
       proof_only(group),
     )
-    prove group == 0 or @settled == earlier by {
-      if group > 0 { ended_alike(folder.stays, earlier, @settled, start + 12) }
-    }
   }
 
   proof counts_grow(folder, until, start + 12)
@@ -454,12 +432,9 @@ inline fn Trials.advance(
   var changes = u64(reading.changes[lane]), next_stay = first_stay
   var stay_end = stays[next_stay].months.end
   spec var done = 0
-  prove reading.shows_gaps(0, lane, folder, start)
-  prove every k in 0..64 {
-    has_bit(changes, k) == (k < 12 and has_bit32(reading.changes[lane], k))
-  }
 
   while changes != 0 {
+    // The first `done` months are done, and the next one has a change.
     invariant are_left(changes, reading.changes[lane], done)
     invariant first_stay <= next_stay < stays.size
       and have_ended(folder.stays, next_stay, start + done)

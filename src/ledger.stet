@@ -79,7 +79,6 @@ pub inline fn Ledger.each_line(self, visit: fn(Line)) {
   spec var definite = 0
   spec var possible = 0
   while start < @totals.stay.end {
-    invariant @totals.stay.start <= start <= @totals.stay.end
     invariant definite == folder.definite(Span { start: @totals.stay.start, end: start })
     invariant possible == folder.possible(Span { start: @totals.stay.start, end: start })
 

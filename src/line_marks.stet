@@ -14,7 +14,6 @@ pub inline fn with_bit(bits: u32, at: Place, is_set: Bool) -> u32 {
     has_bit32(result, k) == (has_bit32(bits, k) or (k == at and is_set))
   }
 
-  proof set_bit_if32(bits, at, is_set)
   bits | if is_set { u32(1) << at } else { 0 }
 }
 
@@ -40,8 +39,6 @@ pub inline fn mark_year(edit line_starts: [[u64; lanes]], start: Start, starts: 
         has_bit(u64(starts[lane]) >> (64 - bit), bit + k - 64) == has_bit32(starts[lane], k)
       }
     }
-  } by {
-    moves_bit(starts[lane], bit, k)
   }
 
   edit first = line_starts[word]
@@ -49,15 +46,6 @@ pub inline fn mark_year(edit line_starts: [[u64; lanes]], start: Start, starts: 
   if bit > 52 {
     edit second = line_starts[word + 1]
     for lane in 0..lanes { second[lane] = u64(starts[lane]) >> (64 - bit) }
-  }
-}
-
-proof fn moves_bit(bits: u32, shift: Int, k: Int) {
-  require 0 <= shift < 64, 0 <= k < 12
-  claim if shift + k < 64 {
-    has_bit(u64(bits) <<% shift, shift + k) == has_bit32(bits, k)
-  } else {
-    has_bit(u64(bits) >> (64 - shift), shift + k - 64) == has_bit32(bits, k)
   }
 }
 
@@ -74,13 +62,7 @@ pub inline fn next_start(
 
   var next = month + 1
   while next < end {
-    invariant month < next
-      and every passed in month + 1..next { not starts_line(line_starts, lane, passed) }
-
     later = line_starts[next / 64][lane] >> (next % 64)
-    prove every k in next..next + 64 - next % 64 {
-      starts_line(line_starts, lane, k) == has_bit(later, k - next)
-    }
 
     if later != 0 { return min(next + masks.first_set_bit(later), end) }
     next += 64 - next % 64

@@ -71,8 +71,8 @@ fn deadline_of(month: Month, local_rules: Rules) -> u32 {
 
   (first_day, days) = (local_rules.name(month).first_day(), local_rules.year_of(month).notice_days)
   last = first_day.plus_days(-days)
-  proof time.epoch_day_round_trip(first_day)
-  proof time.date_round_trip_from_day(time.epoch_day(first_day) - days)
+
+  // Dates' numbers are in the same order as their days, so one comparison stands for the period.
   prove every served: Date {
     (date_number(served) <= number_of(last)) == (days_between(served, first_day) >= days)
   } by {

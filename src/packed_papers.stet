@@ -5,7 +5,7 @@ import ./cells { Column, Value, blank, is_amount, is_date, is_kind, is_month, ki
 import ./charges { Charge }
 import ./evidence { Heading }
 import ./money { Cents, no_limit }
-import ./notices { Deadlines, Verdict, judge, judge_keeps_the_rule, number_of, verdict_on }
+import ./notices { Deadlines, Verdict, judge, number_of, verdict_on }
 import ./packed_payments { Payments }
 import ./papers { Paper, Row }
 import ./pieces { Piece, Refused, Source }
@@ -228,14 +228,6 @@ simd fn Rows.pack(edit self, batch: Batch, deadlines: Deadlines, format: Format)
         @tags[row] == notice_tag(verdict) and @amounts[row] == verdict.amount
       }
     }
-  } by {
-    judge_keeps_the_rule(
-      min((old @amounts)[row], no_limit),
-      served,
-      deadlines.numbers[Int(@months[row])],
-      Int(@months[row]),
-      deadlines.rules,
-    )
   }
 
   claim every row in 0..batch.row_count {
@@ -355,7 +347,6 @@ fn record_of(paper: Paper, deadlines: Deadlines) -> Record {
     :charge(amount, _) => Record { tag: charge, month, amount: amount else no_limit }
     :notice(rent, served) => {
       (asked, deadline) = (rent else no_limit, deadlines.numbers[month])
-      proof judge_keeps_the_rule(asked, served, deadline, month, deadlines.rules)
       verdict = judge(asked, number_of(served), deadline)
       Record { tag: Int(notice_tag(verdict)), month, amount: verdict.amount }
     }

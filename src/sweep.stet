@@ -196,12 +196,4 @@ pub proof fn year_continues(
     alone([folder.years[year].caps], start.rent, asks, lane, at + 1)
       == estimate_after(folder.years, whole, 12 * year + at + 1)
   }
-
-  prove every at in 0..12 {
-    outcomes[at].allowed[lane] == allowed_in(folder.years, whole, 12 * year + at)
-  }
-
-  prove every at in 0..12 {
-    outcomes[at].overpaid[lane] == folder.overpaid(whole, 0, 12 * year + at + 1)
-  }
 }

@@ -69,12 +69,7 @@ pub inline fn Tape.add_words(edit self, words: [u32], count: Size) {
   claim @format == old @format and @words == old @words + words[..count]
 
   size = @words.size + count
-  spec before = @words
-  for vector in 0..count / 16 + 1 {
-    invariant 16 * vector <= words.size and @words == before + words[..16 * vector]
-
-    @words.extend(words[16 * vector..16 * vector + 16])
-  }
+  for vector in 0..count / 16 + 1 { @words.extend(words[16 * vector..16 * vector + 16]) }
 
   @words.truncate(size)
 }
@@ -159,8 +154,6 @@ proof fn first_record(records: Records, added: [Record]) {
   if records.are(added) and added.first() is some(first) {
     unpacks(format, first)
     prove added == [first] + added[1..]
-    prove records.words
-      == format.words_of(first) + added[1..].flat_map(record => format.words_of(record))
   }
 }
 

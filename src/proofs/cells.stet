@@ -26,10 +26,6 @@ proof fn reads_two(values: u32, bytes: [u8], at: Int) {
   require 0 <= at <= bytes.size - 2, are_digits(values)
   require values & 255 == bytes[at] ^ 48, values >> 8 & 255 == bytes[at + 1] ^ 48
   claim number_in(bytes, at, at + 2) == two_digits(values)
-
-  digits_are_bytes(values)
-  prove bytes[at] == (values & 255) + 48 and bytes[at + 1] == (values >> 8 & 255) + 48
-  unfold number_in(bytes, at, at + 2) 3
 }
 
 proof fn reads_year(half: u32, bytes: [u8], at: Int) {
@@ -38,7 +34,6 @@ proof fn reads_year(half: u32, bytes: [u8], at: Int) {
 
   digits_are_bytes(half ^ zeros)
   prove every k in 0..4 { bytes[at + k] == byte_of(half ^ zeros, k) + 48 }
-  unfold number_in(bytes, at, at + 4) 5
 }
 
 proof fn reads_year_month(word: u64, bytes: [u8], at: Int) {
@@ -46,7 +41,6 @@ proof fn reads_year_month(word: u64, bytes: [u8], at: Int) {
   claim year_month(word) < 12 * 10_000 and spells_month(bytes, at, year_month(word))
   claim two_digits(high_half(word) >> 8) == year_month(word) % 12 + 1
 
-  digits_are_bytes(low_half(word) ^ zeros)
   reads_year(low_half(word), bytes, at)
   reads_two((high_half(word) ^ zeros) >> 8 & 0xffff, bytes, at + 5)
   prove two_digits(high_half(word) >> 8) == two_digits((high_half(word) ^ zeros) >> 8 & 0xffff)
@@ -164,24 +158,13 @@ proof fn reads_amount(word: u64, size: u32, bytes: [u8], start: Int) {
       flips_back(bytes[end - 2])
       flips_back(bytes[end - 3])
       prove number_in(bytes, end - 2, end)
-          == 10 * digit_at(bytes, start, size, 6) + digit_at(bytes, start, size, 7) by {
-        unfold number_in(bytes, end - 2, end) 3
-      }
-
-      prove cents == 100 * leading(bytes, start, size, 5) + number_in(bytes, end - 2, end)
-      prove spells_cents(bytes, start, end, cents)
+        == 10 * digit_at(bytes, start, size, 6) + digit_at(bytes, start, size, 7)
     } else if is_point(digit_at(bytes, start, size, 6)) {
       leading_is_number(bytes, start, size, 6)
       flips_back(bytes[end - 2])
-      prove number_in(bytes, end - 1, end) == digit_at(bytes, start, size, 7) by {
-        unfold number_in(bytes, end - 1, end) 2
-      }
-
-      prove cents == 100 * leading(bytes, start, size, 6) + 10 * number_in(bytes, end - 1, end)
-      prove spells_cents(bytes, start, end, cents)
+      prove number_in(bytes, end - 1, end) == digit_at(bytes, start, size, 7)
     } else {
       leading_is_number(bytes, start, size, 8)
-      prove cents == 100 * leading(bytes, start, size, 8)
     }
   }
 }

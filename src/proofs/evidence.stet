@@ -148,8 +148,4 @@ proof fn month_is_quiet(page: Page, lane: Lane, folder: Folder, month: Int) {
   require gap_count(folder, month + 1) == gap_count(folder, month)
   require occupied_until(folder.stays, month + 1) != month + 1
   claim is_quiet(folder, month)
-
-  prove every stay in folder.stays { stay.start != month }
-  prove every stay in folder.stays { stay.end != month }
-  prove is_occupied(folder.stays, month) == is_occupied(folder.stays, month - 1)
 }

@@ -188,13 +188,6 @@ spec fn are_weighed(stays: [Stay], folder: Folder, first: Int, months: Int, coun
   }
 }
 
-proof fn ended_alike(stays: [Span], count: Int, other: Int, months: Int) {
-  require have_ended(stays, count, months), have_ended(stays, other, months)
-  claim count == other
-
-  prove count == other or stays[min(count, other)].end <= months
-}
-
 proof fn settled_beats_gaps(stay: Stay, folder: Folder) {
   require stay.is_settled(folder), stay.months.end <= folder.month_count()
   claim beats_gaps(stay.best_stake, folder, stay.months)
@@ -238,7 +231,6 @@ proof fn quiet_is_idle(folder: Folder, gap: Int, month: Int) {
   claim is_idle(high_trial(folder, gap)[month], high_trial(folder, gap)[month - 1])
 
   unfold doubt_in(folder, month)
-  unfold doubt_in(folder, month - 1)
 }
 
 // This is why the trials can skip the months with no change.
@@ -265,13 +257,7 @@ proof fn idle_months_repeat(
 
   if end > first + 1 {
     idle_months_repeat(folder, asks, since, first, end - 1, caps)
-    prove estimate_after(folder.years, asks, end)
-        == estimate_after(folder.years, asks, end - 1) by {
-      unfold estimate_after(folder.years, asks, end) 2
-    }
   }
-
-  prove max(folder.paid(end - 1) - allowed_in(folder.years, asks, end - 1), 0) == over
 }
 
 spec fn runs_on(
@@ -357,7 +343,6 @@ proof fn new_gaps_bear(folder: Folder, start: Start, at: Place) {
 
   claim doubt.notice == 0 or names(label_of(:notice, start, at), folder, doubt.notice)
 
-  unfold doubt_in(folder, start + at)
   prove label_of(:notice, start, at) >> 4 == 8 * (start + at) + Int(Kind.notice)
 }
 
@@ -372,24 +357,13 @@ proof fn gains_are_the_stay(folder: Folder, real: [Ask], trial: [Ask], at: Size)
     == folder.overpaid(trial, stay.start, stay.end) - folder.overpaid(real, stay.start, stay.end)
 
   since = last_end(folder.stays, at)
-  prove every month in since..stay.start { folder.paid(month) == 0 }
-  same_overpaid(folder, real, trial, since, stay.start)
   overpaid_splits(folder, real, 0, since, stay.end)
-  overpaid_splits(folder, real, since, stay.start, stay.end)
   overpaid_splits(folder, trial, since, stay.start, stay.end)
 }
 
 proof fn named_in_time(label: Label, folder: Folder, gap: Int, doubt_end: u32) {
   require names(label, folder, gap)
   claim evidence.begins_before(label, doubt_end) == (gap <= gap_count(folder, doubt_end))
-
-  month = Int(label >> 7)
-  prove month == Int(label >> 4) / 8
-  if month < doubt_end {
-    counts_grow(folder, month + 1, doubt_end)
-  } else {
-    counts_grow(folder, doubt_end, month)
-  }
 }
 
 spec fn is_new_trial(folder: Folder, gap: Int, since: Int, start: Int) -> Bool {
@@ -407,10 +381,6 @@ proof fn new_trial_follows(folder: Folder, gap: Int, since: Int, start: Int) {
   require gap > gap_count(folder, start), 0 <= since <= start <= folder.month_count()
   claim is_new_trial(folder, gap, since, start)
 
-  (low, high) = (low_trial(folder, gap), high_trial(folder, gap))
   trial_waits(folder, gap, start)
-  same_overpaid(folder, low, folder.least(), since, start)
-  same_overpaid(folder, high, folder.most(), since, start)
   overpaid_splits(folder, folder.least(), 0, since, start)
-  overpaid_splits(folder, folder.most(), 0, since, start)
 }
