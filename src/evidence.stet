@@ -7,6 +7,7 @@ import ./folder {
   Folder, Item, Paid, entered_for, highest, is_occupied, is_stated, last_fixing, paid_in,
 }
 import ./gaps { doubt_in, gap_count, is_gap, is_quiet, lacks, runner_up }
+import ./history { Base }
 import ./line_marks { with_bit }
 import ./money { Cents, no_limit }
 import ./rules { Month, Rules, Span, Year }
@@ -327,21 +328,6 @@ pub spec fn Reading.shows_gaps(self, at: Place, lane: Lane, folder: Folder, mont
     and (has_bit32(@changes[lane], at) or @is_quiet(at, lane, folder, month))
 }
 
-spec fn gaps_hold(gaps: Gaps, lane: Lane, folder: Folder, month: Int) -> Bool {
-  numbers_hold(gaps, lane, folder, month)
-    and labels_hold(gaps, lane, folder, month)
-    and amounts_hold(gaps, lane, folder, month)
-}
-
-spec fn Reading.is_quiet(self, at: Place, lane: Lane, folder: Folder, month: Int) -> Bool {
-  at > 0 and is_quiet(folder, month) and keeps_names(@gaps[at], @gaps[at - 1], lane)
-}
-
-spec fn keeps_names(gaps: Gaps, before: Gaps, lane: Lane) -> Bool {
-  gaps.fixing_label[lane] >> 4 == before.fixing_label[lane] >> 4
-    and gaps.unseen_label[lane] >> 4 == before.unseen_label[lane] >> 4
-}
-
 // Reads the rule year that begins with `start`, and leaves its pages blank. Years go in order.
 pub simd fn Evidence.read(edit self, start: Start, year: Year, edit reading: Reading) {
   proved require @next_month == start, start % 12 == 0
@@ -361,23 +347,19 @@ pub simd fn Evidence.read(edit self, start: Start, year: Year, edit reading: Rea
   }
 
   var facts = @facts, gaps = Gaps {}, before = Found {}, changes = [u32(1); lanes]
-  var last_base = Asks {}.base
+  var last_base: [Base; lanes] = [0; lanes]
   edit pages = @pages[start..start + 12]
   spec unread = pages
   for at in 0..12 {
     invariant every done in 0..at { pages[done] == Page {} }
     invariant every later in at..12 { pages[later] == unread[later] }
     invariant every lane: Lane { facts_hold(facts, lane, @folders[lane], start + at) }
-    invariant every done in 0..at {
-      every lane: Lane { reading.shows(done, lane, @folders[lane], start + done) }
-    }
-
     invariant every lane: Lane {
       facts.gap_count[lane] == gap_count(@folders[lane], start + at)
     }
 
     invariant every lane: Lane {
-      has_bit32(changes[lane], 0) and every k in 12..32 { not has_bit32(changes[lane], k) }
+      has_read(reading, changes[lane], lane, @folders[lane], start, at)
     }
 
     invariant if at == 0 {
@@ -386,18 +368,6 @@ pub simd fn Evidence.read(edit self, start: Start, year: Year, edit reading: Rea
       gaps == reading.gaps[at - 1] and every lane: Lane {
         found_holds(before, lane, @folders[lane], start + at - 1)
           and last_base[lane] == @folders[lane].most_in(start + at - 1).base
-      }
-    }
-
-    invariant every done in 0..at {
-      every lane: Lane {
-        gaps_hold(reading.gaps[done], lane, @folders[lane], start + done)
-      }
-    }
-
-    invariant every done in 0..at {
-      every lane: Lane {
-        has_bit32(changes[lane], done) or reading.is_quiet(done, lane, @folders[lane], start + done)
       }
     }
 
@@ -426,55 +396,21 @@ pub simd fn Evidence.read(edit self, start: Start, year: Year, edit reading: Rea
     earlier = facts.gap_count
     gaps.number(edit facts.gap_count, before, found, @folders, proof_only(start + at))
     gaps.label(before, found, start, at, @folders)
-
-    // After a base rent, a run of other notices has a new ceiling to reach.
-    (notices, next) = (page.under(:notice), u32(start + at + 1))
-    var known_paid: Row = [0; lanes]
-    spec marked = changes
-    for lane in 0..lanes {
-      entered = found.listed[lane] | notices[lane] | page.paid[lane] | page.most_charges[lane]
-      new_gaps = facts.gap_count[lane] ^ earlier[lane]
-      is_change = (entered | new_gaps | last_base[lane] != 0) | (facts.occupied_until[lane] == next)
-      changes[lane] = with_bit(changes[lane], at, is_change)
-      is_known = (facts.paid[lane] != no_limit) & (facts.occupied_until[lane] > next)
-      known_paid[lane] = if is_known { facts.paid[lane] } else { 0 }
-    }
-
+    mark_changes(edit changes, start, at, page, found, facts, earlier, last_base, @folders)
     prove every lane: Lane {
-      every k in 0..32 {
-        k == at or has_bit32(changes[lane], k) == has_bit32(marked[lane], k)
-      }
-    }
-
-    prove every lane: Lane {
-      if not has_bit32(changes[lane], at) {
-        at > 0
-          and found.listed[lane] == 0
-          and notices[lane] == 0
-          and page.paid[lane] == 0
-          and page.most_charges[lane] == 0
-          and facts.gap_count[lane] == earlier[lane]
-          and last_base[lane] == 0
-          and facts.occupied_until[lane] != next
-      }
-    }
-
-    prove every lane: Lane {
-      if not has_bit32(changes[lane], at) {
-        is_quiet(@folders[lane], start + at) and keeps_names(gaps, last_gaps, lane)
-      }
-    } by {
-      month_is_quiet(page, lane, @folders[lane], start + at)
-    }
-
-    prove every lane: Lane { known_paid[lane] == @folders[lane].paid(start + at) } by {
-      untils_cover(@folders[lane], start + at)
+      has_bit32(changes[lane], at) or keeps_names(gaps, last_gaps, lane)
     }
 
     reading.least[at] = low
     reading.most[at] = high
     reading.paid[at] = facts.paid
-    reading.known_paid[at] = known_paid
+    reading.known_paid[at] = facts.known_paid(u32(start + at))
+    prove every lane: Lane {
+      reading.known_paid[at][lane] == @folders[lane].paid(start + at)
+    } by {
+      untils_cover(@folders[lane], start + at)
+    }
+
     reading.gaps[at] = gaps
     (before, last_base) = (found, high.base)
     pages[at].clear()
@@ -483,6 +419,79 @@ pub simd fn Evidence.read(edit self, start: Start, year: Year, edit reading: Rea
   (@facts, @next_month) = (facts, proof_only(start + 12))
   reading.gap_count = facts.gap_count
   reading.changes = changes
+}
+
+// Marks this month in each lane where it could come out differently from the one before. After a
+// base rent, a run of other notices has a new ceiling to reach.
+inline fn mark_changes(
+  edit changes: [u32; lanes],
+  start: Start,
+  at: Place,
+  page: Page,
+  found: Found,
+  facts: Facts,
+  last_count: [Number; lanes],
+  last_base: [Base; lanes],
+  folders: ProofOnly<List<Folder>>,
+) {
+  spec month = start + at
+  proved require folders.size == lanes,
+    every lane: Lane {
+      folder = folders[lane]
+      folder.has_stays_in_order()
+        and page_holds(page, lane, folder, month)
+        and found_holds(found, lane, folder, month)
+        and facts_hold(facts, lane, folder, month + 1)
+        and facts.gap_count[lane] == gap_count(folder, month + 1)
+        and last_count[lane] == gap_count(folder, month)
+        and has_bit32(changes[lane], 0)
+        and (at == 0 or last_base[lane] == folder.most_in(month - 1).base)
+    }
+
+  claim every lane: Lane {
+    every k in 0..32 {
+      has_bit32(changes[lane], k) == has_bit32((old changes)[lane], k)
+        or (k == at and has_bit32(changes[lane], k))
+    }
+  }
+
+  claim every lane: Lane {
+    if not has_bit32(changes[lane], at) { is_quiet(folders[lane], month) }
+  } by {
+    month_is_quiet(page, lane, folders[lane], month)
+  }
+
+  (notices, next) = (page.under(:notice), u32(start + at + 1))
+  for lane in 0..lanes {
+    entered = found.listed[lane] | notices[lane] | page.paid[lane] | page.most_charges[lane]
+    new_gaps = facts.gap_count[lane] ^ last_count[lane]
+    is_change = (entered | new_gaps | last_base[lane] != 0) | (facts.occupied_until[lane] == next)
+    changes[lane] = with_bit(changes[lane], at, is_change)
+  }
+
+  prove every lane: Lane {
+    if not has_bit32(changes[lane], at) {
+      at > 0
+        and found.listed[lane] == 0
+        and notices[lane] == 0
+        and page.paid[lane] == 0
+        and page.most_charges[lane] == 0
+        and facts.gap_count[lane] == last_count[lane]
+        and last_base[lane] == 0
+        and facts.occupied_until[lane] != next
+    }
+  }
+}
+
+// Nothing counts as paid outside a stay.
+inline fn Facts.known_paid(self, month: u32) -> Row {
+  var amounts: Row = [0; lanes]
+  for lane in 0..lanes {
+    is_known = (@paid[lane] != no_limit) & (@occupied_until[lane] > month + 1)
+    amounts[lane] = if is_known { @paid[lane] } else { 0 }
+  }
+
+  amounts
 }
 
 inline fn Facts.update(edit self, page: Page) {

@@ -133,6 +133,39 @@ spec fn amounts_hold(gaps: Gaps, lane: Lane, folder: Folder, month: Int) -> Bool
     and gaps.most_without_notice[lane] == doubt.most_without_notice
 }
 
+spec fn gaps_hold(gaps: Gaps, lane: Lane, folder: Folder, month: Int) -> Bool {
+  numbers_hold(gaps, lane, folder, month)
+    and labels_hold(gaps, lane, folder, month)
+    and amounts_hold(gaps, lane, folder, month)
+}
+
+spec fn Reading.is_quiet(self, at: Place, lane: Lane, folder: Folder, month: Int) -> Bool {
+  at > 0 and is_quiet(folder, month) and keeps_names(@gaps[at], @gaps[at - 1], lane)
+}
+
+spec fn keeps_names(gaps: Gaps, before: Gaps, lane: Lane) -> Bool {
+  gaps.fixing_label[lane] >> 4 == before.fixing_label[lane] >> 4
+    and gaps.unseen_label[lane] >> 4 == before.unseen_label[lane] >> 4
+}
+
+// Whether one lane has the first so many months of the year that begins with `start`.
+spec fn has_read(
+  reading: Reading,
+  changes: u32,
+  lane: Lane,
+  folder: Folder,
+  start: Int,
+  months: Int,
+) -> Bool {
+  has_bit32(changes, 0)
+    and (every k in 12..32 { not has_bit32(changes, k) })
+    and every at in 0..min(months, 12) {
+      reading.shows(at, lane, folder, start + at)
+        and gaps_hold(reading.gaps[at], lane, folder, start + at)
+        and (has_bit32(changes, at) or reading.is_quiet(at, lane, folder, start + at))
+    }
+}
+
 proof fn labels_read_back(start: Start, at: Place, held: Label) {
   claim every kind: Kind {
     label_of(kind, start, at) >> 4 == 8 * (start + at) + Int(kind)
