@@ -16,6 +16,8 @@ someone who knows the local law.
    with a blank amount. A charge with no row can make an overcharge look definite.
 5. **What makes a document matter most?** The most money of that household's that finding it could
    settle, in either side's favor.
+6. **Can a lease that has no row begin in the middle of a stay?** Not here. If a renewal or a new
+   roommate earned a vacancy increase, and nobody enters it, an overcharge can look definite.
 
 ## Rules that must always hold
 1. An overcharge is called definite only when it exceeds even the high estimate.
@@ -37,6 +39,8 @@ someone who knows the local law.
 - An estimate of 10,000,000.00 or more is shown as `no limit`.
 - Of documents that could settle the same amount, the one that starts latest is named. That amount is
   0.00 when it would take several documents to settle anything.
+- If those also start in the same month, a base rent comes first, and then a notice, a lease, a
+  charge, other notices and other leases.
 - A household with no money in doubt isn't given a document.
 - A month outside the rule years is refused, except for the `until` of a charge or a statement.
 - A paper for an apartment with no payments is refused, since its name may be misspelled. Names have

@@ -77,28 +77,56 @@ To rank the documents, the program tries each at both extremes, with the others 
 that could make the most of a household's money definite, or clear the most, matters most.
 
 ## What's proved, and what's tested
-Proved, for every input:
-- A ledger line shows a definite overcharge exactly when more was paid than its high estimate, and
-  for just the difference. With the possible one, that adds up to what was paid above the low estimate.
-- From the rent and the total that a rule year starts with, the vector loop gives each apartment the
-  rent that the one-apartment rules give it, and adds exactly what was paid above that to its total.
-- In that loop, a month's charges are added to that month only, up to the limit, and have no effect on
-  the rent that increases apply to.
-- In those rules, a notice or a lease never takes the rent above its year's cap, or above what it asks.
-- In those rules, over any number of years, lowering what the papers ask for never leads to a higher
-  rent.
-- The months that a charge is given end by its end date, and within the months that the rules allow.
+The proofs are about runs that finish. They don't show that the program never panics.
 
-Only tested: reading and packing the files, notice periods, working out what's missing, adding up each
-month's charges, putting papers into the loop's lanes, starting each year where the last one ended,
-taking ledgers and each household's totals out, choosing the document and what it could settle, and
-printing. For those, generated histories are compared to the cent with a plain version
+**Proved, from an apartment's loaded rows to its ledger's numbers,** for any rows and any rules:
+- Each month's low and high estimate is what the one-apartment rules give over the whole history, if
+  every missing paper says the least or the most that it could.
+- Whatever the missing papers say, the allowed rent is between the two estimates, from the first
+  move-in to the end of the last stay. The estimates never cross.
+- A household's definite total is just what it's known to have paid above the high estimate during its
+  stay, and its possible total is the rest of what it paid above the low one. So it's owed at least
+  the first, and at most the two together.
+- A ledger's lines have each month's amounts, and add up to those totals. A line shows a definite
+  overcharge exactly when more was paid than its high estimate, and for just the difference.
+- In a year with no base rent or market lease, the rent stays within the year's cap, however many
+  notices and leases there are. With no lease, that's the cap for notices.
+- A charge's months end by its end date, and within the months that the rules allow. Outside them,
+  both estimates are just what they'd be if it had never existed, so it never compounds.
+- A notice that was served late is entered as asking for nothing, and such a notice leaves both
+  estimates as they'd be without it.
+- The document that's named is a missing one, of the kind and the first month that's given. "Could
+  settle" is just what trying it at both extremes gives, and no other could settle more.
+
+Those take "What counts as missing" as the whole of what's missing, so they don't cover a charge or an
+order with no row, or a lease with no row in the middle of a stay. The rules that they refer to are
+written out in src/history.stet, src/folder.stet and src/gaps.stet. Those share the arithmetic in
+src/estimate.stet and src/money.stet with the program, which has claims of its own, and the plain
+version doesn't use it.
+
+**Proved, of parts of reading the files:**
+- When the vector loops accept a row, it has just the kind, the months, the amount and the date that
+  its cells spell, given where those cells are.
+- Records that are added to a tape come back with the same months and amounts, in the same order.
+
+**Checked on every run,** which stops with a panic otherwise: that a household with money in doubt has
+a document to name, and that an apartment's stays are in order and within the rule years.
+
+**Only tested:**
+- Reading the rules, cutting the files into cells, names, unusual spellings, and refusing mistakes.
+- Which records go on a tape for which apartment, gathering rows that aren't together, and loading an
+  apartment's records into its lane.
+- Pairing names with ledgers, choosing whose to print, and printing.
+- Which of two documents is named in a tie, and the last month that's given for unseen papers.
+
+For those, generated histories' ledgers and summaries are compared to the cent with a plain version
 (test/plain.stet), and histories whose papers are then lost have to keep their true rent between the
-estimates. The quick readers are compared with the plain ones on generated files, with odd spellings
-and mistakes. That no line's low estimate is above its high one is checked on every run.
+estimates. That the program matches the plain version is itself only tested. The quick readers are
+compared with the plain ones on generated files, with odd spellings, damaged bytes and mistakes. If a
+quick reader ever refuses a sound file, the plain one reads it instead.
 
 test/large.stet runs the built program on 100,000 apartments over 25 years (9 million rows), and
-compares every 97th apartment with the plain version.
+compares every 97th apartment with the plain version. test/run.sh runs it on 10,000 rule years.
 
 ## Speed
 bench/city.stet writes a whole city's files: 200,000 apartments over 20 years, in 536 MB of CSV.
