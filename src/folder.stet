@@ -304,6 +304,7 @@ pub proof fn truth_is_between(folder: Folder, truth: [Truth], month: Size) {
     month_is_between(folder, at, truth[at])
   }
 
+  // The opening month puts the three histories in order, whatever came before it.
   month_is_between(folder, opening, truth[opening])
 
   // The same argument holds on either side of the truth.

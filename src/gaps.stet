@@ -434,5 +434,4 @@ proof fn differs_within(
   overpaid_splits(folder, asks, stay.start, start, stay.end)
   overpaid_splits(folder, asks, start, end, stay.end)
   overpaid_splits(folder, others, stay.start, start, stay.end)
-  overpaid_splits(folder, others, start, end, stay.end)
 }

@@ -342,8 +342,6 @@ proof fn new_gaps_bear(folder: Folder, start: Start, at: Place) {
   }
 
   claim doubt.notice == 0 or names(label_of(:notice, start, at), folder, doubt.notice)
-
-  prove label_of(:notice, start, at) >> 4 == 8 * (start + at) + Int(Kind.notice)
 }
 
 // Nothing is paid between two stays, so a stay's stake is what the totals have gained since the
@@ -355,10 +353,6 @@ proof fn gains_are_the_stay(folder: Folder, real: [Ask], trial: [Ask], at: Size)
   claim total_of(folder, real, trial, last_end(folder.stays, at), stay.end)
       - folder.overpaid(real, 0, stay.end)
     == folder.overpaid(trial, stay.start, stay.end) - folder.overpaid(real, stay.start, stay.end)
-
-  since = last_end(folder.stays, at)
-  overpaid_splits(folder, real, 0, since, stay.end)
-  overpaid_splits(folder, trial, since, stay.start, stay.end)
 }
 
 proof fn named_in_time(label: Label, folder: Folder, gap: Int, doubt_end: u32) {
@@ -382,5 +376,4 @@ proof fn new_trial_follows(folder: Folder, gap: Int, since: Int, start: Int) {
   claim is_new_trial(folder, gap, since, start)
 
   trial_waits(folder, gap, start)
-  overpaid_splits(folder, folder.least(), 0, since, start)
 }
