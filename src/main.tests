@@ -87,6 +87,18 @@ test "a mistake is reported with its file and line, and no ledger is printed" wi
   })
 }
 
+test "a file that's empty, or has a row in place of its header, is a mistake" with scenarios {
+  with_tool(() => {
+    for text in ["", "4B,base,2020-01,,1000,\n"] {
+      write_file("papers", text)
+      expect run_command("rules payments papers") == CommandResult {
+        exit_code: 1,
+        stderr: "rentcheck: papers:1: apartment: there's no column with this name\n",
+      }
+    }
+  })
+}
+
 test "a file that can't be read, or a wrong command line, exits with 2" with scenarios {
   with_tool(() => {
     expect run_command("rules payments x")
