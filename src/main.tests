@@ -99,6 +99,48 @@ test "a file that's empty, or has a row in place of its header, is a mistake" wi
   })
 }
 
+table Input | header: Str             | row: Str {
+  rules     | samples.rules_header    | "2020-01,3,30,10,55,24"
+  payments  | samples.payments_header | "4B,Lee,2020-01,2020-12,1000"
+  papers    | samples.papers_header   | "4B,base,2020-01,,1000,"
+}
+
+// Writes the columns whose bits are set in `kept`, with or without a row.
+fn Input.written(self, kept: u8, has_row: Bool, ending: Str) -> Text {
+  lines: List<Text> = if has_row { [@header.trim_end(), @row] } else { [@header.trim_end()] }
+  lines
+      .map(line => {
+        var cells = List<Text>()
+        for at, cell in line.split(',').list() {
+          if kept >> at & 1 == 1 { cells.push(cell) }
+        }
+
+        cells.join(",")
+      })
+      .join("\n")
+    + ending
+}
+
+test "a file is read only if it has all of its columns, with or without rows" (lost: u8)
+    with scenarios {
+  input = each(Input.all)
+  (kept, has_row, ending) = (each(255, ~lost, 0), each(false, true), each("", "\n", "\r\n\r\n"))
+  text = input.written(kept, has_row, ending)
+  is_sound = text == input.written(255, has_row, ending) and (has_row or input is not :rules)
+  with_tool(() => {
+    write_file("payments", Input.payments.written(255, true, ""))
+    write_file("papers", samples.papers_header)
+    write_file(input.name, text)
+    result = run_command("rules payments papers")
+    if is_sound {
+      expect result.exit_code == 0
+    } else {
+      expect result.exit_code == 1 and result.stdout == ""
+      expect result.stderr.starts_with("rentcheck: {input.name}:")
+    }
+  })
+}
+
 test "a file that can't be read, or a wrong command line, exits with 2" with scenarios {
   with_tool(() => {
     expect run_command("rules payments x")
