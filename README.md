@@ -29,8 +29,9 @@ CSV row for each household instead. It exits with 1 for a mistake in a file, whi
 line, with 2 for a wrong command line or a file that it can't read, and with 3 if output was lost.
 
 ## The three files
-They're CSV with a header, as in example/. Extra columns are ignored. Months look like `2021-07`, and
-`until` includes its month. Amounts go up to 9999999.99, and percentages up to 100.
+They're CSV with a header, as in example/, which they need even if they have no rows. Extra columns
+are ignored. Months look like `2021-07`, and `until` includes its month. Amounts go up to 9999999.99,
+and percentages up to 100.
 
 **Rules** has a row for each rule year, in order. A rule year can start in any month.
 

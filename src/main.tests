@@ -88,13 +88,16 @@ test "a mistake is reported with its file and line, and no ledger is printed" wi
 }
 
 test "a file that's empty, or has a row in place of its header, is a mistake" with scenarios {
+  message = "rentcheck: papers:1: apartment: there's no column with this name"
   with_tool(() => {
-    for text in ["", "4B,base,2020-01,,1000,\n"] {
-      write_file("papers", text)
-      expect run_command("rules payments papers") == CommandResult {
-        exit_code: 1,
-        stderr: "rentcheck: papers:1: apartment: there's no column with this name\n",
-      }
+    write_file("papers", "")
+    expect run_command("rules payments papers")
+      == CommandResult { exit_code: 1, stderr: "{message}\n" }
+
+    write_file("papers", "4B,base,2020-01,,1000,\n")
+    expect run_command("rules payments papers") == CommandResult {
+      exit_code: 1,
+      stderr: "{message} (no field matches '4B' or 'base' or '2020-01' or some more)\n",
     }
   })
 }

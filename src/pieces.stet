@@ -25,12 +25,7 @@ pub fn Piece.each_row<T: csv.Csv + Owned>(
   handle: fn(take T) fails Mistake | Refused,
 ) {
   text = @header + (@bytes[start..end].utf8() else fail Refused {})
-  {
-    var reader = csv.named_reader(text, ',')
-    while reader.next() { handle(reader.decode<T>(sheet.record_options)) }
-  } catch _ {
-    fail Refused {}
-  }
+  sheet.each_record<T>(text, (take row, _) => handle(row)) catch _ { fail Refused {} }
 }
 
 pub type Contents = text(Str) | file(read io.File)
