@@ -39,6 +39,16 @@ test "the summary has a row for each household" with scenarios {
   })
 }
 
+test "a household with unknown payments is told that receipts could change its totals"
+    with scenarios {
+  with_tool(() => {
+    write_file("payments", example_payments.replace("2021-03,824", "2021-03,"))
+    expect run_command("rules payments papers --household Lee").stdout.ends_with(
+      "No missing document would change these totals, except receipts for the unknown months.\n\n"
+    )
+  })
+}
+
 test "a name can't run as a formula in the summary" with scenarios {
   with_tool(() => {
     write_file("payments", example_payments.replace("Lee", `"=Lee, Ann"`))
