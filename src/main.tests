@@ -2,6 +2,7 @@
 import random
 import server/scenarios { CommandResult, run_command, start_command, write_file }
 import /test/invent
+import /test/plain { History, Paper, Stay, Year }
 import /test/texts
 import ./samples
 
@@ -257,4 +258,57 @@ fn compare_with_plain(seed: u64) {
     expect run_command("--summary rules payments papers").stdout
       == report.summary_header + rows.map(row => "{row}\n").join("")
   })
+}
+
+// This doesn't use the plain version's ledgers. It finds what was lost, and runs the program again.
+test "what a ledger says wouldn't change its totals doesn't change them" (seed: u64)
+    with scenarios {
+  var rng = random.new(seed)
+  years = invent.years(edit rng, rng.between(1, 4))
+  apartments = List.filled_by(10, _ => invent.apartment(edit rng, years))
+  complete = Paper { kind: :statement, from: 0, until: 12 * years.size - 1, amount: none }
+  found = apartments.map(each => History { ..each.held, papers: each.true_papers + [complete] })
+  with_tool(() => {
+    with_papers = endings(years, found)
+    with_everything = endings(years, found.map(with_high_receipts))
+    for at, ending in endings(years, apartments.map(each => each.held)) {
+      if not ending.advice.starts_with("No missing document") { continue }
+      expect with_papers[at].totals == ending.totals
+      if not ending.advice.contains("except receipts") {
+        expect with_everything[at].totals == ending.totals
+      }
+    }
+  })
+}
+
+// Fills in each unknown payment with the largest amount that can be entered.
+fn with_high_receipts(history: History) -> History {
+  stays = history.stays.map(stay => Stay {
+    ..stay,
+    paid: stay.paid.map(paid => some(paid else (plain.unlimited - 1))),
+  })
+
+  History { ..history, stays }
+}
+
+// A ledger's two lines of totals, and the line after them.
+data Ending { totals: Text, advice: Text }
+
+fn endings(years: [Year], histories: [History]) -> List<Ending> {
+  var files = texts.Files {}, found = List<Ending>()
+  for number, history in histories { files.add(number, history) }
+  write_file("rules", texts.rules(years))
+  write_file("payments", files.payments)
+  write_file("papers", files.papers)
+  result = run_command("rules payments papers")
+  expect result.exit_code == 0
+
+  lines = result.stdout.lines()
+  for at, line in lines {
+    if line.starts_with("Definite overcharge") {
+      found.push(Ending { totals: line + lines[at + 1], advice: lines[at + 2] })
+    }
+  }
+
+  found
 }
