@@ -41,7 +41,8 @@ someone who knows the local law.
   0.00 when it would take several documents to settle anything.
 - If those also start in the same month, a base rent comes first, and then a notice, a lease, a
   charge, other notices and other leases.
-- A household with no money in doubt isn't given a document.
+- A household with no money in doubt isn't given a document. If some of its payments are unknown, its
+  ledger says that receipts could still change the totals.
 - A month outside the rule years is refused, except for the `until` of a charge or a statement.
 - A paper for an apartment with no payments is refused, since its name may be misspelled. Names have
   to match exactly, apart from spaces around them.

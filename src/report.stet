@@ -33,7 +33,12 @@ pub simd fn Printer.add_ledger(self, edit out: Output, ledger: Ledger) {
   add_name(edit out, ledger.household)
   out.add(" (amounts for each month)\n")
   out.add(headings)
-  ledger.each_line(line => @add_line(edit out, line))
+  var lacks_receipts = false
+  ledger.each_line(line => {
+    @add_line(edit out, line)
+    if line.paid is none { lacks_receipts = true }
+  })
+
   out.add("Definite overcharge in all: ")
   out.add_amount(ledger.totals.definite, '\n')
   out.add("Possible overcharge besides, depending on missing papers: ")
@@ -45,7 +50,9 @@ pub simd fn Printer.add_ledger(self, edit out: Output, ledger: Ledger) {
     out.add_amount(lead.stake, '\n')
     out.add("\n")
   } else {
-    out.add("No missing document would change these totals.\n\n")
+    out.add("No missing document would change these totals")
+    if lacks_receipts { out.add(", except receipts for the unknown months") }
+    out.add(".\n\n")
   }
 }
 

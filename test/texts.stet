@@ -97,6 +97,10 @@ fn ledger_lines(ledger: Ledger, first_month: Int) -> List<Text> {
   if ledger.lead is some(lead) {
     lines.push("Missing document that matters most: {name_of(lead.document)}")
     lines.push("By itself it could settle: {decimal(lead.stake)}")
+  } else if ledger.months.any(month => month.paid is none) {
+    lines.push(
+      "No missing document would change these totals, except receipts for the unknown months."
+    )
   } else {
     lines.push("No missing document would change these totals.")
   }
