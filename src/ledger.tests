@@ -123,6 +123,13 @@ test "of a charge and unseen notices that matter equally, the charge is the lead
     == ["charge 11 1000"]
 }
 
+test "a charge that ended before the move-in isn't the lead, even in a tie at 0.00" {
+  stays = "A,Lee,2020-01,2022-03,1000\nA,Okafor,2022-04,2022-12,1050.50"
+  file = base + "A,notice,2022-01,,1050,2021-09-01\nA,lease,2022-04,,1050,\n"
+  expect leads_of(stays, file) == ["none", "other_notices 24 0"]
+  expect leads_of(stays, file + "A,charge,2022-02,2022-03,,") == ["none", "other_notices 24 0"]
+}
+
 test "a run of unseen leases is named with all of its months" {
   stays = "A,Lee,2020-01,2020-02,1000\nA,Okafor,2020-08,2020-08,1100"
   lead = ledgers_of(stays, base + "A,lease,2020-08,,1000,")[1].lead
