@@ -32,8 +32,10 @@ pub spec fn beats_gaps(amount: Int, folder: Folder, stay: Span) -> Bool {
   every gap: Int { gap < 1 or stake(folder, gap, stay) <= amount }
 }
 
+// A charge only adds to the rent, so one that could settle nothing by itself is no help with other
+// documents either.
 pub spec fn Lead.is_charge_of(self, folder: Folder, stay: Span) -> Bool {
-  @kind is :charge and any charge in folder.charges {
+  @kind is :charge and @stake > 0 and any charge in folder.charges {
     charge.is_gap()
       and @months.start == charge.start
       and @stake == charge_stake(folder, charge, stay)
