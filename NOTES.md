@@ -38,7 +38,7 @@ someone who knows the local law.
 - A statement doesn't rule out the lease of a household that's known to have moved in.
 - An estimate of 10,000,000.00 or more is shown as `no limit`.
 - Of documents that could settle the same amount, the one that starts latest is named. That amount is
-  0.00 when it would take several documents to settle anything.
+  0.00 when it would take several documents to settle anything, and then a charge is never named.
 - If those also start in the same month, a base rent comes first, and then a notice, a lease, a
   charge, other notices and other leases.
 - A household with no money in doubt isn't given a document. If some of its payments are unknown, its

@@ -489,6 +489,7 @@ inline fn Block.lead(self, lane: Lane, at: Size, local_rules: Rules) -> Lead {
     }
 
     stake = @stake_of(charge, lane, stay, local_rules)
+    if stake == 0 { continue }
     months = Span { start: charge.start, end: charge.most.end }
     best = leads.better(best, Lead { kind: :charge, months, stake })
   }

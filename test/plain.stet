@@ -174,11 +174,7 @@ fn is_worth_finding(years: [Year], history: History, document: Document) -> Bool
       asked[0] != asked[1] and not history.has(:base, most.from)
     }
     :lease => least.amount != most.amount and not history.has(:base, most.from)
-    :charge => {
-      months_left = min(year.charge_months, 12 * years.size - most.from)
-      (months_left > 0 and least.amount != most.amount)
-        or (months_left > 1 and least.until != most.until)
-    }
+    :charge => least != most
     :base | :statement => least.amount != most.amount
   }
 }
@@ -215,7 +211,9 @@ fn best_lead(stay: Stay, low: [Int], high: [Int], trials: [Trial]) -> Lead? {
     ),
   })
 
-  candidates.max_by(lead => {
+  // A notice may only matter together with others, but a charge matters by itself or not at all.
+  useful = candidates.filter(lead => lead.stake > 0 or lead.document.most[0].kind != :charge)
+  useful.max_by(lead => {
     first = lead.document.most[0]
     (lead.stake, first.from, not lead.document.is_unseen, -Int(first.kind))
   })
