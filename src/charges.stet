@@ -47,7 +47,10 @@ pub fn Charge.new(start: Month, amount: Cents?, end: Month?, local_rules: Rules)
     }
   }
 
-  claim if amount is not none and end is not none { result.least == result.most }
+  // The readings differ only in what's lost, so they put no more money in doubt than they have to.
+  claim if amount is some(known) { result.least.amount == known and result.most.amount == known }
+  claim if end is not none { result.least.end == result.most.end }
+  claim result.least.end > start or longest == 0
 
   latest = min(start + local_rules.year_of(start).charge_months, local_rules.month_count())
   Charge {

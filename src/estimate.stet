@@ -19,6 +19,12 @@ pub inline fn Estimate.starting_at(rent: Cents, caps: Caps) -> Estimate {
   claim result.notice_ceiling * 10_000 <= rent * (10_000 + caps.by_notice)
   claim result.lease_ceiling * 10_000 <= rent * (10_000 + caps.by_lease)
 
+  // No lawful increase is left out, or a rent within its cap could look like an overcharge.
+  claim every asked: Cents {
+    (asked * 10_000 > rent * (10_000 + caps.by_notice) or asked <= result.notice_ceiling)
+      and (asked * 10_000 > rent * (10_000 + caps.by_lease) or asked <= result.lease_ceiling)
+  }
+
   Estimate {
     rent,
     notice_ceiling: raised(rent, caps.by_notice),
