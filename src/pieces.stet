@@ -25,7 +25,13 @@ pub fn Piece.each_row<T: csv.Csv + Owned>(
   handle: fn(take T) fails Mistake | Refused,
 ) {
   text = @header + (@bytes[start..end].utf8() else fail Refused {})
-  sheet.each_record<T>(text, (take row, _) => handle(row)) catch _ { fail Refused {} }
+  {
+    if start == 0 { sheet.check_header<T>(@header) }  // Once for each piece is enough.
+    var reader = csv.named_reader(text, ',')
+    while reader.next() { handle(reader.decode<T>(sheet.record_options)) }
+  } catch _ {
+    fail Refused {}
+  }
 }
 
 pub type Contents = text(Str) | file(read io.File)

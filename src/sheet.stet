@@ -8,17 +8,6 @@ pub data Mistake { line: Int, message: Text }
 pub const record_options = csv.RecordOptions { trim_cells: true }
 
 // Columns are found by name, so a union can keep others beside them, such as notes.
-pub fn each_record<T: csv.Csv + Owned, E>(text: Str, handle: fn(take T, Int) fails E) {
-  var reader = csv.named_reader(text, ','), has_rows = false
-  while reader.next() {
-    handle(reader.decode<T>(record_options), reader.line)
-    has_rows = true
-  }
-
-  // A reader only looks for the columns as it decodes a row, but this checks a header by itself.
-  if not has_rows { _ = csv.decode<T>(text, ',', record_options) }
-}
-
 // `handle` gets each row and its line, as if `text` began on `first_line`.
 pub fn each_row<T: csv.Csv + Owned>(
   text: Str,
@@ -27,7 +16,11 @@ pub fn each_row<T: csv.Csv + Owned>(
 ) {
   offset = first_line - 1
   {
-    each_record<T>(text, (take row, line) => handle(row, line + offset))
+    check_header<T>(text)
+    var reader = csv.named_reader(text, ',')
+    while reader.next() {
+      handle(reader.decode<T>(record_options), reader.line + offset)
+    }
   } catch e {
     fail match e {
       csv.ParseError(error) => Mistake {
@@ -38,6 +31,12 @@ pub fn each_row<T: csv.Csv + Owned>(
       Mistake(mistake) => mistake
     }
   }
+}
+
+// Fails unless the first row names all of T's columns. A reader only looks for them as it decodes a
+// row, so it would accept any file that has none.
+pub fn check_header<T: csv.Csv + Owned>(text: Str) {
+  _ = csv.decode<T>(text[..header_size(text)], ',', record_options)
 }
 
 // Reads pieces of the file on all cores. `convert` returns a row's key, and what to file under it.

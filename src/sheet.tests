@@ -51,3 +51,10 @@ test "pieces give the same rows, lines and first mistake as the whole" (
   text = start.text + entries.map(entry => entry.text).join("")
   expect read_in_pieces(text, Int(size) % 20 + 1) == read_whole(text)
 }
+
+test "a header's mistake is on its own line, and comes before any row's" {
+  text = Start.unclosed.text + "a\",4\n\n\na\",4\n"
+  expect read_whole(text).starts_with("1: key: there's no column with this name")
+  expect read_in_pieces(text, 1) == read_whole(text)
+  expect read_whole("key\na\n") == "1: value: there's no column with this name"
+}

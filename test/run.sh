@@ -53,7 +53,7 @@ expect_text out 'B,Lee,0000-01,9999-12,0.00,1199999998800.00,the registration or
 expect_text out 'fixes the rent for 0000-01,1199999998800.00'
 
 expect_exit 1 "$PROGRAM" "$example/rules.csv" "$example/papers.csv" "$example/payments.csv"
-expect_text err 'papers.csv:2: '
+expect_text err "papers.csv:1: household: there's no column with this name"
 
 expect_exit 2 "$PROGRAM" missing missing missing
 expect_text err 'no such file or folder'
