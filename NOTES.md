@@ -15,9 +15,17 @@ someone who knows the local law.
    fix the rent are taken to be on public record, so they exist only if they have a row, even one
    with a blank amount. A charge with no row can make an overcharge look definite.
 5. **What makes a document matter most?** The most money of that household's that finding it could
-   settle, in either side's favor.
+   settle, in either side's favor. Where no one document can settle anything, the latest is named,
+   and it may be no help, like an undated notice for less than the low estimate. The alternative is
+   to name a set of documents that could settle the money together.
 6. **Can a lease that has no row begin in the middle of a stay?** Not here. If a renewal or a new
    roommate earned a vacancy increase, and nobody enters it, an overcharge can look definite.
+   The other way round, any `lease` row earns that increase, so a renewal that's entered as a `lease`
+   can hide an overcharge. The alternative is to refuse a lease in a month when nobody moved in.
+7. **Are lost receipts a missing document?** No. Months with unknown payments add nothing to either
+   total, and the summary doesn't show that a household has any.
+8. **Are two identical `charge` rows two charges?** Yes, so a row that's entered twice can hide an
+   overcharge. The alternative is to refuse the second, as for a base rent or a lease.
 
 ## Rules that must always hold
 1. An overcharge is called definite only when it exceeds even the high estimate.
@@ -47,4 +55,6 @@ someone who knows the local law.
 - A paper for an apartment with no payments is refused, since its name may be misspelled. Names have
   to match exactly, apart from spaces around them.
 - A month belongs to one household, and a household that comes back after another needs a new name.
+- Each change of name is a move-in, so a misspelled household is taken for a new one with a lost lease.
+- Blank lines are skipped, but a row of empty cells, such as `,,,,`, is refused.
 - Apartments are printed in the order of their first payments in the file, and households by date.

@@ -30,8 +30,8 @@ line, with 2 for a wrong command line or a file that it can't read, and with 3 i
 
 ## The three files
 They're CSV with a header, as in example/, which they need even if they have no rows. Extra columns
-are ignored. Months look like `2021-07`, and `until` includes its month. Amounts go up to 9999999.99,
-and percentages up to 100.
+are ignored, but no two columns may have the same name. Months look like `2021-07`, and `until`
+includes its month. Amounts go up to 9999999.99, and percentages up to 100.
 
 **Rules** has a row for each rule year, in order. A rule year can start in any month.
 
@@ -46,7 +46,7 @@ and percentages up to 100.
 
 **Payments** has `apartment, household, from, until, paid`, where `paid` is for each of those months,
 charges included. A household's stay runs from its first month here to its last, so enter the months
-with no receipts too, with `paid` left blank.
+with no receipts too, with `paid` left blank. Those months add nothing to its totals.
 
 **Papers** has `apartment, paper, from, until, amount, served`. Leave a detail blank if it's lost.
 
@@ -86,18 +86,20 @@ The proofs are about runs that finish. They don't show that the program never pa
 - Whatever the missing papers say, the allowed rent is between the two estimates, from the first
   move-in to the end of the last stay. The estimates never cross.
 - A household's definite total is just what it's known to have paid above the high estimate during its
-  stay, and its possible total is the rest of what it paid above the low one. So it's owed at least
-  the first, and at most the two together.
+  stay, and its possible total is the rest of what it paid above the low one. So for the months
+  whose payments are known, it's owed at least the first, and at most the two together.
 - A ledger's lines have each month's amounts, and add up to those totals. A line shows a definite
   overcharge exactly when more was paid than its high estimate, and for just the difference.
 - In a year with no base rent or market lease, the rent stays within the year's cap, however many
-  notices and leases there are. With no lease, that's the cap for notices.
+  notices and leases there are. With no lease, that's the cap for notices. A rent that's asked for
+  within its cap is allowed in full.
 - A charge's months end by its end date, and within the months that the rules allow. Outside them,
   both estimates are just what they'd be if it had never existed, so it never compounds.
 - A notice that was served late is entered as asking for nothing, and such a notice leaves both
   estimates as they'd be without it.
 - The document that's named is a missing one, of the kind and the first month that's given. "Could
-  settle" is just what trying it at both extremes gives, and no other could settle more.
+  settle" is just what trying it at both extremes gives, and no other could settle more. A charge is
+  named only if it could settle something.
 
 Those take "What counts as missing" as the whole of what's missing, so they don't cover a charge or an
 order with no row, or a lease with no row in the middle of a stay. The rules that they refer to are
@@ -118,7 +120,8 @@ a document to name, and that an apartment's stays are in order and within the ru
 - Which records go on a tape for which apartment, gathering rows that aren't together, and loading an
   apartment's records into its lane.
 - Pairing names with ledgers, choosing whose to print, and printing.
-- Which of two documents is named in a tie, and the last month that's given for unseen papers.
+- Which of two documents is named in a tie, and the last month that's given for unseen papers. In a
+  tie at 0.00, the one that's named may be no help.
 
 For those, generated histories' ledgers and summaries are compared to the cent with a plain version
 (test/plain.stet), and histories whose papers are then lost have to keep their true rent between the
@@ -141,5 +144,6 @@ long again.
 
 Some input takes up to about four times as long:
 - Rows with blank lines between them, or with spaces or quotes around their months and amounts.
-- Files that don't keep each apartment's rows together, which also take four times the memory.
+- Files that don't keep each apartment's rows together, which also take four times the memory. If both
+  are shuffled altogether, it's ten times as long and six times the memory.
 - A pipe, or a file with a mistake in it. These are held in memory whole.
