@@ -312,3 +312,91 @@ fn endings(years: [Year], histories: [History]) -> List<Ending> {
 
   found
 }
+
+const two_years = samples.rules_header + "2020-01,3,30,10,100,24\n2021-01,3,30,10,100,24\n"
+
+// Runs the tool on these rows, each file of which gets its header.
+fn run_on(
+  payment_rows: Str,
+  paper_rows: Str,
+  options: Str = "",
+  years: Str = two_years,
+) -> CommandResult {
+  write_file("rules", years)
+  write_file("payments", samples.payments_header + payment_rows)
+  write_file("papers", samples.papers_header + paper_rows)
+  run_command("rules payments papers {options}")
+}
+
+// The two rows that fix an apartment's rent at 1000.00, and leave no notice unseen.
+fn vouched(apartment: Str) -> Text {
+  "{apartment},base,2020-01,,1000,\n{apartment},statement,2020-01,2021-12,,\n"
+}
+
+// Returns the ledgers' lines of amounts, with single spaces.
+fn amount_lines(result: CommandResult) -> List<Text> {
+  expect result.exit_code == 0 and result.stderr == ""
+  result.stdout.lines().filter(line => line.get(4) == '-').map(texts.single_spaced)
+}
+
+fn refused_renewal(line: Int) -> CommandResult {
+  CommandResult {
+    exit_code: 1,
+    stderr: "rentcheck: papers:{line}: this lease begins during a household's stay: "
+      + "enter a renewal as a notice. A new tenancy needs a new household name\n",
+  }
+}
+
+test "a renewal that's entered as a lease is refused" with scenarios {
+  stay = "A,Lee,2020-01,2020-12,1000\nA,Lee,2021-01,2021-12,1130\n"
+  with_tool(() => {
+    expect run_on(stay, vouched("A") + "A,lease,2021-01,,1130,\n") == refused_renewal(4)
+  })
+}
+
+test "a lease in a stay's last month is refused, in a market year and whoever is printed"
+    with scenarios {
+  years = two_years.replace("2021-01,3,30,10", "2021-01,3,30,market")
+  stays = "A,Lee,2020-01,2020-12,1000\nB,Kim,2020-01,2021-06,1000\nB,Diaz,2021-07,2021-12,1500\n"
+  file = vouched("A") + vouched("B") + "B,lease,2021-06,,,\n"
+  options = each("--apartment A", "--household Diaz", "--apartment Z")
+  with_tool(() => {
+    expect run_on(stays, file, options, years) == refused_renewal(6)
+  })
+}
+
+test "a lease is refused in a stay's month that has no payments row, even beside a base"
+    with scenarios {
+  stay = "A,Lee,2020-01,2020-06,1000\nA,Lee,2020-10,2020-12,1100\n"
+  file = "A,lease,2020-08,,1100,\n" + vouched("A") + "A,base,2020-08,,1100,\n"
+  with_tool(() => { expect run_on(stay, file, "--summary") == refused_renewal(2) })
+}
+
+test "a renewal's notice earns the cap, and a lease counts at a move-in or in an empty month"
+    with scenarios {
+  stays = """
+    A,Lee,2020-01,2020-12,1000
+    A,Lee,2021-01,2021-12,1130
+    B,Kim,2020-01,2020-12,1000
+    B,Diaz,2021-01,2021-12,1130
+    C,Roy,2020-01,2020-11,1000
+    C,Shah,2021-01,2021-06,1170
+    """
+
+  file = vouched("A")
+    + "A,notice,2021-01,,1130,2020-11-01\n"
+    + vouched("B")
+    + "B,lease,2021-01,,1130,\n"
+    + vouched("C")
+    + "C,lease,2020-12,,1020,\nC,lease,2021-01,,1170,\nC,lease,2021-07,,1200,\n"
+  with_tool(() => {
+    expect amount_lines(run_on(stays, file)) == [
+      "2020-01 2020-12 12 1000.00 1000.00 1000.00 0.00 0.00",
+      "2021-01 2021-12 12 1130.00 1030.00 1030.00 100.00 0.00",
+      "2020-01 2020-12 12 1000.00 1000.00 1000.00 0.00 0.00",
+      "2021-01 2021-12 12 1130.00 1130.00 1130.00 0.00 0.00",
+      "2020-01 2020-11 11 1000.00 1000.00 1000.00 0.00 0.00",
+      "2021-01 2021-06 6 1170.00 1152.60 1152.60 17.40 0.00",
+    ]
+  })
+}
