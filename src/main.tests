@@ -294,15 +294,20 @@ fn with_high_receipts(history: History) -> History {
 // A ledger's two lines of totals, and the line after them.
 data Ending { totals: Text, advice: Text }
 
-fn endings(years: [Year], histories: [History]) -> List<Ending> {
-  var files = texts.Files {}, found = List<Ending>()
+fn run_histories(years: [Year], histories: [History], options: Str = "") -> CommandResult {
+  var files = texts.Files {}
   for number, history in histories { files.add(number, history) }
   write_file("rules", texts.rules(years))
   write_file("payments", files.payments)
   write_file("papers", files.papers)
-  result = run_command("rules payments papers")
+  run_command("rules payments papers {options}")
+}
+
+fn endings(years: [Year], histories: [History]) -> List<Ending> {
+  result = run_histories(years, histories)
   expect result.exit_code == 0
 
+  var found = List<Ending>()
   lines = result.stdout.lines()
   for at, line in lines {
     if line.starts_with("Definite overcharge") {
@@ -398,5 +403,58 @@ test "a renewal's notice earns the cap, and a lease counts at a move-in or in an
       "2020-01 2020-11 11 1000.00 1000.00 1000.00 0.00 0.00",
       "2021-01 2021-06 6 1170.00 1152.60 1152.60 17.40 0.00",
     ]
+  })
+}
+
+fn History.with_paper(self, at: Size, paper: Paper) -> History {
+  History { ..self, papers: @papers[..at] + [paper] + @papers[at..] }
+}
+
+// Favors the months on either side of a move-in or a move-out.
+fn any_lease(edit rng: random.Rng, years: [Year], history: History) -> Paper {
+  stay = history.stays[rng.below(history.stays.size)]
+  near = [stay.from, stay.until()][rng.below(2)] + rng.between(-1, 1)
+  from = if rng.chance(0.5) and 0 <= near < 12 * years.size {
+    near
+  } else {
+    rng.below(12 * years.size)
+  }
+
+  Paper { kind: :lease, from, amount: if rng.chance(0.2) { none } else { rng.below(4000_00) } }
+}
+
+test "a lease is refused just when its month is in a stay that has already begun" (seed: u64)
+    with scenarios {
+  var rng = random.new(seed)
+  years = invent.years(edit rng, rng.between(1, 4))
+  held = invent.apartment(edit rng, years).held
+  lease = any_lease(edit rng, years, held)
+  others = held.papers.filter(paper => paper.kind != :lease or paper.from != lease.from)
+  at = rng.below(others.size + 1)
+  history = History { ..held, papers: others }.with_paper(at, lease)
+  with_tool(() => {
+    result = run_histories(years, [history])
+    if history.is_mid_stay(lease.from) {
+      expect result == refused_renewal(at + 2)
+    } else {
+      expect result.stdout.lines().map(texts.single_spaced)
+        == texts.expected_lines(years, 0, history)
+    }
+  })
+}
+
+// This doesn't use the rule for which leases are refused.
+test "no lease changes the ledger of a household that moved in before it" (seed: u64)
+    with scenarios {
+  var rng = random.new(seed)
+  years = invent.years(edit rng, rng.between(1, 4))
+  history = invent.apartment(edit rng, years).held
+  lease = any_lease(edit rng, years, history)
+  earlier = history.stays.count(stay => stay.from < lease.from)
+  with_tool(() => {
+    before = run_histories(years, [history])
+    after = run_histories(years, [history.with_paper(0, lease)])
+    if after.exit_code == 1 and after.stdout == "" { return }
+    expect after.stdout.split_text("\n\n")[..earlier] == before.stdout.split_text("\n\n")[..earlier]
   })
 }

@@ -4,10 +4,24 @@ import ./samples { papers_header, payments_header, sample_rules }
 
 const names: List<Text> = ["1 Elm St", "2 Elm St", "1 Martin Luther King Jr Boulevard #3B"]
 
+// The stays are short, so that a lease in most months is sound.
+fn sample_payments() -> Payments {
+  text = payments_header + """
+    {names[0]},Lee,2020-01,2020-01,
+    {names[1]},Kim,2020-03,2020-03,
+    {names[1]},Kim,2020-05,2020-05,
+    {names[1]},Diaz,2020-06,2020-06,
+    {names[1]},Roy,2023-11,2023-12,
+    {names[2]},Lee,2020-01,2020-01,
+    """
+  packed_payments.read(Source { contents: :text(text) }, sample_rules()) catch _ {
+    panic("the sample is valid")
+  }
+}
+
 // Describes each apartment's papers, or returns none for a file with a mistake.
 fn read_quickly(text: Str, piece_bytes: Size) -> List<List<Text>>? {
-  stays = names.map(name => "{name},Lee,2020-01,2020-01,\n").join("")
-  paid = packed_payments.read(Source { contents: :text(payments_header + stays) }, sample_rules())
+  paid = sample_payments()
   held = read(Source { contents: :text(text), piece_bytes }, sample_rules(), paid) catch _ {
     return none
   }
@@ -67,7 +81,8 @@ fn any_row(edit rng: random.Rng, name: Str) -> Text {
   }
 }
 
-// Some of these files have two base rents or two leases in a month, or an unknown apartment.
+// Some of these files have two base rents or two leases in a month, a lease in the middle of a
+// stay, or an unknown apartment.
 fn any_rows(edit rng: random.Rng) -> List<Text> {
   var rows = List<Text>()
   for name in names {
@@ -101,6 +116,14 @@ test "the two readers agree on which details each kind of paper may have" {
       }
     }
   }
+}
+
+test "both readers refuse a lease in the middle of a stay, however it's spelled or placed" {
+  (month, amount, piece_bytes) = (each(0..48), each("", "900", " 900 "), each(1, 600))
+  lease = "{names[1]},lease,{sample_rules().name(month)},,{amount},\n"
+  text = papers_header + "{names[1]},base,2020-04,,900,\n{names[0]},lease,2020-04,,900,\n" + lease
+  expect (read_plainly(text) is none) == (month is 3 | 4 | 47)
+  expect read_quickly(text, piece_bytes) == read_plainly(text)
 }
 
 test "what the plain reader found is the same once it's packed" (seed: u64) {

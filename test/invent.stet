@@ -47,7 +47,16 @@ pub fn apartment(edit rng: Rng, rule_years: [Year]) -> Apartment {
   }
 
   rng.shuffle(edit held)
-  Apartment { held: History { stays: truth.stays, papers: held }, true_papers: truth.papers }
+  Apartment {
+    held: History { stays: truth.stays, papers: held.map(paper => entered(paper, truth)) },
+    true_papers: truth.papers.map(paper => entered(paper, truth)),
+  }
+}
+
+// A lease for a household that's already there is a renewal, which is entered as a notice.
+fn entered(paper: Paper, history: History) -> Paper {
+  is_renewal = paper.kind == :lease and history.is_mid_stay(paper.from)
+  if is_renewal { Paper { ..paper, kind: :notice, days_ahead: 90 } } else { paper }
 }
 
 fn smudged(edit rng: Rng, paper: Paper, percent: Int) -> Paper {

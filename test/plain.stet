@@ -17,6 +17,11 @@ pub data History { stays: List<Stay>, papers: List<Paper> }
 
 pub fn Stay.until(self) -> Int { @from + @paid.size - 1 }
 
+// Whether a household that had already moved in was still there in this month.
+pub fn History.is_mid_stay(self, month: Int) -> Bool {
+  @stays.any(stay => stay.from < month <= stay.until())
+}
+
 // Returns the allowed rent in each month, given papers that have nothing missing.
 pub fn allowed(years: [Year], papers: [Paper]) -> List<Int> {
   var rents = List<Int>(), rent = 0, rent_at_start = 0

@@ -30,7 +30,13 @@ pub fn Files.add(edit self, number: Int, history: History) {
     var from = stay.from
     for run in stay.paid.chunks_by(paid => paid) {
       months = "{month_name(from)},{month_name(from + run.size - 1)}"
-      @payments.add("A{number},H{household},{months},{run[0].map(decimal) else ""}\n")
+
+      // Unknown months within a stay don't need a row, so half of them get none.
+      is_within = stay.from < from and from + run.size <= stay.until()
+      if run[0] is not none or not is_within or from % 2 == 0 {
+        @payments.add("A{number},H{household},{months},{run[0].map(decimal) else ""}\n")
+      }
+
       from += run.size
     }
   }
