@@ -18,10 +18,6 @@ someone who knows the local law.
    settle, in either side's favor. Where no one document can settle anything, the latest is named,
    and it may be no help, like an undated notice for less than the low estimate. The alternative is
    to name a set of documents that could settle the money together.
-6. **Can a lease that has no row begin in the middle of a stay?** Not here. If a renewal or a new
-   roommate earned a vacancy increase, and nobody enters it, an overcharge can look definite.
-   The other way round, any `lease` row earns that increase, so a renewal that's entered as a `lease`
-   can hide an overcharge. The alternative is to refuse a lease in a month when nobody moved in.
 7. **Are lost receipts a missing document?** No. Months with unknown payments add nothing to either
    total, and the summary doesn't show that a household has any.
 8. **Are two identical `charge` rows two charges?** Yes, so a row that's entered twice can hide an
@@ -35,6 +31,7 @@ someone who knows the local law.
 5. The rent never rises in a year by more than the rules allow, and never on short notice.
 6. Every amount matches the plain version to the cent.
 7. A household with money in doubt is told which missing document could settle the most of it.
+8. No lease changes the allowed rent in the middle of a household's stay.
 
 ## Other rules that a user would notice
 - A base rent is the last word on its month, over a notice or a lease in the same month.

@@ -61,6 +61,11 @@ with no receipts too, with `paid` left blank. Those months add nothing to its to
 A notice or a lease gets what it asks for, up to its cap, which is rounded down to the cent. It never
 lowers the allowed rent, except for a lease in a `market` year.
 
+**Enter a renewal as a `notice`,** for the month in which its rent starts, with the date that the
+household was given it as `served`. A `lease` is for a new tenancy, which needs a new household name in
+the payments. So a `lease` is refused in any month of a stay but the first, whatever its amount, and
+even in a `market` year or beside a `base`. In a month with no household, it's accepted.
+
 ## What counts as missing
 The low estimate supposes that each of these allowed as little as it could, and the high one as much:
 

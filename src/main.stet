@@ -111,10 +111,7 @@ fn run(options: Options) {
   held = read_large(
     options.papers,
     source => packed_papers.read(source, local_rules, paid),
-    text => packed_papers.pack(
-      papers.parse(text, local_rules, paid.apartment_names()),
-      local_rules,
-    ),
+    text => packed_papers.pack(papers.parse(text, local_rules, paid), local_rules),
   )
 
   (start, end) = options.range_in(paid) else fail Failure.no_match

@@ -1,5 +1,6 @@
 // Reads the papers onto tapes, in the order of the file. An amount that's lost is `no_limit`.
 
+import parallel
 import time { Date }
 import ./cells { Column, Value, blank, is_amount, is_date, is_kind, is_month, kind_number, unusual }
 import ./charges { Charge }
@@ -9,7 +10,7 @@ import ./notices { Deadlines, Verdict, judge, number_of, verdict_on }
 import ./packed_payments { Payments }
 import ./papers { Paper, Row }
 import ./pieces { Piece, Refused, Source }
-import ./rules { Month, Rules }
+import ./rules { Month, Rules, Span }
 import ./scan { Batch, ColumnNumber, RowCount, batch_size }
 import ./shelves { Number, Shelves }
 import ./spelling { spells_month }
@@ -62,7 +63,30 @@ pub fn read(source: Source, local_rules: Rules, paid: Payments) -> Papers {
   )
 
   all.gather((shelves, runs) => joined(shelves, runs, local_rules))
-  Papers { shelves: all }
+  held = Papers { shelves: all }
+  held.check(paid)
+  held
+}
+
+// How many apartments one core checks at a time.
+const check_size = 1024
+
+// Refuses a lease in the middle of a stay. This waits until each apartment's rows are together, so
+// that its stays are listed only once.
+fn Papers.check(self, paid: Payments) {
+  count = paid.apartment_count()
+  parallel.each_index(count.ceil_div(check_size), job => {
+    var stays = List<Span>()
+    for apartment in job * check_size..min((job + 1) * check_size, count) {
+      paid.list_stays(apartment, edit stays)
+      run = @shelves.runs[apartment]
+      for record in @shelves.tape_of(run).records(run) {
+        if record.tag == Int(Heading.lease) and papers.is_mid_stay(stays, record.month) {
+          fail Refused {}
+        }
+      }
+    }
+  })
 }
 
 // Packs what the plain reader found for each apartment, which it has already checked.

@@ -44,7 +44,7 @@ fn unpacked(held: Papers) -> List<List<Text>> {
 }
 
 fn read_plainly(text: Str) -> List<List<Text>>? {
-  files = papers.parse(text, sample_rules(), names) catch _ { return none }
+  files = papers.parse(text, sample_rules(), sample_payments()) catch _ { return none }
   files.map(file => file.map(described).sorted())
 }
 
@@ -129,7 +129,7 @@ test "both readers refuse a lease in the middle of a stay, however it's spelled 
 test "what the plain reader found is the same once it's packed" (seed: u64) {
   var rng = random.new(seed)
   text = papers_header + any_rows(edit rng).join("")
-  files = papers.parse(text, sample_rules(), names) catch _ { return }
+  files = papers.parse(text, sample_rules(), sample_payments()) catch _ { return }
   expect unpacked(pack(files, sample_rules())) == read_plainly(text)
 }
 

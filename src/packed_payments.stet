@@ -40,6 +40,12 @@ pub fn Payments.household_count(self, apartment: Size) -> Size {
   count
 }
 
+// Replaces `stays` with the apartment's, in order.
+pub inline fn Payments.list_stays(self, apartment: Size, edit stays: List<Span>) {
+  stays.clear()
+  @each(apartment, (_, _) => {}, stay => stays.push(stay))
+}
+
 pub fn Payments.find(self, name: [u8]) -> Number? {
   @directory.find(directory.hash_of(name), number => @name(Int(number)) == name)
 }

@@ -5,7 +5,8 @@
 import csv
 import time { Date, YearMonth }
 import ./money { Amount, Cents }
-import ./rules { Month, Rules }
+import ./packed_payments { Payments }
+import ./rules { Month, Rules, Span }
 import ./sheet { Mistake }
 
 pub type Content =
@@ -32,7 +33,8 @@ pub data Row {
 pub Row is csv.Csv
 
 // Returns each apartment's papers, in order of month.
-pub fn parse(text: Str, local_rules: Rules, apartments: [Text]) -> List<List<Paper>> {
+pub fn parse(text: Str, local_rules: Rules, paid: Payments) -> List<List<Paper>> {
+  apartments = paid.apartment_names()
   var positions = Map<Str, Size>()
   for position, apartment in apartments { positions[apartment] = position }
 
@@ -50,9 +52,13 @@ pub fn parse(text: Str, local_rules: Rules, apartments: [Text]) -> List<List<Pap
     files[position] = file
   }
 
-  files.parallel_each((_, edit file) => {
+  files.parallel_each((apartment, edit file) => {
     file.sort_by(paper => paper.month)
     refuse_conflicts(file)
+
+    var stays = List<Span>()
+    paid.list_stays(apartment, edit stays)
+    refuse_renewals(file, stays)
   })
 
   files
@@ -107,4 +113,23 @@ fn refuse_second(papers: [Paper], kind: Str, is_of_kind: fn(Content) -> Bool) {
 
     first_line = paper.line
   }
+}
+
+// A lease earns the vacancy increase, which would hide an overcharge if nobody moved in.
+fn refuse_renewals(file: [Paper], stays: [Span]) {
+  for paper in file {
+    if paper.content is :lease(_) and is_mid_stay(stays, paper.month) {
+      fail Mistake {
+        line: paper.line,
+        message: "this lease begins during a household's stay: enter a renewal as a notice. "
+          + "A new tenancy needs a new household name",
+      }
+    }
+  }
+}
+
+// Whether the month is in one of the stays, and isn't its first. The stays are in order.
+pub inline fn is_mid_stay(stays: [Span], month: Month) -> Bool {
+  begun = stays.partition_point(stay => stay.start < month)
+  begun > 0 and month < stays[begun - 1].end
 }

@@ -1,7 +1,12 @@
-import ./samples { papers_header, sample_rules }
+import ./samples { papers_header, payments_header, sample_rules }
 
 fn read(rows: Str) -> List<List<Paper>> {
-  parse(papers_header + rows, sample_rules(), ["1A", "4B"])
+  stays = payments_header + "1A,Lee,2020-01,2020-01,\n4B,Kim,2020-01,2020-01,\n"
+  city = samples.city_of(sample_rules(), stays, papers_header) catch _ {
+    panic("the sample is valid")
+  }
+
+  parse(papers_header + rows, sample_rules(), city.payments)
 }
 
 fn mistake_in(rows: Str) -> Text {
