@@ -446,3 +446,16 @@ pub proof fn late_notice_leaves_no_trace(folder: Folder, late: Month, month: Int
     entered.least_in(at) == folder.least_in(at) and entered.most_in(at) == folder.most_in(at)
   }
 }
+
+// The readers refuse a lease's row in the middle of a stay, and no missing lease is supposed there.
+// So in such a month only a notice can raise either estimate's rent, and only a base rent's own row
+// can fix it.
+pub proof fn no_lease_in_mid_stay(folder: Folder, month: Size) {
+  require is_occupied(folder.stays, month), not is_move_in(folder.stays, month)
+  require highest(folder.papers, :lease, month) is none
+
+  spec has_base = highest(folder.papers, :base, month) is not none
+  claim every ask in [folder.least_in(month), folder.most_in(month)] {
+    ask.lease == 0 and (ask.base != 0) == has_base
+  }
+}

@@ -4,6 +4,7 @@
 // packed_papers.stet.
 import csv
 import time { Date, YearMonth }
+import ./folder { is_move_in, is_occupied }
 import ./money { Amount, Cents }
 import ./packed_payments { Payments }
 import ./rules { Month, Rules, Span }
@@ -128,8 +129,14 @@ fn refuse_renewals(file: [Paper], stays: [Span]) {
   }
 }
 
-// Whether the month is in one of the stays, and isn't its first. The stays are in order.
+// Whether the month is in one of the stays, and isn't its first. The stays have to be in order.
 pub inline fn is_mid_stay(stays: [Span], month: Month) -> Bool {
+  claim if every at, stay in stays {
+    stay.start < stay.end and every earlier in 0..at { stays[earlier].end <= stay.start }
+  } {
+    result == (is_occupied(stays, month) and not is_move_in(stays, month))
+  }
+
   begun = stays.partition_point(stay => stay.start < month)
   begun > 0 and month < stays[begun - 1].end
 }
