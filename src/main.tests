@@ -458,3 +458,63 @@ test "no lease changes the ledger of a household that moved in before it" (seed:
     expect after.stdout.split_text("\n\n")[..earlier] == before.stdout.split_text("\n\n")[..earlier]
   })
 }
+
+fn refused_charge(line: Int, earlier: Int) -> CommandResult {
+  CommandResult {
+    exit_code: 1,
+    stderr: "rentcheck: papers:{line}: line {earlier} already has this charge: "
+      + "enter two real charges like these as one row with their sum\n",
+  }
+}
+
+test "a charge that's entered twice is refused, whatever its spelling, its note or who is printed"
+    with scenarios {
+  options = each("", "--summary", "--apartment B", "--household Kim")
+  with_tool(() => {
+    write_file("rules", two_years)
+    write_file(
+      "payments",
+      samples.payments_header + "A,Lee,2020-01,2020-12,1080\nB,Kim,2020-01,2020-12,1000\n",
+    )
+    write_file(
+      "papers",
+      """
+        apartment,paper,from,until,amount,served,note
+        A,charge,2020-01,2020-12,40,,boiler
+        A,base,2020-01,,1000,,
+        A,statement,2020-01,2021-12,,,
+        B,base,2020-01,,1000,,
+        A,charge,2020-01,2020-12,40.00,,new boiler
+        """,
+    )
+    expect run_command("rules payments papers {options}") == refused_charge(6, 2)
+  })
+}
+
+test "a charge's blanks are the same only as other blanks" with scenarios {
+  stay = "A,Lee,2020-01,2020-12,1080\n"
+  file = vouched("A") + "A,charge,2020-03,,,\nA,charge,2020-03,,15,\n"
+  with_tool(() => {
+    expect run_on(stay, file + "A,charge,2020-03,,,\n") == refused_charge(6, 4)
+    expect run_on(stay, file + "A,charge,2020-03,,0,\nA,charge,2020-03,2020-03,,\n").exit_code == 0
+  })
+}
+
+test "charges that differ add up, even if the rules end them in the same month" with scenarios {
+  stays = "A,Lee,2020-01,2021-12,1100\nB,Kim,2020-01,2020-12,1020\n"
+  file = vouched("A") + vouched("B") + """
+    A,charge,2020-01,2022-06,20,
+    A,charge,2020-01,2023-06,20,
+    A,charge,2020-01,2022-06,20.01,
+    A,charge,2020-07,2022-06,20,
+    B,charge,2020-01,2022-06,20,
+    B,statement,2020-01,2021-12,,
+    """
+  with_tool(() => {
+    expect amount_lines(run_on(stays, file)) == [
+      "2020-01 2020-06 6 1100.00 1060.01 1060.01 39.99 0.00",
+      "2020-07 2021-12 18 1100.00 1080.01 1080.01 19.99 0.00",
+      "2020-01 2020-12 12 1020.00 1020.00 1020.00 0.00 0.00",
+    ]
+  })
+}
