@@ -518,3 +518,66 @@ test "charges that differ add up, even if the rules end them in the same month" 
     ]
   })
 }
+
+// Draws from so few months and amounts that two of these are often the same, or nearly so.
+fn any_charge(edit rng: random.Rng) -> Paper {
+  untils: List<Int?> = [none, 3, 200, 201]
+  amounts: List<Int?> = [none, 0, 20_00, plain.unlimited - 1]
+  Paper {
+    kind: :charge,
+    from: 2 + rng.below(2),
+    until: untils[rng.below(4)],
+    amount: amounts[rng.below(4)],
+  }
+}
+
+test "a charge is refused just when an earlier row has its months and its amount" (seed: u64)
+    with scenarios {
+  var rng = random.new(seed)
+  years = invent.years(edit rng, rng.between(1, 3))
+  var history = invent.apartment(edit rng, years).held
+  for _ in 0..rng.between(2, 10) {
+    history = history.with_paper(rng.below(history.papers.size + 1), any_charge(edit rng))
+  }
+
+  var refusals = List<CommandResult>()
+  for later, paper in history.papers {
+    for earlier, other in history.papers[..later] {
+      if plain.are_one_charge(other, paper) {
+        refusals.push(refused_charge(later + 2, earlier + 2))
+      }
+    }
+  }
+
+  with_tool(() => {
+    result = run_histories(years, [history])
+    if refusals.is_empty() {
+      expect result.stdout.lines().map(texts.single_spaced)
+        == texts.expected_lines(years, 0, history)
+    } else {
+      expect refusals.has(result)
+    }
+  })
+}
+
+// This doesn't use the rules for which rows are refused.
+test "a paper's row that's entered again is refused, or changes no estimate and no total" (
+  seed: u64,
+) with scenarios {
+  var rng = random.new(seed)
+  years = invent.years(edit rng, rng.between(1, 4))
+  history = invent.apartment(edit rng, years).held
+  with_tool(() => {
+    before = run_histories(years, [history])
+    for paper in history.papers {
+      after = run_histories(years, [history.with_paper(rng.below(history.papers.size + 1), paper)])
+      if after.exit_code == 1 and after.stdout == "" { continue }
+      expect amount_lines(after) == amount_lines(before)
+      expect total_lines(after) == total_lines(before)
+    }
+  })
+}
+
+fn total_lines(result: CommandResult) -> List<Text> {
+  result.stdout.lines().filter(line => line.contains(" overcharge ")).map(line => Text(line))
+}

@@ -126,6 +126,24 @@ test "both readers refuse a lease in the middle of a stay, however it's spelled 
   expect read_quickly(text, piece_bytes) == read_plainly(text)
 }
 
+test "both readers refuse a second charge with the same details, and no other" {
+  var charges = List<Text>()
+  for months in ["2020-03,", "2020-03,2020-03", "2020-03,2030-01", "2020-03,9999-12", "2020-04,"] {
+    for amount in ["", "0", "9999999.99"] { charges.push("charge,{months},{amount}") }
+  }
+
+  // The rows between may put the two in different runs, and a space sends one to the library.
+  between = each("", "{names[1]},charge,2020-03,,,\n", "{names[0]},charge,2020-03,,7,\n")
+  (space, piece_bytes) = (each("", " "), each(1, 600))
+  for first in charges {
+    for second in charges {
+      text = "{papers_header}{names[0]},{first},\n{between}{names[0]},{second}{space},\n"
+      expect (read_plainly(text) is none) == (first == second)
+      expect read_quickly(text, piece_bytes) == read_plainly(text)
+    }
+  }
+}
+
 test "what the plain reader found is the same once it's packed" (seed: u64) {
   var rng = random.new(seed)
   text = papers_header + any_rows(edit rng).join("")

@@ -22,6 +22,11 @@ pub fn History.is_mid_stay(self, month: Int) -> Bool {
   @stays.any(stay => stay.from < month <= stay.until())
 }
 
+// Whether two rows are for charges with the same months and the same amount.
+pub fn are_one_charge(a: Paper, b: Paper) -> Bool {
+  a.kind == :charge and b.kind == :charge and (a.from, a.until, a.amount) == (b.from, b.until, b.amount)
+}
+
 // Returns the allowed rent in each month, given papers that have nothing missing.
 pub fn allowed(years: [Year], papers: [Paper]) -> List<Int> {
   var rents = List<Int>(), rent = 0, rent_at_start = 0
