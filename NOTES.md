@@ -20,8 +20,6 @@ someone who knows the local law.
    to name a set of documents that could settle the money together.
 7. **Are lost receipts a missing document?** No. Months with unknown payments add nothing to either
    total, and the summary doesn't show that a household has any.
-8. **Are two identical `charge` rows two charges?** Yes, so a row that's entered twice can hide an
-   overcharge. The alternative is to refuse the second, as for a base rent or a lease.
 
 ## Rules that must always hold
 1. An overcharge is called definite only when it exceeds even the high estimate.
@@ -32,6 +30,7 @@ someone who knows the local law.
 6. Every amount matches the plain version to the cent.
 7. A household with money in doubt is told which missing document could settle the most of it.
 8. No lease changes the allowed rent in the middle of a household's stay.
+9. Entering a paper's row a second time is either refused, or changes no estimate and no total.
 
 ## Other rules that a user would notice
 - A base rent is the last word on its month, over a notice or a lease in the same month.

@@ -66,6 +66,10 @@ household was given it as `served`. A `lease` is for a new tenancy, which needs 
 the payments. So a `lease` is refused in any month of a stay but the first, whatever its amount, and
 even in a `market` year or beside a `base`. In a month with no household, it's accepted.
 
+**Enter each charge once.** A `charge` row is refused if an earlier one has the same apartment, `from`,
+`until` and `amount`, where `40` is `40.00` and a blank is the same only as another blank. Enter two real
+charges like that as one row with their sum. Charges that differ in any of the four add up.
+
 ## What counts as missing
 The low estimate supposes that each of these allowed as little as it could, and the high one as much:
 

@@ -71,19 +71,30 @@ pub fn read(source: Source, local_rules: Rules, paid: Payments) -> Papers {
 // How many apartments one core checks at a time.
 const check_size = 1024
 
-// Refuses a lease in the middle of a stay. This waits until each apartment's rows are together, so
-// that its stays are listed only once.
+// Refuses a lease in the middle of a stay, and a charge that's there twice. This waits until each
+// apartment's rows are together, since they may be anywhere in the file.
 fn Papers.check(self, paid: Payments) {
   count = paid.apartment_count()
   parallel.each_index(count.ceil_div(check_size), job => {
-    var stays = List<Span>()
+    var stays = List<Span>(), own_charges = List<(Month, Cents, Cents)>()
     for apartment in job * check_size..min((job + 1) * check_size, count) {
       paid.list_stays(apartment, edit stays)
+      own_charges.clear()
       run = @shelves.runs[apartment]
+      var end: Cents = no_limit
       for record in @shelves.tape_of(run).records(run) {
-        if record.tag == Int(Heading.lease) and papers.is_mid_stay(stays, record.month) {
-          fail Refused {}
+        if record.tag == Int(Heading.lease) {
+          if papers.is_mid_stay(stays, record.month) { fail Refused {} }
+        } else if record.tag == charge_end {
+          end = record.amount
+        } else if record.tag == charge {
+          own_charges.push((record.month, end, record.amount))
         }
+      }
+
+      own_charges.sort()
+      for at in 1..own_charges.size {
+        if own_charges[at] == own_charges[at - 1] { fail Refused {} }
       }
     }
   })

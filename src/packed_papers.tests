@@ -82,7 +82,7 @@ fn any_row(edit rng: random.Rng, name: Str) -> Text {
 }
 
 // Some of these files have two base rents or two leases in a month, a lease in the middle of a
-// stay, or an unknown apartment.
+// stay, a charge twice, or an unknown apartment.
 fn any_rows(edit rng: random.Rng) -> List<Text> {
   var rows = List<Text>()
   for name in names {

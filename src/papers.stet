@@ -96,11 +96,30 @@ fn Row.misplaced_column(self) -> Text? {
   none
 }
 
-// An apartment has at most one base rent and one lease in a month. The papers are in order.
+// An apartment has at most one base rent and one lease in a month, and no charge twice. The papers
+// are in order of month, and then of line.
 fn refuse_conflicts(file: [Paper]) {
   for same_month in file.chunks_by(paper => paper.month) {
     refuse_second(same_month, "base", content => content is :base(_))
     refuse_second(same_month, "lease", content => content is :lease(_))
+    refuse_doubled_charge(same_month)
+  }
+}
+
+// Charges add up, so one that's entered twice would hide an overcharge.
+fn refuse_doubled_charge(same_month: [Paper]) {
+  var lines = Map<(Cents?, Month?), Int>()
+  for paper in same_month {
+    :charge(amount, end) = paper.content else continue
+    if lines.get((amount, end)) is some(line) {
+      fail Mistake {
+        line: paper.line,
+        message: "line {line} already has this charge: "
+          + "enter two real charges like these as one row with their sum",
+      }
+    }
+
+    lines[(amount, end)] = paper.line
   }
 }
 

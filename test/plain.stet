@@ -24,7 +24,9 @@ pub fn History.is_mid_stay(self, month: Int) -> Bool {
 
 // Whether two rows are for charges with the same months and the same amount.
 pub fn are_one_charge(a: Paper, b: Paper) -> Bool {
-  a.kind == :charge and b.kind == :charge and (a.from, a.until, a.amount) == (b.from, b.until, b.amount)
+  a.kind == :charge
+    and b.kind == :charge
+    and (a.from, a.until, a.amount) == (b.from, b.until, b.amount)
 }
 
 // Returns the allowed rent in each month, given papers that have nothing missing.
