@@ -459,3 +459,26 @@ pub proof fn no_lease_in_mid_stay(folder: Folder, month: Size) {
     ask.lease == 0 and (ask.base != 0) == has_base
   }
 }
+
+// Only charges add up. Any other paper that's entered again leaves both estimates as they were, and
+// so every total.
+pub proof fn repeated_paper_leaves_no_trace(folder: Folder, again: Item, months: Span) {
+  require folder.papers.has(again)
+
+  spec entered = Folder { ..folder, papers: folder.papers + [again] }
+  claim every month in months.start..months.end {
+    entered.low(month) == folder.low(month) and entered.high(month) == folder.high(month)
+  }
+
+  claim entered.definite(months) == folder.definite(months)
+    and entered.possible(months) == folder.possible(months)
+
+  prove every count in 0..folder.move_in() + 2 {
+    last_fixing(folder.years, entered.papers, count)
+      == last_fixing(folder.years, folder.papers, count)
+  }
+
+  prove every at in 0..folder.month_count() {
+    entered.least_in(at) == folder.least_in(at) and entered.most_in(at) == folder.most_in(at)
+  }
+}
