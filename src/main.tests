@@ -581,3 +581,26 @@ test "a paper's row that's entered again is refused, or changes no estimate and 
 fn total_lines(result: CommandResult) -> List<Text> {
   result.stdout.lines().filter(line => line.contains(" overcharge ")).map(line => Text(line))
 }
+
+test "the summary counts the months with a blank payment or no row, and not those that paid 0"
+    with scenarios {
+  stays = """
+    A,Lee,2020-01,2020-01,1000
+    A,Lee,2020-02,2021-12,
+    B,Kim,2020-01,2020-03,1010
+    B,Kim,2020-06,2020-06,0
+    B,Kim,2020-07,2020-09,
+    B,Diaz,2021-01,2021-12,1100
+    C,Roy,2021-03,2021-05,
+    """
+
+  with_tool(() => {
+    expect run_on(stays, vouched("A") + vouched("B"), "--summary").stdout.lines() == [
+      "apartment,household,from,until,definite,possible,missing_document,could_settle,unknown_months",
+      "A,Lee,2020-01,2021-12,0.00,0.00,,,23",
+      "B,Kim,2020-01,2020-09,30.00,0.00,,,5",
+      "B,Diaz,2021-01,2021-12,0.00,1200.00,the lease that began in 2021-01,1200.00,0",
+      "C,Roy,2021-03,2021-05,0.00,0.00,,,3",
+    ]
+  })
+}
