@@ -604,3 +604,49 @@ test "the summary counts the months with a blank payment or no row, and not thos
     ]
   })
 }
+
+// Loses some of the receipts or all of them, and makes a few of the others 0.
+fn with_lost_receipts(edit rng: random.Rng, history: History) -> History {
+  stays = history.stays.map(stay => {
+    losses = [0.0, 0.1, 0.9, 1.0][rng.below(4)]
+    paid = stay.paid.map(known => if rng.chance(losses) {
+      none
+    } else if rng.chance(0.1) {
+      some(0)
+    } else {
+      known
+    })
+
+    Stay { ..stay, paid }
+  })
+
+  History { ..history, stays }
+}
+
+// Adds up the months of a printed ledger's lines that have `unknown` for what was paid.
+fn months_shown_as_unknown(printed: Str) -> Int {
+  printed.lines().sum(line => {
+    [_, _, months, "unknown", ..] = line.words().list() else return 0
+    months.to_int() else panic("a line has its number of months")
+  })
+}
+
+test "a household's unknown months are just those that its ledger shows as unknown" (seed: u64)
+    with scenarios {
+  var rng = random.new(seed)
+  years = invent.years(edit rng, rng.between(1, 12))
+  histories = List.filled_by(rng.between(1, 20), _ => {
+    held = invent.apartment(edit rng, years).held
+    with_lost_receipts(edit rng, held)
+  })
+
+  lost =
+    histories.flat_map(history => history.stays.map(stay => stay.paid.count(paid => paid is none)))
+  with_tool(() => {
+    printed = run_histories(years, histories).stdout
+    summary = run_histories(years, histories, "--summary").stdout
+    expect printed.trim_end().split_text("\n\n").map(months_shown_as_unknown) == lost
+    expect summary.lines()[1..].map(row => Text(row.cut_last(',').1 else ""))
+      == lost.map(count => "{count}")
+  })
+}

@@ -73,7 +73,8 @@ pub fn expected_rows(years: [Year], number: Int, history: History) -> List<Text>
     lead = ledger.lead.map(found => "{quoted(name_of(found.document))},{decimal(found.stake)}")
     rows.push(
       "A{number},H{household},{month_name(stay.from)},{month_name(stay.until())},"
-        + "{decimal(ledger.definite)},{decimal(ledger.possible)},{lead else ","}"
+        + "{decimal(ledger.definite)},{decimal(ledger.possible)},{lead else ","},"
+        + "{stay.paid.count(paid => paid is none)}"
     )
   }
 
