@@ -18,8 +18,6 @@ someone who knows the local law.
    settle, in either side's favor. Where no one document can settle anything, the latest is named,
    and it may be no help, like an undated notice for less than the low estimate. The alternative is
    to name a set of documents that could settle the money together.
-7. **Are lost receipts a missing document?** No. Months with unknown payments add nothing to either
-   total, and the summary doesn't show that a household has any.
 
 ## Rules that must always hold
 1. An overcharge is called definite only when it exceeds even the high estimate.
@@ -31,6 +29,7 @@ someone who knows the local law.
 7. A household with money in doubt is told which missing document could settle the most of it.
 8. No lease changes the allowed rent in the middle of a household's stay.
 9. Entering a paper's row a second time is either refused, or changes no estimate and no total.
+10. A household's `unknown_months` is just the number of months that its ledger shows as `unknown`.
 
 ## Other rules that a user would notice
 - A base rent is the last word on its month, over a notice or a lease in the same month.
@@ -47,6 +46,7 @@ someone who knows the local law.
   charge, other notices and other leases.
 - A household with no money in doubt isn't given a document. If some of its payments are unknown, its
   ledger says that receipts could still change the totals.
+- Lost receipts are never ranked as a missing document.
 - A month outside the rule years is refused, except for the `until` of a charge or a statement.
 - A paper for an apartment with no payments is refused, since its name may be misspelled. Names have
   to match exactly, apart from spaces around them.

@@ -28,6 +28,10 @@ By itself it could settle: 1248.48
 CSV row for each household instead. It exits with 1 for a mistake in a file, which it reports by
 line, with 2 for a wrong command line or a file that it can't read, and with 3 if output was lost.
 
+The summary's last column, `unknown_months`, is how many months of the stay have no known payment,
+because `paid` is blank or no row covers them. A payment of 0 is known. Where it isn't 0, the household
+may be owed more than its totals show.
+
 ## The three files
 They're CSV with a header, as in example/, which they need even if they have no rows. Extra columns
 are ignored, but no two columns may have the same name. Months look like `2021-07`, and `until`

@@ -53,7 +53,7 @@ spec fn Overpaid.shows(self, lane: Lane, folder: Folder, months: Int) -> Bool {
 }
 
 // A household's totals, in cents. There's a lead if `possible` isn't 0.
-pub data Totals { stay: Span, definite: Int, possible: Int, lead: Lead? }
+pub data Totals { stay: Span, definite: Int, possible: Int, unknown_months: Size, lead: Lead? }
 
 pub spec fn Totals.are_of(self, folder: Folder) -> Bool {
   folder.stays.has(@stay)
@@ -66,9 +66,10 @@ pub spec fn Totals.are_of(self, folder: Folder) -> Bool {
     }
 }
 
-// `overpaid` has the totals as each month ends. `line_starts` has a bit for each month whose
-// amounts differ from the month before's. `reading` and `estimated` hold only one year at a time,
-// so that they stay in the nearest cache.
+// `overpaid` has the totals as each month ends, and `unknown` counts the months before each one
+// that have no known payment. `line_starts` has a bit for each month whose amounts differ from the
+// month before's. `reading` and `estimated` hold only one year at a time, so that they stay in the
+// nearest cache.
 pub type Block {
   pub readonly evidence: Evidence,
   charges: [List<Charge>; lanes],
@@ -78,6 +79,7 @@ pub type Block {
   estimated: Box<Estimated>,
   pub readonly amounts: List<Amounts>,
   overpaid: List<Overpaid>,
+  unknown: List<[u32; lanes]>,
   line_starts: List<[u64; lanes]>,
 }
 
@@ -131,6 +133,7 @@ pub fn Block.new(local_rules: Rules) -> Block {
     estimated: Box.of(Estimated {}),
     amounts: List.filled(months, Amounts {}),
     overpaid: List.filled(months, Overpaid {}),
+    unknown: List.filled(months + 1, [0; lanes]),
     line_starts: List.filled(months / 64 + 1, [0; lanes]),
   }
 }
@@ -239,6 +242,7 @@ pub fn Block.advance(edit self, local_rules: Rules) {
     sweep_both(start, year.caps, @reading, edit real, proof_only(folders))
     record(start, @reading, real, edit @amounts, edit @line_starts)
     keep_totals(real, edit @overpaid[start..start + 12])
+    count_unknown(@reading, edit @unknown[start..start + 13])
     find_doubts(start, year.caps, @reading, edit real, proof_only(folders))
     leads.advance(edit @searches, start, year.caps, @reading, real, proof_only(folders))
   }
@@ -430,6 +434,17 @@ simd fn keep_totals(real: Estimated, edit months: [Overpaid]) {
   }
 }
 
+// Carries the first of the counts on through one year.
+simd fn count_unknown(reading: Reading, edit counts: [[u32; lanes]]) {
+  require counts.size == 13
+
+  var count = counts[0]
+  for at in 0..12 {
+    for lane in 0..lanes { count[lane] += u32(reading.paid[at][lane] == no_limit) }
+    counts[at + 1] = count
+  }
+}
+
 // Returns the next month after this one whose amounts differ, or `end` if that comes first.
 pub inline fn Block.line_end(self, lane: Lane, month: Month, end: Month) -> Month {
   proved require @is_advanced(@folder(lane).years), month < end <= @amounts.size
@@ -459,6 +474,7 @@ pub simd fn Block.totals(self, lane: Lane, local_rules: Rules, edit totals: List
       stay: stay.months,
       definite,
       possible,
+      unknown_months: Int(@unknown[stay.months.end][lane] - @unknown[stay.months.start][lane]),
       lead: if possible > 0 { @lead(lane, done, local_rules) } else { none },
     })
   }

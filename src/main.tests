@@ -30,12 +30,12 @@ test "the example's ledgers" with scenarios {
 test "the summary has a row for each household" with scenarios {
   with_tool(() => {
     expect run_command("--summary rules payments papers").stdout.lines() == [
-      "apartment,household,from,until,definite,possible,missing_document,could_settle",
-      "4B,Rivera,2020-01,2023-12,1621.92,1738.08,any rent notices for 2022-01 to 2022-12,1248.48",
-      "1A,Lee,2020-01,2021-03,216.00,0.00,,",
-      "1A,Okafor,2021-05,2022-12,918.00,1632.00,the lease that began in 2021-05,1632.00",
+      "apartment,household,from,until,definite,possible,missing_document,could_settle,unknown_months",
+      "4B,Rivera,2020-01,2023-12,1621.92,1738.08,any rent notices for 2022-01 to 2022-12,1248.48,0",
+      "1A,Lee,2020-01,2021-03,216.00,0.00,,,0",
+      "1A,Okafor,2021-05,2022-12,918.00,1632.00,the lease that began in 2021-05,1632.00,3",
       "2C,Haddad,2022-06,2023-12,0.00,26600.00,"
-        + "the registration or order that fixes the rent for 2022-06,26600.00",
+        + "the registration or order that fixes the rent for 2022-06,26600.00,0",
     ]
   })
 }
@@ -74,7 +74,7 @@ test "one apartment or one household can be printed alone" with scenarios {
 test "every apartment is printed once and in order, however the jobs fall" with scenarios {
   count = 2 * job_size + 1
   rows = List.filled_by(count, n => "{n},H{n % 2},2020-01,2020-01,{1000 + n}\n")
-  expected = List.filled_by(count, n => "{n},H{n % 2},2020-01,2020-01,{n}.00,0.00,,\n")
+  expected = List.filled_by(count, n => "{n},H{n % 2},2020-01,2020-01,{n}.00,0.00,,,0\n")
   with_tool(() => {
     write_file("payments", samples.payments_header + rows.join(""))
     write_file(

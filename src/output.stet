@@ -73,6 +73,15 @@ fn Output.add_large_amount(edit self, cents: Int, after: u8) {
   @add([after])
 }
 
+// Adds a whole number with no padding, and one more byte.
+pub inline fn Output.add_count(edit self, count: Size, after: u8) {
+  require count < 1_000_000
+
+  digits = (padded(count) | u64('0') << 56) >> 8  // This turns the last space of a 0 into a digit.
+  blanks = (digits ^ 0x20_2020_2020_2020).trailing_zeros() / 8
+  @add_word((digits | u64(after) << 56) >> (8 * blanks), 8 - blanks)
+}
+
 // This leaves room before the largest amount, 9999999.99.
 pub const column_width = 12
 

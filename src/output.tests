@@ -24,3 +24,10 @@ test "amounts of every length are written as they plainly would be" {
 }
 
 test "any amount is written as it plainly would be" (cents: u32) { check(cents) }
+
+test "counts of every length are written as they plainly would be" {
+  count = each(0, 1, 9, 10, 99, 100, 999, 1000, 1001, 9999, 10_000, 100_000, 120_000, 999_999)
+  var out = Output(0)
+  out.add_count(count, ',')
+  expect out.into_bytes() == "{count},".bytes
+}

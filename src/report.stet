@@ -13,7 +13,7 @@ const headings =
   "From     Until    Months        Paid         Low        High    Definite    Possible\n"
 
 pub const summary_header =
-  "apartment,household,from,until,definite,possible,missing_document,could_settle\n"
+  "apartment,household,from,until,definite,possible,missing_document,could_settle,unknown_months\n"
 
 // Each month's name is seven bytes, held as the number that would store them.
 type MonthName = u64 where it < 1 << 56
@@ -132,13 +132,18 @@ pub simd fn Printer.add_summary(self, edit out: Output, ledger: Ledger) {
   add_name(edit out, ledger.household)
   out.add(",")
   @add_totals(edit out, ledger)
-  lead = ledger.totals.lead else return out.add(",\n")
-  quotes = Int(lead.kind is :notice)  // Its wording has a comma.
-  out.add_word(u64('"'), quotes)
-  @add_document(edit out, lead)
-  out.add_word(u64('"'), quotes)
-  out.add(",")
-  out.add_amount(lead.stake, '\n')
+  if ledger.totals.lead is some(lead) {
+    quotes = Int(lead.kind is :notice)  // Its wording has a comma.
+    out.add_word(u64('"'), quotes)
+    @add_document(edit out, lead)
+    out.add_word(u64('"'), quotes)
+    out.add(",")
+    out.add_amount(lead.stake, ',')
+  } else {
+    out.add(",,")
+  }
+
+  out.add_count(ledger.totals.unknown_months, '\n')
 }
 
 // Adds the four cells that follow the names, each with a comma after it.
@@ -161,6 +166,7 @@ fn Printer.add_guarded_summary(self, edit out: Output, ledger: Ledger) {
   for cell in totals.into_bytes().split_n(',', 5)[..4] { row.write_cell(text_of(cell)) }
   row.write_cell(text_of(document.into_bytes()))
   row.write_cell(ledger.totals.lead.map(lead => "{money.Hundredths.units(lead.stake)}") else "")
+  row.write_cell("{ledger.totals.unknown_months}")
   row.end_row()
   out.add(row.take_text())
 }

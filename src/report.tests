@@ -10,7 +10,14 @@ fn is_plain_text(text: Str) -> Bool { is_plain(Name { padded: text + padding, si
 fn check_row(printer: Printer, group: Block, text: Str, lead: Lead?) {
   padded = text + padding
   name = Name { padded, size: text.size }
-  totals = Totals { stay: Span { start: 1, end: 14 }, definite: 5, possible: 1234_56, lead }
+  totals = Totals {
+    stay: Span { start: 1, end: 14 },
+    definite: 5,
+    possible: 1234_56,
+    unknown_months: 12,
+    lead,
+  }
+
   ledger = Ledger(name, name, totals, group, 0)
   var direct = Output(0), guarded = Output(0)
   printer.add_summary(edit direct, ledger)

@@ -38,19 +38,22 @@ expect_exit 0 "$PROGRAM" "$example/rules.csv" noted.csv "$example/papers.csv"
 diff "$example/ledgers.txt" out
 
 # The longest history with the largest payments has the largest totals. The first apartment is owed
-# all but a cent of each month's payment, and the second has a gap in every year.
+# all but a cent of each month's payment, the second has a gap in every year, and the third has no
+# receipts.
 awk 'BEGIN {
   print "starts,cap_percent,notice_days,vacancy_percent,charge_limit,charge_months"
   for (year = 0; year < 10000; year++) printf "%04d-01,0,30,0,0,0\n", year
 }' > longest.csv
 printf '%s\n' apartment,household,from,until,paid \
-  A,Lee,0000-01,9999-12,9999999.99 B,Lee,0000-01,9999-12,9999999.99 > paid.csv
+  A,Lee,0000-01,9999-12,9999999.99 B,Lee,0000-01,9999-12,9999999.99 \
+  C,Lee,0000-01,9999-12, > paid.csv
 printf '%s\n' apartment,paper,from,until,amount,served \
   A,base,0000-01,,0.01, A,statement,0000-01,9999-12,, > held.csv
 expect_exit 0 "$PROGRAM" --summary longest.csv paid.csv held.csv
-expect_text out 'A,Lee,0000-01,9999-12,1199999997600.00,0.00,,'
+expect_text out 'A,Lee,0000-01,9999-12,1199999997600.00,0.00,,,0'
 expect_text out 'B,Lee,0000-01,9999-12,0.00,1199999998800.00,the registration or order'
-expect_text out 'fixes the rent for 0000-01,1199999998800.00'
+expect_text out 'fixes the rent for 0000-01,1199999998800.00,0'
+expect_text out 'C,Lee,0000-01,9999-12,0.00,0.00,,,120000'
 
 expect_exit 1 "$PROGRAM" "$example/rules.csv" "$example/papers.csv" "$example/payments.csv"
 expect_text err "papers.csv:1: household: there's no column with this name"
