@@ -4,7 +4,7 @@ import ./charges { Charge, Level, are_totals, as_cents, have_begun }
 import ./city { City }
 import ./estimate { Caps }
 import ./evidence { Evidence, Place, Reading, Start }
-import ./folder { Folder, overpaid_splits, paid_in }
+import ./folder { Folder, overpaid_splits, paid_in, unknown_splits }
 import ./gaps { charge_keeps_rents, charge_settles_within, charge_stake, high_with, low_with }
 import ./history { estimate_after }
 import ./leads { Estimated, Lead, Search, Stay, are_stays, beats_gaps, ends_doubt }
@@ -59,6 +59,7 @@ pub spec fn Totals.are_of(self, folder: Folder) -> Bool {
   folder.stays.has(@stay)
     and @definite == folder.definite(@stay)
     and @possible == folder.possible(@stay)
+    and @unknown_months == folder.unknown(@stay.start, @stay.end)
     and if @lead is some(lead) {
       @possible > 0 and lead.matters_most(folder, @stay)
     } else {
@@ -101,6 +102,7 @@ pub spec fn Block.is_advanced(self, years: [Year]) -> Bool {
       every lane: Lane {
         @amounts[month].shows(lane, @folder(lane), month)
           and @overpaid[month].shows(lane, @folder(lane), month + 1)
+          and @unknown[month + 1][lane] == @folder(lane).unknown(0, month + 1)
       }
     }
 }
@@ -108,6 +110,8 @@ pub spec fn Block.is_advanced(self, years: [Year]) -> Bool {
 spec fn Block.is_for(self, years: [Year]) -> Bool {
   @amounts.size == 12 * years.size
     and @overpaid.size == @amounts.size
+    and @unknown.size == @amounts.size + 1
+    and @unknown[0] == [0; lanes]
     and @searches.size == lanes
     and every lane: Lane {
       @folder(lane).years == years
@@ -232,6 +236,10 @@ pub fn Block.advance(edit self, local_rules: Rules) {
       }
     }
 
+    invariant every month in 0..12 * at + 1 {
+      every lane: Lane { @unknown[month][lane] == folders[lane].unknown(0, month) }
+    }
+
     invariant every lane: Lane {
       @searches[lane].is_at(folders[lane], 12 * at)
         and ends_doubt(folders[lane], real.doubt_ends[11][lane], 12 * at)
@@ -242,7 +250,7 @@ pub fn Block.advance(edit self, local_rules: Rules) {
     sweep_both(start, year.caps, @reading, edit real, proof_only(folders))
     record(start, @reading, real, edit @amounts, edit @line_starts)
     keep_totals(real, edit @overpaid[start..start + 12])
-    count_unknown(@reading, edit @unknown[start..start + 13])
+    count_unknown(start, @reading, edit @unknown, proof_only(folders))
     find_doubts(start, year.caps, @reading, edit real, proof_only(folders))
     leads.advance(edit @searches, start, year.caps, @reading, real, proof_only(folders))
   }
@@ -434,14 +442,35 @@ simd fn keep_totals(real: Estimated, edit months: [Overpaid]) {
   }
 }
 
-// Carries the first of the counts on through one year.
-simd fn count_unknown(reading: Reading, edit counts: [[u32; lanes]]) {
-  require counts.size == 13
+// Carries the counts of unknown months on through the rule year that begins with `start`.
+simd fn count_unknown(
+  start: Start,
+  reading: Reading,
+  edit counts: [[u32; lanes]],
+  folders: ProofOnly<List<Folder>>,
+) {
+  require start + 12 < counts.size
+  proved require folders.size == lanes,
+    every lane: Lane {
+      counts[start][lane] == folders[lane].unknown(0, start) and every at: Place {
+        reading.paid[at][lane] == paid_in(folders[lane].payments, start + at)
+      }
+    }
 
-  var count = counts[0]
+  claim every month in 0..start + 1 { counts[month] == (old counts)[month] }
+  claim every month in start..start + 13 {
+    every lane: Lane { counts[month][lane] == folders[lane].unknown(0, month) }
+  }
+
+  var count = counts[start]
   for at in 0..12 {
+    invariant count == counts[start + at]
+    invariant every month in start..start + at + 1 {
+      every lane: Lane { counts[month][lane] == folders[lane].unknown(0, month) }
+    }
+
     for lane in 0..lanes { count[lane] += u32(reading.paid[at][lane] == no_limit) }
-    counts[at + 1] = count
+    counts[start + at + 1] = count
   }
 }
 
@@ -470,6 +499,7 @@ pub simd fn Block.totals(self, lane: Lane, local_rules: Rules, edit totals: List
     invariant totals.size == done
 
     (definite, possible) = @overpaid_in(lane, stay.months)
+    proof unknown_splits(@folder(lane), 0, stay.months.start, stay.months.end)
     totals.push(Totals {
       stay: stay.months,
       definite,

@@ -239,6 +239,20 @@ pub spec fn Folder.possible(self, months: Span) -> Int {
   @overpaid(@least(), months.start, months.end) - @definite(months)
 }
 
+// How many of the months from `start` up to `end` have no known payment.
+pub spec fn Folder.unknown(self, start: Int, end: Int) -> Int {
+  claim 0 <= result <= max(end - start, 0)
+  decreases end - start
+
+  if end <= start { return 0 }
+  @unknown(start, end - 1) + Int(paid_in(@payments, end - 1) == no_limit)
+}
+
+pub proof fn unknown_splits(folder: Folder, start: Int, middle: Int, end: Int) {
+  require start <= middle <= end
+  claim folder.unknown(start, end) == folder.unknown(start, middle) + folder.unknown(middle, end)
+}
+
 // What really happened in one month. `notice` is the most that any notice served in time asked for.
 pub data Truth { base: Cents?, notice: Cents, lease: Cents?, charges: Cents }
 

@@ -2,7 +2,7 @@
 import ./block { Block, Totals }
 import ./city { City }
 import ./facts { holds }
-import ./folder { Folder, overpaid_splits, paid_in }
+import ./folder { Folder, overpaid_splits, paid_in, unknown_splits }
 import ./money { Cents, excess, no_limit }
 import ./rules { Month, Span }
 import ./sweep { Lane, lanes }
@@ -72,27 +72,36 @@ inline fn Ledger.line_at(self, start: Month) -> Line {
 
 spec fn Line.length(self) -> Int { @months.end - @months.start }
 
-// The lines cover the whole stay, and add up to its totals.
+spec fn Line.unknown_months(self) -> Int {
+  if @paid is none { @length() } else { 0 }
+}
+
+// The lines cover the whole stay, and add up to its totals and its unknown months.
 pub inline fn Ledger.each_line(self, visit: fn(Line)) {
   var start = @totals.stay.start
   spec folder = @group.folder(@lane)
   spec var definite = 0
   spec var possible = 0
+  spec var unknown = 0
   while start < @totals.stay.end {
     invariant definite == folder.definite(Span { start: @totals.stay.start, end: start })
     invariant possible == folder.possible(Span { start: @totals.stay.start, end: start })
+    invariant unknown == folder.unknown(@totals.stay.start, start)
 
     line = @line_at(start)
     visit(line)
     proof line_adds_up(folder, line, line.months.end)
     proof overpaid_splits(folder, folder.least(), @totals.stay.start, start, line.months.end)
     proof overpaid_splits(folder, folder.most(), @totals.stay.start, start, line.months.end)
+    proof unknown_splits(folder, @totals.stay.start, start, line.months.end)
     spec definite += line.definite() * line.length()
     spec possible += line.possible() * line.length()
+    spec unknown += line.unknown_months()
     start = line.months.end
   }
 
   holds(proof_only(definite == @totals.definite and possible == @totals.possible))
+  holds(proof_only(unknown == @totals.unknown_months))
 }
 
 proof fn line_adds_up(folder: Folder, line: Line, end: Month) {
@@ -104,6 +113,7 @@ proof fn line_adds_up(folder: Folder, line: Line, end: Month) {
   spec months = Span { start: line.months.start, end }
   claim folder.definite(months) == line.definite() * (end - months.start)
   claim folder.possible(months) == line.possible() * (end - months.start)
+  claim folder.unknown(months.start, end) == if line.paid is none { end - months.start } else { 0 }
 
   if end > months.start { line_adds_up(folder, line, end - 1) }
 }
