@@ -156,3 +156,15 @@ test "the two readers agree on a file with damaged bytes" (seed: u64) {
   text = samples.damaged(edit rng, papers_header + any_rows(edit rng).first_items(8).join(""))
   expect read_quickly(text, rng.between(1, 200)) == read_plainly(text)
 }
+
+test "every apartment is checked, however the jobs fall" {
+  count = 2 * check_size + 1
+  stays = payments_header + List.filled_by(count, n => "{n},Lee,2020-01,2020-12,\n").join("")
+  sound = papers_header + List.filled_by(count, n => "{n},charge,2020-03,,40,\n").join("")
+  paid = packed_payments.read(Source { contents: :text(stays) }, sample_rules())
+  _ = read(Source { contents: :text(sound) }, sample_rules(), paid)
+
+  apartment = each(0, check_size - 1, check_size, count - 1)
+  text = "{sound}{apartment},{each("lease", "charge")},2020-03,,40,\n"
+  expect read(Source { contents: :text(text) }, sample_rules(), paid) fails Refused {}
+}
