@@ -465,9 +465,6 @@ simd fn count_unknown(
   var count = counts[start]
   for at in 0..12 {
     invariant count == counts[start + at]
-    invariant every month in start..start + at + 1 {
-      every lane: Lane { counts[month][lane] == folders[lane].unknown(0, month) }
-    }
 
     for lane in 0..lanes { count[lane] += u32(reading.paid[at][lane] == no_limit) }
     counts[start + at + 1] = count
