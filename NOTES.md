@@ -1,24 +1,5 @@
 # Notes
 
-## Open questions about the spec
-SPEC.md names the kinds of rule and leaves their details open. These readings need a look from
-someone who knows the local law.
-
-1. **Is a notice that's served too late void, or only put off?** It's void here. Where the law puts
-   it off, enter the month in which it really took effect.
-2. **Is the cap for a rule year, or for any twelve months?** For a rule year. Several increases may
-   share it, and what isn't used that year is lost (no banking).
-3. **Does a vacancy increase compound with the year's cap?** No. The two percentages are added, and
-   apply once in a rule year, however many households move in.
-4. **Is a paper that nobody mentions missing, or did it never exist?** Notices and leases count as
-   missing until a statement says that the list is complete. Improvement charges and orders that
-   fix the rent are taken to be on public record, so they exist only if they have a row, even one
-   with a blank amount. A charge with no row can make an overcharge look definite.
-5. **What makes a document matter most?** The most money of that household's that finding it could
-   settle, in either side's favor. Where no one document can settle anything, the latest is named,
-   and it may be no help, like an undated notice for less than the low estimate. The alternative is
-   to name a set of documents that could settle the money together.
-
 ## Rules that must always hold
 1. An overcharge is called definite only when it exceeds even the high estimate.
 2. Whatever the missing papers turn out to say, the allowed rent is between the two estimates.
@@ -32,14 +13,23 @@ someone who knows the local law.
 10. A household's `unknown_months` is just the number of months that its ledger shows as `unknown`.
 
 ## Other rules that a user would notice
+- A late notice is void, and isn't put off to a later month.
+- The cap is for a rule year. Several increases may share it, and what isn't used is lost (no banking).
+- The vacancy increase is added to the cap, and doesn't compound with it. It applies once in a rule
+  year, however many households move in.
+- A charge or an order with no row doesn't exist. Notices and leases count as missing until a
+  statement says that the list is complete.
 - A base rent is the last word on its month, over a notice or a lease in the same month.
 - Of two notices for one month, the higher counts. Two base rents or two leases in a month are refused.
+- A notice with a lost detail that's entered twice is taken for two missing documents. That can change
+  which document is named, and what it could settle.
 - A notice later in the year of a vacancy gets only the yearly cap, over the rent as the year began.
 - Charges in the same month add up, and carry on when a new household moves in. They need no notice.
 - A charge whose end is lost lasted at least its first month.
 - A month that was underpaid, or whose payment is unknown, takes nothing off another's overcharge.
 - A statement doesn't rule out the lease of a household that's known to have moved in.
 - An estimate of 10,000,000.00 or more is shown as `no limit`.
+- One document is named, even in a tie at 0.00, where it may be no help.
 - Of documents that could settle the same amount, the one that starts latest is named. That amount is
   0.00 when it would take several documents to settle anything, and then a charge is never named.
 - If those also start in the same month, a base rent comes first, and then a notice, a lease, a

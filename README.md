@@ -85,10 +85,11 @@ The low estimate supposes that each of these allowed as little as it could, and 
   `no limit`, and nothing is definite. To go by a first lease, enter it as a `base`.
 
 **Enter every improvement charge and order that you know of,** even with a blank amount. One that has
-no row is taken not to exist.
+no row is taken not to exist, which can make an overcharge look definite.
 
 To rank the documents, the program tries each at both extremes, with the others still missing. The one
-that could make the most of a household's money definite, or clear the most, matters most.
+that could make the most of a household's money definite, or clear the most, matters most. Just one is
+named, even if none could settle anything by itself. In such a tie at 0.00, it may be no help.
 
 ## What's proved, and what's tested
 The proofs are about runs that finish. They don't show that the program never panics.
@@ -103,6 +104,12 @@ The proofs are about runs that finish. They don't show that the program never pa
   whose payments are known, it's owed at least the first, and at most the two together.
 - A ledger's lines have each month's amounts, and add up to those totals. A line shows a definite
   overcharge exactly when more was paid than its high estimate, and for just the difference.
+- A household's `unknown_months` is just the number of months in its stay with no known payment, and
+  its ledger's lines with no payment add up to that many months.
+- In any month of a stay but the first, neither estimate has a lease unless one has a row there.
+  Refusing such a row is only tested.
+- A row that's there twice changes no estimate and no total, unless it's a charge. Refusing a charge
+  that's there twice is only tested.
 - In a year with no base rent or market lease, the rent stays within the year's cap, however many
   notices and leases there are. With no lease, that's the cap for notices. A rent that's asked for
   within its cap is allowed in full.
@@ -115,7 +122,7 @@ The proofs are about runs that finish. They don't show that the program never pa
   named only if it could settle something.
 
 Those take "What counts as missing" as the whole of what's missing, so they don't cover a charge or an
-order with no row, or a lease with no row in the middle of a stay. The rules that they refer to are
+order with no row, or a move-in that the payments don't show. The rules that they refer to are
 written out in src/history.stet, src/folder.stet and src/gaps.stet. Those share the arithmetic in
 src/estimate.stet and src/money.stet with the program, which has claims of its own, and the plain
 version doesn't use it.
@@ -133,8 +140,7 @@ a document to name, and that an apartment's stays are in order and within the ru
 - Which records go on a tape for which apartment, gathering rows that aren't together, and loading an
   apartment's records into its lane.
 - Pairing names with ledgers, choosing whose to print, and printing.
-- Which of two documents is named in a tie, and the last month that's given for unseen papers. In a
-  tie at 0.00, the one that's named may be no help.
+- Which of two documents is named in a tie, and the last month that's given for unseen papers.
 
 For those, generated histories' ledgers and summaries are compared to the cent with a plain version
 (test/plain.stet), and histories whose papers are then lost have to keep their true rent between the
@@ -151,8 +157,8 @@ bench/city.stet writes a whole city's files: 200,000 apartments over 20 years, i
     stet build bench/city.stet -o tmp/city
     cd tmp && ./city && time ./rentcheck rules.csv payments.csv papers.csv > /dev/null
 
-On four cores with AVX-512, the ledgers take about 0.18 seconds and 80 MB, or 0.25 seconds if they go
-to a file or a pipe. The summary takes about 0.16 seconds and 75 MB. Without AVX-512, both take half as
+On four cores with AVX-512, the ledgers take about 0.19 seconds and 80 MB, or 0.26 seconds if they go
+to a file or a pipe. The summary takes about 0.17 seconds and 75 MB. Without AVX-512, both take half as
 long again.
 
 Some input takes up to about four times as long:
