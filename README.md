@@ -29,7 +29,7 @@ CSV row for each household instead. It exits with 1 for a mistake in a file, whi
 line, with 2 for a wrong command line or a file that it can't read, and with 3 if output was lost.
 
 The summary's last column, `unknown_months`, is how many months of the stay have no known payment,
-because `paid` is blank or no row covers them. A payment of 0 is known. Where it isn't 0, the household
+because `paid` is blank or no row covers them. A payment of 0 is known. A household with unknown months
 may be owed more than its totals show.
 
 ## The three files
