@@ -1,5 +1,13 @@
 # Notes
 
+## Open questions
+- Which document should a claim name when only charges are missing, and none could settle anything by
+  itself? Refunds can bring that about. A ledger never names a charge at 0.00, but a claim's document is
+  blank only when `possible_claim` is 0.00. For now it names the latest charge that leaves one of the
+  household's overcharges in doubt.
+- Should `can_wait` look ahead to a later rule year with a shorter look-back? For now it goes by the
+  claim's own month, as the ticket says, so such a household has less time than it shows.
+
 ## Rules that must always hold
 1. An overcharge is called definite only when it exceeds even the high estimate.
 2. Whatever the missing papers turn out to say, the allowed rent is between the two estimates.
@@ -10,7 +18,13 @@
 7. A household with money in doubt is told which missing document could settle the most of it.
 8. No lease changes the allowed rent in the middle of a household's stay.
 9. Entering a paper's row a second time is either refused, or changes no estimate and no total.
-10. A household's `unknown_months` is just the number of months that its ledger shows as `unknown`.
+10. A household's `unknown_months` is just the number of months that its ledger shows as `unknown`. In a
+    claim, it's just those of them that are in time.
+11. Whatever the missing papers say, a household's claim on its known payments is at least
+    `definite_claim`, and at most that plus `possible_claim`.
+12. Each overcharged cent is just one of refunded, out of time or claimed, and no refunded cent is used
+    twice.
+13. Interest never compounds, and an overcharge that's out of time earns none.
 
 ## Other rules that a user would notice
 - A late notice is void, and isn't put off to a later month.
@@ -31,12 +45,20 @@
 - An estimate of 10,000,000.00 or more is shown as `no limit`.
 - One document is named, even in a tie at 0.00, where it may be no help.
 - Of documents that could settle the same amount, the one that starts latest is named. That amount is
-  0.00 when it would take several documents to settle anything, and then a charge is never named.
+  0.00 when it would take several documents to settle anything, and then a charge is never named,
+  except in a claim that has no other document to name.
+- A document that starts after a household's last month in doubt is never named. For a claim, that's the
+  last such month through the claim's own.
+- A claim names unseen notices or leases with the same months as a ledger would, even if those run on
+  past the claim's month.
 - If those also start in the same month, a base rent comes first, and then a notice, a lease, a
   charge, other notices and other leases.
 - A household with no money in doubt isn't given a document. If some of its payments are unknown, its
   ledger says that receipts could still change the totals.
 - Lost receipts are never ranked as a missing document.
+- Interest runs on after a move-out, through the claim's month.
+- `can_wait` counts from the look-back's first month, even if that's before the first rule year.
+- A refund of 0.00 is accepted, and changes nothing.
 - A month outside the rule years is refused, except for the `until` of a charge or a statement.
 - A paper for an apartment with no payments is refused, since its name may be misspelled. Names have
   to match exactly, apart from spaces around them.
