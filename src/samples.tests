@@ -11,6 +11,7 @@ pub const rules_header =
 
 pub const payments_header = "apartment,household,from,until,paid\n"
 pub const papers_header = "apartment,paper,from,until,amount,served\n"
+pub const refunds_header = "apartment,household,month,amount\n"
 
 // Month 0 is 2020-01. In the last year, a new lease may set any rent.
 pub const four_years = rules_header
