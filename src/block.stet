@@ -45,7 +45,13 @@ spec fn marks_changes(line_starts: [[u64; lanes]], amounts: [Amounts], months: I
 }
 
 // What has been paid above each estimate since the first rule year.
-data Overpaid { low: [u64; lanes] = [0; lanes], high: [u64; lanes] = [0; lanes] }
+pub data Overpaid { low: [u64; lanes] = [0; lanes], high: [u64; lanes] = [0; lanes] }
+
+pub type Side = low | high
+
+pub inline fn Overpaid.above(self, side: Side, lane: Lane) -> u64 {
+  if side is :low { @low[lane] } else { @high[lane] }
+}
 
 spec fn Overpaid.shows(self, lane: Lane, folder: Folder, months: Int) -> Bool {
   @low[lane] == folder.overpaid(folder.least(), 0, months)
