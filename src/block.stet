@@ -85,7 +85,7 @@ pub type Block {
   reading: Box<Reading>,
   estimated: Box<Estimated>,
   pub readonly amounts: List<Amounts>,
-  overpaid: List<Overpaid>,
+  pub readonly overpaid: List<Overpaid>,
   unknown: List<[u32; lanes]>,
   line_starts: List<[u64; lanes]>,
 }
@@ -502,15 +502,26 @@ pub simd fn Block.totals(self, lane: Lane, local_rules: Rules, edit totals: List
     invariant totals.size == done
 
     (definite, possible) = @overpaid_in(lane, stay.months)
-    proof unknown_splits(@folder(lane), 0, stay.months.start, stay.months.end)
     totals.push(Totals {
       stay: stay.months,
       definite,
       possible,
-      unknown_months: Int(@unknown[stay.months.end][lane] - @unknown[stay.months.start][lane]),
+      unknown_months: @unknown_in(lane, stay.months),
       lead: if possible > 0 { @lead(lane, done, local_rules) } else { none },
     })
   }
+}
+
+pub inline fn Block.stays(self, lane: Lane) -> [Stay] { @searches[lane].stays }
+
+// Returns how many of these months have no known payment.
+pub inline fn Block.unknown_in(self, lane: Lane, months: Span) -> Size {
+  spec folder = @folder(lane)
+  proved require @is_advanced(folder.years), months.start <= months.end <= folder.month_count()
+  claim result == folder.unknown(months.start, months.end)
+
+  proof unknown_splits(folder, 0, months.start, months.end)
+  Int(@unknown[months.end][lane] - @unknown[months.start][lane])
 }
 
 // Returns the document that matters most to a household with money in doubt.

@@ -1,12 +1,14 @@
 // rentcheck [OPTIONS] RULES PAYMENTS PAPERS
 //
-// Reads the three CSV files, and prints a ledger for each household. Nothing is printed unless all
-// three are free of mistakes.
+// Reads the three CSV files, and prints a ledger or a claim for each household. Nothing is printed
+// unless all the files are free of mistakes.
 import cli
 import cores
 import io
 import system
+import time { YearMonth }
 import ./city { City }
+import ./claims { Filing }
 import ./ledger
 import ./output { Output }
 import ./papers
@@ -14,9 +16,11 @@ import ./packed_papers
 import ./packed_payments { Payments }
 import ./payments
 import ./pieces { Refused, Source }
+import ./refunds { Refunds }
 import ./report
-import ./rules
+import ./rules { Rules }
 import ./sheet
+import ./terms { Terms }
 
 // How many apartments one core takes at a time.
 const job_size = 128
@@ -30,14 +34,23 @@ data Options {
   summary: Bool,       // print one CSV row for each household, in place of its ledger
   apartment: Text?,    // print only this apartment
   household: Text?,    // print only households with this name
+
+  // print what each household can claim at the end of this month, in place of its ledger. The rules
+  // then need look_back_months and interest_percent
+  claim_month: YearMonth?,
+  refunds: cli.File?,  // CSV, for --claim: apartment, household, month, amount
 }
+  where claim_month is none or not summary, "--claim can't be used with --summary",
+    refunds is none or claim_month is not none, "--refunds needs --claim"
 
 Options is cli.Cli {
   rules as "RULES",
   payments as "PAYMENTS",
   papers as "PAPERS",
   apartment as "--apartment NAME",
-  household as "--household NAME"
+  household as "--household NAME",
+  claim_month as "--claim MONTH",
+  refunds as "--refunds FILE"
 }
 
 fn Options.wants(self, apartment: [u8], household: [u8]) -> Bool {
@@ -71,7 +84,13 @@ fn Options.wants_any(self, paid: Payments, number: Size) -> Bool {
 }
 
 // The texts are messages for the user.
-type Failure = unreadable(Text) | mistaken(Text) | no_match | write_failed(Text) | closed
+type Failure =
+  | unreadable(Text)
+  | mistaken(Text)
+  | no_match
+  | no_rule_year(YearMonth)
+  | write_failed(Text)
+  | closed
 
 fn read<T: Owned>(file: cli.File, parse: fn(Str) -> T fails sheet.Mistake) -> T {
   text = io.read_text(file.path()) catch e { fail Failure.unreadable(e.unquoted()) }
@@ -100,8 +119,16 @@ fn read_large<T: Owned>(
   read(file, text => quickly(Source { contents: :text(text) }) catch _ { plainly(text) })
 }
 
+// Returns the terms too if there's a claim. The file is read only once, since it may be a pipe.
+fn read_rules(options: Options) -> (Rules, Terms?) {
+  name = options.claim_month else return (read(options.rules, rules.parse), none)
+  (local_rules, rows) = read(options.rules, text => (rules.parse(text), terms.parse(text)))
+  month = local_rules.month(name) else fail Failure.no_rule_year(name)
+  (local_rules, Terms(rows, month))
+}
+
 fn run(options: Options) {
-  local_rules = read(options.rules, rules.parse)
+  (local_rules, claim_terms) = read_rules(options)
   paid = read_large(
     options.payments,
     source => packed_payments.read(source, local_rules),
@@ -114,8 +141,21 @@ fn run(options: Options) {
     text => packed_papers.pack(papers.parse(text, local_rules, paid), local_rules),
   )
 
+  repaid = if options.refunds is some(file) {
+    read(file, text => refunds.parse(text, local_rules, paid))
+  } else {
+    Refunds()
+  }
+
   (start, end) = options.range_in(paid) else fail Failure.no_match
-  print(options, City { rules: local_rules, payments: paid, papers: held }, start, end) catch e {
+  filing: Filing? = if claim_terms is some(given) {
+    Filing { terms: given, refunds: repaid }
+  } else {
+    none
+  }
+
+  loaded = City { rules: local_rules, payments: paid, papers: held }
+  print(options, loaded, filing, start, end) catch e {
     if e.reason is :closed { fail Failure.closed }
     fail Failure.write_failed("the output is incomplete: {e.text()}")
   }
@@ -123,9 +163,10 @@ fn run(options: Options) {
 
 // Works on all cores, and writes each job's output while later jobs are worked out, since the
 // ledgers are larger than the input.
-fn print(options: Options, city: City, first: Size, last: Size) {
+fn print(options: Options, city: City, filing: Filing?, first: Size, last: Size) {
   printer = report.Printer(city.rules)
   if options.summary { io.write_stdout(report.summary_header) }
+  if filing is not none { io.write_stdout(report.claims_header) }
   starts = List.filled_by((last - first).ceil_div(job_size), job => first + job * job_size)
   cores.fold(
     starts,
@@ -133,6 +174,8 @@ fn print(options: Options, city: City, first: Size, last: Size) {
     (),
     start => {
       end = min(start + job_size, last)
+      if filing is some(given) { return claim_rows(options, printer, city, given, start, end) }
+
       var out = Output((end - start) * if options.summary { 640 } else { 5000 })
       ledger.each_ledger(city, start, end, each => {
         if not options.wants(each.apartment.bytes(), each.household.bytes()) { return }
@@ -149,6 +192,24 @@ fn print(options: Options, city: City, first: Size, last: Size) {
   )
 }
 
+fn claim_rows(
+  options: Options,
+  printer: report.Printer,
+  city: City,
+  filing: Filing,
+  start: Size,
+  end: Size,
+) -> List<u8> {
+  var out = Output((end - start) * 640)
+  claims.each_claim(city, filing, start, end, (apartment, household, own) => {
+    if options.wants(apartment.bytes(), household.bytes()) {
+      printer.add_claim(edit out, apartment, household, own)
+    }
+  })
+
+  out.into_bytes()
+}
+
 // Prints the message on standard error, with any control characters escaped, and returns the code.
 fn report_error(exit_code: u8, message: Str) -> u8 {
   io.report(exit_code, "rentcheck: {system.unquoted_line(message)}")
@@ -161,6 +222,7 @@ fn main() -> u8 {
       :mistaken(message) => report_error(1, message)
       :unreadable(message) => report_error(2, message)
       :no_match => report_error(2, "the payments have no such apartment or household")
+      :no_rule_year(month) => report_error(2, "--claim: the rules don't cover {month}")
       :write_failed(message) => report_error(3, message)
       :closed => 141  // The reader has gone away, so end as quietly as SIGPIPE would.
     }

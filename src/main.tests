@@ -650,3 +650,144 @@ test "a household's unknown months are just those that its ledger shows as unkno
       == lost.map(count => "{count}")
   })
 }
+
+// Returns rule years from 2020 on, with these cells for `look_back_months` and `interest_percent`.
+fn claim_rules(cells: [Str]) -> Text {
+  rows = List.filled_by(cells.size, at => "{2020 + at}-01,3,30,10,100,24,{cells[at]}\n")
+  samples.rules_header.replace("\n", ",look_back_months,interest_percent\n") + rows.join("")
+}
+
+// Returns the rows that follow the header.
+fn claims_in(result: CommandResult) -> List<Text> {
+  expect result.exit_code == 0 and result.stderr == ""
+  lines = result.stdout.lines().map(line => Text(line))
+  expect lines[0]
+    == "apartment,household,overcharged,refunded,out_of_time,interest,definite_claim,"
+      + "possible_claim,can_wait,missing_document,could_settle,unknown_months"
+  copy lines[1..]
+}
+
+fn write_refunds(rows: Str) { write_file("refunds", samples.refunds_header + rows) }
+
+// The rows that fix each apartment's rent at 1000.00 through 2022.
+fn all_vouched(apartments: [Str]) -> Text {
+  apartments.map(name => vouched(name).replace("2021-12", "2022-12")).join("")
+}
+
+test "every household has a claim, by the look-back of the claim's year and each month's interest"
+    with scenarios {
+  stays = """
+    1A,Lee,2020-01,2021-12,1100
+    2B,Okafor,2020-01,2021-12,1000
+    2B,Okafor,2022-01,2022-12,1050
+    3C,Haddad,2020-01,2020-09,1200
+    4D,Nowak,2022-04,2022-12,1500
+    """
+
+  file =
+    all_vouched(["1A", "2B", "3C"]) + "4D,base,2022-04,,1000,\n4D,statement,2022-04,2022-12,,\n"
+  years = claim_rules(["6,12", "48,6", "18,12"])
+  with_tool(() => {
+    expect claims_in(run_on(stays, file, "--claim 2022-03", years)) == [
+      "1A,Lee,2400.00,0.00,900.00,108.00,1608.00,0.00,0,,,0",
+      "2B,Okafor,150.00,0.00,0.00,3.00,153.00,0.00,15,,,0",
+      "3C,Haddad,1800.00,0.00,1800.00,0.00,0.00,0.00,,,,0",
+      "4D,Nowak,0.00,0.00,0.00,0.00,0.00,0.00,,,,0",
+    ]
+  })
+}
+
+test "refunds pay off a household's own overcharges, and then its interest" with scenarios {
+  stays = """
+    1A,Lee,2020-01,2020-12,1100
+    2B,Okafor,2020-01,2020-06,1000
+    2B,Okafor,2020-07,2020-12,1100
+    3C,Haddad,2020-01,2020-06,1000
+    3C,Haddad,2020-07,2020-08,1100
+    3C,Nowak,2020-09,2020-12,1100
+    4D,Cohen,2020-01,2020-10,1000
+    4D,Cohen,2020-11,2020-12,1100
+    """
+
+  file = all_vouched(["1A", "2B", "3C", "4D"]) + "3C,lease,2020-09,,1000,\n"
+  years = claim_rules(["6,12", "6,12"])
+  with_tool(() => {
+    write_refunds("""
+      1A,Lee,2020-10,500
+      3C,Haddad,2020-11,900
+      1A,Lee,2021-01,450
+      2B,Okafor,2020-03,150
+      1A,Lee,2020-04,250
+      4D,Cohen,2020-12,200.40
+      """)
+    expect claims_in(run_on(stays, file, "--claim 2020-12 --refunds refunds", years)) == [
+      "1A,Lee,1200.00,750.00,0.00,16.50,466.50,0.00,1,,,0",
+      "2B,Okafor,600.00,150.00,0.00,12.50,462.50,0.00,1,,,0",
+      "3C,Haddad,200.00,200.00,0.00,0.00,0.00,0.00,,,,0",
+      "3C,Nowak,400.00,0.00,0.00,10.00,410.00,0.00,2,,,0",
+      "4D,Cohen,200.00,200.00,0.00,0.60,0.60,0.00,,,,0",
+    ]
+  })
+}
+
+test "claims are chosen and quoted as in the summary, and interest is rounded down once"
+    with scenarios {
+  stays = "\"4B, rear\",Lee,2020-01,2020-12,1000.99\n1A,=Okafor,2020-01,2020-12,1000\n"
+  (file, years) = (all_vouched(["\"4B, rear\"", "1A"]), claim_rules(["1200,7.25"]))
+  with_tool(() => {
+    write_refunds("")
+    options = "--claim 2020-12 --refunds refunds"
+    expect claims_in(run_on(stays, file, "{options} --household Lee", years))
+      == ["\"4B, rear\",Lee,11.88,0.00,0.00,0.46,12.34,0.00,1188,,,0"]
+    expect claims_in(run_on(stays, file, "{options} --apartment 1A", years))
+      == [`1A,"'=Okafor","0.00","0.00","0.00","0.00","0.00","0.00","","","","0"`]
+  })
+}
+
+test "a mistake in the refunds is refused, whoever is chosen and even after the claim's month"
+    with scenarios {
+  stays = "1A,Lee,2020-01,2020-12,1100\n2B,Okafor,2020-01,2020-12,1100\n"
+  options = "--claim 2020-06 --refunds refunds --apartment {each("1A", "9Z")}"
+  with_tool(() => {
+    write_refunds("2B,Okafor,2020-09,100\n1A,Lee,2020-09,100\n2B,Okafor,2020-09,50\n")
+    result = run_on(stays, all_vouched(["1A", "2B"]), options, claim_rules(["12,6"]))
+    expect result.exit_code == 1 and result.stdout == ""
+    expect result.stderr.starts_with("rentcheck: refunds:4: line 2 already has")
+  })
+}
+
+test "a claim needs its two columns in every rule year, and other runs ignore them" with scenarios {
+  (stay, file) = ("1A,Lee,2020-01,2020-12,1100\n", all_vouched(["1A"]))
+  (years, line) =
+    each((claim_rules(["12,6", "12,"]), 3), (claim_rules(["x,6", "1,6"]), 2), (Text(two_years), 1))
+  with_tool(() => {
+    result = run_on(stay, file, "--claim 2020-12", years)
+    expect result.exit_code == 1 and result.stdout == ""
+    expect result.stderr.starts_with("rentcheck: rules:{line}: ")
+    for options in ["", "--summary"] {
+      expect run_on(stay, file, options, years) == run_on(stay, file, options)
+    }
+  })
+}
+
+test "a wrong command line for a claim exits with 2" with scenarios {
+  (options, message) = each(
+    ("--claim 2021-01", "the rules don't cover 2021-01"),
+    ("--claim 2019-12", "the rules don't cover 2019-12"),
+    ("--claim 2020-13", "--claim"),
+    ("--claim 2020-1", "--claim"),
+    ("--claim 2020-01-01", "--claim"),
+    ("--claim 2020-12 --summary", "--claim can't be used with --summary"),
+    ("--refunds refunds", "--refunds needs --claim"),
+    ("--claim 2020-12 --refunds x", "x: no such file or folder"),
+    ("--claim 2020-12 --household Kim", "no such apartment or household"),
+  )
+
+  with_tool(() => {
+    write_refunds("")
+    result =
+      run_on("1A,Lee,2020-01,2020-12,1100\n", all_vouched(["1A"]), options, claim_rules(["12,6"]))
+    expect result.exit_code == 2 and result.stdout == ""
+    expect result.stderr.contains(message)
+  })
+}

@@ -1,6 +1,7 @@
-// Writes ledgers for households to read, and a summary for the union's spreadsheet.
+// Writes ledgers for households to read, and a summary or claims for the union's spreadsheet.
 import csv
 import masks
+import ./claims { Claim }
 import ./evidence { Kind }
 import ./leads { Lead }
 import ./ledger { Ledger, Line }
@@ -14,6 +15,9 @@ const headings =
 
 pub const summary_header =
   "apartment,household,from,until,definite,possible,missing_document,could_settle,unknown_months\n"
+
+pub const claims_header = "apartment,household,overcharged,refunded,out_of_time,interest,"
+  + "definite_claim,possible_claim,can_wait,missing_document,could_settle,unknown_months\n"
 
 // Each month's name is seven bytes, held as the number that would store them.
 type MonthName = u64 where it < 1 << 56
@@ -156,20 +160,44 @@ inline fn Printer.add_totals(self, edit out: Output, ledger: Ledger) {
 
 // Has the library write the row, so that no name can run as a formula.
 fn Printer.add_guarded_summary(self, edit out: Output, ledger: Ledger) {
-  var totals = Output(64), document = Output(96)
+  var totals = Output(64)
   @add_totals(edit totals, ledger)
-  if ledger.totals.lead is some(lead) { @add_document(edit document, lead) }
 
   var row = csv.Writer.for_people(',', line_ending: :lf)
   row.write_cell(text_of(ledger.apartment.bytes()))
   row.write_cell(text_of(ledger.household.bytes()))
   for cell in totals.into_bytes().split_n(',', 5)[..4] { row.write_cell(text_of(cell)) }
-  row.write_cell(text_of(document.into_bytes()))
-  row.write_cell(ledger.totals.lead.map(lead => "{money.Hundredths.units(lead.stake)}") else "")
-  row.write_cell("{ledger.totals.unknown_months}")
-  row.end_row()
+  @end_row(edit row, ledger.totals.lead, ledger.totals.unknown_months)
   out.add(row.take_text())
 }
+
+// Adds the household's row of the claims, which the library writes as it would the summary's.
+pub fn Printer.add_claim(self, edit out: Output, apartment: Name, household: Name, own: Claim) {
+  var row = csv.Writer.for_people(',', line_ending: :lf)
+  row.write_cell(text_of(apartment.bytes()))
+  row.write_cell(text_of(household.bytes()))
+  high = own.high
+  for cents in [high.overcharged, high.refunded, high.out_of_time, high.interest, high.total()] {
+    row.write_cell(amount_text(cents))
+  }
+
+  row.write_cell(amount_text(own.possible()))
+  row.write_cell(high.can_wait.map(months => "{months}") else "")
+  @end_row(edit row, own.lead, own.unknown_months)
+  out.add(row.take_text())
+}
+
+// Writes the three cells that both kinds of row end with.
+fn Printer.end_row(self, edit row: csv.Writer, lead: Lead?, unknown_months: Size) {
+  var document = Output(96)
+  if lead is some(found) { @add_document(edit document, found) }
+  row.write_cell(text_of(document.into_bytes()))
+  row.write_cell(lead.map(found => amount_text(found.stake)) else "")
+  row.write_cell("{unknown_months}")
+  row.end_row()
+}
+
+fn amount_text(cents: Int) -> Text { "{money.Hundredths.units(cents)}" }
 
 fn text_of(bytes: [u8]) -> Str { bytes.utf8() else panic("names are checked as they're read") }
 
