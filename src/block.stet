@@ -76,13 +76,14 @@ pub spec fn Totals.are_of(self, folder: Folder) -> Bool {
 // `overpaid` has the totals as each month ends, and `unknown` counts the months before each one
 // that have no known payment. `line_starts` has a bit for each month whose amounts differ from the
 // month before's. `reading` and `estimated` hold only one year at a time, so that they stay in the
-// nearest cache.
+// nearest cache. `readings` has every year's for a claim, and is otherwise empty.
 pub type Block {
   pub readonly evidence: Evidence,
-  charges: [List<Charge>; lanes],
-  levels: [List<Level>; lanes],
+  pub readonly charges: [List<Charge>; lanes],
+  pub readonly levels: [List<Level>; lanes],
   searches: List<Search>,
   reading: Box<Reading>,
+  pub readonly readings: List<Reading>,
   estimated: Box<Estimated>,
   pub readonly amounts: List<Amounts>,
   pub readonly overpaid: List<Overpaid>,
@@ -130,7 +131,7 @@ spec fn Block.has_charges(self, lane: Lane) -> Bool {
   @folder(lane).charges == @charges[lane] and are_totals(@levels[lane], @charges[lane])
 }
 
-pub fn Block.new(local_rules: Rules) -> Block {
+pub fn Block.new(local_rules: Rules, keeps_readings: Bool = false) -> Block {
   claim result.is_loading(local_rules.years, 0)
 
   months = local_rules.month_count()
@@ -140,6 +141,7 @@ pub fn Block.new(local_rules: Rules) -> Block {
     levels: [List<Level>(); lanes],
     searches: List.filled(lanes, Search()),
     reading: Box.of(Reading {}),
+    readings: List.filled(if keeps_readings { local_rules.years.size } else { 0 }, Reading {}),
     estimated: Box.of(Estimated {}),
     amounts: List.filled(months, Amounts {}),
     overpaid: List.filled(months, Overpaid {}),
@@ -253,6 +255,7 @@ pub fn Block.advance(edit self, local_rules: Rules) {
 
     start = 12 * at
     @evidence.read(start, year, edit @reading)
+    if not @readings.is_empty() { @readings[at] = @reading }
     sweep_both(start, year.caps, @reading, edit real, proof_only(folders))
     record(start, @reading, real, edit @amounts, edit @line_starts)
     keep_totals(real, edit @overpaid[start..start + 12])

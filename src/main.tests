@@ -791,3 +791,68 @@ test "a wrong command line for a claim exits with 2" with scenarios {
     expect result.stderr.contains(message)
   })
 }
+
+test "a claim's document and its unknown months go by what's in time" with scenarios {
+  stays = """
+    1A,Lee,2020-01,2021-12,1080
+    1A,Lee,2022-01,2022-06,1000
+    1A,Lee,2022-07,2022-12,1020
+    2B,Okafor,2021-10,2021-11,
+    2B,Okafor,2022-03,2022-11,
+    2B,Okafor,2022-12,2022-12,1400
+    3C,Haddad,2020-01,2020-12,1040
+    """
+
+  file = all_vouched(["1A", "3C"])
+    + "1A,charge,2020-01,2021-12,,\n1A,notice,2022-07,,1020,\n3C,charge,2020-01,2020-12,,\n"
+  years = claim_rules(["12,12", "12,12", "12,12"])
+  with_tool(() => {
+    expect claims_in(run_on(stays, file, "--claim 2022-12", years)) == [
+      "1A,Lee,0.00,0.00,0.00,0.00,0.00,124.20,,"
+        + "\"a full, dated copy of the rent notice for 2022-07\",124.20,0",
+      "2B,Okafor,0.00,0.00,0.00,0.00,0.00,1414.00,,"
+        + "the registration or order that fixes the rent for 2021-10,1414.00,11",
+      "3C,Haddad,0.00,0.00,0.00,0.00,0.00,0.00,,,,0",
+    ]
+  })
+}
+
+// Lee paid 50.00 above the rent for two years, of which only the second is in time. The document
+// and what it could settle come last.
+fn doubt_after_refund(paper_rows: Str, refund: Str) -> Text {
+  write_refunds("1A,Lee,2021-06,{refund}\n")
+  options = "--claim 2021-12 --refunds refunds"
+  years = claim_rules(["12,0", "12,0"])
+  claims_in(
+    run_on("1A,Lee,2020-01,2021-12,1050\n", all_vouched(["1A"]) + paper_rows, options, years)
+  )[0]
+}
+
+test "a paper that's out of time matters if it decides what a refund paid off" with scenarios {
+  with_tool(() => {
+    expect doubt_after_refund("1A,charge,2020-01,2020-12,,\n", "400")
+      == "1A,Lee,600.00,400.00,0.00,0.00,200.00,400.00,8,"
+        + "the approval of the improvement charge that began in 2020-01,400.00,0"
+  })
+}
+
+test "a charge that could settle nothing by itself is named only as a last resort" with scenarios {
+  // Each month of 2020 has two charges that could excuse it, and no charge could clear so much that
+  // the refund would reach 2021.
+  file = """
+    1A,charge,2020-01,2020-05,,
+    1A,charge,2020-01,2020-06,,
+    1A,charge,2020-06,2020-12,,
+    1A,charge,2020-07,2020-12,,
+
+    """
+
+  amounts = "1A,Lee,600.00,100.00,0.00,0.00,500.00,100.00,2,"
+  charge = "the approval of the improvement charge that began in 2020-07,0.00,0"
+  with_tool(() => {
+    expect doubt_after_refund(file, "100") == amounts + charge
+    expect doubt_after_refund(file + "1A,charge,2020-10,,0,\n", "100") == amounts + charge
+    expect doubt_after_refund(file + "1A,notice,2020-03,,900,\n", "100")
+      == amounts + "\"a full, dated copy of the rent notice for 2020-03\",0.00,0"
+  })
+}
