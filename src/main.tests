@@ -3,6 +3,7 @@ import random
 import server/scenarios { CommandResult, run_command, start_command, write_file }
 import /test/invent
 import /test/plain { History, Paper, Stay, Year }
+import /test/plain_claims { Refund }
 import /test/texts
 import ./samples
 
@@ -854,5 +855,125 @@ test "a charge that could settle nothing by itself is named only as a last resor
     expect doubt_after_refund(file + "1A,charge,2020-10,,0,\n", "100") == amounts + charge
     expect doubt_after_refund(file + "1A,notice,2020-03,,900,\n", "100")
       == amounts + "\"a full, dated copy of the rent notice for 2020-03\",0.00,0"
+  })
+}
+
+// `refunds` has a list for each household of each history.
+fn run_claims(
+  years: [Year],
+  filing: plain_claims.Filing,
+  histories: [History],
+  repaid: [List<List<Refund>>],
+) -> List<Text> {
+  var files = texts.Files {}
+  for number, history in histories {
+    files.add(number, history)
+    files.add_refunds(number, repaid[number])
+  }
+
+  write_file("rules", texts.rules_for(years, filing))
+  write_file("payments", files.payments)
+  write_file("papers", files.papers)
+  write_file("refunds", files.refunds)
+  month = texts.month_name(filing.month)
+  claims_in(run_command("rules payments papers --claim {month} --refunds refunds"))
+}
+
+fn compare_claims(edit rng: random.Rng, years: [Year], histories: [History]) {
+  filing = invent.filing(edit rng, years.size)
+  repaid = histories.map(history => invent.refunds(edit rng, years.size, history))
+  var expected = List<Text>()
+  for number, history in histories {
+    expected.append(texts.expected_claims(years, filing, number, history, repaid[number]))
+  }
+
+  with_tool(() => {
+    rows = run_claims(years, filing, histories, repaid)
+    expect rows.size == expected.size
+    for at, row in rows { expect row == expected[at] }
+  })
+}
+
+test "every claim matches the plain version to the cent" (seed: u64) with scenarios {
+  var rng = random.new(seed)
+  years = invent.years(edit rng, rng.between(1, 8))
+  histories = List.filled_by(rng.below(20), _ => invent.apartment(edit rng, years).held)
+  compare_claims(edit rng, years, histories)
+}
+
+// An apartment whose only missing papers are charges, which overlap, and may fill several batches.
+fn with_lost_charges(edit rng: random.Rng) -> History {
+  var held: List<Paper> = [
+    Paper { kind: :base, from: 0, amount: 1000_00 },
+    Paper { kind: :statement, from: 0, until: 23, amount: none },
+  ]
+
+  for _ in 0..rng.below(40) {
+    from = rng.below(12)
+    charge = Paper {
+      kind: :charge,
+      from,
+      until: if rng.chance(0.02) { none } else { from + rng.below(4) },
+      amount: if rng.chance(0.8) { none } else { rng.below(3) * 20_00 },
+    }
+
+    if not held.any(paper => plain.are_one_charge(paper, charge)) { held.push(charge) }
+  }
+
+  paid = List.filled_by(24, _ => some(1000_00 + rng.below(4) * 20_00))
+  History { stays: [Stay { from: 0, paid }], papers: held }
+}
+
+test "claims match the plain version when many charges are in doubt" (seed: u64) with scenarios {
+  var rng = random.new(seed)
+  years = invent.years(edit rng, 2)
+  histories = List.filled_by(4, _ => with_lost_charges(edit rng))
+  compare_claims(edit rng, years, histories)
+}
+
+// The amounts in a row of claims, in cents.
+data Claimed {
+  overcharged: Int,
+  refunded: Int,
+  out_of_time: Int,
+  interest: Int,
+  definite: Int,
+  possible: Int,
+}
+
+fn claimed_in(row: Str) -> Claimed {
+  cents =
+    row.split(',').list()[2..8].map(cell => cell.replace(".", "").to_int() else panic("{row}"))
+  Claimed {
+    overcharged: cents[0],
+    refunded: cents[1],
+    out_of_time: cents[2],
+    interest: cents[3],
+    definite: cents[4],
+    possible: cents[5],
+  }
+}
+
+// This doesn't use the plain version's claims. It finds what was lost, and runs the program again.
+test "whatever papers are lost, the true claim is within the two amounts" (seed: u64)
+    with scenarios {
+  var rng = random.new(seed)
+  years = invent.years(edit rng, rng.between(1, 5))
+  filing = invent.filing(edit rng, years.size)
+  apartments = List.filled_by(10, _ => invent.apartment(edit rng, years))
+  repaid = apartments.map(each => invent.refunds(edit rng, years.size, each.held))
+  complete = Paper { kind: :statement, from: 0, until: 12 * years.size - 1, amount: none }
+  found = apartments.map(each => History { ..each.held, papers: each.true_papers + [complete] })
+  totals = repaid.flat_map(lists => lists.map(own => own.sum(refund => refund.amount)))
+  with_tool(() => {
+    truths = run_claims(years, filing, found, repaid).map(row => claimed_in(row))
+    for at, row in run_claims(years, filing, apartments.map(each => each.held), repaid) {
+      own = claimed_in(row)
+      expect truths[at].possible == 0
+      expect own.definite <= truths[at].definite <= own.definite + own.possible
+      expect own.refunded <= totals[at] and own.interest <= own.definite
+      expect own.overcharged == own.refunded + own.out_of_time + own.definite - own.interest
+      expect row.cut_last(',').0.ends_with(",,") == (own.possible == 0)
+    }
   })
 }

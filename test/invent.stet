@@ -1,6 +1,7 @@
 // Makes up local rules and apartments' true histories, and then loses some of the papers.
 import random { Rng }
 import ./plain { History, Paper, Stay, Year, unlimited }
+import ./plain_claims { Filing, Refund, Terms }
 
 pub fn years(edit rng: Rng, count: Size) -> List<Year> {
   List.filled_by(count, _ => Year {
@@ -9,6 +10,25 @@ pub fn years(edit rng: Rng, count: Size) -> List<Year> {
     vacancy: if rng.chance(0.15) { none } else { rng.below(20_00) },
     charge_limit: rng.below(120_00),
     charge_months: rng.below(40),
+  })
+}
+
+// Favors the later months, which have more behind them.
+pub fn filing(edit rng: Rng, year_count: Size) -> Filing {
+  months = 12 * year_count
+  terms = List.filled_by(year_count, _ => Terms {
+    look_back: if rng.chance(0.1) { 1200 } else { rng.between(1, months) },
+    interest: if rng.chance(0.2) { rng.below(2) * 100_00 } else { rng.below(15_00) },
+  })
+
+  Filing { month: max(rng.below(months), rng.below(months)), terms }
+}
+
+// Returns each household's refunds, in any order, from a few cents to more than it could be owed.
+pub fn refunds(edit rng: Rng, year_count: Size, history: History) -> List<List<Refund>> {
+  history.stays.map(stay => {
+    months = Set.of(List.filled_by(rng.below(4), _ => rng.between(stay.from, 12 * year_count - 1)))
+    months.keys().map(month => Refund { month, amount: rng.below(Int(10).pow(rng.between(2, 7))) })
   })
 }
 

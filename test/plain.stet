@@ -99,7 +99,7 @@ fn History.has(self, kind: Kind, month: Int) -> Bool {
 }
 
 // Lists the documents that have rows, and then those that are missing altogether.
-fn documents(years: [Year], history: History) -> List<Document> {
+pub fn documents(years: [Year], history: History) -> List<Document> {
   var papers = history.papers.filter(paper => paper.kind != :statement)
   first_move_in = history.stays[0].from
   var opening: Int? = none
@@ -170,7 +170,7 @@ pub fn ledgers(years: [Year], history: History) -> List<Ledger> {
 }
 
 // The estimates if one document is found to say the most, or found to say the least.
-data Trial { document: Document, low: List<Int>, high: List<Int> }
+pub data Trial { document: Document, low: List<Int>, high: List<Int> }
 
 // A document isn't worth looking for if it's void, or if its lost details make no difference.
 fn is_worth_finding(years: [Year], history: History, document: Document) -> Bool {
@@ -191,7 +191,7 @@ fn is_worth_finding(years: [Year], history: History, document: Document) -> Bool
   }
 }
 
-fn trials_of(years: [Year], history: History, all: [Document]) -> List<Trial> {
+pub fn trials_of(years: [Year], history: History, all: [Document]) -> List<Trial> {
   var trials = List<Trial>()
   for found, document in all {
     if not is_worth_finding(years, history, document) { continue }
@@ -208,13 +208,7 @@ fn trials_of(years: [Year], history: History, all: [Document]) -> List<Trial> {
 }
 
 fn best_lead(stay: Stay, low: [Int], high: [Int], trials: [Trial]) -> Lead? {
-  var last_doubt: Int? = none
-  for month in stay.from..=stay.until() {
-    paid = stay.paid[month - stay.from] else continue
-    if paid > low[month] and high[month] > low[month] { last_doubt = month }
-  }
-
-  last = try last_doubt
+  last = try last_doubt(stay, low, high, stay.until())
   candidates = trials.filter(trial => trial.document.most[0].from <= last).map(trial => Lead {
     document: trial.document,
     stake: max(
@@ -225,7 +219,22 @@ fn best_lead(stay: Stay, low: [Int], high: [Int], trials: [Trial]) -> Lead? {
 
   // A notice may only matter together with others, but a charge matters by itself or not at all.
   useful = candidates.filter(lead => lead.stake > 0 or lead.document.most[0].kind != :charge)
-  useful.max_by(lead => {
+  highest_ranked(useful)
+}
+
+// Returns the last month with money in doubt, through `until`.
+pub fn last_doubt(stay: Stay, low: [Int], high: [Int], until: Int) -> Int? {
+  var last: Int? = none
+  for month in stay.from..=min(stay.until(), until) {
+    paid = stay.paid[month - stay.from] else continue
+    if paid > low[month] and high[month] > low[month] { last = month }
+  }
+
+  last
+}
+
+pub fn highest_ranked(leads: [Lead]) -> Lead? {
+  leads.max_by(lead => {
     first = lead.document.most[0]
     (lead.stake, first.from, not lead.document.is_unseen, -Int(first.kind))
   })

@@ -1,6 +1,6 @@
 // The plain version of a claim, which follows each month's overcharge until it's paid off. It's
 // written from the rules in README.md, and uses nothing in src/.
-import ./plain { Stay }
+import ./plain { History, Lead, Stay, Trial, Year }
 
 // A rule year's columns for claims. `interest` is in hundredths of a percent.
 pub data Terms { look_back: Int, interest: Int }
@@ -54,4 +54,58 @@ pub fn claim_of(filing: Filing, stay: Stay, refunds: [Refund], rents: [Int]) -> 
     total: in_time.sum(debt => debt.cents) + interest,
     can_wait: in_time.first().map(debt => debt.month - first),
   }
+}
+
+pub data Row { definite: Claim, possible: Int, lead: Lead?, unknown_months: Int }
+
+// Returns a row for each stay. `refunds` has a list for each.
+pub fn rows(years: [Year], filing: Filing, history: History, refunds: [List<Refund>]) -> List<Row> {
+  all = plain.documents(years, history)
+  low = plain.allowed(years, all.flat_map(document => document.least))
+  high = plain.allowed(years, all.flat_map(document => document.most))
+  trials = plain.trials_of(years, history, all)
+  List.filled_by(history.stays.size, at => {
+    stay = history.stays[at]
+    definite = claim_of(filing, stay, refunds[at], high)
+    possible = claim_of(filing, stay, refunds[at], low).total - definite.total
+    var unknown_months = 0
+    for month in max(stay.from, filing.first_in_time())..=min(stay.until(), filing.month) {
+      if stay.paid[month - stay.from] is none { unknown_months += 1 }
+    }
+
+    lead = if possible == 0 {
+      none
+    } else {
+      best_lead(filing, stay, refunds[at], low, high, trials)
+    }
+
+    Row { definite, possible, lead, unknown_months }
+  })
+}
+
+fn best_lead(
+  filing: Filing,
+  stay: Stay,
+  refunds: [Refund],
+  low: [Int],
+  high: [Int],
+  trials: [Trial],
+) -> Lead? {
+  last = try plain.last_doubt(stay, low, high, filing.month)
+  (most, least) = (claim_of(filing, stay, refunds, low), claim_of(filing, stay, refunds, high))
+  var useful = List<Lead>(), last_resorts = List<Lead>()
+  for trial in trials.filter(each => each.document.most[0].from <= last) {
+    cleared = claim_of(filing, stay, refunds, trial.low)
+    confirmed = claim_of(filing, stay, refunds, trial.high)
+    stake = max(most.total - cleared.total, confirmed.total - least.total)
+    lead = Lead { document: trial.document, stake }
+    if stake > 0 or trial.document.most[0].kind != :charge {
+      useful.push(lead)
+    } else if cleared.overcharged != most.overcharged
+        or confirmed.overcharged != least.overcharged {
+      last_resorts.push(lead)
+    }
+  }
+
+  plain.highest_ranked(useful) else plain.highest_ranked(last_resorts)
 }

@@ -1,9 +1,10 @@
 // Writes histories as the program's input, and the plain version's ledgers as its output.
 import time { YearMonth }
-import ./plain { Document, History, Ledger, Year, unlimited }
+import ./plain { Document, History, Lead, Ledger, Year, unlimited }
+import ./plain_claims { Filing, Refund }
 
 // Rule years start in October, so that they can't be confused with calendar years.
-fn month_name(month: Int) -> YearMonth {
+pub fn month_name(month: Int) -> YearMonth {
   YearMonth { year: 1999, month: 10 }.plus_months(month) else panic("histories are short")
 }
 
@@ -20,9 +21,28 @@ pub fn rules(years: [Year]) -> Text {
   text
 }
 
+pub fn rules_for(years: [Year], filing: Filing) -> Text {
+  lines = rules(years).lines().map(line => Text(line))
+  var text = "{lines[0]},look_back_months,interest_percent\n"
+  for at, terms in filing.terms {
+    text.add("{lines[at + 1]},{terms.look_back},{decimal(terms.interest)}\n")
+  }
+
+  text
+}
+
 pub data Files {
   payments: Text = "apartment,household,from,until,paid\n",
   papers: Text = "apartment,paper,from,until,amount,served\n",
+  refunds: Text = "apartment,household,month,amount\n",
+}
+
+pub fn Files.add_refunds(edit self, number: Int, refunds: [List<Refund>]) {
+  for household, own in refunds {
+    for refund in own {
+      @refunds.add("A{number},H{household},{month_name(refund.month)},{decimal(refund.amount)}\n")
+    }
+  }
 }
 
 pub fn Files.add(edit self, number: Int, history: History) {
@@ -70,15 +90,47 @@ pub fn expected_rows(years: [Year], number: Int, history: History) -> List<Text>
   var rows = List<Text>()
   for household, ledger in plain.ledgers(years, history) {
     stay = history.stays[household]
-    lead = ledger.lead.map(found => "{quoted(name_of(found.document))},{decimal(found.stake)}")
     rows.push(
       "A{number},H{household},{month_name(stay.from)},{month_name(stay.until())},"
-        + "{decimal(ledger.definite)},{decimal(ledger.possible)},{lead else ","},"
+        + "{decimal(ledger.definite)},{decimal(ledger.possible)},{lead_cells(ledger.lead)},"
         + "{stay.paid.count(paid => paid is none)}"
     )
   }
 
   rows
+}
+
+// Returns the rows that the claims should have for an apartment.
+pub fn expected_claims(
+  years: [Year],
+  filing: Filing,
+  number: Int,
+  history: History,
+  refunds: [List<Refund>],
+) -> List<Text> {
+  var rows = List<Text>()
+  for household, row in plain_claims.rows(years, filing, history, refunds) {
+    own = row.definite
+    amounts = [
+      own.overcharged,
+      own.refunded,
+      own.out_of_time,
+      own.interest,
+      own.total,
+      row.possible,
+    ]
+    can_wait = own.can_wait.map(months => "{months}") else ""
+    rows.push(
+      "A{number},H{household},{amounts.map(decimal).join(",")},{can_wait},"
+        + "{lead_cells(row.lead)},{row.unknown_months}"
+    )
+  }
+
+  rows
+}
+
+fn lead_cells(lead: Lead?) -> Text {
+  lead.map(found => "{quoted(name_of(found.document))},{decimal(found.stake)}") else ","
 }
 
 fn quoted(cell: Str) -> Text {
