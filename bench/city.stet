@@ -1,5 +1,5 @@
-// Writes a whole city's rules.csv, payments.csv and papers.csv in the current folder, to time the
-// program on. They come to about 500 MB.
+// Writes a whole city's rules.csv, payments.csv, papers.csv and refunds.csv in the current folder,
+// to time the program on. They come to about 500 MB.
 import io
 import random { Rng }
 import time { YearMonth }
@@ -39,7 +39,7 @@ const notes: List<Text> = [
   `"signed ""A. Diaz"""`,
 ]
 
-data City { caps: List<Int>, payments: Text, papers: Text }
+data City { caps: List<Int>, payments: Text, papers: Text, refunds: Text }
 
 fn month_name(month: Int) -> YearMonth {
   YearMonth { year: 2005, month: 10 }.plus_months(month) else panic("the rule years are recent")
@@ -50,10 +50,12 @@ fn decimal(hundredths: Int) -> Text { "{hundredths / 100}.{(hundredths % 100).ze
 fn any_of(edit rng: Rng, texts: [Text]) -> Text { texts[rng.below(texts.size)] }
 
 fn rules(caps: [Int]) -> Text {
-  var text = "starts,cap_percent,notice_days,vacancy_percent,charge_limit,charge_months\n"
+  var text = "starts,cap_percent,notice_days,vacancy_percent,charge_limit,charge_months,"
+    + "look_back_months,interest_percent\n"
   for year, cap in caps {
     vacancy = if year == 6 { "market" } else { "10" }
-    text.add("{month_name(12 * year)},{decimal(cap)},{30 + 30 * (year / 10)},{vacancy},90,60\n")
+    text.add("{month_name(12 * year)},{decimal(cap)},{30 + 30 * (year / 10)},{vacancy},90,60,")
+    text.add("{if year < 10 { 48 } else { 1200 }},{decimal(3_00 + cap)}\n")
   }
 
   text
@@ -112,6 +114,10 @@ fn City.add_apartment(edit self, edit rng: Rng, number: Size) {
     end = min(month + rng.between(12, 92), month_count)
     household = "{Char('A' + u8(count))}. {surnames[(surname + count) % surnames.size]}"
     rent = @add_stay(edit rng, apartment, household, month, end, rent)
+    if (number + count) % 2 == 0 {
+      @refunds.add("{apartment},{household},{month_name(end - 1)},{decimal(rent)}\n")
+    }
+
     month = end + if rng.chance(0.3) { rng.between(1, 3) } else { 0 }
     count += 1
   }
@@ -137,10 +143,12 @@ fn main() {
     caps: List.filled_by(year_count, _ => 1_00 + 25 * rng.below(16)),
     payments: "apartment,household,from,until,paid\n",
     papers: "apartment,paper,from,until,amount,served,note\n",
+    refunds: "apartment,household,month,amount\n",
   }
 
   for number in 0..apartment_count { city.add_apartment(edit rng, number) }
   io.save("rules.csv", rules(city.caps), durable: false)
   io.save("payments.csv", city.payments, durable: false)
   io.save("papers.csv", city.papers, durable: false)
+  io.save("refunds.csv", city.refunds, durable: false)
 }

@@ -11,6 +11,8 @@ const example_rules: Str = embed "../example/rules.csv"
 const example_payments: Str = embed "../example/payments.csv"
 const example_papers: Str = embed "../example/papers.csv"
 const example_ledgers: Str = embed "../example/ledgers.txt"
+const example_refunds: Str = embed "../example/refunds.csv"
+const example_claims: Str = embed "../example/claims.csv"
 
 // Runs a test's commands on a machine that has the example's files.
 fn with_tool(scene: fn()) {
@@ -25,6 +27,14 @@ fn with_tool(scene: fn()) {
 test "the example's ledgers" with scenarios {
   with_tool(() => {
     expect run_command("rules payments papers") == CommandResult { stdout: example_ledgers }
+  })
+}
+
+test "the example's claims" with scenarios {
+  with_tool(() => {
+    write_file("refunds", example_refunds)
+    expect run_command("rules payments papers --claim 2023-12 --refunds refunds")
+      == CommandResult { stdout: example_claims }
   })
 }
 

@@ -23,6 +23,12 @@ example=$(dirname "$0")/../example
 expect_exit 0 "$PROGRAM" "$example/rules.csv" "$example/payments.csv" "$example/papers.csv"
 diff "$example/ledgers.txt" out
 
+# A claim reads the rules for two sets of columns, and a pipe can be read only once.
+cat "$example/rules.csv" |
+  expect_exit 0 "$PROGRAM" /dev/stdin "$example/payments.csv" "$example/papers.csv" \
+    --claim 2023-12 --refunds "$example/refunds.csv"
+diff "$example/claims.csv" out
+
 # A pipe can't be read in pieces, so it takes another way through the program.
 cat "$example/papers.csv" |
   expect_exit 0 "$PROGRAM" "$example/rules.csv" "$example/payments.csv" /dev/stdin
@@ -54,6 +60,20 @@ expect_text out 'A,Lee,0000-01,9999-12,1199999997600.00,0.00,,,0'
 expect_text out 'B,Lee,0000-01,9999-12,0.00,1199999998800.00,the registration or order'
 expect_text out 'fixes the rent for 0000-01,1199999998800.00,0'
 expect_text out 'C,Lee,0000-01,9999-12,0.00,0.00,,,120000'
+
+# The longest look-back at the highest rate earns the most interest. Each month's refund pays off
+# only what's out of time.
+sed '1s/$/,look_back_months,interest_percent/; 2,$s/$/,1200,100/' longest.csv > terms.csv
+awk 'BEGIN {
+  print "apartment,household,month,amount"
+  for (m = 0; m < 120000; m++) printf "A,Lee,%04d-%02d,5000000\n", m / 12, m % 12 + 1
+}' > refunds.csv
+expect_exit 0 "$PROGRAM" terms.csv paid.csv held.csv --claim 9999-12 --refunds refunds.csv
+expect_text out 'A,Lee,1199999997600.00,600000000000.00,587999997624.00,600499998799.00,'
+expect_text out ',600499998799.00,612499998775.00,0.00,0,,,0'
+expect_text out 'B,Lee,0.00,0.00,0.00,0.00,0.00,612499999387.50,,the registration or order'
+expect_text out 'fixes the rent for 0000-01,612499999387.50,0'
+expect_text out 'C,Lee,0.00,0.00,0.00,0.00,0.00,0.00,,,,1200'
 
 expect_exit 1 "$PROGRAM" "$example/rules.csv" "$example/papers.csv" "$example/payments.csv"
 expect_text err "papers.csv:1: household: there's no column with this name"
