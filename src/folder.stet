@@ -349,7 +349,8 @@ pub proof fn definite_is_owed(folder: Folder, truth: [Truth], stay: Span) {
 
 pub proof fn overpaid_keeps_order(folder: Folder, less: [Ask], more: [Ask], start: Int, end: Int) {
   require every month in start..end {
-    allowed_in(folder.years, less, month) <= allowed_in(folder.years, more, month)
+    min(folder.paid(month), allowed_in(folder.years, less, month))
+      <= min(folder.paid(month), allowed_in(folder.years, more, month))
   }
 
   claim folder.overpaid(more, start, end) <= folder.overpaid(less, start, end)
