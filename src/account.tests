@@ -11,7 +11,8 @@ fn reckoned(overcharges: [Int], stay: Span, own: [Refund], given: Terms) -> Reck
     overpaid.push(total)
   }
 
-  Account(stay, own, given).reckon(given, overpaid, :high, 3)
+  spec folder = Folder { years: [] }
+  Account(stay, own, given, proof_only(folder)).reckon(given, overpaid, :high, 3, proof_only([]))
 }
 
 // 100.00 too much in each month of a year, whose last six are in time and earn 1% a month.

@@ -5,7 +5,9 @@ import ./city { City }
 import ./estimate { Caps }
 import ./evidence { Evidence, Place, Reading, Start }
 import ./folder { Folder, overpaid_splits, paid_in, unknown_splits }
-import ./gaps { charge_keeps_rents, charge_settles_within, charge_stake, high_with, low_with }
+import ./gaps {
+  charge_keeps_rents, charge_settles_within, charge_stake, gap_count, high_with, low_with,
+}
 import ./history { estimate_after }
 import ./leads { Estimated, Lead, Search, Stay, are_stays, beats_gaps, ends_doubt }
 import ./line_marks { mark_year, next_start, starts_line, with_bit }
@@ -105,6 +107,7 @@ pub spec fn Block.is_advanced(self, years: [Year]) -> Bool {
     and @is_for(years)
     and marks_changes(@line_starts, @amounts, @amounts.size)
     and (every lane: Lane { @searches[lane].is_at(@folder(lane), @amounts.size) })
+    and have_years(@readings, @evidence.folders, years.size)
     and every month in 0..@amounts.size {
       every lane: Lane {
         @amounts[month].shows(lane, @folder(lane), month)
@@ -112,6 +115,19 @@ pub spec fn Block.is_advanced(self, years: [Year]) -> Bool {
           and @unknown[month + 1][lane] == @folder(lane).unknown(0, month + 1)
       }
     }
+}
+
+// Whether the readings that are kept, of the first so many years, have just what the folders have.
+pub spec fn have_years(readings: [Reading], folders: [Folder], count: Int) -> Bool {
+  folders.size == lanes and every year in 0..min(readings.size, count) {
+    every lane: Lane {
+      readings[year].gap_count[lane] == gap_count(folders[lane], 12 * year + 12)
+        and every at: Place {
+          readings[year].shows(at, lane, folders[lane], 12 * year + at)
+            and readings[year].shows_gaps(at, lane, folders[lane], 12 * year + at)
+        }
+    }
+  }
 }
 
 spec fn Block.is_for(self, years: [Year]) -> Bool {
@@ -232,6 +248,7 @@ pub fn Block.advance(edit self, local_rules: Rules) {
   real.doubt_ends[11] = [0; lanes]
   for at, year in local_rules.years {
     invariant @is_for(years) and marks_changes(@line_starts, @amounts, 12 * at)
+    invariant have_years(@readings, folders, at)
     invariant every lane: Lane {
       real.low[11].carries_on(lane, folders[lane], folders[lane].least(), 12 * at)
         and real.high[11].carries_on(lane, folders[lane], folders[lane].most(), 12 * at)

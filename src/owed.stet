@@ -1,7 +1,12 @@
 // What README.md says that a household can claim, given the allowed rent. Claims elsewhere refer to
 // this model, and none of it is built into the program.
+import ./charges { Charge }
 import ./folder {
   Folder, Truth, overpaid_keeps_order, overpaid_splits, true_asks, truth_is_between,
+}
+import ./gaps {
+  charge_keeps_rents, gap_count, has_no_doubt, high_trial, high_with, is_between, low_trial,
+  low_with,
 }
 import ./history { Ask, allowed_in }
 import ./refunds { Refund }
@@ -174,5 +179,73 @@ pub proof fn interest_is_simple(case: Case, asks: [Ask], end: Int) {
   if case.terms.first <= end {
     unrefunded_adds_up(case, asks, case.terms.first, end, end)
     overcharges_grow(case, asks, case.terms.first, end)
+  }
+}
+
+// The most of the claim that these two trials would clear, or else make definite.
+pub spec fn Case.stake_between(self, low: [Ask], high: [Ask]) -> Int {
+  max(@total(@folder.least()) - @total(low), @total(high) - @total(@folder.most()))
+}
+
+pub spec fn Case.stake(self, gap: Int) -> Int {
+  @stake_between(low_trial(@folder, gap), high_trial(@folder, gap))
+}
+
+pub spec fn Case.charge_stake(self, charge: Charge) -> Int {
+  @stake_between(low_with(@folder, charge), high_with(@folder, charge))
+}
+
+// Whether two trials stay between the estimates, and follow them until `start`.
+pub spec fn are_trials(folder: Folder, low: [Ask], high: [Ask], start: Int) -> Bool {
+  is_between(folder, low) and is_between(folder, high) and every month in 0..start {
+    allowed_in(folder.years, low, month) == folder.low(month)
+      and allowed_in(folder.years, high, month) == folder.high(month)
+  }
+}
+
+pub proof fn gap_has_trials(folder: Folder, gap: Int, start: Int) {
+  require gap > gap_count(folder, start), 0 <= start <= folder.month_count()
+  claim are_trials(folder, low_trial(folder, gap), high_trial(folder, gap), start)
+
+  gaps.trials_are_between(folder, gap)
+  gaps.trial_waits(folder, gap, start)
+}
+
+pub proof fn charge_has_trials(folder: Folder, charge: Charge, start: Int) {
+  require folder.charges.has(charge), start <= charge.start or not charge.is_gap()
+  claim are_trials(folder, low_with(folder, charge), high_with(folder, charge), start)
+
+  prove every month in 0..folder.month_count() {
+    (low, high) = (low_with(folder, charge), high_with(folder, charge))
+    folder.low(month) <= allowed_in(folder.years, low, month) <= folder.high(month)
+      and folder.low(month) <= allowed_in(folder.years, high, month) <= folder.high(month)
+      and (month >= start
+        or (allowed_in(folder.years, low, month) == folder.low(month)
+          and allowed_in(folder.years, high, month) == folder.high(month)))
+  } by {
+    charge_keeps_rents(folder, charge, month)
+  }
+}
+
+// No document is said to settle less than nothing, or more than is in doubt. One that begins after
+// the last month in doubt settles nothing.
+pub proof fn stake_is_in_doubt(case: Case, low: [Ask], high: [Ask], start: Int) {
+  spec folder = case.folder
+
+  require case.stay.end <= folder.month_count(), are_trials(folder, low, high, start)
+
+  spec stake = case.stake_between(low, high)
+  claim 0 <= stake <= case.total(folder.least()) - case.total(folder.most())
+  claim if has_no_doubt(folder, max(start, case.stay.start), min(case.stay.end, case.terms.end)) {
+    stake == 0
+  }
+
+  total_keeps_order(case, folder.least(), low)
+  total_keeps_order(case, low, folder.most())
+  total_keeps_order(case, folder.least(), high)
+  total_keeps_order(case, high, folder.most())
+  if has_no_doubt(folder, max(start, case.stay.start), min(case.stay.end, case.terms.end)) {
+    total_keeps_order(case, low, folder.least())
+    total_keeps_order(case, folder.most(), high)
   }
 }

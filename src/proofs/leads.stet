@@ -335,7 +335,7 @@ proof fn run_is_quiet(
 }
 
 // Each gap that begins in a month is one of the three that bear on it.
-proof fn new_gaps_bear(folder: Folder, start: Start, at: Place) {
+pub proof fn new_gaps_bear(folder: Folder, start: Start, at: Place) {
   spec doubt = doubt_in(folder, start + at)
   claim every gap in gap_count(folder, start + at) + 1..gap_count(folder, start + at + 1) + 1 {
     gap == doubt.fixing or gap == doubt.unseen or gap == doubt.notice
