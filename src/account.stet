@@ -64,15 +64,11 @@ pub fn Account.new(stay: Span, own: [Refund], terms: Terms, folder: ProofOnly<Fo
   months = Span { start: min(stay.start, terms.end), end: min(stay.end, terms.end) }
   start = max(months.start, terms.first)
   var repaid = List.filled(terms.end - start + 1, 0)
-  for done, refund in own {
-    invariant repaid.size == terms.end - start + 1
-    invariant every at in 0..repaid.size { repaid[at] == arriving(own[..done], start, at) }
-
+  for refund in own {
     if refund.month < terms.end { repaid[max(refund.month + 1 - start, 0)] += refund.amount }
   }
 
   for at in 1..repaid.size {
-    invariant repaid.size == terms.end - start + 1
     invariant every k in 0..repaid.size {
       repaid[k] == if k < at { repaid_before(own, start + k) } else { arriving(own, start, k) }
     }
@@ -134,8 +130,6 @@ pub fn Account.reckon(
     total_before(overpaid, side, lane, min(month, @months.end))
         - total_before(overpaid, side, lane, @months.start)
       == case.overcharged(asks, month)
-  } by {
-    overpaid_splits(case.folder, asks, 0, @months.start, min(month, @months.end))
   }
 
   earlier = total_before(overpaid, side, lane, @months.start)
@@ -183,7 +177,6 @@ proof fn nothing_earned_yet(case: Case, asks: [Ask], end: Int) {
   claim case.earned(asks, end) == 0
 
   if end > 0 { nothing_earned_yet(case, asks, end - 1) }
-  if case.terms.first <= end { unrefunded_adds_up(case, asks, case.terms.first, end, end) }
 }
 
 inline fn total_before(overpaid: [Overpaid], side: Side, lane: Lane, month: Month) -> Int {

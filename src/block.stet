@@ -540,7 +540,6 @@ pub inline fn Block.unknown_in(self, lane: Lane, months: Span) -> Size {
   proved require @is_advanced(folder.years), months.start <= months.end <= folder.month_count()
   claim result == folder.unknown(months.start, months.end)
 
-  proof unknown_splits(folder, 0, months.start, months.end)
   Int(@unknown[months.end][lane] - @unknown[months.start][lane])
 }
 

@@ -86,8 +86,6 @@ pub fn doubt_end_in(group: Block, lane: Lane, months: Span) -> Month {
   claim has_no_doubt(folder, result, months.end)
 
   for month in reverse months.start..months.end {
-    invariant has_no_doubt(folder, month, months.end)
-
     now = group.amounts[month]
     if now.paid[lane] != no_limit and min(now.paid[lane], now.high[lane]) > now.low[lane] {
       return month + 1
@@ -182,8 +180,6 @@ proof fn label_is_gap(label: Label, folder: Folder, gap: Int) {
   require names(label, folder, gap)
   claim Int(label >> 4 & 7) < Kind.all.size
   claim is_gap(folder, gap, evidence.kind_of(label), Int(label >> 7))
-
-  prove label >> 7 == Int(label >> 4) / 8 and label >> 4 & 7 == Int(label >> 4) % 8
 }
 
 // These are the documents that aren't tried.

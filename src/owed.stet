@@ -74,11 +74,6 @@ pub proof fn overcharges_grow(case: Case, asks: [Ask], start: Int, stop: Int) {
   require start <= stop
   claim case.overcharged(asks, stop) - case.overcharged(asks, start)
     == case.folder.overpaid(asks, max(case.stay.start, start), min(case.stay.end, stop))
-
-  (from, until) = (max(case.stay.start, start), min(case.stay.end, stop))
-  if from <= until {
-    overpaid_splits(case.folder, asks, case.stay.start, from, until)
-  }
 }
 
 // This is why running totals are enough.
@@ -89,11 +84,7 @@ pub proof fn unrefunded_adds_up(case: Case, asks: [Ask], start: Int, stop: Int, 
   spec gone = max(case.overcharged(asks, start), repaid_before(case.refunds, end))
   claim case.unrefunded(asks, start, stop, end) == max(case.overcharged(asks, stop) - gone, 0)
 
-  if start < stop {
-    unrefunded_adds_up(case, asks, start, stop - 1, end)
-    overcharges_grow(case, asks, start, stop - 1)
-    overcharges_grow(case, asks, stop - 1, stop)
-  }
+  if start < stop { unrefunded_adds_up(case, asks, start, stop - 1, end) }
 }
 
 // Whether the second is overcharged no more than the first, in each month that the claim counts.
@@ -130,9 +121,10 @@ proof fn owed_keeps_order(case: Case, less: [Ask], more: [Ask], end: Int) {
   claim case.overcharged(more, end) <= case.overcharged(less, end)
 
   (first, stop) = (case.terms.first, min(case.stay.end, end))
-  overpaid_keeps_order(case.folder, less, more, case.stay.start, stop)
   if first <= end {
     overpaid_keeps_order(case.folder, less, more, max(case.stay.start, first), stop)
+
+    // On both sides, what's owed comes down to running totals, which are in order.
     unrefunded_adds_up(case, less, first, end, end)
     unrefunded_adds_up(case, more, first, end, end)
     overcharges_grow(case, less, first, end)
@@ -240,6 +232,7 @@ pub proof fn stake_is_in_doubt(case: Case, low: [Ask], high: [Ask], start: Int) 
     stake == 0
   }
 
+  // Each trial's claim is between those of the two estimates.
   total_keeps_order(case, folder.least(), low)
   total_keeps_order(case, low, folder.most())
   total_keeps_order(case, folder.least(), high)

@@ -187,9 +187,7 @@ inline fn charge_asks(
     }
 
     if not (charge.start <= month < charge.most.end) { continue }
-    begun = levels.partition_point(each => each.month <= month)
-    prove have_begun(levels, begun, month)
-    level = levels[begun - 1]
+    level = levels[levels.partition_point(each => each.month <= month) - 1]
     swing = Int(charge.most.amount) - charge.least.amount_in(month)
     (low.charge[k], high.charge[k]) = (as_cents(level.least + swing), as_cents(level.most - swing))
   }
