@@ -4,7 +4,7 @@ Checks years of rent increases for a tenants' union. From the local rules and wh
 survive, it works out a low and a high estimate of each apartment's allowed rent in every month.
 What was paid above the high estimate is a **definite** overcharge. What was paid between the two is
 a **possible** one, which depends on missing papers. Each household gets a ledger, and the name of
-the missing document that matters most.
+the missing document that matters most. With `--claim`, it works out what each can ask for instead.
 
     stet build -o tmp/rentcheck
     tmp/rentcheck example/rules.csv example/payments.csv example/papers.csv --apartment 4B
@@ -32,6 +32,54 @@ The summary's last column, `unknown_months`, is how many months of the stay have
 because `paid` is blank or no row covers them. A payment of 0 is known. A household with unknown months
 may be owed more than its totals show.
 
+## What a household can claim
+A ledger's total isn't what a household can ask its landlord for. `--claim MONTH` prints a CSV row for
+every household, for a claim that's made at the end of that month. Later payments and refunds don't
+count. The rows are ordered, chosen and quoted as in the summary.
+
+    tmp/rentcheck example/rules.csv example/payments.csv example/papers.csv \
+      --claim 2023-12 --refunds example/refunds.csv
+
+```
+apartment,household,overcharged,refunded,out_of_time,interest,definite_claim,possible_claim,can_wait,missing_document,could_settle,unknown_months
+4B,Rivera,1621.92,500.00,0.00,90.38,1212.30,1867.95,19,any rent notices for 2022-01 to 2022-12,1354.48,0
+1A,Lee,216.00,100.00,44.00,14.76,86.76,0.00,0,,,0
+1A,Okafor,918.00,0.00,0.00,130.41,1048.41,1863.84,4,the lease that began in 2021-05,1863.84,3
+2C,Haddad,0.00,0.00,0.00,0.00,0.00,28497.00,,the registration or order that fixes the rent for 2022-06,28497.00,0
+```
+
+- **Look-back.** The months in time are the last `look_back_months`, as MONTH's rule year gives it, ending
+  with MONTH. Older papers still shape the estimates.
+- **Refunds.** In its month, a refund pays off the household's oldest overcharge first, even one that's
+  out of time. What's left over pays off its later overcharges as they arise. Anything still left after
+  MONTH comes off `interest`, down to 0.00, and never goes to another household.
+- **Interest.** At the end of each month through MONTH, after that month's overcharge and refund, whatever
+  is in time and still unrefunded earns a twelfth of that month's `interest_percent`. It's added up
+  exactly, and rounded down to the cent once for each household.
+
+The claim is worked out twice, from what was paid above each estimate. The amounts up to `definite_claim`
+come from the high one, and so does `can_wait`.
+
+| Column | Meaning |
+|-|-|
+| `overcharged` | The total through MONTH |
+| `refunded` | The part of it that refunds paid off |
+| `out_of_time` | The unrefunded part that's too old |
+| `definite_claim` | The rest, plus `interest` |
+| `possible_claim` | How much more the claim comes to by the low estimate |
+| `can_wait` | How many months after the look-back's first month the oldest unrefunded overcharge in time falls, or blank if there's none. So `0` means that waiting a month would lose money. Money that's only possible may run out sooner |
+| `missing_document` | The one that could make the most of `possible_claim` definite, or clear the most |
+| `could_settle` | That amount, with its interest. Both are blank just when `possible_claim` is 0.00 |
+| `unknown_months` | How many of the stay's months that are in time have no known payment |
+
+`--refunds FILE` is optional. It's CSV like the other files, with `apartment, household, month, amount`.
+**A refund with no row doesn't exist,** so enter every one that you know of, or a claim will ask for money
+that was already paid back. A refund may follow a move-out. It's a mistake if it has a blank cell, an
+apartment or a household that the payments don't have, a month outside the rule years or before the
+move-in, or the same household and month as an earlier row. Enter two in one month as their sum.
+
+A MONTH outside the rule years, `--claim` with `--summary`, and `--refunds` without `--claim` exit with 2.
+
 ## The three files
 They're CSV with a header, as in example/, which they need even if they have no rows. Extra columns
 are ignored, but no two columns may have the same name. Months look like `2021-07`, and `until`
@@ -47,6 +95,10 @@ includes its month. Amounts go up to 9999999.99, and percentages up to 100.
 | `vacancy_percent` | What a new lease may add to the cap. With `market`, a lease may set any rent, and acts as a `base` |
 | `charge_limit` | The most that all improvement charges together may add to a month |
 | `charge_months` | The longest that a charge which begins in this year may last |
+| `look_back_months` | How many months a claim that's made in this year reaches back, from 1 to 1200 |
+| `interest_percent` | The yearly interest that a claim earns in this year's months |
+
+`--claim` needs the last two in every rule year, and other runs ignore them.
 
 **Payments** has `apartment, household, from, until, paid`, where `paid` is for each of those months,
 charges included. A household's stay runs from its first month here to its last, so enter the months
@@ -127,26 +179,41 @@ written out in src/history.stet, src/folder.stet and src/gaps.stet. Those share 
 src/estimate.stet and src/money.stet with the program, which has claims of its own, and the plain
 version doesn't use it.
 
+**Proved, from an apartment's loaded rows to its claims' numbers,** for any look-back, rates and refunds:
+- Each claim's amounts, `can_wait` and `unknown_months` are what the rules for claims give, by each
+  estimate. Those rules are written out in src/owed.stet, a month's overcharge at a time.
+- Whatever the missing papers say, a household's claim on its known payments is at least
+  `definite_claim`, and at most that plus `possible_claim`.
+- Each overcharged cent is just one of refunded, out of time or claimed. Each refunded cent either pays
+  off an overcharge, or is left over to come off the interest.
+- Interest is never more than simple interest on the overcharges that are in time. With no refunds, it's
+  just that, rounded down.
+- The document that's named is a missing one, of the kind and the first month that's given. `could_settle`
+  is just what trying it at both extremes gives, is within `possible_claim`, and no other could settle
+  more. None is named if `possible_claim` is 0.00.
+
 **Proved, of parts of reading the files:**
 - When the vector loops accept a row, it has just the kind, the months, the amount and the date that
   its cells spell, given where those cells are.
 - Records that are added to a tape come back with the same months and amounts, in the same order.
 
-**Checked on every run,** which stops with a panic otherwise: that a household with money in doubt has
-a document to name, and that an apartment's stays are in order and within the rule years.
+**Checked on every run,** which stops with a panic otherwise: that a household or a claim with money in
+doubt has a document to name, and that an apartment's stays are in order and within the rule years.
 
 **Only tested:**
 - Reading the rules, cutting the files into cells, names, unusual spellings, and refusing mistakes.
 - Which records go on a tape for which apartment, gathering rows that aren't together, and loading an
   apartment's records into its lane.
-- Pairing names with ledgers, choosing whose to print, and printing.
+- Reading the refunds, giving each household its own, and finding MONTH's look-back and each year's rate.
+- Pairing names with ledgers and claims, choosing whose to print, and printing.
 - Which of two documents is named in a tie, and the last month that's given for unseen papers.
 
-For those, generated histories' ledgers and summaries are compared to the cent with a plain version
-(test/plain.stet), and histories whose papers are then lost have to keep their true rent between the
-estimates. That the program matches the plain version is itself only tested. The quick readers are
-compared with the plain ones on generated files, with odd spellings, damaged bytes and mistakes. If a
-quick reader ever refuses a sound file, the plain one reads it instead.
+For those, generated histories' ledgers, summaries and claims are compared to the cent with a plain
+version (test/plain.stet and test/plain_claims.stet), and histories whose papers are then lost have to
+keep their true rent between the estimates, and their true claim between its two amounts. That the
+program matches the plain version is itself only tested. The quick readers are compared with the plain
+ones on generated files, with odd spellings, damaged bytes and mistakes. If a quick reader ever refuses
+a sound file, the plain one reads it instead.
 
 test/large.stet runs the built program on 100,000 apartments over 25 years (9 million rows), and
 compares every 97th apartment with the plain version. test/run.sh runs it on 10,000 rule years.
@@ -160,6 +227,10 @@ bench/city.stet writes a whole city's files: 200,000 apartments over 20 years, i
 On four cores with AVX-512, the ledgers take about 0.19 seconds and 80 MB, or 0.26 seconds if they go
 to a file or a pipe. The summary takes about 0.17 seconds and 75 MB. Without AVX-512, both take half as
 long again.
+
+The city's claims, with half a million refunds, take about 2 seconds and 220 MB if all 20 years are in
+time, or 0.7 seconds for a claim in the tenth year that looks back four. Each missing document is tried
+over the whole history, so one apartment with gaps in each of 10,000 rule years takes 6 to 18 seconds.
 
 Some input takes up to about four times as long:
 - Rows with blank lines between them, or with spaces or quotes around their months and amounts.
