@@ -1,12 +1,13 @@
 # Notes
 
 ## Open questions
-- Which document should a claim name when only charges are missing, and none could settle anything by
-  itself? Refunds can bring that about. A ledger never names a charge at 0.00, but a claim's document is
-  blank only when `possible_claim` is 0.00. For now it names the latest charge that leaves one of the
-  household's overcharges in doubt.
-- Should `can_wait` look ahead to a later rule year with a shorter look-back? For now it goes by the
-  claim's own month, as the ticket says, so such a household has less time than it shows.
+- What should a notice count for when `served` is just a month, and its deadline falls inside that month?
+  The ticket counts from the 15th, but that would break rules 1, 2, 5 and 11, which it doesn't name. With
+  60 days' notice for 2021-01, the deadline is 2020-11-02. The 15th makes a notice of `2020-11` void and
+  the overcharge definite, though a dated copy may say 2020-11-01. With a deadline on the 20th, it allows
+  a rise that may have been served on the 25th. So for now such a notice stays in doubt, as if `served`
+  were blank. Every other month gets the 15th's answer. To use the 15th always, those four rules would
+  have to make an exception for it.
 
 ## Rules that must always hold
 1. An overcharge is called definite only when it exceeds even the high estimate.
@@ -25,9 +26,16 @@
 12. Each overcharged cent is just one of refunded, out of time or claimed, and no refunded cent is used
     twice.
 13. Interest never compounds, and an overcharge that's out of time earns none.
+14. A month in `served` means the same however its row is spelled or placed, and in ledgers, summaries
+    and claims alike.
+15. A file with no month in `served` gets the answers that it got before months were accepted.
 
 ## Other rules that a user would notice
 - A late notice is void, and isn't put off to a later month.
+- A notice's `served` may be just a month. It's then on time or void as if it were served on the 15th,
+  unless some days of that month are on time and others are late. Then it's in doubt.
+- Like a date, that month may be outside the rule years, or after the notice's `from`.
+- A date in `served` may also be written as a spreadsheet's midnight, such as `2020-11-20 00:00:00`.
 - The cap is for a rule year. Several increases may share it, and what isn't used is lost (no banking).
 - The vacancy increase is added to the cap, and doesn't compound with it. It applies once in a rule
   year, however many households move in.
@@ -46,7 +54,8 @@
 - One document is named, even in a tie at 0.00, where it may be no help.
 - Of documents that could settle the same amount, the one that starts latest is named. That amount is
   0.00 when it would take several documents to settle anything, and then a charge is never named,
-  except in a claim that has no other document to name.
+  except in a claim that has no other document to name. That names the latest charge that leaves one of
+  the household's overcharges in doubt.
 - A document that starts after a household's last month in doubt is never named. For a claim, that's the
   last such month through the claim's own.
 - A claim names unseen notices or leases with the same months as a ledger would, even if those run on
@@ -57,7 +66,8 @@
   ledger says that receipts could still change the totals.
 - Lost receipts are never ranked as a missing document.
 - Interest runs on after a move-out, through the claim's month.
-- `can_wait` counts from the look-back's first month, even if that's before the first rule year.
+- `can_wait` goes by the look-back of the claim's own month, even if a later rule year has a shorter one.
+  It counts from the look-back's first month, even if that's before the first rule year.
 - A refund of 0.00 is accepted, and changes nothing.
 - A month outside the rule years is refused, except for the `until` of a charge or a statement.
 - A paper for an apartment with no payments is refused, since its name may be misspelled. Names have
