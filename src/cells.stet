@@ -35,6 +35,7 @@ pub fn find_columns<n>(piece: Piece, wanted: [Str; n]) -> ([ColumnNumber; n], Co
 const spaces = ascii_set(" \t")
 
 // Months count from the year 0, and a date is its month's number and then five bits for its day.
+// Those are 0 if only the month is known.
 pub fn month_number(month: YearMonth) -> Value { u32(12 * month.year + month.month - 1) }
 
 pub fn date_number(date: Date) -> Value { month_number(date.year_month()) * 32 + u32(date.day) }

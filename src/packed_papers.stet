@@ -1,7 +1,6 @@
 // Reads the papers onto tapes, in the order of the file. An amount that's lost is `no_limit`.
 
 import parallel
-import time { Date }
 import ./cells { Column, Value, blank, is_amount, is_date, is_kind, is_month, kind_number, unusual }
 import ./charges { Charge }
 import ./evidence { Heading }
@@ -12,6 +11,7 @@ import ./papers { Paper, Row }
 import ./pieces { Piece, Refused, Source }
 import ./rules { Month, Rules, Span }
 import ./scan { Batch, ColumnNumber, RowCount, batch_size }
+import ./served { Served }
 import ./shelves { Number, Shelves }
 import ./spelling { spells_month }
 import ./tape { Format, Record, Run, Tag, Tape }
@@ -196,12 +196,8 @@ spec fn Rows.are_spelled(
       @amounts[row] != unusual
         and is_amount(@amounts[row], bytes, batch.start(row, amount), batch.end(row, amount))
     })
-    and @served[row] < blank
-    and is_date(
-      if @served[row] == 0 { blank } else { @served[row] },
-      bytes,
-      batch.start(row, served),
-    )
+    and @served[row] != unusual
+    and is_date(@served[row], bytes, batch.start(row, served))
 }
 
 simd fn Rows.read(edit self, batch: Batch, columns: [ColumnNumber; 6], local_rules: Rules) {
@@ -243,7 +239,6 @@ simd fn Rows.read(edit self, batch: Batch, columns: [ColumnNumber; 6], local_rul
     @months[row] = if has_sound_months { max(start, first) - first } else { 0 }
     @amounts[row] = if is_statement { end } else { cents }
     @ends[row] = end
-    @served[row] = if date == blank { 0 } else { date }
   }
 }
 
@@ -256,7 +251,7 @@ inline fn notice_tag(verdict: Verdict) -> Value {
 // Judges the notices, and then works out each row's word.
 simd fn Rows.pack(edit self, batch: Batch, deadlines: Deadlines, format: Format) {
   claim every row in 0..batch.row_count {
-    every served: Date? {
+    every served: Served? {
       if (old @tags)[row] == tag_of(:notice) and number_of(served) == @served[row] {
         verdict =
           verdict_on(min((old @amounts)[row], no_limit), served, Int(@months[row]), deadlines.rules)

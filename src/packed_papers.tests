@@ -1,5 +1,5 @@
 import random
-import time
+import time { Date }
 import ./samples { papers_header, payments_header, sample_rules }
 
 const names: List<Text> = ["1 Elm St", "2 Elm St", "1 Martin Luther King Jr Boulevard #3B"]
@@ -59,8 +59,15 @@ fn described(paper: Paper) -> Text {
     :charge(amount, end) => described_charge(Charge(month, amount, end, sample_rules()))
     :notice(rent, served) => {
       (starts, year) = (sample_rules().name(month).first_day(), sample_rules().year_of(month))
-      is_void = served is some(date) and time.days_between(date, starts) < year.notice_days
-      is_certain = is_void or (rent is not none and served is not none)
+      dates: List<Date> = match served {
+        some(:on(date)) => [date]
+        some(:during(named)) => named.first_day().through(named.last_day())
+        none => []
+      }
+
+      late = dates.count(date => time.days_between(date, starts) < year.notice_days)
+      is_void = served is not none and late == dates.size
+      is_certain = is_void or (rent is not none and served is not none and late == 0)
       heading: Heading = if is_certain { :notice } else { :doubtful_notice }
       "{heading} {month} {if is_void { 0 } else { rent else no_limit }}"
     }
@@ -71,11 +78,12 @@ fn any_row(edit rng: random.Rng, name: Str) -> Text {
   from = sample_rules().name(rng.below(48))
   amount = if rng.chance(0.2) { "" } else { "{rng.below(Int(10).pow(rng.between(1, 7)))}.05" }
   until = from.plus_months(rng.below(60)) else panic("it's within this century")
-  served = from.first_day().plus_days(-rng.between(25, 65)) else panic("it's within this century")
+  date = from.first_day().plus_days(-rng.between(25, 65)) else panic("it's within this century")
+  served = if rng.chance(0.3) { "{date.year_month()}" } else { "{date}" }
   match rng.below(5) {
     0 => "{name},base,{from},,{amount},\n"
     1 => "{name},lease,{from},,{amount},\n"
-    2 => "{name},notice,{from},,{amount},{if rng.chance(0.2) { "" } else { "{served}" }}\n"
+    2 => "{name},notice,{from},,{amount},{if rng.chance(0.2) { "" } else { served }}\n"
     3 => "{name},charge,{from},{if rng.chance(0.2) { "" } else { "{until}" }},{amount},\n"
     else => "{name},statement,{from},{until},,\n"
   }
@@ -108,9 +116,14 @@ test "the two readers agree on any spelling, and on what's a mistake" (seed: u64
 }
 
 test "the two readers agree on which details each kind of paper may have" {
+  all_details = [
+    ",", "50,", ",2020-02-29", "50,2020-12-02", "50,2020-12-03", ",0000-01", "50,0000-01",
+    "50,2020-11", "50,2020-12", ",2021-01", "50,9999-12",
+  ]
+
   for kind in ["base", "notice", "lease", "charge", "statement"] {
     for until in ["", "2020-12", "2021-01", "2030-01"] {
-      for details in [",", "50,", ",2020-02-29", "50,2020-12-02", "50,2020-12-03"] {
+      for details in all_details {
         text = papers_header + "1 Elm St,{kind},2021-01,{until},{details}\n"
         expect read_quickly(text, 100) == read_plainly(text)
       }

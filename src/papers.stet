@@ -3,16 +3,17 @@
 // This is the plain reader, which names the line of a mistake. The quick one is in
 // packed_papers.stet.
 import csv
-import time { Date, YearMonth }
+import time { YearMonth }
 import ./folder { is_move_in, is_occupied }
 import ./money { Amount, Cents }
 import ./packed_payments { Payments }
 import ./rules { Month, Rules, Span }
+import ./served { Served }
 import ./sheet { Mistake }
 
 pub type Content =
   | base(rent: Cents?)  // A registration or an order that fixes the rent.
-  | notice(rent: Cents?, served: Date?)
+  | notice(rent: Cents?, served: Served?)
   | lease(rent: Cents?)
   | charge(amount: Cents?, end: Month?)  // `end` is the month after the last.
   | statement(end: Month)                // No other notice or lease took effect before `end`.
@@ -28,7 +29,7 @@ pub data Row {
   from: YearMonth,
   until: YearMonth?,
   amount: Amount?,
-  served: Date?,
+  served: Served?,
 }
 
 pub Row is csv.Csv

@@ -1,3 +1,4 @@
+import time { Date }
 import ./samples { papers_header, payments_header, sample_rules }
 
 fn read(rows: Str) -> List<List<Paper>> {
@@ -27,16 +28,39 @@ test "papers are filed by apartment, in order of month" {
   expect files[1].map(paper => paper.month) == [0, 1, 2, 3, 4]
   expect files[1].map(paper => paper.content) == [
     :base(1000_00),
-    :notice(1030_00, Date { year: 2019, month: 12, day: 15 }),
+    :notice(1030_00, Served.on(Date { year: 2019, month: 12, day: 15 })),
     :lease(none),
     :charge(25_00, 6),
     :statement(132),
   ]
 }
 
+fn served_in(cell: Str) -> Served? {
+  :notice(_, served) = read("4B,notice,2020-02,,9,{cell}")[1][0].content else panic("it's a notice")
+  served
+}
+
+test "served may be a month, with quotes or spaces around it" {
+  cell = each("2019-09", " 2019-09 ", `"2019-09"`, `" 2019-09 "`, "\t2019-09")
+  expect served_in(cell) == Served.during(YearMonth { year: 2019, month: 9 })
+}
+
+test "served may be a date in any spelling that the library reads, or blank" {
+  cell = each("2019-09-01", `" 2019-09-01 "`, "2019-09-01 00:00:00", "2019-09-01T00:00:00")
+  expect served_in(cell) == Served.on(Date { year: 2019, month: 9, day: 1 })
+  expect ["", " ", `""`].all(blank => served_in(blank) is none)
+}
+
+test "anything else in served is refused" {
+  cell = each("2020", "2020-9", "2020-13", "2020-00", "2020-09-", "2020-09-00", "2021-02-29")
+  expect mistake_in("4B,notice,2020-02,,9,{cell}")
+    == "2: served: must be a date or a month, such as 2020-11-20 or 2020-11"
+}
+
 test "a detail that a kind of paper doesn't have is refused" {
   expect mistake_in("4B,notice,2020-02,2020-03,9,") == "2: until has to be blank for a notice"
   expect mistake_in("4B,lease,2020-02,,9,2020-01-01") == "2: served has to be blank for a lease"
+  expect mistake_in("4B,lease,2020-02,,9,2020-01") == "2: served has to be blank for a lease"
   expect mistake_in("4B,statement,2020-02,2020-03,9,")
     == "2: amount has to be blank for a statement"
 }
