@@ -243,15 +243,16 @@ test "every amount matches the plain version to the cent" (seed: u64) with scena
 }
 
 test "a lost detail that makes no difference isn't the lead, even in a tie" with scenarios {
-  compare_with_plain(2330989972446893184)
+  // This seed gives that history only if no days are lost.
+  compare_with_plain(2330989972446893184, loses_days: false)
 }
 
-fn compare_with_plain(seed: u64) {
+fn compare_with_plain(seed: u64, loses_days: Bool = true) {
   var rng = random.new(seed)
   years = invent.years(edit rng, rng.between(1, 6))
   var files = texts.Files {}, expected = List<Text>(), rows = List<Text>()
   for number in 0..rng.below(20) {
-    history = invent.apartment(edit rng, years).held
+    history = invent.apartment(edit rng, years, loses_days).held
     files.add(number, history)
     expected.append(texts.expected_lines(years, number, history))
     rows.append(texts.expected_rows(years, number, history))

@@ -1,7 +1,9 @@
 // Makes up local rules and apartments' true histories, and then loses some of the papers.
 import random { Rng }
+import time
 import ./plain { History, Paper, Stay, Year, unlimited }
 import ./plain_claims { Filing, Refund, Terms }
+import ./texts
 
 pub fn years(edit rng: Rng, count: Size) -> List<Year> {
   List.filled_by(count, _ => Year {
@@ -35,7 +37,7 @@ pub fn refunds(edit rng: Rng, year_count: Size, history: History) -> List<List<R
 // `held` is what the union enters, and `true_papers` is all that there ever was.
 pub data Apartment { held: History, true_papers: List<Paper> }
 
-pub fn apartment(edit rng: Rng, rule_years: [Year]) -> Apartment {
+pub fn apartment(edit rng: Rng, rule_years: [Year], loses_days: Bool = true) -> Apartment {
   truth = true_history(edit rng, 12 * rule_years.size)
   losses = rng.below(4) * 20
   var held = List<Paper>(), unlisted = Set<Int>()
@@ -54,7 +56,8 @@ pub fn apartment(edit rng: Rng, rule_years: [Year]) -> Apartment {
     if can_vanish and rng.below(100) < losses {
       unlisted.add(paper.from)
     } else {
-      held.push(smudged(edit rng, paper, losses / 3))
+      kept = smudged(edit rng, paper, losses / 3)
+      held.push(if loses_days and rng.chance(0.2) { with_day_lost(kept) } else { kept })
     }
   }
 
@@ -86,6 +89,14 @@ fn smudged(edit rng: Rng, paper: Paper, percent: Int) -> Paper {
     amount: if rng.below(100) < percent { none } else { paper.amount },
     days_ahead: if rng.below(100) < percent { none } else { paper.days_ahead },
   }
+}
+
+// Keeps just the month in which a notice was served.
+fn with_day_lost(paper: Paper) -> Paper {
+  month = texts.date_before(paper.from, paper.days_ahead else return paper).year_month()
+  starts = texts.month_name(paper.from).first_day()
+  days = month.first_day().through(month.last_day()).map(day => time.days_between(day, starts))
+  Paper { ..paper, days_ahead: none, month_ahead: days }
 }
 
 fn true_history(edit rng: Rng, months: Int) -> History {

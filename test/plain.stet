@@ -9,8 +9,16 @@ pub data Year { cap: Int, notice_days: Int, vacancy: Int?, charge_limit: Int, ch
 
 pub type Kind = base | notice | lease | charge | statement
 
-// `days_ahead` is how long before its month a notice was served.
-pub data Paper { kind: Kind, from: Int, until: Int? = none, amount: Int?, days_ahead: Int? = none }
+// `days_ahead` is how long before its month a notice was served. If only the month of that is
+// known, `month_ahead` has the same for each of that month's days, from the 1st.
+pub data Paper {
+  kind: Kind,
+  from: Int,
+  until: Int? = none,
+  amount: Int?,
+  days_ahead: Int? = none,
+  month_ahead: List<Int>? = none,
+}
 
 pub data Stay { from: Int, paid: List<Int?> }
 pub data History { stays: List<Stay>, papers: List<Paper> }
@@ -91,6 +99,14 @@ fn document_of(paper: Paper) -> Document {
   Document { least: [least], most: [most] }
 }
 
+// A month counts as its 15th, unless the notice would be on time on only some of its days.
+fn dated(years: [Year], paper: Paper) -> Paper {
+  days = paper.month_ahead else return paper
+  on_time = days.count(ahead => ahead >= years[paper.from / 12].notice_days)
+  days_ahead: Int? = if 0 < on_time < days.size { none } else { days[14] }
+  Paper { ..paper, days_ahead, month_ahead: none }
+}
+
 fn History.has(self, kind: Kind, month: Int) -> Bool {
   @papers.any(
     paper => paper.kind == kind
@@ -119,7 +135,7 @@ pub fn documents(years: [Year], history: History) -> List<Document> {
     }
   }
 
-  var found = papers.map(document_of)
+  var found = papers.map(paper => document_of(dated(years, paper)))
   last_month = history.stays[history.stays.size - 1].until()
   for kind in [Kind.notice, Kind.lease] {
     for month in (opening else first_move_in) + 1..=last_month {

@@ -1,5 +1,5 @@
 // Writes histories as the program's input, and the plain version's ledgers as its output.
-import time { YearMonth }
+import time { Date, YearMonth }
 import ./plain { Document, History, Lead, Ledger, Year, unlimited }
 import ./plain_claims { Filing, Refund }
 
@@ -63,14 +63,19 @@ pub fn Files.add(edit self, number: Int, history: History) {
 
   for paper in history.papers {
     until = paper.until.map(month => "{month_name(month)}") else ""
-    served = paper.days_ahead.map(days => date_before(paper.from, days)) else ""
+    served = if paper.month_ahead is some(days) {
+      "{date_before(paper.from, days[0]).year_month()}"
+    } else {
+      paper.days_ahead.map(days => "{date_before(paper.from, days)}") else ""
+    }
+
     @papers.add("A{number},{paper.kind.name},{month_name(paper.from)},{until},")
     @papers.add("{paper.amount.map(decimal) else ""},{served}\n")
   }
 }
 
-fn date_before(month: Int, days: Int) -> Text {
-  "{month_name(month).first_day().plus_days(-days) else panic("notices are recent")}"
+pub fn date_before(month: Int, days: Int) -> Date {
+  month_name(month).first_day().plus_days(-days) else panic("notices are recent")
 }
 
 // Returns the lines that the program should print for an apartment, with single spaces.
