@@ -88,7 +88,8 @@ fn City.add_stay(
     if rng.chance(0.667) {
       amount = if rng.chance(0.03) { "" } else { decimal(rent) }
       date = from.first_day().plus_days(-rng.between(50, 120)) else panic("the date is recent")
-      served = if rng.chance(0.05) { "" } else { "{date}" }
+      known = if date.day % 10 == 0 { "{date.year_month()}" } else { "{date}" }
+      served = if rng.chance(0.05) { "" } else { known }
       cells = if month == start {
         "lease,{from},,{amount},"
       } else {

@@ -165,11 +165,13 @@ pub spec fn is_date(value: Value, bytes: [u8], at: Int) -> Bool {
   if value == blank {
     ends_at(bytes, at)
   } else {
-    value == unusual or (spells_date(bytes, at, value) and ends_at(bytes, at + 10))
+    value == unusual
+      or (spells_date(bytes, at, value) and ends_at(bytes, at + 10))
+      or (value % 32 == 0 and spells_month(bytes, at, value / 32) and ends_at(bytes, at + 7))
   }
 }
 
-// A leap day is left to the library.
+// Reads a date, or just a month. A leap day is left to the library.
 pub simd fn dates(batch: Batch, column: ColumnNumber, edit values: Column) {
   claim every row in 0..batch.row_count {
     is_date(values[row], batch.bytes, batch.start(row, column))
@@ -197,8 +199,14 @@ inline fn date_of(word: u64, rest: u32) -> Value {
   day_digits = (rest ^ zeros) & 0xffff
   day = two_digits(day_digits)
   is_spelled = (high_half(word) >> 24 == '-') & are_digits(day_digits) & ends_cell(rest >> 16 & 255)
-  is_usual = is_spelled & (day != 0) & (day <= last_day)
-  date = if number < 12 * 10_000 { number * 32 + day } else { unusual }
+  has_no_day = ends_cell(high_half(word) >> 24)
+  is_usual = has_no_day | (is_spelled & (day != 0) & (day <= last_day))
+  date = if number < 12 * 10_000 {
+    number * 32 + if has_no_day { 0 } else { day }
+  } else {
+    unusual
+  }
+
   if ends_cell(low_half(word) & 255) { blank } else if is_usual { date } else { unusual }
 }
 

@@ -1,10 +1,12 @@
 import random
+import ./notices
 import ./pieces { padding }
+import ./served { Served }
 import ./sheet
 
 data MonthCell { value: YearMonth? }
 data AmountCell { value: money.Amount? }
-data DateCell { value: Date? }
+data DateCell { value: Served? }
 data KindCell { value: papers.Kind }
 data NameCell { value: payments.Name }
 MonthCell is csv.Csv
@@ -60,8 +62,7 @@ fn amount_in(cell: Str) -> Value {
 fn date_in(cell: Str) -> Value {
   found = value_of(cell, dates)
   if found != unusual {
-    expect read_by_library<DateCell>(cell).map(row => row.value.map(date_number) else blank)
-      == found
+    expect read_by_library<DateCell>(cell).map(row => notices.number_of(row.value)) == found
   }
 
   found
@@ -85,6 +86,7 @@ fn name_in(cell: Str) -> Text? {
 
 test "the usual spellings are read here" {
   expect ["", "0000-01", "9999-12"].map(month_in) == [blank, 0, 119_999]
+  expect ["", "0000-01", "0000-01-01", "9999-12"].map(date_in) == [blank, 0, 1, 32 * 119_999]
   expect ["", "0", "7.5", "0.05", "007.50", "99999.99", "999999.9", "9999999"].map(amount_in)
     == [blank, 0, 7_50, 5, 7_50, 99999_99, 999999_90, 9999999_00]
   expect papers.Kind.all.all(kind => kind_in(kind.name) == kind_number(kind))
@@ -116,6 +118,7 @@ test "a cell that's read here is read the same by the library" (seed: u64) {
   var rng = random.new(seed)
   month = "{rng.below(10_000).zero_pad(4)}-{rng.below(14).zero_pad(2)}"
   _ = month_in(damaged(edit rng, month))
+  _ = date_in(damaged(edit rng, month))
   _ = date_in(damaged(edit rng, "{month}-{rng.below(33).zero_pad(2)}"))
   _ = kind_in(damaged(edit rng, papers.Kind.all[rng.below(5)].name))
   whole = rng.below(Int(10).pow(rng.below(9)))

@@ -131,6 +131,24 @@ test "the two readers agree on which details each kind of paper may have" {
   }
 }
 
+test "a month means the same whatever follows it, and however it's spelled" {
+  (month, verdict) = each(
+    ("2020-11", "{Heading.notice} 12 5000"),
+    ("2020-12", "{Heading.doubtful_notice} 12 5000"),
+    ("2021-01", "{Heading.notice} 12 0"),
+  )
+
+  // The digits after a month are just where a date's day would be.
+  (header, row) = ("apartment,paper,from,until,served,amount", "{names[0]},notice,2021-01,,")
+  last = "{papers_header}{row}50,"
+  for cell in [month, " {month} ", "\"{month}\""] {
+    for text in ["{header}\n{row}{cell},50\n", "{last}{cell}", "{last}{cell}\r\n"] {
+      expect read_quickly(text, 100)?.first() == [verdict]
+      expect read_plainly(text)?.first() == [verdict]
+    }
+  }
+}
+
 test "both readers refuse a lease in the middle of a stay, however it's spelled or placed" {
   (month, amount, piece_bytes) = (each(0..48), each("", "900", " 900 "), each(1, 600))
   lease = "{names[1]},lease,{sample_rules().name(month)},,{amount},\n"
