@@ -45,6 +45,15 @@ spec fn is_on_time(served: Date, month: Month, local_rules: Rules) -> Bool {
     and days_between(served, name.first_day()) >= local_rules.years[month / 12].notice_days
 }
 
+// Whichever day of its month a notice turns out to have been served on, nothing that was taken for
+// certain changes, and the notice allows no more than the high estimate supposed.
+pub proof fn month_covers_each_day(asked: Cents, day: Date, month: Month, local_rules: Rules) {
+  spec by_month = verdict_on(asked, Served.during(day.year_month()), month, local_rules)
+  spec by_day = verdict_on(asked, Served.on(day), month, local_rules)
+  claim by_month.is_doubtful or by_day == by_month
+  claim by_day.amount <= by_month.amount
+}
+
 pub inline fn number_of(served: Served?) -> Value {
   match served {
     some(:on(date)) => date_number(date)
