@@ -72,6 +72,9 @@ come from the high one, and so does `can_wait`.
 | `could_settle` | That amount, with its interest. Both are blank just when `possible_claim` is 0.00 |
 | `unknown_months` | How many of the stay's months that are in time have no known payment |
 
+**`can_wait` goes by MONTH's look-back.** If a later rule year has a shorter one, the household has less
+time than it shows. A claim for that year's first month shows what would be lost, under `out_of_time`.
+
 `--refunds FILE` is optional. It's CSV like the other files, with `apartment, household, month, amount`.
 **A refund with no row doesn't exist,** so enter every one that you know of, or a claim will ask for money
 that was already paid back. A refund may follow a move-out. It's a mistake if it has a blank cell, an
