@@ -32,9 +32,6 @@
 
 ## Other rules that a user would notice
 - A late notice is void, and isn't put off to a later month.
-- A notice's `served` may be just a month. It's then on time or void as if it were served on the 15th,
-  unless some days of that month are on time and others are late. Then it's in doubt.
-- Like a date, that month may be outside the rule years, or after the notice's `from`.
 - A date in `served` may also be written as a spreadsheet's midnight, such as `2020-11-20 00:00:00`.
 - The cap is for a rule year. Several increases may share it, and what isn't used is lost (no banking).
 - The vacancy increase is added to the cap, and doesn't compound with it. It applies once in a rule
@@ -69,7 +66,8 @@
 - `can_wait` goes by the look-back of the claim's own month, even if a later rule year has a shorter one.
   It counts from the look-back's first month, even if that's before the first rule year.
 - A refund of 0.00 is accepted, and changes nothing.
-- A month outside the rule years is refused, except for the `until` of a charge or a statement.
+- Like a date, a month in `served` may be outside the rule years, or after the notice's `from`.
+- Any other month outside the rule years is refused, except for the `until` of a charge or a statement.
 - A paper for an apartment with no payments is refused, since its name may be misspelled. Names have
   to match exactly, apart from spaces around them.
 - A month belongs to one household, and a household that comes back after another needs a new name.

@@ -112,13 +112,23 @@ with no receipts too, with `paid` left blank. Those months add nothing to its to
 | `paper` | What it says, starting in the month `from` |
 |-|-|
 | `base` | A registration or an order fixes the rent at `amount`, and the year's cap starts afresh from it |
-| `notice` | A notice that was `served` on a date, such as `2020-11-20`, asks for a rent of `amount` |
+| `notice` | A notice that was `served` on a date, such as `2020-11-20`, or in a month, such as `2020-09`, asks for a rent of `amount` |
 | `lease` | A new tenancy asks for a rent of `amount` |
 | `charge` | An improvement charge adds `amount` to each month through `until` |
 | `statement` | Someone vouches that every notice and lease that took effect through `until` has a row |
 
 A notice or a lease gets what it asks for, up to its cap, which is rounded down to the cent. It never
 lowers the allowed rent, except for a lease in a `market` year.
+
+**If a notice's day is lost, enter its month** as `served`. One file may mix months, dates and blanks.
+
+    apartment,paper,from,until,amount,served
+    1A,notice,2021-01,,1030,2020-09
+
+The notice is then on time or void as if it were served on the 15th, unless some days of that month are on
+time and others are late. Then only the day can decide, so it stays in doubt, as with a blank. With 60 days'
+notice, the one above is due by 2020-11-02. So `2020-10` is on time, `2020-12` is void, and `2020-11` needs
+a dated copy. A year alone, `2020-9` and `2020-13` are mistakes.
 
 **Enter a renewal as a `notice`,** for the month in which its rent starts, with the date that the
 household was given it as `served`. A `lease` is for a new tenancy, which needs a new household name in
@@ -133,6 +143,7 @@ charges like that as one row with their sum. Charges that differ in any of the f
 The low estimate supposes that each of these allowed as little as it could, and the high one as much:
 
 - A blank amount, a notice's blank date, or a charge's blank end.
+- A notice's day, if only its month is given, and that has both days on time and late ones.
 - Other notices, in any month that no statement covers.
 - The lease for each move-in that has no `lease` or `base` row.
 - Other leases, in months with no household and no statement.
@@ -172,6 +183,9 @@ The proofs are about runs that finish. They don't show that the program never pa
   both estimates are just what they'd be if it had never existed, so it never compounds.
 - A notice that was served late is entered as asking for nothing, and such a notice leaves both
   estimates as they'd be without it.
+- A notice with just a month is entered as if it were served on the 15th, or as in doubt if the month's
+  first day is on time and its last is late. Whichever day it really was, the notice asks for no more
+  than was entered, and for just that unless it's in doubt.
 - The document that's named is a missing one, of the kind and the first month that's given. "Could
   settle" is just what trying it at both extremes gives, and no other could settle more. A charge is
   named only if it could settle something.
@@ -196,8 +210,8 @@ version doesn't use it.
   more. None is named if `possible_claim` is 0.00.
 
 **Proved, of parts of reading the files:**
-- When the vector loops accept a row, it has just the kind, the months, the amount and the date that
-  its cells spell, given where those cells are.
+- When the vector loops accept a row, it has just the kind, the months, the amount and the `served` date
+  or month that its cells spell, given where those cells are.
 - Records that are added to a tape come back with the same months and amounts, in the same order.
 
 **Checked on every run,** which stops with a panic otherwise: that a household or a claim with money in
@@ -222,7 +236,8 @@ test/large.stet runs the built program on 100,000 apartments over 25 years (9 mi
 compares every 97th apartment with the plain version. test/run.sh runs it on 10,000 rule years.
 
 ## Speed
-bench/city.stet writes a whole city's files: 200,000 apartments over 20 years, in 536 MB of CSV.
+bench/city.stet writes a whole city's files: 200,000 apartments over 20 years, in 536 MB of CSV. About one
+notice in ten gives only a month, which takes no longer than a date.
 
     stet build bench/city.stet -o tmp/city
     cd tmp && ./city && time ./rentcheck rules.csv payments.csv papers.csv > /dev/null
