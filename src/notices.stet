@@ -13,15 +13,15 @@ pub data Verdict { amount: Cents, is_doubtful: Bool }
 pub spec fn verdict_on(asked: Cents, served: Served?, month: Month, local_rules: Rules) -> Verdict {
   date: Date? = match served {
     some(:on(date)) => date
-    some(:during(named)) if not holds_deadline(named, month, local_rules) => Date {
-      year: named.year,
-      month: named.month,
-      day: 15,
-    }
+    some(:during(named)) if not holds_deadline(named, month, local_rules) => middle_of(named)
     else => none
   }
 
   verdict_on_date(asked, date, month, local_rules)
+}
+
+spec fn middle_of(named: YearMonth) -> Date {
+  Date { year: named.year, month: named.month, day: 15 }
 }
 
 spec fn holds_deadline(named: YearMonth, month: Month, local_rules: Rules) -> Bool {
@@ -75,13 +75,15 @@ pub inline fn judge(asked: Cents, served: Value, deadline: u32) -> Verdict {
 }
 
 pub spec fn is_deadline(deadline: u32, month: Month, local_rules: Rules) -> Bool {
-  (every served: Date {
+  fits_dates = every served: Date {
     (date_number(served) <= deadline) == is_on_time(served, month, local_rules)
-  })
-    and (every named: YearMonth {
-      (month_number(named) * 32 + 31 <= deadline)
-        == is_on_time(named.last_day(), month, local_rules)
-    })
+  }
+
+  fits_months = every named: YearMonth {
+    (month_number(named) * 32 + 31 <= deadline) == is_on_time(named.last_day(), month, local_rules)
+  }
+
+  fits_dates and fits_months
 }
 
 pub proof fn judge_keeps_the_rule(
@@ -119,7 +121,9 @@ fn deadline_of(month: Month, local_rules: Rules) -> u32 {
   prove every served: Date {
     (date_number(served) <= number) == (days_between(served, first_day) >= days)
   } by {
-    time.epoch_day_round_trip(served)
+    time.epoch_day_round_trip(served)  // With no last date, every date is too late.
+
+    // Counting days orders two dates as their years, months and days do.
     if last is some(date) { time.epoch_day_is_monotonic(date, served) }
   }
 
