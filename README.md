@@ -236,7 +236,7 @@ test/large.stet runs the built program on 100,000 apartments over 25 years (9 mi
 compares every 97th apartment with the plain version. test/run.sh runs it on 10,000 rule years.
 
 ## Speed
-bench/city.stet writes a whole city's files: 200,000 apartments over 20 years, in 536 MB of CSV. About one
+bench/city.stet writes a whole city's files: 200,000 apartments over 20 years, in 535 MB of CSV. About one
 notice in ten gives only a month, which takes no longer than a date.
 
     stet build bench/city.stet -o tmp/city
