@@ -158,70 +158,74 @@ that could make the most of a household's money definite, or clear the most, mat
 named, even if none could settle anything by itself. In such a tie at 0.00, it may be no help.
 
 ## What's proved, and what's tested
-The proofs are about runs that finish. They don't show that the program never panics.
+The proofs cover the arithmetic, from the rows that were read for an apartment to the numbers in its
+ledgers and claims. Printing, and most of reading the files, are only tested. The proofs have these limits:
+- They take every row as true, and "What counts as missing" as all that's missing. So they don't cover a
+  charge, an order or a refund with no row, or a move-in that the payments don't show.
+- They count only the payments that are known. Lost receipts could add to any total. After a refund, even
+  those from before the look-back could add to a claim, and its `unknown_months` doesn't count them.
+- They're about runs that finish, and don't show that the program never crashes.
 
-**Proved, from an apartment's loaded rows to its ledger's numbers,** for any rows and any rules:
-- Each month's low and high estimate is what the one-apartment rules give over the whole history, if
-  every missing paper says the least or the most that it could.
+**Proved of the estimates,** for any rows and any rules:
+- Each month's low estimate is what the rules allow if every missing paper says the least that it could.
+  The high one is what they allow if each says the most.
 - Whatever the missing papers say, the allowed rent is between the two estimates, from the first
   move-in to the end of the last stay. The estimates never cross.
-- A household's definite total is just what it's known to have paid above the high estimate during its
-  stay, and its possible total is the rest of what it paid above the low one. So for the months
-  whose payments are known, it's owed at least the first, and at most the two together.
-- A ledger's lines have each month's amounts, and add up to those totals. A line shows a definite
-  overcharge exactly when more was paid than its high estimate, and for just the difference.
-- A household's `unknown_months` is just the number of months in its stay with no known payment, and
-  its ledger's lines with no payment add up to that many months.
-- In any month of a stay but the first, neither estimate has a lease unless one has a row there.
-  Refusing such a row is only tested.
-- A row that's there twice changes no estimate and no total, unless it's a charge. Refusing a charge
-  that's there twice is only tested.
-- In a year with no base rent or market lease, the rent stays within the year's cap, however many
-  notices and leases there are. With no lease, that's the cap for notices. A rent that's asked for
-  within its cap is allowed in full.
-- A charge's months end by its end date, and within the months that the rules allow. Outside them,
-  both estimates are just what they'd be if it had never existed, so it never compounds.
-- A notice that was served late is entered as asking for nothing, and such a notice leaves both
-  estimates as they'd be without it.
-- A notice with just a month is entered as if it were served on the 15th, or as in doubt if the month's
-  first day is on time and its last is late. Whichever day it really was, the notice asks for no more
-  than was entered, and for just that unless it's in doubt.
-- The document that's named is a missing one, of the kind and the first month that's given. "Could
-  settle" is just what trying it at both extremes gives, and no other could settle more. A charge is
-  named only if it could settle something.
+- However many notices and leases a rule year has, the rent before charges stays within that year's cap,
+  plus the vacancy increase if there's a lease. A rent that's asked for within its cap is allowed in full.
+  This leaves out a year with a `base` or a `market` lease, since those start the cap afresh.
+- No missing lease is supposed in the middle of a stay. Refusing a `lease` row there is only tested.
+- A charge ends by its end date, and within the months that the rules allow. Outside its months, both
+  estimates are just what they'd be if it had never existed, so it never compounds.
+- A notice that was served late leaves both estimates as they'd be without it.
+- A notice with just a month counts as served on the 15th, unless that month has both days on time and
+  late ones. Then it's in doubt. So it's only taken as on time, or as void, if every day of the month is.
+- Entering a paper twice changes no estimate and no total, unless it's a charge. Refusing a charge, a
+  payment or a refund that's entered twice is only tested.
 
-Those take "What counts as missing" as the whole of what's missing, so they don't cover a charge or an
-order with no row, or a move-in that the payments don't show. The rules that they refer to are
-written out in src/history.stet, src/folder.stet and src/gaps.stet. Those share the arithmetic in
-src/estimate.stet and src/money.stet with the program, which has claims of its own, and the plain
-version doesn't use it.
+**Proved of a ledger:**
+- The definite total is just what the household paid above the high estimate during its stay. The possible
+  total is the rest of what it paid above the low one. So it was overcharged at least the first, and at
+  most the two together.
+- The lines have each month's amounts, and add up to those totals. A line shows a definite overcharge
+  exactly when more was paid than its high estimate, and for just the difference.
+- `unknown_months` is just the number of months in the stay with no known payment, and the ledger shows
+  that many as `unknown`.
 
-**Proved, from an apartment's loaded rows to its claims' numbers,** for any look-back, rates and refunds:
-- Each claim's amounts, `can_wait` and `unknown_months` are what the rules for claims give, by each
-  estimate. Those rules are written out in src/owed.stet, a month's overcharge at a time.
-- Whatever the missing papers say, a household's claim on its known payments is at least
-  `definite_claim`, and at most that plus `possible_claim`.
+**Proved of a household's claim,** for any look-back, rates and refunds:
+- Its amounts, `can_wait` and `unknown_months` follow the rules in "What a household can claim".
+- Whatever the missing papers say, the claim is at least `definite_claim`, and at most that plus
+  `possible_claim`.
 - Each overcharged cent is just one of refunded, out of time or claimed. Each refunded cent either pays
   off an overcharge, or is left over to come off the interest.
 - Interest is never more than simple interest on the overcharges that are in time. With no refunds, it's
   just that, rounded down.
-- The document that's named is a missing one, of the kind and the first month that's given. `could_settle`
-  is just what trying it at both extremes gives, is within `possible_claim`, and no other could settle
-  more. None is named if `possible_claim` is 0.00.
 
-**Proved, of parts of reading the files:**
-- When the vector loops accept a row, it has just the kind, the months, the amount and the `served` date
-  or month that its cells spell, given where those cells are.
-- Records that are added to a tape come back with the same months and amounts, in the same order.
+**Proved of the missing document,** in ledgers and claims alike:
+- The one that's named counts as missing, and has the kind and the first month that are given. Unseen
+  notices for a run of months within one rule year count as one document, and so do unseen leases.
+- What it could settle is just what trying it at both extremes gives, and no other document, tried the
+  same way, could settle more. In a claim, that's never more than `possible_claim`.
+- None is named if no money is in doubt. A ledger names a charge only if it could settle something.
+
+**Proved of reading the files.** Plainly written payments and papers go through a quick reader, and any
+other rows through a plain one.
+- When the quick reader accepts a row, it has just the kind of paper, the months, the amount and the
+  `served` date or month that the row's cells spell. Finding those cells is only tested.
+- Packing rows into memory and unpacking them keeps their months, their amounts and their order.
+
+The proofs refer to the rules as they're written out in src/history.stet, src/folder.stet, src/gaps.stet,
+src/notices.stet and src/owed.stet. Those share the arithmetic in src/estimate.stet, src/money.stet and
+src/charges.stet with the program. It has proofs of its own, and the tests' plain version doesn't use it.
 
 **Checked on every run,** which stops with a panic otherwise: that a household or a claim with money in
 doubt has a document to name, and that an apartment's stays are in order and within the rule years.
 
 **Only tested:**
-- Reading the rules, cutting the files into cells, names, unusual spellings, and refusing mistakes.
-- Which records go on a tape for which apartment, gathering rows that aren't together, and loading an
-  apartment's records into its lane.
-- Reading the refunds, giving each household its own, and finding MONTH's look-back and each year's rate.
+- Reading the rules and the refunds, cutting the files into cells, names, unusual spellings, and refusing
+  mistakes.
+- That each apartment gets all of its own rows and no others, wherever they are in the files.
+- Giving each household its own refunds, and finding MONTH's look-back and each year's rate.
 - Pairing names with ledgers and claims, choosing whose to print, and printing.
 - Which of two documents is named in a tie, and the last month that's given for unseen papers.
 
