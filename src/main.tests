@@ -1132,3 +1132,52 @@ test "a notice stays in doubt if its deadline falls inside its month" with scena
     ]
   })
 }
+
+// Rule years from 2020 to 2023, with a 24-month look-back and 6% interest.
+fn four_claim_years() -> Text { claim_rules(["24,6", "24,6", "24,6", "24,6"]) }
+
+test "after a refund, a claim counts the unknown months that are out of time too" with scenarios {
+  stays = """
+    1A,Lee,2020-01,2020-12,
+    1A,Lee,2021-01,2021-12,1100
+    2B,Okafor,2020-01,2020-12,
+    2B,Okafor,2021-01,2021-12,1100
+    3C,Haddad,2020-01,2020-12,
+    3C,Haddad,2021-01,2021-12,1100
+    4D,Nowak,2020-01,2020-12,
+    4D,Nowak,2021-01,2021-12,1100
+    5E,Cohen,2020-01,2020-02,1000
+    5E,Cohen,2020-06,2020-12,
+    5E,Cohen,2021-01,2022-10,1000
+    5E,Cohen,2022-11,2023-06,
+    6F,Roy,2020-01,2020-04,
+    6F,Shah,2020-05,2020-12,
+    6F,Shah,2021-01,2021-12,1000
+    """
+
+  file = all_vouched(["1A", "2B", "3C", "4D", "5E", "6F"])
+  options = "--claim 2022-12 --refunds refunds"
+  with_tool(() => {
+    write_refunds("""
+      1A,Lee,2020-12,1200
+      3C,Haddad,2020-12,0
+      4D,Nowak,2023-01,1200
+      5E,Cohen,2022-12,0.01
+      6F,Roy,2020-06,50
+      """)
+    expect claims_in(run_on(stays, file, options, four_claim_years())) == [
+      "1A,Lee,1200.00,1200.00,0.00,0.00,0.00,0.00,,,,12",
+      "2B,Okafor,1200.00,0.00,0.00,111.00,1311.00,0.00,0,,,0",
+      "3C,Haddad,1200.00,0.00,0.00,111.00,1311.00,0.00,0,,,0",
+      "4D,Nowak,1200.00,0.00,0.00,111.00,1311.00,0.00,0,,,0",
+      "5E,Cohen,0.00,0.00,0.00,0.00,0.00,0.00,,,,12",
+      "6F,Roy,0.00,0.00,0.00,0.00,0.00,0.00,,,,4",
+      "6F,Shah,0.00,0.00,0.00,0.00,0.00,0.00,,,,0",
+    ]
+
+    // With the receipts, the refund goes to 2020.
+    found = stays.replace("Lee,2020-01,2020-12,", "Lee,2020-01,2020-12,1100")
+    expect claims_in(run_on(found, file, options, four_claim_years()))[0]
+      == "1A,Lee,2400.00,1200.00,0.00,111.00,1311.00,0.00,0,,,0"
+  })
+}
