@@ -32,6 +32,7 @@ spec fn Claim.is_right(self) -> Bool {
     and @high.is_of(@case, folder.most())
     and @possible() == @case.total(folder.least()) - @case.total(folder.most())
     and @unknown_months == folder.unknown(max(stay.start, terms.first), min(stay.end, terms.end))
+    and (@unknown_months > 0 or @case.needs_no_receipts())
     and if @lead is some(lead) { @possible() > 0 and matters_most(lead, @case) } else { true }
 }
 

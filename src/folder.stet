@@ -253,6 +253,13 @@ pub proof fn unknown_splits(folder: Folder, start: Int, middle: Int, end: Int) {
   claim folder.unknown(start, end) == folder.unknown(start, middle) + folder.unknown(middle, end)
 }
 
+// Whether these payments differ from the folder's only in months that have no known payment.
+pub spec fn Folder.could_have_paid(self, found: [Paid]) -> Bool {
+  every month: Int {
+    paid_in(@payments, month) == no_limit or paid_in(found, month) == paid_in(@payments, month)
+  }
+}
+
 // What really happened in one month. `notice` is the most that any notice served in time asked for.
 pub data Truth { base: Cents?, notice: Cents, lease: Cents?, charges: Cents }
 

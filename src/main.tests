@@ -1181,3 +1181,21 @@ test "after a refund, a claim counts the unknown months that are out of time too
       == "1A,Lee,2400.00,1200.00,0.00,111.00,1311.00,0.00,0,,,0"
   })
 }
+
+// This doesn't use the rule for which months are counted. It finds the receipts, and runs the
+// program again.
+test "no lost receipt changes a claim that has no unknown months" (seed: u64) with scenarios {
+  var rng = random.new(seed)
+  years = invent.years(edit rng, rng.between(1, 5))
+  filing = invent.filing(edit rng, years.size)
+  histories = List.filled_by(20, _ => invent.apartment(edit rng, years).held)
+  repaid = histories.map(history => invent.refunds(edit rng, years.size, history))
+  with_tool(() => {
+    found = run_claims(years, filing, histories.map(with_high_receipts), repaid)
+    for at, row in run_claims(years, filing, histories, repaid) {
+      if not row.ends_with(",0") { continue }
+      (before, after) = (claimed_in(row), claimed_in(found[at]))
+      expect (after.definite, after.possible) == (before.definite, before.possible)
+    }
+  })
+}

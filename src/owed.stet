@@ -2,7 +2,7 @@
 // this model, and none of it is built into the program.
 import ./charges { Charge }
 import ./folder {
-  Folder, Truth, overpaid_keeps_order, overpaid_splits, true_asks, truth_is_between,
+  Folder, Paid, Truth, overpaid_keeps_order, overpaid_splits, true_asks, truth_is_between,
 }
 import ./gaps {
   charge_keeps_rents, gap_count, has_no_doubt, high_trial, high_with, is_between, low_trial,
@@ -69,6 +69,20 @@ pub spec fn Case.interest(self, asks: [Ask]) -> Int {
 }
 
 pub spec fn Case.total(self, asks: [Ask]) -> Int { @owed(asks, @terms.end) + @interest(asks) }
+
+spec fn Case.with_payments(self, found: [Paid]) -> Case {
+  Case { ..self, folder: Folder { ..@folder, payments: found } }
+}
+
+// The claim by the low estimate, and then by the high one.
+spec fn Case.totals(self) -> (Int, Int) { (@total(@folder.least()), @total(@folder.most())) }
+
+// Whether both would stay the same, whatever any lost receipts turned out to say.
+pub spec fn Case.needs_no_receipts(self) -> Bool {
+  every found: List<Paid> {
+    if @folder.could_have_paid(found) { @with_payments(found).totals() == @totals() }
+  }
+}
 
 pub proof fn overcharges_grow(case: Case, asks: [Ask], start: Int, stop: Int) {
   require start <= stop
