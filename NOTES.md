@@ -20,7 +20,8 @@
 8. No lease changes the allowed rent in the middle of a household's stay.
 9. Entering a paper's row a second time is either refused, or changes no estimate and no total.
 10. A household's `unknown_months` is just the number of months that its ledger shows as `unknown`. In a
-    claim, it's just those of them that are in time.
+    claim, it's just those of them that are in time, or all of them through the claim's month if the
+    household has a refund above 0.00 by then.
 11. Whatever the missing papers say, a household's claim on its known payments is at least
     `definite_claim`, and at most that plus `possible_claim`.
 12. Each overcharged cent is just one of refunded, out of time or claimed, and no refunded cent is used
@@ -29,6 +30,8 @@
 14. A month in `served` means the same however its row is spelled or placed, and in ledgers, summaries
     and claims alike.
 15. A file with no month in `served` gets the answers that it got before months were accepted.
+16. If a claim's `unknown_months` is 0, no lost receipt could change its `definite_claim` or
+    `possible_claim`.
 
 ## Other rules that a user would notice
 - A late notice is void, and isn't put off to a later month.

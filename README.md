@@ -70,7 +70,7 @@ come from the high one, and so does `can_wait`.
 | `can_wait` | How many months after the look-back's first month the oldest unrefunded overcharge in time falls, or blank if there's none. So `0` means that waiting a month would lose money. Money that's only possible may run out sooner |
 | `missing_document` | The one that could make the most of `possible_claim` definite, or clear the most |
 | `could_settle` | That amount, with its interest. Both are blank just when `possible_claim` is 0.00 |
-| `unknown_months` | How many of the stay's months that are in time have no known payment |
+| `unknown_months` | How many of the stay's months that are in time have no known payment. If the household has a refund above 0.00 in or before MONTH, all those through MONTH count, in time or not, since they decide what the refund paid off |
 
 **`can_wait` goes by MONTH's look-back.** If a later rule year has a shorter one, the household has less
 time than it shows. A claim for that year's first month shows what would be lost, under `out_of_time`.
@@ -162,8 +162,8 @@ The proofs cover the arithmetic, from the rows that were read for an apartment t
 ledgers and claims. Printing, and most of reading the files, are only tested. The proofs have these limits:
 - They take every row as true, and "What counts as missing" as all that's missing. So they don't cover a
   charge, an order or a refund with no row, or a move-in that the payments don't show.
-- They count only the payments that are known. Lost receipts could add to any total. After a refund, even
-  those from before the look-back could add to a claim, and its `unknown_months` doesn't count them.
+- They count only the payments that are known. Lost receipts could add to any total, unless its
+  `unknown_months` is 0.
 - They're about runs that finish, and don't show that the program never crashes.
 
 **Proved of the estimates,** for any rows and any rules:
@@ -194,6 +194,7 @@ ledgers and claims. Printing, and most of reading the files, are only tested. Th
 
 **Proved of a household's claim,** for any look-back, rates and refunds:
 - Its amounts, `can_wait` and `unknown_months` follow the rules in "What a household can claim".
+- If `unknown_months` is 0, no lost receipt could change `definite_claim` or `possible_claim`.
 - Whatever the missing papers say, the claim is at least `definite_claim`, and at most that plus
   `possible_claim`.
 - Each overcharged cent is just one of refunded, out of time or claimed. Each refunded cent either pays

@@ -84,12 +84,16 @@ spec fn arriving(own: [Refund], start: Int, at: Int) -> Int {
   repaid_before(own, start + at) - if at == 0 { 0 } else { repaid_before(own, start + at - 1) }
 }
 
-// The months of the stay that are in time.
-pub fn Account.months_in_time(self) -> Span {
-  claim result.start == max(@months.start, @case.terms.first)
+// The months of the stay whose payments bear on the claim. Those that are out of time do only if
+// there's a refund, since it pays them off first.
+pub fn Account.months_that_count(self) -> Span {
+  claim result.start
+    == if @case.has_refund() { @months.start } else { max(@months.start, @case.terms.first) }
+
   claim result.end == max(result.start, @months.end)
 
-  Span { start: @start, end: max(@start, @months.end) }
+  start = if @repaid[@repaid.size - 1] > 0 { @months.start } else { @start }
+  Span { start, end: max(start, @months.end) }
 }
 
 // Whether one side of one lane has the running totals that these asks give, through `end`.

@@ -5,7 +5,7 @@ import ./city { City }
 import ./claim_leads { Search, doubt_end_in, matters_most }
 import ./folder { Folder }
 import ./leads { Lead }
-import ./owed { Case }
+import ./owed { Case, receipts_are_counted }
 import ./refunds { Refunds }
 import ./rules { Year }
 import ./sweep { Lane, lanes }
@@ -27,11 +27,11 @@ pub data Claim {
 pub fn Claim.possible(self) -> Int { @low.total() - @high.total() }
 
 spec fn Claim.is_right(self) -> Bool {
-  Case { folder, stay, terms, .. } = @case
+  folder = @case.folder
   @low.is_of(@case, folder.least())
     and @high.is_of(@case, folder.most())
     and @possible() == @case.total(folder.least()) - @case.total(folder.most())
-    and @unknown_months == folder.unknown(max(stay.start, terms.first), min(stay.end, terms.end))
+    and @unknown_months == @case.unknown_months()
     and (@unknown_months > 0 or @case.needs_no_receipts())
     and if @lead is some(lead) { @possible() > 0 and matters_most(lead, @case) } else { true }
 }
@@ -104,7 +104,8 @@ fn claims_of(
     own = Account(stay.months, filing.refunds.of(apartment, household), terms, proof_only(folder))
     low = own.reckon(terms, group.overpaid, :low, lane, proof_only(folder.least()))
     high = own.reckon(terms, group.overpaid, :high, lane, proof_only(folder.most()))
-    unknown_months = group.unknown_in(lane, own.months_in_time())
+    unknown_months = group.unknown_in(lane, own.months_that_count())
+    proof receipts_are_counted(own.case)
     found.push(Claim { low, high, unknown_months, case: own.case })
     if low.total() > high.total() {
       doubt_end = doubt_end_in(group, lane, own.months)

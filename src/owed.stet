@@ -2,7 +2,8 @@
 // this model, and none of it is built into the program.
 import ./charges { Charge }
 import ./folder {
-  Folder, Paid, Truth, overpaid_keeps_order, overpaid_splits, true_asks, truth_is_between,
+  Folder, Paid, Truth, estimates_ignore_payments, overpaid_keeps_order, overpaid_splits,
+  overpaid_stays, true_asks, truth_is_between,
 }
 import ./gaps {
   charge_keeps_rents, gap_count, has_no_doubt, high_trial, high_with, is_between, low_trial,
@@ -23,6 +24,7 @@ pub spec fn Case.overcharged(self, asks: [Ask], end: Int) -> Int {
 
 pub spec fn repaid_before(refunds: [Refund], end: Int) -> Int {
   claim result >= 0
+  claim (result > 0) == refunds.any(refund => refund.month < end and refund.amount > 0)
 
   refunds.sum(refund => if refund.month < end { Int(refund.amount) } else { 0 })
 }
@@ -69,6 +71,18 @@ pub spec fn Case.interest(self, asks: [Ask]) -> Int {
 }
 
 pub spec fn Case.total(self, asks: [Ask]) -> Int { @owed(asks, @terms.end) + @interest(asks) }
+
+pub spec fn Case.has_refund(self) -> Bool {
+  @refunds.any(refund => refund.month < @terms.end and refund.amount > 0)
+}
+
+spec fn Case.first_counted(self) -> Int {
+  if @has_refund() { @stay.start } else { max(@stay.start, @terms.first) }
+}
+
+pub spec fn Case.unknown_months(self) -> Int {
+  @folder.unknown(@first_counted(), min(@stay.end, @terms.end))
+}
 
 spec fn Case.with_payments(self, found: [Paid]) -> Case {
   Case { ..self, folder: Folder { ..@folder, payments: found } }
@@ -166,6 +180,42 @@ pub proof fn true_claim_is_between(case: Case, truth: [Truth]) {
 
   total_keeps_order(case, folder.least(), real)
   total_keeps_order(case, real, folder.most())
+}
+
+// A claim with no unknown months is complete.
+pub proof fn receipts_are_counted(case: Case) {
+  claim case.unknown_months() > 0 or case.needs_no_receipts()
+
+  prove every found: List<Paid> {
+    if case.unknown_months() == 0 and case.folder.could_have_paid(found) {
+      case.with_payments(found).totals() == case.totals()
+    }
+  } by {
+    estimates_ignore_payments(case.folder, found)
+    total_stays(case, found, case.folder.least(), case.terms.end)
+    total_stays(case, found, case.folder.most(), case.terms.end)
+  }
+}
+
+proof fn total_stays(case: Case, found: [Paid], asks: [Ask], end: Int) {
+  require case.unknown_months() == 0, case.folder.could_have_paid(found), end <= case.terms.end
+
+  spec other = case.with_payments(found)
+  claim other.earned(asks, end) == case.earned(asks, end)
+  claim other.owed(asks, end) == case.owed(asks, end)
+  claim if case.has_refund() { other.overcharged(asks, end) == case.overcharged(asks, end) }
+
+  if end > 0 { total_stays(case, found, asks, end - 1) }
+  (first, start, stop) =
+    (case.terms.first, case.first_counted(), min(case.stay.end, case.terms.end))
+  overpaid_stays(case.folder, found, asks, start, min(case.stay.end, end), stop)
+  if first <= end {
+    overpaid_stays(case.folder, found, asks, start, min(case.stay.end, first), stop)
+    unrefunded_adds_up(case, asks, first, end, end)
+    unrefunded_adds_up(other, asks, first, end, end)
+    overcharges_grow(case, asks, first, end)
+    overcharges_grow(other, asks, first, end)
+  }
 }
 
 // Simple interest on the overcharges that are in time, as if nothing had been refunded.

@@ -68,9 +68,11 @@ pub fn rows(years: [Year], filing: Filing, history: History, refunds: [List<Refu
     stay = history.stays[at]
     definite = claim_of(filing, stay, refunds[at], high)
     possible = claim_of(filing, stay, refunds[at], low).total - definite.total
+    has_refund = refunds[at].any(refund => refund.amount > 0 and refund.month <= filing.month)
     var unknown_months = 0
-    for month in max(stay.from, filing.first_in_time())..=min(stay.until(), filing.month) {
-      if stay.paid[month - stay.from] is none { unknown_months += 1 }
+    for month in stay.from..=min(stay.until(), filing.month) {
+      is_counted = has_refund or month >= filing.first_in_time()
+      if is_counted and stay.paid[month - stay.from] is none { unknown_months += 1 }
     }
 
     lead = if possible == 0 {
