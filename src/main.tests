@@ -1199,3 +1199,31 @@ test "no lost receipt changes a claim that has no unknown months" (seed: u64) wi
     }
   })
 }
+
+fn refused_repeat(option: Str) -> CommandResult {
+  CommandResult { exit_code: 2, stderr: "rentcheck: {option} was given twice (see --help)\n" }
+}
+
+test "a second --refunds is refused" with scenarios {
+  stay = "1A,Lee,2020-01,2020-12,1000\n1A,Lee,2021-01,2021-12,1100\n"
+  options = "--claim 2021-12 --refunds june --refunds december"
+  with_tool(() => {
+    write_file("june", samples.refunds_header + "1A,Lee,2021-06,600\n")
+    write_file("december", samples.refunds_header + "1A,Lee,2021-12,100\n")
+    expect run_on(stay, all_vouched(["1A"]), options, four_claim_years())
+      == refused_repeat("--refunds")
+  })
+}
+
+test "any option that's given twice is refused, even with the same value" with scenarios {
+  (option, options) = each(
+    ("--apartment", "--apartment 1A --summary --apartment 1A"),
+    ("--household", "--household Lee --household=Okafor"),
+    ("--claim", "--claim 2023-12 --claim 2023-12"),
+    ("--summary", "--summary --summary"),
+  )
+
+  with_tool(() => {
+    expect run_command("rules payments papers {options}") == refused_repeat(option)
+  })
+}
