@@ -1227,3 +1227,22 @@ test "any option that's given twice is refused, even with the same value" with s
     expect run_command("rules payments papers {options}") == refused_repeat(option)
   })
 }
+
+// This takes the options from the help, so it also covers any that's added later.
+test "every option that the help lists is accepted once, and refused twice" with scenarios {
+  values = Map.of_pairs([("NAME", "1A"), ("MONTH", "2020-12"), ("FILE", "refunds")])
+  with_tool(() => {
+    write_refunds("")
+    listed = run_command("--help").stdout.lines().filter_map(line => line.strip_prefix("  --"))
+    expect listed.size >= 5
+    for line in listed {
+      [name, word, ..] = line.words().list() else panic("each option has a description")
+      once = "--{name} {values.get(word) else ""}"
+      needed = if name == "refunds" { "--claim 2020-12" } else { "" }
+      (stay, years) = ("1A,1A,2020-01,2020-12,1100\n", four_claim_years())
+      expect run_on(stay, vouched("1A"), "{once} {needed}", years).exit_code == 0
+      expect run_on(stay, vouched("1A"), "{once} {needed} {once}", years)
+        == refused_repeat("--{name}")
+    }
+  })
+}
