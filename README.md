@@ -27,6 +27,7 @@ By itself it could settle: 1248.48
 `--apartment NAME` and `--household NAME` choose whose ledgers to print, and `--summary` prints one
 CSV row for each household instead. It exits with 1 for a mistake in a file, which it reports by
 line, with 2 for a wrong command line or a file that it can't read, and with 3 if output was lost.
+Any option that's given twice is a wrong command line, even with the same value.
 
 The summary's last column, `unknown_months`, is how many months of the stay have no known payment,
 because `paid` is blank or no row covers them. A payment of 0 is known. A household with unknown months
@@ -76,6 +77,7 @@ come from the high one, and so does `can_wait`.
 time than it shows. A claim for that year's first month shows what would be lost, under `out_of_time`.
 
 `--refunds FILE` is optional. It's CSV like the other files, with `apartment, household, month, amount`.
+All the refunds have to be in that one file.
 **A refund with no row doesn't exist,** so enter every one that you know of, or a claim will ask for money
 that was already paid back. A refund may follow a move-out. It's a mistake if it has a blank cell, an
 apartment or a household that the payments don't have, a month outside the rule years or before the

@@ -215,8 +215,26 @@ fn report_error(exit_code: u8, message: Str) -> u8 {
   io.report(exit_code, "rentcheck: {system.unquoted_line(message)}")
 }
 
+// The library would keep an option's last value, and its `reject_repeats` lets flags through. It
+// never takes a word that looks like an option as a value, so those before `--` are all options.
+fn read_options() -> Options {
+  var given = Set<Text>()
+  for word in Env.args() {
+    if word == "--" { break }
+    name: Str = if word == "-h" { "--help" } else { word.cut('=').0 }
+    if not name.starts_with("--") { continue }
+    if given.has(name) {
+      fail cli.invalid("rentcheck", "{system.unquoted_line(name)} was given twice")
+    }
+
+    given.add(name)
+  }
+
+  cli.read<Options>("rentcheck")
+}
+
 fn main() -> u8 {
-  options = cli.read<Options>("rentcheck") catch e { return cli.report(e) }
+  options = read_options() catch e { return cli.report(e) }
   run(options) catch failure {
     return match failure {
       :mistaken(message) => report_error(1, message)

@@ -1221,10 +1221,20 @@ test "any option that's given twice is refused, even with the same value" with s
     ("--household", "--household Lee --household=Okafor"),
     ("--claim", "--claim 2023-12 --claim 2023-12"),
     ("--summary", "--summary --summary"),
+    ("--help", "-h --help"),
   )
 
   with_tool(() => {
     expect run_command("rules payments papers {options}") == refused_repeat(option)
+  })
+}
+
+test "a value or a file may have an option's name" with scenarios {
+  with_tool(() => {
+    write_file("--summary", example_papers)
+    write_file("payments", example_payments.replace("Lee", "--summary"))
+    result = run_command("--summary --household=--summary -- rules payments --summary")
+    expect result.exit_code == 0 and result.stdout.lines().size == 2
   })
 }
 
