@@ -1256,3 +1256,78 @@ test "every option that the help lists is accepted once, and refused twice" with
     }
   })
 }
+
+fn refused_spelling(
+  kind: Str,
+  line: Int,
+  second: Str,
+  first_line: Int,
+  first: Str,
+) -> CommandResult {
+  CommandResult {
+    exit_code: 1,
+    stderr: "rentcheck: payments:{line}: the {kind} \"{second}\" differs from \"{first}\" on line "
+      + "{first_line} only in capitals or no-break spaces: use one spelling, or give another {kind} "
+      + "its own name\n",
+  }
+}
+
+test "a household with two spellings is refused at the second's first row, whoever is printed"
+    with scenarios {
+  (first, second) = each(
+    ("Rivera", "rivera"),
+    ("Rivera", "Rivera\u{a0}"),
+    ("De Leon", "De\u{a0}Leon\u{a0}"),
+    ("\u{a0} de leon", "De Leon"),
+    ("\u{a0}", "\u{a0}\u{a0}"),
+  )
+
+  stays = raised_to(1100, ["1A,Lee"]) + """
+    4B,{first},2020-01,2020-12,1000
+    4B,Kim,2022-01,2022-12,1000
+    4B,{second},2021-07,2021-12,1100
+    4B,{second},2021-01,2021-06,1100
+    """
+
+  options = each("", "--summary", "--apartment 1A", "--claim 2021-12")
+  with_tool(() => {
+    expect run_on(stays, all_vouched(["1A", "4B"]), options, four_claim_years())
+      == refused_spelling("household", 6, second, 4, first)
+  })
+}
+
+test "an apartment with two spellings is refused" with scenarios {
+  stays = "4B,Rivera,2020-01,2020-12,1000\n"
+    + raised_to(1100, ["1A,Lee"])
+    + "4b,Rivera,2021-01,2021-12,1100\n"
+  with_tool(() => {
+    expect run_on(stays, all_vouched(["1A", "4B"]), "--claim 2021-12", four_claim_years())
+      == refused_spelling("apartment", 5, "4b", 2, "4B")
+  })
+}
+
+test "names that differ in any other way, or are in different apartments, are accepted"
+    with scenarios {
+  stays = """
+    1A,Lee,2020-01,2020-12,1000.00
+    1A, Lee ,2021-01,2021-12,1100.5
+    2B,LEE,2020-01,2020-12,1000.10
+    2B,Leed,2021-01,2021-12,1000
+    3C,É Li,2020-01,2020-01,
+    3C,é Li,2020-02,2020-02,
+    3C,é \u{a0}Li,2020-03,2020-03,
+    3C,éLi,2020-04,2020-04,
+    """
+
+  with_tool(() => {
+    expect summary_rows(stays, vouched("1A") + vouched("2B") + vouched("3C")) == [
+      "1A,Lee,2020-01,2021-12,1206.00,0.00,,,0",
+      "2B,LEE,2020-01,2020-12,1.20,0.00,,,0",
+      "2B,Leed,2021-01,2021-12,0.00,0.00,,,0",
+      "3C,É Li,2020-01,2020-01,0.00,0.00,,,1",
+      "3C,é Li,2020-02,2020-02,0.00,0.00,,,1",
+      "3C,\"é \u{a0}Li\"," + `"2020-03","2020-03","0.00","0.00","","","1"`,
+      "3C,éLi,2020-04,2020-04,0.00,0.00,,,1",
+    ]
+  })
+}
