@@ -1331,3 +1331,61 @@ test "names that differ in any other way, or are in different apartments, are ac
     ]
   })
 }
+
+// Each is a different name, however it's retyped.
+const distinct_names: List<Text> = [
+  "A",
+  "Z",
+  "De Leon",
+  "DeLeon",
+  "De  Leon",
+  "Ñu",
+  "ñu",
+  "@[",
+  "`\{",
+  "120 Martin Luther King Blvd #4B",
+]
+
+// This doesn't use the rule for which names are alike. It knows whose each row really is.
+test "a retyped name is refused at its first row, or changes no ledger" (seed: u64) with scenarios {
+  var rng = random.new(seed), rows = List<(Text, Text, Text)>()
+  for apartment in distinct_names.filter(_ => rng.chance(0.3)) {
+    for at, household in distinct_names.filter(_ => rng.chance(0.3)) {
+      for month in 2 * at..2 * at + rng.between(1, 2) {
+        name = samples.sample_rules().name(month)
+        rows.push((apartment, household, "{name},{name},{1000 + month}\n"))
+      }
+    }
+  }
+
+  if rng.chance(0.5) { rng.shuffle(edit rows) }
+  var typed = "", firsts = Map<(Text, Text), (Text, Int)>(), refusals = List<CommandResult>()
+  slips = [0.02, 0.1, 0.5][rng.below(3)]
+  for at, (apartment, household, rest) in rows {
+    for (kind, name, owner) in [
+      ("apartment", apartment, Text("")),
+      ("household", household, apartment),
+    ] {
+      spelling = if rng.chance(slips) { samples.retyped(edit rng, name) } else { name }
+      (first, line) = firsts.get_or_insert((name, owner), (spelling, at + 2))
+      if spelling != first {
+        refusals.push(refused_spelling(kind, at + 2, spelling, line, first))
+      }
+
+      typed.add("{spelling},")
+    }
+
+    typed.add(rest)
+  }
+
+  with_tool(() => {
+    result = run_on(typed, "")
+    if refusals.first() is some(refusal) {
+      expect result == refusal
+    } else {
+      meant = run_on(rows.map(row => "{row.0},{row.1},{row.2}").join(""), "")
+      expect amount_lines(result) == amount_lines(meant)
+        and total_lines(result) == total_lines(meant)
+    }
+  })
+}

@@ -73,6 +73,21 @@ test "the two readers agree on any spelling, and on what's a mistake" (seed: u64
   expect read_quickly(text, rng.between(1, 600)) == read_plainly(text)
 }
 
+test "the two readers agree on names that are retyped, in pieces of any size" (seed: u64) {
+  var rng = random.new(seed)
+  rows = any_rows(edit rng).map(row => {
+    var cells = row.split(',').map(cell => Text(cell))
+    for edit name in cells[..2] {
+      if rng.chance(0.02) { name = samples.retyped(edit rng, name) }
+    }
+
+    cells.join(",")
+  })
+
+  text = samples.respelled(edit rng, payments_header, rows)
+  expect read_quickly(text, rng.between(1, 600)) == read_plainly(text)
+}
+
 test "what the plain reader found is the same once it's packed" (seed: u64) {
   var rng = random.new(seed)
   text = payments_header + any_rows(edit rng).join("")

@@ -68,6 +68,22 @@ const odd_cells: List<Text> = [
   "10000000", "2019-12", "2021-13", "2022-06", "2024-01", "2020-02-29", "2021-02-29",
 ]
 
+// Types a name again, perhaps with other capitals, and with no-break spaces in it or around it.
+pub fn retyped(edit rng: random.Rng, name: Str) -> Text {
+  var bytes = List<u8>()
+  if rng.chance(0.2) { bytes.extend(["\u{a0}", "\u{a0} "][rng.below(2)]) }
+  for byte in name.bytes {
+    if byte == ' ' and rng.chance(0.3) {
+      bytes.extend("\u{a0}")
+    } else {
+      bytes.push(if byte.is_letter() and rng.chance(0.2) { byte ^ 32 } else { byte })
+    }
+  }
+
+  if rng.chance(0.2) { bytes.extend(["\u{a0}", " \u{a0}"][rng.below(2)]) }
+  bytes.utf8_lossy()
+}
+
 // Adds or drops a few bytes of an ASCII file, most often at the edge of a cell.
 pub fn damaged(edit rng: random.Rng, file: Str) -> Text {
   var bytes = copy file.bytes
