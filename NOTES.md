@@ -32,6 +32,8 @@
 15. A file with no month in `served` gets the answers that it got before months were accepted.
 16. If a claim's `unknown_months` is 0, no lost receipt could change its `definite_claim` or
     `possible_claim`.
+17. Retyping a name's capitals A to Z, or its spaces as no-break ones, never silently splits a household
+    or an apartment.
 
 ## Other rules that a user would notice
 - A late notice is void, and isn't put off to a later month.
@@ -74,6 +76,8 @@
 - A paper for an apartment with no payments is refused, since its name may be misspelled. Names have
   to match exactly, apart from spaces around them.
 - A month belongs to one household, and a household that comes back after another needs a new name.
-- Each change of name is a move-in, so a misspelled household is taken for a new one with a lost lease.
+- Each change of name that's accepted is a move-in.
+- If several names have a second spelling, the one on the earliest line is reported. It's reported after
+  a mistake within any one row of the payments, and before an overlap or a household that comes back.
 - Blank lines are skipped, but a row of empty cells, such as `,,,,`, is refused.
 - Apartments are printed in the order of their first payments in the file, and households by date.

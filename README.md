@@ -109,6 +109,12 @@ includes its month. Amounts go up to 9999999.99, and percentages up to 100.
 charges included. A household's stay runs from its first month here to its last, so enter the months
 with no receipts too, with `paid` left blank. Those months add nothing to its totals.
 
+**Spell each name one way.** The payments can't have two apartments, or two households of one apartment,
+whose names differ only in the capitals A to Z, or in no-break spaces (U+00A0) around them or in place of
+spaces. So `rivera` after `Rivera` is a mistake, on its first row, and so is `4b` after `4B`. Different
+apartments may have a `Lee` and a `LEE`. **Other misspellings aren't caught.** `Riviera` is taken for a new
+household with a lost lease, and `4-B` for another apartment, and either can hide an overcharge.
+
 **Papers** has `apartment, paper, from, until, amount, served`. Leave a detail blank if it's lost.
 
 | `paper` | What it says, starting in the month `from` |

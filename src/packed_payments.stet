@@ -3,6 +3,7 @@
 import ./cells { Column, Value, blank, is_amount, unusual }
 import ./directory { Directory }
 import ./money { Cents, no_limit }
+import ./naming
 import ./payments { Apartment, Row }
 import ./pieces { Piece, Refused, Source }
 import ./rules { Month, Rules, Span }
@@ -90,7 +91,7 @@ pub fn pack(apartments: [Apartment], local_rules: Rules) -> Payments {
   for apartment in apartments {
     packer.begin_run(apartment.name)
     for household in apartment.households {
-      packer.add_name(household.name)
+      packer.add_name(household.name, directory.hash_of(household.name))
       for at, payment in household.payments {
         packer.add_payment(at == 0, payment.months, payment.paid else no_limit)
       }
@@ -98,7 +99,7 @@ pub fn pack(apartments: [Apartment], local_rules: Rules) -> Payments {
   }
 
   var all = Payments { shelves: Shelves(0), directory: Directory() }
-  all.add(packer.into_part())
+  all.add(packer.into_part()) catch _ { panic("each apartment has one spelling") }
   all
 }
 
@@ -113,11 +114,18 @@ fn Payments.add(edit self, take part: Part) {
     run = Run { ..own, tape: tape_number }
     known = @directory.find(hashes[at], number => {
       var names = @shelves.tape_of(run).names_of(run)
-      @name(Int(number)) == names.next_name().bytes()
+      is_same_name(@name(Int(number)), names.next_name().bytes())
     })
 
     @shelves.add_run(known else @directory.add(hashes[at]), run)
   }
+}
+
+// Refuses two spellings of one name.
+fn is_same_name(a: [u8], b: [u8]) -> Bool {
+  if a == b { return true }
+  if naming.key_of(a) == naming.key_of(b) { fail Refused {} }
+  false
 }
 
 fn read_piece(piece: Piece, local_rules: Rules) -> Part {
@@ -256,12 +264,12 @@ inline fn Packer.add_break(
   true
 }
 
-// Where a name is among a tape's.
-data Place { start: Size, end: Size }
+// Where a name is among a tape's. The hash is the same for any spelling of it.
+data Place { start: Size, end: Size, hash: u32 }
 
 // Begins a new run whenever a row doesn't follow on from the one before, so each run is in order.
-// `names` has the places of the latest run's, `marks` has its households' bits, and `end` is where
-// its latest stay ends so far.
+// `names` has the places of the latest run's, `marks` has a bit for each of its households' hashes,
+// and `end` is where its latest stay ends so far.
 type Packer { part: Part, names: List<Place> = [], marks: u64 = 0, end: Month = 0 }
 
 fn Packer.new(local_rules: Rules) -> Packer {
@@ -282,13 +290,14 @@ fn Packer.add(edit self, apartment: [u8], household: [u8], months: Span, paid: C
 }
 
 inline fn Packer.turn_to(edit self, apartment: [u8], start: Month) {
-  if @names.is_empty() or start < @end or not @has_name(0, apartment) { @begin_run(apartment) }
+  if @names.is_empty() or start < @end or @name(0) != apartment { @begin_run(apartment) }
 }
 
 inline fn Packer.add_to_run(edit self, household: [u8], months: Span, paid: Cents) {
-  mark = mark_of(household)
-  is_new = @marks & mark == 0 or not @is_latest(household)
-  if is_new { @add_name(household) }
+  hash = directory.hash_of(household)
+  mark = u64(1) << Int(hash % 64)
+  is_new = @marks & mark == 0 or not @is_latest(household, hash)
+  if is_new { @add_name(household, hash) }
   @marks |= mark
   @add_payment(is_new, months, paid)
 }
@@ -299,16 +308,10 @@ inline fn Packer.add_payment(edit self, is_new: Bool, months: Span, paid: Cents)
   @end = months.end
 }
 
-// Returns one bit, which usually differs between an apartment's households.
-inline fn mark_of(name: [u8]) -> u64 {
-  (first, middle, last) = (Int(name[0]), Int(name[name.size / 2]), Int(name[name.size - 1]))
-  u64(1) << ((name.size + 5 * first + 11 * middle + last) % 64)
-}
-
 // A household that's in the run but isn't the latest has come back, however the other rows fall.
-fn Packer.is_latest(self, household: [u8]) -> Bool {
+fn Packer.is_latest(self, household: [u8], hash: u32) -> Bool {
   for at in reverse 1..@names.size {
-    if not @has_name(at, household) { continue }
+    if @names[at].hash != hash or not is_same_name(@name(at), household) { continue }
     if at < @names.size - 1 { fail Refused {} }
     return true
   }
@@ -316,13 +319,11 @@ fn Packer.is_latest(self, household: [u8]) -> Bool {
   false
 }
 
-inline fn Packer.has_name(self, at: Size, name: [u8]) -> Bool {
-  @part.tape.names[@names[at].start..@names[at].end] == name
-}
+inline fn Packer.name(self, at: Size) -> [u8] { @part.tape.names[@names[at].start..@names[at].end] }
 
-inline fn Packer.add_name(edit self, name: [u8]) {
+inline fn Packer.add_name(edit self, name: [u8], hash: u32) {
   start = @part.tape.names.size
-  @names.push(Place { start, end: start + name.size })
+  @names.push(Place { start, end: start + name.size, hash })
   @part.tape.add_name(name)
 }
 
@@ -330,10 +331,11 @@ fn Packer.begin_run(edit self, apartment: [u8]) {
   start = u32(@part.tape.words.size)
   if edit @part.runs.last() is some(last) { last.end = start }
   @part.runs.push(Run { start, end: start, names: u32(@part.tape.names.size) })
-  @part.hashes.push(directory.hash_of(apartment))
+  hash = directory.hash_of(apartment)
+  @part.hashes.push(hash)
   @names.clear()
   (@marks, @end) = (0, 0)
-  @add_name(apartment)
+  @add_name(apartment, hash)
 }
 
 fn Packer.into_part(take self) -> Part {

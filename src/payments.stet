@@ -6,6 +6,7 @@ import csv
 import parallel
 import time { YearMonth }
 import ./money { Amount, Cents }
+import ./naming
 import ./rules { Rules, Span }
 import ./sheet { Mistake }
 
@@ -48,7 +49,38 @@ pub fn parse(text: Str, local_rules: Rules) -> List<Apartment> {
   })
 
   named = entries.map((name, own) => (name[..], own[..]))
+  refuse_respellings(named)
   parallel.map(named, ((name, own)) => Apartment { name, households: households_of(own) })
+}
+
+// A second spelling would split a stay in two, which can hide an overcharge. This comes before the
+// stays are checked, since it can also look like a household that comes back.
+fn refuse_respellings(apartments: [(Str, [Entry])]) {
+  var found = parallel.map(apartments, ((_, own)) => {
+    runs = own.chunks_by(entry => entry.household[..])
+    first_respelling("household", runs.map(run => (run[0].household[..], run[0].line)))
+  })
+
+  found.push(first_respelling("apartment", apartments.map(((name, own)) => (name, own[0].line))))
+  if found.filter_map(mistake => mistake).min_by(mistake => mistake.line) is some(first) {
+    fail first
+  }
+}
+
+// Takes names with their lines, in the order of the file.
+fn first_respelling(kind: Str, names: [(Str, Int)]) -> Mistake? {
+  var firsts = Map<List<u8>, (Str, Int)>()
+  for (name, line) in names {
+    (first, first_line) = firsts.get_or_insert(naming.key_of(name), (name, line))
+    if name == first { continue }
+    return Mistake {
+      line,
+      message: "the {kind} \"{name}\" differs from \"{first}\" on line {first_line} only in capitals "
+        + "or no-break spaces: use one spelling, or give another {kind} its own name",
+    }
+  }
+
+  none
 }
 
 fn households_of(entries: [Entry]) -> List<Household> {

@@ -46,7 +46,7 @@ pub inline fn Source.fold<S: Owned, R: Copy + Owned>(
   self,
   take initial: S,
   read: concurrent fn(Piece) -> R fails Refused,
-  add: concurrent fn(edit S, take R),
+  add: concurrent fn(edit S, take R) fails Refused,
 ) -> S {
   plan = @plan()
   cores.fold(
