@@ -1389,3 +1389,13 @@ test "a retyped name is refused at its first row, or changes no ledger" (seed: u
     }
   })
 }
+
+test "a base of 1.000 is refused, and isn't read as 1.00" with scenarios {
+  file = vouched("1A").replace("1000", "1.000")
+  with_tool(() => {
+    expect run_on(raised_to(1100, ["1A,Lee"]), file) == CommandResult {
+      exit_code: 1,
+      stderr: "rentcheck: papers:2: amount: must be a number with at most 2 decimal places\n",
+    }
+  })
+}
