@@ -1399,3 +1399,41 @@ test "a base of 1.000 is refused, and isn't read as 1.00" with scenarios {
     }
   })
 }
+
+// Runs the example's claim with one cell of one file changed.
+fn run_with_cell(name: Str, text: Str, row: Size, column: Size, cell: Str) -> CommandResult {
+  var rows = text.lines().map(line => line.split(',').map(each => Text(each)))
+  rows[row][column] = cell
+  write_file(name, rows.map(cells => cells.join(",") + "\n").join(""))
+  run_command("rules payments papers --claim 2023-12 --refunds refunds --household Lee")
+}
+
+// Any cell that can hold 1.5 is taken for an amount or a percentage, so this also covers a column
+// that's added to the example later.
+test "in every file, an amount may have two digits after its point, and no more" (seed: u64)
+    with scenarios {
+  var rng = random.new(seed)
+  (name, text) = each(
+    ("rules", example_rules),
+    ("payments", example_payments),
+    ("papers", example_papers),
+    ("refunds", example_refunds),
+  )
+
+  row = rng.between(1, text.lines().size - 1)
+  (front, back) = [("", ""), (" ", " "), ("\"", "\""), ("+0", "")][rng.below(4)]
+  with_tool(() => {
+    write_refunds("")
+    for column, cell in text.lines()[row].split(',').list() {
+      if cell.to_int() is none { continue }
+      usual = run_with_cell(name, text, row, column, "1.5")
+      if usual.exit_code != 0 { continue }
+      expect run_with_cell(name, text, row, column, "{front}1.50{back}") == usual
+
+      extra = "0".repeat(rng.below(3)) + "{rng.below(2)}"
+      result = run_with_cell(name, text, row, column, "{front}1.50{extra}{back}")
+      expect result.exit_code == 1 and result.stdout == ""
+      expect result.stderr.starts_with("rentcheck: {name}:{row + 1}: ")
+    }
+  })
+}
