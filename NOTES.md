@@ -70,6 +70,7 @@
 - Interest runs on after a move-out, through the claim's month.
 - `can_wait` goes by the look-back of the claim's own month, even if a later rule year has a shorter one.
   It counts from the look-back's first month, even if that's before the first rule year.
+- Without `--claim`, `interest_percent` isn't read, so even `6.000` there is no mistake.
 - A refund of 0.00 is accepted, and changes nothing.
 - Like a date, a month in `served` may be outside the rule years, or after the notice's `from`.
 - Any other month outside the rule years is refused, except for the `until` of a charge or a statement.

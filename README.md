@@ -88,7 +88,8 @@ A MONTH outside the rule years, `--claim` with `--summary`, and `--refunds` with
 ## The three files
 They're CSV with a header, as in example/, which they need even if they have no rows. Extra columns
 are ignored, but no two columns may have the same name. Months look like `2021-07`, and `until`
-includes its month. Amounts go up to 9999999.99, and percentages up to 100.
+includes its month. Amounts go up to 9999999.99, and percentages up to 100. In every file, more than two
+digits after the point is a mistake, even if they're zeros, since `1.000` may mean a thousand.
 
 **Rules** has a row for each rule year, in order. A rule year can start in any month.
 

@@ -71,7 +71,7 @@ test "running totals give the same claim as following each overcharge" (seed: u6
 
   rows = years.map(year => terms.Row {
     look_back_months: year.look_back,
-    interest_percent: money.Hundredths.units(year.interest),
+    interest_percent: money.Percent { value: money.Hundredths.units(year.interest) },
   })
 
   entered = own.map(refund => Refund { month: refund.month, amount: u32(refund.amount) })

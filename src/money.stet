@@ -1,4 +1,6 @@
 // Amounts of money and percentages, in forms that fit a 32-bit vector lane.
+import csv
+import format { Coded, Levels, Reader, Writer }
 
 // Stands for an amount that's higher than any that can be entered. It's what an estimate holds when
 // the papers put no limit on the rent.
@@ -10,13 +12,42 @@ pub type Cents = u32 where it <= no_limit
 pub type Rate = u32 where it <= 20_000
 
 // These two are the forms that people enter.
-pub type Amount = Hundredths where 0 <= it <= 9_999_999.99
-pub type Percent = Hundredths where 0 <= it <= 100
+pub type Amount = Entered<AmountValue>
+pub type Percent = Entered<PercentValue>
+
+type AmountValue = Hundredths where 0 <= it <= 9_999_999.99
+type PercentValue = Hundredths where 0 <= it <= 100
 pub type Hundredths = Decimal(2)
 
-pub fn cents(amount: Amount) -> Cents { u32(amount.units) }
+// A number with at most two digits after its point. The library accepts more if they're zeros, but
+// `1.000` may mean a thousand.
+pub data Entered<T> { value: T }
 
-pub fn parse_percent(text: Str) -> Percent? { Percent.of(try Hundredths.read(text)) }
+pub Entered<T: csv.Csv + Owned> is csv.Csv {
+  fn get_from<I: Reader of csv.In>(edit input: I, depth: Levels) -> Entered<T>? {
+    if has_extra_places(try input.text_to_read()) {
+      return input.read_or_unfit(none, "must be a number with at most 2 decimal places")
+    }
+
+    Entered { value: try T.get_from(edit input, depth) }
+  }
+
+  fn put_to(self, edit out: csv.Out, depth: Levels) { @value.put_to(edit out, depth) }
+}
+
+fn has_extra_places(text: Str) -> Bool {
+  (_, some(places)) = text.cut('.') else return false
+  places.size > 2 and places.bytes[..3].all(byte => byte.is_digit())
+}
+
+pub fn cents(amount: Amount) -> Cents { u32(amount.value.units) }
+
+pub fn rate(percent: Percent) -> Rate { u32(percent.value.units) }
+
+pub fn parse_percent(text: Str) -> Percent? {
+  if has_extra_places(text) { return none }
+  Entered { value: try PercentValue.of(try Hundredths.read(text)) }
+}
 
 // Rounds down, since a rent that was rounded up would be over its cap.
 pub inline fn raised(rent: Cents, rate: Rate) -> Cents {

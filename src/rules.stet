@@ -2,7 +2,7 @@
 import csv
 import time { YearMonth }
 import ./estimate { Caps }
-import ./money { Amount, Percent }
+import ./money { Amount, Percent, Rate }
 import ./sheet { Mistake }
 
 // Counts from the first month of the first rule year.
@@ -52,16 +52,16 @@ pub fn parse(text: Str) -> Rules {
 
 fn Row.year(self, line: Int) -> Year {
   has_market_leases = @vacancy_percent == "market"
-  vacancy: Percent = if has_market_leases {
+  vacancy: Rate = if has_market_leases {
     0
   } else {
-    money.parse_percent(@vacancy_percent)
+    money.parse_percent(@vacancy_percent).map(money.rate)
       else fail Mistake { line, message: "vacancy_percent: expected 0 to 100, or market" }
   }
 
   caps = Caps {
-    by_notice: u32(@cap_percent.units),
-    by_lease: u32(@cap_percent.units + vacancy.units),
+    by_notice: money.rate(@cap_percent),
+    by_lease: money.rate(@cap_percent) + vacancy,
     charges: money.cents(@charge_limit),
   }
 

@@ -26,6 +26,6 @@ pub fn Terms.new(rows: [Row], month: Month) -> Terms {
   Terms {
     first: month + 1 - rows[month / 12].look_back_months,
     end: month + 1,
-    rates: rows.map(row => Rate(u32(row.interest_percent.units))),
+    rates: rows.map(row => money.rate(row.interest_percent)),
   }
 }
