@@ -75,6 +75,7 @@ come from the high one, and so does `can_wait`.
 
 **`can_wait` goes by MONTH's look-back.** If a later rule year has a shorter one, the household has less
 time than it shows. A claim for that year's first month shows what would be lost, under `out_of_time`.
+A longer look-back in a later year can leave more time than `can_wait` shows.
 
 `--refunds FILE` is optional. It's CSV like the other files, with `apartment, household, month, amount`.
 All the refunds have to be in that one file.
@@ -110,6 +111,12 @@ digits after the point is a mistake, even if they're zeros, since `1.000` may me
 charges included. A household's stay runs from its first month here to its last, so enter the months
 with no receipts too, with `paid` left blank. Those months add nothing to its totals.
 
+**Enter late rent under the months that it was for,** or it will look like an overcharge in the month
+that it was paid. Enter a free month as 0.
+
+**Give a later household with the same surname another name,** such as `Lee 2`. Rows with one name are
+taken for one stay, with no new lease between them.
+
 **Spell each name one way.** The payments can't have two apartments, or two households of one apartment,
 whose names differ only in the capitals A to Z, or in no-break spaces (U+00A0) around them or in place of
 spaces. So `rivera` after `Rivera` is a mistake, on its first row, and so is `4b` after `4B`. Different
@@ -128,6 +135,12 @@ household with a lost lease, and `4-B` for another apartment, and either can hid
 
 A notice or a lease gets what it asks for, up to its cap, which is rounded down to the cent. It never
 lowers the allowed rent, except for a lease in a `market` year.
+
+**Don't enter a yearly registration that only repeats the rent as a `base`,** since that restarts the
+year's cap, and can hide an overcharge.
+
+**When a lost detail is found, fill in the old row,** for notices as well as charges. A new row is taken
+for a second paper. A charge would then count twice, and a notice's old row would still be in doubt.
 
 **If a notice's day is lost, enter its month** as `served`. One file may mix months, dates and blanks.
 
