@@ -1,13 +1,7 @@
 # Notes
 
 ## Open questions
-- What should a notice count for when `served` is just a month, and its deadline falls inside that month?
-  The ticket counts from the 15th, but that would break rules 1, 2, 5 and 11, which it doesn't name. With
-  60 days' notice for 2021-01, the deadline is 2020-11-02. The 15th makes a notice of `2020-11` void and
-  the overcharge definite, though a dated copy may say 2020-11-01. With a deadline on the 20th, it allows
-  a rise that may have been served on the 25th. So for now such a notice stays in doubt, as if `served`
-  were blank. Every other month gets the 15th's answer. To use the 15th always, those four rules would
-  have to make an exception for it.
+None.
 
 ## Rules that must always hold
 1. An overcharge is called definite only when it exceeds even the high estimate.
@@ -16,7 +10,8 @@
 4. A temporary charge never outlasts its end date, or the months that the rules give it.
 5. The rent never rises in a year by more than the rules allow, and never on short notice.
 6. Every amount matches the plain version to the cent.
-7. A household with money in doubt is told which missing document could settle the most of it.
+7. A household with money in doubt is told which missing document could settle the most of it, when each
+   is tried at its two extremes. A document that's found may settle more than that.
 8. No lease changes the allowed rent in the middle of a household's stay.
 9. Entering a paper's row a second time is either refused, or changes no estimate and no total.
 10. A household's `unknown_months` is just the number of months that its ledger shows as `unknown`. In a
@@ -29,11 +24,14 @@
 13. Interest never compounds, and an overcharge that's out of time earns none.
 14. A month in `served` means the same however its row is spelled or placed, and in ledgers, summaries
     and claims alike.
-15. A file with no month in `served` gets the answers that it got before months were accepted.
+15. A file with no month in `served` gets the answers that it got before months were accepted, except as
+    rule 10 counts a claim's unknown months, or as rule 18's mistakes are refused.
 16. If a claim's `unknown_months` is 0, no lost receipt could change its `definite_claim` or
     `possible_claim`.
 17. Retyping a name's capitals A to Z, or its spaces as no-break ones, never silently splits a household
     or an apartment.
+18. Refusing a repeated option, a name's second spelling or a third digit after a point changes no amount
+    in a run that's accepted.
 
 ## Other rules that a user would notice
 - A late notice is void, and isn't put off to a later month.

@@ -176,8 +176,9 @@ The low estimate supposes that each of these allowed as little as it could, and 
 no row is taken not to exist, which can make an overcharge look definite.
 
 To rank the documents, the program tries each at both extremes, with the others still missing. The one
-that could make the most of a household's money definite, or clear the most, matters most. Just one is
-named, even if none could settle anything by itself. In such a tie at 0.00, it may be no help.
+that could make the most of a household's money definite, or clear the most, matters most. Once it's
+found, a document may settle more than either extreme did. Just one is named, even if none could settle
+anything by itself. In such a tie at 0.00, it may be no help.
 
 ## What's proved, and what's tested
 The proofs cover the arithmetic, from the rows that were read for an apartment to the numbers in its

@@ -1,5 +1,8 @@
 # Reviews
 
+The owner has settled all the questions in the two reviews of 2027-01-09. README.md and NOTES.md say what
+holds now.
+
 ## 2027-01-09, of fe8354f
 
 **No bug was found.**
