@@ -260,11 +260,6 @@ pub spec fn Folder.could_have_paid(self, found: [Paid]) -> Bool {
   }
 }
 
-pub proof fn estimates_ignore_payments(folder: Folder, found: [Paid]) {
-  spec other = Folder { ..folder, payments: found }
-  claim other.least() == folder.least() and other.most() == folder.most()
-}
-
 // If every payment from `start` up to `stop` is known, no receipt changes what was overpaid then.
 pub proof fn overpaid_stays(
   folder: Folder,
@@ -279,10 +274,7 @@ pub proof fn overpaid_stays(
   claim Folder { ..folder, payments: found }.overpaid(asks, start, end)
     == folder.overpaid(asks, start, end)
 
-  if start < end {
-    unknown_splits(folder, start, end, stop)
-    overpaid_stays(folder, found, asks, start, end - 1, stop)
-  }
+  if start < end { overpaid_stays(folder, found, asks, start, end - 1, stop) }
 }
 
 // What really happened in one month. `notice` is the most that any notice served in time asked for.

@@ -2,8 +2,8 @@
 // this model, and none of it is built into the program.
 import ./charges { Charge }
 import ./folder {
-  Folder, Paid, Truth, estimates_ignore_payments, overpaid_keeps_order, overpaid_splits,
-  overpaid_stays, true_asks, truth_is_between,
+  Folder, Paid, Truth, overpaid_keeps_order, overpaid_splits, overpaid_stays, true_asks,
+  truth_is_between,
 }
 import ./gaps {
   charge_keeps_rents, gap_count, has_no_doubt, high_trial, high_with, is_between, low_trial,
@@ -76,6 +76,7 @@ pub spec fn Case.has_refund(self) -> Bool {
   @refunds.any(refund => refund.month < @terms.end and refund.amount > 0)
 }
 
+// A claim counts the stay's unknown months from this one on.
 spec fn Case.first_counted(self) -> Int {
   if @has_refund() { @stay.start } else { max(@stay.start, @terms.first) }
 }
@@ -191,12 +192,12 @@ pub proof fn receipts_are_counted(case: Case) {
       case.with_payments(found).totals() == case.totals()
     }
   } by {
-    estimates_ignore_payments(case.folder, found)
     total_stays(case, found, case.folder.least(), case.terms.end)
     total_stays(case, found, case.folder.most(), case.terms.end)
   }
 }
 
+// With no refund, what's owed is just what was overcharged in time. With one, every month counts.
 proof fn total_stays(case: Case, found: [Paid], asks: [Ask], end: Int) {
   require case.unknown_months() == 0, case.folder.could_have_paid(found), end <= case.terms.end
 
