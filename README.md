@@ -185,8 +185,8 @@ The proofs cover the arithmetic, from the rows that were read for an apartment t
 ledgers and claims. Printing, and most of reading the files, are only tested. The proofs have these limits:
 - They take every row as true, and "What counts as missing" as all that's missing. So they don't cover a
   charge, an order or a refund with no row, or a move-in that the payments don't show.
-- They count only the payments that are known. Lost receipts could add to any total, unless its
-  `unknown_months` is 0.
+- They count only the payments that are known. Lost receipts could add to any total that has unknown
+  months, or to a stay whose first or last months have no row.
 - They're about runs that finish, and don't show that the program never crashes.
 
 **Proved of the estimates,** for any rows and any rules:
@@ -217,7 +217,8 @@ ledgers and claims. Printing, and most of reading the files, are only tested. Th
 
 **Proved of a household's claim,** for any look-back, rates and refunds:
 - Its amounts, `can_wait` and `unknown_months` follow the rules in "What a household can claim".
-- If `unknown_months` is 0, no lost receipt could change `definite_claim` or `possible_claim`.
+- If `unknown_months` is 0, no lost receipt for a month of the stay could change `definite_claim` or
+  `possible_claim`.
 - Whatever the missing papers say, the claim is at least `definite_claim`, and at most that plus
   `possible_claim`.
 - Each overcharged cent is just one of refunded, out of time or claimed. Each refunded cent either pays
@@ -247,7 +248,7 @@ doubt has a document to name, and that an apartment's stays are in order and wit
 
 **Only tested:**
 - Reading the rules and the refunds, cutting the files into cells, names, unusual spellings, and refusing
-  mistakes.
+  mistakes, including a name's second spelling, a third digit after a point and a repeated option.
 - That each apartment gets all of its own rows and no others, wherever they are in the files.
 - Giving each household its own refunds, and finding MONTH's look-back and each year's rate.
 - Pairing names with ledgers and claims, choosing whose to print, and printing.
