@@ -1,5 +1,5 @@
 import time { Date }
-import ./samples { papers_header, payments_header, sample_rules }
+import ./samples { mistake_in, papers_header, payments_header, sample_rules }
 
 fn read(rows: Str) -> List<List<Paper>> {
   stays = payments_header + "1A,Lee,2020-01,2020-01,\n4B,Kim,2020-01,2020-01,\n"
@@ -8,11 +8,6 @@ fn read(rows: Str) -> List<List<Paper>> {
   }
 
   parse(papers_header + rows, sample_rules(), city.payments)
-}
-
-fn mistake_in(rows: Str) -> Text {
-  _ = read(rows) catch e { return "{e.line}: {e.message}" }
-  "none"
 }
 
 test "papers are filed by apartment, in order of month" {
@@ -53,30 +48,32 @@ test "served may be a date in any spelling that the library reads, or blank" {
 
 test "anything else in served is refused" {
   cell = each("2020", "2020-9", "2020-13", "2020-00", "2020-09-", "2020-09-00", "2021-02-29")
-  expect mistake_in("4B,notice,2020-02,,9,{cell}")
+  expect mistake_in(read, "4B,notice,2020-02,,9,{cell}")
     == "2: served: must be a date or a month, such as 2020-11-20 or 2020-11"
 }
 
 test "a detail that a kind of paper doesn't have is refused" {
-  expect mistake_in("4B,notice,2020-02,2020-03,9,") == "2: until has to be blank for a notice"
-  expect mistake_in("4B,lease,2020-02,,9,2020-01-01") == "2: served has to be blank for a lease"
-  expect mistake_in("4B,lease,2020-02,,9,2020-01") == "2: served has to be blank for a lease"
-  expect mistake_in("4B,statement,2020-02,2020-03,9,")
+  expect mistake_in(read, "4B,notice,2020-02,2020-03,9,") == "2: until has to be blank for a notice"
+  expect mistake_in(read, "4B,lease,2020-02,,9,2020-01-01")
+    == "2: served has to be blank for a lease"
+  expect mistake_in(read, "4B,lease,2020-02,,9,2020-01") == "2: served has to be blank for a lease"
+  expect mistake_in(read, "4B,statement,2020-02,2020-03,9,")
     == "2: amount has to be blank for a statement"
 }
 
 test "a month has one base rent and one lease" {
-  expect mistake_in("4B,base,2020-02,,9,\n4B,lease,2020-02,,9,\n1A,base,2020-02,,9,") == "none"
-  expect mistake_in("4B,base,2020-02,,9,\n4B,lease,2020-02,,9,\n4B,base,2020-02,,8,")
+  expect mistake_in(read, "4B,base,2020-02,,9,\n4B,lease,2020-02,,9,\n1A,base,2020-02,,9,")
+    == "none"
+  expect mistake_in(read, "4B,base,2020-02,,9,\n4B,lease,2020-02,,9,\n4B,base,2020-02,,8,")
     == "4: line 2 already has this month's base"
-  expect mistake_in("4B,lease,2020-02,,9,\n4B,lease,2020-02,,,")
+  expect mistake_in(read, "4B,lease,2020-02,,9,\n4B,lease,2020-02,,,")
     == "3: line 2 already has this month's lease"
 }
 
 test "apartments, kinds and months are checked" {
-  expect mistake_in("4b,base,2020-02,,9,") == "2: the payments have no apartment 4b"
-  expect mistake_in("4B,letter,2020-02,,9,").starts_with("2: paper: ")
-  expect mistake_in("4B,base,2019-02,,9,") == "2: the rules don't cover 2019-02"
-  expect mistake_in("4B,charge,2020-02,2020-01,9,") == "2: until is before from"
-  expect mistake_in("4B,statement,2020-02,,,") == "2: a statement needs an until"
+  expect mistake_in(read, "4b,base,2020-02,,9,") == "2: the payments have no apartment 4b"
+  expect mistake_in(read, "4B,letter,2020-02,,9,").starts_with("2: paper: ")
+  expect mistake_in(read, "4B,base,2019-02,,9,") == "2: the rules don't cover 2019-02"
+  expect mistake_in(read, "4B,charge,2020-02,2020-01,9,") == "2: until is before from"
+  expect mistake_in(read, "4B,statement,2020-02,,,") == "2: a statement needs an until"
 }

@@ -1,4 +1,4 @@
-import ./samples { papers_header, payments_header, refunds_header, sample_rules }
+import ./samples { mistake_in, papers_header, payments_header, refunds_header, sample_rules }
 
 const stays = """
   4B,Rivera,2020-03,2020-08,1000
@@ -7,7 +7,7 @@ const stays = """
   2C,Rivera,2020-01,2020-01,900
   """
 
-fn read(text: Str) -> Refunds {
+fn read_file(text: Str) -> Refunds {
   city = samples.city_of(sample_rules(), payments_header + stays, papers_header) catch _ {
     panic("the sample is valid")
   }
@@ -15,13 +15,10 @@ fn read(text: Str) -> Refunds {
   parse(text, city.rules, city.payments)
 }
 
-fn mistake_in(rows: Str, header: Str = refunds_header) -> Text {
-  _ = read(header + rows) catch e { return "{e.line}: {e.message}" }
-  "none"
-}
+fn read(rows: Str) -> Refunds { read_file(refunds_header + rows) }
 
 test "a refund is filed under its own household, from its move-in on" {
-  found = read("""
+  found = read_file("""
     note,amount,month,household,apartment
     after it left,200.40,2023-12, Rivera ,4B
 
@@ -37,37 +34,39 @@ test "a refund is filed under its own household, from its move-in on" {
 }
 
 test "the file needs its header, even if it has no rows" {
-  expect mistake_in("") == "none"
-  expect mistake_in("", "").starts_with("1: apartment: there's no column")
-  expect mistake_in("", "apartment,household,month\n").starts_with("1: amount: there's no column")
+  expect mistake_in(read, "") == "none"
+  expect mistake_in(read_file, "").starts_with("1: apartment: there's no column")
+  expect mistake_in(read_file, "apartment,household,month\n")
+    .starts_with("1: amount: there's no column")
 }
 
 test "a blank or bad cell is a mistake" {
-  expect mistake_in(",Lee,2020-01,5\n").starts_with("2: apartment: ")
-  expect mistake_in("1A,,2020-01,5\n").starts_with("2: household: ")
+  expect mistake_in(read, ",Lee,2020-01,5\n").starts_with("2: apartment: ")
+  expect mistake_in(read, "1A,,2020-01,5\n").starts_with("2: household: ")
   for month in ["", "2020-13", "2020-01-01"] {
-    expect mistake_in("1A,Lee,{month},5\n").starts_with("2: month: ")
+    expect mistake_in(read, "1A,Lee,{month},5\n").starts_with("2: month: ")
   }
 
   for amount in ["", "-5", "5.001", "10000000", "x"] {
-    expect mistake_in("1A,Lee,2020-01,{amount}\n").starts_with("2: amount: ")
+    expect mistake_in(read, "1A,Lee,2020-01,{amount}\n").starts_with("2: amount: ")
   }
 }
 
 test "a refund has to be for a household that had moved in, and within the rule years" {
-  expect mistake_in("1A,Lee,2020-01,5\n9Z,Lee,2020-01,5\n")
+  expect mistake_in(read, "1A,Lee,2020-01,5\n9Z,Lee,2020-01,5\n")
     == "3: the payments have no apartment 9Z"
-  expect mistake_in("4B,Lee,2020-05,5\n") == "2: the payments have no household Lee in 4B"
-  expect mistake_in("4B,4B,2020-05,5\n") == "2: the payments have no household 4B in 4B"
-  expect mistake_in("4B,Okafor,2021-12,5\n") == "2: this refund is from before Okafor moved in"
-  expect mistake_in("1A,Lee,2019-12,5\n") == "2: the rules don't cover 2019-12"
-  expect mistake_in("1A,Lee,2024-01,5\n") == "2: the rules don't cover 2024-01"
+  expect mistake_in(read, "4B,Lee,2020-05,5\n") == "2: the payments have no household Lee in 4B"
+  expect mistake_in(read, "4B,4B,2020-05,5\n") == "2: the payments have no household 4B in 4B"
+  expect mistake_in(read, "4B,Okafor,2021-12,5\n")
+    == "2: this refund is from before Okafor moved in"
+  expect mistake_in(read, "1A,Lee,2019-12,5\n") == "2: the rules don't cover 2019-12"
+  expect mistake_in(read, "1A,Lee,2024-01,5\n") == "2: the rules don't cover 2024-01"
 }
 
 test "a household has at most one refund in a month" {
   rows = "4B,Rivera,2022-01,5\n4B,Okafor,2022-01,5\n2C,Rivera,2022-01,5\n4B,Rivera,2022-02,5\n"
-  expect mistake_in(rows) == "none"
-  expect mistake_in(rows + "4B,Rivera,2022-01,6\n")
+  expect mistake_in(read, rows) == "none"
+  expect mistake_in(read, rows + "4B,Rivera,2022-01,6\n")
     == "6: line 2 already has this household's refund for this month: "
       + "enter two real refunds as one row with their sum"
 }

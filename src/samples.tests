@@ -1,10 +1,11 @@
-// Headers and rules that several files of tests share.
+// Headers, rules and helpers that several files of tests share.
 import random
 import ./city { City }
 import ./packed_papers
 import ./packed_payments
 import ./pieces { Source }
 import ./rules { Rules }
+import ./sheet { Mistake }
 
 pub const rules_header =
   "starts,cap_percent,notice_days,vacancy_percent,charge_limit,charge_months\n"
@@ -28,6 +29,12 @@ pub fn city_of(local_rules: Rules, payments: Str, papers: Str) -> City {
   paid = packed_payments.read(Source { contents: :text(payments) }, local_rules)
   held = packed_papers.read(Source { contents: :text(papers) }, local_rules, paid)
   City { rules: local_rules, payments: paid, papers: held }
+}
+
+// Returns the line and the message with which a reader refuses this text, or "none".
+pub fn mistake_in<T: Owned>(read: fn(Str) -> T fails Mistake, text: Str) -> Text {
+  _ = read(text) catch e { return "{e.line}: {e.message}" }
+  "none"
 }
 
 // Writes the same rows as some spreadsheet might: with the columns in any order, perhaps with notes

@@ -1,9 +1,6 @@
-const header = "starts,look_back_months,interest_percent\n"
+import ./samples { mistake_in }
 
-fn mistake_in(text: Str) -> Text {
-  _ = parse(text) catch e { return "{e.line}: {e.message}" }
-  "none"
-}
+const header = "starts,look_back_months,interest_percent\n"
 
 test "the look-back is that of the claim's own rule year, and ends with its month" {
   rows = parse(header + "2020-01,1,0\n2021-01, 1200 ,7.25\n2022-01,18,100\n")
@@ -13,15 +10,17 @@ test "the look-back is that of the claim's own rule year, and ends with its mont
 }
 
 test "a missing, blank or bad column is reported with its line" {
-  expect mistake_in("starts,look_back_months\n2020-01,12\n").starts_with("1: interest_percent: ")
-  expect mistake_in("starts,interest_percent\n2020-01,12\n").starts_with("1: look_back_months: ")
+  expect mistake_in(parse, "starts,look_back_months\n2020-01,12\n")
+    .starts_with("1: interest_percent: ")
+  expect mistake_in(parse, "starts,interest_percent\n2020-01,12\n")
+    .starts_with("1: look_back_months: ")
   for months in ["", "0", "-1", "1201", "1.5", "x"] {
-    expect mistake_in(header + "2020-01,12,6\n2021-01,{months},6\n")
+    expect mistake_in(parse, header + "2020-01,12,6\n2021-01,{months},6\n")
       .starts_with("3: look_back_months: ")
   }
 
   for percent in ["", "-1", "100.01", "3.125", "6%", "market"] {
-    expect mistake_in(header + "2020-01,12,6\n2021-01,12,{percent}\n")
+    expect mistake_in(parse, header + "2020-01,12,6\n2021-01,12,{percent}\n")
       .starts_with("3: interest_percent: ")
   }
 }
