@@ -239,37 +239,71 @@ test "damaged input gets ledgers or a message" (position: u16, new_byte: u8?, wh
 }
 
 test "every amount matches the plain version to the cent" (seed: u64) with scenarios {
-  compare_with_plain(seed)
-}
-
-test "a lost detail that makes no difference isn't the lead, even in a tie" with scenarios {
-  // This seed gives that history only if no days are lost.
-  compare_with_plain(2330989972446893184, loses_days: false)
-}
-
-fn compare_with_plain(seed: u64, loses_days: Bool = true) {
   var rng = random.new(seed)
   years = invent.years(edit rng, rng.between(1, 6))
-  var files = texts.Files {}, expected = List<Text>(), rows = List<Text>()
-  for number in 0..rng.below(20) {
-    history = invent.apartment(edit rng, years, loses_days).held
-    files.add(number, history)
+  histories = List.filled_by(rng.below(20), _ => invent.apartment(edit rng, years).held)
+  with_tool(() => compare_with_plain(years, histories))
+}
+
+// No one document could settle any of the second household's doubt. Its lease, in month 48, is the
+// latest paper before that doubt, and has no `served` date, but a lease doesn't need one.
+test "a lost detail that makes no difference isn't the lead, even in a tie" with scenarios {
+  years = [
+    Year { cap: 3_78, notice_days: 90, vacancy: 2_50, charge_limit: 92_01, charge_months: 22 },
+    Year { cap: 5_18, notice_days: 30, vacancy: 19_29, charge_limit: 29_86, charge_months: 3 },
+    Year { cap: 5_99, notice_days: 90, vacancy: 10_63, charge_limit: 32_63, charge_months: 28 },
+    Year { cap: 47, notice_days: 60, vacancy: 6_43, charge_limit: 41_41, charge_months: 16 },
+    Year { cap: 4_71, notice_days: 60, vacancy: 8_33, charge_limit: 97_28, charge_months: 36 },
+  ]
+
+  first = paid_for(5, 1568_04)
+    + paid_for(2, 1629_97)
+    + paid_for(3, 1655_23)
+    + paid_for(1, none)
+    + paid_for(16, 1655_23)
+    + paid_for(14, 1676_91)
+    + paid_for(6, 1747_84)
+  second = paid_for(6, 1742_24) + paid_for(1, 1773_04) + paid_for(5, 1784_19)
+  history = History {
+    stays: [Stay { from: 1, paid: first }, Stay { from: 48, paid: second }],
+    papers: [
+      Paper { kind: :base, from: 0, amount: 1532_04 },
+      Paper { kind: :notice, from: 8, amount: 1655_23, days_ahead: 60 },
+      Paper { kind: :statement, from: 8, until: 16, amount: none },
+      Paper { kind: :statement, from: 18, until: 23, amount: none },
+      Paper { kind: :statement, from: 25, until: 41, amount: none },
+      Paper { kind: :notice, from: 28, amount: 1676_91, days_ahead: 111 },
+      Paper { kind: :lease, from: 48, amount: 1742_24 },
+      Paper { kind: :charge, from: 54, until: 92, amount: 30_80 },
+    ],
+  }
+
+  with_tool(() => {
+    compare_with_plain(years, [history])
+    expect run_histories(years, [history], "--summary").stdout.lines()[1..] == [
+      "A0,H0,1999-11,2003-09,219.28,3984.97,the lease that began in 1999-11,3262.61,1",
+      "A0,H1,2003-10,2004-09,0.00,55.75,any rent notices for 2003-10 to 2004-09,0.00,0",
+    ]
+  })
+}
+
+fn paid_for(months: Size, cents: Int?) -> List<Int?> { List.filled(months, cents) }
+
+// Expects the plain version's ledgers, and its summary.
+fn compare_with_plain(years: [Year], histories: [History]) {
+  var expected = List<Text>(), rows = List<Text>()
+  for number, history in histories {
     expected.append(texts.expected_lines(years, number, history))
     rows.append(texts.expected_rows(years, number, history))
   }
 
-  with_tool(() => {
-    write_file("rules", texts.rules(years))
-    write_file("payments", files.payments)
-    write_file("papers", files.papers)
-    result = run_command("rules payments papers")
-    expect result.exit_code == 0 and result.stderr == ""
-    lines = result.stdout.lines().map(texts.single_spaced)
-    expect lines.size == expected.size
-    for at, line in lines { expect line == expected[at] }
-    expect run_command("--summary rules payments papers").stdout
-      == report.summary_header + rows.map(row => "{row}\n").join("")
-  })
+  result = run_histories(years, histories)
+  expect result.exit_code == 0 and result.stderr == ""
+  lines = result.stdout.lines().map(texts.single_spaced)
+  expect lines.size == expected.size
+  for at, line in lines { expect line == expected[at] }
+  expect run_histories(years, histories, "--summary").stdout
+    == report.summary_header + rows.map(row => "{row}\n").join("")
 }
 
 // This doesn't use the plain version's ledgers. It finds what was lost, and runs the program again.

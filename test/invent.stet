@@ -37,7 +37,7 @@ pub fn refunds(edit rng: Rng, year_count: Size, history: History) -> List<List<R
 // `held` is what the union enters, and `true_papers` is all that there ever was.
 pub data Apartment { held: History, true_papers: List<Paper> }
 
-pub fn apartment(edit rng: Rng, rule_years: [Year], loses_days: Bool = true) -> Apartment {
+pub fn apartment(edit rng: Rng, rule_years: [Year]) -> Apartment {
   truth = true_history(edit rng, 12 * rule_years.size)
   losses = rng.below(4) * 20
   var held = List<Paper>(), unlisted = Set<Int>()
@@ -57,7 +57,7 @@ pub fn apartment(edit rng: Rng, rule_years: [Year], loses_days: Bool = true) -> 
       unlisted.add(paper.from)
     } else {
       kept = smudged(edit rng, paper, losses / 3)
-      held.push(if loses_days and rng.chance(0.2) { with_day_lost(kept) } else { kept })
+      held.push(if rng.chance(0.2) { with_day_lost(kept) } else { kept })
     }
   }
 
