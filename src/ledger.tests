@@ -155,9 +155,7 @@ test "whatever papers are lost, the true rent is between the estimates" (seed: u
   local_rules = rules.parse(texts.rules(years))
   for _ in 0..8 {
     apartment = invent.apartment(edit rng, years)
-    var files = texts.Files {}
-    files.add(0, apartment.held)
-
+    files = texts.Files.of([apartment.held])
     true_rents = plain.allowed(years, apartment.true_papers)
     for at, ledger in ledgers(local_rules, files.payments, files.papers) {
       for line in ledger.lines {

@@ -340,13 +340,17 @@ fn with_high_receipts(history: History) -> History {
 // A ledger's two lines of totals, and the line after them.
 data Ending { totals: Text, advice: Text }
 
-fn run_histories(years: [Year], histories: [History], options: Str = "") -> CommandResult {
-  var files = texts.Files {}
-  for number, history in histories { files.add(number, history) }
-  write_file("rules", texts.rules(years))
-  write_file("payments", files.payments)
-  write_file("papers", files.papers)
+// Writes the three files, and runs the tool on them.
+fn run_files(rule_text: Str, payment_text: Str, paper_text: Str, options: Str) -> CommandResult {
+  write_file("rules", rule_text)
+  write_file("payments", payment_text)
+  write_file("papers", paper_text)
   run_command("rules payments papers {options}")
+}
+
+fn run_histories(years: [Year], histories: [History], options: Str = "") -> CommandResult {
+  files = texts.Files.of(histories)
+  run_files(texts.rules(years), files.payments, files.papers, options)
 }
 
 fn endings(years: [Year], histories: [History]) -> List<Ending> {
@@ -364,24 +368,43 @@ fn endings(years: [Year], histories: [History]) -> List<Ending> {
   found
 }
 
-const two_years = samples.rules_header + "2020-01,3,30,10,100,24\n2021-01,3,30,10,100,24\n"
+// The cells in which the tests' rule years differ. Each has a cap of 3%, and allows 100.00 of
+// charges for 24 months. `terms` has the cells for `look_back_months` and `interest_percent`.
+data RuleYear { notice_days: Int = 30, vacancy: Text = "10", terms: Text? = none }
+
+// Returns a rules file whose years begin with 2020. It has a claim's columns if the first year
+// does.
+fn rule_years(years: [RuleYear]) -> Text {
+  claim_columns = if years[0].terms is none { "" } else { ",look_back_months,interest_percent" }
+  var text = "{samples.rules_header.trim_end()}{claim_columns}\n"
+  for at, year in years {
+    claim_cells = year.terms.map(cells => ",{cells}") else ""
+    text.add("{2020 + at}-01,3,{year.notice_days},{year.vacancy},100,24{claim_cells}\n")
+  }
+
+  text
+}
 
 // Runs the tool on these rows, each file of which gets its header.
 fn run_on(
   payment_rows: Str,
   paper_rows: Str,
   options: Str = "",
-  years: Str = two_years,
+  years: [RuleYear] = [RuleYear {}; 2],
 ) -> CommandResult {
-  write_file("rules", years)
-  write_file("payments", samples.payments_header + payment_rows)
-  write_file("papers", samples.papers_header + paper_rows)
-  run_command("rules payments papers {options}")
+  run_files(
+    rule_years(years),
+    samples.payments_header + payment_rows,
+    samples.papers_header + paper_rows,
+    options,
+  )
 }
 
-// The two rows that fix an apartment's rent at 1000.00, and leave no notice unseen.
-fn vouched(apartment: Str) -> Text {
-  "{apartment},base,2020-01,,1000,\n{apartment},statement,2020-01,2021-12,,\n"
+// The rows that fix each apartment's rent at 1000.00, and leave no notice unseen through `until`.
+fn vouched(apartments: [Str], until: Str = "2021-12") -> Text {
+  apartments
+    .map(name => "{name},base,2020-01,,1000,\n{name},statement,2020-01,{until},,\n")
+    .join("")
 }
 
 // Returns the ledgers' lines of amounts, with single spaces.
@@ -401,15 +424,15 @@ fn refused_renewal(line: Int) -> CommandResult {
 test "a renewal that's entered as a lease is refused" with scenarios {
   stay = "A,Lee,2020-01,2020-12,1000\nA,Lee,2021-01,2021-12,1130\n"
   with_tool(() => {
-    expect run_on(stay, vouched("A") + "A,lease,2021-01,,1130,\n") == refused_renewal(4)
+    expect run_on(stay, vouched(["A"]) + "A,lease,2021-01,,1130,\n") == refused_renewal(4)
   })
 }
 
 test "a lease in a stay's last month is refused, in a market year and whoever is printed"
     with scenarios {
-  years = two_years.replace("2021-01,3,30,10", "2021-01,3,30,market")
+  years = [RuleYear {}, RuleYear { vacancy: "market" }]
   stays = "A,Lee,2020-01,2020-12,1000\nB,Kim,2020-01,2021-06,1000\nB,Diaz,2021-07,2021-12,1500\n"
-  file = vouched("A") + vouched("B") + "B,lease,2021-06,,,\n"
+  file = vouched(["A", "B"]) + "B,lease,2021-06,,,\n"
   options = each("--apartment A", "--household Diaz", "--apartment Z")
   with_tool(() => {
     expect run_on(stays, file, options, years) == refused_renewal(6)
@@ -419,7 +442,7 @@ test "a lease in a stay's last month is refused, in a market year and whoever is
 test "a lease is refused in a stay's month that has no payments row, even beside a base"
     with scenarios {
   stay = "A,Lee,2020-01,2020-06,1000\nA,Lee,2020-10,2020-12,1100\n"
-  file = "A,lease,2020-08,,1100,\n" + vouched("A") + "A,base,2020-08,,1100,\n"
+  file = "A,lease,2020-08,,1100,\n" + vouched(["A"]) + "A,base,2020-08,,1100,\n"
   with_tool(() => { expect run_on(stay, file, "--summary") == refused_renewal(2) })
 }
 
@@ -434,11 +457,11 @@ test "a renewal's notice earns the cap, and a lease counts at a move-in or in an
     C,Shah,2021-01,2021-06,1170
     """
 
-  file = vouched("A")
+  file = vouched(["A"])
     + "A,notice,2021-01,,1130,2020-11-01\n"
-    + vouched("B")
+    + vouched(["B"])
     + "B,lease,2021-01,,1130,\n"
-    + vouched("C")
+    + vouched(["C"])
     + "C,lease,2020-12,,1020,\nC,lease,2021-01,,1170,\nC,lease,2021-07,,1200,\n"
   with_tool(() => {
     expect amount_lines(run_on(stays, file)) == [
@@ -516,30 +539,24 @@ fn refused_charge(line: Int, earlier: Int) -> CommandResult {
 test "a charge that's entered twice is refused, whatever its spelling, its note or who is printed"
     with scenarios {
   options = each("", "--summary", "--apartment B", "--household Kim")
+  stays = samples.payments_header + "A,Lee,2020-01,2020-12,1080\nB,Kim,2020-01,2020-12,1000\n"
+  file = """
+    apartment,paper,from,until,amount,served,note
+    A,charge,2020-01,2020-12,40,,boiler
+    A,base,2020-01,,1000,,
+    A,statement,2020-01,2021-12,,,
+    B,base,2020-01,,1000,,
+    A,charge,2020-01,2020-12,40.00,,new boiler
+    """
+
   with_tool(() => {
-    write_file("rules", two_years)
-    write_file(
-      "payments",
-      samples.payments_header + "A,Lee,2020-01,2020-12,1080\nB,Kim,2020-01,2020-12,1000\n",
-    )
-    write_file(
-      "papers",
-      """
-        apartment,paper,from,until,amount,served,note
-        A,charge,2020-01,2020-12,40,,boiler
-        A,base,2020-01,,1000,,
-        A,statement,2020-01,2021-12,,,
-        B,base,2020-01,,1000,,
-        A,charge,2020-01,2020-12,40.00,,new boiler
-        """,
-    )
-    expect run_command("rules payments papers {options}") == refused_charge(6, 2)
+    expect run_files(rule_years([RuleYear {}; 2]), stays, file, options) == refused_charge(6, 2)
   })
 }
 
 test "a charge's blanks are the same only as other blanks" with scenarios {
   stay = "A,Lee,2020-01,2020-12,1080\n"
-  file = vouched("A") + "A,charge,2020-03,,,\nA,charge,2020-03,,15,\n"
+  file = vouched(["A"]) + "A,charge,2020-03,,,\nA,charge,2020-03,,15,\n"
   with_tool(() => {
     expect run_on(stay, file + "A,charge,2020-03,,,\n") == refused_charge(6, 4)
     expect run_on(stay, file + "A,charge,2020-03,,0,\nA,charge,2020-03,2020-03,,\n").exit_code == 0
@@ -548,7 +565,7 @@ test "a charge's blanks are the same only as other blanks" with scenarios {
 
 test "charges that differ add up, even if the rules end them in the same month" with scenarios {
   stays = "A,Lee,2020-01,2021-12,1100\nB,Kim,2020-01,2020-12,1020\n"
-  file = vouched("A") + vouched("B") + """
+  file = vouched(["A", "B"]) + """
     A,charge,2020-01,2022-06,20,
     A,charge,2020-01,2023-06,20,
     A,charge,2020-01,2022-06,20.01,
@@ -641,7 +658,7 @@ test "the summary counts the months with a blank payment or no row, and not thos
     """
 
   with_tool(() => {
-    expect run_on(stays, vouched("A") + vouched("B"), "--summary").stdout.lines() == [
+    expect run_on(stays, vouched(["A", "B"]), "--summary").stdout.lines() == [
       "apartment,household,from,until,definite,possible,missing_document,could_settle,unknown_months",
       "A,Lee,2020-01,2021-12,0.00,0.00,,,23",
       "B,Kim,2020-01,2020-09,30.00,0.00,,,5",
@@ -697,12 +714,6 @@ test "a household's unknown months are just those that its ledger shows as unkno
   })
 }
 
-// Returns rule years from 2020 on, with these cells for `look_back_months` and `interest_percent`.
-fn claim_rules(cells: [Str]) -> Text {
-  rows = List.filled_by(cells.size, at => "{2020 + at}-01,3,30,10,100,24,{cells[at]}\n")
-  samples.rules_header.replace("\n", ",look_back_months,interest_percent\n") + rows.join("")
-}
-
 // Returns the rows that follow the header.
 fn claims_in(result: CommandResult) -> List<Text> {
   expect result.exit_code == 0 and result.stderr == ""
@@ -715,11 +726,6 @@ fn claims_in(result: CommandResult) -> List<Text> {
 
 fn write_refunds(rows: Str) { write_file("refunds", samples.refunds_header + rows) }
 
-// The rows that fix each apartment's rent at 1000.00 through 2022.
-fn all_vouched(apartments: [Str]) -> Text {
-  apartments.map(name => vouched(name).replace("2021-12", "2022-12")).join("")
-}
-
 test "every household has a claim, by the look-back of the claim's year and each month's interest"
     with scenarios {
   stays = """
@@ -730,9 +736,9 @@ test "every household has a claim, by the look-back of the claim's year and each
     4D,Nowak,2022-04,2022-12,1500
     """
 
-  file =
-    all_vouched(["1A", "2B", "3C"]) + "4D,base,2022-04,,1000,\n4D,statement,2022-04,2022-12,,\n"
-  years = claim_rules(["6,12", "48,6", "18,12"])
+  file = vouched(["1A", "2B", "3C"], "2022-12")
+    + "4D,base,2022-04,,1000,\n4D,statement,2022-04,2022-12,,\n"
+  years = [RuleYear { terms: "6,12" }, RuleYear { terms: "48,6" }, RuleYear { terms: "18,12" }]
   with_tool(() => {
     expect claims_in(run_on(stays, file, "--claim 2022-03", years)) == [
       "1A,Lee,2400.00,0.00,900.00,108.00,1608.00,0.00,0,,,0",
@@ -755,8 +761,8 @@ test "refunds pay off a household's own overcharges, and then its interest" with
     4D,Cohen,2020-11,2020-12,1100
     """
 
-  file = all_vouched(["1A", "2B", "3C", "4D"]) + "3C,lease,2020-09,,1000,\n"
-  years = claim_rules(["6,12", "6,12"])
+  file = vouched(["1A", "2B", "3C", "4D"], "2022-12") + "3C,lease,2020-09,,1000,\n"
+  years = [RuleYear { terms: "6,12" }; 2]
   with_tool(() => {
     write_refunds("""
       1A,Lee,2020-10,500
@@ -779,7 +785,7 @@ test "refunds pay off a household's own overcharges, and then its interest" with
 test "claims are chosen and quoted as in the summary, and interest is rounded down once"
     with scenarios {
   stays = "\"4B, rear\",Lee,2020-01,2020-12,1000.99\n1A,=Okafor,2020-01,2020-12,1000\n"
-  (file, years) = (all_vouched(["\"4B, rear\"", "1A"]), claim_rules(["1200,7.25"]))
+  (file, years) = (vouched(["\"4B, rear\"", "1A"], "2022-12"), [RuleYear { terms: "1200,7.25" }])
   with_tool(() => {
     write_refunds("")
     options = "--claim 2020-12 --refunds refunds"
@@ -796,16 +802,20 @@ test "a mistake in the refunds is refused, whoever is chosen and even after the 
   options = "--claim 2020-06 --refunds refunds --apartment {each("1A", "9Z")}"
   with_tool(() => {
     write_refunds("2B,Okafor,2020-09,100\n1A,Lee,2020-09,100\n2B,Okafor,2020-09,50\n")
-    result = run_on(stays, all_vouched(["1A", "2B"]), options, claim_rules(["12,6"]))
+    result = run_on(stays, vouched(["1A", "2B"], "2022-12"), options, [RuleYear { terms: "12,6" }])
     expect result.exit_code == 1 and result.stdout == ""
     expect result.stderr.starts_with("rentcheck: refunds:4: line 2 already has")
   })
 }
 
 test "a claim needs its two columns in every rule year, and other runs ignore them" with scenarios {
-  (stay, file) = ("1A,Lee,2020-01,2020-12,1100\n", all_vouched(["1A"]))
-  (years, line) =
-    each((claim_rules(["12,6", "12,"]), 3), (claim_rules(["x,6", "1,6"]), 2), (Text(two_years), 1))
+  (stay, file) = ("1A,Lee,2020-01,2020-12,1100\n", vouched(["1A"], "2022-12"))
+  (years, line) = each(
+    ([RuleYear { terms: "12,6" }, RuleYear { terms: "12," }], 3),
+    ([RuleYear { terms: "x,6" }, RuleYear { terms: "1,6" }], 2),
+    ([RuleYear {}; 2], 1),
+  )
+
   with_tool(() => {
     result = run_on(stay, file, "--claim 2020-12", years)
     expect result.exit_code == 1 and result.stdout == ""
@@ -831,8 +841,9 @@ test "a wrong command line for a claim exits with 2" with scenarios {
 
   with_tool(() => {
     write_refunds("")
-    result =
-      run_on("1A,Lee,2020-01,2020-12,1100\n", all_vouched(["1A"]), options, claim_rules(["12,6"]))
+    result = run_on("1A,Lee,2020-01,2020-12,1100\n", vouched(["1A"], "2022-12"), options, [
+      RuleYear { terms: "12,6" },
+    ])
     expect result.exit_code == 2 and result.stdout == ""
     expect result.stderr.contains(message)
   })
@@ -849,9 +860,9 @@ test "a claim's document and its unknown months go by what's in time" with scena
     3C,Haddad,2020-01,2020-12,1040
     """
 
-  file = all_vouched(["1A", "3C"])
+  file = vouched(["1A", "3C"], "2022-12")
     + "1A,charge,2020-01,2021-12,,\n1A,notice,2022-07,,1020,\n3C,charge,2020-01,2020-12,,\n"
-  years = claim_rules(["12,12", "12,12", "12,12"])
+  years = [RuleYear { terms: "12,12" }; 3]
   with_tool(() => {
     expect claims_in(run_on(stays, file, "--claim 2022-12", years)) == [
       "1A,Lee,0.00,0.00,0.00,0.00,0.00,124.20,,"
@@ -868,9 +879,9 @@ test "a claim's document and its unknown months go by what's in time" with scena
 fn doubt_after_refund(paper_rows: Str, refund: Str) -> Text {
   write_refunds("1A,Lee,2021-06,{refund}\n")
   options = "--claim 2021-12 --refunds refunds"
-  years = claim_rules(["12,0", "12,0"])
+  years = [RuleYear { terms: "12,0" }; 2]
   claims_in(
-    run_on("1A,Lee,2020-01,2021-12,1050\n", all_vouched(["1A"]) + paper_rows, options, years)
+    run_on("1A,Lee,2020-01,2021-12,1050\n", vouched(["1A"], "2022-12") + paper_rows, options, years)
   )[0]
 }
 
@@ -910,18 +921,10 @@ fn run_claims(
   histories: [History],
   repaid: [List<List<Refund>>],
 ) -> List<Text> {
-  var files = texts.Files {}
-  for number, history in histories {
-    files.add(number, history)
-    files.add_refunds(number, repaid[number])
-  }
-
-  write_file("rules", texts.rules_for(years, filing))
-  write_file("payments", files.payments)
-  write_file("papers", files.papers)
+  files = texts.Files.of(histories, repaid)
   write_file("refunds", files.refunds)
-  month = texts.month_name(filing.month)
-  claims_in(run_command("rules payments papers --claim {month} --refunds refunds"))
+  options = "--claim {texts.month_name(filing.month)} --refunds refunds"
+  claims_in(run_files(texts.rules_for(years, filing), files.payments, files.papers, options))
 }
 
 fn compare_claims(edit rng: random.Rng, years: [Year], histories: [History]) {
@@ -1024,7 +1027,7 @@ test "whatever papers are lost, the true claim is within the two amounts" (seed:
 }
 
 // A notice for 2021-01 has to be served by 2020-11-02, and one for 2021-04 by 2021-01-31.
-const longer_notice = samples.rules_header + "2020-01,3,30,10,100,24\n2021-01,3,60,10,100,24\n"
+const longer_notice = [RuleYear {}, RuleYear { notice_days: 60 }]
 
 const lost_notice = "\"a full, dated copy of the rent notice for 2021-01\""
 
@@ -1033,7 +1036,7 @@ fn raised_to(paid: Int, households: [Str]) -> Text {
   households.map(who => "{who},2020-01,2020-12,1000\n{who},2021-01,2021-12,{paid}\n").join("")
 }
 
-fn summary_rows(stays: Str, file: Str, years: Str = longer_notice) -> List<Text> {
+fn summary_rows(stays: Str, file: Str, years: [RuleYear] = longer_notice) -> List<Text> {
   result = run_on(stays, file, "--summary", years)
   expect result.exit_code == 0 and result.stderr == ""
   result.stdout.lines()[1..].map(row => Text(row))
@@ -1041,7 +1044,7 @@ fn summary_rows(stays: Str, file: Str, years: Str = longer_notice) -> List<Text>
 
 test "a notice with just a month is on time or void in a ledger" with scenarios {
   stays = raised_to(1030, ["1A,Lee", "2B,Okafor", "3C,Haddad"])
-  file = all_vouched(["1A", "2B", "3C"])
+  file = vouched(["1A", "2B", "3C"], "2022-12")
     + "1A,notice,2021-01,,1030,2020-09\n2B,notice,2021-01,,1030,2020-12\n3C,notice,2021-01,,1030,\n"
   with_tool(() => {
     result = run_on(stays, file, "", longer_notice)
@@ -1070,13 +1073,13 @@ test "a notice's month may end on the deadline, or be outside the rule years or 
 
   stays = "1A,Lee,2020-01,{last_month},1000\n1A,Lee,{from},2021-12,1030\n"
   with_tool(() => {
-    expect summary_rows(stays, vouched("1A") + "1A,notice,{from},,1030,{month}\n")
+    expect summary_rows(stays, vouched(["1A"]) + "1A,notice,{from},,1030,{month}\n")
       == ["1A,Lee,2020-01,2021-12,{definite},0.00,,,0"]
   })
 }
 
 test "a notice with a month and no amount is a missing document, unless it's void" with scenarios {
-  file = all_vouched(["1A", "2B", "3C"])
+  file = vouched(["1A", "2B", "3C"], "2022-12")
     + "1A,notice,2021-01,,,2020-10\n2B,notice,2021-01,,,2020-12\n3C,notice,2021-01,,1050,2020-10\n"
   with_tool(() => {
     expect summary_rows(raised_to(1050, ["1A,Lee", "2B,Okafor", "3C,Haddad"]), file) == [
@@ -1089,9 +1092,9 @@ test "a notice with a month and no amount is a missing document, unless it's voi
 
 test "a notice with just a month is on time or void in a claim" with scenarios {
   stays = raised_to(1050, ["1A,Lee", "2B,Okafor"])
-  file =
-    all_vouched(["1A", "2B"]) + "1A,notice,2021-01,,1050,2020-08\n2B,notice,2021-01,,1050,2020-12\n"
-  years = claim_rules(["6,12", "6,12"]).replace("2021-01,3,30", "2021-01,3,60")
+  file = vouched(["1A", "2B"], "2022-12")
+    + "1A,notice,2021-01,,1050,2020-08\n2B,notice,2021-01,,1050,2020-12\n"
+  years = [RuleYear { terms: "6,12" }, RuleYear { notice_days: 60, terms: "6,12" }]
   with_tool(() => {
     write_refunds("2B,Okafor,2021-10,350\n")
     expect claims_in(run_on(stays, file, "--claim 2021-12 --refunds refunds", years)) == [
@@ -1117,12 +1120,10 @@ test "a file may mix months, dates and blanks, in any spelling" with scenarios {
 
     """
 
-  stays = raised_to(1030, ["1A,Lee", "2B,Okafor", "3C,Haddad"])
+  stays = samples.payments_header + raised_to(1030, ["1A,Lee", "2B,Okafor", "3C,Haddad"])
   with_tool(() => {
-    write_file("rules", longer_notice)
-    write_file("payments", samples.payments_header + stays)
-    write_file("papers", file.replace("\n", "\r\n"))
-    expect run_command("rules payments papers --summary").stdout.lines()[1..] == [
+    result = run_files(rule_years(longer_notice), stays, file.replace("\n", "\r\n"), "--summary")
+    expect result.stdout.lines()[1..] == [
       "1A,Lee,2020-01,2021-12,120.00,0.00,,,0",
       "2B,Okafor,2020-01,2021-12,300.00,0.00,,,0",
       "3C,Haddad,2020-01,2021-12,0.00,0.00,,,0",
@@ -1141,7 +1142,7 @@ test "a misspelled month, or a month for another kind of paper, is refused whoev
   )
 
   stays = raised_to(1030, ["1A,Lee", "2B,Okafor"])
-  file = vouched("1A") + "1A,notice,2021-01,,1030,2020-09\n2B,{row}\n"
+  file = vouched(["1A"]) + "1A,notice,2021-01,,1030,2020-09\n2B,{row}\n"
   with_tool(() => {
     expect run_on(stays, file, each("", "--summary", "--apartment 1A"), longer_notice)
       == CommandResult { exit_code: 1, stderr: "rentcheck: papers:5: {message}\n" }
@@ -1150,9 +1151,9 @@ test "a misspelled month, or a month for another kind of paper, is refused whoev
 
 test "a notice stays in doubt if its deadline falls inside its month" with scenarios {
   // The deadline is November 2 or November 22, so the 15th would be late or on time.
-  years = longer_notice.replace(",60,", each(",60,", ",40,"))
+  years = [RuleYear {}, RuleYear { notice_days: each(60, 40) }]
   stays = raised_to(1030, ["1A,Lee", "2B,Okafor", "3C,Haddad"])
-  file = all_vouched(["1A", "2B", "3C"]) + """
+  file = vouched(["1A", "2B", "3C"], "2022-12") + """
     1A,notice,2021-01,,1030,2020-11-01
     2B,notice,2021-01,,1030,2020-11-25
     3C,notice,2021-01,,1030,2020-11
@@ -1166,9 +1167,6 @@ test "a notice stays in doubt if its deadline falls inside its month" with scena
     ]
   })
 }
-
-// Rule years from 2020 to 2023, with a 24-month look-back and 6% interest.
-fn four_claim_years() -> Text { claim_rules(["24,6", "24,6", "24,6", "24,6"]) }
 
 test "after a refund, a claim counts the unknown months that are out of time too" with scenarios {
   stays = """
@@ -1189,7 +1187,7 @@ test "after a refund, a claim counts the unknown months that are out of time too
     6F,Shah,2021-01,2021-12,1000
     """
 
-  file = all_vouched(["1A", "2B", "3C", "4D", "5E", "6F"])
+  file = vouched(["1A", "2B", "3C", "4D", "5E", "6F"], "2022-12")
   options = "--claim 2022-12 --refunds refunds"
   with_tool(() => {
     write_refunds("""
@@ -1199,7 +1197,7 @@ test "after a refund, a claim counts the unknown months that are out of time too
       5E,Cohen,2022-12,0.01
       6F,Roy,2020-06,50
       """)
-    expect claims_in(run_on(stays, file, options, four_claim_years())) == [
+    expect claims_in(run_on(stays, file, options, [RuleYear { terms: "24,6" }; 4])) == [
       "1A,Lee,1200.00,1200.00,0.00,0.00,0.00,0.00,,,,12",
       "2B,Okafor,1200.00,0.00,0.00,111.00,1311.00,0.00,0,,,0",
       "3C,Haddad,1200.00,0.00,0.00,111.00,1311.00,0.00,0,,,0",
@@ -1211,7 +1209,7 @@ test "after a refund, a claim counts the unknown months that are out of time too
 
     // With the receipts, the refund goes to 2020.
     found = stays.replace("Lee,2020-01,2020-12,", "Lee,2020-01,2020-12,1100")
-    expect claims_in(run_on(found, file, options, four_claim_years()))[0]
+    expect claims_in(run_on(found, file, options, [RuleYear { terms: "24,6" }; 4]))[0]
       == "1A,Lee,2400.00,1200.00,0.00,111.00,1311.00,0.00,0,,,0"
   })
 }
@@ -1244,7 +1242,7 @@ test "a second --refunds is refused" with scenarios {
   with_tool(() => {
     write_file("june", samples.refunds_header + "1A,Lee,2021-06,600\n")
     write_file("december", samples.refunds_header + "1A,Lee,2021-12,100\n")
-    expect run_on(stay, all_vouched(["1A"]), options, four_claim_years())
+    expect run_on(stay, vouched(["1A"], "2022-12"), options, [RuleYear { terms: "24,6" }; 4])
       == refused_repeat("--refunds")
   })
 }
@@ -1283,9 +1281,9 @@ test "every option that the help lists is accepted once, and refused twice" with
       [name, word, ..] = line.words().list() else panic("each option has a description")
       once = "--{name} {values.get(word) else ""}"
       needed = if name == "refunds" { "--claim 2020-12" } else { "" }
-      (stay, years) = ("1A,1A,2020-01,2020-12,1100\n", four_claim_years())
-      expect run_on(stay, vouched("1A"), "{once} {needed}", years).exit_code == 0
-      expect run_on(stay, vouched("1A"), "{once} {needed} {once}", years)
+      (stay, years) = ("1A,1A,2020-01,2020-12,1100\n", [RuleYear { terms: "24,6" }; 4])
+      expect run_on(stay, vouched(["1A"]), "{once} {needed}", years).exit_code == 0
+      expect run_on(stay, vouched(["1A"]), "{once} {needed} {once}", years)
         == refused_repeat("--{name}")
     }
   })
@@ -1325,7 +1323,7 @@ test "a household with two spellings is refused at the second's first row, whoev
 
   options = each("", "--summary", "--apartment 1A", "--claim 2021-12")
   with_tool(() => {
-    expect run_on(stays, all_vouched(["1A", "4B"]), options, four_claim_years())
+    expect run_on(stays, vouched(["1A", "4B"], "2022-12"), options, [RuleYear { terms: "24,6" }; 4])
       == refused_spelling("household", 6, second, 4, first)
   })
 }
@@ -1335,8 +1333,12 @@ test "an apartment with two spellings is refused" with scenarios {
     + raised_to(1100, ["1A,Lee"])
     + "4b,Rivera,2021-01,2021-12,1100\n"
   with_tool(() => {
-    expect run_on(stays, all_vouched(["1A", "4B"]), "--claim 2021-12", four_claim_years())
-      == refused_spelling("apartment", 5, "4b", 2, "4B")
+    expect run_on(
+      stays,
+      vouched(["1A", "4B"], "2022-12"),
+      "--claim 2021-12",
+      [RuleYear { terms: "24,6" }; 4],
+    ) == refused_spelling("apartment", 5, "4b", 2, "4B")
   })
 }
 
@@ -1354,7 +1356,7 @@ test "names that differ in any other way, or are in different apartments, are ac
     """
 
   with_tool(() => {
-    expect summary_rows(stays, vouched("1A") + vouched("2B") + vouched("3C")) == [
+    expect summary_rows(stays, vouched(["1A", "2B", "3C"])) == [
       "1A,Lee,2020-01,2021-12,1206.00,0.00,,,0",
       "2B,LEE,2020-01,2020-12,1.20,0.00,,,0",
       "2B,Leed,2021-01,2021-12,0.00,0.00,,,0",
@@ -1425,7 +1427,7 @@ test "a retyped name is refused at its first row, or changes no ledger" (seed: u
 }
 
 test "a base of 1.000 is refused, and isn't read as 1.00" with scenarios {
-  file = vouched("1A").replace("1000", "1.000")
+  file = "1A,base,2020-01,,1.000,\n1A,statement,2020-01,2021-12,,\n"
   with_tool(() => {
     expect run_on(raised_to(1100, ["1A,Lee"]), file) == CommandResult {
       exit_code: 1,

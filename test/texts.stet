@@ -37,6 +37,14 @@ pub data Files {
   refunds: Text = "apartment,household,month,amount\n",
 }
 
+// Numbers the apartments from 0. `refunds` is empty, or has each history's.
+pub fn Files.of(histories: [History], refunds: [List<List<Refund>>] = []) -> Files {
+  var files = Files {}
+  for number, history in histories { files.add(number, history) }
+  for number, own in refunds { files.add_refunds(number, own) }
+  files
+}
+
 pub fn Files.add_refunds(edit self, number: Int, refunds: [List<Refund>]) {
   for household, own in refunds {
     for refund in own {
