@@ -3,19 +3,23 @@ import random
 import server/scenarios { CommandResult, run_command, start_command, write_file }
 import /test/invent
 import /test/plain { History, Paper, Stay, Year }
-import /test/plain_claims { Refund }
 import /test/texts
+import ./end_to_end/helpers {
+  RuleYear, amount_lines, claimed_in, claims_in, raised_to, rule_years, run_claims, run_files,
+  run_histories, run_on, summary_rows, total_lines, vouched, with_high_receipts, with_paper,
+  write_refunds,
+}
 import ./samples
 
-const example_rules: Str = embed "../example/rules.csv"
-const example_payments: Str = embed "../example/payments.csv"
-const example_papers: Str = embed "../example/papers.csv"
-const example_ledgers: Str = embed "../example/ledgers.txt"
-const example_refunds: Str = embed "../example/refunds.csv"
+pub const example_rules: Str = embed "../example/rules.csv"
+pub const example_payments: Str = embed "../example/payments.csv"
+pub const example_papers: Str = embed "../example/papers.csv"
+pub const example_ledgers: Str = embed "../example/ledgers.txt"
+pub const example_refunds: Str = embed "../example/refunds.csv"
 const example_claims: Str = embed "../example/claims.csv"
 
 // Runs a test's commands on a machine that has the example's files.
-fn with_tool(scene: fn()) {
+pub fn with_tool(scene: fn()) {
   scenarios.run(
     main,
     autostart: false,
@@ -327,31 +331,8 @@ test "what a ledger says wouldn't change its totals doesn't change them" (seed: 
   })
 }
 
-// Fills in each unknown payment with the largest amount that can be entered.
-fn with_high_receipts(history: History) -> History {
-  stays = history.stays.map(stay => Stay {
-    ..stay,
-    paid: stay.paid.map(paid => some(paid else (plain.unlimited - 1))),
-  })
-
-  History { ..history, stays }
-}
-
 // A ledger's two lines of totals, and the line after them.
 data Ending { totals: Text, advice: Text }
-
-// Writes the three files, and runs the tool on them.
-fn run_files(rule_text: Str, payment_text: Str, paper_text: Str, options: Str) -> CommandResult {
-  write_file("rules", rule_text)
-  write_file("payments", payment_text)
-  write_file("papers", paper_text)
-  run_command("rules payments papers {options}")
-}
-
-fn run_histories(years: [Year], histories: [History], options: Str = "") -> CommandResult {
-  files = texts.Files.of(histories)
-  run_files(texts.rules(years), files.payments, files.papers, options)
-}
 
 fn endings(years: [Year], histories: [History]) -> List<Ending> {
   result = run_histories(years, histories)
@@ -366,51 +347,6 @@ fn endings(years: [Year], histories: [History]) -> List<Ending> {
   }
 
   found
-}
-
-// The cells in which the tests' rule years differ. Each has a cap of 3%, and allows 100.00 of
-// charges for 24 months. `terms` has the cells for `look_back_months` and `interest_percent`.
-data RuleYear { notice_days: Int = 30, vacancy: Text = "10", terms: Text? = none }
-
-// Returns a rules file whose years begin with 2020. It has a claim's columns if the first year
-// does.
-fn rule_years(years: [RuleYear]) -> Text {
-  claim_columns = if years[0].terms is none { "" } else { ",look_back_months,interest_percent" }
-  var text = "{samples.rules_header.trim_end()}{claim_columns}\n"
-  for at, year in years {
-    claim_cells = year.terms.map(cells => ",{cells}") else ""
-    text.add("{2020 + at}-01,3,{year.notice_days},{year.vacancy},100,24{claim_cells}\n")
-  }
-
-  text
-}
-
-// Runs the tool on these rows, each file of which gets its header.
-fn run_on(
-  payment_rows: Str,
-  paper_rows: Str,
-  options: Str = "",
-  years: [RuleYear] = [RuleYear {}; 2],
-) -> CommandResult {
-  run_files(
-    rule_years(years),
-    samples.payments_header + payment_rows,
-    samples.papers_header + paper_rows,
-    options,
-  )
-}
-
-// The rows that fix each apartment's rent at 1000.00, and leave no notice unseen through `until`.
-fn vouched(apartments: [Str], until: Str = "2021-12") -> Text {
-  apartments
-    .map(name => "{name},base,2020-01,,1000,\n{name},statement,2020-01,{until},,\n")
-    .join("")
-}
-
-// Returns the ledgers' lines of amounts, with single spaces.
-fn amount_lines(result: CommandResult) -> List<Text> {
-  expect result.exit_code == 0 and result.stderr == ""
-  result.stdout.lines().filter(line => line.get(4) == '-').map(texts.single_spaced)
 }
 
 fn refused_renewal(line: Int) -> CommandResult {
@@ -475,10 +411,6 @@ test "a renewal's notice earns the cap, and a lease counts at a move-in or in an
   })
 }
 
-fn History.with_paper(self, at: Size, paper: Paper) -> History {
-  History { ..self, papers: @papers[..at] + [paper] + @papers[at..] }
-}
-
 // Favors the months on either side of a move-in or a move-out.
 fn any_lease(edit rng: random.Rng, years: [Year], history: History) -> Paper {
   stay = history.stays[rng.below(history.stays.size)]
@@ -500,7 +432,7 @@ test "a lease is refused just when its month is in a stay that has already begun
   lease = any_lease(edit rng, years, held)
   others = held.papers.filter(paper => paper.kind != :lease or paper.from != lease.from)
   at = rng.below(others.size + 1)
-  history = History { ..held, papers: others }.with_paper(at, lease)
+  history = with_paper(History { ..held, papers: others }, at, lease)
   with_tool(() => {
     result = run_histories(years, [history])
     if history.is_mid_stay(lease.from) {
@@ -522,7 +454,7 @@ test "no lease changes the ledger of a household that moved in before it" (seed:
   earlier = history.stays.count(stay => stay.from < lease.from)
   with_tool(() => {
     before = run_histories(years, [history])
-    after = run_histories(years, [history.with_paper(0, lease)])
+    after = run_histories(years, [with_paper(history, 0, lease)])
     if after.exit_code == 1 and after.stdout == "" { return }
     expect after.stdout.split_text("\n\n")[..earlier] == before.stdout.split_text("\n\n")[..earlier]
   })
@@ -600,7 +532,7 @@ test "a charge is refused just when an earlier row has its months and its amount
   years = invent.years(edit rng, rng.between(1, 3))
   var history = invent.apartment(edit rng, years).held
   for _ in 0..rng.between(2, 10) {
-    history = history.with_paper(rng.below(history.papers.size + 1), any_charge(edit rng))
+    history = with_paper(history, rng.below(history.papers.size + 1), any_charge(edit rng))
   }
 
   var refusals = List<CommandResult>()
@@ -633,16 +565,12 @@ test "a paper's row that's entered again is refused, or changes no estimate and 
   with_tool(() => {
     before = run_histories(years, [history])
     for paper in history.papers {
-      after = run_histories(years, [history.with_paper(rng.below(history.papers.size + 1), paper)])
+      after = run_histories(years, [with_paper(history, rng.below(history.papers.size + 1), paper)])
       if after.exit_code == 1 and after.stdout == "" { continue }
       expect amount_lines(after) == amount_lines(before)
       expect total_lines(after) == total_lines(before)
     }
   })
-}
-
-fn total_lines(result: CommandResult) -> List<Text> {
-  result.stdout.lines().filter(line => line.contains(" overcharge ")).map(line => Text(line))
 }
 
 test "the summary counts the months with a blank payment or no row, and not those that paid 0"
@@ -713,18 +641,6 @@ test "a household's unknown months are just those that its ledger shows as unkno
       == lost.map(count => "{count}")
   })
 }
-
-// Returns the rows that follow the header.
-fn claims_in(result: CommandResult) -> List<Text> {
-  expect result.exit_code == 0 and result.stderr == ""
-  lines = result.stdout.lines().map(line => Text(line))
-  expect lines[0]
-    == "apartment,household,overcharged,refunded,out_of_time,interest,definite_claim,"
-      + "possible_claim,can_wait,missing_document,could_settle,unknown_months"
-  copy lines[1..]
-}
-
-fn write_refunds(rows: Str) { write_file("refunds", samples.refunds_header + rows) }
 
 test "every household has a claim, by the look-back of the claim's year and each month's interest"
     with scenarios {
@@ -914,19 +830,6 @@ test "a charge that could settle nothing by itself is named only as a last resor
   })
 }
 
-// `refunds` has a list for each household of each history.
-fn run_claims(
-  years: [Year],
-  filing: plain_claims.Filing,
-  histories: [History],
-  repaid: [List<List<Refund>>],
-) -> List<Text> {
-  files = texts.Files.of(histories, repaid)
-  write_file("refunds", files.refunds)
-  options = "--claim {texts.month_name(filing.month)} --refunds refunds"
-  claims_in(run_files(texts.rules_for(years, filing), files.payments, files.papers, options))
-}
-
 fn compare_claims(edit rng: random.Rng, years: [Year], histories: [History]) {
   filing = invent.filing(edit rng, years.size)
   repaid = histories.map(history => invent.refunds(edit rng, years.size, history))
@@ -979,29 +882,6 @@ test "claims match the plain version when many charges are in doubt" (seed: u64)
   compare_claims(edit rng, years, histories)
 }
 
-// The amounts in a row of claims, in cents.
-data Claimed {
-  overcharged: Int,
-  refunded: Int,
-  out_of_time: Int,
-  interest: Int,
-  definite: Int,
-  possible: Int,
-}
-
-fn claimed_in(row: Str) -> Claimed {
-  cents =
-    row.split(',').list()[2..8].map(cell => cell.replace(".", "").to_int() else panic("{row}"))
-  Claimed {
-    overcharged: cents[0],
-    refunded: cents[1],
-    out_of_time: cents[2],
-    interest: cents[3],
-    definite: cents[4],
-    possible: cents[5],
-  }
-}
-
 // This doesn't use the plain version's claims. It finds what was lost, and runs the program again.
 test "whatever papers are lost, the true claim is within the two amounts" (seed: u64)
     with scenarios {
@@ -1030,17 +910,6 @@ test "whatever papers are lost, the true claim is within the two amounts" (seed:
 const longer_notice = [RuleYear {}, RuleYear { notice_days: 60 }]
 
 const lost_notice = "\"a full, dated copy of the rent notice for 2021-01\""
-
-// Each of these households paid 1000.00 through 2020, and then this much through 2021.
-fn raised_to(paid: Int, households: [Str]) -> Text {
-  households.map(who => "{who},2020-01,2020-12,1000\n{who},2021-01,2021-12,{paid}\n").join("")
-}
-
-fn summary_rows(stays: Str, file: Str, years: [RuleYear] = longer_notice) -> List<Text> {
-  result = run_on(stays, file, "--summary", years)
-  expect result.exit_code == 0 and result.stderr == ""
-  result.stdout.lines()[1..].map(row => Text(row))
-}
 
 test "a notice with just a month is on time or void in a ledger" with scenarios {
   stays = raised_to(1030, ["1A,Lee", "2B,Okafor", "3C,Haddad"])
@@ -1073,7 +942,7 @@ test "a notice's month may end on the deadline, or be outside the rule years or 
 
   stays = "1A,Lee,2020-01,{last_month},1000\n1A,Lee,{from},2021-12,1030\n"
   with_tool(() => {
-    expect summary_rows(stays, vouched(["1A"]) + "1A,notice,{from},,1030,{month}\n")
+    expect summary_rows(stays, vouched(["1A"]) + "1A,notice,{from},,1030,{month}\n", longer_notice)
       == ["1A,Lee,2020-01,2021-12,{definite},0.00,,,0"]
   })
 }
@@ -1082,11 +951,12 @@ test "a notice with a month and no amount is a missing document, unless it's voi
   file = vouched(["1A", "2B", "3C"], "2022-12")
     + "1A,notice,2021-01,,,2020-10\n2B,notice,2021-01,,,2020-12\n3C,notice,2021-01,,1050,2020-10\n"
   with_tool(() => {
-    expect summary_rows(raised_to(1050, ["1A,Lee", "2B,Okafor", "3C,Haddad"]), file) == [
-      "1A,Lee,2020-01,2021-12,240.00,360.00,{lost_notice},360.00,0",
-      "2B,Okafor,2020-01,2021-12,600.00,0.00,,,0",
-      "3C,Haddad,2020-01,2021-12,240.00,0.00,,,0",
-    ]
+    expect summary_rows(raised_to(1050, ["1A,Lee", "2B,Okafor", "3C,Haddad"]), file, longer_notice)
+      == [
+        "1A,Lee,2020-01,2021-12,240.00,360.00,{lost_notice},360.00,0",
+        "2B,Okafor,2020-01,2021-12,600.00,0.00,,,0",
+        "3C,Haddad,2020-01,2021-12,240.00,0.00,,,0",
+      ]
   })
 }
 
