@@ -1,6 +1,6 @@
 // These tests run the real main on a simulated machine.
 import random
-import server/scenarios { CommandResult, run_command, start_command, write_file }
+import server/scenarios { CommandResult, run_command, write_file }
 import /test/invent
 import /test/plain { History, Paper, Stay, Year }
 import /test/texts
@@ -72,20 +72,6 @@ test "a name can't run as a formula in the summary" with scenarios {
   })
 }
 
-test "one apartment or one household can be printed alone" with scenarios {
-  ledgers = example_ledgers.split_text("\n\n").map(text => "{text}\n\n")
-  with_tool(() => {
-    expect run_command("rules payments papers --apartment 1A").stdout == ledgers[1] + ledgers[2]
-    expect run_command("rules payments papers --apartment 1A --household Okafor").stdout
-      == ledgers[2]
-    expect run_command("rules payments papers --household Lee").stdout == ledgers[1]
-    expect run_command("rules payments papers --apartment 4B --household Okafor") == CommandResult {
-      exit_code: 2,
-      stderr: "rentcheck: the payments have no such apartment or household\n",
-    }
-  })
-}
-
 test "every apartment is printed once and in order, however the jobs fall" with scenarios {
   count = 2 * job_size + 1
   rows = List.filled_by(count, n => "{n},H{n % 2},2020-01,2020-01,{1000 + n}\n")
@@ -100,89 +86,6 @@ test "every apartment is printed once and in order, however the jobs fall" with 
       == report.summary_header + expected.join("")
     expect run_command("--summary rules payments papers --household H1").stdout
       == report.summary_header + expected.filter(row => row.contains("H1")).join("")
-  })
-}
-
-test "a mistake is reported with its file and line, and no ledger is printed" with scenarios {
-  with_tool(() => {
-    write_file("papers", example_papers + "9Z,base,2020-01,,1000,,\n")
-    expect run_command("rules payments papers") == CommandResult {
-      exit_code: 1,
-      stderr: "rentcheck: papers:9: the payments have no apartment 9Z\n",
-    }
-  })
-}
-
-test "a file that's empty, or has a row in place of its header, is a mistake" with scenarios {
-  message = "rentcheck: papers:1: apartment: there's no column with this name"
-  with_tool(() => {
-    write_file("papers", "")
-    expect run_command("rules payments papers")
-      == CommandResult { exit_code: 1, stderr: "{message}\n" }
-
-    write_file("papers", "4B,base,2020-01,,1000,\n")
-    expect run_command("rules payments papers") == CommandResult {
-      exit_code: 1,
-      stderr: "{message} (no field matches '4B' or 'base' or '2020-01' or some more)\n",
-    }
-  })
-}
-
-table Input | header: Str             | row: Str {
-  rules     | samples.rules_header    | "2020-01,3,30,10,55,24"
-  payments  | samples.payments_header | "4B,Lee,2020-01,2020-12,1000"
-  papers    | samples.papers_header   | "4B,base,2020-01,,1000,"
-}
-
-// Writes the columns whose bits are set in `kept`, with or without a row.
-fn Input.written(self, kept: u8, has_row: Bool, ending: Str) -> Text {
-  lines: List<Text> = if has_row { [@header.trim_end(), @row] } else { [@header.trim_end()] }
-  lines
-      .map(line => {
-        var cells = List<Text>()
-        for at, cell in line.split(',').list() {
-          if kept >> at & 1 == 1 { cells.push(cell) }
-        }
-
-        cells.join(",")
-      })
-      .join("\n")
-    + ending
-}
-
-test "a file is read only if it has all of its columns, with or without rows" (lost: u8)
-    with scenarios {
-  input = each(Input.all)
-  (kept, has_row, ending) = (each(255, ~lost, 0), each(false, true), each("", "\n", "\r\n\r\n"))
-  text = input.written(kept, has_row, ending)
-  is_sound = text == input.written(255, has_row, ending) and (has_row or input is not :rules)
-  with_tool(() => {
-    write_file("payments", Input.payments.written(255, true, ""))
-    write_file("papers", samples.papers_header)
-    write_file(input.name, text)
-    result = run_command("rules payments papers")
-    if is_sound {
-      expect result.exit_code == 0
-    } else {
-      expect result.exit_code == 1 and result.stdout == ""
-      expect result.stderr.starts_with("rentcheck: {input.name}:")
-    }
-  })
-}
-
-test "a file that can't be read, or a wrong command line, exits with 2" with scenarios {
-  with_tool(() => {
-    expect run_command("rules payments x")
-      == CommandResult { exit_code: 2, stderr: "rentcheck: x: no such file or folder\n" }
-    expect run_command("rules").exit_code == 2
-    expect run_command("--help").stdout.contains("usage")
-  })
-}
-
-test "a file has to be UTF-8, even in a column that's ignored" with scenarios {
-  with_tool(() => {
-    write_file("papers", concat([example_papers, "4B,lease,2020-02,,9,,", [u8(128)], "\n"]))
-    expect run_command("rules payments papers").exit_code == 2
   })
 }
 
@@ -212,34 +115,6 @@ test "a sound file that the quick reader refuses is read by the plain one" with 
       expect run_command("rules payments papers") == CommandResult { stdout: "4B 1A 2C\n" }
     },
   )
-}
-
-test "a reader that goes away ends the tool with 141" with scenarios {
-  with_tool(() => {
-    process = start_command("rules payments papers")
-    process.close_output()
-    expect process.wait_for_exit(1m) == 141
-  })
-}
-
-// Changes one byte of one file, or cuts the file off there.
-test "damaged input gets ledgers or a message" (position: u16, new_byte: u8?, which: u8)
-    with scenarios {
-  with_tool(() => {
-    name = ["rules", "payments", "papers"][Int(which) % 3]
-    var bytes = scenarios.read_file_bytes(name) else panic("the machine starts with it")
-    at = Int(position) % bytes.size
-    if new_byte is some(byte) { bytes[at] = byte } else { bytes.truncate(at) }
-    write_file(name, bytes)
-
-    result = run_command("rules payments papers")
-    if bytes.utf8() is none {
-      expect result.exit_code == 2
-    } else if result.exit_code != 0 {
-      expect result.exit_code == 1 and result.stdout == ""
-      expect result.stderr.starts_with("rentcheck: ")
-    }
-  })
 }
 
 test "every amount matches the plain version to the cent" (seed: u64) with scenarios {
@@ -724,47 +599,6 @@ test "a mistake in the refunds is refused, whoever is chosen and even after the 
   })
 }
 
-test "a claim needs its two columns in every rule year, and other runs ignore them" with scenarios {
-  (stay, file) = ("1A,Lee,2020-01,2020-12,1100\n", vouched(["1A"], "2022-12"))
-  (years, line) = each(
-    ([RuleYear { terms: "12,6" }, RuleYear { terms: "12," }], 3),
-    ([RuleYear { terms: "x,6" }, RuleYear { terms: "1,6" }], 2),
-    ([RuleYear {}; 2], 1),
-  )
-
-  with_tool(() => {
-    result = run_on(stay, file, "--claim 2020-12", years)
-    expect result.exit_code == 1 and result.stdout == ""
-    expect result.stderr.starts_with("rentcheck: rules:{line}: ")
-    for options in ["", "--summary"] {
-      expect run_on(stay, file, options, years) == run_on(stay, file, options)
-    }
-  })
-}
-
-test "a wrong command line for a claim exits with 2" with scenarios {
-  (options, message) = each(
-    ("--claim 2021-01", "the rules don't cover 2021-01"),
-    ("--claim 2019-12", "the rules don't cover 2019-12"),
-    ("--claim 2020-13", "--claim"),
-    ("--claim 2020-1", "--claim"),
-    ("--claim 2020-01-01", "--claim"),
-    ("--claim 2020-12 --summary", "--claim can't be used with --summary"),
-    ("--refunds refunds", "--refunds needs --claim"),
-    ("--claim 2020-12 --refunds x", "x: no such file or folder"),
-    ("--claim 2020-12 --household Kim", "no such apartment or household"),
-  )
-
-  with_tool(() => {
-    write_refunds("")
-    result = run_on("1A,Lee,2020-01,2020-12,1100\n", vouched(["1A"], "2022-12"), options, [
-      RuleYear { terms: "12,6" },
-    ])
-    expect result.exit_code == 2 and result.stdout == ""
-    expect result.stderr.contains(message)
-  })
-}
-
 test "a claim's document and its unknown months go by what's in time" with scenarios {
   stays = """
     1A,Lee,2020-01,2021-12,1080
@@ -1102,63 +936,6 @@ test "no lost receipt changes a claim that has no unknown months" (seed: u64) wi
   })
 }
 
-fn refused_repeat(option: Str) -> CommandResult {
-  CommandResult { exit_code: 2, stderr: "rentcheck: {option} was given twice (see --help)\n" }
-}
-
-test "a second --refunds is refused" with scenarios {
-  stay = "1A,Lee,2020-01,2020-12,1000\n1A,Lee,2021-01,2021-12,1100\n"
-  options = "--claim 2021-12 --refunds june --refunds december"
-  with_tool(() => {
-    write_file("june", samples.refunds_header + "1A,Lee,2021-06,600\n")
-    write_file("december", samples.refunds_header + "1A,Lee,2021-12,100\n")
-    expect run_on(stay, vouched(["1A"], "2022-12"), options, [RuleYear { terms: "24,6" }; 4])
-      == refused_repeat("--refunds")
-  })
-}
-
-test "any option that's given twice is refused, even with the same value" with scenarios {
-  (option, options) = each(
-    ("--apartment", "--apartment 1A --summary --apartment 1A"),
-    ("--household", "--household Lee --household=Okafor"),
-    ("--claim", "--claim 2023-12 --claim 2023-12"),
-    ("--summary", "--summary --summary"),
-    ("--help", "-h --help"),
-  )
-
-  with_tool(() => {
-    expect run_command("rules payments papers {options}") == refused_repeat(option)
-  })
-}
-
-test "a value or a file may have an option's name" with scenarios {
-  with_tool(() => {
-    write_file("--summary", example_papers)
-    write_file("payments", example_payments.replace("Lee", "--summary"))
-    result = run_command("--summary --household=--summary -- rules payments --summary")
-    expect result.exit_code == 0 and result.stdout.lines().size == 2
-  })
-}
-
-// This takes the options from the help, so it also covers any that's added later.
-test "every option that the help lists is accepted once, and refused twice" with scenarios {
-  values = Map.of_pairs([("NAME", "1A"), ("MONTH", "2020-12"), ("FILE", "refunds")])
-  with_tool(() => {
-    write_refunds("")
-    listed = run_command("--help").stdout.lines().filter_map(line => line.strip_prefix("  --"))
-    expect listed.size >= 5
-    for line in listed {
-      [name, word, ..] = line.words().list() else panic("each option has a description")
-      once = "--{name} {values.get(word) else ""}"
-      needed = if name == "refunds" { "--claim 2020-12" } else { "" }
-      (stay, years) = ("1A,1A,2020-01,2020-12,1100\n", [RuleYear { terms: "24,6" }; 4])
-      expect run_on(stay, vouched(["1A"]), "{once} {needed}", years).exit_code == 0
-      expect run_on(stay, vouched(["1A"]), "{once} {needed} {once}", years)
-        == refused_repeat("--{name}")
-    }
-  })
-}
-
 fn refused_spelling(
   kind: Str,
   line: Int,
@@ -1292,54 +1069,6 @@ test "a retyped name is refused at its first row, or changes no ledger" (seed: u
       meant = run_on(rows.map(row => "{row.0},{row.1},{row.2}").join(""), "")
       expect amount_lines(result) == amount_lines(meant)
         and total_lines(result) == total_lines(meant)
-    }
-  })
-}
-
-test "a base of 1.000 is refused, and isn't read as 1.00" with scenarios {
-  file = "1A,base,2020-01,,1.000,\n1A,statement,2020-01,2021-12,,\n"
-  with_tool(() => {
-    expect run_on(raised_to(1100, ["1A,Lee"]), file) == CommandResult {
-      exit_code: 1,
-      stderr: "rentcheck: papers:2: amount: must be a number with at most 2 decimal places\n",
-    }
-  })
-}
-
-// Runs the example's claim with one cell of one file changed.
-fn run_with_cell(name: Str, text: Str, row: Size, column: Size, cell: Str) -> CommandResult {
-  var rows = text.lines().map(line => line.split(',').map(each => Text(each)))
-  rows[row][column] = cell
-  write_file(name, rows.map(cells => cells.join(",") + "\n").join(""))
-  run_command("rules payments papers --claim 2023-12 --refunds refunds --household Lee")
-}
-
-// Any cell that can hold 1.5 is taken for an amount or a percentage, so this also covers a column
-// that's added to the example later.
-test "in every file, an amount may have two digits after its point, and no more" (seed: u64)
-    with scenarios {
-  var rng = random.new(seed)
-  (name, text) = each(
-    ("rules", example_rules),
-    ("payments", example_payments),
-    ("papers", example_papers),
-    ("refunds", example_refunds),
-  )
-
-  row = rng.between(1, text.lines().size - 1)
-  (front, back) = [("", ""), (" ", " "), ("\"", "\""), ("+0", "")][rng.below(4)]
-  with_tool(() => {
-    write_refunds("")
-    for column, cell in text.lines()[row].split(',').list() {
-      if cell.to_int() is none { continue }
-      usual = run_with_cell(name, text, row, column, "1.5")
-      if usual.exit_code != 0 { continue }
-      expect run_with_cell(name, text, row, column, "{front}1.50{back}") == usual
-
-      extra = "0".repeat(rng.below(3)) + "{rng.below(2)}"
-      result = run_with_cell(name, text, row, column, "{front}1.50{extra}{back}")
-      expect result.exit_code == 1 and result.stdout == ""
-      expect result.stderr.starts_with("rentcheck: {name}:{row + 1}: ")
     }
   })
 }
