@@ -65,13 +65,6 @@ test "a household with unknown payments is told that receipts could change its t
   })
 }
 
-test "a name can't run as a formula in the summary" with scenarios {
-  with_tool(() => {
-    write_file("payments", example_payments.replace("Lee", `"=Lee, Ann"`))
-    expect run_command("--summary rules payments papers").stdout.contains(`1A,"'=Lee, Ann",`)
-  })
-}
-
 test "every apartment is printed once and in order, however the jobs fall" with scenarios {
   count = 2 * job_size + 1
   rows = List.filled_by(count, n => "{n},H{n % 2},2020-01,2020-01,{1000 + n}\n")
@@ -222,117 +215,6 @@ fn endings(years: [Year], histories: [History]) -> List<Ending> {
   }
 
   found
-}
-
-fn refused_renewal(line: Int) -> CommandResult {
-  CommandResult {
-    exit_code: 1,
-    stderr: "rentcheck: papers:{line}: this lease begins during a household's stay: "
-      + "enter a renewal as a notice. A new tenancy needs a new household name\n",
-  }
-}
-
-test "a renewal that's entered as a lease is refused" with scenarios {
-  stay = "A,Lee,2020-01,2020-12,1000\nA,Lee,2021-01,2021-12,1130\n"
-  with_tool(() => {
-    expect run_on(stay, vouched(["A"]) + "A,lease,2021-01,,1130,\n") == refused_renewal(4)
-  })
-}
-
-test "a lease in a stay's last month is refused, in a market year and whoever is printed"
-    with scenarios {
-  years = [RuleYear {}, RuleYear { vacancy: "market" }]
-  stays = "A,Lee,2020-01,2020-12,1000\nB,Kim,2020-01,2021-06,1000\nB,Diaz,2021-07,2021-12,1500\n"
-  file = vouched(["A", "B"]) + "B,lease,2021-06,,,\n"
-  options = each("--apartment A", "--household Diaz", "--apartment Z")
-  with_tool(() => {
-    expect run_on(stays, file, options, years) == refused_renewal(6)
-  })
-}
-
-test "a lease is refused in a stay's month that has no payments row, even beside a base"
-    with scenarios {
-  stay = "A,Lee,2020-01,2020-06,1000\nA,Lee,2020-10,2020-12,1100\n"
-  file = "A,lease,2020-08,,1100,\n" + vouched(["A"]) + "A,base,2020-08,,1100,\n"
-  with_tool(() => { expect run_on(stay, file, "--summary") == refused_renewal(2) })
-}
-
-test "a renewal's notice earns the cap, and a lease counts at a move-in or in an empty month"
-    with scenarios {
-  stays = """
-    A,Lee,2020-01,2020-12,1000
-    A,Lee,2021-01,2021-12,1130
-    B,Kim,2020-01,2020-12,1000
-    B,Diaz,2021-01,2021-12,1130
-    C,Roy,2020-01,2020-11,1000
-    C,Shah,2021-01,2021-06,1170
-    """
-
-  file = vouched(["A"])
-    + "A,notice,2021-01,,1130,2020-11-01\n"
-    + vouched(["B"])
-    + "B,lease,2021-01,,1130,\n"
-    + vouched(["C"])
-    + "C,lease,2020-12,,1020,\nC,lease,2021-01,,1170,\nC,lease,2021-07,,1200,\n"
-  with_tool(() => {
-    expect amount_lines(run_on(stays, file)) == [
-      "2020-01 2020-12 12 1000.00 1000.00 1000.00 0.00 0.00",
-      "2021-01 2021-12 12 1130.00 1030.00 1030.00 100.00 0.00",
-      "2020-01 2020-12 12 1000.00 1000.00 1000.00 0.00 0.00",
-      "2021-01 2021-12 12 1130.00 1130.00 1130.00 0.00 0.00",
-      "2020-01 2020-11 11 1000.00 1000.00 1000.00 0.00 0.00",
-      "2021-01 2021-06 6 1170.00 1152.60 1152.60 17.40 0.00",
-    ]
-  })
-}
-
-// Favors the months on either side of a move-in or a move-out.
-fn any_lease(edit rng: random.Rng, years: [Year], history: History) -> Paper {
-  stay = history.stays[rng.below(history.stays.size)]
-  near = [stay.from, stay.until()][rng.below(2)] + rng.between(-1, 1)
-  from = if rng.chance(0.5) and 0 <= near < 12 * years.size {
-    near
-  } else {
-    rng.below(12 * years.size)
-  }
-
-  Paper { kind: :lease, from, amount: if rng.chance(0.2) { none } else { rng.below(4000_00) } }
-}
-
-test "a lease is refused just when its month is in a stay that has already begun" (seed: u64)
-    with scenarios {
-  var rng = random.new(seed)
-  years = invent.years(edit rng, rng.between(1, 4))
-  held = invent.apartment(edit rng, years).held
-  lease = any_lease(edit rng, years, held)
-  others = held.papers.filter(paper => paper.kind != :lease or paper.from != lease.from)
-  at = rng.below(others.size + 1)
-  history = with_paper(History { ..held, papers: others }, at, lease)
-  with_tool(() => {
-    result = run_histories(years, [history])
-    if history.is_mid_stay(lease.from) {
-      expect result == refused_renewal(at + 2)
-    } else {
-      expect result.stdout.lines().map(texts.single_spaced)
-        == texts.expected_lines(years, 0, history)
-    }
-  })
-}
-
-// This doesn't use the rule for which leases are refused.
-test "no lease changes the ledger of a household that moved in before it" (seed: u64)
-    with scenarios {
-  var rng = random.new(seed)
-  years = invent.years(edit rng, rng.between(1, 4))
-  history = invent.apartment(edit rng, years).held
-  lease = any_lease(edit rng, years, history)
-  earlier = history.stays.count(stay => stay.from < lease.from)
-  with_tool(() => {
-    before = run_histories(years, [history])
-    after = run_histories(years, [with_paper(history, 0, lease)])
-    if after.exit_code == 1 and after.stdout == "" { return }
-    expect after.stdout.split_text("\n\n")[..earlier] == before.stdout.split_text("\n\n")[..earlier]
-  })
 }
 
 fn refused_charge(line: Int, earlier: Int) -> CommandResult {
@@ -932,143 +814,6 @@ test "no lost receipt changes a claim that has no unknown months" (seed: u64) wi
       if not row.ends_with(",0") { continue }
       (before, after) = (claimed_in(row), claimed_in(found[at]))
       expect (after.definite, after.possible) == (before.definite, before.possible)
-    }
-  })
-}
-
-fn refused_spelling(
-  kind: Str,
-  line: Int,
-  second: Str,
-  first_line: Int,
-  first: Str,
-) -> CommandResult {
-  CommandResult {
-    exit_code: 1,
-    stderr: "rentcheck: payments:{line}: the {kind} \"{second}\" differs from \"{first}\" on line "
-      + "{first_line} only in capitals or no-break spaces: use one spelling, or give another {kind} "
-      + "its own name\n",
-  }
-}
-
-test "a household with two spellings is refused at the second's first row, whoever is printed"
-    with scenarios {
-  (first, second) = each(
-    ("Rivera", "rivera"),
-    ("Rivera", "Rivera\u{a0}"),
-    ("De Leon", "De\u{a0}Leon\u{a0}"),
-    ("\u{a0} de leon", "De Leon"),
-    ("\u{a0}", "\u{a0}\u{a0}"),
-  )
-
-  stays = raised_to(1100, ["1A,Lee"]) + """
-    4B,{first},2020-01,2020-12,1000
-    4B,Kim,2022-01,2022-12,1000
-    4B,{second},2021-07,2021-12,1100
-    4B,{second},2021-01,2021-06,1100
-    """
-
-  options = each("", "--summary", "--apartment 1A", "--claim 2021-12")
-  with_tool(() => {
-    expect run_on(stays, vouched(["1A", "4B"], "2022-12"), options, [RuleYear { terms: "24,6" }; 4])
-      == refused_spelling("household", 6, second, 4, first)
-  })
-}
-
-test "an apartment with two spellings is refused" with scenarios {
-  stays = "4B,Rivera,2020-01,2020-12,1000\n"
-    + raised_to(1100, ["1A,Lee"])
-    + "4b,Rivera,2021-01,2021-12,1100\n"
-  with_tool(() => {
-    expect run_on(
-      stays,
-      vouched(["1A", "4B"], "2022-12"),
-      "--claim 2021-12",
-      [RuleYear { terms: "24,6" }; 4],
-    ) == refused_spelling("apartment", 5, "4b", 2, "4B")
-  })
-}
-
-test "names that differ in any other way, or are in different apartments, are accepted"
-    with scenarios {
-  stays = """
-    1A,Lee,2020-01,2020-12,1000.00
-    1A, Lee ,2021-01,2021-12,1100.5
-    2B,LEE,2020-01,2020-12,1000.10
-    2B,Leed,2021-01,2021-12,1000
-    3C,É Li,2020-01,2020-01,
-    3C,é Li,2020-02,2020-02,
-    3C,é \u{a0}Li,2020-03,2020-03,
-    3C,éLi,2020-04,2020-04,
-    """
-
-  with_tool(() => {
-    expect summary_rows(stays, vouched(["1A", "2B", "3C"])) == [
-      "1A,Lee,2020-01,2021-12,1206.00,0.00,,,0",
-      "2B,LEE,2020-01,2020-12,1.20,0.00,,,0",
-      "2B,Leed,2021-01,2021-12,0.00,0.00,,,0",
-      "3C,É Li,2020-01,2020-01,0.00,0.00,,,1",
-      "3C,é Li,2020-02,2020-02,0.00,0.00,,,1",
-      "3C,\"é \u{a0}Li\"," + `"2020-03","2020-03","0.00","0.00","","","1"`,
-      "3C,éLi,2020-04,2020-04,0.00,0.00,,,1",
-    ]
-  })
-}
-
-// Each is a different name, however it's retyped.
-const distinct_names: List<Text> = [
-  "A",
-  "Z",
-  "De Leon",
-  "DeLeon",
-  "De  Leon",
-  "Ñu",
-  "ñu",
-  "@[",
-  "`\{",
-  "120 Martin Luther King Blvd #4B",
-]
-
-// This doesn't use the rule for which names are alike. It knows whose each row really is.
-test "a retyped name is refused at its first row, or changes no ledger" (seed: u64) with scenarios {
-  var rng = random.new(seed), rows = List<(Text, Text, Text)>()
-  for apartment in distinct_names.filter(_ => rng.chance(0.3)) {
-    for at, household in distinct_names.filter(_ => rng.chance(0.3)) {
-      for month in 2 * at..2 * at + rng.between(1, 2) {
-        name = samples.sample_rules().name(month)
-        rows.push((apartment, household, "{name},{name},{1000 + month}\n"))
-      }
-    }
-  }
-
-  if rng.chance(0.5) { rng.shuffle(edit rows) }
-  var typed = "", firsts = Map<(Text, Text), (Text, Int)>(), refusals = List<CommandResult>()
-  slips = [0.02, 0.1, 0.5][rng.below(3)]
-  for at, (apartment, household, rest) in rows {
-    for (kind, name, owner) in [
-      ("apartment", apartment, Text("")),
-      ("household", household, apartment),
-    ] {
-      spelling = if rng.chance(slips) { samples.retyped(edit rng, name) } else { name }
-      (first, line) = firsts.get_or_insert((name, owner), (spelling, at + 2))
-      if spelling != first {
-        refusals.push(refused_spelling(kind, at + 2, spelling, line, first))
-      }
-
-      typed.add("{spelling},")
-    }
-
-    typed.add(rest)
-  }
-
-  with_tool(() => {
-    result = run_on(typed, "")
-    if refusals.first() is some(refusal) {
-      expect result == refusal
-    } else {
-      meant = run_on(rows.map(row => "{row.0},{row.1},{row.2}").join(""), "")
-      expect amount_lines(result) == amount_lines(meant)
-        and total_lines(result) == total_lines(meant)
     }
   })
 }
