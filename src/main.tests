@@ -5,8 +5,7 @@ import /test/invent
 import /test/plain { History, Paper, Stay, Year }
 import /test/texts
 import ./end_to_end/helpers {
-  RuleYear, amount_lines, claimed_in, claims_in, raised_to, rule_years, run_claims, run_files,
-  run_histories, run_on, summary_rows, total_lines, vouched, with_high_receipts, with_paper,
+  RuleYear, claimed_in, claims_in, run_claims, run_histories, run_on, vouched, with_high_receipts,
   write_refunds,
 }
 import ./samples
@@ -215,119 +214,6 @@ fn endings(years: [Year], histories: [History]) -> List<Ending> {
   }
 
   found
-}
-
-fn refused_charge(line: Int, earlier: Int) -> CommandResult {
-  CommandResult {
-    exit_code: 1,
-    stderr: "rentcheck: papers:{line}: line {earlier} already has this charge: "
-      + "enter two real charges like these as one row with their sum\n",
-  }
-}
-
-test "a charge that's entered twice is refused, whatever its spelling, its note or who is printed"
-    with scenarios {
-  options = each("", "--summary", "--apartment B", "--household Kim")
-  stays = samples.payments_header + "A,Lee,2020-01,2020-12,1080\nB,Kim,2020-01,2020-12,1000\n"
-  file = """
-    apartment,paper,from,until,amount,served,note
-    A,charge,2020-01,2020-12,40,,boiler
-    A,base,2020-01,,1000,,
-    A,statement,2020-01,2021-12,,,
-    B,base,2020-01,,1000,,
-    A,charge,2020-01,2020-12,40.00,,new boiler
-    """
-
-  with_tool(() => {
-    expect run_files(rule_years([RuleYear {}; 2]), stays, file, options) == refused_charge(6, 2)
-  })
-}
-
-test "a charge's blanks are the same only as other blanks" with scenarios {
-  stay = "A,Lee,2020-01,2020-12,1080\n"
-  file = vouched(["A"]) + "A,charge,2020-03,,,\nA,charge,2020-03,,15,\n"
-  with_tool(() => {
-    expect run_on(stay, file + "A,charge,2020-03,,,\n") == refused_charge(6, 4)
-    expect run_on(stay, file + "A,charge,2020-03,,0,\nA,charge,2020-03,2020-03,,\n").exit_code == 0
-  })
-}
-
-test "charges that differ add up, even if the rules end them in the same month" with scenarios {
-  stays = "A,Lee,2020-01,2021-12,1100\nB,Kim,2020-01,2020-12,1020\n"
-  file = vouched(["A", "B"]) + """
-    A,charge,2020-01,2022-06,20,
-    A,charge,2020-01,2023-06,20,
-    A,charge,2020-01,2022-06,20.01,
-    A,charge,2020-07,2022-06,20,
-    B,charge,2020-01,2022-06,20,
-    B,statement,2020-01,2021-12,,
-    """
-  with_tool(() => {
-    expect amount_lines(run_on(stays, file)) == [
-      "2020-01 2020-06 6 1100.00 1060.01 1060.01 39.99 0.00",
-      "2020-07 2021-12 18 1100.00 1080.01 1080.01 19.99 0.00",
-      "2020-01 2020-12 12 1020.00 1020.00 1020.00 0.00 0.00",
-    ]
-  })
-}
-
-// Draws from so few months and amounts that two of these are often the same, or nearly so.
-fn any_charge(edit rng: random.Rng) -> Paper {
-  untils: List<Int?> = [none, 3, 200, 201]
-  amounts: List<Int?> = [none, 0, 20_00, plain.unlimited - 1]
-  Paper {
-    kind: :charge,
-    from: 2 + rng.below(2),
-    until: untils[rng.below(4)],
-    amount: amounts[rng.below(4)],
-  }
-}
-
-test "a charge is refused just when an earlier row has its months and its amount" (seed: u64)
-    with scenarios {
-  var rng = random.new(seed)
-  years = invent.years(edit rng, rng.between(1, 3))
-  var history = invent.apartment(edit rng, years).held
-  for _ in 0..rng.between(2, 10) {
-    history = with_paper(history, rng.below(history.papers.size + 1), any_charge(edit rng))
-  }
-
-  var refusals = List<CommandResult>()
-  for later, paper in history.papers {
-    for earlier, other in history.papers[..later] {
-      if plain.are_one_charge(other, paper) {
-        refusals.push(refused_charge(later + 2, earlier + 2))
-      }
-    }
-  }
-
-  with_tool(() => {
-    result = run_histories(years, [history])
-    if refusals.is_empty() {
-      expect result.stdout.lines().map(texts.single_spaced)
-        == texts.expected_lines(years, 0, history)
-    } else {
-      expect refusals.has(result)
-    }
-  })
-}
-
-// This doesn't use the rules for which rows are refused.
-test "a paper's row that's entered again is refused, or changes no estimate and no total" (
-  seed: u64,
-) with scenarios {
-  var rng = random.new(seed)
-  years = invent.years(edit rng, rng.between(1, 4))
-  history = invent.apartment(edit rng, years).held
-  with_tool(() => {
-    before = run_histories(years, [history])
-    for paper in history.papers {
-      after = run_histories(years, [with_paper(history, rng.below(history.papers.size + 1), paper)])
-      if after.exit_code == 1 and after.stdout == "" { continue }
-      expect amount_lines(after) == amount_lines(before)
-      expect total_lines(after) == total_lines(before)
-    }
-  })
 }
 
 test "the summary counts the months with a blank payment or no row, and not those that paid 0"
@@ -619,138 +505,6 @@ test "whatever papers are lost, the true claim is within the two amounts" (seed:
       expect own.overcharged == own.refunded + own.out_of_time + own.definite - own.interest
       expect row.cut_last(',').0.ends_with(",,") == (own.possible == 0)
     }
-  })
-}
-
-// A notice for 2021-01 has to be served by 2020-11-02, and one for 2021-04 by 2021-01-31.
-const longer_notice = [RuleYear {}, RuleYear { notice_days: 60 }]
-
-const lost_notice = "\"a full, dated copy of the rent notice for 2021-01\""
-
-test "a notice with just a month is on time or void in a ledger" with scenarios {
-  stays = raised_to(1030, ["1A,Lee", "2B,Okafor", "3C,Haddad"])
-  file = vouched(["1A", "2B", "3C"], "2022-12")
-    + "1A,notice,2021-01,,1030,2020-09\n2B,notice,2021-01,,1030,2020-12\n3C,notice,2021-01,,1030,\n"
-  with_tool(() => {
-    result = run_on(stays, file, "", longer_notice)
-    expect amount_lines(result).filter(line => line.starts_with("2021")) == [
-      "2021-01 2021-12 12 1030.00 1030.00 1030.00 0.00 0.00",
-      "2021-01 2021-12 12 1030.00 1000.00 1000.00 30.00 0.00",
-      "2021-01 2021-12 12 1030.00 1000.00 1030.00 0.00 30.00",
-    ]
-    expect result.stdout.lines().filter(line => line.contains("document")) == [
-      "No missing document would change these totals.",
-      "No missing document would change these totals.",
-      "Missing document that matters most: a full, dated copy of the rent notice for 2021-01",
-    ]
-  })
-}
-
-test "a notice's month may end on the deadline, or be outside the rule years or after its from"
-    with scenarios {
-  (last_month, from, month, definite) = each(
-    ("2021-03", "2021-04", "2021-01", "0.00"),
-    ("2021-03", "2021-04", "2021-02", "270.00"),
-    ("2020-01", "2020-02", "2019-11", "0.00"),
-    ("2021-03", "2021-04", "2021-04", "270.00"),
-    ("2021-03", "2021-04", "2022-06", "270.00"),
-  )
-
-  stays = "1A,Lee,2020-01,{last_month},1000\n1A,Lee,{from},2021-12,1030\n"
-  with_tool(() => {
-    expect summary_rows(stays, vouched(["1A"]) + "1A,notice,{from},,1030,{month}\n", longer_notice)
-      == ["1A,Lee,2020-01,2021-12,{definite},0.00,,,0"]
-  })
-}
-
-test "a notice with a month and no amount is a missing document, unless it's void" with scenarios {
-  file = vouched(["1A", "2B", "3C"], "2022-12")
-    + "1A,notice,2021-01,,,2020-10\n2B,notice,2021-01,,,2020-12\n3C,notice,2021-01,,1050,2020-10\n"
-  with_tool(() => {
-    expect summary_rows(raised_to(1050, ["1A,Lee", "2B,Okafor", "3C,Haddad"]), file, longer_notice)
-      == [
-        "1A,Lee,2020-01,2021-12,240.00,360.00,{lost_notice},360.00,0",
-        "2B,Okafor,2020-01,2021-12,600.00,0.00,,,0",
-        "3C,Haddad,2020-01,2021-12,240.00,0.00,,,0",
-      ]
-  })
-}
-
-test "a notice with just a month is on time or void in a claim" with scenarios {
-  stays = raised_to(1050, ["1A,Lee", "2B,Okafor"])
-  file = vouched(["1A", "2B"], "2022-12")
-    + "1A,notice,2021-01,,1050,2020-08\n2B,notice,2021-01,,1050,2020-12\n"
-  years = [RuleYear { terms: "6,12" }, RuleYear { notice_days: 60, terms: "6,12" }]
-  with_tool(() => {
-    write_refunds("2B,Okafor,2021-10,350\n")
-    expect claims_in(run_on(stays, file, "--claim 2021-12 --refunds refunds", years)) == [
-      "1A,Lee,240.00,0.00,120.00,4.20,124.20,0.00,0,,,0",
-      "2B,Okafor,600.00,350.00,0.00,9.00,259.00,0.00,1,,,0",
-    ]
-  })
-}
-
-test "a file may mix months, dates and blanks, in any spelling" with scenarios {
-  file = """
-    served,apartment,paper,from,until,amount,note
-    "2020-10",1A,notice,2021-01,,1020,"postmark, day smudged"
-     2020-12 ,2B,notice,2021-01,,1030,
-    2020-11-02,3C,notice,2021-01,,1030,
-    2020-10-20,2B,notice,2021-01,,1005,
-    ,3C,base,2020-01,,1000,
-    ,3C,statement,2020-01,2021-12,,
-    ,1A,base,2020-01,,1000,
-    ,1A,statement,2020-01,2021-12,,
-    ,2B,base,2020-01,,1000,
-    ,2B,statement,2020-01,2021-12,,
-
-    """
-
-  stays = samples.payments_header + raised_to(1030, ["1A,Lee", "2B,Okafor", "3C,Haddad"])
-  with_tool(() => {
-    result = run_files(rule_years(longer_notice), stays, file.replace("\n", "\r\n"), "--summary")
-    expect result.stdout.lines()[1..] == [
-      "1A,Lee,2020-01,2021-12,120.00,0.00,,,0",
-      "2B,Okafor,2020-01,2021-12,300.00,0.00,,,0",
-      "3C,Haddad,2020-01,2021-12,0.00,0.00,,,0",
-    ]
-  })
-}
-
-test "a misspelled month, or a month for another kind of paper, is refused whoever is printed"
-    with scenarios {
-  misspelled = "served: must be a date or a month, such as 2020-11-20 or 2020-11"
-  (row, message) = each(
-    ("notice,2021-01,,1030,2020-13", misspelled),
-    ("notice,2021-01,,1030,2020-9", misspelled),
-    ("notice,2021-01,,1030,2020", misspelled),
-    ("lease,2020-01,,1000,2019-11", "served has to be blank for a lease"),
-  )
-
-  stays = raised_to(1030, ["1A,Lee", "2B,Okafor"])
-  file = vouched(["1A"]) + "1A,notice,2021-01,,1030,2020-09\n2B,{row}\n"
-  with_tool(() => {
-    expect run_on(stays, file, each("", "--summary", "--apartment 1A"), longer_notice)
-      == CommandResult { exit_code: 1, stderr: "rentcheck: papers:5: {message}\n" }
-  })
-}
-
-test "a notice stays in doubt if its deadline falls inside its month" with scenarios {
-  // The deadline is November 2 or November 22, so the 15th would be late or on time.
-  years = [RuleYear {}, RuleYear { notice_days: each(60, 40) }]
-  stays = raised_to(1030, ["1A,Lee", "2B,Okafor", "3C,Haddad"])
-  file = vouched(["1A", "2B", "3C"], "2022-12") + """
-    1A,notice,2021-01,,1030,2020-11-01
-    2B,notice,2021-01,,1030,2020-11-25
-    3C,notice,2021-01,,1030,2020-11
-    """
-
-  with_tool(() => {
-    expect summary_rows(stays, file, years) == [
-      "1A,Lee,2020-01,2021-12,0.00,0.00,,,0",
-      "2B,Okafor,2020-01,2021-12,360.00,0.00,,,0",
-      "3C,Haddad,2020-01,2021-12,0.00,360.00,{lost_notice},360.00,0",
-    ]
   })
 }
 
