@@ -1,6 +1,7 @@
 // What the tests in this folder share: ways to write the tool's input, to run it, and to read what
 // it prints. Each file here tests one subject, by running the real main inside `with_tool`.
 import server/scenarios { CommandResult, run_command, write_file }
+import /src/report
 import /src/samples
 import /test/plain { History, Paper, Stay, Year }
 import /test/plain_claims { Refund }
@@ -146,4 +147,21 @@ pub fn claimed_in(row: Str) -> Claimed {
     definite: cents[4],
     possible: cents[5],
   }
+}
+
+// Expects the plain version's ledgers, and its summary.
+pub fn compare_with_plain(years: [Year], histories: [History]) {
+  var expected = List<Text>(), rows = List<Text>()
+  for number, history in histories {
+    expected.append(texts.expected_lines(years, number, history))
+    rows.append(texts.expected_rows(years, number, history))
+  }
+
+  result = run_histories(years, histories)
+  expect result.exit_code == 0 and result.stderr == ""
+  lines = result.stdout.lines().map(texts.single_spaced)
+  expect lines.size == expected.size
+  for at, line in lines { expect line == expected[at] }
+  expect run_histories(years, histories, "--summary").stdout
+    == report.summary_header + rows.map(row => "{row}\n").join("")
 }
