@@ -1,4 +1,4 @@
-// Charges add up, so none may be entered twice. Nor may any other paper count twice.
+// How charges add up, and that neither a charge nor any other paper counts twice.
 import random
 import server/scenarios { CommandResult }
 import /src/main { with_tool }
@@ -121,5 +121,45 @@ test "a paper's row that's entered again is refused, or changes no estimate and 
       expect amount_lines(after) == amount_lines(before)
       expect total_lines(after) == total_lines(before)
     }
+  })
+}
+
+test "charges share the month's limit, and last only as long as their first year allows"
+    with scenarios {
+  stays = """
+    1A,Lee,2020-01,2020-06,1000
+    1A,Lee,2020-07,2020-09,1040
+    1A,Lee,2020-10,2020-12,1070
+    1A,Lee,2021-01,2021-12,1060
+    """
+
+  file = """
+    1A,base,2020-01,,1000,
+    1A,statement,2020-01,2021-12,,
+    1A,charge,2020-07,2021-12,40,
+    1A,charge,2020-10,,30,
+    1A,notice,2021-01,,1090,2020-11-01
+    """
+
+  printed = """
+    Apartment 1A, household Lee (amounts for each month)
+    From     Until    Months        Paid         Low        High    Definite    Possible
+    2020-01  2020-06       6     1000.00     1000.00     1000.00        0.00        0.00
+    2020-07  2020-09       3     1040.00     1040.00     1040.00        0.00        0.00
+    2020-10  2020-10       1     1070.00     1055.00     1055.00       15.00        0.00
+    2020-11  2020-12       2     1070.00     1040.00     1055.00       15.00       15.00
+    2021-01  2021-03       3     1060.00     1030.00     1060.00        0.00       30.00
+    2021-04  2021-12       9     1060.00     1030.00     1030.00       30.00        0.00
+    Definite overcharge in all: 315.00
+    Possible overcharge besides, depending on missing papers: 120.00
+    Missing document that matters most: the approval of the improvement charge that began in 2020-10
+    By itself it could settle: 120.00
+
+
+    """
+
+  years = [RuleYear { charge_limit: 55, charge_months: 6 }, RuleYear { charge_limit: 55 }]
+  with_tool(() => {
+    expect run_on(stays, file, "", years) == CommandResult { stdout: printed }
   })
 }

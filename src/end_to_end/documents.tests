@@ -5,8 +5,8 @@ import /src/main { with_tool }
 import /test/invent
 import /test/plain { History, Paper, Stay, Year }
 import ./helpers {
-  RuleYear, claims_in, compare_with_plain, run_histories, run_on, vouched, with_high_receipts,
-  write_refunds,
+  RuleYear, claims_in, compare_with_plain, run_histories, run_on, summary_rows, vouched,
+  with_high_receipts, write_refunds,
 }
 
 fn paid_for(months: Size, cents: Int?) -> List<Int?> { List.filled(months, cents) }
@@ -154,5 +154,69 @@ test "a charge that could settle nothing by itself is named only as a last resor
     expect doubt_after_refund(file + "1A,charge,2020-10,,0,\n", "100") == amounts + charge
     expect doubt_after_refund(file + "1A,notice,2020-03,,900,\n", "100")
       == amounts + "\"a full, dated copy of the rent notice for 2020-03\",0.00,0"
+  })
+}
+
+test "a tie goes to the latest document, and then to a notice, a charge or unseen papers"
+    with scenarios {
+  stays = """
+    1A,Lee,2020-01,2020-02,1000
+    1A,Okafor,2020-08,2020-09,1100
+    2B,Kim,2020-01,2020-12,1010
+    3C,Roy,2020-01,2020-11,1000
+    3C,Roy,2020-12,2020-12,1010
+    4D,Shah,2020-01,2020-11,1000
+    4D,Shah,2020-12,2020-12,1010
+    """
+
+  file = """
+    1A,base,2020-01,,1000,
+    1A,lease,2020-08,,1000,
+    2B,base,2020-01,,1000,
+    2B,statement,2020-01,2021-12,,
+    2B,charge,2020-05,2020-05,,
+    2B,charge,2020-02,2020-02,,
+    3C,base,2020-01,,1000,
+    3C,statement,2020-01,2021-12,,
+    3C,charge,2020-12,2020-12,,
+    3C,notice,2020-12,,1030,
+    4D,base,2020-01,,1000,
+    4D,statement,2020-01,2020-11,,
+    4D,charge,2020-12,2020-12,,
+    """
+
+  with_tool(() => {
+    expect summary_rows(stays, file, [RuleYear { charge_limit: 55 }; 2]) == [
+      "1A,Lee,2020-01,2020-02,0.00,0.00,,,0",
+      "1A,Okafor,2020-08,2020-09,0.00,200.00,any leases that began from 2020-03 to 2020-07,200.00,0",
+      "2B,Kim,2020-01,2020-12,100.00,20.00,"
+        + "the approval of the improvement charge that began in 2020-05,10.00,0",
+      "3C,Roy,2020-01,2020-12,0.00,10.00,"
+        + "\"a full, dated copy of the rent notice for 2020-12\",10.00,0",
+      "4D,Shah,2020-01,2020-12,0.00,10.00,"
+        + "the approval of the improvement charge that began in 2020-12,10.00,0",
+    ]
+  })
+}
+
+test "a claim's last resort is the latest charge, wherever its row is" with scenarios {
+  file = """
+    1A,base,2020-01,,1000,
+    1A,statement,2020-01,2021-12,,
+    1A,charge,2020-01,2020-05,,
+    1A,charge,2020-07,2020-12,,
+    1A,charge,2020-01,2020-06,,
+    1A,charge,2020-06,2020-12,,
+    """
+
+  years = [RuleYear { charge_limit: 55, terms: "12,0" }; 2]
+  with_tool(() => {
+    write_refunds("1A,Lee,2021-06,100\n")
+    result =
+      run_on("1A,Lee,2020-01,2021-12,1050\n", file, "--claim 2021-12 --refunds refunds", years)
+    expect claims_in(result) == [
+      "1A,Lee,600.00,100.00,0.00,0.00,500.00,100.00,2,"
+        + "the approval of the improvement charge that began in 2020-07,0.00,0",
+    ]
   })
 }

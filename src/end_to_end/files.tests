@@ -1,4 +1,4 @@
-// Mistakes that any file can have: in its header, its bytes or its amounts.
+// Mistakes in the files: in their headers, their bytes, their rows or their amounts.
 import random
 import server/scenarios { CommandResult, run_command, write_file }
 import /src/main { example_papers, example_payments, example_refunds, example_rules, with_tool }
@@ -161,6 +161,17 @@ test "in every file, an amount may have two digits after its point, and no more"
       result = run_with_cell(name, text, row, column, "{front}1.50{extra}{back}")
       expect result.exit_code == 1 and result.stdout == ""
       expect result.stderr.starts_with("rentcheck: {name}:{row + 1}: ")
+    }
+  })
+}
+
+test "a month's second base rent is refused, wherever it is and whoever is printed" with scenarios {
+  stays = "1A,Lee,2020-01,2020-12,1000\n2B,Kim,2020-01,2020-12,1000\n"
+  file = vouched(["1A", "2B"]) + "1A,base,2020-01,,900,\n"
+  with_tool(() => {
+    expect run_on(stays, file, "--apartment 2B") == CommandResult {
+      exit_code: 1,
+      stderr: "rentcheck: papers:6: line 2 already has this month's base\n",
     }
   })
 }

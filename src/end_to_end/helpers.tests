@@ -7,9 +7,15 @@ import /test/plain { History, Paper, Stay, Year }
 import /test/plain_claims { Refund }
 import /test/texts
 
-// The cells in which the tests' rule years differ. Each has a cap of 3%, and allows 100.00 of
-// charges for 24 months. `terms` has the cells for `look_back_months` and `interest_percent`.
-pub data RuleYear { notice_days: Int = 30, vacancy: Text = "10", terms: Text? = none }
+// The cells in which the tests' rule years differ. Each has a cap of 3%. `terms` has the cells for
+// `look_back_months` and `interest_percent`.
+pub data RuleYear {
+  notice_days: Int = 30,
+  vacancy: Text = "10",
+  charge_limit: Int = 100,
+  charge_months: Int = 24,
+  terms: Text? = none,
+}
 
 // Returns a rules file whose years begin with 2020. It has a claim's columns if the first year
 // does.
@@ -18,7 +24,8 @@ pub fn rule_years(years: [RuleYear]) -> Text {
   var text = "{samples.rules_header.trim_end()}{claim_columns}\n"
   for at, year in years {
     claim_cells = year.terms.map(cells => ",{cells}") else ""
-    text.add("{2020 + at}-01,3,{year.notice_days},{year.vacancy},100,24{claim_cells}\n")
+    text.add("{2020 + at}-01,3,{year.notice_days},{year.vacancy},")
+    text.add("{year.charge_limit},{year.charge_months}{claim_cells}\n")
   }
 
   text

@@ -1,4 +1,4 @@
-// A lease is only for a new tenancy.
+// What a lease allows, and that it's only for a new tenancy.
 import random
 import server/scenarios { CommandResult }
 import /src/main { with_tool }
@@ -115,5 +115,51 @@ test "no lease changes the ledger of a household that moved in before it" (seed:
     after = run_histories(years, [with_paper(history, 0, lease)])
     if after.exit_code == 1 and after.stdout == "" { return }
     expect after.stdout.split_text("\n\n")[..earlier] == before.stdout.split_text("\n\n")[..earlier]
+  })
+}
+
+test "a market lease may lower the rent, and a lost one leaves no limit" with scenarios {
+  stays = """
+    1A,Lee,2020-01,2020-12,1000
+    1A,Kim,2021-01,2021-06,850
+    1A,Kim,2021-07,2021-12,900
+    2B,Roy,2020-01,2020-12,1000
+    2B,Kim,2021-01,2021-10,1500
+    2B,Kim,2021-11,2021-12,
+    """
+
+  file = """
+    1A,base,2020-01,,1000,
+    1A,statement,2020-01,2021-12,,
+    1A,lease,2021-01,,850,
+    1A,notice,2021-07,,900,2021-05-01
+    2B,base,2020-01,,1000,
+    2B,statement,2020-01,2021-12,,
+    """
+
+  printed = """
+    Apartment 1A, household Kim (amounts for each month)
+    From     Until    Months        Paid         Low        High    Definite    Possible
+    2021-01  2021-06       6      850.00      850.00      850.00        0.00        0.00
+    2021-07  2021-12       6      900.00      875.50      875.50       24.50        0.00
+    Definite overcharge in all: 147.00
+    Possible overcharge besides, depending on missing papers: 0.00
+    No missing document would change these totals.
+
+    Apartment 2B, household Kim (amounts for each month)
+    From     Until    Months        Paid         Low        High    Definite    Possible
+    2021-01  2021-10      10     1500.00        0.00    no limit        0.00     1500.00
+    2021-11  2021-12       2     unknown        0.00    no limit        0.00        0.00
+    Definite overcharge in all: 0.00
+    Possible overcharge besides, depending on missing papers: 15000.00
+    Missing document that matters most: the lease that began in 2021-01
+    By itself it could settle: 15000.00
+
+
+    """
+
+  years = [RuleYear { charge_limit: 55 }, RuleYear { vacancy: "market", charge_limit: 55 }]
+  with_tool(() => {
+    expect run_on(stays, file, "--household Kim", years) == CommandResult { stdout: printed }
   })
 }

@@ -3,7 +3,10 @@ import random
 import server/scenarios { CommandResult, run_command, write_file }
 import /src/main { example_payments, with_tool }
 import /src/samples
-import ./helpers { RuleYear, amount_lines, raised_to, run_on, summary_rows, total_lines, vouched }
+import ./helpers {
+  RuleYear, amount_lines, raised_to, rule_years, run_files, run_on, summary_rows, total_lines,
+  vouched,
+}
 
 fn refused_spelling(
   kind: Str,
@@ -146,5 +149,39 @@ test "a name can't run as a formula in the summary" with scenarios {
   with_tool(() => {
     write_file("payments", example_payments.replace("Lee", `"=Lee, Ann"`))
     expect run_command("--summary rules payments papers").stdout.contains(`1A,"'=Lee, Ann",`)
+  })
+}
+
+test "names from a spreadsheet's export are printed by first payment, and then by date"
+    with scenarios {
+  stays = "\u{feff}paid,until,from,household,apartment\r\n"
+    + "1100,2021-12,2021-01,=Kim,2B\r\n\r\n"
+    + "1010,2020-12,2020-01,\"Lee, Ann\",1A\r\n"
+    + "1000,2020-12,2020-01,Muñoz,2B"
+  file = samples.papers_header + vouched(["1A", "2B"])
+  with_tool(() => {
+    result = run_files(rule_years([RuleYear { charge_limit: 55 }; 2]), stays, file, "--summary")
+    expect result.exit_code == 0
+      and result.stdout.lines()[1..] == [
+        "2B,Muñoz,2020-01,2020-12,0.00,0.00,,,0",
+        `2B,"'=Kim","2021-01","2021-12","0.00","1200.00",`
+          + `"the lease that began in 2021-01","1200.00","0"`,
+        `1A,"Lee, Ann",2020-01,2020-12,120.00,0.00,,,0`,
+      ]
+  })
+}
+
+test "the earliest second spelling is reported, even after an overlap" with scenarios {
+  stays = """
+    1A,Lee,2020-01,2020-06,1000
+    1A,Lee,2020-06,2020-12,1000
+    2B,Kim,2020-01,2020-12,1000
+    3C,Roy,2020-01,2020-12,1000
+    3C,ROY,2021-01,2021-12,1100
+    2b,Kim,2021-01,2021-12,1100
+    """
+
+  with_tool(() => {
+    expect run_on(stays, vouched(["1A"])) == refused_spelling("household", 6, "ROY", 5, "Roy")
   })
 }
