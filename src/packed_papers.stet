@@ -349,7 +349,7 @@ fn Packer.add_rows(edit self, piece: Piece, start: Size, end: Size, context: Con
 }
 
 fn Packer.add_row(edit self, row: Row, context: Context) {
-  paper = row.read(context.rules, 0)
+  paper = row.read(context.rules)
   @turn_to(row.apartment, context.paid)
   each_record(paper, context.deadlines, record => @add(record.tag, record.month, record.amount))
 }

@@ -279,7 +279,7 @@ fn Packer.new(local_rules: Rules) -> Packer {
 // Has the library read the rows from `start` up to `end`.
 fn Packer.add_rows(edit self, piece: Piece, start: Size, end: Size, local_rules: Rules) {
   piece.each_row<Row>(start, end, row => {
-    payment = row.read(local_rules, 0)
+    payment = row.read(local_rules)
     @add(row.apartment, row.household, payment.months, payment.paid else no_limit)
   })
 }

@@ -9,7 +9,7 @@ import ./money { Amount, Cents }
 import ./packed_payments { Payments }
 import ./rules { Month, Rules, Span }
 import ./served { Served }
-import ./sheet { Mistake }
+import ./sheet { BadRow, Mistake }
 
 pub type Content =
   | base(rent: Cents?)  // A registration or an order that fixes the rent.
@@ -19,7 +19,7 @@ pub type Content =
   | statement(end: Month)                // No other notice or lease took effect before `end`.
 
 // `month` is when the paper takes effect.
-pub data Paper { month: Month, content: Content, line: Int }
+pub data Paper { month: Month, content: Content }
 
 pub type Kind = base | notice | lease | charge | statement
 
@@ -34,18 +34,20 @@ pub data Row {
 
 pub Row is csv.Csv
 
+data Entry { paper: Paper, line: Int }
+
 // Returns each apartment's papers, in order of month.
 pub fn parse(text: Str, local_rules: Rules, paid: Payments) -> List<List<Paper>> {
   apartments = paid.apartment_names()
   var positions = Map<Str, Size>()
   for position, apartment in apartments { positions[apartment] = position }
 
-  groups = sheet.grouped<Row, Paper>(text, (take row, line) => {
-    paper = row.read(local_rules, line)
-    (row.apartment, paper)
+  groups = sheet.grouped<Row, Entry>(text, (take row, line) => {
+    paper = row.read(local_rules)
+    (row.apartment, Entry { paper, line })
   })
 
-  var files = List.filled(apartments.size, List<Paper>())
+  var files = List.filled(apartments.size, List<Entry>())
   for name, file in take groups {
     // Skipping a paper whose apartment is misspelled could make a lawful rent look like an
     // overcharge.
@@ -55,7 +57,7 @@ pub fn parse(text: Str, local_rules: Rules, paid: Payments) -> List<List<Paper>>
   }
 
   files.parallel_each((apartment, edit file) => {
-    file.sort_by(paper => paper.month)
+    file.sort_by(entry => entry.paper.month)
     refuse_conflicts(file)
 
     var stays = List<Span>()
@@ -63,20 +65,18 @@ pub fn parse(text: Str, local_rules: Rules, paid: Payments) -> List<List<Paper>>
     refuse_renewals(file, stays)
   })
 
-  files
+  files.map(file => file.map(entry => entry.paper))
 }
 
-pub fn Row.read(self, local_rules: Rules, line: Int) -> Paper {
+pub fn Row.read(self, local_rules: Rules) -> Paper {
   if @misplaced_column() is some(column) {
-    fail Mistake { line, message: "{column} has to be blank for a {@paper.name}" }
+    fail BadRow { message: "{column} has to be blank for a {@paper.name}" }
   }
 
-  if @until is some(until) and until < @from {
-    fail Mistake { line, message: "until is before from" }
-  }
+  if @until is some(until) and until < @from { fail BadRow { message: "until is before from" } }
 
   // A charge or a statement may run on past the last rule year.
-  month = local_rules.locate(@from, line)
+  month = local_rules.locate(@from)
   end: Month? = @until.map(until => month + @from.months_until(until) + 1)
   amount = @amount.map(money.cents)
   content: Content = match @paper {
@@ -84,10 +84,10 @@ pub fn Row.read(self, local_rules: Rules, line: Int) -> Paper {
     :notice => :notice(amount, @served)
     :lease => :lease(amount)
     :charge => :charge(amount, end)
-    :statement => :statement(end else fail Mistake { line, message: "a statement needs an until" })
+    :statement => :statement(end else fail BadRow { message: "a statement needs an until" })
   }
 
-  Paper { month, content, line }
+  Paper { month, content }
 }
 
 fn Row.misplaced_column(self) -> Text? {
@@ -99,8 +99,8 @@ fn Row.misplaced_column(self) -> Text? {
 
 // An apartment has at most one base rent and one lease in a month, and no charge twice. The papers
 // are in order of month, and then of line.
-fn refuse_conflicts(file: [Paper]) {
-  for same_month in file.chunks_by(paper => paper.month) {
+fn refuse_conflicts(file: [Entry]) {
+  for same_month in file.chunks_by(entry => entry.paper.month) {
     refuse_second(same_month, "base", content => content is :base(_))
     refuse_second(same_month, "lease", content => content is :lease(_))
     refuse_doubled_charge(same_month)
@@ -108,40 +108,40 @@ fn refuse_conflicts(file: [Paper]) {
 }
 
 // Charges add up, so one that's entered twice would hide an overcharge.
-fn refuse_doubled_charge(same_month: [Paper]) {
+fn refuse_doubled_charge(same_month: [Entry]) {
   var lines = Map<(Cents?, Month?), Int>()
-  for paper in same_month {
-    :charge(amount, end) = paper.content else continue
+  for entry in same_month {
+    :charge(amount, end) = entry.paper.content else continue
     if lines.get((amount, end)) is some(line) {
       fail Mistake {
-        line: paper.line,
+        line: entry.line,
         message: "line {line} already has this charge: "
           + "enter two real charges like these as one row with their sum",
       }
     }
 
-    lines[(amount, end)] = paper.line
+    lines[(amount, end)] = entry.line
   }
 }
 
-fn refuse_second(papers: [Paper], kind: Str, is_of_kind: fn(Content) -> Bool) {
+fn refuse_second(same_month: [Entry], kind: Str, is_of_kind: fn(Content) -> Bool) {
   var first_line: Int? = none
-  for paper in papers {
-    if not is_of_kind(paper.content) { continue }
+  for entry in same_month {
+    if not is_of_kind(entry.paper.content) { continue }
     if first_line is some(line) {
-      fail Mistake { line: paper.line, message: "line {line} already has this month's {kind}" }
+      fail Mistake { line: entry.line, message: "line {line} already has this month's {kind}" }
     }
 
-    first_line = paper.line
+    first_line = entry.line
   }
 }
 
 // A lease earns the vacancy increase, which would hide an overcharge if nobody moved in.
-fn refuse_renewals(file: [Paper], stays: [Span]) {
-  for paper in file {
-    if paper.content is :lease(_) and is_mid_stay(stays, paper.month) {
+fn refuse_renewals(file: [Entry], stays: [Span]) {
+  for entry in file {
+    if entry.paper.content is :lease(_) and is_mid_stay(stays, entry.paper.month) {
       fail Mistake {
-        line: paper.line,
+        line: entry.line,
         message: "this lease begins during a household's stay: enter a renewal as a notice. "
           + "A new tenancy needs a new household name",
       }

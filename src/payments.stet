@@ -8,7 +8,7 @@ import time { YearMonth }
 import ./money { Amount, Cents }
 import ./naming
 import ./rules { Rules, Span }
-import ./sheet { Mistake }
+import ./sheet { BadRow, Mistake }
 
 // `paid` is for each of the months, and is none if nobody knows it.
 pub data Payment { months: Span, paid: Cents? }
@@ -29,13 +29,9 @@ pub fn is_name(text: Str) -> Bool {
   not text.is_empty() and not text.chars.any(c => c.is_unsafe_to_print())
 }
 
-pub fn Row.read(self, local_rules: Rules, line: Int) -> Payment {
-  if @until < @from { fail Mistake { line, message: "until is before from" } }
-  months = Span {
-    start: local_rules.locate(@from, line),
-    end: local_rules.locate(@until, line) + 1,
-  }
-
+pub fn Row.read(self, local_rules: Rules) -> Payment {
+  if @until < @from { fail BadRow { message: "until is before from" } }
+  months = Span { start: local_rules.locate(@from), end: local_rules.locate(@until) + 1 }
   Payment { months, paid: @paid.map(money.cents) }
 }
 
@@ -44,7 +40,7 @@ data Entry { household: Text, payment: Payment, line: Int }
 // Rows may come in any order. Apartments are returned in the order of their first rows.
 pub fn parse(text: Str, local_rules: Rules) -> List<Apartment> {
   entries = sheet.grouped<Row, Entry>(text, (take row, line) => {
-    payment = row.read(local_rules, line)
+    payment = row.read(local_rules)
     (row.apartment, Entry { household: row.household, payment, line })
   })
 

@@ -4,7 +4,7 @@ import csv
 import io
 import csv/split
 import ./scan
-import ./sheet { Mistake }
+import ./sheet { BadRow }
 
 // The quick readers don't keep lines, so they only say that something is wrong. The plain readers,
 // in payments.stet and papers.stet, can then say what. A file that's read from the disk is also
@@ -22,7 +22,7 @@ pub fn Piece.each_row<T: csv.Csv + Owned>(
   self,
   start: Size,
   end: Size,
-  handle: fn(take T) fails Mistake | Refused,
+  handle: fn(take T) fails BadRow | Refused,
 ) {
   text = @header + (@bytes[start..end].utf8() else fail Refused {})
   {

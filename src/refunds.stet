@@ -29,7 +29,7 @@ data Entry { household: Text, month: Month, amount: Cents, line: Int }
 // Rows may come in any order.
 pub fn parse(text: Str, local_rules: Rules, paid: Payments) -> Refunds {
   entries = sheet.grouped<Row, Entry>(text, (take row, line) => {
-    (month, amount) = (local_rules.locate(row.month, line), money.cents(row.amount))
+    (month, amount) = (local_rules.locate(row.month), money.cents(row.amount))
     (row.apartment, Entry { household: row.household, month, amount, line })
   })
 

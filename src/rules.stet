@@ -3,7 +3,7 @@ import csv
 import time { YearMonth }
 import ./estimate { Caps }
 import ./money { Amount, Percent, Rate }
-import ./sheet { Mistake }
+import ./sheet { BadRow, Mistake }
 
 // Counts from the first month of the first rule year.
 pub type Month = Size
@@ -33,30 +33,30 @@ Row is csv.Csv
 
 pub fn parse(text: Str) -> Rules {
   var first_month: YearMonth? = none, years = List<Year>()
-  sheet.each_row<Row>(text, (row, line) => {
+  sheet.each_row<Row>(text, (row, _) => {
     first = first_month else row.starts
     if first.months_until(row.starts) != 12 * years.size {
-      fail Mistake { line, message: "a rule year has to start 12 months after the one above it" }
+      fail BadRow { message: "a rule year has to start 12 months after the one above it" }
     }
 
     if row.starts.plus_months(11) is none {
-      fail Mistake { line, message: "a rule year has to end by 9999-12" }
+      fail BadRow { message: "a rule year has to end by 9999-12" }
     }
 
     first_month = first
-    years.push(row.year(line))
+    years.push(row.year())
   })
 
   Rules { first_month: first_month else fail Mistake { line: 1, message: "no rule years" }, years }
 }
 
-fn Row.year(self, line: Int) -> Year {
+fn Row.year(self) -> Year {
   has_market_leases = @vacancy_percent == "market"
   vacancy: Rate = if has_market_leases {
     0
   } else {
     money.parse_percent(@vacancy_percent).map(money.rate)
-      else fail Mistake { line, message: "vacancy_percent: expected 0 to 100, or market" }
+      else fail BadRow { message: "vacancy_percent: expected 0 to 100, or market" }
   }
 
   caps = Caps {
@@ -82,7 +82,7 @@ pub fn Rules.name(self, month: Month) -> YearMonth {
   @first_month.plus_months(month) else panic("every rule year ends by 9999-12")
 }
 
-// Finds a month that was entered on this line of a file.
-pub fn Rules.locate(self, name: YearMonth, line: Int) -> Month {
-  @month(name) else fail Mistake { line, message: "the rules don't cover {name}" }
+// Finds a month that was entered in a row of a file.
+pub fn Rules.locate(self, name: YearMonth) -> Month {
+  @month(name) else fail BadRow { message: "the rules don't cover {name}" }
 }

@@ -5,13 +5,16 @@ import csv/split
 
 pub data Mistake { line: Int, message: Text }
 
+// A mistake that one row shows by itself. It's for the reader to say where the row is.
+pub data BadRow { message: Text }
+
 pub const record_options = csv.RecordOptions { trim_cells: true }
 
 // Columns are found by name, so a union can keep others beside them, such as notes.
 // `handle` gets each row and its line, as if `text` began on `first_line`.
 pub fn each_row<T: csv.Csv + Owned>(
   text: Str,
-  handle: fn(take T, Int) fails Mistake,
+  handle: fn(take T, Int) fails BadRow,
   first_line: Int = 1,
 ) {
   offset = first_line - 1
@@ -19,7 +22,9 @@ pub fn each_row<T: csv.Csv + Owned>(
     check_header<T>(text)
     var reader = csv.named_reader(text, ',')
     while reader.next() {
-      handle(reader.decode<T>(record_options), reader.line + offset)
+      row = reader.decode<T>(record_options)
+      line = reader.line + offset
+      handle(row, line) catch bad { fail Mistake { line, message: bad.message } }
     }
   } catch e {
     fail match e {
@@ -43,7 +48,7 @@ pub fn check_header<T: csv.Csv + Owned>(text: Str) {
 // The keys, and each key's items, are in the order of the file, and the first mistake is reported.
 pub fn grouped<T: csv.Csv + Owned, U: Owned>(
   text: Str,
-  convert: pure fn(take T, Int) -> (Text, U) fails Mistake,
+  convert: pure fn(take T, Int) -> (Text, U) fails BadRow,
   piece_bytes: Size = 1 << 20,
 ) -> Map<Text, List<U>> {
   require piece_bytes > 0
