@@ -14,7 +14,7 @@ import ./scan { Batch, ColumnNumber, RowCount, batch_size }
 import ./served { Served }
 import ./shelves { Number, Shelves }
 import ./spelling { spells_month }
-import ./tape { Format, Record, Run, Tag, Tape }
+import ./tape { Format, Record, Records, Run, Tag, Tape }
 
 // A tag is a Heading, or one of these. A charge's end comes just before it, as an amount.
 const charge = Heading.all.size
@@ -32,19 +32,23 @@ pub inline fn Papers.each(
   visit: fn(Heading, Month, Cents),
   visit_charge: fn(Charge),
 ) {
-  run = @shelves.runs[apartment]
-  var end: Cents = no_limit
-  for record in @shelves.tape_of(run).records(run) {
+  each_paper(@shelves.records(@shelves.runs[apartment]), (record, end) => {
     if record.tag < charge {
-      visit(Heading.all[record.tag], record.month, record.amount)
-    } else if record.tag == charge_end {
-      end = record.amount
-    } else {
-      amount: Cents? = if record.amount == no_limit { none } else { record.amount }
-      visit_charge(
-        Charge(record.month, amount, if end == no_limit { none } else { Int(end) }, local_rules)
-      )
+      return visit(Heading.all[record.tag], record.month, record.amount)
     }
+
+    amount: Cents? = if record.amount == no_limit { none } else { record.amount }
+    visit_charge(
+      Charge(record.month, amount, if end == no_limit { none } else { Int(end) }, local_rules)
+    )
+  })
+}
+
+// Reads back what `Packer.add` was given: each paper's record, and its end if it's a charge.
+inline fn each_paper(records: Records, visit: fn(Record, Cents)) {
+  var end: Cents = no_limit
+  for record in records {
+    if record.tag == charge_end { end = record.amount } else { visit(record, end) }
   }
 }
 
@@ -53,48 +57,30 @@ pub fn read(source: Source, local_rules: Rules, paid: Payments) -> Papers {
   var all = source.fold(
     Shelves(paid.apartment_count()),
     piece => read_piece(piece, context),
-    (edit total, take part) => {
-      Part { tape, runs, apartments } = take part
-      tape_number = total.add_tape(tape)
-      for at, run in runs {
-        total.add_run(apartments[at], Run { ..run, tape: tape_number })
-      }
-    },
+    (edit total, take part) => shelve(edit total, part),
   )
 
   all.gather((shelves, runs) => joined(shelves, runs, local_rules))
   held = Papers { shelves: all }
-  held.check(paid)
+  held.refuse_renewals(paid)
   held
 }
 
 // How many apartments one core checks at a time.
 const check_size = 1024
 
-// Refuses a lease in the middle of a stay, and a charge that's there twice. This waits until each
-// apartment's rows are together, since they may be anywhere in the file.
-fn Papers.check(self, paid: Payments) {
+// Refuses a lease in the middle of a stay. This waits until each apartment's rows are together, so
+// that its stays are listed just once, however its rows are scattered.
+fn Papers.refuse_renewals(self, paid: Payments) {
   count = paid.apartment_count()
   parallel.each_index(count.ceil_div(check_size), job => {
-    var stays = List<Span>(), own_charges = List<(Month, Cents, Cents)>()
+    var stays = List<Span>()
     for apartment in job * check_size..min((job + 1) * check_size, count) {
       paid.list_stays(apartment, edit stays)
-      own_charges.clear()
-      run = @shelves.runs[apartment]
-      var end: Cents = no_limit
-      for record in @shelves.tape_of(run).records(run) {
-        if record.tag == Int(Heading.lease) {
-          if papers.is_mid_stay(stays, record.month) { fail Refused {} }
-        } else if record.tag == charge_end {
-          end = record.amount
-        } else if record.tag == charge {
-          own_charges.push((record.month, end, record.amount))
+      for record in @shelves.records(@shelves.runs[apartment]) {
+        if record.tag == Int(Heading.lease) and papers.is_mid_stay(stays, record.month) {
+          fail Refused {}
         }
-      }
-
-      own_charges.sort()
-      for at in 1..own_charges.size {
-        if own_charges[at] == own_charges[at - 1] { fail Refused {} }
       }
     }
   })
@@ -103,19 +89,28 @@ fn Papers.check(self, paid: Payments) {
 // Packs what the plain reader found for each apartment, which it has already checked.
 pub fn pack(files: [List<Paper>], local_rules: Rules) -> Papers {
   deadlines = Deadlines(local_rules)
-  var all = Shelves(files.size), tape = Tape(local_rules)
-  for apartment, file in files {
-    if file.is_empty() { continue }
-    start = u32(tape.words.size)
-    for paper in file {
-      each_record(paper, deadlines, record => tape.add(record.tag, record.month, record.amount))
+  var all = Shelves(files.size), packer = Packer(local_rules)
+  {
+    for apartment, file in files {
+      if file.is_empty() { continue }
+      packer.begin_run(u32(apartment))
+      for paper in file { packer.add_paper(paper, deadlines) }
     }
 
-    all.add_run(u32(apartment), Run { start, end: u32(tape.words.size) })
+    shelve(edit all, packer.into_part())
+  } catch _ {
+    panic("no paper is there twice")
   }
 
-  _ = all.add_tape(tape)
   Papers { shelves: all }
+}
+
+fn shelve(edit all: Shelves, take part: Part) {
+  Part { tape, runs, apartments } = take part
+  tape_number = all.add_tape(tape)
+  for at, run in runs {
+    all.add_run(apartments[at], Run { ..run, tape: tape_number })
+  }
 }
 
 // What one piece holds. `apartments` has each run's.
@@ -327,20 +322,25 @@ inline fn Packer.add_break(
     @turn_to(cells.name(batch, row, apartment_column) else return false, paid)
   }
 
-  (tag, month) = (Int(rows.tags[row]), Int(rows.months[row]))
-  if tag == charge { @add(charge_end, month, rows.ends[row]) }
-  @add(tag, month, rows.amounts[row])
+  record = Record {
+    tag: Int(rows.tags[row]),
+    month: Int(rows.months[row]),
+    amount: rows.amounts[row],
+  }
+
+  @add(record, rows.ends[row])
   true
 }
 
-// For each month and tag, `last_runs` has how many runs there were when it last had a record.
-type Packer { part: Part, last_runs: List<u32> }
+// No two of an apartment's papers may have the same key. That's the month and the tag of a base
+// rent or a lease, and those with the end and the amount of a charge. Other papers have none.
+type Key = (Month, Tag, Cents, Cents)
+
+// `keys` has those of the latest run.
+type Packer { part: Part, keys: List<Key> = [] }
 
 fn Packer.new(local_rules: Rules) -> Packer {
-  Packer {
-    part: Part { tape: Tape(local_rules), runs: [], apartments: [] },
-    last_runs: List.filled(8 * local_rules.month_count(), 0),
-  }
+  Packer { part: Part { tape: Tape(local_rules), runs: [], apartments: [] } }
 }
 
 // Has the library read the rows from `start` up to `end`.
@@ -351,15 +351,12 @@ fn Packer.add_rows(edit self, piece: Piece, start: Size, end: Size, context: Con
 fn Packer.add_row(edit self, row: Row, context: Context) {
   paper = row.read(context.rules)
   @turn_to(row.apartment, context.paid)
-  each_record(paper, context.deadlines, record => @add(record.tag, record.month, record.amount))
+  @add_paper(paper, context.deadlines)
 }
 
-inline fn each_record<E>(paper: Paper, deadlines: Deadlines, visit: fn(Record) fails E) {
-  if paper.content is :charge(_, end) {
-    visit(Record { tag: charge_end, month: paper.month, amount: u32(end else no_limit) })
-  }
-
-  visit(record_of(paper, deadlines))
+inline fn Packer.add_paper(edit self, paper: Paper, deadlines: Deadlines) {
+  end = if paper.content is :charge(_, some(month)) { u32(month) } else { no_limit }
+  @add(record_of(paper, deadlines), end)
 }
 
 fn record_of(paper: Paper, deadlines: Deadlines) -> Record {
@@ -398,21 +395,38 @@ fn Packer.turn_to(edit self, name: [u8], paid: Payments) {
 }
 
 fn Packer.begin_run(edit self, apartment: Number) {
+  @refuse_repeats()
   start = u32(@part.tape.words.size)
   if edit @part.runs.last() is some(last) { last.end = start }
   @part.runs.push(Run { start, end: start })
   @part.apartments.push(apartment)
 }
 
-// An apartment has at most one base rent and one lease in a month.
-inline fn Packer.add(edit self, tag: Tag, month: Month, amount: Cents) {
-  run = u32(@part.runs.size)
-  is_repeated = replace(edit @last_runs[8 * month + tag], run) == run
-  if is_repeated & ((tag == Int(Heading.base)) | (tag == Int(Heading.lease))) { fail Refused {} }
+// `end` only counts for a charge. Every paper that has a key has to come through here.
+inline fn Packer.add(edit self, record: Record, end: Cents) {
+  Record { tag, month, amount } = record
+  if tag == charge {
+    @keys.push((month, tag, end, amount))
+    @part.tape.add(charge_end, month, end)
+  } else if (tag == Int(Heading.base)) | (tag == Int(Heading.lease)) {
+    @keys.push((month, tag, 0, 0))
+  }
+
   @part.tape.add(tag, month, amount)
 }
 
+// Refuses a paper that's twice in the run that has just ended.
+inline fn Packer.refuse_repeats(edit self) {
+  @keys.sort()
+  for at in 1..@keys.size {
+    if @keys[at] == @keys[at - 1] { fail Refused {} }
+  }
+
+  @keys.clear()
+}
+
 fn Packer.into_part(take self) -> Part {
+  @refuse_repeats()
   var part = take @part
   if edit part.runs.last() is some(last) { last.end = u32(part.tape.words.size) }
   part.tape.finish()
@@ -424,9 +438,7 @@ fn joined(shelves: Shelves, runs: [Run], local_rules: Rules) -> Tape {
   var packer = Packer(local_rules)
   packer.begin_run(0)
   for run in runs {
-    for record in shelves.tape_of(run).records(run) {
-      packer.add(record.tag, record.month, record.amount)
-    }
+    each_paper(shelves.records(run), (record, end) => packer.add(record, end))
   }
 
   packer.into_part().tape

@@ -175,6 +175,21 @@ test "both readers refuse a second charge with the same details, and no other" {
   }
 }
 
+test "both readers refuse a month's second base rent or lease, and no other paper of that month" {
+  papers_of_a_month = [
+    "base,2020-02,,9,", "lease,2020-02,,9,", "notice,2020-02,,9,", "charge,2020-02,,8,",
+  ]
+  between = each("", "{names[1]},base,2020-02,,9,\n", "{names[0]},base,2020-03,,9,\n")
+  (amount, piece_bytes) = (each("9", "", " 7 "), each(1, 600))
+  for first in papers_of_a_month {
+    for kind in ["base", "lease", "notice", "charge"] {
+      text = "{papers_header}{names[0]},{first}\n{between}{names[0]},{kind},2020-02,,{amount},\n"
+      expect (read_plainly(text) is none) == (kind is "base" | "lease" and first.starts_with(kind))
+      expect read_quickly(text, piece_bytes) == read_plainly(text)
+    }
+  }
+}
+
 test "what the plain reader found is the same once it's packed" (seed: u64) {
   var rng = random.new(seed)
   text = papers_header + any_rows(edit rng).join("")

@@ -22,8 +22,7 @@ pub fn Payments.apartment_count(self) -> Size { @shelves.runs.size }
 
 // The apartment's name comes first, and then each household's.
 pub inline fn Payments.names(self, apartment: Size) -> Names {
-  run = @shelves.runs[apartment]
-  @shelves.tape_of(run).names_of(run)
+  @shelves.names(@shelves.runs[apartment])
 }
 
 pub inline fn Payments.name(self, apartment: Size) -> [u8] {
@@ -58,7 +57,7 @@ pub inline fn Payments.prefetch(self, apartment: Size) { @shelves.prefetch(apart
 pub inline fn Payments.each(self, apartment: Size, visit: fn(Month, Cents), visit_stay: fn(Span)) {
   run = @shelves.runs[apartment]
   var month: Month = 0, stay = Span { start: 0, end: 0 }
-  for record in @shelves.tape_of(run).records(run) {
+  for record in @shelves.records(run) {
     visit(month, record.amount)
     if record.tag == first_paid_until {
       if stay.end > 0 { visit_stay(stay) }
@@ -113,7 +112,7 @@ fn Payments.add(edit self, take part: Part) {
   for at, own in runs {
     run = Run { ..own, tape: tape_number }
     known = @directory.find(hashes[at], number => {
-      var names = @shelves.tape_of(run).names_of(run)
+      var names = @shelves.names(run)
       is_same_name(@name(Int(number)), names.next_name().bytes())
     })
 
@@ -351,9 +350,9 @@ data Entry { household: [u8], months: Span, paid: Cents }
 fn joined(shelves: Shelves, runs: [Run], local_rules: Rules) -> Tape {
   var entries = List<Entry>(), apartment: [u8] = []
   for run in runs {
-    var names = shelves.tape_of(run).names_of(run), household: [u8] = [], start: Month = 0
+    var names = shelves.names(run), household: [u8] = [], start: Month = 0
     apartment = names.next_name().bytes()
-    for record in shelves.tape_of(run).records(run) {
+    for record in shelves.records(run) {
       if record.tag == first_paid_until { household = names.next_name().bytes() }
       if record.tag != no_row_until {
         months = Span { start, end: record.month }

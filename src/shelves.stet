@@ -1,6 +1,6 @@
 // The tapes from one file, and where each apartment's rows are on them.
 import parallel
-import ./tape { Run, Tape }
+import ./tape { Names, Records, Run, Tape }
 
 // An apartment's number is its place in the order of first payments.
 pub type Number = u32
@@ -19,7 +19,11 @@ pub fn Shelves.new(apartment_count: Size) -> Shelves {
   Shelves { runs: List.filled(apartment_count, Run { start: 0, end: 0 }) }
 }
 
-pub inline fn Shelves.tape_of(self, run: Run) -> read Tape { @tapes[Int(run.tape)] }
+inline fn Shelves.tape_of(self, run: Run) -> read Tape { @tapes[Int(run.tape)] }
+
+pub inline fn Shelves.records(self, run: Run) -> Records { @tape_of(run).records(run) }
+
+pub inline fn Shelves.names(self, run: Run) -> Names { @tape_of(run).names_of(run) }
 
 pub inline fn Shelves.prefetch(self, apartment: Size) {
   if @runs.get(apartment) is some(run) { @tape_of(run).prefetch(run) }
