@@ -7,6 +7,7 @@ import ./evidence { Heading }
 import ./money { Cents, no_limit }
 import ./notices { Deadlines, Verdict, judge, number_of, verdict_on }
 import ./packed_payments { Payments }
+import ./packing { Part }
 import ./papers { Paper, Row }
 import ./pieces { Piece, Refused, Source }
 import ./rules { Month, Rules, Span }
@@ -105,40 +106,32 @@ pub fn pack(files: [List<Paper>], local_rules: Rules) -> Papers {
   Papers { shelves: all }
 }
 
-fn shelve(edit all: Shelves, take part: Part) {
-  Part { tape, runs, apartments } = take part
+// A run's owner is its apartment's number.
+fn shelve(edit all: Shelves, take part: Part<Number>) {
+  Part { tape, runs, owners: apartments } = take part
   tape_number = all.add_tape(tape)
   for at, run in runs {
     all.add_run(apartments[at], Run { ..run, tape: tape_number })
   }
 }
 
-// What one piece holds. `apartments` has each run's.
-data Part { tape: Tape, runs: List<Run>, apartments: List<Number> }
-
 data Context { rules: read Rules, paid: read Payments, deadlines: Deadlines }
 
-fn read_piece(piece: Piece, context: Context) -> Part {
-  if scanned(piece, context) is some(part) { return part }
-  var packer = Packer(context.rules)
-  packer.add_rows(piece, 0, piece.size, context)
-  packer.into_part()
-}
-
-// Returns none if the library has to read all of the piece.
-fn scanned(piece: Piece, context: Context) -> Part? {
-  (columns, count) =
-    try cells.find_columns(piece, ["apartment", "paper", "from", "until", "amount", "served"])
-  var packer = Packer(context.rules), rows = Rows {}
-  scan.each_batch(piece, count, batch => {
-    rows.read(batch, columns, context.rules)
-    rows.pack(batch, context.deadlines, packer.part.tape.format)
-    packer.add_batch(piece, batch, rows, columns[0], context)
-  }) catch _ {
-    return none
-  }
-
-  packer.into_part()
+fn read_piece(piece: Piece, context: Context) -> Part<Number> {
+  var rows = Rows {}
+  packing
+    .read_piece(
+      piece,
+      ["apartment", "paper", "from", "until", "amount", "served"],
+      Packer(context.rules),
+      (edit packer, batch, columns) => {
+        rows.read(batch, columns, context.rules)
+        rows.pack(batch, context.deadlines, packer.part.tape.format)
+        packer.add_batch(piece, batch, rows, columns[0], context)
+      },
+      (edit packer, start, end) => packer.add_rows(piece, start, end, context),
+    )
+    .into_part()
 }
 
 // A batch's rows. One that isn't plainly sound has an unusual tag. A break is any row that does
@@ -295,26 +288,26 @@ simd fn Packer.add_batch(
   apartment_column: ColumnNumber,
   context: Context,
 ) {
-  var breaks = [RowCount(0); batch_size + 1], at: Size = 0
-  count = cells.list_marked(batch, rows.breaks, edit breaks)
-  while at < count {
-    row = breaks[at]
-    at += 1
-    if rows.tags[row] != unusual and @add_break(batch, rows, row, apartment_column, context.paid) {
-      @part.tape.add_words(rows.words[row + 1..], breaks[at] - row - 1)
-    } else {
-      while at < count and rows.tags[breaks[at]] == unusual { at += 1 }
-      @add_rows(piece, batch.row_start(row), batch.row_start(breaks[at]), context)
-    }
-  }
+  packing.add_stretches(
+    edit self,
+    batch,
+    rows.breaks,
+    rows.tags,
+    (edit packer, row, next) => packer.add_stretch(
+      batch, rows, row, next, apartment_column, context.paid,
+    ),
+    (edit packer, start, end) => packer.add_rows(piece, start, end, context),
+  )
 }
 
-// Returns false, and adds nothing, if the apartment's name is unusual.
-inline fn Packer.add_break(
+// Adds a break, and the rows that follow it up to `next`. Returns false, and adds nothing, if the
+// apartment's name is unusual.
+inline fn Packer.add_stretch(
   edit self,
   batch: Batch,
   rows: Rows,
   row: RowCount,
+  next: RowCount,
   apartment_column: ColumnNumber,
   paid: Payments,
 ) -> Bool {
@@ -329,6 +322,7 @@ inline fn Packer.add_break(
   }
 
   @add(record, rows.ends[row])
+  @part.tape.add_words(rows.words[row + 1..], next - row - 1)
   true
 }
 
@@ -337,11 +331,9 @@ inline fn Packer.add_break(
 type Key = (Month, Tag, Cents, Cents)
 
 // `keys` has those of the latest run.
-type Packer { part: Part, keys: List<Key> = [] }
+type Packer { part: Part<Number>, keys: List<Key> = [] }
 
-fn Packer.new(local_rules: Rules) -> Packer {
-  Packer { part: Part { tape: Tape(local_rules), runs: [], apartments: [] } }
-}
+fn Packer.new(local_rules: Rules) -> Packer { Packer { part: Part(local_rules) } }
 
 // Has the library read the rows from `start` up to `end`.
 fn Packer.add_rows(edit self, piece: Piece, start: Size, end: Size, context: Context) {
@@ -383,7 +375,7 @@ fn record_of(paper: Paper, deadlines: Deadlines) -> Record {
 // Begins a run for this apartment, unless it has the latest. Both files often have the apartments
 // in the same order, so the next number is tried first.
 fn Packer.turn_to(edit self, name: [u8], paid: Payments) {
-  if @part.apartments.last() is some(latest) {
+  if @part.owners.last() is some(latest) {
     if Int(latest) + 1 < paid.apartment_count() and paid.name(Int(latest) + 1) == name {
       return @begin_run(latest + 1)
     }
@@ -396,10 +388,7 @@ fn Packer.turn_to(edit self, name: [u8], paid: Payments) {
 
 fn Packer.begin_run(edit self, apartment: Number) {
   @refuse_repeats()
-  start = u32(@part.tape.words.size)
-  if edit @part.runs.last() is some(last) { last.end = start }
-  @part.runs.push(Run { start, end: start })
-  @part.apartments.push(apartment)
+  @part.begin_run(apartment)
 }
 
 // `end` only counts for a charge. Every paper that has a key has to come through here.
@@ -425,12 +414,10 @@ inline fn Packer.refuse_repeats(edit self) {
   @keys.clear()
 }
 
-fn Packer.into_part(take self) -> Part {
+fn Packer.into_part(take self) -> Part<Number> {
   @refuse_repeats()
-  var part = take @part
-  if edit part.runs.last() is some(last) { last.end = u32(part.tape.words.size) }
-  part.tape.finish()
-  part
+  @part.finish()
+  take @part
 }
 
 // Packs one apartment's runs again as one, which checks them against each other.

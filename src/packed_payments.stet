@@ -4,6 +4,7 @@ import ./cells { Column, Value, blank, is_amount, unusual }
 import ./directory { Directory }
 import ./money { Cents, no_limit }
 import ./naming
+import ./packing { Part }
 import ./payments { Apartment, Row }
 import ./pieces { Piece, Refused, Source }
 import ./rules { Month, Rules, Span }
@@ -102,11 +103,9 @@ pub fn pack(apartments: [Apartment], local_rules: Rules) -> Payments {
   all
 }
 
-// What one piece holds. `hashes` has one for each run's apartment.
-data Part { tape: Tape, runs: List<Run>, hashes: List<u32> }
-
-fn Payments.add(edit self, take part: Part) {
-  Part { tape, runs, hashes } = take part
+// A run's owner is the hash of its apartment's name.
+fn Payments.add(edit self, take part: Part<u32>) {
+  Part { tape, runs, owners: hashes } = take part
   tape_number = @shelves.add_tape(tape)
   for hash in hashes { @directory.prefetch(hash) }
   for at, own in runs {
@@ -127,26 +126,20 @@ fn is_same_name(a: [u8], b: [u8]) -> Bool {
   false
 }
 
-fn read_piece(piece: Piece, local_rules: Rules) -> Part {
-  if scanned(piece, local_rules) is some(part) { return part }
-  var packer = Packer(local_rules)
-  packer.add_rows(piece, 0, piece.size, local_rules)
-  packer.into_part()
-}
-
-// Returns none if the library has to read all of the piece.
-fn scanned(piece: Piece, local_rules: Rules) -> Part? {
-  (columns, count) =
-    try cells.find_columns(piece, ["apartment", "household", "from", "until", "paid"])
-  var packer = Packer(local_rules), rows = Rows {}
-  scan.each_batch(piece, count, batch => {
-    rows.read(batch, columns, local_rules, packer.part.tape.format)
-    packer.add_batch(piece, batch, rows, columns, local_rules)
-  }) catch _ {
-    return none
-  }
-
-  packer.into_part()
+fn read_piece(piece: Piece, local_rules: Rules) -> Part<u32> {
+  var rows = Rows {}
+  packing
+    .read_piece(
+      piece,
+      ["apartment", "household", "from", "until", "paid"],
+      Packer(local_rules),
+      (edit packer, batch, columns) => {
+        rows.read(batch, columns, local_rules, packer.part.tape.format)
+        packer.add_batch(piece, batch, rows, columns, local_rules)
+      },
+      (edit packer, start, end) => packer.add_rows(piece, start, end, local_rules),
+    )
+    .into_part()
 }
 
 // A batch's rows. One that isn't plainly sound has an unusual amount. A break is any row that does
@@ -230,27 +223,24 @@ simd fn Packer.add_batch(
   columns: [ColumnNumber; 5],
   local_rules: Rules,
 ) {
-  var breaks = [RowCount(0); batch_size + 1], at: Size = 0
-  count = cells.list_marked(batch, rows.breaks, edit breaks)
-  while at < count {
-    row = breaks[at]
-    at += 1
-    if rows.amounts[row] != unusual and @add_break(batch, rows, row, columns) {
-      @part.tape.add_words(rows.words[row + 1..], breaks[at] - row - 1)
-      @end = Int(rows.ends[breaks[at] - 1])
-    } else {
-      while at < count and rows.amounts[breaks[at]] == unusual { at += 1 }
-      @add_rows(piece, batch.row_start(row), batch.row_start(breaks[at]), local_rules)
-    }
-  }
+  packing.add_stretches(
+    edit self,
+    batch,
+    rows.breaks,
+    rows.amounts,
+    (edit packer, row, next) => packer.add_stretch(batch, rows, row, next, columns),
+    (edit packer, start, end) => packer.add_rows(piece, start, end, local_rules),
+  )
 }
 
-// Returns false, and adds nothing, if one of the row's names is unusual.
-inline fn Packer.add_break(
+// Adds a break, and the rows that follow it up to `next`. Returns false, and adds nothing, if one
+// of the break's names is unusual.
+inline fn Packer.add_stretch(
   edit self,
   batch: Batch,
   rows: Rows,
   row: RowCount,
+  next: RowCount,
   columns: [ColumnNumber; 5],
 ) -> Bool {
   months = Span { start: Int(rows.starts[row]), end: Int(rows.ends[row]) }
@@ -260,6 +250,8 @@ inline fn Packer.add_break(
   }
 
   @add_to_run(household, months, rows.amounts[row])
+  @part.tape.add_words(rows.words[row + 1..], next - row - 1)
+  @end = Int(rows.ends[next - 1])
   true
 }
 
@@ -269,11 +261,9 @@ data Place { start: Size, end: Size, hash: u32 }
 // Begins a new run whenever a row doesn't follow on from the one before, so each run is in order.
 // `names` has the places of the latest run's, `marks` has a bit for each of its households' hashes,
 // and `end` is where its latest stay ends so far.
-type Packer { part: Part, names: List<Place> = [], marks: u64 = 0, end: Month = 0 }
+type Packer { part: Part<u32>, names: List<Place> = [], marks: u64 = 0, end: Month = 0 }
 
-fn Packer.new(local_rules: Rules) -> Packer {
-  Packer { part: Part { tape: Tape(local_rules), runs: [], hashes: [] } }
-}
+fn Packer.new(local_rules: Rules) -> Packer { Packer { part: Part(local_rules) } }
 
 // Has the library read the rows from `start` up to `end`.
 fn Packer.add_rows(edit self, piece: Piece, start: Size, end: Size, local_rules: Rules) {
@@ -327,21 +317,16 @@ inline fn Packer.add_name(edit self, name: [u8], hash: u32) {
 }
 
 fn Packer.begin_run(edit self, apartment: [u8]) {
-  start = u32(@part.tape.words.size)
-  if edit @part.runs.last() is some(last) { last.end = start }
-  @part.runs.push(Run { start, end: start, names: u32(@part.tape.names.size) })
   hash = directory.hash_of(apartment)
-  @part.hashes.push(hash)
+  @part.begin_run(hash)
   @names.clear()
   (@marks, @end) = (0, 0)
   @add_name(apartment, hash)
 }
 
-fn Packer.into_part(take self) -> Part {
-  var part = take @part
-  if edit part.runs.last() is some(last) { last.end = u32(part.tape.words.size) }
-  part.tape.finish()
-  part
+fn Packer.into_part(take self) -> Part<u32> {
+  @part.finish()
+  take @part
 }
 
 data Entry { household: [u8], months: Span, paid: Cents }
