@@ -1,6 +1,5 @@
 // Finds an apartment's number from its name. The names stay on their tapes, so this takes a fifth
 // of the memory that a Map would.
-import ./naming
 import ./shelves { Number }
 
 // Each slot has an apartment's number plus one, or 0. At most half of them are in use.
@@ -11,34 +10,8 @@ spec fn used_in(slots: [u32]) -> Int { slots.count(slot => slot != 0) }
 
 pub fn Directory.new() -> Directory { Directory { slots: List.filled(16, 0) } }
 
-// Two spellings of one name have the same hash, so that one finds the other. Making a key is slow,
-// and only a name with a no-break space needs it, since cells are already trimmed.
-pub fn hash_of(name: [u8]) -> u32 {
-  if naming.has_no_break_space(name) {
-    caseless_hash(naming.key_of(name))
-  } else {
-    caseless_hash(name)
-  }
-}
-
-inline fn caseless_hash(name: [u8]) -> u32 {
-  lower: u64 = 0x2020_2020_2020_2020  // The only bit in which a capital differs.
-  var hash = u64(name.size), at: Size = 0
-  while at + 8 < name.size {
-    hash = mixed(hash ^ (name.load_le64(at) | lower))
-    at += 8
-  }
-
-  u32(mixed(mixed(hash ^ (name[at..].load_le64_padded() | lower))) >> 32)
-}
-
-inline fn mixed(bits: u64) -> u64 {
-  odd: u64 = 0x9e37_79b9_7f4a_7c15
-  bits.mul_high(odd) ^ (bits *% odd)
-}
-
 // `is_named` says whether an apartment with the same hash has the name that's wanted.
-pub inline fn Directory.find<E>(self, hash: u32, is_named: fn(Number) -> Bool fails E) -> Number? {
+pub inline fn Directory.find(self, hash: u32, is_named: fn(Number) -> Bool) -> Number? {
   var slot = Int(hash) & (@slots.size - 1)
   for _ in 0..@slots.size {
     if @slots[slot] == 0 { break }

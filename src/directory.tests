@@ -1,5 +1,4 @@
-import random
-import ./samples
+import ./naming { hash_of }
 
 test "names are numbered as a Map would number them, even when hashes collide" (
   names: List<Text>,
@@ -13,10 +12,4 @@ test "names are numbered as a Map would number them, even when hashes collide" (
     next = model.size
     expect Int(found else directory.add(hash)) == model.get_or_insert(name, next)
   }
-}
-
-test "a name has the same hash however it's retyped" (text: Text, seed: u64) {
-  var rng = random.new(seed)
-  name = each(text.trim(), "120 Martin Luther King Blvd #4B")
-  expect hash_of(samples.retyped(edit rng, name)) == hash_of(name)
 }

@@ -48,7 +48,7 @@ pub inline fn Payments.list_stays(self, apartment: Size, edit stays: List<Span>)
 }
 
 pub fn Payments.find(self, name: [u8]) -> Number? {
-  @directory.find(directory.hash_of(name), number => @name(Int(number)) == name)
+  @directory.find(naming.hash_of(name), number => @name(Int(number)) == name)
 }
 
 pub inline fn Payments.prefetch(self, apartment: Size) { @shelves.prefetch(apartment) }
@@ -91,7 +91,7 @@ pub fn pack(apartments: [Apartment], local_rules: Rules) -> Payments {
   for apartment in apartments {
     packer.begin_run(apartment.name)
     for household in apartment.households {
-      packer.add_name(household.name, directory.hash_of(household.name))
+      packer.add_name(household.name, naming.hash_of(household.name))
       for at, payment in household.payments {
         packer.add_payment(at == 0, payment.months, payment.paid else no_limit)
       }
@@ -110,20 +110,18 @@ fn Payments.add(edit self, take part: Part<u32>) {
   for hash in hashes { @directory.prefetch(hash) }
   for at, own in runs {
     run = Run { ..own, tape: tape_number }
-    known = @directory.find(hashes[at], number => {
-      var names = @shelves.names(run)
-      is_same_name(@name(Int(number)), names.next_name().bytes())
-    })
-
+    var names = @shelves.names(run)
+    name = names.next_name().bytes()
+    known = @directory.find(hashes[at], number => @name(Int(number)) == name)
+    if known is none { @refuse_respelling(name, hashes[at]) }
     @shelves.add_run(known else @directory.add(hashes[at]), run)
   }
 }
 
-// Refuses two spellings of one name.
-fn is_same_name(a: [u8], b: [u8]) -> Bool {
-  if a == b { return true }
-  if naming.key_of(a) == naming.key_of(b) { fail Refused {} }
-  false
+// Refuses a new apartment if its name is only another spelling of an earlier one's.
+inline fn Payments.refuse_respelling(self, name: [u8], hash: u32) {
+  alike = @directory.find(hash, number => naming.are_alike(@name(Int(number)), name))
+  if alike is not none { fail Refused {} }
 }
 
 fn read_piece(piece: Piece, local_rules: Rules) -> Part<u32> {
@@ -283,11 +281,8 @@ inline fn Packer.turn_to(edit self, apartment: [u8], start: Month) {
 }
 
 inline fn Packer.add_to_run(edit self, household: [u8], months: Span, paid: Cents) {
-  hash = directory.hash_of(household)
-  mark = u64(1) << Int(hash % 64)
-  is_new = @marks & mark == 0 or not @is_latest(household, hash)
-  if is_new { @add_name(household, hash) }
-  @marks |= mark
+  is_new = not @is_latest(household)
+  if is_new { @add_household(household) }
   @add_payment(is_new, months, paid)
 }
 
@@ -297,12 +292,23 @@ inline fn Packer.add_payment(edit self, is_new: Bool, months: Span, paid: Cents)
   @end = months.end
 }
 
-// A household that's in the run but isn't the latest has come back, however the other rows fall.
-fn Packer.is_latest(self, household: [u8], hash: u32) -> Bool {
-  for at in reverse 1..@names.size {
-    if @names[at].hash != hash or not is_same_name(@name(at), household) { continue }
-    if at < @names.size - 1 { fail Refused {} }
-    return true
+inline fn Packer.is_latest(self, household: [u8]) -> Bool {
+  @names.size > 1 and @name(@names.size - 1) == household
+}
+
+// Refuses a name that the run already has, in any spelling. However the other rows fall, either
+// that household has come back, or it has two spellings.
+inline fn Packer.add_household(edit self, name: [u8]) {
+  hash = naming.hash_of(name)
+  mark = u64(1) << Int(hash % 64)
+  if @marks & mark != 0 and @has_household(name, hash) { fail Refused {} }
+  @marks |= mark
+  @add_name(name, hash)
+}
+
+fn Packer.has_household(self, name: [u8], hash: u32) -> Bool {
+  for at in 1..@names.size {
+    if @names[at].hash == hash and naming.are_alike(@name(at), name) { return true }
   }
 
   false
@@ -317,7 +323,7 @@ inline fn Packer.add_name(edit self, name: [u8], hash: u32) {
 }
 
 fn Packer.begin_run(edit self, apartment: [u8]) {
-  hash = directory.hash_of(apartment)
+  hash = naming.hash_of(apartment)
   @part.begin_run(hash)
   @names.clear()
   (@marks, @end) = (0, 0)
