@@ -20,10 +20,17 @@ import ./refunds { Refunds }
 import ./report
 import ./rules { Rules }
 import ./sheet
+import ./tape { Name }
 import ./terms { Terms }
 
 // How many apartments one core takes at a time.
 const job_size = 128
+
+// How many bytes a job sets aside for each apartment's ledgers, or for its CSV rows. They're
+// somewhat more than an apartment in bench/city.stet needs, so that a job's output seldom has to
+// move. It grows if it has to.
+const room_for_ledgers = 5000
+const room_for_rows = 640
 
 // Checks years of rent increases against the local rules, and prints each household's ledger.
 data Options {
@@ -53,9 +60,9 @@ Options is cli.Cli {
   refunds as "--refunds FILE"
 }
 
-fn Options.wants(self, apartment: [u8], household: [u8]) -> Bool {
-  (@apartment is not some(name) or name.bytes == apartment)
-    and (@household is not some(other) or other.bytes == household)
+fn Options.wants(self, apartment: Name, household: Name) -> Bool {
+  (@apartment is not some(name) or name.bytes == apartment.bytes())
+    and (@household is not some(other) or other.bytes == household.bytes())
 }
 
 // Returns the range of apartments that has all that's wanted, or none if a name matches nothing.
@@ -75,13 +82,16 @@ fn Options.range_in(self, paid: Payments) -> (Size, Size)? {
 
 fn Options.wants_any(self, paid: Payments, number: Size) -> Bool {
   var names = paid.names(number)
-  apartment = names.next_name().bytes()
+  apartment = names.next_name()
   for _ in 0..paid.household_count(number) {
-    if @wants(apartment, names.next_name().bytes()) { return true }
+    if @wants(apartment, names.next_name()) { return true }
   }
 
   false
 }
+
+// What's printed for each household.
+type Printout = ledgers | summary | claims(Filing)
 
 // The texts are messages for the user.
 type Failure =
@@ -119,16 +129,22 @@ fn read_large<T: Owned>(
   read(file, text => quickly(Source { contents: :text(text) }) catch _ { plainly(text) })
 }
 
-// Returns the terms too if there's a claim. The file is read only once, since it may be a pipe.
-fn read_rules(options: Options) -> (Rules, Terms?) {
-  name = options.claim_month else return (read(options.rules, rules.parse), none)
+// A claim's terms are in the same file, which is read only once, since it may be a pipe. Its
+// refunds have to wait for the payments.
+fn read_rules(options: Options) -> (Rules, Printout) {
+  name = options.claim_month
+    else return (
+      read(options.rules, rules.parse),
+      if options.summary { :summary } else { :ledgers },
+    )
+
   (local_rules, rows) = read(options.rules, text => (rules.parse(text), terms.parse(text)))
   month = local_rules.month(name) else fail Failure.no_rule_year(name)
-  (local_rules, Terms(rows, month))
+  (local_rules, :claims(Filing { terms: Terms(rows, month), refunds: Refunds() }))
 }
 
 fn run(options: Options) {
-  (local_rules, claim_terms) = read_rules(options)
+  var (local_rules, printout) = read_rules(options)
   paid = read_large(
     options.payments,
     source => packed_payments.read(source, local_rules),
@@ -141,73 +157,63 @@ fn run(options: Options) {
     text => packed_papers.pack(papers.parse(text, local_rules, paid), local_rules),
   )
 
-  repaid = if options.refunds is some(file) {
-    read(file, text => refunds.parse(text, local_rules, paid))
-  } else {
-    Refunds()
+  if edit printout is :claims(filing) and options.refunds is some(file) {
+    filing.refunds = read(file, text => refunds.parse(text, local_rules, paid))
   }
 
-  (start, end) = options.range_in(paid) else fail Failure.no_match
-  filing: Filing? = if claim_terms is some(given) {
-    Filing { terms: given, refunds: repaid }
-  } else {
-    none
-  }
-
+  (first, last) = options.range_in(paid) else fail Failure.no_match
   loaded = City { rules: local_rules, payments: paid, papers: held }
-  print(options, loaded, filing, start, end) catch e {
+  print(printout, options, loaded, first, last) catch e {
     if e.reason is :closed { fail Failure.closed }
     fail Failure.write_failed("the output is incomplete: {e.text()}")
   }
 }
 
-// Works on all cores, and writes each job's output while later jobs are worked out, since the
-// ledgers are larger than the input.
-fn print(options: Options, city: City, filing: Filing?, first: Size, last: Size) {
+// Prints for the households that are wanted, in the apartments from `first` up to `last`.
+fn print(printout: Printout, options: Options, city: City, first: Size, last: Size) {
   printer = report.Printer(city.rules)
-  if options.summary { io.write_stdout(report.summary_header) }
-  if filing is not none { io.write_stdout(report.claims_header) }
-  starts = List.filled_by((last - first).ceil_div(job_size), job => first + job * job_size)
+  match printout {
+    :ledgers => print_jobs(first, last, room_for_ledgers, (edit out, start, end) => {
+      ledger.each_ledger(city, start, end, each => {
+        if options.wants(each.apartment, each.household) { printer.add_ledger(edit out, each) }
+      })
+    })
+    :summary => {
+      io.write_stdout(report.summary_header)
+      print_jobs(first, last, room_for_rows, (edit out, start, end) => {
+        ledger.each_ledger(city, start, end, each => {
+          if options.wants(each.apartment, each.household) { printer.add_summary(edit out, each) }
+        })
+      })
+    }
+    :claims(filing) => {
+      io.write_stdout(report.claims_header)
+      print_jobs(first, last, room_for_rows, (edit out, start, end) => {
+        claims.each_claim(city, filing, start, end, (apartment, household, own) => {
+          if options.wants(apartment, household) {
+            printer.add_claim(edit out, apartment, household, own)
+          }
+        })
+      })
+    }
+  }
+}
+
+// Has `write` do a range of apartments at a time, on all cores. Each job's output is printed while
+// later jobs are worked out, since the ledgers are larger than the input.
+fn print_jobs(first: Size, last: Size, room: Size, write: concurrent fn(edit Output, Size, Size)) {
   cores.fold(
-    starts,
+    List.filled_by((last - first).ceil_div(job_size), job => first + job * job_size),
     :in_order,
     (),
     start => {
       end = min(start + job_size, last)
-      if filing is some(given) { return claim_rows(options, printer, city, given, start, end) }
-
-      var out = Output((end - start) * if options.summary { 640 } else { 5000 })
-      ledger.each_ledger(city, start, end, each => {
-        if not options.wants(each.apartment.bytes(), each.household.bytes()) { return }
-        if options.summary {
-          printer.add_summary(edit out, each)
-        } else {
-          printer.add_ledger(edit out, each)
-        }
-      })
-
+      var out = Output((end - start) * room)
+      write(edit out, start, end)
       out.into_bytes()
     },
     (edit _, take bytes) => io.write_stdout(bytes),
   )
-}
-
-fn claim_rows(
-  options: Options,
-  printer: report.Printer,
-  city: City,
-  filing: Filing,
-  start: Size,
-  end: Size,
-) -> List<u8> {
-  var out = Output((end - start) * 640)
-  claims.each_claim(city, filing, start, end, (apartment, household, own) => {
-    if options.wants(apartment.bytes(), household.bytes()) {
-      printer.add_claim(edit out, apartment, household, own)
-    }
-  })
-
-  out.into_bytes()
 }
 
 // Prints the message on standard error, with any control characters escaped, and returns the code.
