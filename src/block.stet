@@ -166,8 +166,34 @@ pub fn Block.new(local_rules: Rules, keeps_readings: Bool = false) -> Block {
   }
 }
 
+// Visits the apartments from `start` up to `end`, each with its lane of an advanced block and its
+// number.
+pub inline fn each_apartment(
+  city: City,
+  start: Size,
+  end: Size,
+  keeps_readings: Bool,
+  visit: fn(Block, Lane, Size),
+) {
+  var group = Block(city.rules, keeps_readings)
+  for first in start..end by lanes {
+    invariant group.is_loading(city.rules.years, 0)
+
+    count = min(end - first, lanes)
+    for lane in 0..count {
+      invariant group.is_loading(city.rules.years, lane)
+
+      group.load(lane, city, first + lane)
+    }
+
+    group.advance(city.rules)
+    for lane in 0..count { visit(group, lane, first + lane) }
+    group.clear()
+  }
+}
+
 // Makes way for other apartments, once these have been advanced.
-pub fn Block.clear(edit self) {
+fn Block.clear(edit self) {
   proved require @is_advanced(@folder(0).years)
   claim @is_loading((old self).folder(0).years, 0)
 
@@ -237,7 +263,7 @@ pub simd fn Block.load(edit self, lane: Lane, city: City, apartment: Size) {
 
 // Each year of each estimate starts where its last year ended, so every month gets the amounts that
 // its folder's whole history leads to.
-pub fn Block.advance(edit self, local_rules: Rules) {
+fn Block.advance(edit self, local_rules: Rules) {
   spec years = local_rules.years
   proved require @is_loading(years, lanes)
   claim @is_advanced(years) and @evidence.folders == (old self).evidence.folders

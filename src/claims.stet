@@ -45,29 +45,14 @@ pub simd fn each_claim(
   end: Size,
   visit: fn(Name, Name, Claim),
 ) {
-  var group = Block(city.rules, keeps_readings: true)
   var tried = List.filled(filing.terms.end.round_up(12), Overpaid {})
-  for first in start..end by lanes {
-    invariant group.is_loading(city.rules.years, 0)
-
-    count = min(end - first, lanes)
-    for lane in 0..count {
-      invariant group.is_loading(city.rules.years, lane)
-
-      group.load(lane, city, first + lane)
+  block.each_apartment(city, start, end, keeps_readings: true, (group, lane, number) => {
+    var names = city.payments.names(number)
+    apartment = names.next_name()
+    for own in claims_of(group, lane, number, city.rules.years, filing, edit tried) {
+      visit(apartment, names.next_name(), own)
     }
-
-    group.advance(city.rules)
-    for lane in 0..count {
-      var names = city.payments.names(first + lane)
-      apartment = names.next_name()
-      for own in claims_of(group, lane, first + lane, city.rules.years, filing, edit tried) {
-        visit(apartment, names.next_name(), own)
-      }
-    }
-
-    group.clear()
-  }
+  })
 }
 
 // Returns the claims of the apartment that's in this lane, in the order of its stays.

@@ -120,27 +120,13 @@ proof fn line_adds_up(folder: Folder, line: Line, end: Month) {
 
 // Visits the ledgers of the apartments from `start` up to `end`.
 pub simd fn each_ledger(city: City, start: Size, end: Size, visit: fn(Ledger)) {
-  var group = Block(city.rules), totals = List<Totals>()
-  for first in start..end by lanes {
-    invariant group.is_loading(city.rules.years, 0)
-
-    count = min(end - first, lanes)
-    for lane in 0..count {
-      invariant group.is_loading(city.rules.years, lane)
-
-      group.load(lane, city, first + lane)
+  var totals = List<Totals>()
+  block.each_apartment(city, start, end, keeps_readings: false, (group, lane, number) => {
+    group.totals(lane, city.rules, edit totals)
+    var names = city.payments.names(number)
+    apartment = names.next_name()
+    for own in totals {
+      visit(Ledger(apartment, names.next_name(), own, group, lane))
     }
-
-    group.advance(city.rules)
-    for lane in 0..count {
-      group.totals(lane, city.rules, edit totals)
-      var names = city.payments.names(first + lane)
-      apartment = names.next_name()
-      for own in totals {
-        visit(Ledger(apartment, names.next_name(), own, group, lane))
-      }
-    }
-
-    group.clear()
-  }
+  })
 }
