@@ -37,12 +37,7 @@ pub simd fn Printer.add_ledger(self, edit out: Output, ledger: Ledger) {
   add_name(edit out, ledger.household)
   out.add(" (amounts for each month)\n")
   out.add(headings)
-  var lacks_receipts = false
-  ledger.each_line(line => {
-    @add_line(edit out, line)
-    if line.paid is none { lacks_receipts = true }
-  })
-
+  ledger.each_line(line => @add_line(edit out, line))
   out.add("Definite overcharge in all: ")
   out.add_amount(ledger.totals.definite, '\n')
   out.add("Possible overcharge besides, depending on missing papers: ")
@@ -55,7 +50,7 @@ pub simd fn Printer.add_ledger(self, edit out: Output, ledger: Ledger) {
     out.add("\n")
   } else {
     out.add("No missing document would change these totals")
-    if lacks_receipts { out.add(", except receipts for the unknown months") }
+    if ledger.totals.unknown_months > 0 { out.add(", except receipts for the unknown months") }
     out.add(".\n\n")
   }
 }
@@ -135,7 +130,10 @@ pub simd fn Printer.add_summary(self, edit out: Output, ledger: Ledger) {
   out.add(",")
   add_name(edit out, ledger.household)
   out.add(",")
-  @add_totals(edit out, ledger)
+  out.add_word(@month_names[ledger.totals.stay.start] | u64(',') << 56, 8)
+  out.add_word(@month_names[ledger.totals.stay.end - 1] | u64(',') << 56, 8)
+  out.add_amount(ledger.totals.definite, ',')
+  out.add_amount(ledger.totals.possible, ',')
   if ledger.totals.lead is some(lead) {
     quotes = Int(lead.kind is :notice)  // Its wording has a comma.
     out.add_word(u64('"'), quotes)
@@ -150,32 +148,22 @@ pub simd fn Printer.add_summary(self, edit out: Output, ledger: Ledger) {
   out.add_count(ledger.totals.unknown_months, '\n')
 }
 
-// Adds the four cells that follow the names, each with a comma after it.
-inline fn Printer.add_totals(self, edit out: Output, ledger: Ledger) {
-  out.add_word(@month_names[ledger.totals.stay.start] | u64(',') << 56, 8)
-  out.add_word(@month_names[ledger.totals.stay.end - 1] | u64(',') << 56, 8)
-  out.add_amount(ledger.totals.definite, ',')
-  out.add_amount(ledger.totals.possible, ',')
-}
-
 // Has the library write the row, so that no name can run as a formula.
 fn Printer.add_guarded_summary(self, edit out: Output, ledger: Ledger) {
-  var totals = Output(64)
-  @add_totals(edit totals, ledger)
+  totals = ledger.totals
+  var row = begin_row(ledger.apartment, ledger.household)
+  for month in [totals.stay.start, totals.stay.end - 1] {
+    row.write_cell(text_of(@month_names[month].le_bytes()[..7]))
+  }
 
-  var row = csv.Writer.for_people(',', line_ending: :lf)
-  row.write_cell(text_of(ledger.apartment.bytes()))
-  row.write_cell(text_of(ledger.household.bytes()))
-  for cell in totals.into_bytes().split_n(',', 5)[..4] { row.write_cell(text_of(cell)) }
-  @end_row(edit row, ledger.totals.lead, ledger.totals.unknown_months)
+  for cents in [totals.definite, totals.possible] { row.write_cell(amount_text(cents)) }
+  @end_row(edit row, totals.lead, totals.unknown_months)
   out.add(row.take_text())
 }
 
 // Adds the household's row of the claims, which the library writes as it would the summary's.
 pub fn Printer.add_claim(self, edit out: Output, apartment: Name, household: Name, own: Claim) {
-  var row = csv.Writer.for_people(',', line_ending: :lf)
-  row.write_cell(text_of(apartment.bytes()))
-  row.write_cell(text_of(household.bytes()))
+  var row = begin_row(apartment, household)
   high = own.high
   for cents in [high.overcharged, high.refunded, high.out_of_time, high.interest, high.total()] {
     row.write_cell(amount_text(cents))
@@ -185,6 +173,14 @@ pub fn Printer.add_claim(self, edit out: Output, apartment: Name, household: Nam
   row.write_cell(high.can_wait.map(months => "{months}") else "")
   @end_row(edit row, own.lead, own.unknown_months)
   out.add(row.take_text())
+}
+
+// Writes the two cells that both kinds of row begin with.
+fn begin_row(apartment: Name, household: Name) -> csv.Writer {
+  var row = csv.Writer.for_people(',', line_ending: :lf)
+  row.write_cell(text_of(apartment.bytes()))
+  row.write_cell(text_of(household.bytes()))
+  row
 }
 
 // Writes the three cells that both kinds of row end with.
