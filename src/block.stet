@@ -9,7 +9,8 @@ import ./gaps {
   charge_keeps_rents, charge_settles_within, charge_stake, gap_count, high_with, low_with,
 }
 import ./history { estimate_after }
-import ./leads { Estimated, Lead, Search, Stay, are_stays, beats_gaps, ends_doubt }
+import ./leads { Lead, beats_gaps }
+import ./ledger_trials { Estimated, Search, Stay, are_stays, ends_doubt }
 import ./line_marks { mark_year, next_start, starts_line, with_bit }
 import ./money { excess, no_limit, plus }
 import ./rules { Month, Rules, Span, Year }
@@ -304,7 +305,7 @@ fn Block.advance(edit self, local_rules: Rules) {
     keep_totals(real, edit @overpaid[start..start + 12])
     count_unknown(start, @reading, edit @unknown, proof_only(folders))
     find_doubts(start, year.caps, @reading, edit real, proof_only(folders))
-    leads.advance(edit @searches, start, year.caps, @reading, real, proof_only(folders))
+    ledger_trials.advance(edit @searches, start, year.caps, @reading, real, proof_only(folders))
   }
 }
 

@@ -3,6 +3,7 @@
 import ./account { Account, Reckoning, has_totals }
 import ./block { Block, Overpaid }
 import ./charges { Charge }
+import ./claim_trials
 import ./evidence { Kind, Label, names }
 import ./folder { Folder }
 import ./gaps {
@@ -15,7 +16,6 @@ import ./owed { Case, are_trials, charge_has_trials, gap_has_trials, stake_is_in
 import ./rules { Month, Span, Year }
 import ./sweep { Lane, lanes }
 import ./terms { Terms }
-import ./trials
 
 // Whether the lead names a missing document, with just what it could settle of a claim.
 spec fn is_document(lead: Lead, case: Case) -> Bool {
@@ -118,13 +118,16 @@ pub fn find(
   }
 
   spec before = searches
-  labels = trials.labels_of(group, lane, tried.size / 12)
+  labels = claim_trials.labels_of(group, lane, tried.size / 12)
   for at, label in labels {
     invariant carry_on(searches, before, folder, terms)
     invariant every search in searches { search.beats(at, []) }
-    invariant at % lanes == 0 or trials.are_tried(tried, folder, :gaps(u32(at - at % lanes)))
+    invariant at % lanes == 0 or claim_trials.are_tried(tried, folder, :gaps(u32(at - at % lanes)))
 
-    if at % lanes == 0 { trials.run(group, lane, years, :gaps(u32(at)), edit tried) }
+    if at % lanes == 0 {
+      claim_trials.run(group, lane, years, :gaps(u32(at)), edit tried)
+    }
+
     (kind, months) = (evidence.kind_of(label), evidence.months_of(label))
     proof label_is_gap(label, folder, at + 1)
     proof gap_has_trials(folder, at + 1, months.start)
@@ -147,10 +150,14 @@ pub fn find(
     invariant carry_on(searches, before, folder, terms)
     invariant every search in searches { search.beats(labels.size, doubtful[..at]) }
     invariant at % lanes == 0
-      or trials.are_tried(tried, folder, :charges(doubtful[at - at % lanes..].first_items(lanes)))
+      or claim_trials.are_tried(
+        tried,
+        folder,
+        :charges(doubtful[at - at % lanes..].first_items(lanes)),
+      )
 
     if at % lanes == 0 {
-      trials.run(group, lane, years, :charges(doubtful[at..].first_items(lanes)), edit tried)
+      claim_trials.run(group, lane, years, :charges(doubtful[at..].first_items(lanes)), edit tried)
     }
 
     months = Span { start: charge.start, end: charge.most.end }

@@ -1,5 +1,7 @@
 // How the trials and the stays stand for one apartment's folder.
-part of leads
+part of ledger_trials
+
+import ../leads
 
 // Where a history stands after so many months of the year that begins with `start`.
 spec fn standing(folder: Folder, asks: [Ask], start: Int, months: Int, caps: Caps) -> Estimate {

@@ -1,6 +1,7 @@
-// Tries one apartment's missing documents, 16 at a time, each in its own lane. These are the same
-// trials as in leads.stet. But a claim depends on when each cent was overcharged, so they keep
-// every month's totals, and can't skip any.
+// Tries one apartment's missing documents for its claims, 16 at a time, each in its own lane. The
+// trials mean the same as a ledger's, but can't share their code. A claim depends on when each cent
+// was overcharged, so these keep every month's totals, while those get their speed by skipping
+// months.
 import ./account { has_totals }
 import ./block { Block, Overpaid }
 import ./charges { Charge, Level, are_totals, as_cents, have_begun }
@@ -8,7 +9,7 @@ import ./evidence { Label, Number, Place, Reading, label_of, names }
 import ./folder { Folder }
 import ./gaps { gap_count, high_trial, high_with, low_trial, low_with }
 import ./history { Ask }
-import ./leads
+import ./ledger_trials
 import ./money { no_limit }
 import ./rules { Month, Year }
 import ./sweep { Asks, Lane, Outcome, Row, lanes }
@@ -47,7 +48,7 @@ pub fn labels_of(group: Block, lane: Lane, year_count: Size) -> List<Label> {
 
       (gaps, label) = (group.readings[year].gaps[at], label_of(:notice, 12 * year, at))
       prove group.readings[year].shows_gaps(at, lane, folder, 12 * year + at)
-      proof leads.new_gaps_bear(folder, 12 * year, at)
+      proof ledger_trials.new_gaps_bear(folder, 12 * year, at)
       (fixing, unseen, notice) = (gaps.fixing[lane], gaps.unseen[lane], gaps.notice[lane])
       if fixing != 0 { labels[Int(fixing) - 1] = gaps.fixing_label[lane] }
       if unseen != 0 { labels[Int(unseen) - 1] = gaps.unseen_label[lane] }
