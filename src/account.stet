@@ -3,9 +3,9 @@
 // Refunds pay off the oldest overcharges, and those are also the first to be out of time. So
 // running totals are enough: what's still owed is all that was overcharged beyond the larger of
 // the two.
-import ./block { Overpaid, Side }
 import ./folder { Folder, overpaid_splits }
 import ./history { Ask }
+import ./overpaid { Overpaid, Side, has_totals, total_before }
 import ./owed { Case, overcharges_grow, repaid_before, unrefunded_adds_up }
 import ./refunds { Refund }
 import ./rules { Month, Span }
@@ -96,20 +96,6 @@ pub fn Account.months_that_count(self) -> Span {
   Span { start, end: max(start, @months.end) }
 }
 
-// Whether one side of one lane has the running totals that these asks give, through `end`.
-pub spec fn has_totals(
-  overpaid: [Overpaid],
-  side: Side,
-  lane: Lane,
-  folder: Folder,
-  asks: [Ask],
-  end: Int,
-) -> Bool {
-  end <= overpaid.size and every month in 0..end {
-    overpaid[month].above(side, lane) == folder.overpaid(asks, 0, month + 1)
-  }
-}
-
 // `overpaid` has one lane's running totals as each month ends.
 pub fn Account.reckon(
   self,
@@ -181,8 +167,4 @@ proof fn nothing_earned_yet(case: Case, asks: [Ask], end: Int) {
   claim case.earned(asks, end) == 0
 
   if end > 0 { nothing_earned_yet(case, asks, end - 1) }
-}
-
-inline fn total_before(overpaid: [Overpaid], side: Side, lane: Lane, month: Month) -> Int {
-  if month == 0 { 0 } else { Int(overpaid[month - 1].above(side, lane)) }
 }

@@ -13,6 +13,7 @@ import ./leads { Lead, beats_gaps }
 import ./ledger_trials { Estimated, Search, Stay, are_stays, ends_doubt }
 import ./line_marks { mark_year, next_start, starts_line, with_bit }
 import ./money { excess, no_limit, plus }
+import ./overpaid { Overpaid, total_before }
 import ./rules { Month, Rules, Span, Year }
 import ./sweep { Lane, Row, lanes }
 
@@ -45,20 +46,6 @@ spec fn marks_changes(line_starts: [[u64; lanes]], amounts: [Amounts], months: I
       if amounts[month].differ(amounts[month - 1], lane) { starts_line(line_starts, lane, month) }
     }
   }
-}
-
-// What has been paid above each estimate since the first rule year.
-pub data Overpaid { low: [u64; lanes] = [0; lanes], high: [u64; lanes] = [0; lanes] }
-
-pub type Side = low | high
-
-pub inline fn Overpaid.above(self, side: Side, lane: Lane) -> u64 {
-  if side is :low { @low[lane] } else { @high[lane] }
-}
-
-spec fn Overpaid.shows(self, lane: Lane, folder: Folder, months: Int) -> Bool {
-  @low[lane] == folder.overpaid(folder.least(), 0, months)
-    and @high[lane] == folder.overpaid(folder.most(), 0, months)
 }
 
 // A household's totals, in cents. There's a lead if `possible` isn't 0.
@@ -611,14 +598,10 @@ inline fn Block.overpaid_in(self, lane: Lane, months: Span) -> (Int, Int) {
 
   proof overpaid_splits(folder, folder.least(), 0, months.start, months.end)
   proof overpaid_splits(folder, folder.most(), 0, months.start, months.end)
-  last = @overpaid[months.end - 1]
-  var above_low = Int(last.low[lane]), above_high = Int(last.high[lane])
-  if months.start > 0 {
-    before = @overpaid[months.start - 1]
-    above_low -= Int(before.low[lane])
-    above_high -= Int(before.high[lane])
-  }
-
+  above_low = total_before(@overpaid, :low, lane, months.end)
+    - total_before(@overpaid, :low, lane, months.start)
+  above_high = total_before(@overpaid, :high, lane, months.end)
+    - total_before(@overpaid, :high, lane, months.start)
   (above_high, above_low - above_high)
 }
 

@@ -1,7 +1,7 @@
 // Finds the missing document that matters most to each of an apartment's claims, by trying them
 // all.
-import ./account { Account, Reckoning, has_totals }
-import ./block { Block, Overpaid }
+import ./account { Account, Reckoning }
+import ./block { Block }
 import ./charges { Charge }
 import ./claim_trials
 import ./evidence { Kind, Label, names }
@@ -12,6 +12,7 @@ import ./gaps {
 import ./history { Ask }
 import ./leads { Lead }
 import ./money { no_limit }
+import ./overpaid { Overpaid, has_totals }
 import ./owed { Case, are_trials, charge_has_trials, gap_has_trials, stake_is_in_doubt }
 import ./rules { Month, Span, Year }
 import ./sweep { Lane, lanes }

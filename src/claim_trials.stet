@@ -2,8 +2,7 @@
 // trials mean the same as a ledger's, but can't share their code. A claim depends on when each cent
 // was overcharged, so these keep every month's totals, while those get their speed by skipping
 // months.
-import ./account { has_totals }
-import ./block { Block, Overpaid }
+import ./block { Block }
 import ./charges { Charge, Level, are_totals, as_cents, have_begun }
 import ./evidence { Label, Number, Place, Reading, label_of, names }
 import ./folder { Folder }
@@ -11,6 +10,7 @@ import ./gaps { gap_count, high_trial, high_with, low_trial, low_with }
 import ./history { Ask }
 import ./ledger_trials
 import ./money { no_limit }
+import ./overpaid { Overpaid, has_totals }
 import ./rules { Month, Year }
 import ./sweep { Asks, Lane, Outcome, Row, lanes }
 

@@ -1,10 +1,11 @@
 // Works out what each household can claim.
 import ./account { Account, Reckoning }
-import ./block { Block, Overpaid }
+import ./block { Block }
 import ./city { City }
 import ./claim_leads { Search, doubt_end_in, matters_most }
 import ./folder { Folder }
 import ./leads { Lead }
+import ./overpaid { Overpaid }
 import ./owed { Case, receipts_are_counted }
 import ./refunds { Refunds }
 import ./rules { Year }
