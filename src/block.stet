@@ -1,19 +1,16 @@
 // Lays out up to 16 apartments side by side, and works out both of their estimates.
 import masks
-import ./charges { Charge, Level, are_totals, as_cents, have_begun }
+import ./charges { Charge, Level, are_totals }
 import ./city { City }
 import ./estimate { Caps }
 import ./evidence { Evidence, Place, Reading, Start }
-import ./folder { Folder, overpaid_splits, paid_in, unknown_splits }
-import ./gaps {
-  charge_keeps_rents, charge_settles_within, charge_stake, gap_count, high_with, low_with,
-}
+import ./folder { Folder, paid_in, unknown_splits }
+import ./gaps { gap_count }
 import ./history { estimate_after }
-import ./leads { Lead, beats_gaps }
 import ./ledger_trials { Estimated, Search, Stay, are_stays, ends_doubt }
 import ./line_marks { mark_year, next_start, starts_line, with_bit }
-import ./money { excess, no_limit, plus }
-import ./overpaid { Overpaid, total_before }
+import ./money { excess, no_limit }
+import ./overpaid { Overpaid }
 import ./rules { Month, Rules, Span, Year }
 import ./sweep { Lane, Row, lanes }
 
@@ -48,21 +45,6 @@ spec fn marks_changes(line_starts: [[u64; lanes]], amounts: [Amounts], months: I
   }
 }
 
-// A household's totals, in cents. There's a lead if `possible` isn't 0.
-pub data Totals { stay: Span, definite: Int, possible: Int, unknown_months: Size, lead: Lead? }
-
-pub spec fn Totals.are_of(self, folder: Folder) -> Bool {
-  folder.stays.has(@stay)
-    and @definite == folder.definite(@stay)
-    and @possible == folder.possible(@stay)
-    and @unknown_months == folder.unknown(@stay.start, @stay.end)
-    and if @lead is some(lead) {
-      @possible > 0 and lead.matters_most(folder, @stay)
-    } else {
-      @possible <= 0
-    }
-}
-
 // `overpaid` has the totals as each month ends, and `unknown` counts the months before each one
 // that have no known payment. `line_starts` has a bit for each month whose amounts differ from the
 // month before's. `reading` and `estimated` hold only one year at a time, so that they stay in the
@@ -71,7 +53,7 @@ pub type Block {
   pub readonly evidence: Evidence,
   pub readonly charges: [List<Charge>; lanes],
   pub readonly levels: [List<Level>; lanes],
-  searches: List<Search>,
+  pub readonly searches: List<Search>,
   reading: Box<Reading>,
   pub readonly readings: List<Reading>,
   estimated: Box<Estimated>,
@@ -522,30 +504,6 @@ pub inline fn Block.line_end(self, lane: Lane, month: Month, end: Month) -> Mont
   next
 }
 
-// Replaces `totals` with those of the apartment's households, in order.
-pub simd fn Block.totals(self, lane: Lane, local_rules: Rules, edit totals: List<Totals>) {
-  proved require @is_advanced(local_rules.years)
-  claim totals.size == @folder(lane).stays.size
-  claim every at, own in totals {
-    own.stay == @folder(lane).stays[at] and own.are_of(@folder(lane))
-  }
-
-  totals.clear()
-  search = @searches[lane]
-  for done, stay in search.stays {
-    invariant totals.size == done
-
-    (definite, possible) = @overpaid_in(lane, stay.months)
-    totals.push(Totals {
-      stay: stay.months,
-      definite,
-      possible,
-      unknown_months: @unknown_in(lane, stay.months),
-      lead: if possible > 0 { @lead(lane, done, local_rules) } else { none },
-    })
-  }
-}
-
 pub inline fn Block.stays(self, lane: Lane) -> [Stay] { @searches[lane].stays }
 
 // Returns how many of these months have no known payment.
@@ -555,105 +513,4 @@ pub inline fn Block.unknown_in(self, lane: Lane, months: Span) -> Size {
   claim result == folder.unknown(months.start, months.end)
 
   Int(@unknown[months.end][lane] - @unknown[months.start][lane])
-}
-
-// Returns the document that matters most to a household with money in doubt.
-inline fn Block.lead(self, lane: Lane, at: Size, local_rules: Rules) -> Lead {
-  spec folder = @folder(lane)
-  proved require @is_advanced(local_rules.years), at < folder.stays.size
-  claim result.matters_most(folder, folder.stays[at])
-
-  stay = @searches[lane].stays[at]
-  var best = @searches[lane].lead(at, proof_only(folder))
-  for done, charge in @charges[lane] {
-    invariant if best is some(lead) {
-      lead.stake >= 0
-        and (lead.is_gap_of(folder, stay.months) or lead.is_charge_of(folder, stay.months))
-    }
-
-    invariant beats_gaps(best?.stake else 0, folder, stay.months)
-    invariant every earlier in 0..done {
-      charge_stake(folder, folder.charges[earlier], stay.months) <= (best?.stake else 0)
-    }
-
-    if not charge.is_gap() or charge.start >= stay.doubt_end {
-      proof charge_settles_within(folder, charge, stay.months, stay.months.start, stay.months.start)
-      continue
-    }
-
-    stake = @stake_of(charge, lane, stay, local_rules)
-    if stake == 0 { continue }
-    months = Span { start: charge.start, end: charge.most.end }
-    best = leads.better(best, Lead { kind: :charge, months, stake })
-  }
-
-  best else panic("a doubt has a gap")
-}
-
-// Returns the definite and the possible overcharge in these months.
-inline fn Block.overpaid_in(self, lane: Lane, months: Span) -> (Int, Int) {
-  spec folder = @folder(lane)
-  proved require @is_advanced(folder.years), months.start < months.end <= folder.month_count()
-  claim result.0 == folder.definite(months) and result.1 == folder.possible(months)
-
-  proof overpaid_splits(folder, folder.least(), 0, months.start, months.end)
-  proof overpaid_splits(folder, folder.most(), 0, months.start, months.end)
-  above_low = total_before(@overpaid, :low, lane, months.end)
-    - total_before(@overpaid, :low, lane, months.start)
-  above_high = total_before(@overpaid, :high, lane, months.end)
-    - total_before(@overpaid, :high, lane, months.start)
-  (above_high, above_low - above_high)
-}
-
-// A charge never changes a rent, so its trial only has to look at its own months.
-fn Block.stake_of(self, charge: Charge, lane: Lane, stay: Stay, local_rules: Rules) -> Int {
-  spec folder = @folder(lane)
-  proved require @is_advanced(local_rules.years),
-    folder.charges.has(charge),
-    folder.stays.has(stay.months)
-  proved require ends_doubt(folder, stay.doubt_end, stay.months.end)
-  claim result >= 0 and result == charge_stake(folder, charge, stay.months)
-
-  (start, end) = (max(charge.start, stay.months.start), min(charge.most.end, stay.doubt_end))
-  if start >= end {
-    proof charge_settles_within(folder, charge, stay.months, stay.months.start, stay.months.start)
-    return 0
-  }
-
-  proof charge_settles_within(folder, charge, stay.months, start, end)
-  levels = @levels[lane]
-  var next_level = levels.partition_point(level => level.month <= start)
-  var cleared = 0
-  var made_definite = 0
-  for month in start..end {
-    invariant next_level <= levels.size
-      and (next_level == 0 or levels[next_level - 1].month <= month)
-    invariant cleared >= 0
-      and cleared
-        == folder.overpaid(folder.least(), start, month)
-          - folder.overpaid(low_with(folder, charge), start, month)
-    invariant made_definite
-      == folder.overpaid(high_with(folder, charge), start, month)
-        - folder.overpaid(folder.most(), start, month)
-
-    while next_level < levels.size and levels[next_level].month <= month { next_level += 1 }
-
-    prove have_begun(levels, next_level, month)
-    proof charge_keeps_rents(folder, charge, month)
-    level = levels[next_level - 1]
-    limit = local_rules.year_of(month).caps.charges
-    swing = Int(charge.most.amount) - charge.least.amount_in(month)
-    now = @amounts[month]
-    paid = if now.paid[lane] == no_limit { 0 } else { now.paid[lane] }
-    rise = min(as_cents(level.least + swing), limit) - min(as_cents(level.least), limit)
-    high = plus(now.high_rent[lane], min(as_cents(level.most - swing), limit))
-    prove now.shows(lane, folder, month) and paid == folder.paid(month)
-    prove high == history.allowed_in(folder.years, high_with(folder, charge), month)
-    prove min(now.low[lane] + rise, no_limit)
-      == history.allowed_in(folder.years, low_with(folder, charge), month)
-    cleared += min(excess(paid, now.low[lane]), rise)
-    made_definite += excess(paid, high) - excess(paid, now.high[lane])
-  }
-
-  max(cleared, made_definite)
 }

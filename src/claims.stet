@@ -9,7 +9,7 @@ import ./overpaid { Overpaid }
 import ./owed { Case, receipts_are_counted }
 import ./refunds { Refunds }
 import ./rules { Year }
-import ./sweep { Lane, lanes }
+import ./sweep { Lane }
 import ./tape { Name }
 import ./terms { Terms }
 

@@ -2,7 +2,10 @@
 //
 // Every document is tried. A trial supposes that one is found, and moves each estimate as far
 // toward the other as it could. The two estimates never read each other, so one trial tries both
-// extremes. A ledger's trials are in ledger_trials.stet, and a claim's are in claim_trials.stet.
+// extremes.
+//
+// For ledgers, ledger_trials.stet runs the trials, and ledger_leads.stet names the document. For
+// claims, claim_trials.stet and claim_leads.stet do the same.
 import ./evidence { Kind }
 import ./folder { Folder }
 import ./gaps { charge_stake, gap_in, is_gap, stake }

@@ -1,11 +1,14 @@
 // Works out each household's ledger.
-import ./block { Block, Totals }
+import ./block { Block }
 import ./city { City }
 import ./facts { holds }
 import ./folder { Folder, overpaid_splits, paid_in, unknown_splits }
+import ./leads { Lead }
+import ./ledger_leads
 import ./money { Cents, excess, no_limit }
-import ./rules { Month, Span }
-import ./sweep { Lane, lanes }
+import ./overpaid { total_before }
+import ./rules { Month, Rules, Span }
+import ./sweep { Lane }
 import ./tape { Name }
 
 // A run of months with the same amounts, each of which is for one month.
@@ -33,6 +36,21 @@ pub spec fn Line.is_of(self, folder: Folder) -> Bool {
       and @low == folder.low(month)
       and @high == folder.high(month)
   }
+}
+
+// A household's totals, in cents. There's a lead if `possible` isn't 0.
+pub data Totals { stay: Span, definite: Int, possible: Int, unknown_months: Size, lead: Lead? }
+
+pub spec fn Totals.are_of(self, folder: Folder) -> Bool {
+  folder.stays.has(@stay)
+    and @definite == folder.definite(@stay)
+    and @possible == folder.possible(@stay)
+    and @unknown_months == folder.unknown(@stay.start, @stay.end)
+    and if @lead is some(lead) {
+      @possible > 0 and lead.matters_most(folder, @stay)
+    } else {
+      @possible <= 0
+    }
 }
 
 // One household's ledger, whose lines are still in the block.
@@ -122,11 +140,49 @@ proof fn line_adds_up(folder: Folder, line: Line, end: Month) {
 pub simd fn each_ledger(city: City, start: Size, end: Size, visit: fn(Ledger)) {
   var totals = List<Totals>()
   block.each_apartment(city, start, end, keeps_readings: false, (group, lane, number) => {
-    group.totals(lane, city.rules, edit totals)
+    add_up(group, lane, city.rules, edit totals)
     var names = city.payments.names(number)
     apartment = names.next_name()
     for own in totals {
       visit(Ledger(apartment, names.next_name(), own, group, lane))
     }
   })
+}
+
+// Replaces `totals` with those of the households in this lane's apartment, in order.
+simd fn add_up(group: Block, lane: Lane, local_rules: Rules, edit totals: List<Totals>) {
+  proved require group.is_advanced(local_rules.years)
+  claim totals.size == group.folder(lane).stays.size
+  claim every at, own in totals {
+    own.stay == group.folder(lane).stays[at] and own.are_of(group.folder(lane))
+  }
+
+  totals.clear()
+  for done, stay in group.stays(lane) {
+    invariant totals.size == done
+
+    (definite, possible) = overpaid_in(group, lane, stay.months)
+    totals.push(Totals {
+      stay: stay.months,
+      definite,
+      possible,
+      unknown_months: group.unknown_in(lane, stay.months),
+      lead: if possible > 0 { ledger_leads.find(group, lane, done, local_rules) } else { none },
+    })
+  }
+}
+
+// Returns the definite and the possible overcharge in these months.
+inline fn overpaid_in(group: Block, lane: Lane, months: Span) -> (Int, Int) {
+  spec folder = group.folder(lane)
+  proved require group.is_advanced(folder.years), months.start < months.end <= folder.month_count()
+  claim result.0 == folder.definite(months) and result.1 == folder.possible(months)
+
+  proof overpaid_splits(folder, folder.least(), 0, months.start, months.end)
+  proof overpaid_splits(folder, folder.most(), 0, months.start, months.end)
+  above_low = total_before(group.overpaid, :low, lane, months.end)
+    - total_before(group.overpaid, :low, lane, months.start)
+  above_high = total_before(group.overpaid, :high, lane, months.end)
+    - total_before(group.overpaid, :high, lane, months.start)
+  (above_high, above_low - above_high)
 }

@@ -2,8 +2,6 @@ import random
 import /test/invent
 import /test/plain
 import /test/texts
-import ./leads { Lead }
-import ./rules { Rules }
 import ./samples { papers_header, payments_header, sample_rules }
 
 const base = "A,base,2020-01,,1000,\n"

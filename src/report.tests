@@ -1,4 +1,5 @@
-import ./block { Block, Totals }
+import ./block { Block }
+import ./ledger { Totals }
 import ./leads { Lead }
 import ./rules { Span }
 import ./samples { sample_rules }
