@@ -9,7 +9,7 @@ import ./gaps { gap_count }
 import ./history { estimate_after }
 import ./ledger_trials { Estimated, Search, Stay, are_stays, ends_doubt }
 import ./line_marks { mark_year, next_start, starts_line, with_bit }
-import ./money { excess, no_limit }
+import ./money { Cents, no_limit }
 import ./overpaid { Overpaid }
 import ./rules { Month, Rules, Span, Year }
 import ./sweep { Lane, Row, lanes }
@@ -20,6 +20,10 @@ pub data Amounts {
   low: Row = [0; lanes],
   high: Row = [0; lanes],
   high_rent: Row = [0; lanes],  // This leaves out the charges.
+}
+
+pub inline fn Amounts.known_paid(self, lane: Lane) -> Cents {
+  if @paid[lane] == no_limit { 0 } else { @paid[lane] }
 }
 
 // Whether one lane has a folder's amounts for this month, as a whole history gives them.
@@ -273,7 +277,7 @@ fn Block.advance(edit self, local_rules: Rules) {
     record(start, @reading, real, edit @amounts, edit @line_starts)
     keep_totals(real, edit @overpaid[start..start + 12])
     count_unknown(start, @reading, edit @unknown, proof_only(folders))
-    find_doubts(start, year.caps, @reading, edit real, proof_only(folders))
+    ledger_trials.find_doubts(start, year.caps, @reading, edit real, proof_only(folders))
     ledger_trials.advance(edit @searches, start, year.caps, @reading, real, proof_only(folders))
   }
 }
@@ -400,56 +404,6 @@ inline fn mark_differences(edit starts: [u32; lanes], at: Place, now: Amounts, b
       | (now.low[lane] ^ before.low[lane])
       | (now.high[lane] ^ before.high[lane])
     starts[lane] = with_bit(starts[lane], at, difference != 0)
-  }
-}
-
-// Fills in the rest of what the trials need of one year.
-simd fn find_doubts(
-  start: Start,
-  caps: Caps,
-  reading: Reading,
-  edit real: Estimated,
-  folders: ProofOnly<List<Folder>>,
-) {
-  proved require folders.size == lanes,
-    every lane: Lane {
-      folder = folders[lane]
-      ends_doubt(folder, real.doubt_ends[11][lane], start) and every at: Place {
-        reading.shows(at, lane, folder, start + at)
-          and real.low[at].follows(lane, folder, folder.least(), start + at)
-          and real.high[at].follows(lane, folder, folder.most(), start + at)
-      }
-    }
-
-  claim real == Estimated {
-    ..old real,
-    low_rest: real.low_rest,
-    high_rest: real.high_rest,
-    doubt_ends: real.doubt_ends,
-  }
-
-  claim every at: Place {
-    every lane: Lane { real.shows(at, lane, folders[lane], start + at, caps) }
-  }
-
-  var doubt_end = real.doubt_ends[11]
-  for at in 0..12 {
-    invariant every lane: Lane { ends_doubt(folders[lane], doubt_end[lane], start + at) }
-    invariant every done in 0..at {
-      every lane: Lane { real.shows(done, lane, folders[lane], start + done, caps) }
-    }
-
-    next = u32(start + at + 1)
-    var low_rest: Row = [0; lanes], high_rest: Row = [0; lanes]
-    for lane in 0..lanes {
-      paid = reading.known_paid[at][lane]
-      is_in_doubt = min(paid, real.high[at].allowed[lane]) > real.low[at].allowed[lane]
-      doubt_end[lane] = if is_in_doubt { next } else { doubt_end[lane] }
-      low_rest[lane] = excess(paid, min(reading.least[at].charge[lane], caps.charges))
-      high_rest[lane] = excess(paid, min(reading.most[at].charge[lane], caps.charges))
-    }
-
-    (real.low_rest[at], real.high_rest[at], real.doubt_ends[at]) = (low_rest, high_rest, doubt_end)
   }
 }
 

@@ -152,6 +152,13 @@ pub fn add_up(charges: [Charge], edit levels: List<Level>) {
   }
 }
 
+// Returns the totals for a month of this charge's, if it's found: the least if it says the most,
+// and the most if it says the least. `level` is that month's.
+pub inline fn Charge.tried_in(self, month: Month, level: Level) -> (Cents, Cents) {
+  swing = Int(@most.amount) - @least.amount_in(month)
+  (as_cents(level.least + swing), as_cents(level.most - swing))
+}
+
 // No year's limit on charges is above `no_limit`, so a higher total comes to the same.
 pub inline fn as_cents(total: Int) -> Cents { u32(min(total, no_limit)) }
 

@@ -11,7 +11,6 @@ import ./gaps {
 }
 import ./history { Ask }
 import ./leads { Lead }
-import ./money { no_limit }
 import ./overpaid { Overpaid, has_totals }
 import ./owed { Case, are_trials, charge_has_trials, gap_has_trials, stake_is_in_doubt }
 import ./rules { Month, Span, Year }
@@ -81,6 +80,7 @@ spec fn carry_on(searches: [Search], before: [Search], folder: Folder, terms: Te
   }
 }
 
+// Returns the month after the last of these with money in doubt, or their start if there is none.
 pub fn doubt_end_in(group: Block, lane: Lane, months: Span) -> Month {
   spec folder = group.folder(lane)
   proved require group.is_advanced(folder.years)
@@ -88,9 +88,7 @@ pub fn doubt_end_in(group: Block, lane: Lane, months: Span) -> Month {
 
   for month in reverse months.start..months.end {
     now = group.amounts[month]
-    if now.paid[lane] != no_limit and min(now.paid[lane], now.high[lane]) > now.low[lane] {
-      return month + 1
-    }
+    if leads.is_in_doubt(now.known_paid(lane), now.low[lane], now.high[lane]) { return month + 1 }
   }
 
   months.start
@@ -258,8 +256,8 @@ inline fn Search.weigh(edit self, kind: Kind, months: Span, low: Reckoning, high
   // A ledger never names a charge that could settle nothing by itself. But with refunds, it can
   // take several charges to settle any of a claim, so one of those is the last resort.
   if kind is :charge and stake == 0 {
-    is_in_doubt = low.overcharged < @low.overcharged or high.overcharged > @high.overcharged
-    if not is_in_doubt or (@lead is some(held) and held.kind is not :charge) { return }
+    moves_overcharge = low.overcharged < @low.overcharged or high.overcharged > @high.overcharged
+    if not moves_overcharge or (@lead is some(held) and held.kind is not :charge) { return }
   }
 
   @lead = leads.better(@lead, Lead { kind, months, stake })

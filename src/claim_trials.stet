@@ -3,7 +3,7 @@
 // was overcharged, so these keep every month's totals, while those get their speed by skipping
 // months.
 import ./block { Block }
-import ./charges { Charge, Level, are_totals, as_cents, have_begun }
+import ./charges { Charge, Level, are_totals, have_begun }
 import ./evidence { Label, Number, Place, Reading, label_of, names }
 import ./folder { Folder }
 import ./gaps { gap_count, high_trial, high_with, low_trial, low_with }
@@ -189,8 +189,7 @@ inline fn charge_asks(
 
     if not (charge.start <= month < charge.most.end) { continue }
     level = levels[levels.partition_point(each => each.month <= month) - 1]
-    swing = Int(charge.most.amount) - charge.least.amount_in(month)
-    (low.charge[k], high.charge[k]) = (as_cents(level.least + swing), as_cents(level.most - swing))
+    (low.charge[k], high.charge[k]) = charge.tried_in(month, level)
   }
 
   (low, high)

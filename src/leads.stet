@@ -9,6 +9,7 @@
 import ./evidence { Kind }
 import ./folder { Folder }
 import ./gaps { charge_stake, gap_in, is_gap, stake }
+import ./money { Cents }
 import ./rules { Span }
 
 // `stake` is the most money that the document could make definite, or else clear, by itself.
@@ -42,6 +43,10 @@ pub spec fn Lead.matters_most(self, folder: Folder, stay: Span) -> Bool {
     and beats_gaps(@stake, folder, stay)
     and every charge in folder.charges { charge_stake(folder, charge, stay) <= @stake }
 }
+
+// Whether the missing papers decide how much of a month's payment was an overcharge. A document
+// that begins after a household's last such month can't settle anything.
+pub inline fn is_in_doubt(paid: Cents, low: Cents, high: Cents) -> Bool { min(paid, high) > low }
 
 // A tie goes to the more recent document, which is likelier to turn up, and then to the first kind.
 pub fn better(held: Lead?, other: Lead) -> Lead {

@@ -81,11 +81,11 @@ fn stake_of(group: Block, charge: Charge, lane: Lane, stay: Stay, local_rules: R
     proof charge_keeps_rents(folder, charge, month)
     level = levels[next_level - 1]
     limit = local_rules.year_of(month).caps.charges
-    swing = Int(charge.most.amount) - charge.least.amount_in(month)
+    (low_charges, high_charges) = charge.tried_in(month, level)
     now = group.amounts[month]
-    paid = if now.paid[lane] == no_limit { 0 } else { now.paid[lane] }
-    rise = min(as_cents(level.least + swing), limit) - min(as_cents(level.least), limit)
-    high = plus(now.high_rent[lane], min(as_cents(level.most - swing), limit))
+    paid = now.known_paid(lane)
+    rise = min(low_charges, limit) - min(as_cents(level.least), limit)
+    high = plus(now.high_rent[lane], min(high_charges, limit))
     prove now.shows(lane, folder, month) and paid == folder.paid(month)
     prove high == history.allowed_in(folder.years, high_with(folder, charge), month)
     prove min(now.low[lane] + rise, no_limit)

@@ -29,6 +29,56 @@ pub data Estimated {
   doubt_ends: [[u32; lanes]; 12] = [[0; lanes]; 12],
 }
 
+// Fills in the rest of what the trials need of one year.
+pub simd fn find_doubts(
+  start: Start,
+  caps: Caps,
+  reading: Reading,
+  edit real: Estimated,
+  folders: ProofOnly<List<Folder>>,
+) {
+  proved require folders.size == lanes,
+    every lane: Lane {
+      folder = folders[lane]
+      ends_doubt(folder, real.doubt_ends[11][lane], start) and every at: Place {
+        reading.shows(at, lane, folder, start + at)
+          and real.low[at].follows(lane, folder, folder.least(), start + at)
+          and real.high[at].follows(lane, folder, folder.most(), start + at)
+      }
+    }
+
+  claim real == Estimated {
+    ..old real,
+    low_rest: real.low_rest,
+    high_rest: real.high_rest,
+    doubt_ends: real.doubt_ends,
+  }
+
+  claim every at: Place {
+    every lane: Lane { real.shows(at, lane, folders[lane], start + at, caps) }
+  }
+
+  var doubt_end = real.doubt_ends[11]
+  for at in 0..12 {
+    invariant every lane: Lane { ends_doubt(folders[lane], doubt_end[lane], start + at) }
+    invariant every done in 0..at {
+      every lane: Lane { real.shows(done, lane, folders[lane], start + done, caps) }
+    }
+
+    next = u32(start + at + 1)
+    var low_rest: Row = [0; lanes], high_rest: Row = [0; lanes]
+    for lane in 0..lanes {
+      paid = reading.known_paid[at][lane]
+      is_in_doubt = leads.is_in_doubt(paid, real.low[at].allowed[lane], real.high[at].allowed[lane])
+      doubt_end[lane] = if is_in_doubt { next } else { doubt_end[lane] }
+      low_rest[lane] = excess(paid, min(reading.least[at].charge[lane], caps.charges))
+      high_rest[lane] = excess(paid, min(reading.most[at].charge[lane], caps.charges))
+    }
+
+    (real.low_rest[at], real.high_rest[at], real.doubt_ends[at]) = (low_rest, high_rest, doubt_end)
+  }
+}
+
 // A household's stay, and how things stood at its end.
 pub data Stay { months: Span, doubt_end: u32 = 0, best_gap: Number = 0, best_stake: Int = 0 }
 
