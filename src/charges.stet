@@ -2,18 +2,19 @@
 import ./money { Cents, no_limit }
 import ./rules { Month, Rules }
 
-// Asks for `amount` in each month from the charge's start up to `end`.
-pub data Reading { amount: Cents, end: Month }
+// The least or the most that a charge could be. It asks for `amount` in each month from the
+// charge's start up to `end`.
+pub data Extreme { amount: Cents, end: Month }
 
-pub inline fn Reading.amount_in(self, month: Month) -> Cents {
+pub inline fn Extreme.amount_in(self, month: Month) -> Cents {
   if month < @end { @amount } else { 0 }
 }
 
 // The least and the most that one charge could ask for.
 pub type Charge {
   pub readonly start: Month,
-  pub readonly least: Reading,
-  pub readonly most: Reading,
+  pub readonly least: Extreme,
+  pub readonly most: Extreme,
 }
   claim @start <= @least.end <= @most.end and @least.amount <= @most.amount
 
@@ -32,7 +33,7 @@ pub fn Charge.new(start: Month, amount: Cents?, end: Month?, local_rules: Rules)
   claim result.least.end <= result.most.end <= start + local_rules.years[start / 12].charge_months
   claim if end is some(approved) { result.most.end <= approved }
 
-  // Whatever the lost details were, each month's true charge is between the two readings.
+  // Whatever the lost details were, each month's true charge is between the two extremes.
   spec longest = local_rules.years[start / 12].charge_months
   claim every true_amount: Cents {
     every true_end: Month {
@@ -47,7 +48,7 @@ pub fn Charge.new(start: Month, amount: Cents?, end: Month?, local_rules: Rules)
     }
   }
 
-  // The readings differ only in what's lost, so they put no more money in doubt than they have to.
+  // The extremes differ only in what's lost, so they put no more money in doubt than they have to.
   claim if amount is some(known) { result.least.amount == known and result.most.amount == known }
   claim if end is not none { result.least.end == result.most.end }
   claim result.least.end > start or longest == 0
@@ -55,8 +56,8 @@ pub fn Charge.new(start: Month, amount: Cents?, end: Month?, local_rules: Rules)
   latest = min(start + local_rules.year_of(start).charge_months, local_rules.month_count())
   Charge {
     start,
-    least: Reading { amount: amount else 0, end: min(end else (start + 1), latest) },
-    most: Reading { amount: amount else no_limit, end: min(end else latest, latest) },
+    least: Extreme { amount: amount else 0, end: min(end else (start + 1), latest) },
+    most: Extreme { amount: amount else no_limit, end: min(end else latest, latest) },
   }
 }
 

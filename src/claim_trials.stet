@@ -4,7 +4,7 @@
 // months.
 import ./block { Block }
 import ./charges { Charge, Level, are_totals, have_begun }
-import ./evidence { Label, Number, Place, Reading, label_of, names }
+import ./evidence { Label, GapNumber, Place, Reading, label_of, names }
 import ./folder { Folder }
 import ./gaps { gap_count, high_trial, high_with, low_trial, low_with }
 import ./history { Ask }
@@ -15,17 +15,17 @@ import ./rules { Month, Year }
 import ./sweep { Asks, Lane, Outcome, Row, lanes }
 
 // Either the gaps that follow the first so many, or up to 16 charges.
-pub type Batch = gaps(earlier: Number) | charges([Charge])
+pub type Documents = gaps(earlier: GapNumber) | charges([Charge])
 
 // What's asked for in one lane's trial. A lane with no charge has the real estimates.
-pub spec fn Batch.low(self, folder: Folder, k: Lane) -> [Ask] {
+pub spec fn Documents.low(self, folder: Folder, k: Lane) -> [Ask] {
   match self {
     :gaps(earlier) => low_trial(folder, earlier + k + 1)
     :charges(own) => if k < own.size { low_with(folder, own[k]) } else { folder.least() }
   }
 }
 
-pub spec fn Batch.high(self, folder: Folder, k: Lane) -> [Ask] {
+pub spec fn Documents.high(self, folder: Folder, k: Lane) -> [Ask] {
   match self {
     :gaps(earlier) => high_trial(folder, earlier + k + 1)
     :charges(own) => if k < own.size { high_with(folder, own[k]) } else { folder.most() }
@@ -63,43 +63,49 @@ spec fn are_named(labels: [Label], folder: Folder, months: Int) -> Bool {
   every at in 0..min(labels.size, gap_count(folder, months)) { names(labels[at], folder, at + 1) }
 }
 
-pub spec fn are_tried(overpaid: [Overpaid], folder: Folder, batch: Batch) -> Bool {
+pub spec fn are_tried(overpaid: [Overpaid], folder: Folder, chosen: Documents) -> Bool {
   every k: Lane {
-    has_totals(overpaid, :low, k, folder, batch.low(folder, k), overpaid.size)
-      and has_totals(overpaid, :high, k, folder, batch.high(folder, k), overpaid.size)
+    has_totals(overpaid, :low, k, folder, chosen.low(folder, k), overpaid.size)
+      and has_totals(overpaid, :high, k, folder, chosen.high(folder, k), overpaid.size)
   }
 }
 
 // Fills `overpaid` with each trial's totals as each month ends, for as many years as it has room.
-pub simd fn run(group: Block, lane: Lane, years: [Year], batch: Batch, edit overpaid: [Overpaid]) {
+pub simd fn run(
+  group: Block,
+  lane: Lane,
+  years: [Year],
+  chosen: Documents,
+  edit overpaid: [Overpaid],
+) {
   spec folder = group.folder(lane)
   proved require group.is_advanced(years), not folder.stays.is_empty()
   proved require overpaid.size % 12 == 0, overpaid.size <= folder.month_count()
-  claim are_tried(overpaid, folder, batch)
+  claim are_tried(overpaid, folder, chosen)
 
   var least = [Asks {}; 12], most = [Asks {}; 12], paid: [Row; 12] = [[0; lanes]; 12]
   var low = [Outcome {}; 12], high = [Outcome {}; 12]
   for year in 0..overpaid.size / 12 {
     invariant every k: Lane {
-      low[11].carries_on(k, folder, batch.low(folder, k), 12 * year)
-        and high[11].carries_on(k, folder, batch.high(folder, k), 12 * year)
-        and has_totals(overpaid, :low, k, folder, batch.low(folder, k), 12 * year)
-        and has_totals(overpaid, :high, k, folder, batch.high(folder, k), 12 * year)
+      low[11].carries_on(k, folder, chosen.low(folder, k), 12 * year)
+        and high[11].carries_on(k, folder, chosen.high(folder, k), 12 * year)
+        and has_totals(overpaid, :low, k, folder, chosen.low(folder, k), 12 * year)
+        and has_totals(overpaid, :high, k, folder, chosen.high(folder, k), 12 * year)
     }
 
     reading = group.readings[year]
     for at in 0..12 {
       invariant every done in 0..at {
         every k: Lane {
-          least[done].get(k) == batch.low(folder, k)[12 * year + done]
-            and most[done].get(k) == batch.high(folder, k)[12 * year + done]
+          least[done].get(k) == chosen.low(folder, k)[12 * year + done]
+            and most[done].get(k) == chosen.high(folder, k)[12 * year + done]
             and paid[done][k] == folder.paid(12 * year + done)
         }
       }
 
       month = 12 * year + at
       paid[at] = [reading.known_paid[at][lane]; lanes]
-      (least[at], most[at]) = match batch {
+      (least[at], most[at]) = match chosen {
         :gaps(earlier) =>
           gap_asks(reading, at, lane, earlier, proof_only(folder), proof_only(month))
         :charges(own) =>
@@ -112,12 +118,12 @@ pub simd fn run(group: Block, lane: Lane, years: [Year], batch: Batch, edit over
     sweep.sweep([years[year].caps], high_start, most, paid, edit high)
     prove every k: Lane {
       every at in 0..12 {
-        low[at].follows(k, folder, batch.low(folder, k), 12 * year + at)
-          and high[at].follows(k, folder, batch.high(folder, k), 12 * year + at)
+        low[at].follows(k, folder, chosen.low(folder, k), 12 * year + at)
+          and high[at].follows(k, folder, chosen.high(folder, k), 12 * year + at)
       }
     } by {
-      sweep.year_continues(folder, batch.low(folder, k), year, low_start, least, paid, low, k)
-      sweep.year_continues(folder, batch.high(folder, k), year, high_start, most, paid, high, k)
+      sweep.year_continues(folder, chosen.low(folder, k), year, low_start, least, paid, low, k)
+      sweep.year_continues(folder, chosen.high(folder, k), year, high_start, most, paid, high, k)
     }
 
     for at in 0..12 {
@@ -131,7 +137,7 @@ inline fn gap_asks(
   reading: Reading,
   at: Place,
   lane: Lane,
-  earlier: Number,
+  earlier: GapNumber,
   folder: ProofOnly<Folder>,
   month: ProofOnly<Int>,
 ) -> (Asks, Asks) {
@@ -171,20 +177,20 @@ inline fn charge_asks(
   month: Month,
   folder: ProofOnly<Folder>,
 ) -> (Asks, Asks) {
-  spec batch = Batch.charges(own)
+  spec chosen = Documents.charges(own)
   proved require month < folder.month_count(), reading.shows(at, lane, folder, month)
   proved require are_totals(levels, folder.charges)
   claim every k: Lane {
-    result.0.get(k) == batch.low(folder, k)[month]
-      and result.1.get(k) == batch.high(folder, k)[month]
+    result.0.get(k) == chosen.low(folder, k)[month]
+      and result.1.get(k) == chosen.high(folder, k)[month]
   }
 
   var low = spread(reading.least[at], lane), high = spread(reading.most[at], lane)
   for k, charge in own {
     invariant every other: Lane {
-      low.get(other) == (if other < k { batch.low(folder, other) } else { folder.least() })[month]
+      low.get(other) == (if other < k { chosen.low(folder, other) } else { folder.least() })[month]
         and high.get(other)
-          == (if other < k { batch.high(folder, other) } else { folder.most() })[month]
+          == (if other < k { chosen.high(folder, other) } else { folder.most() })[month]
     }
 
     if not (charge.start <= month < charge.most.end) { continue }

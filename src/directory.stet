@@ -1,6 +1,6 @@
 // Finds an apartment's number from its name. The names stay on their tapes, so this takes a fifth
 // of the memory that a Map would.
-import ./shelves { Number }
+import ./shelves { ApartmentNumber }
 
 // Each slot has an apartment's number plus one, or 0. At most half of them are in use.
 pub type Directory { slots: List<u32>, hashes: List<u32> = [] } where slots.size > 0
@@ -11,7 +11,11 @@ spec fn used_in(slots: [u32]) -> Int { slots.count(slot => slot != 0) }
 pub fn Directory.new() -> Directory { Directory { slots: List.filled(16, 0) } }
 
 // `is_named` says whether an apartment with the same hash has the name that's wanted.
-pub inline fn Directory.find(self, hash: u32, is_named: fn(Number) -> Bool) -> Number? {
+pub inline fn Directory.find(
+  self,
+  hash: u32,
+  is_named: fn(ApartmentNumber) -> Bool,
+) -> ApartmentNumber? {
   var slot = Int(hash) & (@slots.size - 1)
   for _ in 0..@slots.size {
     if @slots[slot] == 0 { break }
@@ -26,7 +30,7 @@ pub inline fn Directory.find(self, hash: u32, is_named: fn(Number) -> Bool) -> N
 pub inline fn Directory.prefetch(self, hash: u32) { @slots.prefetch(Int(hash) & (@slots.size - 1)) }
 
 // Returns the next number, for a name that isn't here yet.
-pub fn Directory.add(edit self, hash: u32) -> Number {
+pub fn Directory.add(edit self, hash: u32) -> ApartmentNumber {
   claim @slots.has(result + 1)
 
   @hashes.push(hash)

@@ -85,7 +85,7 @@ inline fn Page.under(self, heading: Heading) -> Entries { @papers[Int(heading)] 
 
 // An apartment's gaps are numbered from 1 in order of month, and 0 is no gap. Within a month, a
 // gap that would win a tie has the higher number. Charges aren't among them.
-pub type Number = u32
+pub type GapNumber = u32
 
 // The facts that carry on from one month to the next.
 data Facts {
@@ -94,18 +94,18 @@ data Facts {
   paid: Row = [no_limit; lanes],
   least_charges: Row = [0; lanes],
   most_charges: Row = [0; lanes],
-  gap_count: [Number; lanes] = [0; lanes],
+  gap_count: [GapNumber; lanes] = [0; lanes],
 }
 
 // The gaps that bear on one month. `fixing` is a base rent, a lease or a run of other leases, since
 // a month has at most one of those. A label stays until the next such gap replaces it.
 pub data Gaps {
-  fixing: [Number; lanes] = [0; lanes],
+  fixing: [GapNumber; lanes] = [0; lanes],
   fixing_label: [Label; lanes] = [0; lanes],
-  unseen: [Number; lanes] = [0; lanes],  // This is a run of other notices.
+  unseen: [GapNumber; lanes] = [0; lanes],  // This is a run of other notices.
   unseen_label: [Label; lanes] = [0; lanes],
-  notice: [Number; lanes] = [0; lanes],  // Of several doubtful ones, the highest matters most.
-  most_seen: Row = [0; lanes],           // This is the most that a notice with a row asks for.
+  notice: [GapNumber; lanes] = [0; lanes],  // Of several doubtful ones, the highest matters most.
+  most_seen: Row = [0; lanes],              // This is the most that a notice with a row asks for.
   most_without_notice: Row = [0; lanes],
 }
 
@@ -116,7 +116,7 @@ pub data Reading {
   paid: [Row; 12] = [[0; lanes]; 12],
   known_paid: [Row; 12] = [[0; lanes]; 12],
   gaps: [Gaps; 12] = [Gaps {}; 12],
-  gap_count: [Number; lanes] = [0; lanes],  // This includes earlier years.
+  gap_count: [GapNumber; lanes] = [0; lanes],  // This includes earlier years.
 
   // Has a bit for each month that could come out differently from the one before, whatever the
   // missing papers say.
@@ -430,7 +430,7 @@ inline fn mark_changes(
   page: Page,
   found: Found,
   facts: Facts,
-  last_count: [Number; lanes],
+  last_count: [GapNumber; lanes],
   last_base: [Base; lanes],
   folders: ProofOnly<List<Folder>>,
 ) {
@@ -574,7 +574,7 @@ inline fn Facts.asks(
 // Moves on to the month of `found`, and numbers the gaps that begin in it.
 inline fn Gaps.number(
   edit self,
-  edit counts: [Number; lanes],
+  edit counts: [GapNumber; lanes],
   before: Found,
   found: Found,
   folders: ProofOnly<List<Folder>>,

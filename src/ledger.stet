@@ -1,7 +1,6 @@
 // Works out each household's ledger.
 import ./block { Block }
 import ./city { City }
-import ./facts { holds }
 import ./folder { Folder, overpaid_splits, paid_in, unknown_splits }
 import ./leads { Lead }
 import ./ledger_leads
@@ -185,4 +184,9 @@ inline fn overpaid_in(group: Block, lane: Lane, months: Span) -> (Int, Int) {
   above_high = total_before(group.overpaid, :high, lane, months.end)
     - total_before(group.overpaid, :high, lane, months.start)
   (above_high, above_low - above_high)
+}
+
+// Claims that something is true partway through a function. It does nothing when it's run.
+pub inline fn holds(fact: ProofOnly<Bool>) {
+  proved require fact
 }

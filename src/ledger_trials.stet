@@ -5,7 +5,7 @@ part proofs/ledger_trials
 
 import masks
 import ./estimate { Caps, Estimate }
-import ./evidence { Kind, Label, Number, Place, Reading, Start, label_of, names }
+import ./evidence { Kind, Label, GapNumber, Place, Reading, Start, label_of, names }
 import ./folder { Folder, overpaid_splits }
 import ./gaps {
   counts_grow, doubt_in, gap_count, gap_in, has_no_doubt, high_trial, is_gap, is_quiet,
@@ -80,11 +80,11 @@ pub simd fn find_doubts(
 }
 
 // A household's stay, and how things stood at its end.
-pub data Stay { months: Span, doubt_end: u32 = 0, best_gap: Number = 0, best_stake: Int = 0 }
+pub data Stay { months: Span, doubt_end: u32 = 0, best_gap: GapNumber = 0, best_stake: Int = 0 }
 
 // Wrapping saves a guard in each step, and the claims show that a total is never large enough to
 // wrap.
-type Totals = [Int; lanes]
+type Sums = [Int; lanes]
 
 // One estimate in each of 16 trials. Leases are rare, so their ceilings are worked out when they're
 // needed, from `opening_rent`. Each stay begins with `overpaid` at the real estimate's total.
@@ -92,7 +92,7 @@ data Track {
   rent: Row = [0; lanes],
   opening_rent: Row = [0; lanes],
   notice_ceiling: Row = [0; lanes],
-  overpaid: Totals = [0; lanes],
+  overpaid: Sums = [0; lanes],
 }
 
 inline fn Track.new(start: Outcome, lane: Lane, caps: Caps) -> Track {
@@ -149,12 +149,12 @@ inline fn Track.add_overpaid(edit self, paid: Cents, months: u32) {
 
 // The trials of the gaps with these numbers. Until its gap begins, a trial follows the real
 // estimates and has no label.
-data Trials { numbers: [Number; lanes], labels: [Label; lanes], low: Track, high: Track }
+data Trials { numbers: [GapNumber; lanes], labels: [Label; lanes], low: Track, high: Track }
 
 const no_label = u32.max_value()
 
 // Returns `found` for the trial of this gap, and `usual` for the others.
-inline fn Trials.choose(self, gap: Number, found: Cents, usual: Cents) -> Row {
+inline fn Trials.choose(self, gap: GapNumber, found: Cents, usual: Cents) -> Row {
   claim every k: Lane {
     result[k] == if @numbers[k] == gap { found } else { usual }
   }
@@ -167,7 +167,7 @@ inline fn Trials.choose(self, gap: Number, found: Cents, usual: Cents) -> Row {
   amounts
 }
 
-inline fn Trials.name(edit self, gap: Number, label: Label) {
+inline fn Trials.name(edit self, gap: GapNumber, label: Label) {
   claim self == Trials { ..old self, labels: @labels }
   claim every k: Lane {
     @labels[k] == if @numbers[k] == gap { label } else { (old @labels)[k] }
@@ -581,7 +581,7 @@ inline fn Trials.settle(
     and @high == Track { ..old @high, overpaid: @high.overpaid }
 
   (real_low, real_high, doubt_end) = (Int(above_low), Int(above_high), stay.doubt_end)
-  var stakes: Totals = [0; lanes]
+  var stakes: Sums = [0; lanes]
   for k in 0..lanes {
     stakes[k] = max(real_low -% @low.overpaid[k], @high.overpaid[k] -% real_high)
   }
@@ -634,7 +634,7 @@ inline fn Trials.settle(
   }
 }
 
-inline fn largest(values: Totals) -> Int {
+inline fn largest(values: Sums) -> Int {
   claim (every k: Lane { values[k] <= result }) and any k: Lane { values[k] == result }
 
   var eight = [0; 8], four = [0; 4]

@@ -13,7 +13,7 @@ import ./pieces { Piece, Refused, Source }
 import ./rules { Month, Rules, Span }
 import ./scan { Batch, ColumnNumber, RowCount, batch_size }
 import ./served { Served }
-import ./shelves { Number, Shelves }
+import ./shelves { ApartmentNumber, Shelves }
 import ./spelling { spells_month }
 import ./tape { Format, Record, Records, Run, Tag, Tape }
 
@@ -107,7 +107,7 @@ pub fn pack(files: [List<Paper>], local_rules: Rules) -> Papers {
 }
 
 // A run's owner is its apartment's number.
-fn shelve(edit all: Shelves, take part: Part<Number>) {
+fn shelve(edit all: Shelves, take part: Part<ApartmentNumber>) {
   Part { tape, runs, owners: apartments } = take part
   tape_number = all.add_tape(tape)
   for at, run in runs {
@@ -117,7 +117,7 @@ fn shelve(edit all: Shelves, take part: Part<Number>) {
 
 data Context { rules: read Rules, paid: read Payments, deadlines: Deadlines }
 
-fn read_piece(piece: Piece, context: Context) -> Part<Number> {
+fn read_piece(piece: Piece, context: Context) -> Part<ApartmentNumber> {
   var rows = Rows {}
   packing
     .read_piece(
@@ -331,7 +331,7 @@ inline fn Packer.add_stretch(
 type Key = (Month, Tag, Cents, Cents)
 
 // `keys` has those of the latest run.
-type Packer { part: Part<Number>, keys: List<Key> = [] }
+type Packer { part: Part<ApartmentNumber>, keys: List<Key> = [] }
 
 fn Packer.new(local_rules: Rules) -> Packer { Packer { part: Part(local_rules) } }
 
@@ -386,7 +386,7 @@ fn Packer.turn_to(edit self, name: [u8], paid: Payments) {
   @begin_run(paid.find(name) else fail Refused {})
 }
 
-fn Packer.begin_run(edit self, apartment: Number) {
+fn Packer.begin_run(edit self, apartment: ApartmentNumber) {
   @refuse_repeats()
   @part.begin_run(apartment)
 }
@@ -414,7 +414,7 @@ inline fn Packer.refuse_repeats(edit self) {
   @keys.clear()
 }
 
-fn Packer.into_part(take self) -> Part<Number> {
+fn Packer.into_part(take self) -> Part<ApartmentNumber> {
   @refuse_repeats()
   @part.finish()
   take @part

@@ -9,7 +9,7 @@ import ./payments { Apartment, Row }
 import ./pieces { Piece, Refused, Source }
 import ./rules { Month, Rules, Span }
 import ./scan { Batch, ColumnNumber, RowCount, batch_size }
-import ./shelves { Number, Shelves }
+import ./shelves { ApartmentNumber, Shelves }
 import ./spelling { spells_month }
 import ./tape { Format, Names, Record, Run, Tape }
 
@@ -47,7 +47,7 @@ pub inline fn Payments.list_stays(self, apartment: Size, edit stays: List<Span>)
   @each(apartment, (_, _) => {}, stay => stays.push(stay))
 }
 
-pub fn Payments.find(self, name: [u8]) -> Number? {
+pub fn Payments.find(self, name: [u8]) -> ApartmentNumber? {
   @directory.find(naming.hash_of(name), number => @name(Int(number)) == name)
 }
 
@@ -254,12 +254,12 @@ inline fn Packer.add_stretch(
 }
 
 // Where a name is among a tape's. The hash is the same for any spelling of it.
-data Place { start: Size, end: Size, hash: u32 }
+data StoredName { start: Size, end: Size, hash: u32 }
 
 // Begins a new run whenever a row doesn't follow on from the one before, so each run is in order.
 // `names` has the places of the latest run's, `marks` has a bit for each of its households' hashes,
 // and `end` is where its latest stay ends so far.
-type Packer { part: Part<u32>, names: List<Place> = [], marks: u64 = 0, end: Month = 0 }
+type Packer { part: Part<u32>, names: List<StoredName> = [], marks: u64 = 0, end: Month = 0 }
 
 fn Packer.new(local_rules: Rules) -> Packer { Packer { part: Part(local_rules) } }
 
@@ -318,7 +318,7 @@ inline fn Packer.name(self, at: Size) -> [u8] { @part.tape.names[@names[at].star
 
 inline fn Packer.add_name(edit self, name: [u8], hash: u32) {
   start = @part.tape.names.size
-  @names.push(Place { start, end: start + name.size, hash })
+  @names.push(StoredName { start, end: start + name.size, hash })
   @part.tape.add_name(name)
 }
 

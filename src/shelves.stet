@@ -3,10 +3,10 @@ import parallel
 import ./tape { Names, Records, Run, Tape }
 
 // An apartment's number is its place in the order of first payments.
-pub type Number = u32
+pub type ApartmentNumber = u32
 
 // A run of an apartment that already has one.
-data Stray { apartment: Number, run: Run }
+data Stray { apartment: ApartmentNumber, run: Run }
 
 // `runs` has one for each apartment. That's all of its rows, once the strays have been gathered.
 pub type Shelves {
@@ -36,7 +36,7 @@ pub fn Shelves.add_tape(edit self, take tape: Tape) -> u32 {
 }
 
 // The run isn't empty. A new apartment has the next number.
-pub inline fn Shelves.add_run(edit self, apartment: Number, run: Run) {
+pub inline fn Shelves.add_run(edit self, apartment: ApartmentNumber, run: Run) {
   if Int(apartment) == @runs.size {
     @runs.push(run)
   } else if @runs[Int(apartment)].end == 0 {

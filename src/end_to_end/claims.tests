@@ -22,7 +22,7 @@ fn compare_claims(edit rng: random.Rng, years: [Year], histories: [History]) {
   })
 }
 
-// An apartment whose only missing papers are charges, which overlap, and may fill several batches.
+// An apartment whose only missing papers are charges, which overlap, and may outnumber the lanes.
 fn with_lost_charges(edit rng: random.Rng) -> History {
   var held: List<Paper> = [
     Paper { kind: :base, from: 0, amount: 1000_00 },
