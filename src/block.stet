@@ -333,8 +333,8 @@ inline fn sweep_both(
   }
 
   (real.low_start, real.high_start) = (real.low[11], real.high[11])
-  sweep.sweep([caps], real.low_start, reading.least, reading.known_paid, edit real.low)
-  sweep.sweep([caps], real.high_start, reading.most, reading.known_paid, edit real.high)
+  sweep.sweep(caps, real.low_start, reading.least, reading.known_paid, edit real.low)
+  sweep.sweep(caps, real.high_start, reading.most, reading.known_paid, edit real.high)
 }
 
 // Keeps what the ledgers need of one year.

@@ -114,8 +114,8 @@ pub simd fn run(
     }
 
     (low_start, high_start) = (copy low[11], copy high[11])
-    sweep.sweep([years[year].caps], low_start, least, paid, edit low)
-    sweep.sweep([years[year].caps], high_start, most, paid, edit high)
+    sweep.sweep(years[year].caps, low_start, least, paid, edit low)
+    sweep.sweep(years[year].caps, high_start, most, paid, edit high)
     prove every k: Lane {
       every at in 0..12 {
         low[at].follows(k, folder, chosen.low(folder, k), 12 * year + at)

@@ -80,22 +80,22 @@ inline fn Estimates.fix_bases(edit self, asks: Asks, caps: Caps) {
   }
 }
 
-// What one lane's estimate would be by itself after this many months.
-spec fn alone(years: [Caps], rents: Row, asks: [Asks], lane: Lane, months: Int) -> Estimate {
+// What one lane's estimate would be by itself after this many months of a rule year.
+spec fn alone(caps: Caps, rents: Row, asks: [Asks], lane: Lane, months: Int) -> Estimate {
   month = months - 1
-  if not (0 <= month < min(asks.size, 12 * years.size)) {
+  if not (0 <= month < asks.size) {
     return Estimate { rent: rents[lane], notice_ceiling: rents[lane], lease_ceiling: rents[lane] }
   }
 
-  before = alone(years, rents, asks, lane, month)
-  after_month(before, asks[month].get(lane), years[month / 12], month % 12 == 0)
+  before = alone(caps, rents, asks, lane, month)
+  after_month(before, asks[month].get(lane), caps, month == 0)
 }
 
-spec fn is_right(years: [Caps], rents: Row, asks: [Asks], month: Size, outcome: Outcome) -> Bool {
-  month < min(asks.size, 12 * years.size) and every lane: Lane {
-    estimate = alone(years, rents, asks, lane, month + 1)
+spec fn is_right(caps: Caps, rents: Row, asks: [Asks], month: Size, outcome: Outcome) -> Bool {
+  month < asks.size and every lane: Lane {
+    estimate = alone(caps, rents, asks, lane, month + 1)
     outcome.rent[lane] == estimate.rent
-      and outcome.allowed[lane] == estimate.allowed(asks[month].charge[lane], years[month / 12])
+      and outcome.allowed[lane] == estimate.allowed(asks[month].charge[lane], caps)
   }
 }
 
@@ -108,16 +108,10 @@ spec fn adds_up(start: Outcome, paid: [Row], outcomes: [Outcome], month: Size) -
   }
 }
 
-// Runs through whole rule years, carrying on from `start`, and writes an outcome for each month.
-pub simd fn sweep(
-  years: [Caps],
-  start: Outcome,
-  asks: [Asks],
-  paid: [Row],
-  edit outcomes: [Outcome],
-) {
-  require asks.size == 12 * years.size, paid.size == asks.size, outcomes.size == asks.size
-  claim every month in 0..asks.size { is_right(years, start.rent, asks, month, outcomes[month]) }
+// Runs through one rule year, carrying on from `start`, and writes an outcome for each month.
+pub simd fn sweep(caps: Caps, start: Outcome, asks: [Asks], paid: [Row], edit outcomes: [Outcome]) {
+  require asks.size == 12, paid.size == 12, outcomes.size == 12
+  claim every month in 0..asks.size { is_right(caps, start.rent, asks, month, outcomes[month]) }
 
   claim every month in 0..asks.size { adds_up(start, paid, outcomes, month) }
 
@@ -126,17 +120,16 @@ pub simd fn sweep(
   var overpaid = start.overpaid
   for month in 0..asks.size {
     invariant every lane: Lane {
-      estimates.get(lane) == alone(years, start.rent, asks, lane, month)
+      estimates.get(lane) == alone(caps, start.rent, asks, lane, month)
     }
 
-    invariant every done in 0..month { is_right(years, start.rent, asks, done, outcomes[done]) }
+    invariant every done in 0..month { is_right(caps, start.rent, asks, done, outcomes[done]) }
     invariant every lane: Lane {
       overpaid[lane]
         == if month == 0 { start.overpaid[lane] } else { outcomes[month - 1].overpaid[lane] }
     }
 
-    caps = years[month / 12]
-    if month % 12 == 0 { estimates.start_year(caps) }
+    if month == 0 { estimates.start_year(caps) }
     estimates.grant(asks[month])
     estimates.fix_bases(asks[month], caps)
 
@@ -186,14 +179,14 @@ pub proof fn year_continues(
   require every at in 0..12 {
     asks[at].get(lane) == whole[12 * year + at]
       and paid[at][lane] == folder.paid(12 * year + at)
-      and is_right([folder.years[year].caps], start.rent, asks, at, outcomes[at])
+      and is_right(folder.years[year].caps, start.rent, asks, at, outcomes[at])
       and adds_up(start, paid, outcomes, at)
   }
 
   claim every at in 0..12 { outcomes[at].follows(lane, folder, whole, 12 * year + at) }
 
   prove every at in 0..12 {
-    alone([folder.years[year].caps], start.rent, asks, lane, at + 1)
+    alone(folder.years[year].caps, start.rent, asks, lane, at + 1)
       == estimate_after(folder.years, whole, 12 * year + at + 1)
   }
 }

@@ -29,9 +29,9 @@ test "each lane gets what it would get alone" (first: Caps, second: Caps, seed: 
   asks = List.filled_by(24, _ => any_asks(edit rng))
   paid = List.filled_by(24, _ => any_row(edit rng))
   var outcomes = List.filled(24, Outcome {})
-  sweep([first], Outcome { rent: rents }, asks[..12], paid[..12], edit outcomes[..12])
+  sweep(first, Outcome { rent: rents }, asks[..12], paid[..12], edit outcomes[..12])
   halfway = outcomes[11]
-  sweep([second], halfway, asks[12..], paid[12..], edit outcomes[12..])
+  sweep(second, halfway, asks[12..], paid[12..], edit outcomes[12..])
 
   for lane in 0..lanes {
     var alone = Estimate.starting_at(rents[lane], first), overpaid = 0
