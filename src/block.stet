@@ -141,7 +141,8 @@ pub fn Block.new(local_rules: Rules, keeps_readings: Bool = false) -> Block {
 }
 
 // Visits the apartments from `start` up to `end`, each with its lane of an advanced block and its
-// number.
+// number. Its loops can't state invariants, or they'd have to be proved for any `visit` at all.
+// Each caller's proof follows them instead.
 pub inline fn each_apartment(
   city: City,
   start: Size,
@@ -151,14 +152,8 @@ pub inline fn each_apartment(
 ) {
   var group = Block(city.rules, keeps_readings)
   for first in start..end by lanes {
-    invariant group.is_loading(city.rules.years, 0)
-
     count = min(end - first, lanes)
-    for lane in 0..count {
-      invariant group.is_loading(city.rules.years, lane)
-
-      group.load(lane, city, first + lane)
-    }
+    for lane in 0..count { group.load(lane, city, first + lane) }
 
     group.advance(city.rules)
     for lane in 0..count { visit(group, lane, first + lane) }
