@@ -1,10 +1,9 @@
 // Lays out up to 16 apartments side by side, and works out both of their estimates.
-import masks
 import ./charges { Charge, Level, are_totals }
 import ./city { City }
 import ./estimate { Caps }
 import ./evidence { Evidence, Place, Reading, Start }
-import ./folder { Folder, paid_in, unknown_splits }
+import ./folder { Folder, estimates_never_cross, paid_in, unknown_splits }
 import ./gaps { gap_count }
 import ./history { estimate_after }
 import ./ledger_trials { Estimated, Search, Stay, are_stays, ends_doubt }
@@ -237,6 +236,13 @@ fn Block.advance(edit self, local_rules: Rules) {
   proved require @is_loading(years, lanes)
   claim @is_advanced(years) and @evidence.folders == (old self).evidence.folders
 
+  // No low estimate is above its high one, so nothing has to test for that.
+  claim every month in 0..@amounts.size {
+    every lane: Lane { @amounts[month].low[lane] <= @amounts[month].high[lane] }
+  } by {
+    estimates_never_cross(@folder(lane), month)
+  }
+
   spec folders = @evidence.folders
   edit real = @estimated
   (real.low[11], real.high[11]) = (sweep.Outcome {}, sweep.Outcome {})
@@ -355,7 +361,7 @@ simd fn record(
   }
 
   var before = amounts[max(start - 1, 0)]
-  var starts = [u32(0); lanes], crossed: u16 = 0
+  var starts = [u32(0); lanes]
   edit months = amounts[start..start + 12]
   spec earlier = before
   for at in 0..12 {
@@ -376,13 +382,10 @@ simd fn record(
     }
 
     mark_differences(edit starts, at, now, before)
-    crossed |= masks.bitmask_x16(lane => now.low[lane] > now.high[lane])
-
     months[at] = now
     before = now
   }
 
-  if crossed != 0 { panic("no low estimate is above its high one") }
   mark_year(edit line_starts, start, starts)
 }
 
