@@ -80,7 +80,8 @@ spec fn carry_on(searches: [Search], before: [Search], folder: Folder, terms: Te
   }
 }
 
-// Returns the month after the last of these with money in doubt, or their start if there is none.
+// Returns the month after the last of these with money in doubt, or their start if there's none.
+// The block only keeps that for a whole stay, and a claim may be made partway through one.
 pub fn doubt_end_in(group: Block, lane: Lane, months: Span) -> Month {
   spec folder = group.folder(lane)
   proved require group.is_advanced(folder.years)
