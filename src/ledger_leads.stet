@@ -65,6 +65,7 @@ fn stake_of(group: Block, charge: Charge, lane: Lane, stay: Stay, local_rules: R
   var cleared = 0
   var made_definite = 0
   for month in start..end {
+    // The levels before `next_level` have all begun.
     invariant next_level <= levels.size
       and (next_level == 0 or levels[next_level - 1].month <= month)
     invariant cleared >= 0

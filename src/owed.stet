@@ -301,7 +301,7 @@ pub proof fn stake_is_in_doubt(case: Case, low: [Ask], high: [Ask], start: Int) 
   total_keeps_order(case, folder.least(), low)
   total_keeps_order(case, low, folder.most())
   total_keeps_order(case, folder.least(), high)
-  total_keeps_order(case, high, folder.most())
+  total_keeps_order(case, high, folder.most())  // So each trial is between the two estimates.
   if has_no_doubt(folder, max(start, case.stay.start), min(case.stay.end, case.terms.end)) {
     total_keeps_order(case, low, folder.least())
     total_keeps_order(case, folder.most(), high)
