@@ -119,19 +119,19 @@ data Context { rules: read Rules, paid: read Payments, deadlines: Deadlines }
 
 fn read_piece(piece: Piece, context: Context) -> Part<ApartmentNumber> {
   var rows = Rows {}
-  packing
-    .read_piece(
-      piece,
-      ["apartment", "paper", "from", "until", "amount", "served"],
-      Packer(context.rules),
-      (edit packer, batch, columns) => {
-        rows.read(batch, columns, context.rules)
-        rows.pack(batch, context.deadlines, packer.part.tape.format)
-        packer.add_batch(piece, batch, rows, columns[0], context)
-      },
-      (edit packer, start, end) => packer.add_rows(piece, start, end, context),
-    )
-    .into_part()
+  filled = packing.read_piece(
+    piece,
+    ["apartment", "paper", "from", "until", "amount", "served"],
+    Packer(context.rules),
+    (edit packer, batch, columns) => {
+      rows.read(batch, columns, context.rules)
+      rows.pack(batch, context.deadlines, packer.part.tape.format)
+      packer.add_batch(piece, batch, rows, columns[0], context)
+    },
+    (edit packer, start, end) => packer.add_rows(piece, start, end, context),
+  )
+
+  filled.into_part()
 }
 
 // A batch's rows. One that isn't plainly sound has an unusual tag. A break is any row that does

@@ -126,18 +126,18 @@ inline fn Payments.refuse_respelling(self, name: [u8], hash: u32) {
 
 fn read_piece(piece: Piece, local_rules: Rules) -> Part<u32> {
   var rows = Rows {}
-  packing
-    .read_piece(
-      piece,
-      ["apartment", "household", "from", "until", "paid"],
-      Packer(local_rules),
-      (edit packer, batch, columns) => {
-        rows.read(batch, columns, local_rules, packer.part.tape.format)
-        packer.add_batch(piece, batch, rows, columns, local_rules)
-      },
-      (edit packer, start, end) => packer.add_rows(piece, start, end, local_rules),
-    )
-    .into_part()
+  filled = packing.read_piece(
+    piece,
+    ["apartment", "household", "from", "until", "paid"],
+    Packer(local_rules),
+    (edit packer, batch, columns) => {
+      rows.read(batch, columns, local_rules, packer.part.tape.format)
+      packer.add_batch(piece, batch, rows, columns, local_rules)
+    },
+    (edit packer, start, end) => packer.add_rows(piece, start, end, local_rules),
+  )
+
+  filled.into_part()
 }
 
 // A batch's rows. One that isn't plainly sound has an unusual amount. A break is any row that does

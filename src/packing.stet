@@ -1,5 +1,6 @@
 // What the two quick readers share: how a piece's rows are divided between the vector loops and the
-// library, and how they're laid out in runs.
+// library, and how they're laid out in runs. Each reader keeps its own vector loops, since their
+// columns and their claims differ.
 import ./cells { Column, unusual }
 import ./pieces { Piece, Refused }
 import ./rules { Rules }
